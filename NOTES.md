@@ -1,0 +1,36 @@
+# Notes
+
+## Open questions
+The brief doesn't settle these. Each says what the app does today.
+
+- **Should public holidays be free?** They cost a day like any other weekday, and teams need their minimum on them. To save the day, ask for the days on either side.
+- **May a manager approve their own leave?** Yes, since there may be only one manager. The same checks apply, and the request shows who approved it.
+- **May a change to a team leave it short?** Yes. People resign and minimums rise whatever has been approved, so the change is saved, the leave stands, and the manager is shown the days that are short.
+- **May teammates see each other's days off?** Yes, from this week on. Someone who kept a tally all year would know how many days a teammate took, but not their allowance.
+- **Can leave be cut short once it has begun?** No. Only leave that starts after today can be canceled.
+
+## Rules that must always hold
+
+### Cover and cost
+1. Approving leave never takes a team below its minimum on any weekday, even from an old screen, or when two managers approve at once.
+2. Only weekdays cost leave, one day each, from the allowance of the year that they fall in.
+3. Nobody is charged twice for the same day.
+4. Nobody is given more leave than their allowance, and no allowance is cut below what's been approved.
+5. Canceling future leave returns exactly what it cost, to the years that it came from.
+6. The past stays as it was. Leave isn't approved once its first day has passed, or canceled once that day has come.
+7. Someone is away on just the days of their approved requests.
+8. A manager approves the dates that they were shown. A request's dates can't change once it's been answered.
+
+### Who may see and do what
+| | Sees | Does |
+|-|-|-|
+| A visitor | The sign-in form | Signs in, or resets their password |
+| An employee | Their own balance and requests. Their own teams, and who in them is away from this week on | Asks for leave, moves or withdraws a request that's waiting, and cancels their own future leave |
+| A manager | Everyone's balances, requests and days off, and every team | The same, and approves or declines requests, cancels anyone's future leave, sets up teams, invites people, and sets allowances and the time zone |
+
+9. A balance is visible only to its employee and to managers. So are a request and its notes.
+10. Only a manager approves or declines a request, or changes a team or an allowance.
+11. Nobody asks for leave in someone else's name, or moves someone else's request.
+
+## Other rules
+- Nobody joins by themselves. A manager invites them.
