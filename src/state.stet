@@ -9,6 +9,8 @@ import ./roles { Role }
 pub type UserName = Text
   where not it.is_blank() and it.char_count() <= 100, "Enter a name of up to 100 characters."
 
+pub data Person { name: UserName, has_left: Bool = false }
+
 pub type TeamName = Text
   where not it.is_blank() and it.char_count() <= 60, "Enter a name of up to 60 characters."
 
@@ -21,12 +23,13 @@ pub type MemberIds = List<Text> where Set.of(it).size == it.size, "List each mem
 pub data Team { name: TeamName, minimum: Minimum, members: MemberIds }
 
 pub type State {
-  // By user id. Show these to others, and not email addresses.
-  pub names: store.Table<Text, UserName> = store.Table(),
-  pub teams: store.Table<Text, Team> = store.Table(),  // by id
+  pub people: store.Table<Text, Person> = store.Table(),  // by account id
+  pub teams: store.Table<Text, Team> = store.Table(),     // by id
 }
 
 pub State is store.Tables
+
+pub fn State.name_of(self, person_id: Str) -> Text { @people.get(person_id)?.name else "" }
 
 pub const database = saved_state.Database<State>.new()
 
@@ -35,30 +38,24 @@ pub const store_options: saved_state.Options = saved_state.Options {
   members: members.Options {
     token_transport: :cookie,
     names: :confirmed_emails,
-    // So that an admin who leaves can be removed by another. Any admin can then demote or disable
-    // the rest, so say that in your README.
-    top_role: Role.admin.rank(),
+    // This lets one manager remove another who has left.
+    top_role: Role.manager.rank(),
   },
 }
 
 pub State is saved_state.Stored {
   keeps_members = true
   keeps_jobs = true
-  staff_role = Role.staff.rank()  // The lowest rank for an export that takes `Staff`.
+  staff_role = Role.manager.rank()  // The lowest rank for an export that takes `Staff`.
 
-  // This runs after every change, whichever mutation, job or sign-up made it. If a rule is broken,
-  // nothing is saved. To add a rule, copy one of these, and test it in state.tests.
+  // This runs after every change, whichever mutation made it. If a rule is broken, nothing is
+  // saved.
   fn rules(before: State, after: State, edit tx: saved_state.Tx) {
-    // A new table won't compile until it's listed here. Give it a rule, or write `name: _`.
-    State { names, teams } = after
+    State { people, teams } = after
+    is_manager = roles.with_rank(tx.role) is :manager
 
-    only_own_name = names.all_changes(before.names, (member_id, _, _) => member_id == tx.user_id)
-    tx.guard_rule(
-      "only staff can set someone else's name",
-      only_own_name or tx.role >= Role.staff.rank(),
-    )
-
-    same_teams = teams.all_changes(before.teams, (_, _, _) => false)
-    tx.guard_rule("only staff can change a team", same_teams or tx.role >= Role.staff.rank())
+    is_same_setup = teams.all_changes(before.teams, (_, _, _) => false)
+      and people.all_changes(before.people, (id, _, _) => id == tx.user_id)
+    tx.guard_rule("only a manager changes how the workplace is set up", is_manager or is_same_setup)
   }
 }

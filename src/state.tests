@@ -10,14 +10,16 @@ fn is_allowed(user_id: Str, role: Int = 0, make_edit: fn(edit State)) -> Bool {
   tx.broken_rule is none  // It's an Error, whose text() is the rule's message, or else its name.
 }
 
-test "only staff can set someone else's name" {
-  expect is_allowed("ann", current => current.names.put("ann", "Ann"))
-  expect not is_allowed("bo", current => current.names.put("ann", "Ann"))
-  expect is_allowed("bo", Role.staff.rank(), current => current.names.put("ann", "Ann"))
+test "only a manager can set someone else's name" {
+  expect is_allowed("ann", current => current.people.put("ann", Person { name: "Ann" }))
+  expect not is_allowed("bo", current => current.people.put("ann", Person { name: "Ann" }))
+  expect is_allowed("bo", Role.manager.rank(), current => current.people.put("ann", Person {
+    name: "Ann",
+  }))
 }
 
-test "only staff can change a team" {
+test "only a manager can change a team" {
   desk = Team { name: "Front desk", minimum: 1, members: ["ann"] }
-  expect is_allowed("bo", Role.staff.rank(), current => current.teams.put("desk", desk))
+  expect is_allowed("bo", Role.manager.rank(), current => current.teams.put("desk", desk))
   expect not is_allowed("ann", current => current.teams.put("desk", desk))
 }

@@ -7,6 +7,6 @@ with scenarios
 
 test "a new workplace has no teams" with test_tabs {
   play(() => {
-    expect signed_in("admin").open_tab("/teams").is_visible("No teams yet")
+    expect signed_in("manager").open_tab("/teams").is_visible("No teams yet")
   })
 }

@@ -29,8 +29,7 @@ pub view Lobby(children: view()) in Layout { <main class="flow narrow lobby">chi
 
 // Goes around the screens that need an account.
 pub view Shell(children: view()) in Layout {
-  live name = await Server.account.my_name()
-  live is_manager = await Server.account.is_staff()
+  live me = await Server.account.me()
 
   task live { await Server.follow_changes() }
 
@@ -39,9 +38,9 @@ pub view Shell(children: view()) in Layout {
       <a class="brand" href="/"><Icon name={icons.umbrella}/>"Enough Cover"</a>
       <nav>
         <a href="/" aria-current={current("")}><Icon name={icons.sun}/>"My leave"</a>
-        if @is_manager { <ManagerLinks/> }
+        if @me.is_manager { <ManagerLinks/> }
       </nav>
-      <AccountMenu name={@name}/>
+      <AccountMenu name={@me.name}/>
     </header>
     <main class="flow">children()</main>
   </div>

@@ -1,17 +1,16 @@
-// The staff's list of accounts. For anyone else the query is refused, and they get the error page.
-import ../../src/account
-import ../../src/people { Person }
+// The manager's list of accounts. For anyone else the query is refused, and they get the error
+// page.
+import ../../src/people { ListedPerson }
 import ../../src/roles { Role }
 import ./layout { Field, Shell }
 
 view PeopleScreen() at "/people" in Shell {
   live everyone = await Server.people.list()
-  live is_admin = await Server.account.is_admin()
 
   <title>"People"</title>
   <h1>"People"</h1>
   <ul class="list">
-    for person in @everyone { <PersonRow person={person} is_admin={@is_admin}/> }
+    for person in @everyone { <PersonRow person={person}/> }
   </ul>
   <h2>"Invite someone"</h2>
   <form
@@ -26,19 +25,16 @@ view PeopleScreen() at "/people" in Shell {
     <label>
       "Their role"
       <select name="role">
-        for role in Role.all.filter(it => @is_admin or it is :member) key role {
+        for role in Role.all key role {
           <option value={role}>{role.name}</option>
         }
       </select>
     </label>
-    if @is_admin {
-      <p class="muted">"An admin can demote or disable any other admin, including you."</p>
-    }
     <button class="primary">"Invite"</button>
   </form>
 }
 
-view PersonRow(person: Person, is_admin: Bool) {
+view PersonRow(person: ListedPerson) {
   <li tabindex="-1">
     <div>
       "{person.name} ({person.email})"
@@ -47,8 +43,8 @@ view PersonRow(person: Person, is_admin: Bool) {
         if person.is_invited { ", invited" }
       </small>
     </div>
-    if person.may_change {
-      for role in Role.all.filter(it => is_admin and it != person.role) key role {
+    if not person.is_you {
+      for role in Role.all.filter(it => it != person.role) key role {
         <button
           aria-label="Make {person.email} {role.name}"
           on.click={await Server.people.set_role(person.id, role)}
@@ -56,10 +52,10 @@ view PersonRow(person: Person, is_admin: Bool) {
           "Make {role.name}"
         </button>
       }
-      verb = if person.is_disabled { "Enable" } else { "Disable" }
+      verb = if person.has_left { "Enable" } else { "Disable" }
       <button
         aria-label="{verb} {person.email}"
-        on.click={await Server.people.set_disabled(person.id, not person.is_disabled)}
+        on.click={await Server.people.set_has_left(person.id, not person.has_left)}
       >
         {verb}
       </button>
