@@ -1,0 +1,47 @@
+// Runs of days, and what they cost.
+import time { Date }
+
+// Both ends are included.
+pub data Period { first: Date, last: Date }
+  where first <= last, "The last day can't be before the first."
+
+pub fn is_weekday(day: Date) -> Bool {
+  claim result == (time.weekday_of(day) is not 6 | 7)
+
+  day.weekday() <= 5
+}
+
+pub fn Period.between(a: Date, b: Date) -> Period {
+  if a <= b { Period { first: a, last: b } } else { Period { first: b, last: a } }
+}
+
+pub fn Period.has(self, day: Date) -> Bool { @first <= day <= @last }
+
+pub fn Period.overlaps(self, other: Period) -> Bool {
+  claim every day: Date {
+    if @has(day) and other.has(day) { result }
+  }
+
+  @first <= other.last and other.first <= @last
+}
+
+pub fn Period.weekdays(self) -> List<Date> {
+  claim every day: Date { result.has(day) == (@has(day) and is_weekday(day)) }
+
+  @first.through(@last).filter(is_weekday)
+}
+
+pub fn Period.years(self) -> List<Int> {
+  List.filled_by(@last.year - @first.year + 1, i => @first.year + i)
+}
+
+pub fn Period.cost(self) -> Int { @weekdays().size }
+
+// Leave that runs over New Year is paid for from both years' allowances.
+pub fn Period.cost_in(self, year: Int) -> Int { @weekdays().count(day => day.year == year) }
+
+// Drops a weekend at either end. Returns none if nothing is left.
+pub fn Period.trimmed(self) -> Period? {
+  days = @weekdays()
+  Period.between(try days.first(), try days.last())
+}

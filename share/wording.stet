@@ -1,0 +1,47 @@
+// How dates and counts are written. The server's refusals and the page use the same words.
+import time { Date }
+import ./periods { Period }
+
+const weekday_names: [Str; 7] = ["Mon", "Tue", "Wed", "Thu", "Fri", "Sat", "Sun"]
+
+pub fn weekday(date: Date) -> Text { weekday_names[date.weekday() - 1] }
+
+pub fn month_and_day(date: Date) -> Text {
+  "{time.month_names[date.month - 1].first_bytes(3)} {date.day}"
+}
+
+pub fn day(date: Date) -> Text { "{weekday(date)}, {month_and_day(date)}" }
+
+pub fn days(count: Int) -> Text { count.with_noun("day", "days") }
+
+pub fn period(dates: Period) -> Text {
+  Period { first, last } = dates
+  if first.year == last.year { return "{without_year(dates)}, {last.year}" }
+  "{month_and_day(first)}, {first.year} – {month_and_day(last)}, {last.year}"
+}
+
+fn without_year(dates: Period) -> Text {
+  Period { first, last } = dates
+  if first == last { return month_and_day(first) }
+  if first.year_month() == last.year_month() { return "{month_and_day(first)}–{last.day}" }
+  "{month_and_day(first)} – {month_and_day(last)}"
+}
+
+// Takes weekdays in order, and joins those that have no other weekday between them.
+pub fn runs(weekdays: [Date]) -> Text {
+  var joined = List<Period>()
+  for date in weekdays {
+    if joined.last() is some(run) and Period.between(run.last, date).cost() == 2 {
+      joined[joined.size - 1] = Period.between(run.first, date)
+    } else {
+      joined.push(Period.between(date, date))
+    }
+  }
+
+  list(joined.map(without_year))
+}
+
+pub fn list(items: [Text]) -> Text {
+  if items.size < 2 { return items.join("") }
+  "{items[..items.size - 1].join(", ")} and {items[items.size - 1]}"
+}
