@@ -34,3 +34,5 @@ The brief doesn't settle these. Each says what the app does today.
 
 ## Other rules
 - Nobody joins by themselves. A manager invites them.
+- Someone who's been invited counts as cover before they accept. Someone who has left is taken off their teams, and isn't put back if they return.
+- A team is saved only with a name of its own, and a minimum from 1 up to its size.

@@ -69,6 +69,7 @@ Invitation is backend.Change {
 // Removes someone who hasn't accepted, which ends their link and frees their address.
 export mutation withdraw(staff: Staff, edit db: State, edit tx: Tx, id: Text) {
   members.withdraw_invitation(edit tx, id, members.as_staff(staff), database)
+  take_off_teams(edit db, id)
   db.people.remove(id)
 }
 
@@ -80,9 +81,19 @@ export mutation set_role(staff: Staff, edit _db: State, edit tx: Tx, id: Text, r
 export mutation set_has_left(staff: Staff, edit db: State, edit tx: Tx, id: Text, has_left: Bool) {
   if has_left {
     members.disable(edit tx, id, members.as_staff(staff), database)
+    take_off_teams(edit db, id)
   } else {
     members.enable(edit tx, id, members.as_staff(staff), database)
   }
 
   _ = db.people.update(id, person => { person.has_left = has_left })
+}
+
+// Someone who's gone mustn't be counted as present.
+fn take_off_teams(edit db: State, person_id: Str) {
+  for team_id in db.teams.all().keys() {
+    _ = db.teams.update(team_id, team => {
+      team.members = team.members.filter(id => id != person_id)
+    })
+  }
 }

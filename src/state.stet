@@ -1,5 +1,6 @@
 // What the server saves, and the rules that it follows. Rows are held in memory, and each change is
 // synced to a log on disk before the reply is sent.
+import unicode
 import server/members
 import server/saved_state
 import server/store
@@ -30,6 +31,13 @@ pub type State {
 pub State is store.Tables
 
 pub fn State.name_of(self, person_id: Str) -> Text { @people.get(person_id)?.name else "" }
+
+pub fn State.works_here(self, person_id: Str) -> Bool { @people.get(person_id)?.has_left == false }
+
+// The ids of everyone who hasn't left, in the order of their names.
+pub fn State.current_people(self) -> List<Text> {
+  @people.all().keys().filter(id => @works_here(id)).sorted_by(id => unicode.name_key(@name_of(id)))
+}
 
 pub const database = saved_state.Database<State>.new()
 

@@ -1,14 +1,62 @@
-// Teams, and how many of each have to be present.
-import server/backend { Staff }
+// Teams, and how many of each have to be present. A person can be in any number of them.
+import calls { Edit, Seen }
+import unicode
+import server/backend { Staff, Tx }
 import ./state { MemberIds, Minimum, State, Team, TeamName }
 
 pub data Details { name: TeamName, minimum: Minimum = 1, members: MemberIds = [] }
 pub data ListedTeam { key id: Text, details: Details }
+pub data Member { key id: Text, name: Text }
+
+// `people` are those who can be put in a team.
+pub data Overview { teams: List<ListedTeam>, people: List<Member> }
 
 fn Details.new(team: Team) -> Details {
   Details { name: team.name, minimum: team.minimum, members: team.members }
 }
 
-export query list(_: Staff, db: State) -> List<ListedTeam> {
-  db.teams.all().map(row => ListedTeam { id: row.key(), details: Details(row.value()) })
+export query overview(_: Staff, db: State) -> Overview {
+  teams = db.teams.all().map(row => ListedTeam { id: row.key(), details: Details(row.value()) })
+  Overview {
+    teams: teams.sorted_by(team => unicode.name_key(team.details.name)),
+    people: db.current_people().map(id => Member { id, name: db.name_of(id) }),
+  }
+}
+
+export mutation add(_: Staff, edit db: State, edit tx: Tx, details: Details) -> Text {
+  id = tx.new_id()
+  db.teams.insert(id, checked_team(db, id, details))
+  id
+}
+
+export mutation update(_: Staff, edit db: State, id: Text, change: Edit<Details>) -> Details {
+  saved = db.teams.get(id) else fail calls.not_found("That team has been deleted.")
+  team = checked_team(db, id, change.over(Details(saved)))
+  db.teams.put(id, team)
+  Details(team)
+}
+
+export mutation delete(_: Staff, edit db: State, seen: Seen<ListedTeam>) {
+  id = seen.value.id
+  saved = db.teams.get(id) else return
+  seen.check_unchanged(ListedTeam { id, details: Details(saved) })
+  db.teams.remove(id)
+}
+
+fn checked_team(db: State, id: Str, details: Details) -> Team {
+  Details { name, minimum, members } = details
+  key = unicode.name_key(name)
+  if db.teams.all().any(row => row.key() != id and unicode.name_key(row.value().name) == key) {
+    fail calls.invalid("There's already a team with that name.", field: "name")
+  }
+
+  if not members.all(member => db.works_here(member)) {
+    fail calls.invalid("One of those people no longer works here. Take them off the team.")
+  }
+
+  if minimum > members.size {
+    fail calls.invalid("That's more people than the team has.", field: "minimum")
+  }
+
+  Team { name, minimum, members }
 }

@@ -1,12 +1,89 @@
-import test_tabs
-import server/scenarios
+import test_tabs { BrowserTab, css, role }
+import server/scenarios { TestClient }
 import ./account { signed_in }
 import ./main { play }
+import ./people { id_of, invited }
 
 with scenarios
 
-test "a new workplace has no teams" with test_tabs {
+pub fn add_team(manager: TestClient, name: Str, minimum: Int, members: [Text]) -> Text {
+  manager.send(Server.teams.add(Details { name, minimum, members }))
+}
+
+fn first_team(manager: TestClient) -> ListedTeam {
+  copy manager.send(Server.teams.overview()).teams[0]
+}
+
+fn pick_member(tab: BrowserTab, name: Str) {
+  tab.type(css("#members"), name)
+  tab.click(role(:option, name))
+}
+
+test "a manager adds, edits and deletes a team" with test_tabs {
   play(() => {
-    expect signed_in("manager").open_tab("/teams").is_visible("No teams yet")
+    for name in ["Ann", "Bo", "Cy", "Di"] { _ = invited(name) }
+    tab = signed_in("manager").open_tab("/teams")
+    expect tab.is_visible("No teams yet")
+
+    tab.click("New team")
+    tab.type("Team name", "Front desk")
+    for name in ["Cy", "Ann", "Di"] { pick_member(tab, name) }
+    tab.type("Minimum present on weekdays", "4")
+    tab.click("Add team")
+    expect tab.is_visible("That's more people than the team has.")
+    tab.type("Minimum present on weekdays", "3")
+    tab.click("Add team")
+    expect tab.texts(css(".members .name")) == ["Ann", "Cy", "Di"]
+    expect tab.texts(css(".slack span")) == ["Needs 3 of 3 present", "Nobody can be away"]
+
+    tab.click("Edit Front desk")
+    pick_member(tab, "Bo")
+    tab.click("Save")
+    expect tab.texts(css(".slack span")) == ["Needs 3 of 4 present", "1 can be away"]
+
+    tab.click("Delete Front desk")
+    tab.click(css("dialog .danger"))
+    expect tab.is_visible("No teams yet")
+  })
+}
+
+test "a team can't count someone twice or someone unknown, or take another's name" {
+  play(() => {
+    (manager, ann) = (signed_in("manager"), invited("Ann").id)
+    _ = add_team(manager, "Front desk", 1, [ann])
+    expect add_team(manager, "front DESK", 1, [ann]) fails e
+      and e.message.contains("already a team")
+    expect add_team(manager, "Keys", 1, [ann, "ghost"]) fails e and e.kind is :invalid
+
+    twice = `{"details":{"name":"Keys","minimum":2,"members":["ID","ID"]}}`.replace("ID", ann)
+    expect manager.post("/_calls/teams/add", twice).contains("List each member only once.")
+  })
+}
+
+test "a team that another manager has changed isn't overwritten or deleted unseen" {
+  play(() => {
+    (manager, ann, bo) = (signed_in("manager"), invited("Ann", :manager), invited("Bo"))
+    id = add_team(manager, "Front desk", 1, [ann.id, bo.id])
+    seen = first_team(manager)
+    raise = Edit.of(seen.details, Details { ..seen.details, minimum: 2 })
+    rename = Edit.of(seen.details, Details { ..seen.details, name: "Desk" })
+    _ = ann.client.send(Server.teams.update(id, raise))
+    expect manager.send(Server.teams.update(id, rename)) fails e and e.code == "changed_elsewhere"
+    expect manager.send(Server.teams.delete(Seen.of(seen))) fails e
+      and e.code == "changed_elsewhere"
+  })
+}
+
+test "someone who leaves, or whose invitation is withdrawn, no longer counts as cover" {
+  play(() => {
+    (manager, ann, bo) = (signed_in("manager"), invited("Ann").id, invited("Bo").id)
+    manager.send(Server.people.invite("Cy", "cy@example.com", :employee))
+    cy = id_of(manager, "Cy")
+    _ = add_team(manager, "Front desk", 2, [ann, bo, cy])
+    manager.send(Server.people.set_has_left(ann, true))
+    manager.send(Server.people.withdraw(cy))
+    expect first_team(manager).details.members == [bo]
+    expect add_team(manager, "Keys", 1, [ann]) fails e
+      and e.message.contains("no longer works here")
   })
 }

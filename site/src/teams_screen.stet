@@ -1,12 +1,95 @@
 // The manager's list of teams.
-import ../../src/teams
+import avatar { Avatar }
+import calls
+import icons { Icon }
+import widgets/dialog
+import ../../src/teams { ListedTeam, Member }
 import ./layout { Shell }
+import ./team_dialogs { EditTeamDialog, NewTeamDialog }
 
 view TeamsScreen() at "/teams" in Shell {
-  live listed = await Server.teams.list()
+  live overview = await Server.teams.overview()
+  var is_adding = false
 
   <title>"Teams"</title>
-  <h1>"Teams"</h1>
-  if @listed.is_empty() { <p class="empty">"No teams yet"</p> }
-  for entry in @listed { <p>{entry.details.name}</p> }
+  <header>
+    <hgroup>
+      <h1>"Teams"</h1>
+      <p>"Leave is approved only if every team that the person is in keeps its minimum."</p>
+    </hgroup>
+    <button class="primary" on.click={@is_adding = true}>
+      <Icon name={icons.plus}/>"New team"
+    </button>
+  </header>
+  if @overview.teams.is_empty() {
+    <div class="empty">
+      <Icon name={icons.shield_check}/>
+      <h2>"No teams yet"</h2>
+      <p>"Add one for each job that has to be covered, such as the front desk or first aid."</p>
+    </div>
+  }
+  <div class="teams">
+    for team in @overview.teams { <TeamCard team={team} people={@overview.people}/> }
+  </div>
+  if @is_adding {
+    <NewTeamDialog people={@overview.people} on.close={@is_adding = false}/>
+  }
+}
+
+view TeamCard(team: ListedTeam, people: [Member]) {
+  live name = team.details.name
+  live members = people.filter(person => team.details.members.has(person.id))
+  live decision = calls.deciding_on(team)
+  var is_editing = false
+
+  fn delete() {
+    detail = "Leave will no longer be checked against this team."
+    if await dialog.confirm("Delete {@name}?", detail, accept: "Delete", is_destructive: true) {
+      await Server.teams.delete(@decision.seen)
+    }
+  }
+
+  <article class="card stack team">
+    <div class="row">
+      <h2>{@name}</h2>
+      <button
+        class="ghost icon end"
+        aria-label="Edit {@name}"
+        data-tip="Edit"
+        on.click={@is_editing = true}
+      >
+        <Icon name={icons.pencil}/>
+      </button>
+      <button
+        class="ghost icon"
+        aria-label="Delete {@name}"
+        data-tip="Delete"
+        on.click={await delete()}
+      >
+        <Icon name={icons.trash_2}/>
+      </button>
+    </div>
+    <Slack size={@members.size} minimum={team.details.minimum}/>
+    <ul class="members">
+      for member in @members {
+        <li><Avatar name={member.name}/><span class="name">{member.name}</span></li>
+      }
+    </ul>
+  </article>
+  if @is_editing {
+    <EditTeamDialog team={team} people={people} on.close={@is_editing = false}/>
+  }
+}
+
+view Slack(size: Int, minimum: Int) {
+  <p class="row slack">
+    <span>"Needs {minimum} of {size} present"</span>
+    if size > minimum {
+      <span class="badge success">"{size - minimum} can be away"</span>
+    } else if size == minimum {
+      <span class="badge warning">"Nobody can be away"</span>
+    } else {
+      <span class="badge danger">"Short every day"</span>
+    }
+  </p>
 }
