@@ -1,12 +1,25 @@
 // Signing in, and a user's own account.
+import calls { Edit }
 import server/backend { Password, Session, User }
 import ./access
 import ./state { database, State }
 
-pub data Me { name: Text, is_manager: Bool }
+pub type UserName = state.UserName
+
+pub data Me { name: UserName, is_manager: Bool }
 
 export query me(user: User, db: State) -> Me {
-  Me { name: db.name_of(user.id), is_manager: access.is_manager(user) }
+  Me { name: own_name(db, user), is_manager: access.is_manager(user) }
+}
+
+export mutation rename(user: User, edit db: State, change: Edit<UserName>) -> UserName {
+  name = change.over(own_name(db, user))
+  _ = db.people.update(user.id, person => { person.name = name })
+  name
+}
+
+fn own_name(db: State, user: User) -> UserName {
+  db.people.get(user.id)?.name else panic("every account is added with a name")
 }
 
 export mutation sign_in(edit session: Session, email: Text, password: Password) by anyone {

@@ -39,3 +39,12 @@ test "signing in takes the right password, which its owner can change" with scen
     expect tab.is_visible("Your password has been changed.")
   })
 }
+
+test "a person changes their own name" with scenarios, test_tabs {
+  play(() => {
+    tab = signed_in("manager").open_tab("/account")
+    tab.type("Your name", "Maya Okafor")
+    tab.click("Save name")
+    expect tab.has_text("Account", "Maya Okafor")
+  })
+}

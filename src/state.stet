@@ -1,5 +1,7 @@
 // What the server saves, and the rules that it follows. Rows are held in memory, and each change is
 // synced to a log on disk before the reply is sent.
+import time { Date }
+import tzdata
 import unicode
 import server/members
 import server/saved_state
@@ -26,9 +28,16 @@ pub data Team { name: TeamName, minimum: Minimum, members: MemberIds }
 pub type State {
   pub people: store.Table<Text, Person> = store.Table(),  // by account id
   pub teams: store.Table<Text, Team> = store.Table(),     // by id
+  pub time_zone: Text = "UTC",
 }
 
 pub State is store.Tables
+
+// The date at the workplace.
+pub fn State.today(self, now: Moment) -> Date {
+  zone = tzdata.load(@time_zone) else panic("only a known zone is saved")
+  zone.to_local(now).date
+}
 
 pub fn State.name_of(self, person_id: Str) -> Text { @people.get(person_id)?.name else "" }
 
@@ -59,11 +68,12 @@ pub State is saved_state.Stored {
   // This runs after every change, whichever mutation made it. If a rule is broken, nothing is
   // saved.
   fn rules(before: State, after: State, edit tx: saved_state.Tx) {
-    State { people, teams } = after
+    State { people, teams, time_zone } = after
     is_manager = roles.with_rank(tx.role) is :manager
 
     is_same_setup = teams.all_changes(before.teams, (_, _, _) => false)
       and people.all_changes(before.people, (id, _, _) => id == tx.user_id)
+      and time_zone == before.time_zone
     tx.guard_rule("only a manager changes how the workplace is set up", is_manager or is_same_setup)
   }
 }

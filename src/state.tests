@@ -23,3 +23,12 @@ test "only a manager can change a team" {
   expect is_allowed("bo", Role.manager.rank(), current => current.teams.put("desk", desk))
   expect not is_allowed("ann", current => current.teams.put("desk", desk))
 }
+
+test "only a manager can set the time zone" {
+  expect not is_allowed("ann", current => { current.time_zone = "Asia/Tokyo" })
+}
+
+test "today is the date at the workplace" {
+  expect "{State {}.today(Moment.epoch())}" == "1970-01-01"
+  expect "{State { time_zone: "America/Denver" }.today(Moment.epoch())}" == "1969-12-31"
+}

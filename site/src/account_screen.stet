@@ -1,19 +1,86 @@
-// A user's own account.
+// A person's own name and password, and for a manager, the workplace's time zone.
+import editing { Draft }
+import text_search
+import widgets/combobox
+import widgets/toasts
 import ../../src/account
+import ../../src/workplace { TimeZones }
 import ./layout { Field, Shell }
 
 view AccountScreen() at "/account" in Shell {
-  var is_changed = false
+  live me = await Server.account.me()
 
-  <title>"Your account"</title>
-  <h1>"Your account"</h1>
+  <title>"Settings"</title>
+  <div class="stack settings">
+    <h1>"Settings"</h1>
+    <NameForm name={@me.name}/>
+    if @me.is_manager { <WorkplaceSettings/> }
+    <PasswordForm/>
+  </div>
+}
+
+view NameForm(name: account.UserName) {
+  var draft = Draft.of(name)
+
+  <form
+    class="card"
+    edits={edit @draft}
+    key={1}
+    on.submit={
+      await Server.account.rename(form)
+      toasts.show("Your name has been saved.", kind: :success)
+    }
+  >
+    <Field label="Your name" value={edit @draft} required autocomplete="name"/>
+    <footer><button>"Save name"</button></footer>
+  </form>
+}
+
+view WorkplaceSettings() {
+  live zones = Server.workplace.time_zones()
+
+  if @zones is some(zones) { <TimeZoneForm zones={zones}/> }
+}
+
+view TimeZoneForm(zones: TimeZones) {
+  var draft = Draft.of(zones.chosen)
+  live matches =
+    zones.all.filter(name => text_search.contains(name, @draft.text().replace(" ", "_")))
+
+  <form
+    class="card"
+    edits={edit @draft}
+    key={1}
+    on.submit={
+      await Server.workplace.set_time_zone(form)
+      toasts.show("The time zone has been saved.", kind: :success)
+    }
+  >
+    <div class="stack" style.--gap="0.375rem">
+      <label for="zone">"Time zone"</label>
+      <combobox.Combobox
+        id="zone"
+        form-part={edit @draft}
+        text={@draft.text()}
+        options={@matches}
+        on.input={@draft.set(value)}
+        on.pick={@draft.set(value)}
+      >
+        view row(name) { {name} }
+      </combobox.Combobox>
+      <small class="muted">"For the whole workplace. Leave begins at midnight here."</small>
+    </div>
+    <footer><button>"Save time zone"</button></footer>
+  </form>
+}
+
+view PasswordForm() {
   <form
     class="card"
     on.submit={
-      @is_changed = false
       await Server.account.change_password(form)
       form.reset()
-      @is_changed = true
+      toasts.show("Your password has been changed.", kind: :success)
     }
   >
     <Field
@@ -30,9 +97,6 @@ view AccountScreen() at "/account" in Shell {
       required
       autocomplete="new-password"
     />
-    <button class="primary">"Change password"</button>
-    <p role="status">
-      if @is_changed { "Your password has been changed." }
-    </p>
+    <footer><button>"Change password"</button></footer>
   </form>
 }
