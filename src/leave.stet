@@ -1,0 +1,51 @@
+// One person's approved leave, and the allowance that pays for it. A balance is never saved, but is
+// worked out from these, so it can't drift.
+import time { Date }
+import ../share/periods { Period }
+
+// No year has more than 262 weekdays.
+pub type Days = Int where 0 <= it <= 262, "Enter a number of days from 0 to 262."
+
+// `days` is for the `year` in which this was set. It's apart from later years' so that a newcomer
+// can have part of a year, and so that days can be carried over once.
+pub data Allowance { year: Int, days: Days, later_days: Days }
+
+pub fn Allowance.days_in(self, year: Int) -> Days {
+  if year > @year { @later_days } else { @days }
+}
+
+pub data Leave { periods: List<Period> = [] }
+
+pub fn Leave.has(self, day: Date) -> Bool { @periods.any(period => period.has(day)) }
+
+pub fn Leave.cost_in(self, year: Int) -> Int { @periods.sum(period => period.cost_in(year)) }
+
+pub fn Leave.add(edit self, period: Period) {
+  claim @periods == (old @periods) + [period]
+  claim every year: Int {
+    @cost_in(year) == (old self).cost_in(year) + period.cost_in(year)
+  }
+
+  claim every day: Date { @has(day) == ((old self).has(day) or period.has(day)) }
+
+  @periods.push(period)
+}
+
+pub fn Leave.remove(edit self, period: Period) {
+  claim every year: Int {
+    @cost_in(year) == (old self).cost_in(year) - period.cost_in(year)
+  }
+
+  claim every other in old @periods { other == period or @periods.has(other) }
+  claim every other in @periods { (old @periods).has(other) }
+
+  position = @periods.find(period) else panic("only leave that was added is removed")
+  _ = @periods.remove(position)
+}
+
+// Returns a year whose leave costs more than `allowance` gives. Years before it was set are over.
+pub fn Leave.overdrawn_year(self, allowance: Allowance) -> Int? {
+  @periods
+    .flat_map(period => period.years())
+    .first_where(year => year >= allowance.year and @cost_in(year) > allowance.days_in(year))
+}
