@@ -15,3 +15,11 @@
 .sign-in-again[open] { display: grid; gap: 1rem }
 .sign-in-again > .row { order: -1 }
 .sign-in-again::backdrop { background: var(--background) }
+
+/* Two fields side by side. */
+.pair { display: grid; grid-template-columns: repeat(2, minmax(0, 1fr)); gap: 0.75rem }
+
+/* An avatar, beside a name that has a line under it. */
+.person { display: flex; gap: 0.625rem; align-items: center }
+.person strong { font-weight: 550 }
+.person small { display: block; color: var(--muted-foreground); font-weight: 400 }

@@ -3,7 +3,7 @@ import server/scenarios { anonymous }
 import server/two_worlds
 import ./account { signed_in }
 import ./main { play }
-import ./people { invited }
+import ./people { Invitation, invitation, invited }
 
 // This fails if a user can see or change what's another's, or use what's only for managers. It
 // finds each export by itself.
@@ -21,8 +21,11 @@ test "only a manager can tell what someone's email address is" with scenarios {
     _ = worlds.secretly_either(
       owner: manager,
       outsiders: [bo, anonymous()],
-      () => manager.post_call(Server.people.invite("Ann", "ann@example.com", :employee)),
-      () => manager.post_call(Server.people.invite("Ann", "amy@example.com", :employee)),
+      () => manager.post_call(Server.people.invite(invitation("Ann"))),
+      () => manager.post_call(Server.people.invite(Invitation {
+        ..invitation("Amy"),
+        name: "Ann",
+      })),
     )
   })
 }
@@ -31,11 +34,17 @@ test "only a manager can tell what someone's email address is" with scenarios {
 fn set_up_users(name: Str) -> Customer {
   (user, signed_out, manager) = (invited(name), invited("old-{name}").client, signed_in("manager"))
   expect signed_out.post("/_calls/sign_out", "").status() == 204
+
+  // The test copies the first change of role that it sees. If that were the leaver's, the copy
+  // would sign them out before their turn.
+  _ = invited("spare-{name}", :manager)
   leaver = invited("left-{name}", :manager)
   Customer {
     people: [user.client],
     staff: [copy manager],  // They may see every user's data.
-    staff_only: ["/_calls/people/*", "/_calls/teams/*", "/_calls/workplace/*"],
+    staff_only: [
+      "/_calls/balances/*", "/_calls/people/*", "/_calls/teams/*", "/_calls/workplace/*",
+    ],
     refused: [(signed_out, "/_calls/account/me")],
     leavers: [(leaver.client, manager.new_call(Server.people.set_has_left(leaver.id, true)))],
   }

@@ -3,13 +3,19 @@
 //
 // Nothing here sets a password or an address, since whoever can do that can sign in as anyone, and
 // read what's private to them. People choose their own passwords, by a link that's mailed to them.
-import server/backend { After, Staff, Tx }
+import calls
+import fields
+import server/backend { After, Now, Staff, Tx, User }
 import server/members
 import server/password_reset
 import ./account_mail
-import ./roles
+import ./balances { Balance }
+import ./leave { Allowance, Days }
 import ./roles { Role }
 import ./state { database, Person, State, UserName }
+
+// The first manager has nobody to give them an allowance, so they start with this one.
+const first_allowance = 25
 
 // If the role went to whoever came first, a stranger could take over a new server. If no manager
 // can sign in, a new ADMIN_EMAIL adds another.
@@ -20,9 +26,18 @@ pub fn add_first_manager() {
     database,
     Role.manager.rank(),
     (draft, manager) => {
-      draft.state.people.insert(manager.id, Person { name: "Manager" })
+      year = draft.state.today(draft.tx.now).year
+      allowance = Allowance { year, days: first_allowance, later_days: first_allowance }
+      add_person(edit draft.state, manager.id, "Manager", allowance) catch _ {
+        panic("a new account has no leave to pay for")
+      }
     },
   )
+}
+
+fn add_person(edit db: State, id: Str, name: UserName, allowance: Allowance) {
+  db.people.put(id, Person { name })
+  balances.save_allowance(edit db, id, allowance)
 }
 
 pub data ListedPerson {
@@ -33,10 +48,16 @@ pub data ListedPerson {
   is_invited: Bool,
   has_left: Bool,
   is_you: Bool,
+  teams: Text,
+  this_year: Balance,
+  next_year: Balance,
 }
 
-export query list(staff: Staff) -> List<ListedPerson> {
+pub ListedPerson is fields.Fields
+
+export query list(staff: Staff, now: Now) -> List<ListedPerson> {
   db = database.state()
+  (user, year) = (User.of_staff(staff), db.today(now).year)
   database.members().list().items.map(member => ListedPerson {
     id: member.id,
     name: db.name_of(member.id),
@@ -45,24 +66,41 @@ export query list(staff: Staff) -> List<ListedPerson> {
     is_invited: member.invited,
     has_left: member.disabled,
     is_you: member.id == staff.id,
+    teams: db.teams_of(member.id).map(team => Text(team.name)).join(", "),
+    this_year: balances.balance(db, user, member.id, year),
+    next_year: balances.balance(db, user, member.id, year + 1),
   })
 }
 
-// Adds a member, and mails them a link. Until they've used it, inviting them again sends a new one.
-// Checking the mail settings needs a port, which a transaction can't use. So this returns `After`,
-// and Invitation's `save` is the transaction.
-export mutation invite(_: Staff, name: UserName, email: Text, role: Role) -> After<Invitation, ()> {
-  account_mail.check_can_send()
-  After(Invitation { name, email, role })
-}
+pub data Invitation { name: UserName, email: Text, days: Days, later_days: Days }
 
-data Invitation { name: UserName, email: Text, role: Role }
+// Adds an employee, and mails them a link. Checking the mail settings needs a port, which a
+// transaction can't use. So this returns `After`, and Invitation's `save` is the transaction.
+export mutation invite(_: Staff, invitation: Invitation) -> After<Invitation, ()> {
+  account_mail.check_can_send()
+  After(invitation)
+}
 
 Invitation is backend.Change {
   fn save(self, staff: Staff, edit db: State, edit tx: Tx) {
     member = password_reset.invite(edit tx, @email, members.as_staff(staff), database)
-    members.set_role(edit tx, member.id, @role.rank(), members.as_staff(staff), database)
-    db.people.put(member.id, Person { name: @name })
+    allowance = Allowance { year: db.today(tx.now).year, days: @days, later_days: @later_days }
+    add_person(edit db, member.id, @name, allowance)
+  }
+}
+
+// Replaces the link of someone who hasn't used theirs.
+export mutation invite_again(_: Staff, id: Text) -> After<Reminder, ()> {
+  account_mail.check_can_send()
+  After(Reminder { id })
+}
+
+data Reminder { id: Text }
+
+Reminder is backend.Change {
+  fn save(self, staff: Staff, edit _db: State, edit tx: Tx) {
+    member = tx.members.get(@id) else fail calls.not_found("That invitation has been withdrawn.")
+    _ = password_reset.invite(edit tx, member.name, members.as_staff(staff), database)
   }
 }
 
@@ -71,6 +109,7 @@ export mutation withdraw(staff: Staff, edit db: State, edit tx: Tx, id: Text) {
   members.withdraw_invitation(edit tx, id, members.as_staff(staff), database)
   take_off_teams(edit db, id)
   db.people.remove(id)
+  db.allowances.remove(id)
 }
 
 export mutation set_role(staff: Staff, edit _db: State, edit tx: Tx, id: Text, role: Role) {

@@ -1,3 +1,4 @@
+import test_tabs { css }
 import server/scenarios { TestClient, anonymous, checkpoint }
 import ./account { mailed_code, signed_in }
 import ./main { play }
@@ -9,12 +10,18 @@ with scenarios
 
 pub data Colleague { client: TestClient, id: Text }
 
+pub fn invitation(name: Str) -> Invitation {
+  Invitation { name, email: "{name.lower_ascii()}@example.com", days: 20, later_days: 25 }
+}
+
 // Returns someone whom the manager has invited, and who has signed in.
 pub fn invited(name: Str, role: Role = :employee) -> Colleague {
   (manager, since) = (signed_in("manager"), checkpoint())
-  manager.send(Server.people.invite(name, "{name.lower_ascii()}@example.com", role))
+  manager.send(Server.people.invite(invitation(name)))
   anonymous().send(Server.reset.set_password(mailed_code(name, since), "a-password"))
-  Colleague { client: signed_in(name), id: id_of(manager, name) }
+  id = id_of(manager, name)
+  if role is :manager { manager.send(Server.people.set_role(id, role)) }
+  Colleague { client: signed_in(name), id }
 }
 
 pub fn id_of(manager: TestClient, name: Str) -> Text {
@@ -26,7 +33,7 @@ test "an employee can't invite anyone, give a role or remove anyone" {
   play(() => {
     (ann, bo) = (invited("Ann"), invited("Bo"))
     for call in [
-      Server.people.invite("Cy", "cy@example.com", :employee),
+      Server.people.invite(invitation("Cy")),
       Server.people.set_role(ann.id, :manager),
       Server.people.set_has_left(bo.id, true),
       Server.people.withdraw(bo.id),
@@ -44,5 +51,48 @@ test "a manager can demote or remove another, even the first, but not themselves
     ann.send(Server.people.set_has_left(id_of(ann, "Manager"), true))
     expect first.send(Server.people.list()) fails e and e.kind is :signed_out
     expect ann.send(Server.people.set_has_left(id, true)) fails e and e.kind is :forbidden
+  })
+}
+
+test "a manager invites someone, sets their allowance, promotes them and removes them"
+    with test_tabs {
+  play(() => {
+    (tab, since) = (signed_in("manager").open_tab("/people"), checkpoint())
+    tab.click("Invite")
+    tab.type("Their name", "Ann")
+    tab.type("Their email", "ann@example.com")
+    tab.type("Days off in 2027", "12")
+    tab.type("Days in each later year", "24")
+    tab.click("Send invitation")
+    expect tab.texts(css("tbody tr:first-child td"))[2..6] == ["12", "0", "12", "24"]
+    expect tab.is_visible("Invited")
+    anonymous().send(Server.reset.set_password(mailed_code("Ann", since), "a-password"))
+    ann = signed_in("Ann")
+
+    tab.reload()
+    tab.click("Change Ann")
+    tab.click("Set allowance")
+    tab.type("Days off in 2027", "300")
+    tab.click("Save")
+    expect tab.is_visible("Enter a number of days from 0 to 262.")
+    tab.type("Days off in 2027", "15")
+    tab.click("Save")
+    expect tab.texts(css("tbody tr:first-child td"))[2..6] == ["15", "0", "15", "24"]
+
+    for button in ["Change Ann", "Make a manager", "Make manager"] { tab.click(button) }
+    expect ann.send(Server.people.list()).size == 2
+    for button in ["Change Ann", "Mark as having left", "Remove"] { tab.click(button) }
+    expect ann.send(Server.people.list()) fails e and e.kind is :signed_out
+  })
+}
+
+test "a new link replaces an invitation's first one" {
+  play(() => {
+    (manager, start) = (signed_in("manager"), checkpoint())
+    manager.send(Server.people.invite(invitation("Ann")))
+    (first_code, since) = (mailed_code("Ann", start), checkpoint())
+    manager.send(Server.people.invite_again(id_of(manager, "Ann")))
+    expect anonymous().send(Server.reset.set_password(first_code, "a-password")) fails _
+    anonymous().send(Server.reset.set_password(mailed_code("Ann", since), "a-password"))
   })
 }

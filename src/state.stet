@@ -4,9 +4,12 @@ import time { Date }
 import tzdata
 import unicode
 import server/members
+import server/private_rows { Private }
 import server/saved_state
 import server/store
+import ./leave { Allowance, Leave }
 import ./roles { Role }
+import ./rules
 
 // A form shows the message that follows each `where`.
 pub type UserName = Text
@@ -26,8 +29,12 @@ pub type MemberIds = List<Text> where Set.of(it).size == it.size, "List each mem
 pub data Team { name: TeamName, minimum: Minimum, members: MemberIds }
 
 pub type State {
-  pub people: store.Table<Text, Person> = store.Table(),  // by account id
-  pub teams: store.Table<Text, Team> = store.Table(),     // by id
+  pub people: store.Table<Text, Person> = store.Table(),                  // by account id
+  pub teams: store.Table<Text, Team> = store.Table(),                     // by id
+  pub allowances: store.Table<Text, Private<Allowance>> = store.Table(),  // by account id
+
+  // By account id. This isn't private, since checking one person's dates reads their teammates'.
+  pub leave: store.Table<Text, Leave> = store.Table(),
   pub time_zone: Text = "UTC",
 }
 
@@ -40,6 +47,12 @@ pub fn State.today(self, now: Moment) -> Date {
 }
 
 pub fn State.name_of(self, person_id: Str) -> Text { @people.get(person_id)?.name else "" }
+
+pub fn State.leave_of(self, person_id: Str) -> Leave { @leave.get(person_id) else Leave {} }
+
+pub fn State.teams_of(self, person_id: Str) -> List<Team> {
+  @teams.all().values().filter(team => team.members.has(person_id))
+}
 
 pub fn State.works_here(self, person_id: Str) -> Bool { @people.get(person_id)?.has_left == false }
 
@@ -68,12 +81,20 @@ pub State is saved_state.Stored {
   // This runs after every change, whichever mutation made it. If a rule is broken, nothing is
   // saved.
   fn rules(before: State, after: State, edit tx: saved_state.Tx) {
-    State { people, teams, time_zone } = after
-    is_manager = roles.with_rank(tx.role) is :manager
+    // A new table won't compile until it's listed here, as a reminder to give it a rule.
+    State { people: _, teams: _, allowances: _, leave: _, time_zone: _ } = after
+    is_manager = tx.role >= Role.manager.rank()
 
-    is_same_setup = teams.all_changes(before.teams, (_, _, _) => false)
-      and people.all_changes(before.people, (id, _, _) => id == tx.user_id)
-      and time_zone == before.time_zone
-    tx.guard_rule("only a manager changes how the workplace is set up", is_manager or is_same_setup)
+    kept_setup = tx.keeps_rule(
+      "only a manager changes teams, allowances, other people or the time zone",
+      is_manager or rules.is_same_setup(before, after, tx.user_id),
+    )
+    proved require kept_setup
+
+    kept_paid_for = tx.keeps_rule(
+      "no allowance is cut below what's been approved",
+      rules.allowances_pay_for_leave(before, after),
+    )
+    proved require kept_paid_for
   }
 }

@@ -2,7 +2,7 @@ import test_tabs { BrowserTab, css, role }
 import server/scenarios { TestClient }
 import ./account { signed_in }
 import ./main { play }
-import ./people { id_of, invited }
+import ./people { id_of, invitation, invited }
 
 with scenarios
 
@@ -77,7 +77,7 @@ test "a team that another manager has changed isn't overwritten or deleted unsee
 test "someone who leaves, or whose invitation is withdrawn, no longer counts as cover" {
   play(() => {
     (manager, ann, bo) = (signed_in("manager"), invited("Ann").id, invited("Bo").id)
-    manager.send(Server.people.invite("Cy", "cy@example.com", :employee))
+    manager.send(Server.people.invite(invitation("Cy")))
     cy = id_of(manager, "Cy")
     _ = add_team(manager, "Front desk", 2, [ann, bo, cy])
     manager.send(Server.people.set_has_left(ann, true))

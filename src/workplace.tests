@@ -14,13 +14,13 @@ test "a manager chooses the time zone from those that exist" with test_tabs {
   play(() => {
     manager = signed_in("manager")
     tab = manager.open_tab("/account")
-    tab.type("Time zone", "new york")
-    tab.click("Save time zone")
-    expect tab.is_visible("Choose a time zone from the list.")
     tab.type("Time zone", "new yor")
     tab.click(role(:option, "America/New_York"))
     tab.click("Save time zone")
     expect manager.send(Server.workplace.time_zones()).chosen == "America/New_York"
+    tab.type("Time zone", "Atlantis")
+    tab.click("Save time zone")
+    expect tab.is_visible("Choose a time zone from the list.")
   })
 }
 

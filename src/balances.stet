@@ -1,0 +1,44 @@
+// How much leave each person has left, and the allowances that managers give them.
+import calls { Edit }
+import server/backend { Now, Staff, User }
+import server/private_rows { Private }
+import ../share/wording
+import ./access
+import ./leave { Allowance, Days }
+import ./state { State }
+
+pub data Balance { year: Int, allowance: Days, approved: Int, left: Int }
+
+// An allowance as a manager's form has it. `year` is the current one.
+pub data Grant { year: Int, days: Days, later_days: Days }
+
+pub fn balance(db: State, user: User, person_id: Str, year: Int) -> Balance {
+  allowance = access.allowance(db, user, person_id).days_in(year)
+  approved = db.leave_of(person_id).cost_in(year)
+  Balance { year, allowance, approved, left: allowance - approved }
+}
+
+export mutation set_allowance(
+  staff: Staff,
+  now: Now,
+  edit db: State,
+  id: Text,
+  change: Edit<Grant>,
+) -> Grant {
+  year = db.today(now).year
+  saved = access.allowance(db, User.of_staff(staff), id)
+  current = Grant { year, days: saved.days_in(year), later_days: saved.days_in(year + 1) }
+  Grant { days, later_days, .. } = change.over(current)
+  save_allowance(edit db, id, Allowance { year, days, later_days })
+  Grant { year, days, later_days }
+}
+
+pub fn save_allowance(edit db: State, person_id: Str, allowance: Allowance) {
+  approved = db.leave_of(person_id)
+  if approved.overdrawn_year(allowance) is some(year) {
+    cost = wording.days(approved.cost_in(year))
+    fail calls.invalid("They already have {cost} approved in {year}, so allow at least that many.")
+  }
+
+  db.allowances.put(person_id, Private(person_id, allowance))
+}
