@@ -38,3 +38,4 @@ The brief doesn't settle these. Each says what the app does today.
 - A team is saved only with a name of its own, and a minimum from 1 up to its size.
 - An allowance is a number of whole days for this year, and another for each later year. Unused days don't carry over by themselves. The first manager starts with 25.
 - "Today" is the date in the workplace's time zone, which is UTC until a manager sets it.
+- Leave is in whole days, from today to the end of next year.

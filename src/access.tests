@@ -36,7 +36,7 @@ fn set_up_users(name: Str) -> Customer {
   expect signed_out.post("/_calls/sign_out", "").status() == 204
 
   // The test copies the first change of role that it sees. If that were the leaver's, the copy
-  // would sign them out before their turn.
+  // would demote them before their turn.
   _ = invited("spare-{name}", :manager)
   leaver = invited("left-{name}", :manager)
   Customer {

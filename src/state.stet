@@ -50,6 +50,10 @@ pub fn State.name_of(self, person_id: Str) -> Text { @people.get(person_id)?.nam
 
 pub fn State.leave_of(self, person_id: Str) -> Leave { @leave.get(person_id) else Leave {} }
 
+pub fn State.is_away(self, person_id: Str, day: Date) -> Bool {
+  @leave.read(person_id, approved => approved.has(day)) else false
+}
+
 pub fn State.teams_of(self, person_id: Str) -> List<Team> {
   @teams.all().values().filter(team => team.members.has(person_id))
 }

@@ -1,0 +1,78 @@
+// Decides whether someone can have the dates that they want. The planner, the suggestions and
+// approval all ask `problems`, so they can't disagree.
+import time { Date }
+import ../share/periods { Period }
+import ../share/wording
+import ./cover { Shortfall }
+import ./leave { Allowance }
+import ./state { State }
+
+// Someone who wants leave. `waiting` has the dates of their other requests that await an answer.
+pub data Applicant { id: Text, today: Date, allowance: Allowance, waiting: List<Period> = [] }
+
+// What some dates would take from one year's allowance, which has `left` days before that.
+pub data Charge { year: Int, cost: Int, left: Int }
+
+pub type Problem =
+  | in_the_past
+  | too_far_ahead(last_year: Int)
+  | no_weekdays
+  | already_off(Period)
+  | already_asked(Period)
+  | over_allowance(Charge)
+  | short(Shortfall)
+
+// Leave can be planned for this year and the next.
+pub fn last_year(today: Date) -> Int { today.year + 1 }
+
+pub fn problems(db: State, applicant: Applicant, period: Period) -> List<Problem> {
+  if date_problem(applicant.today, period) is some(problem) { return [problem] }
+  short = cover.shortfalls(db, applicant.id, period).map(shortfall => Problem.short(shortfall))
+  own_problems(db, applicant, period) + short
+}
+
+// This comes before any other check, since the rest go through the days one by one.
+pub fn date_problem(today: Date, period: Period) -> Problem? {
+  if period.first < today { return :in_the_past }
+  if period.last.year > last_year(today) { return :too_far_ahead(last_year(today)) }
+  if period.cost() == 0 { return :no_weekdays }
+  none
+}
+
+// The problems that have nothing to do with anyone else's leave.
+pub fn own_problems(db: State, applicant: Applicant, period: Period) -> List<Problem> {
+  if db.leave_of(applicant.id).periods.first_where(other => other.overlaps(period)) is some(other) {
+    return [:already_off(other)]
+  }
+
+  if applicant.waiting.first_where(other => other.overlaps(period)) is some(other) {
+    return [:already_asked(other)]
+  }
+
+  charges(db, applicant, period)
+    .filter(charge => charge.cost > charge.left)
+    .map(charge => Problem.over_allowance(charge))
+}
+
+pub fn charges(db: State, applicant: Applicant, period: Period) -> List<Charge> {
+  approved = db.leave_of(applicant.id)
+  period.years().map(year => Charge {
+    year,
+    cost: period.cost_in(year),
+    left: applicant.allowance.days_in(year) - approved.cost_in(year),
+  })
+}
+
+// Both the employee and the manager read these, so they don't say "you".
+pub fn Problem.sentence(self) -> Text {
+  match self {
+    :in_the_past => "The first day has already passed."
+    :too_far_ahead(year) => "Leave can be planned up to the end of {year}."
+    :no_weekdays => "That's a weekend, which needs no leave."
+    :already_off(other) => "That overlaps the leave approved for {wording.period(other)}."
+    :already_asked(other) => "That overlaps the request for {wording.period(other)}."
+    :over_allowance(Charge { year, cost, left }) =>
+      "That takes {wording.days(cost)} from the {year} allowance, which has {left} left."
+    :short(Shortfall { team, minimum, days, fewest }) => "{team} would be short on {wording.runs(days)}. It needs {minimum}, and would be down to {fewest}."
+  }
+}

@@ -1,0 +1,21 @@
+// Who is left in a team on a given day.
+import time { Date }
+import ../share/periods { Period }
+import ./state { State, Team }
+
+// `days` are those on which the team is below its minimum, and `fewest` are present on the worst.
+pub data Shortfall { team: Text, minimum: Int, days: List<Date>, fewest: Int }
+
+// How many of the team are present, not counting this person.
+pub fn present_without(db: State, team: Team, day: Date, person_id: Str) -> Int {
+  team.members.count(member => member != person_id and not db.is_away(member, day))
+}
+
+// The teams that would fall short if this person were away.
+pub fn shortfalls(db: State, person_id: Str, period: Period) -> List<Shortfall> {
+  db.teams_of(person_id).filter_map(team => {
+    days = period.weekdays().filter(day => present_without(db, team, day, person_id) < team.minimum)
+    fewest = try days.map(day => present_without(db, team, day, person_id)).min()
+    Shortfall { team: team.name, minimum: team.minimum, days, fewest }
+  })
+}
