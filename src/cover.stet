@@ -7,14 +7,18 @@ import ./state { State, Team }
 pub data Shortfall { team: Text, minimum: Int, days: List<Date>, fewest: Int }
 
 // How many of the team are present, not counting this person.
-pub fn present_without(db: State, team: Team, day: Date, person_id: Str) -> Int {
+fn present_without(db: State, team: Team, day: Date, person_id: Str) -> Int {
   team.members.count(member => member != person_id and not db.is_away(member, day))
+}
+
+pub fn can_spare(db: State, team: Team, day: Date, person_id: Str) -> Bool {
+  present_without(db, team, day, person_id) >= team.minimum
 }
 
 // The teams that would fall short if this person were away.
 pub fn shortfalls(db: State, person_id: Str, period: Period) -> List<Shortfall> {
   db.teams_of(person_id).filter_map(team => {
-    days = period.weekdays().filter(day => present_without(db, team, day, person_id) < team.minimum)
+    days = period.weekdays().filter(day => not can_spare(db, team, day, person_id))
     fewest = try days.map(day => present_without(db, team, day, person_id)).min()
     Shortfall { team: team.name, minimum: team.minimum, days, fewest }
   })
