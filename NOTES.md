@@ -39,3 +39,6 @@ The brief doesn't settle these. Each says what the app does today.
 - An allowance is a number of whole days for this year, and another for each later year. Unused days don't carry over by themselves. The first manager starts with 25.
 - "Today" is the date in the workplace's time zone, which is UTC until a manager sets it.
 - Leave is in whole days, from today to the end of next year.
+- A request that waits holds no cover and costs nothing, but its owner can't ask for the same days again. It expires if its first day passes unanswered.
+- Dates that would leave a team short can still be asked for, on purpose, and can be approved once there's cover. Dates over the allowance can't be asked for.
+- A weekend at either end of a request is dropped.

@@ -1,9 +1,12 @@
 // Who may see and do what. Queries and mutations get their rows from these functions, and don't
 // test the user themselves. An export that takes `Staff` is for managers alone.
 import calls
+import time { Date }
 import server/backend { User }
 import server/private_rows { Private }
+import ./checks { Applicant }
 import ./leave { Allowance }
+import ./request { Request }
 import ./roles { Role }
 import ./state { State }
 
@@ -21,4 +24,48 @@ pub fn open<T>(user: User, stored: Private<T>) -> read T? {
 pub fn allowance(db: State, user: User, person_id: Str) -> Allowance {
   stored = db.allowances.get(person_id) else fail calls.not_found()
   open(user, stored) else fail calls.not_found()
+}
+
+// A request that the user may see.
+pub data Opened { id: Text, owner: Text, request: Request }
+
+// Someone else's request gets the same answer as one that doesn't exist.
+pub fn any_request(db: State, user: User, id: Str) -> Opened {
+  if db.requests.get(id) is some(stored) and open(user, stored) is some(saved) {
+    return Opened { id, owner: stored.owner, request: saved }
+  }
+
+  fail calls.not_found("There's no such request.")
+}
+
+pub fn own_request(db: State, user: User, id: Str) -> Opened {
+  opened = any_request(db, user, id)
+  if opened.owner != user.id {
+    fail calls.forbidden("Only the person who asked can do that.")
+  }
+
+  opened
+}
+
+pub fn requests_of(db: State, user: User, person_id: Str) -> List<Opened> {
+  db.requests.all_with_key(it => it.owner, person_id).keys().map(id => any_request(db, user, id))
+}
+
+// What's needed to check a person's dates. A request isn't checked against itself, so it can be
+// left out with `apart_from`.
+pub fn applicant(
+  db: State,
+  user: User,
+  person_id: Str,
+  today: Date,
+  apart_from: Str = "",
+) -> Applicant {
+  Applicant {
+    id: person_id,
+    today,
+    allowance: allowance(db, user, person_id),
+    waiting: requests_of(db, user, person_id)
+      .filter(other => other.id != apart_from and other.request.is_open(today))
+      .map(other => other.request.period),
+  }
 }

@@ -1,5 +1,6 @@
 // Decides whether someone can have the dates that they want. The planner, the suggestions and
 // approval all ask `problems`, so they can't disagree.
+import calls
 import time { Date }
 import ../share/periods { Period }
 import ../share/wording
@@ -61,6 +62,12 @@ pub fn charges(db: State, applicant: Applicant, period: Period) -> List<Charge> 
     cost: period.cost_in(year),
     left: applicant.allowance.days_in(year) - approved.cost_in(year),
   })
+}
+
+pub fn refuse_any(found: [Problem]) {
+  if not found.is_empty() {
+    fail calls.invalid(found.map(problem => problem.sentence()).join(" "))
+  }
 }
 
 // Both the employee and the manager read these, so they don't say "you".

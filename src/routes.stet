@@ -5,6 +5,7 @@ import ./account
 import ./account_mail
 import ./balances
 import ./people
+import ./requests
 import ./reset
 import ./state { database }
 import ./teams
@@ -22,6 +23,7 @@ pub fn add(edit router: backend.Router) {
   account.add_routes(edit router)
   balances.add_routes(edit router)
   people.add_routes(edit router)
+  requests.add_routes(edit router)
   reset.add_routes(edit router)
   teams.add_routes(edit router)
   workplace.add_routes(edit router)

@@ -8,6 +8,7 @@ import server/private_rows { Private }
 import server/saved_state
 import server/store
 import ./leave { Allowance, Leave }
+import ./request { Request, RequestIndexes }
 import ./roles { Role }
 import ./rules
 
@@ -32,6 +33,7 @@ pub type State {
   pub people: store.Table<Text, Person> = store.Table(),                  // by account id
   pub teams: store.Table<Text, Team> = store.Table(),                     // by id
   pub allowances: store.Table<Text, Private<Allowance>> = store.Table(),  // by account id
+  pub requests: store.Table<Text, Private<Request>, store.InMemory, RequestIndexes> = store.Table(),
 
   // By account id. This isn't private, since checking one person's dates reads their teammates'.
   pub leave: store.Table<Text, Leave> = store.Table(),
@@ -86,7 +88,7 @@ pub State is saved_state.Stored {
   // saved.
   fn rules(before: State, after: State, edit tx: saved_state.Tx) {
     // A new table won't compile until it's listed here, as a reminder to give it a rule.
-    State { people: _, teams: _, allowances: _, leave: _, time_zone: _ } = after
+    State { people: _, teams: _, allowances: _, requests: _, leave: _, time_zone: _ } = after
     is_manager = tx.role >= Role.manager.rank()
 
     kept_setup = tx.keeps_rule(
@@ -100,5 +102,11 @@ pub State is saved_state.Stored {
       rules.allowances_pay_for_leave(before, after),
     )
     proved require kept_paid_for
+
+    kept_steps = tx.keeps_rule(
+      "a request takes only the steps that are allowed, each by the right person and in time",
+      rules.requests_follow_steps(before, after, tx.user_id, is_manager, before.today(tx.now)),
+    )
+    proved require kept_steps
   }
 }

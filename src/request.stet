@@ -1,0 +1,39 @@
+// A request for leave, as it's saved.
+import time { Date }
+import server/private_rows { Private }
+import server/store
+import ../share/periods { Period }
+
+pub type Note = Text where it.char_count() <= 500, "Keep the note to 500 characters."
+
+// A request is withdrawn while it waits, and canceled after it's been approved.
+pub type Status = waiting | approved | declined | withdrawn | canceled
+
+// Who gave a request a status, when, and what they said.
+pub data Step { status: Status, by: Text, at: Moment, note: Note }
+
+// The first of the `steps` is the asking.
+pub data Request { period: Period, status: Status = :waiting, steps: List<Step> = [] }
+
+// Once its first day has passed, a request that nobody answered has expired.
+pub fn Request.is_open(self, today: Date) -> Bool { @status is :waiting and today <= @period.first }
+
+pub fn Request.is_future_leave(self, today: Date) -> Bool {
+  @status is :approved and today < @period.first
+}
+
+pub data RequestIndexes {
+  owner: store.Index<Text>,
+  year: store.Index<Int>,
+  waiting: store.Index<Date>,  // by first day
+}
+
+pub RequestIndexes is store.Indexes<Text, Private<Request>> {
+  fn add_keys(edit self, _id: Text, stored: Private<Request>) {
+    Request { period, status, .. } = stored.read_for_index(@year)
+    @owner.add(stored.owner)
+    @year.add(period.first.year)
+    if period.last.year != period.first.year { @year.add(period.last.year) }
+    if status is :waiting { @waiting.add(period.first) }
+  }
+}

@@ -1,0 +1,76 @@
+// Asking for leave, and moving or withdrawing a request while it waits.
+import calls { Seen }
+import time { Date }
+import server/backend { Tx, User }
+import server/private_rows { Private }
+import ../share/periods { Period }
+import ./access { Opened }
+import ./checks { Applicant }
+import ./request { Note, Request, Status, Step }
+import ./state { State }
+
+// A request as someone saw it when they chose to act. Their screen may be out of date, so the page
+// sends this in place of an id.
+pub data Terms { id: Text, period: Period, status: Status }
+
+pub fn terms_of(opened: Opened) -> Terms {
+  Terms { id: opened.id, period: opened.request.period, status: opened.request.status }
+}
+
+// Dates that leave a team short can be asked for `despite_cover`, since a teammate may yet cancel.
+export mutation ask(
+  user: User,
+  edit db: State,
+  edit tx: Tx,
+  dates: Period,
+  despite_cover: Bool,
+  note: Note,
+) -> Terms {
+  applicant = access.applicant(db, user, user.id, db.today(tx.now))
+  period = accepted_dates(db, applicant, dates, despite_cover)
+  opened = Opened { id: tx.new_id(), owner: user.id, request: Request { period } }
+  save_step(edit db, tx, opened, :waiting, note)
+  terms_of(opened)
+}
+
+export mutation move_to(user: User, edit db: State, edit tx: Tx, seen: Seen<Terms>, dates: Period) {
+  today = db.today(tx.now)
+  opened = access.own_request(db, user, seen.value.id)
+  check_open(opened, seen, today)
+  applicant = access.applicant(db, user, user.id, today, apart_from: opened.id)
+  period = accepted_dates(db, applicant, dates, despite_cover: false)
+  db.requests.put(opened.id, Private(opened.owner, Request { ..opened.request, period }))
+}
+
+export mutation withdraw(user: User, edit db: State, edit tx: Tx, seen: Seen<Terms>) {
+  opened = access.own_request(db, user, seen.value.id)
+  check_open(opened, seen, db.today(tx.now))
+  save_step(edit db, tx, opened, :withdrawn, "")
+}
+
+// Returns the dates without a weekend at either end, so that leave begins on a day that costs.
+fn accepted_dates(db: State, applicant: Applicant, dates: Period, despite_cover: Bool) -> Period {
+  problems = checks.problems(db, applicant, dates)
+  checks.refuse_any(problems.filter(problem => not (despite_cover and problem is :short(_))))
+  dates.trimmed() else panic("dates with no weekday have been refused")
+}
+
+// Fails unless the request still awaits an answer, and is as the person saw it.
+pub fn check_open(opened: Opened, seen: Seen<Terms>, today: Date) {
+  status = opened.request.status
+  if status is not :waiting {
+    fail calls.invalid("This request has already been {status.name}.")
+  }
+
+  if not opened.request.is_open(today) {
+    fail calls.invalid("This request has expired, since its first day has passed.")
+  }
+
+  seen.check_unchanged(terms_of(opened), message: "The dates have changed since you saw them.")
+}
+
+// Gives a request a status, and records who did that.
+pub fn save_step(edit db: State, tx: Tx, opened: Opened, status: Status, note: Note) {
+  steps = opened.request.steps + [Step { status, by: tx.user_id, at: tx.now, note }]
+  db.requests.put(opened.id, Private(opened.owner, Request { ..opened.request, status, steps }))
+}
