@@ -34,7 +34,7 @@ The brief doesn't settle these. Each says what the app does today.
 
 ## Other rules
 - Nobody joins by themselves. A manager invites them.
-- Someone who's been invited counts as cover before they accept. Someone who has left is taken off their teams, and isn't put back if they return.
+- Someone who's been invited counts as cover before they accept. Someone who has left is taken off their teams, and their waiting requests are declined. Neither is undone if they return.
 - A team is saved only with a name of its own, and a minimum from 1 up to its size.
 - An allowance is a number of whole days for this year, and another for each later year. Unused days don't carry over by themselves. The first manager starts with 25.
 - "Today" is the date in the workplace's time zone, which is UTC until a manager sets it.

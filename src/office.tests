@@ -1,10 +1,12 @@
 // The workplace that most scenes begin with.
+import calls { ExportCall, Seen }
 import server/scenarios { TestClient }
 import ../share/periods { Period }
 import ./account { signed_in }
 import ./people { Colleague, invited }
 import ./requests { Terms }
 import ./teams { add_team }
+import ./decisions
 
 pub data Office { manager: TestClient, ann: Colleague, bo: Colleague, cy: Colleague, di: Colleague }
 
@@ -19,4 +21,15 @@ pub fn office() -> Office {
 
 pub fn asks(person: Colleague, dates: Period, despite_cover: Bool = false) -> Terms {
   person.client.send(Server.requests.ask(dates, despite_cover, ""))
+}
+
+pub fn approval(seen: Terms) -> ExportCall<()> { Server.decisions.approve(Seen.of(seen)) }
+
+pub fn canceling(seen: Terms) -> ExportCall<()> { Server.decisions.cancel(Seen.of(seen)) }
+
+// Has someone ask for leave, and the manager approve it.
+pub fn books(manager: TestClient, person: Colleague, dates: Period) -> Terms {
+  seen = asks(person, dates)
+  manager.send(approval(seen))
+  Terms { ..seen, status: :approved }
 }

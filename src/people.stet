@@ -8,9 +8,11 @@ import fields
 import server/backend { After, Now, Staff, Tx, User }
 import server/members
 import server/password_reset
+import ./access
 import ./account_mail
 import ./balances { Balance }
 import ./leave { Allowance, Days }
+import ./requests
 import ./roles { Role }
 import ./state { database, Person, State, UserName }
 
@@ -26,6 +28,7 @@ pub fn add_first_manager() {
     database,
     Role.manager.rank(),
     (draft, manager) => {
+      if draft.tx.role < Role.manager.rank() { panic("the first manager adds themselves") }
       year = draft.state.today(draft.tx.now).year
       allowance = Allowance { year, days: first_allowance, later_days: first_allowance }
       add_person(edit draft.state, manager.id, "Manager", allowance) catch _ {
@@ -121,6 +124,7 @@ export mutation set_has_left(staff: Staff, edit db: State, edit tx: Tx, id: Text
   if has_left {
     members.disable(edit tx, id, members.as_staff(staff), database)
     take_off_teams(edit db, id)
+    decline_open_requests(edit db, tx, User.of_staff(staff), id)
   } else {
     members.enable(edit tx, id, members.as_staff(staff), database)
   }
@@ -134,5 +138,14 @@ fn take_off_teams(edit db: State, person_id: Str) {
     _ = db.teams.update(team_id, team => {
       team.members = team.members.filter(id => id != person_id)
     })
+  }
+}
+
+fn decline_open_requests(edit db: State, tx: Tx, manager: User, person_id: Str) {
+  for id in db.requests.all_with_key(it => it.owner, person_id).keys() {
+    opened = access.any_request(db, manager, id)
+    if opened.request.is_open(db.today(tx.now)) {
+      requests.save_step(edit db, tx, opened, :declined, "They no longer work here.")
+    }
   }
 }

@@ -2,7 +2,8 @@
 // that one slip can't get past both.
 import time { Date }
 import server/private_rows { Private }
-import ./state { State }
+import ../share/periods { Period }
+import ./state { State, Team }
 
 // The rules have to read everyone's rows. A claim in main.stet keeps other code from reaching this.
 fn inside<T>(stored: Private<T>) -> read T {
@@ -52,5 +53,54 @@ pub fn requests_follow_steps(
       (:approved, :canceled) => (is_owner or is_manager) and today < now.period.first
       else => false
     }
+  })
+}
+
+// Tests each period that has been added to someone's leave.
+fn all_new_leave(before: State, after: State, rule: fn(Str, Period) -> Bool) -> Bool {
+  after.leave.all_changes(before.leave, (id, _, _) => {
+    earlier = before.leave_of(id).periods
+    after.leave_of(id).periods.all(period => earlier.has(period) or rule(id, period))
+  })
+}
+
+pub fn keeps_cover(before: State, after: State) -> Bool {
+  all_new_leave(before, after, (id, period) => {
+    after.teams_of(id).all(team => period.weekdays().all(day => is_staffed(after, team, day)))
+  })
+}
+
+fn is_staffed(db: State, team: Team, day: Date) -> Bool {
+  team.members.count(member => not db.leave_of(member).has(day)) >= team.minimum
+}
+
+pub fn is_affordable(before: State, after: State) -> Bool {
+  all_new_leave(before, after, (id, period) => {
+    stored = after.allowances.get(id) else return false
+    period.years().all(year => after.leave_of(id).cost_in(year) <= inside(stored).days_in(year))
+  })
+}
+
+pub fn leave_matches_requests(before: State, after: State) -> Bool {
+  after.leave.all_changes(before.leave, (id, _, _) => is_away_as_approved(after, id))
+    and after.requests.all_changes(before.requests, (_, _, stored) => {
+      is_away_as_approved(after, stored?.owner else "")
+    })
+}
+
+fn is_away_as_approved(db: State, person_id: Str) -> Bool {
+  approved = db.requests
+    .all_with_key(it => it.owner, person_id)
+    .values()
+    .filter(stored => inside(stored).status is :approved)
+    .map(stored => inside(stored).period)
+  approved.sorted_by(period => period.first)
+    == db.leave_of(person_id).periods.sorted_by(period => period.first)
+}
+
+pub fn has_no_overlaps(before: State, after: State) -> Bool {
+  after.leave.all_changes(before.leave, (id, _, _) => {
+    booked = after.leave_of(id).periods
+    booked.all(period => booked.count(other => other.overlaps(period)) == 1)
   })
 }

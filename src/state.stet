@@ -108,5 +108,26 @@ pub State is saved_state.Stored {
       rules.requests_follow_steps(before, after, tx.user_id, is_manager, before.today(tx.now)),
     )
     proved require kept_steps
+
+    kept_cover = tx.keeps_rule(
+      "new leave never takes a team below its minimum",
+      rules.keeps_cover(before, after),
+    )
+    proved require kept_cover
+
+    kept_affordable = tx.keeps_rule(
+      "nobody is given more leave than their allowance",
+      rules.is_affordable(before, after),
+    )
+    proved require kept_affordable
+  }
+
+  // These hold of all the rows, and a new release tests them on the rows that it starts with.
+  fn invariants(before: State, after: State, edit checks: saved_state.Checks) {
+    checks.guard_rule(
+      "someone is away on just the days of their approved requests",
+      rules.leave_matches_requests(before, after),
+    )
+    checks.guard_rule("nobody is charged twice for a day", rules.has_no_overlaps(before, after))
   }
 }
