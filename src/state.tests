@@ -1,32 +1,120 @@
-// These tests break each rule in `State.rules` on purpose. The mutations never do, so nothing else
-// would notice if a rule were weakened or removed. The same works for a rule that you add.
+// These tests break each rule on purpose. The mutations never do, so nothing else would notice if
+// one were weakened or removed.
+import ../share/periods { Period, march, new_year, on }
+import ./request { Status }
 
-// Returns whether the rules let `user_id` make this edit.
-fn is_allowed(user_id: Str, role: Int = 0, make_edit: fn(edit State)) -> Bool {
-  var before = State {}
-  before.people.put("ann", Person { name: "Annie" })
-  var after = copy before, tx = saved_state.fake_tx(user_id, Moment.epoch(), role)
+const five_days = Allowance { year: 2027, days: 5, later_days: 2 }
+
+// It's March 2, and the desk needs Ann or Bo. Ann's leave began today, and she has more to come.
+fn sample() -> State {
+  var db = State {}
+  for id in ["ann", "bo"] {
+    db.people.put(id, Person { name: "Someone" })
+    db.allowances.put(id, Private(id, five_days))
+  }
+
+  db.teams.put("desk", Team { name: "Desk", minimum: 1, members: ["ann", "bo"] })
+  force(edit db, "begun", "ann", march(2, 2), :approved)
+  force(edit db, "future", "ann", march(8, 9), :approved)
+  force(edit db, "fits", "bo", march(15, 19), :waiting)
+  force(edit db, "clashes", "bo", march(9, 10), :waiting)
+  force(edit db, "too long", "bo", march(22, 29), :waiting)
+  force(edit db, "too long next year", "bo", new_year, :waiting)
+  force(edit db, "expired", "bo", march(1, 1), :waiting)
+  force(edit db, "repeats", "ann", march(9, 10), :waiting)
+  db
+}
+
+// Saves a request, and the leave that goes with it, with none of the mutations' checks.
+fn force(edit db: State, id: Str, owner: Str, period: Period, status: Status) {
+  db.requests.put(id, Private(owner, Request { period, status }))
+  var approved = db.leave_of(owner)
+  if status is :approved { approved.add(period) }
+  if status is :canceled { approved.remove(period) }
+  db.leave.put(owner, approved)
+}
+
+// Returns the name of the rule that this edit breaks, or "".
+fn broken_by(user_id: Str, make_edit: fn(edit State)) -> Text {
+  role = if user_id == "manager" { Role.manager } else { Role.employee }
+  before = sample()
+  var after = copy before, tx = saved_state.fake_tx(user_id, on(3, 2).start_of_day(), role.rank())
   make_edit(edit after)
   saved_state.run_rules(before, after, edit tx)
-  tx.broken_rule is none  // It's an Error, whose text() is the rule's message, or else its name.
+  if tx.broken_rule is some(broken) { "{broken.text()}" } else { "" }
 }
 
-test "only a manager can set someone else's name" {
-  expect is_allowed("ann", current => current.people.put("ann", Person { name: "Ann" }))
-  expect not is_allowed("bo", current => current.people.put("ann", Person { name: "Ann" }))
-  expect is_allowed("bo", Role.manager.rank(), current => current.people.put("ann", Person {
-    name: "Ann",
-  }))
+fn broken_by_step(user_id: Str, id: Str, status: Status) -> Text {
+  stored = sample().requests.get(id) else never
+  saved = stored.read(private_rows.read_as(stored.owner)) else never
+  broken_by(user_id, db => force(edit db, id, stored.owner, saved.period, status))
 }
 
-test "only a manager can change a team" {
-  desk = Team { name: "Front desk", minimum: 1, members: ["ann"] }
-  expect is_allowed("bo", Role.manager.rank(), current => current.teams.put("desk", desk))
-  expect not is_allowed("ann", current => current.teams.put("desk", desk))
+const wrong_step = "a request takes only the steps"
+
+test "an employee changes nothing of the setup but their own name" {
+  expect broken_by("ann", db => db.people.put("ann", Person { name: "Ann" })) == ""
+  part = each("name", "leaving", "team", "allowance", "zone")
+  user_id = each("ann", "manager")
+  broken = broken_by(user_id, db => match part {
+    "name" => db.people.put("bo", Person { name: "Bo" })
+    "leaving" => db.people.put("ann", Person { name: "Ann", has_left: true })
+    "team" => db.teams.remove("desk")
+    "allowance" => db.allowances.put("ann", Private("ann", Allowance { ..five_days, days: 99 }))
+    else => { db.time_zone = "Asia/Tokyo" }
+  })
+
+  expect if user_id == "manager" { broken == "" } else { broken.contains("only a manager") }
 }
 
-test "only a manager can set the time zone" {
-  expect not is_allowed("ann", current => { current.time_zone = "Asia/Tokyo" })
+test "no allowance is cut below what's been approved" {
+  cut = Private("ann", Allowance { ..five_days, days: 2 })
+  expect broken_by("manager", db => db.allowances.put("ann", cut)).contains("no allowance is cut")
+}
+
+test "a manager approves only leave that has cover, is affordable and isn't charged already" {
+  expect broken_by_step("manager", "fits", :approved) == ""
+  expect broken_by_step("manager", "clashes", :approved).contains("below its minimum")
+  expect broken_by_step("manager", each("too long", "too long next year"), :approved)
+    .contains("more leave than")
+  expect broken_by_step("manager", "repeats", :approved).contains("charged twice")
+}
+
+test "only a manager approves or declines, and only the owner withdraws" {
+  expect broken_by_step("bo", "fits", each(:approved, :declined)).contains(wrong_step)
+  expect broken_by_step(each("ann", "manager"), "fits", :withdrawn).contains(wrong_step)
+  expect broken_by_step("bo", "fits", :withdrawn) == ""
+}
+
+test "nobody makes or moves a request in someone else's name" {
+  id = each("new", "fits")
+  expect broken_by("bo", db => force(edit db, id, "bo", march(4, 4), :waiting)) == ""
+  expect broken_by("manager", db => force(edit db, id, "bo", march(4, 4), :waiting))
+    .contains(wrong_step)
+  expect broken_by("ann", db => force(edit db, "fits", "ann", march(4, 4), :waiting))
+    .contains(wrong_step)
+}
+
+test "a request isn't removed, or approved for other dates than it asked for" {
+  expect broken_by("bo", db => db.requests.remove("fits")).contains(wrong_step)
+  expect broken_by("manager", db => force(edit db, "fits", "bo", march(4, 4), :approved))
+    .contains(wrong_step)
+}
+
+test "the past stays as it was, and only its owner or a manager cancels future leave" {
+  expect broken_by_step("manager", "expired", :approved).contains(wrong_step)
+  expect broken_by_step("manager", "begun", :canceled).contains(wrong_step)
+  expect broken_by_step("bo", "future", :canceled).contains(wrong_step)
+  expect broken_by_step(each("ann", "manager"), "future", :canceled) == ""
+}
+
+test "someone is away on just the days of their approved requests" {
+  unasked = Leave { periods: [march(4, 4)] }
+  expect broken_by("bo", db => db.leave.put("bo", unasked)).contains("just the days")
+  expect broken_by("ann", db => db.leave.remove("ann")).contains("just the days")
+
+  unrefunded = Private("ann", Request { period: march(8, 9), status: :canceled })
+  expect broken_by("ann", db => db.requests.put("future", unrefunded)).contains("just the days")
 }
 
 test "today is the date at the workplace" {
