@@ -6,9 +6,9 @@ const weekday_names: [Str; 7] = ["Mon", "Tue", "Wed", "Thu", "Fri", "Sat", "Sun"
 
 pub fn weekday(date: Date) -> Text { weekday_names[date.weekday() - 1] }
 
-pub fn month_and_day(date: Date) -> Text {
-  "{time.month_names[date.month - 1].first_bytes(3)} {date.day}"
-}
+pub fn month(date: Date) -> Text { time.month_names[date.month - 1].first_bytes(3) }
+
+pub fn month_and_day(date: Date) -> Text { "{month(date)} {date.day}" }
 
 pub fn day(date: Date) -> Text { "{weekday(date)}, {month_and_day(date)}" }
 

@@ -23,3 +23,33 @@
 .person { display: flex; gap: 0.625rem; align-items: center }
 .person strong { font-weight: 550 }
 .person small { display: block; color: var(--muted-foreground); font-weight: 400 }
+
+/* Leave has the same paint in every bar, calendar, chart and legend. */
+.away { background: var(--chart-1) }
+.waiting {
+  --stripe: color-mix(in srgb, var(--warning-mark) 45%, var(--warning-soft));
+  background: repeating-linear-gradient(135deg, var(--stripe) 0 3px, var(--warning-soft) 3px 6px);
+}
+
+.legend { display: flex; flex-wrap: wrap; gap: 0.25rem 1rem; margin: 0; padding: 0; color: var(--muted-foreground); font-size: 0.8125rem }
+.legend li { display: flex; gap: 0.375rem; align-items: center; margin: 0 }
+.legend i { width: 0.75rem; height: 0.75rem; border-radius: 0.25rem }
+
+/* One thing that a check found, after its icon. */
+.finding { display: flex; gap: 0.5rem; margin: 0 }
+.finding svg { flex: none; margin-top: 0.15em }
+
+.date-tile {
+  display: grid;
+  flex: none;
+  width: 2.75rem;
+  overflow: hidden;
+  border: 1px solid var(--border);
+  border-radius: 0.5rem;
+  background: var(--card);
+  font-size: 1.0625rem;
+  font-weight: 600;
+  line-height: 1.6;
+  text-align: center;
+}
+.date-tile small { background: var(--selected); color: var(--primary-text); font-size: 0.6875rem; line-height: 1.5; text-transform: uppercase }

@@ -9,6 +9,7 @@ import ./people
 import ./requests
 import ./reset
 import ./state { database }
+import ./summaries
 import ./teams
 import ./workplace
 
@@ -27,6 +28,7 @@ pub fn add(edit router: backend.Router) {
   people.add_routes(edit router)
   requests.add_routes(edit router)
   reset.add_routes(edit router)
+  summaries.add_routes(edit router)
   teams.add_routes(edit router)
   workplace.add_routes(edit router)
   backend.add_sign_out(edit router, database)

@@ -1,0 +1,38 @@
+// The pieces that show a request, wherever it's listed.
+import icons { Icon }
+import time { Date }
+import ../../share/wording
+import ../../src/summaries { Stage }
+
+pub table stage_label(stage: Stage) -> Str {
+  :waiting   => "Waiting"
+  :expired   => "Expired"
+  :approved  => "Approved"
+  :under_way => "Away now"
+  :taken     => "Taken"
+  :declined  => "Declined"
+  :withdrawn => "Withdrawn"
+  :canceled  => "Canceled"
+}
+
+pub view StageBadge(stage: Stage) {
+  <span
+    class="badge"
+    class.warning={stage is :waiting}
+    class.success={stage is :approved | :under_way}
+    class.danger={stage is :declined | :expired}
+  >
+    {stage_label(stage)}
+  </span>
+}
+
+// A leaf from a desk calendar.
+pub view DateTile(day: Date) {
+  <span class="date-tile" aria-hidden="true"><small>{wording.month(day)}</small>"{day.day}"</span>
+}
+
+pub view Problems(problems: [Text]) {
+  for problem in problems {
+    <p class="finding danger"><Icon name={icons.triangle_alert}/><span>{problem}</span></p>
+  }
+}

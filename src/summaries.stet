@@ -1,0 +1,86 @@
+// Lists of requests, with where each one stands today.
+import time { Date }
+import server/backend { Now, User }
+import ./access { Opened }
+import ./balances { Balance }
+import ./checks
+import ./request { Request }
+import ./requests { Terms }
+import ./state { State }
+
+// A status, with what the passing of time has made of it.
+pub type Stage = waiting | expired | approved | under_way | taken | declined | withdrawn | canceled
+
+// `note` is the latest that anyone wrote, and `problems` says why a request can't be approved now.
+pub data Summary {
+  key id: Text,
+  terms: Terms,
+  name: Text,
+  cost: Int,
+  stage: Stage,
+  note: Text,
+  problems: List<Text>,
+}
+
+pub fn summarize(db: State, user: User, opened: Opened, today: Date) -> Summary {
+  Opened { id, owner, request: saved } = opened
+  var problems = List<Text>()
+  if saved.is_open(today) {
+    applicant = access.applicant(db, user, owner, today, apart_from: id)
+    problems = checks.problems(db, applicant, saved.period).map(problem => problem.sentence())
+  }
+
+  Summary {
+    id,
+    terms: requests.terms_of(opened),
+    name: db.name_of(owner),
+    cost: saved.period.cost(),
+    stage: stage_of(saved, today),
+    note: saved.steps.last_where(step => not step.note.is_blank())?.note else "",
+    problems,
+  }
+}
+
+fn stage_of(saved: Request, today: Date) -> Stage {
+  match saved.status {
+    :waiting => if saved.is_open(today) { :waiting } else { :expired }
+    :approved if saved.is_future_leave(today) => :approved
+    :approved => if saved.period.has(today) { :under_way } else { :taken }
+    :declined => :declined
+    :withdrawn => :withdrawn
+    :canceled => :canceled
+  }
+}
+
+// `waiting` is what the requests that await an answer would cost.
+pub data OwnYear { balance: Balance, waiting: Int }
+
+// A request that was declined or has expired stays in `upcoming` until its last day, so that nobody
+// stays home by mistake.
+pub data OwnLeave {
+  today: Date,
+  years: List<OwnYear>,
+  upcoming: List<Summary>,
+  earlier: List<Summary>,
+}
+
+export query mine(user: User, now: Now, db: State) -> OwnLeave {
+  today = db.today(now)
+  all = access.requests_of(db, user, user.id)
+    .map(opened => summarize(db, user, opened, today))
+    .sorted_by(summary => summary.terms.period.first)
+  waiting = all.filter(summary => summary.stage is :waiting)
+  OwnLeave {
+    today,
+    years: [today.year, today.year + 1].map(year => OwnYear {
+      balance: balances.balance(db, user, user.id, year),
+      waiting: waiting.sum(summary => summary.terms.period.cost_in(year)),
+    }),
+    upcoming: all.filter(summary => is_upcoming(summary, today)),
+    earlier: all.filter(summary => not is_upcoming(summary, today)).reversed(),
+  }
+}
+
+fn is_upcoming(summary: Summary, today: Date) -> Bool {
+  summary.terms.period.last >= today and summary.stage is not :withdrawn | :canceled
+}
