@@ -6,6 +6,11 @@ const weekday_names: [Str; 7] = ["Mon", "Tue", "Wed", "Thu", "Fri", "Sat", "Sun"
 
 pub fn weekday(date: Date) -> Text { weekday_names[date.weekday() - 1] }
 
+pub fn weekdays(dates: Period) -> Text {
+  if dates.first == dates.last { return weekday(dates.first) }
+  "{weekday(dates.first)} to {weekday(dates.last)}"
+}
+
 pub fn month(date: Date) -> Text { time.month_names[date.month - 1].first_bytes(3) }
 
 pub fn month_and_day(date: Date) -> Text { "{month(date)} {date.day}" }
@@ -28,9 +33,9 @@ fn without_year(dates: Period) -> Text {
 }
 
 // Takes weekdays in order, and joins those that have no other weekday between them.
-pub fn runs(weekdays: [Date]) -> Text {
+pub fn runs(dates: [Date]) -> Text {
   var joined = List<Period>()
-  for date in weekdays {
+  for date in dates {
     if joined.last() is some(run) and Period.between(run.last, date).cost() == 2 {
       joined[joined.size - 1] = Period.between(run.first, date)
     } else {

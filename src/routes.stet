@@ -6,6 +6,7 @@ import ./account_mail
 import ./balances
 import ./decisions
 import ./people
+import ./planner
 import ./requests
 import ./reset
 import ./state { database }
@@ -26,6 +27,7 @@ pub fn add(edit router: backend.Router) {
   balances.add_routes(edit router)
   decisions.add_routes(edit router)
   people.add_routes(edit router)
+  planner.add_routes(edit router)
   requests.add_routes(edit router)
   reset.add_routes(edit router)
   summaries.add_routes(edit router)

@@ -1,5 +1,10 @@
 .home { display: grid; grid-template-columns: minmax(0, 1fr); gap: 1.5rem; align-items: start }
 
+@media (min-width: 62rem) {
+  .home { grid-template-columns: minmax(0, 1fr) 22rem; grid-template-rows: auto 1fr }
+  .planner { grid-area: 1 / 1 / 3 }
+}
+
 .balances { display: grid; gap: 1rem }
 .year { display: grid; gap: 0.5rem }
 .year + .year { padding-top: 1rem; border-top: 1px solid var(--border) }

@@ -2,6 +2,7 @@
 import ../../share/wording
 import ../../src/summaries { OwnYear, Summary }
 import ./layout { Shell }
+import ./planner_form { PlannerForm }
 import ./request_parts { DateTile, Problems, StageBadge }
 
 view HomeScreen() at "/" in Shell {
@@ -12,6 +13,10 @@ view HomeScreen() at "/" in Shell {
   <div class="home">
     <section class="card balances" aria-label="Your balance">
       for year in @mine.years key year.balance.year { <YearBalance year={year}/> }
+    </section>
+    <section class="card stack planner">
+      <h2>"Plan time off"</h2>
+      <PlannerForm/>
     </section>
     <section class="stack requests">
       <h2>"Coming up"</h2>

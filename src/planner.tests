@@ -1,0 +1,104 @@
+import test_tabs { BrowserTab, css }
+import server/scenarios { becomes_true, wait }
+import ../share/periods { march, new_year }
+import ./main { play }
+import ./office { Office, books, office }
+import ./summaries
+import ./teams { add_team }
+
+with scenarios
+
+fn type_dates(tab: BrowserTab, dates: Period) {
+  tab.type("First day", "{dates.first}")
+  tab.type("Last day", "{dates.last}")
+}
+
+test "an employee is told which teams would be short, and asks for a suggestion instead"
+    with test_tabs {
+  play(() => {
+    Office { manager, ann, bo, di, .. } = office()
+    _ = (
+      books(manager, bo, march(10, 11)),
+      books(manager, di, march(12, 15)),
+      books(manager, ann, march(30, 30)),
+    )
+    tab = ann.client.open_tab("/")
+    type_dates(tab, march(11, 14))
+    expect tab.texts(css(".verdict .finding")) == [
+      "Front desk would be short on Mar 11. It needs 2, and would be down to 1.",
+      "First aiders would be short on Mar 12. It needs 1, and would be down to 0.",
+    ]
+    expect tab.texts(css(".suggestions strong"))
+      == ["Mar 8–9, 2027", "Mar 16–17, 2027", "Mar 18–19, 2027"]
+    expect tab.texts(css(".suggestions small")) == ["Mon to Tue", "Tue to Wed", "Thu to Fri"]
+
+    tab.click("Mar 18–19, 2027")
+    expect tab.is_visible("Costs 2 days in 2027, which leaves 17.")
+    tab.type("Note for your manager", "A wedding")
+    tab.click("Send request")
+    expect tab.texts(css(".upcoming a")) == ["Mar 18–19, 2027", "Mar 30, 2027"]
+    expect tab.is_visible("2 days · A wedding") and tab.value("First day") == ""
+  })
+}
+
+test "an employee can ask anyway if a team would be short" with test_tabs {
+  play(() => {
+    Office { manager, bo, .. } = office()
+    _ = add_team(manager, "Key holders", 1, [bo.id])
+    tab = bo.client.open_tab("/")
+    type_dates(tab, march(8, 8))
+    expect tab.is_visible("No other dates of that length work, this year or next.")
+    tab.click("Ask anyway")
+    expect tab.texts(css(".upcoming .badge")) == ["Waiting"]
+  })
+}
+
+test "dates that can't be asked for are explained" with test_tabs {
+  play(() => {
+    tab = office().ann.client.open_tab("/")
+    type_dates(tab, march(1, 31))
+    expect tab.is_visible("That takes 23 days from the 2027 allowance, which has 20 left.")
+    expect tab.is_disabled("Send request")
+    tab.type("First day", "2027-02-26")
+    expect tab.is_visible("The first day has already passed.") and tab.is_disabled("Send request")
+    tab.type("First day", "2027-04-01")
+    expect tab.is_visible("The last day can't be before the first.")
+  })
+}
+
+test "leave over New Year shows what it costs in each year" with test_tabs {
+  play(() => {
+    tab = office().ann.client.open_tab("/")
+    type_dates(tab, new_year)
+    expect tab.texts(css(".charge"))
+      == ["Costs 2 days in 2027, which leaves 18.", "Costs 3 days in 2028, which leaves 22."]
+  })
+}
+
+test "a request is refused if its cover goes while it's on its way" with test_tabs {
+  play(() => {
+    Office { manager, ann, bo, .. } = office()
+    tab = ann.client.open_tab("/")
+    type_dates(tab, march(8, 12))
+    tab.set_network(:late_request(2s))
+    tab.click("Send request")
+    _ = books(manager, bo, march(9, 9))
+    expect becomes_true(
+      15s,
+      () => tab.has_text(css("form.send"), "Front desk would be short on Mar 9."),
+    )
+    expect ann.client.send(Server.summaries.mine()).upcoming.is_empty()
+  })
+}
+
+test "a request is made once, whatever the network does" with test_tabs {
+  play(() => {
+    ann = office().ann.client
+    tab = ann.open_tab("/")
+    type_dates(tab, march(8, 12))
+    tab.set_network(each(:lost_request(1), :lost_reply(1), :repeat(5s)))
+    tab.click("Send request")
+    wait(45s)
+    expect ann.send(Server.summaries.mine()).upcoming.size == 1 and tab.value("First day") == ""
+  })
+}
