@@ -15,6 +15,11 @@ pub fn Period.between(a: Date, b: Date) -> Period {
   if a <= b { Period { first: a, last: b } } else { Period { first: b, last: a } }
 }
 
+// Leave can be planned from today to the end of next year.
+pub fn plannable(today: Date) -> Period {
+  Period.between(today, Date.of(today.year + 1, 12, 31) else today)
+}
+
 pub fn Period.has(self, day: Date) -> Bool { @first <= day <= @last }
 
 pub fn Period.overlaps(self, other: Period) -> Bool {

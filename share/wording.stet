@@ -2,7 +2,7 @@
 import time { Date }
 import ./periods { Period }
 
-const weekday_names: [Str; 7] = ["Mon", "Tue", "Wed", "Thu", "Fri", "Sat", "Sun"]
+pub const weekday_names: [Str; 7] = ["Mon", "Tue", "Wed", "Thu", "Fri", "Sat", "Sun"]
 
 pub fn weekday(date: Date) -> Text { weekday_names[date.weekday() - 1] }
 

@@ -23,9 +23,6 @@ pub type Problem =
   | over_allowance(Charge)
   | short(Shortfall)
 
-// Leave can be planned for this year and the next.
-pub fn last_year(today: Date) -> Int { today.year + 1 }
-
 pub fn problems(db: State, applicant: Applicant, period: Period) -> List<Problem> {
   if date_problem(applicant.today, period) is some(problem) { return [problem] }
   short = cover.shortfalls(db, applicant.id, period).map(shortfall => Problem.short(shortfall))
@@ -35,7 +32,8 @@ pub fn problems(db: State, applicant: Applicant, period: Period) -> List<Problem
 // This comes before any other check, since the rest go through the days one by one.
 pub fn date_problem(today: Date, period: Period) -> Problem? {
   if period.first < today { return :in_the_past }
-  if period.last.year > last_year(today) { return :too_far_ahead(last_year(today)) }
+  last_day = periods.plannable(today).last
+  if period.last > last_day { return :too_far_ahead(last_day.year) }
   if period.cost() == 0 { return :no_weekdays }
   none
 }

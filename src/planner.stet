@@ -1,8 +1,10 @@
 // What someone is told while they choose dates, before they ask.
+import time { Date }
 import server/backend { Now, User }
 import ../share/periods { Period }
 import ./access
 import ./checks { Applicant, Charge }
+import ./cover
 import ./state { State }
 import ./suggestions
 
@@ -40,4 +42,24 @@ pub fn verdict(db: State, applicant: Applicant, dates: Period) -> Verdict {
       suggestions.nearest(db, applicant, period)
     },
   }
+}
+
+// Why a day isn't free to ask for. `needed` names the teams that can't spare the person.
+pub type Mark = away | waiting | needed(teams: List<Text>)
+
+pub data MarkedDay { day: Date, mark: Mark }
+
+export query marked_days(user: User, now: Now, db: State, shown: Period) -> List<MarkedDay> {
+  applicant = access.applicant(db, user, user.id, db.today(now))
+  periods.plannable(applicant.today)
+    .weekdays()
+    .filter(day => shown.has(day))
+    .filter_map(day => MarkedDay { day, mark: try mark_for(db, applicant, day) })
+}
+
+fn mark_for(db: State, applicant: Applicant, day: Date) -> Mark? {
+  if db.is_away(applicant.id, day) { return :away }
+  if applicant.waiting.any(period => period.has(day)) { return :waiting }
+  short = cover.shortfalls(db, applicant.id, Period.between(day, day))
+  if short.is_empty() { none } else { :needed(short.map(shortfall => shortfall.team)) }
 }

@@ -2,7 +2,7 @@ import test_tabs { BrowserTab, css }
 import server/scenarios { becomes_true, wait }
 import ../share/periods { march, new_year }
 import ./main { play }
-import ./office { Office, books, office }
+import ./office { Office, asks, books, office }
 import ./summaries
 import ./teams { add_team }
 
@@ -100,5 +100,36 @@ test "a request is made once, whatever the network does" with test_tabs {
     tab.click("Send request")
     wait(45s)
     expect ann.send(Server.summaries.mine()).upcoming.size == 1 and tab.value("First day") == ""
+  })
+}
+
+test "the calendar marks a person's own leave, and the days on which a team needs them"
+    with test_tabs {
+  play(() => {
+    Office { manager, ann, bo, cy, di } = office()
+    _ = (books(manager, ann, march(5, 8)), asks(ann, march(30, 31)), asks(cy, march(22, 26)))
+    _ = (books(manager, bo, march(12, 15)), books(manager, di, march(15, 16)))
+    tab = ann.client.open_tab("/")
+    expect tab.texts(css(".day.away")) == ["5", "8"]
+    expect tab.texts(css(".day.waiting")) == ["30", "31"]
+    expect tab.texts(css(".day.needed")) == ["12", "15", "16"]
+    expect tab.is_enabled("Mon, Mar 15: Front desk and First aiders can't spare you")
+    expect tab.is_disabled("Sat, Mar 13") and tab.is_disabled("Previous month")
+  })
+}
+
+test "two clicks pick the ends in either order, and the calendar follows typed dates"
+    with test_tabs {
+  play(() => {
+    tab = office().ann.client.open_tab("/")
+    tab.click("Mon, Apr 5")
+    tab.click("Wed, Mar 31")
+    expect tab.texts(css(".day[aria-pressed=true]")) == ["31", "1", "2", "5"]
+    expect tab.is_visible("Costs 4 days in 2027, which leaves 16.")
+    tab.click("Tue, Mar 9")
+    expect tab.value("First day") == "2027-03-09" and tab.value("Last day") == "2027-03-09"
+
+    type_dates(tab, new_year)
+    expect tab.texts(css(".month h3")) == ["December 2027", "January 2028"]
   })
 }

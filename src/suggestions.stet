@@ -1,5 +1,5 @@
 // Finds other dates for a request that doesn't pass.
-import time { Date }
+import time
 import ../share/periods { Period }
 import ./checks { Applicant }
 import ./cover
@@ -33,8 +33,7 @@ fn distance(wanted: Period, option: Period) -> (Int, Bool) {
 // Returns every run of `length` weekdays that looks free. This works out each day's cover just
 // once, which the full check would do again for every run that has the day.
 fn likely_periods(db: State, applicant: Applicant, length: Int) -> List<Period> {
-  last_day = Date.of(checks.last_year(applicant.today), 12, 31) else return []
-  days = Period.between(applicant.today, last_day).weekdays()
+  days = periods.plannable(applicant.today).weekdays()
   teams = db.teams_of(applicant.id)
   var found = List<Period>(), free_in_a_row = 0
   for i, day in days {

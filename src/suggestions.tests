@@ -1,3 +1,4 @@
+import time { Date }
 import ../share/periods { march, on }
 import ./checks { ann_with, clinic }
 import ./leave { Leave }

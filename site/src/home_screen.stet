@@ -15,8 +15,11 @@ view HomeScreen() at "/" in Shell {
       for year in @mine.years key year.balance.year { <YearBalance year={year}/> }
     </section>
     <section class="card stack planner">
-      <h2>"Plan time off"</h2>
-      <PlannerForm/>
+      <hgroup>
+        <h2>"Plan time off"</h2>
+        <p>"Pick your first day, and then your last. Weekends cost nothing."</p>
+      </hgroup>
+      <PlannerForm today={@mine.today}/>
     </section>
     <section class="stack requests">
       <h2>"Coming up"</h2>

@@ -6,25 +6,26 @@ import ../../share/periods { Period }
 import ../../share/wording
 import ../../src/planner
 import ../../src/requests
+import ./day_picker { DayPicker }
 import ./layout { Field }
 import ./verdict { VerdictPanel }
 
-pub view PlannerForm() {
+pub view PlannerForm(today: Date) {
   var first: Date? = none
   var last: Date? = none
+  live chosen = if @first is some(first) and @last is some(last) and first <= last { some(Period { first, last }) } else { none }
 
   fn choose(dates: Period?) { (@first, @last) = (dates?.first, dates?.last) }
 
+  <DayPicker today={today} chosen={@chosen} on.choose={choose(value)}/>
   <div class="pair">
     <Field label="First day" type="date" value={edit @first}/>
     <Field label="Last day" type="date" value={edit @last}/>
   </div>
-  if @first is some(first) and @last is some(last) {
-    if first <= last {
-      <Proposal dates={Period { first, last }} on.pick={choose(value)} on.sent={choose(none)}/>
-    } else {
-      <p class="alert warning">"The last day can't be before the first."</p>
-    }
+  if @chosen is some(dates) {
+    <Proposal dates={dates} on.pick={choose(value)} on.sent={choose(none)}/>
+  } else if @first is not none and @last is not none {
+    <p class="alert warning">"The last day can't be before the first."</p>
   }
 }
 
