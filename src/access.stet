@@ -4,11 +4,12 @@ import calls
 import time { Date }
 import server/backend { User }
 import server/private_rows { Private }
+import ../share/periods { Period }
 import ./checks { Applicant }
 import ./leave { Allowance }
 import ./request { Request }
 import ./roles { Role }
-import ./state { State }
+import ./state { State, Team }
 
 pub fn is_manager(user: User) -> Bool { roles.with_rank(user.role) is :manager }
 
@@ -29,13 +30,14 @@ pub fn allowance(db: State, user: User, person_id: Str) -> Allowance {
 // A request that the user may see.
 pub data Opened { id: Text, owner: Text, request: Request }
 
+fn find_request(db: State, user: User, id: Str) -> Opened? {
+  stored = try db.requests.get(id)
+  Opened { id, owner: stored.owner, request: try open(user, stored) }
+}
+
 // Someone else's request gets the same answer as one that doesn't exist.
 pub fn any_request(db: State, user: User, id: Str) -> Opened {
-  if db.requests.get(id) is some(stored) and open(user, stored) is some(saved) {
-    return Opened { id, owner: stored.owner, request: saved }
-  }
-
-  fail calls.not_found("There's no such request.")
+  find_request(db, user, id) else fail calls.not_found("There's no such request.")
 }
 
 pub fn own_request(db: State, user: User, id: Str) -> Opened {
@@ -49,6 +51,11 @@ pub fn own_request(db: State, user: User, id: Str) -> Opened {
 
 pub fn requests_of(db: State, user: User, person_id: Str) -> List<Opened> {
   db.requests.all_with_key(it => it.owner, person_id).keys().map(id => any_request(db, user, id))
+}
+
+// The requests that await an answer and that the user may see, with the soonest first.
+pub fn open_requests(db: State, user: User, today: Date) -> List<Opened> {
+  db.requests.all_by(it => it.waiting).from(today).keys().filter_map(id => find_request(db, user, id))
 }
 
 // What's needed to check a person's dates. A request isn't checked against itself, so it can be
@@ -68,4 +75,18 @@ pub fn applicant(
       .filter(other => other.id != apart_from and other.request.is_open(today))
       .map(other => other.request.period),
   }
+}
+
+// An employee can't look back, or they could add up how much leave a teammate has used.
+pub fn visible_days(user: User, today: Date) -> Period {
+  first = if is_manager(user) { time.date(Moment.epoch()) } else { today }
+  Period.between(first.monday(), periods.plannable(today).last)
+}
+
+pub fn visible_teams(db: State, user: User) -> List<Team> {
+  if is_manager(user) { db.teams.all().values() } else { db.teams_of(user.id) }
+}
+
+pub fn visible_people_without_team(db: State, user: User) -> List<Text> {
+  db.current_people().filter(id => (is_manager(user) or id == user.id) and db.teams_of(id).is_empty())
 }

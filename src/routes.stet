@@ -4,6 +4,7 @@ import server/http
 import ./account
 import ./account_mail
 import ./balances
+import ./chart
 import ./decisions
 import ./people
 import ./planner
@@ -25,6 +26,7 @@ pub fn config() -> http.Config {
 pub fn add(edit router: backend.Router) {
   account.add_routes(edit router)
   balances.add_routes(edit router)
+  chart.add_routes(edit router)
   decisions.add_routes(edit router)
   people.add_routes(edit router)
   planner.add_routes(edit router)

@@ -70,7 +70,7 @@ view Month(month: YearMonth, today: Date, chosen: Period?, marked: [MarkedDay], 
     <h3>"{time.month_names[month.month - 1]} {month.year}"</h3>
     for name in wording.weekday_names { <small aria-hidden="true">{name.first_bytes(2)}</small> }
     for day in month.first_day().through(month.last_day()) key day {
-      mark = marked.first_where(it => it.day == day)?.mark
+      mark = copy marked.first_where(it => it.day == day)?.mark
       <button
         class="plain day"
         class.away={mark is some(:away)}

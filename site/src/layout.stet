@@ -38,6 +38,7 @@ pub view Shell(children: view()) in Layout {
       <a class="brand" href="/"><Icon name={icons.umbrella}/>"Enough Cover"</a>
       <nav>
         <a href="/" aria-current={current("")}><Icon name={icons.sun}/>"My leave"</a>
+        <a href="/calendar" aria-current={current("calendar")}><Icon name={icons.calendar_days}/>"Who's away"</a>
         if @me.is_manager { <ManagerLinks/> }
       </nav>
       <AccountMenu name={@me.name}/>

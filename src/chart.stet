@@ -1,0 +1,69 @@
+// The wall chart: who is away on each weekday, and how many that leaves in each team.
+import time { Date }
+import unicode
+import server/backend { Now, User }
+import ../share/periods { Period }
+import ./access { Opened }
+import ./state { State, Team }
+
+// `proposed` is the request that's being reviewed. It counts as away, and one that's waiting
+// doesn't.
+pub type Presence = present | away | waiting | proposed
+
+// A row's `days` and a group's `present` have an item for each of the chart's days.
+pub data Row { name: Text, days: List<Presence> }
+pub data Group { name: Text, minimum: Int?, present: List<Int>, rows: List<Row> }
+pub data Chart { today: Date, days: List<Date>, groups: List<Group> }
+
+// `earlier` and `later` are where the neighboring charts start, if the user may see them.
+pub data Weeks { shown: Period, chart: Chart, earlier: Date?, later: Date? }
+
+const days_shown = 28
+
+export query weeks(user: User, now: Now, db: State, start: Date?) -> Weeks {
+  today = db.today(now)
+  visible = access.visible_days(user, today)
+  monday = min(max(start else today, visible.first), visible.last).monday()
+  shown = Period.between(monday, monday.plus_days(days_shown - 3) else visible.last)
+
+  plan = Plan { days: shown.weekdays(), waiting: access.open_requests(db, user, today) }
+  var groups = access.visible_teams(db, user).map(team => plan.team_group(db, team))
+  others = access.visible_people_without_team(db, user)
+  if not others.is_empty() { groups.push(plan.group(db, "In no team", none, others)) }
+
+  Weeks {
+    shown,
+    chart: Chart { today, days: plan.days, groups },
+    earlier: if monday > visible.first { monday.plus_days(-days_shown) } else { none },
+    later: if monday.plus_days(days_shown) is some(next) and visible.has(next) {
+      next
+    } else {
+      none
+    },
+  }
+}
+
+// What to draw. `proposed_id` is one of the `waiting` requests, or "".
+data Plan { days: List<Date>, waiting: List<Opened>, proposed_id: Text = "" }
+
+fn Plan.team_group(self, db: State, team: Team) -> Group {
+  @group(db, team.name, team.minimum, team.members)
+}
+
+fn Plan.group(self, db: State, name: Str, minimum: Int?, members: [Text]) -> Group {
+  rows = members.map(id => @row(db, id)).sorted_by(row => unicode.name_key(row.name))
+  present =
+    List.filled_by(@days.size, i => Int(rows.count(row => row.days[i] is :present | :waiting)))
+  Group { name, minimum, present, rows }
+}
+
+fn Plan.row(self, db: State, person_id: Str) -> Row {
+  asked = @waiting.filter(opened => opened.owner == person_id)
+  days = @days.map(day => {
+    if db.is_away(person_id, day) { return Presence.away }
+    found = asked.first_where(opened => opened.request.period.has(day)) else return Presence.present
+    if found.id == @proposed_id { Presence.proposed } else { Presence.waiting }
+  })
+
+  Row { name: db.name_of(person_id), days }
+}

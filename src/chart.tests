@@ -1,0 +1,69 @@
+import test_tabs { BrowserTab, css }
+import server/scenarios { day, move_clock }
+import ../share/periods { march, on }
+import ./main { play }
+import ./office { Office, asks, books, canceling, office }
+
+with scenarios
+
+// Returns the counts of the chart's nth team, with a space between weeks.
+pub fn counts(tab: BrowserTab, nth: Int) -> Text {
+  tab.texts(css(".wall tbody:nth-of-type({nth}) .count"))
+    .chunks(5)
+    .map(week => week.join(""))
+    .join(" ")
+}
+
+fn busy_office() -> Office {
+  staff = office()
+  _ = books(staff.manager, staff.ann, march(5, 8))
+  _ = books(staff.manager, staff.di, march(17, 17))
+  staff.manager.send(canceling(books(staff.manager, staff.cy, march(22, 26))))
+  _ = (asks(staff.bo, march(10, 10)), asks(staff.cy, march(11, 11)))
+  staff
+}
+
+test "a manager sees every team's leave, and only approved leave lowers a count" with test_tabs {
+  play(() => {
+    tab = busy_office().manager.open_tab("/calendar")
+    expect tab.texts(css(".counts th"))
+      == ["Front desk needs 2", "First aiders needs 1", "In no team"]
+    expect counts(tab, 1) == "33332 23333 33333 33333"
+    expect counts(tab, 2) == "22221 12222 22122 22222"
+    expect tab.count(css(".count.tight")) == 5 and tab.count(css(".count.short")) == 0
+    expect tab.attribute(css("tbody:nth-of-type(1) td:nth-of-type(5) .count"), "data-tip")
+      == "Fri, Mar 5: Bo and Cy"
+    expect tab.texts(css("tbody:nth-of-type(1) .bar")) == [
+      "Ann is away on Mar 5",
+      "Ann is away on Mar 8",
+      "Bo has asked for Mar 10",
+      "Cy has asked for Mar 11",
+    ]
+
+    tab.click("Later")
+    expect tab.has_text(css("hgroup"), "Mar 29 – Apr 23, 2027")
+    for _ in 0..2 { tab.click("Earlier") }
+    expect tab.has_text(css("hgroup"), "Feb 1–26, 2027")
+  })
+}
+
+test "an employee sees their own teams, and nobody else's waiting requests" with test_tabs {
+  play(() => {
+    tab = busy_office().bo.client.open_tab("/calendar")
+    expect tab.texts(css(".counts th")) == ["Front desk needs 2"]
+    expect tab.texts(css(".bar"))
+      == ["Ann is away on Mar 5", "Ann is away on Mar 8", "Bo has asked for Mar 10"]
+    expect tab.is_disabled("Earlier")
+  })
+}
+
+test "an employee can't look back to add up a teammate's leave" {
+  play(() => {
+    Office { manager, bo, .. } = busy_office()
+    move_clock(day * 16)
+    expect bo.client.send(Server.chart.weeks(on(3, 1))).chart.days[0] == on(3, 15)
+    expect manager.send(Server.chart.weeks(on(3, 1))).chart.days[0] == on(3, 1)
+    expect manager.send(Server.chart.weeks(on(1, 1, 0))).earlier is none
+    expect manager.send(Server.chart.weeks(on(12, 31, 9999))).later is none
+  })
+}
