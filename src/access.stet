@@ -40,9 +40,11 @@ pub fn any_request(db: State, user: User, id: Str) -> Opened {
   find_request(db, user, id) else fail calls.not_found("There's no such request.")
 }
 
+pub fn owns(user: User, opened: Opened) -> Bool { opened.owner == user.id }
+
 pub fn own_request(db: State, user: User, id: Str) -> Opened {
   opened = any_request(db, user, id)
-  if opened.owner != user.id {
+  if not owns(user, opened) {
     fail calls.forbidden("Only the person who asked can do that.")
   }
 

@@ -18,13 +18,14 @@ pub data Chart { today: Date, days: List<Date>, groups: List<Group> }
 // `earlier` and `later` are where the neighboring charts start, if the user may see them.
 pub data Weeks { shown: Period, chart: Chart, earlier: Date?, later: Date? }
 
-const days_shown = 28
+const weeks_shown = 4
+const days_shown = weeks_shown * 7
 
 export query weeks(user: User, now: Now, db: State, start: Date?) -> Weeks {
   today = db.today(now)
   visible = access.visible_days(user, today)
   monday = min(max(start else today, visible.first), visible.last).monday()
-  shown = Period.between(monday, monday.plus_days(days_shown - 3) else visible.last)
+  shown = working_weeks(monday, weeks_shown)
 
   plan = Plan { days: shown.weekdays(), waiting: access.open_requests(db, user, today) }
   var groups = access.visible_teams(db, user).map(team => plan.team_group(db, team))
@@ -41,6 +42,25 @@ export query weeks(user: User, now: Now, db: State, start: Date?) -> Weeks {
       none
     },
   }
+}
+
+// The teams of a request's owner, over the whole weeks that it touches, and three at the least.
+pub fn around(db: State, user: User, opened: Opened, today: Date) -> Chart {
+  Period { first, last } = opened.request.period
+  weeks_touched = time.days_between(first.monday(), last) / 7 + 1
+  plan = Plan {
+    days: working_weeks(first.monday(), max(weeks_touched, 3)).weekdays(),
+    waiting: access.open_requests(db, user, today),
+    proposed_id: opened.id,
+  }
+
+  groups = db.teams_of(opened.owner).map(team => plan.team_group(db, team))
+  Chart { today, days: plan.days, groups }
+}
+
+// Runs from a Monday to a Friday.
+fn working_weeks(monday: Date, count: Int) -> Period {
+  Period.between(monday, monday.plus_days(count * 7 - 3) else monday)
 }
 
 // What to draw. `proposed_id` is one of the `waiting` requests, or "".

@@ -15,6 +15,13 @@ pub fn can_spare(db: State, team: Team, day: Date, person_id: Str) -> Bool {
   present_without(db, team, day, person_id) >= team.minimum
 }
 
+pub fn can_spare_both(db: State, day: Date, one: Str, other: Str) -> Bool {
+  db.teams_of(one).filter(team => team.members.has(other)).all(team => {
+    rest = team.members.filter(member => member != one and member != other)
+    rest.count(member => not db.is_away(member, day)) >= team.minimum
+  })
+}
+
 // The teams that would fall short if this person were away.
 pub fn shortfalls(db: State, person_id: Str, period: Period) -> List<Shortfall> {
   db.teams_of(person_id).filter_map(team => {

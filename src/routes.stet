@@ -10,6 +10,7 @@ import ./people
 import ./planner
 import ./requests
 import ./reset
+import ./review
 import ./state { database }
 import ./summaries
 import ./teams
@@ -32,6 +33,7 @@ pub fn add(edit router: backend.Router) {
   planner.add_routes(edit router)
   requests.add_routes(edit router)
   reset.add_routes(edit router)
+  review.add_routes(edit router)
   summaries.add_routes(edit router)
   teams.add_routes(edit router)
   workplace.add_routes(edit router)

@@ -7,6 +7,7 @@ import ./account_screen
 import ./calendar_screen
 import ./home_screen
 import ./people_screen
+import ./request_screen
 import ./reset_screens
 import ./sign_in { SignInForm }
 import ./teams_screen

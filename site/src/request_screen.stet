@@ -1,0 +1,93 @@
+// One request: whether it passes, who would be left, and what has happened to it so far.
+import icons { Icon }
+import locale
+import ../../share/periods { Period }
+import ../../share/wording
+import ../../src/chart { Chart }
+import ../../src/request { Status }
+import ../../src/review { Event, Rival }
+import ./layout { Shell }
+import ./request_actions { RequestActions }
+import ./request_parts { DateTile, StageBadge }
+import ./wall_chart { WallChart, present_on }
+
+view RequestScreen(id: Text) at "/requests/{id}" in Shell {
+  live shown = await Server.review.show(id)
+  live summary = @shown.summary
+  live period = @summary.terms.period
+
+  <title>"{@summary.name}, {wording.period(@period)}"</title>
+  <div class="row heading">
+    <DateTile day={@period.first}/>
+    <hgroup>
+      <h1>{wording.period(@period)}</h1>
+      <p>"{@summary.name} · {wording.weekdays(@period)} · {wording.days(@summary.cost)}"</p>
+    </hgroup>
+    <StageBadge stage={@summary.stage}/>
+  </div>
+  <div class="card stack">
+    <History events={@shown.history}/>
+    <RequestActions shown={@shown}>
+      for rival in @shown.rivals { <RivalWarning rival={rival}/> }
+    </RequestActions>
+  </div>
+  if @shown.chart is some(drawn) {
+    <div class="stack">
+      <h2>if @summary.stage is :waiting { "Who would be left" } else { "Who will be left" }</h2>
+      if drawn.groups.is_empty() {
+        <p class="muted">"{@summary.name} isn't in a team, so no minimum applies."</p>
+      } else {
+        <ThinnestDays drawn={drawn} period={@period}/>
+        <WallChart drawn={drawn}/>
+      }
+    </div>
+  }
+}
+
+view History(events: [Event]) {
+  <ol class="history">
+    for i, step in events key i {
+      <li>
+        <strong>"{step.name} {verb(step.status)}"</strong>
+        <span class="muted">" on {locale.moment_date(step.at)}"</span>
+        if not step.note.is_blank() { <q>{step.note}</q> }
+      </li>
+    }
+  </ol>
+}
+
+table verb(status: Status) -> Str {
+  :waiting   => "asked"
+  :approved  => "approved it"
+  :declined  => "declined it"
+  :withdrawn => "withdrew it"
+  :canceled  => "canceled it"
+}
+
+view RivalWarning(rival: Rival) {
+  <p class="finding warning rival">
+    <Icon name={icons.scale}/>
+    <span>
+      "Approving this would leave no cover for "
+      <a href="/requests/{rival.id}">"{rival.name}'s request for {wording.period(rival.period)}"</a>
+      "."
+    </span>
+  </p>
+}
+
+// For each team, names those who are present on the day of the period that has the fewest.
+view ThinnestDays(drawn: Chart, period: Period) {
+  live positions = List.filled_by(drawn.days.size, i => i).filter(i => period.has(drawn.days[i]))
+
+  <dl class="thinnest">
+    for i, group in drawn.groups key i {
+      worst = @positions.min_by(position => group.present[position]) else continue
+      minimum = group.minimum else continue
+      <div>
+        <dt>{group.name}</dt>
+        <dd class.danger={group.present[worst] < minimum}>"{group.present[worst]} present at the least, and needs {minimum}"</dd>
+        <dd class="muted">"{wording.day(drawn.days[worst])}: {present_on(group, worst)}"</dd>
+      </div>
+    }
+  </dl>
+}

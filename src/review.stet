@@ -1,0 +1,74 @@
+// All that's known about one request, for the person who asked and for whoever decides.
+import time { Date }
+import server/backend { Now, User }
+import ../share/periods { Period }
+import ./access { Opened }
+import ./chart { Chart }
+import ./cover
+import ./planner { Verdict }
+import ./request { Status }
+import ./state { State }
+import ./summaries { Summary }
+
+pub data Event { status: Status, name: Text, at: Moment, note: Text }
+
+// Someone else's request, which has cover now but wouldn't if this one were approved.
+pub data Rival { key id: Text, name: Text, period: Period }
+
+pub data Review {
+  summary: Summary,
+  history: List<Event>,
+  verdict: Verdict? = none,
+  chart: Chart? = none,
+  rivals: List<Rival> = [],
+  may_decide: Bool,
+  may_change: Bool,
+  may_cancel: Bool,
+}
+
+export query show(user: User, now: Now, db: State, id: Text) -> Review {
+  today = db.today(now)
+  opened = access.any_request(db, user, id)
+  saved = opened.request
+  var review = Review {
+    summary: summaries.summarize(db, user, opened, today),
+    history: saved.steps.map(step => Event {
+      status: step.status,
+      name: db.name_of(step.by),
+      at: step.at,
+      note: step.note,
+    }),
+    may_decide: saved.is_open(today) and access.is_manager(user),
+    may_change: saved.is_open(today) and access.owns(user, opened),
+    may_cancel: saved.is_future_leave(today),
+  }
+
+  if saved.is_open(today) or saved.is_future_leave(today) {
+    review.chart = chart.around(db, user, opened, today)
+  }
+
+  if saved.is_open(today) {
+    applicant = access.applicant(db, user, opened.owner, today, apart_from: id)
+    review.verdict = planner.verdict(db, applicant, saved.period)
+    if review.summary.problems.is_empty() { review.rivals = rivals(db, user, opened, today) }
+  }
+
+  review
+}
+
+fn rivals(db: State, user: User, opened: Opened, today: Date) -> List<Rival> {
+  days = opened.request.period.weekdays()
+  access.open_requests(db, user, today).filter_map(other => {
+    period = other.request.period
+    is_rival = other.owner != opened.owner
+      and days.any(
+        day => period.has(day) and not cover.can_spare_both(db, day, opened.owner, other.owner)
+      )
+      and cover.shortfalls(db, other.owner, period).is_empty()
+    if is_rival {
+      some(Rival { id: other.id, name: db.name_of(other.owner), period })
+    } else {
+      none
+    }
+  })
+}

@@ -1,0 +1,121 @@
+import calls { Seen }
+import test_tabs { css }
+import server/scenarios { becomes_true, day, move_clock }
+import ../share/periods { march }
+import ./chart { counts }
+import ./main { play }
+import ./office { Office, approval, asks, books, office }
+import ./requests
+
+with scenarios
+
+test "a manager sees who would be left and whose request would lose out, and approves"
+    with test_tabs {
+  play(() => {
+    Office { manager, ann, bo, cy, di } = office()
+    _ = books(manager, di, march(15, 15))
+    _ = (asks(bo, march(11, 12)), asks(cy, march(12, 12)))
+    tab = manager.open_tab("/requests/{asks(ann, march(9, 11)).id}")
+    expect tab.is_visible("Ann · Tue to Thu · 3 days")
+    expect tab.is_visible("Costs 3 days in 2027, which leaves 17.")
+    expect counts(tab, 1) == "32223 33333 33333" and counts(tab, 2) == "21112 12222 22222"
+    expect tab.texts(css(".thinnest dd")) == [
+      "2 present at the least, and needs 2",
+      "Tue, Mar 9: Bo and Cy",
+      "1 present at the least, and needs 1",
+      "Tue, Mar 9: Di",
+    ]
+    expect tab.texts(css(".rival a")) == ["Bo's request for Mar 11–12, 2027"]
+    expect not tab.is_visible("Withdraw")
+
+    tab.click("Approve")
+    expect tab.texts(css(".history strong")) == ["Ann asked", "Manager approved it"]
+    expect counts(tab, 1) == "32223 33333 33333"
+  })
+}
+
+test "a manager declines a request that doesn't pass, with dates that would" with test_tabs {
+  play(() => {
+    Office { manager, ann, di, .. } = office()
+    address = "/requests/{asks(ann, march(8, 12)).id}"
+    _ = books(manager, di, march(10, 10))
+    tab = manager.open_tab(address)
+    expect tab.is_disabled("Approve") and tab.is_visible("Wed, Mar 10: Nobody")
+    expect tab.texts(css(".count.short")) == ["0"]
+    tab.click("Mar 15–19, 2027")
+    tab.click("Decline it")
+    expect ann.client.open_tab(address).texts(css("q"))
+      == ["Could you take Mar 15–19, 2027 instead?"]
+  })
+}
+
+test "Approve on an old screen is refused, and names the team" with test_tabs {
+  play(() => {
+    Office { manager, ann, bo, .. } = office()
+    (anns, bos) = (asks(ann, march(8, 12)), asks(bo, march(12, 12)))
+    tab = manager.open_tab("/requests/{anns.id}")
+    tab.set_network(:late_request(2s), only: "/_calls/decisions/approve")
+    tab.click("Approve")
+    manager.send(approval(bos))
+    expect becomes_true(
+      10s,
+      () => tab.texts(css("[role=alert]"))
+        .any(it => it.contains("Front desk would be short on Mar 12.")),
+    )
+    expect manager.send(Server.review.show(anns.id)).summary.stage is :waiting
+  })
+}
+
+test "Approve is stopped once if the dates change while the manager looks" with test_tabs {
+  play(() => {
+    Office { manager, ann, .. } = office()
+    seen = asks(ann, march(8, 8))
+    tab = manager.open_tab("/requests/{seen.id}")
+    tab.hide()
+    ann.client.send(Server.requests.move_to(Seen.of(seen), march(8, 26)))
+    tab.show()
+    tab.click("Approve")
+    expect tab.has_text(css("body"), "changed since") and tab.is_visible("Waiting")
+    tab.click("Approve")
+    expect tab.is_visible("Approved")
+  })
+}
+
+test "an employee moves a request that has lost its cover, and then withdraws it" with test_tabs {
+  play(() => {
+    Office { manager, ann, bo, cy, .. } = office()
+    seen = asks(ann, march(8, 12))
+    _ = (books(manager, bo, march(10, 10)), asks(cy, march(15, 19)))
+    tab = ann.client.open_tab("/requests/{seen.id}")
+    tab.click("Mar 15–19, 2027")
+    tab.click("Move request")
+    expect tab.texts(css("h1")) == ["Mar 15–19, 2027"]
+      and tab.is_visible("Every team keeps its minimum.")
+    expect not tab.is_visible("Approve") and tab.count(css(".rival")) == 0
+    tab.click("Withdraw")
+    tab.click("Withdraw it")
+    expect tab.is_visible("Withdrawn")
+  })
+}
+
+test "an employee cancels future leave, but isn't offered that once it has begun" with test_tabs {
+  play(() => {
+    Office { manager, ann, .. } = office()
+    (begun, _) = (books(manager, ann, march(2, 3)), books(manager, ann, march(11, 15)))
+    move_clock(day)
+    tab = ann.client.open_tab("/requests/{begun.id}")
+    expect tab.is_visible("Away now") and not tab.is_visible("Cancel leave")
+    for target in ["My leave", "Mar 11–15, 2027", "Cancel leave"] { tab.click(target) }
+    expect tab.is_visible("The allowance gets 3 days back.")
+    for target in ["Cancel it", "My leave"] { tab.click(target) }
+    expect tab.is_visible("18 days left of 20 in 2027")
+  })
+}
+
+test "a teammate can't open someone else's request" with test_tabs {
+  play(() => {
+    Office { ann, bo, .. } = office()
+    tab = bo.client.open_tab("/requests/{asks(ann, march(8, 12)).id}")
+    expect tab.is_visible("There's no such request.")
+  })
+}
