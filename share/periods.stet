@@ -50,3 +50,17 @@ pub fn Period.trimmed(self) -> Period? {
   days = @weekdays()
   Period.between(try days.first(), try days.last())
 }
+
+// Takes weekdays in order, and joins those that have no other weekday between them.
+pub fn runs(days: [Date]) -> List<Period> {
+  var joined = List<Period>()
+  for day in days {
+    if joined.last() is some(run) and Period.between(run.last, day).cost() == 2 {
+      joined[joined.size - 1] = Period.between(run.first, day)
+    } else {
+      joined.push(Period.between(day, day))
+    }
+  }
+
+  joined
+}

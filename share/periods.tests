@@ -34,3 +34,9 @@ test "periods overlap if they share even one day" {
   expect march(8, 10).overlaps(each(march(10, 12), march(1, 8), march(9, 9), march(1, 31)))
   expect not march(8, 10).overlaps(each(march(11, 12), march(1, 7)))
 }
+
+test "a run of weekdays goes on over a weekend" {
+  expect runs([]) == []
+  expect runs([2, 4, 5, 8, 10, 11].map(number => on(3, number)))
+    == [march(2, 2), march(4, 8), march(10, 11)]
+}

@@ -25,25 +25,11 @@ pub fn period(dates: Period) -> Text {
   "{month_and_day(first)}, {first.year} – {month_and_day(last)}, {last.year}"
 }
 
-fn without_year(dates: Period) -> Text {
+pub fn without_year(dates: Period) -> Text {
   Period { first, last } = dates
   if first == last { return month_and_day(first) }
   if first.year_month() == last.year_month() { return "{month_and_day(first)}–{last.day}" }
   "{month_and_day(first)} – {month_and_day(last)}"
-}
-
-// Takes weekdays in order, and joins those that have no other weekday between them.
-pub fn runs(dates: [Date]) -> Text {
-  var joined = List<Period>()
-  for date in dates {
-    if joined.last() is some(run) and Period.between(run.last, date).cost() == 2 {
-      joined[joined.size - 1] = Period.between(run.first, date)
-    } else {
-      joined.push(Period.between(date, date))
-    }
-  }
-
-  list(joined.map(without_year))
 }
 
 pub fn list(items: [Text]) -> Text {

@@ -9,7 +9,4 @@ test "a period repeats neither its month nor its year" {
   expect period(new_year) == "Dec 30, 2027 – Jan 5, 2028"
 }
 
-test "a run of weekdays goes on over a weekend" {
-  expect runs([]) == ""
-  expect runs([2, 4, 5, 8, 10, 11].map(number => on(3, number))) == "Mar 2, Mar 4–8 and Mar 10–11"
-}
+expect list([]) == "" and list(["Ann"]) == "Ann" and list(["Ann", "Bo", "Cy"]) == "Ann, Bo and Cy"

@@ -57,7 +57,11 @@ pub fn requests_of(db: State, user: User, person_id: Str) -> List<Opened> {
 
 // The requests that await an answer and that the user may see, with the soonest first.
 pub fn open_requests(db: State, user: User, today: Date) -> List<Opened> {
-  db.requests.all_by(it => it.waiting).from(today).keys().filter_map(id => find_request(db, user, id))
+  db.requests
+    .all_by(it => it.waiting)
+    .from(today)
+    .keys()
+    .filter_map(id => find_request(db, user, id))
 }
 
 // What's needed to check a person's dates. A request isn't checked against itself, so it can be
@@ -90,5 +94,6 @@ pub fn visible_teams(db: State, user: User) -> List<Team> {
 }
 
 pub fn visible_people_without_team(db: State, user: User) -> List<Text> {
-  db.current_people().filter(id => (is_manager(user) or id == user.id) and db.teams_of(id).is_empty())
+  db.current_people()
+    .filter(id => (is_manager(user) or id == user.id) and db.teams_of(id).is_empty())
 }

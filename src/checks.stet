@@ -78,6 +78,9 @@ pub fn Problem.sentence(self) -> Text {
     :already_asked(other) => "That overlaps the request for {wording.period(other)}."
     :over_allowance(Charge { year, cost, left }) =>
       "That takes {wording.days(cost)} from the {year} allowance, which has {left} left."
-    :short(Shortfall { team, minimum, days, fewest }) => "{team} would be short on {wording.runs(days)}. It needs {minimum}, and would be down to {fewest}."
+    :short(Shortfall { team, minimum, days, fewest }) => {
+      when = wording.list(periods.runs(days).map(wording.without_year))
+      "{team} would be short on {when}. It needs {minimum}, and would be down to {fewest}."
+    }
   }
 }

@@ -6,6 +6,10 @@ import ./state { State, Team }
 // `days` are those on which the team is below its minimum, and `fewest` are present on the worst.
 pub data Shortfall { team: Text, minimum: Int, days: List<Date>, fewest: Int }
 
+pub fn is_short(db: State, team: Team, day: Date) -> Bool {
+  team.members.count(member => not db.is_away(member, day)) < team.minimum
+}
+
 // How many of the team are present, not counting this person.
 fn present_without(db: State, team: Team, day: Date, person_id: Str) -> Int {
   team.members.count(member => member != person_id and not db.is_away(member, day))

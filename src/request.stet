@@ -22,6 +22,10 @@ pub fn Request.is_future_leave(self, today: Date) -> Bool {
   @status is :approved and today < @period.first
 }
 
+pub fn Request.latest_note(self) -> Text {
+  @steps.last_where(step => not step.note.is_blank())?.note else ""
+}
+
 pub data RequestIndexes {
   owner: store.Index<Text>,
   year: store.Index<Int>,

@@ -6,6 +6,7 @@ import ./account_mail
 import ./balances
 import ./chart
 import ./decisions
+import ./inbox
 import ./people
 import ./planner
 import ./requests
@@ -29,6 +30,7 @@ pub fn add(edit router: backend.Router) {
   balances.add_routes(edit router)
   chart.add_routes(edit router)
   decisions.add_routes(edit router)
+  inbox.add_routes(edit router)
   people.add_routes(edit router)
   planner.add_routes(edit router)
   requests.add_routes(edit router)

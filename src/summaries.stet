@@ -36,12 +36,12 @@ pub fn summarize(db: State, user: User, opened: Opened, today: Date) -> Summary 
     name: db.name_of(owner),
     cost: saved.period.cost(),
     stage: stage_of(saved, today),
-    note: saved.steps.last_where(step => not step.note.is_blank())?.note else "",
+    note: saved.latest_note(),
     problems,
   }
 }
 
-fn stage_of(saved: Request, today: Date) -> Stage {
+pub fn stage_of(saved: Request, today: Date) -> Stage {
   match saved.status {
     :waiting => if saved.is_open(today) { :waiting } else { :expired }
     :approved if saved.is_future_leave(today) => :approved

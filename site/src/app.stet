@@ -6,6 +6,7 @@ import ./layout { Lobby }
 import ./account_screen
 import ./calendar_screen
 import ./home_screen
+import ./inbox_screen
 import ./people_screen
 import ./request_screen
 import ./reset_screens

@@ -16,11 +16,21 @@ view CalendarScreen(edit start: Date? = none) at "/calendar" in Shell {
       <p>"{wording.period(@weeks.shown)}. The numbers say how many of each team are present."</p>
     </hgroup>
     <div class="row">
-      <button class="icon" aria-label="Earlier" disabled={@weeks.earlier is none} on.click={@start = @weeks.earlier}>
+      <button
+        class="icon"
+        aria-label="Earlier"
+        disabled={@weeks.earlier is none}
+        on.click={@start = @weeks.earlier}
+      >
         <Icon name={icons.chevron_left}/>
       </button>
       <button on.click={@start = none}>"Today"</button>
-      <button class="icon" aria-label="Later" disabled={@weeks.later is none} on.click={@start = @weeks.later}>
+      <button
+        class="icon"
+        aria-label="Later"
+        disabled={@weeks.later is none}
+        on.click={@start = @weeks.later}
+      >
         <Icon name={icons.chevron_right}/>
       </button>
     </div>

@@ -43,7 +43,10 @@ view YearBalance(year: OwnYear) {
   live balance = year.balance
 
   <div class="year">
-    <p><strong>{wording.days(@balance.left)}</strong>" left of {@balance.allowance} in {@balance.year}"</p>
+    <p>
+      <strong>{wording.days(@balance.left)}</strong>
+      " left of {@balance.allowance} in {@balance.year}"
+    </p>
     <div class="bar" aria-hidden="true">
       <span class="away" style.flex-grow="{@balance.approved}"></span>
       <span class="waiting" style.flex-grow="{min(year.waiting, @balance.left)}"></span>
@@ -67,6 +70,8 @@ view RequestRow(summary: Summary) {
       </small>
     </div>
     <StageBadge stage={summary.stage}/>
-    if not summary.problems.is_empty() { <div class="problems"><Problems problems={summary.problems}/></div> }
+    if not summary.problems.is_empty() {
+      <div class="problems"><Problems problems={summary.problems}/></div>
+    }
   </li>
 }

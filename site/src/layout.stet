@@ -7,6 +7,7 @@ import widgets/menus
 import widgets/toasts
 import widgets/tooltips
 import ../../src/account
+import ../../src/inbox
 import ./sign_in { SignInAgain }
 
 // Goes around every screen.
@@ -38,7 +39,9 @@ pub view Shell(children: view()) in Layout {
       <a class="brand" href="/"><Icon name={icons.umbrella}/>"Enough Cover"</a>
       <nav>
         <a href="/" aria-current={current("")}><Icon name={icons.sun}/>"My leave"</a>
-        <a href="/calendar" aria-current={current("calendar")}><Icon name={icons.calendar_days}/>"Who's away"</a>
+        <a href="/calendar" aria-current={current("calendar")}>
+          <Icon name={icons.calendar_days}/>"Who's away"
+        </a>
         if @me.is_manager { <ManagerLinks/> }
       </nav>
       <AccountMenu name={@me.name}/>
@@ -48,6 +51,13 @@ pub view Shell(children: view()) in Layout {
 }
 
 view ManagerLinks() {
+  live waiting = Server.inbox.count()
+
+  <a href="/requests" aria-current={current("requests")}>
+    <Icon name={icons.inbox}/>
+    "Requests"
+    if @waiting is some(count) and count > 0 { <span class="badge warning">"{count}"</span> }
+  </a>
   <a href="/teams" aria-current={current("teams")}><Icon name={icons.shield_check}/>"Teams"</a>
   <a href="/people" aria-current={current("people")}><Icon name={icons.users}/>"People"</a>
 }

@@ -13,7 +13,11 @@ import ./verdict { VerdictPanel }
 pub view PlannerForm(today: Date) {
   var first: Date? = none
   var last: Date? = none
-  live chosen = if @first is some(first) and @last is some(last) and first <= last { some(Period { first, last }) } else { none }
+  live chosen = if @first is some(first) and @last is some(last) and first <= last {
+    some(Period { first, last })
+  } else {
+    none
+  }
 
   fn choose(dates: Period?) { (@first, @last) = (dates?.first, dates?.last) }
 
@@ -37,6 +41,7 @@ view Proposal(dates: Period, on.pick: Period, on.sent) {
 
   verdict = @shown.value else return
   is_short = not verdict.problems.is_empty()
+
   <VerdictPanel verdict={verdict} on.pick={on.pick(value)}/>
   <form
     class="send"

@@ -1,11 +1,12 @@
-// A request's verdict, and the buttons that act on it. Each sends the terms that were shown, and the
-// server checks everything again.
+// A request's verdict, and the buttons that act on it. Each sends the terms that were shown, and
+// the server checks everything again.
 import calls
 import widgets/dialog
 import widgets/toasts
 import ../../share/periods { Period }
 import ../../share/wording
 import ../../src/decisions
+import ../../src/request { Note }
 import ../../src/requests
 import ../../src/review { Review }
 import ./layout { DialogButtons }
@@ -31,7 +32,13 @@ pub view RequestActions(shown: Review, children: view()) {
 
   fn cancel() {
     detail = "The allowance gets {wording.days(shown.summary.cost)} back."
-    if await dialog.confirm("Cancel this leave?", detail, accept: "Cancel it", decline: "Keep it", is_destructive: true) {
+    if await dialog.confirm(
+      "Cancel this leave?",
+      detail,
+      accept: "Cancel it",
+      decline: "Keep it",
+      is_destructive: true,
+    ) {
       await Server.decisions.cancel(@decision.seen)
     }
   }
@@ -48,12 +55,20 @@ pub view RequestActions(shown: Review, children: view()) {
     }
   }
 
-  if shown.verdict is some(verdict) { <VerdictPanel verdict={verdict} on.pick={use_suggestion(value)}/> }
+  if shown.verdict is some(verdict) {
+    <VerdictPanel verdict={verdict} on.pick={use_suggestion(value)}/>
+  }
   children()
   if shown.may_decide or shown.may_change or shown.may_cancel {
     <div class="row">
       if shown.may_decide {
-        <button class="primary" disabled={not shown.summary.problems.is_empty()} on.click={await approve()}>"Approve"</button>
+        <button
+          class="primary"
+          disabled={not shown.summary.problems.is_empty()}
+          on.click={await approve()}
+        >
+          "Approve"
+        </button>
         <button on.click={@declining = ""}>"Decline"</button>
       }
       if shown.may_change { <button on.click={await withdraw()}>"Withdraw"</button> }
@@ -61,17 +76,28 @@ pub view RequestActions(shown: Review, children: view()) {
     </div>
   }
   if @declining is some(note) {
-    <dialog.Dialog aria-label="Decline this request" on.close={@declining = none}>
-      <h2>"Decline {shown.summary.name}'s request"</h2>
-      <form
-        on.submit={
-          await Server.decisions.decline(@decision.seen, form)
-          @declining = none
-        }
-      >
-        <label>"Say why, or what would work" <textarea name="note" value={note}></textarea></label>
-        <DialogButtons accept="Decline it" on.close={@declining = none}/>
-      </form>
-    </dialog.Dialog>
+    <DeclineDialog
+      name={shown.summary.name}
+      note={note}
+      on.decline={await Server.decisions.decline(@decision.seen, value.note)}
+      on.close={@declining = none}
+    />
   }
+}
+
+data Reason { note: Note }
+
+view DeclineDialog(name: Str, note: Str, on.decline: Reason, on.close) {
+  <dialog.Dialog aria-label="Decline this request" on.close={on.close()}>
+    <h2>"Decline {name}'s request"</h2>
+    <form
+      on.submit={
+        await on.decline(form)
+        on.close()
+      }
+    >
+      <label>"Say why, or what would work" <textarea name="note" value={note}></textarea></label>
+      <DialogButtons accept="Decline it" on.close={on.close()}/>
+    </form>
+  </dialog.Dialog>
 }

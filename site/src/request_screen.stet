@@ -33,7 +33,9 @@ view RequestScreen(id: Text) at "/requests/{id}" in Shell {
   </div>
   if @shown.chart is some(drawn) {
     <div class="stack">
-      <h2>if @summary.stage is :waiting { "Who would be left" } else { "Who will be left" }</h2>
+      <h2>
+        if @summary.stage is :waiting { "Who would be left" } else { "Who will be left" }
+      </h2>
       if drawn.groups.is_empty() {
         <p class="muted">"{@summary.name} isn't in a team, so no minimum applies."</p>
       } else {
@@ -85,7 +87,9 @@ view ThinnestDays(drawn: Chart, period: Period) {
       minimum = group.minimum else continue
       <div>
         <dt>{group.name}</dt>
-        <dd class.danger={group.present[worst] < minimum}>"{group.present[worst]} present at the least, and needs {minimum}"</dd>
+        <dd class.danger={group.present[worst] < minimum}>
+          "{group.present[worst]} present at the least, and needs {minimum}"
+        </dd>
         <dd class="muted">"{wording.day(drawn.days[worst])}: {present_on(group, worst)}"</dd>
       </div>
     }

@@ -10,7 +10,9 @@ pub view VerdictPanel(verdict: Verdict, on.pick: Period) {
 
   <div class="verdict" class.passes={@passes} role="status">
     if @passes {
-      <p class="finding success"><Icon name={icons.circle_check}/><strong>"Every team keeps its minimum."</strong></p>
+      <p class="finding success">
+        <Icon name={icons.circle_check}/><strong>"Every team keeps its minimum."</strong>
+      </p>
       for charge in verdict.charges key charge.year {
         <p class="charge">
           "Costs {wording.days(charge.cost)} in {charge.year}, which leaves {charge.left - charge.cost}."
@@ -18,7 +20,9 @@ pub view VerdictPanel(verdict: Verdict, on.pick: Period) {
       }
     }
     <Problems problems={verdict.problems}/>
-    if verdict.suggestions is some(suggestions) { <Suggestions periods={suggestions} on.pick={on.pick(value)}/> }
+    if verdict.suggestions is some(suggestions) {
+      <Suggestions periods={suggestions} on.pick={on.pick(value)}/>
+    }
   </div>
 }
 

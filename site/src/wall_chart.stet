@@ -10,7 +10,12 @@ pub view WallChart(drawn: Chart) {
         <tr>
           <td></td>
           for i, day in drawn.days key day {
-            <th scope="col" class.monday={day.weekday() == 1} aria-label={wording.day(day)} aria-current={if day == drawn.today { "date" }}>
+            <th
+              scope="col"
+              class.monday={day.weekday() == 1}
+              aria-label={wording.day(day)}
+              aria-current={if day == drawn.today { "date" }}
+            >
               <small class="month">
                 if i == 0 or drawn.days[i - 1].month != day.month { {wording.month(day)} }
               </small>
@@ -48,7 +53,12 @@ view Counts(group: Group, days: [Date]) {
     for i, day in days key day {
       <td class.monday={day.weekday() == 1}>
         if group.minimum is some(minimum) and group.present.get(i) is some(count) {
-          <span class="count" class.tight={count == minimum} class.short={count < minimum} data-tip="{wording.day(day)}: {present_on(group, i)}">
+          <span
+            class="count"
+            class.tight={count == minimum}
+            class.short={count < minimum}
+            data-tip="{wording.day(day)}: {present_on(group, i)}"
+          >
             "{count}"
           </span>
         }
@@ -74,7 +84,9 @@ view Bars(row: Row, days: [Date]) {
             class.starts={row.days.get(i - 1) != presence}
             class.ends={row.days.get(i + 1) != presence}
           >
-            <span class="sr-only">"{row.name} {phrase(presence)} {wording.month_and_day(day)}"</span>
+            <span class="sr-only">
+              "{row.name} {phrase(presence)} {wording.month_and_day(day)}"
+            </span>
           </span>
         }
       </td>

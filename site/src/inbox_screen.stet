@@ -1,0 +1,107 @@
+// The requests that wait for a manager, with the record of all the others on a second tab.
+import avatar { Avatar }
+import calls
+import icons { Icon }
+import widgets/tabs
+import widgets/toasts
+import ../../share/wording
+import ../../src/decisions
+import ../../src/inbox
+import ../../src/summaries { Summary }
+import ./layout { Shell }
+import ./record_table { RecordTable }
+import ./request_parts { Problems }
+
+type Tab = waiting | record
+
+view InboxScreen(edit show: Tab = :waiting) at "/requests" in Shell {
+  live current = await Server.inbox.current()
+
+  <title>"Requests"</title>
+  <h1>"Requests"</h1>
+  if not @current.gaps.is_empty() { <Gaps gaps={@current.gaps}/> }
+  <div>
+    <tabs.Tabs
+      id="requests"
+      aria-label="Requests"
+      items={Tab.all}
+      selected={@show}
+      on.select={@show = value}
+    >
+      view label(tab) {
+        if tab is :waiting { "To answer" } else { "All requests" }
+      }
+    </tabs.Tabs>
+    <tabs.Panel id="requests">
+      match @show {
+        :waiting => <WaitingList waiting={@current.waiting}/>
+        :record => <RecordTable/>
+      }
+    </tabs.Panel>
+  </div>
+}
+
+view Gaps(gaps: [Text]) {
+  <div class="gaps">
+    <Problems problems={gaps}/>
+    <p>
+      "To fill a gap, " <a href="/teams">"add someone to the team"</a> ", or cancel some leave."
+    </p>
+  </div>
+}
+
+view WaitingList(waiting: [Summary]) {
+  if waiting.is_empty() {
+    <div class="empty">
+      <Icon name={icons.inbox}/>
+      <h2>"Nothing to answer"</h2>
+      <p>
+        "Just starting? " <a href="/people">"Invite your people"</a> ", and "
+        <a href="/teams">"put them in teams"</a> "."
+      </p>
+    </div>
+  }
+  <ul class="inbox">
+    for summary in waiting { <WaitingRow summary={summary}/> }
+  </ul>
+}
+
+view WaitingRow(summary: Summary) {
+  live decision = calls.deciding_on(summary.terms)
+  live subject = "{summary.name}, {wording.period(summary.terms.period)}"
+
+  fn approve() {
+    name = copy summary.name
+    await Server.decisions.approve(@decision.seen)
+    toasts.show("{name}'s leave is approved.", kind: :success)
+  }
+
+  <li>
+    <div class="person">
+      <Avatar name={summary.name}/>
+      <div>
+        <strong>{summary.name}</strong>
+        <small>"{wording.period(summary.terms.period)} · {wording.days(summary.cost)}"</small>
+      </div>
+    </div>
+    <div class="findings">
+      if summary.problems.is_empty() {
+        <p class="finding success">
+          <Icon name={icons.circle_check}/>"Every team keeps its minimum."
+        </p>
+      }
+      <Problems problems={summary.problems}/>
+      if summary.note != "" { <q class="muted">{summary.note}</q> }
+    </div>
+    <div class="row">
+      <a class="button" href="/requests/{summary.id}" aria-label="Review {@subject}">"Review"</a>
+      <button
+        aria-label="Approve {@subject}"
+        disabled={not summary.problems.is_empty()}
+        on.click={await approve()}
+      >
+        <Icon name={icons.check}/>"Approve"
+      </button>
+    </div>
+  </li>
+}

@@ -1,0 +1,72 @@
+// What needs a manager's attention, and the record of every request.
+import fields
+import time { Date }
+import server/backend { Now, Staff, User }
+import ../share/periods
+import ../share/wording
+import ./access
+import ./cover
+import ./state { State, Team }
+import ./summaries { Stage, Summary }
+
+// `gaps` has a sentence for each team that's short already.
+pub data Inbox { waiting: List<Summary>, gaps: List<Text> }
+
+export query count(_: Staff, now: Now, db: State) -> Int {
+  db.requests.all_by(it => it.waiting).from(db.today(now)).count()
+}
+
+export query current(staff: Staff, now: Now, db: State) -> Inbox {
+  (user, today) = (User.of_staff(staff), db.today(now))
+  Inbox {
+    waiting: access.open_requests(db, user, today)
+      .map(opened => summaries.summarize(db, user, opened, today)),
+    gaps: access.visible_teams(db, user).filter_map(team => gap(db, team, today)),
+  }
+}
+
+// No approval leaves a team short, but a higher minimum or a lost member can.
+fn gap(db: State, team: Team, today: Date) -> Text? {
+  if team.members.size < team.minimum {
+    return "{team.name} is short every day. It needs {team.minimum}, and has only {team.members.size}."
+  }
+
+  days = periods.plannable(today).weekdays().filter(day => cover.is_short(db, team, day))
+  if days.is_empty() { return none }
+  "{team.name} is short on {wording.list(periods.runs(days).map(wording.period))}."
+}
+
+pub data Entry {
+  id: Text,
+  name: Text,
+  first: Date,
+  last: Date,
+  cost: Int,
+  stage: Stage,
+  note: Text,
+}
+
+pub Entry is fields.Fields
+
+pub data Record { year: Int, entries: List<Entry> }
+
+// Every request that has a day in the year, which is the current one if none is given.
+export query record(staff: Staff, now: Now, db: State, year: time.Year?) -> Record {
+  (user, today) = (User.of_staff(staff), db.today(now))
+  shown_year: Int = year else today.year
+  entries = db.requests.all_with_key(it => it.year, shown_year).keys().map(id => {
+    opened = access.any_request(db, user, id)
+    saved = opened.request
+    Entry {
+      id,
+      name: db.name_of(opened.owner),
+      first: saved.period.first,
+      last: saved.period.last,
+      cost: saved.period.cost_in(shown_year),
+      stage: summaries.stage_of(saved, today),
+      note: saved.latest_note(),
+    }
+  })
+
+  Record { year: shown_year, entries }
+}

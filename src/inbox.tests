@@ -1,0 +1,82 @@
+import test_tabs { css }
+import server/scenarios { day, move_clock }
+import ../share/periods { march, new_year }
+import ./main { play }
+import ./office { Office, asks, books, office }
+import ./people
+import ./teams { add_team }
+
+with scenarios
+
+test "the soonest request is first, and approving one marks those that it rules out"
+    with test_tabs {
+  play(() => {
+    Office { manager, ann, bo, cy, di } = office()
+    _ = (
+      asks(di, march(22, 22)),
+      asks(bo, march(12, 16)),
+      asks(ann, march(8, 12)),
+      asks(cy, march(1, 3)),
+    )
+    move_clock(day)
+    tab = manager.open_tab("/requests")
+    expect tab.texts(css(".inbox strong")) == ["Ann", "Bo", "Di"]
+      and tab.texts(css("nav .badge")) == ["3"]
+    expect tab.texts(css(".inbox small"))[1] == "Mar 12–16, 2027 · 3 days"
+
+    tab.click("Approve Ann, Mar 8–12, 2027")
+    expect tab.is_visible("Ann's leave is approved.") and tab.texts(css("nav .badge")) == ["2"]
+    expect tab.texts(css(".inbox .finding")) == [
+      "Front desk would be short on Mar 12. It needs 2, and would be down to 1.",
+      "Every team keeps its minimum.",
+    ]
+    expect tab.is_disabled("Approve Bo, Mar 12–16, 2027") and tab.count(css(".gaps")) == 0
+  })
+}
+
+test "a manager is shown the gaps that changes to teams have opened" with test_tabs {
+  play(() => {
+    Office { manager, bo, cy, di, .. } = office()
+    _ = books(manager, bo, march(11, 16))
+    _ = add_team(manager, "Key holders", 2, [cy.id, di.id])
+    manager.send(Server.people.set_has_left(cy.id, true))
+    tab = manager.open_tab("/requests")
+    expect tab.is_visible("Nothing to answer")
+    expect tab.texts(css(".gaps .finding")) == [
+      "Front desk is short on Mar 11–16, 2027.",
+      "Key holders is short every day. It needs 2, and has only 1.",
+    ]
+  })
+}
+
+test "the record has each year's requests, with the days that fall in that year" with test_tabs {
+  play(() => {
+    Office { manager, ann, bo, .. } = office()
+    _ = (asks(bo, march(5, 10)), books(manager, ann, new_year))
+    tab = manager.open_tab("/requests")
+    tab.click("All requests")
+    expect tab.texts(css("tbody td:not(:last-child)")) == [
+      "Ann",
+      "Dec 30, 2027 – Jan 5, 2028",
+      "2",
+      "Approved",
+      "Bo",
+      "Mar 5–10, 2027",
+      "4",
+      "Waiting",
+    ]
+    tab.click("Next year")
+    expect tab.texts(css("tbody td:nth-child(3)")) == ["3"]
+  })
+}
+
+test "an employee has no links to a manager's screens, and is refused them" with test_tabs {
+  play(() => {
+    tab = office().ann.client.open_tab("/")
+    expect tab.texts(css("nav a")) == ["My leave", "Who's away"]
+    for address in ["/requests", "/teams", "/people"] {
+      tab.visit(address)
+      expect tab.is_visible("You don't have permission to do that.")
+    }
+  })
+}
