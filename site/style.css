@@ -4,8 +4,8 @@
 
 :root { --radius: 0.625rem }
 
-.brand svg, .logo { color: var(--primary-text) }
-.logo { width: 2.5rem; height: 2.5rem }
+.logo { width: 2.5rem; height: 2.5rem; color: var(--primary-text) }
+[role=tabpanel] { padding-top: 1rem }
 .lobby { padding-top: 12vh }
 .settings { width: 100%; max-width: 32rem; margin-inline: auto }
 
@@ -27,7 +27,7 @@
 /* Leave has the same paint in every bar, calendar, chart and legend. */
 .away { background: var(--chart-1) }
 .waiting {
-  --stripe: color-mix(in srgb, var(--warning-mark) 45%, var(--warning-soft));
+  --stripe: color-mix(in srgb, var(--warning-mark) 32%, var(--warning-soft));
   background: repeating-linear-gradient(135deg, var(--stripe) 0 3px, var(--warning-soft) 3px 6px);
 }
 
@@ -36,7 +36,7 @@
 .legend i { width: 0.75rem; height: 0.75rem; border-radius: 0.25rem }
 
 /* One thing that a check found, after its icon. */
-.finding { display: flex; gap: 0.5rem; margin: 0 }
+.finding { display: flex; gap: 0.5rem; max-width: none; margin: 0 }
 .finding svg { flex: none; margin-top: 0.15em }
 
 .date-tile {

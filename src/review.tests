@@ -20,9 +20,9 @@ test "a manager sees who would be left and whose request would lose out, and app
     expect tab.is_visible("Costs 3 days in 2027, which leaves 17.")
     expect counts(tab, 1) == "32223 33333 33333" and counts(tab, 2) == "21112 12222 22222"
     expect tab.texts(css(".thinnest dd")) == [
-      "2 present at the least, and needs 2",
+      "Down to 2, and needs 2",
       "Tue, Mar 9: Bo and Cy",
-      "1 present at the least, and needs 1",
+      "Down to 1, and needs 1",
       "Tue, Mar 9: Di",
     ]
     expect tab.texts(css(".rival a")) == ["Bo's request for Mar 11–12, 2027"]

@@ -7,7 +7,7 @@
 .month h3 { grid-column: 1 / -1; font-size: 0.9375rem; line-height: 2.25rem }
 .month small { color: var(--muted-foreground) }
 
-.day { display: grid; place-items: center; height: 2.375rem; border-radius: 0.5rem; font-variant-numeric: tabular-nums; font-weight: 500 }
+.day { display: grid; place-items: center; height: 2.25rem; border-radius: 0.5rem; font-variant-numeric: tabular-nums; font-weight: 500 }
 .day:disabled { color: var(--muted-foreground); font-weight: 400; opacity: 0.6 }
 .day:enabled:hover { box-shadow: inset 0 0 0 2px var(--ring) }
 .day[aria-current] { text-decoration: underline 2px; text-underline-offset: 0.3em }
@@ -19,5 +19,5 @@ i.needed { box-shadow: inset 0 0 0 1px var(--destructive) }
 .day.needed[aria-pressed=true] { background: var(--destructive-fill); color: var(--destructive-foreground) }
 
 @media (max-width: 40rem) {
-  .picker { grid-auto-flow: row; gap: 0.5rem }
+  .month + .month { display: none }
 }

@@ -5,12 +5,14 @@
   .planner { grid-area: 1 / 1 / 3 }
 }
 
+.planner hgroup { margin: 0 }
+
 .balances { display: grid; gap: 1rem }
 .year { display: grid; gap: 0.5rem }
 .year + .year { padding-top: 1rem; border-top: 1px solid var(--border) }
-.year p { color: var(--muted-foreground) }
+.year p { margin: 0; color: var(--muted-foreground) }
 .year strong { color: var(--foreground) }
-.year:first-child strong { font-size: 2rem; line-height: 1.1; letter-spacing: -0.02em }
+.year:first-child strong { margin-inline-end: 0.25rem; font-size: 2rem; line-height: 1.1; letter-spacing: -0.02em }
 .bar { display: flex; height: 0.625rem; overflow: hidden; border-radius: 1rem; background: var(--accent) }
 
 .requests { --gap: 0.5rem }

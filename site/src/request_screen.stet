@@ -32,7 +32,7 @@ view RequestScreen(id: Text) at "/requests/{id}" in Shell {
     </RequestActions>
   </div>
   if @shown.chart is some(drawn) {
-    <div class="stack">
+    <div class="stack left">
       <h2>
         if @summary.stage is :waiting { "Who would be left" } else { "Who will be left" }
       </h2>
@@ -88,7 +88,7 @@ view ThinnestDays(drawn: Chart, period: Period) {
       <div>
         <dt>{group.name}</dt>
         <dd class.danger={group.present[worst] < minimum}>
-          "{group.present[worst]} present at the least, and needs {minimum}"
+          "Down to {group.present[worst]}, and needs {minimum}"
         </dd>
         <dd class="muted">"{wording.day(drawn.days[worst])}: {present_on(group, worst)}"</dd>
       </div>

@@ -33,7 +33,7 @@ view Suggestions(periods: [Period], on.pick: Period) {
   }
   <p class="lead">"The nearest dates that work"</p>
   <div class="suggestions">
-    for period in periods key period.first {
+    for period in periods.sorted_by(it => it.first) key period.first {
       <button type="button" aria-label={wording.period(period)} on.click={on.pick(period)}>
         <strong>{wording.period(period)}</strong>
         <small>{wording.weekdays(period)}</small>

@@ -2,6 +2,7 @@
 
 .wall { --names: 13rem; display: table; width: 100%; min-width: calc(var(--names) + var(--days) * 2rem); border-collapse: separate; border-spacing: 0; table-layout: fixed }
 .wall th, .wall td { height: 1.875rem; padding: 0; border: 0; text-align: center; vertical-align: middle }
+.wall tbody tr > * { border-top: 1px solid var(--muted) }
 .wall .monday { border-inline-start: 1px solid var(--border) }
 .wall tr > :first-child {
   position: sticky;
