@@ -6,23 +6,28 @@ import ../share/periods
 import ../share/wording
 import ./access
 import ./cover
+import ./review { Rival }
 import ./state { State, Team }
 import ./summaries { Stage, Summary }
 
-// `gaps` has a sentence for each team that's short already.
-pub data Inbox { waiting: List<Summary>, gaps: List<Text> }
+pub data Item { summary: Summary, rivals: List<Rival> }
 
 export query count(_: Staff, now: Now, db: State) -> Int {
   db.requests.all_by(it => it.waiting).from(db.today(now)).count()
 }
 
-export query current(staff: Staff, now: Now, db: State) -> Inbox {
+export query waiting(staff: Staff, now: Now, db: State) -> List<Item> {
   (user, today) = (User.of_staff(staff), db.today(now))
-  Inbox {
-    waiting: access.open_requests(db, user, today)
-      .map(opened => summaries.summarize(db, user, opened, today)),
-    gaps: access.visible_teams(db, user).filter_map(team => gap(db, team, today)),
-  }
+  access.open_requests(db, user, today).map(opened => {
+    summary = summaries.summarize(db, user, opened, today)
+    rivals = if summary.problems.is_empty() { review.rivals(db, user, opened, today) } else { [] }
+    Item { summary, rivals }
+  })
+}
+
+// Gives a sentence for each team that's short already.
+export query gaps(staff: Staff, now: Now, db: State) -> List<Text> {
+  access.visible_teams(db, User.of_staff(staff)).filter_map(team => gap(db, team, db.today(now)))
 }
 
 // No approval leaves a team short, but a higher minimum or a lost member can.

@@ -23,6 +23,8 @@ test "the soonest request is first, and approving one marks those that it rules 
     expect tab.texts(css(".inbox strong")) == ["Ann", "Bo", "Di"]
       and tab.texts(css("nav .badge")) == ["3"]
     expect tab.texts(css(".inbox small"))[1] == "Mar 12–16, 2027 · 3 days"
+    expect tab.texts(css(".rival a"))
+      == ["Bo's request for Mar 12–16, 2027", "Ann's request for Mar 8–12, 2027"]
 
     tab.click("Approve Ann, Mar 8–12, 2027")
     expect tab.is_visible("Ann's leave is approved.") and tab.texts(css("nav .badge")) == ["2"]
@@ -42,6 +44,7 @@ test "a manager is shown the gaps that changes to teams have opened" with test_t
     manager.send(Server.people.set_has_left(cy.id, true))
     tab = manager.open_tab("/requests")
     expect tab.is_visible("Nothing to answer")
+    tab.click(each("Requests", "Teams"))
     expect tab.texts(css(".gaps .finding")) == [
       "Front desk is short on Mar 11–16, 2027.",
       "Key holders is short every day. It needs 2, and has only 1.",

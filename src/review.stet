@@ -56,7 +56,7 @@ export query show(user: User, now: Now, db: State, id: Text) -> Review {
   review
 }
 
-fn rivals(db: State, user: User, opened: Opened, today: Date) -> List<Rival> {
+pub fn rivals(db: State, user: User, opened: Opened, today: Date) -> List<Rival> {
   days = opened.request.period.weekdays()
   access.open_requests(db, user, today).filter_map(other => {
     period = other.request.period

@@ -6,20 +6,23 @@ import widgets/tabs
 import widgets/toasts
 import ../../share/wording
 import ../../src/decisions
-import ../../src/inbox
+import ../../src/inbox { Item }
+import ../../src/review { Rival }
 import ../../src/summaries { Summary }
+import ./gap_warning { GapWarning }
 import ./layout { Shell }
 import ./record_table { RecordTable }
-import ./request_parts { Problems }
+import ./request_parts { Problems, RivalWarning }
 
 type Tab = waiting | record
 
 view InboxScreen(edit show: Tab = :waiting) at "/requests" in Shell {
-  live current = await Server.inbox.current()
+  live waiting = await Server.inbox.waiting()
+  live gaps = await Server.inbox.gaps()
 
   <title>"Requests"</title>
   <h1>"Requests"</h1>
-  if not @current.gaps.is_empty() { <Gaps gaps={@current.gaps}/> }
+  <GapWarning gaps={@gaps}/>
   <div>
     <tabs.Tabs
       id="requests"
@@ -34,39 +37,27 @@ view InboxScreen(edit show: Tab = :waiting) at "/requests" in Shell {
     </tabs.Tabs>
     <tabs.Panel id="requests">
       match @show {
-        :waiting => <WaitingList waiting={@current.waiting}/>
+        :waiting => <WaitingList waiting={@waiting}/>
         :record => <RecordTable/>
       }
     </tabs.Panel>
   </div>
 }
 
-view Gaps(gaps: [Text]) {
-  <div class="gaps">
-    <Problems problems={gaps}/>
-    <p>
-      "To fill a gap, " <a href="/teams">"add someone to the team"</a> ", or cancel some leave."
-    </p>
-  </div>
-}
-
-view WaitingList(waiting: [Summary]) {
+view WaitingList(waiting: [Item]) {
   if waiting.is_empty() {
     <div class="empty">
       <Icon name={icons.inbox}/>
       <h2>"Nothing to answer"</h2>
-      <p>
-        "Just starting? " <a href="/people">"Invite your people"</a> ", and "
-        <a href="/teams">"put them in teams"</a> "."
-      </p>
+      <p>"New requests will appear here, with the soonest first."</p>
     </div>
   }
   <ul class="inbox">
-    for summary in waiting { <WaitingRow summary={summary}/> }
+    for item in waiting key item.summary.id { <WaitingRow summary={item.summary} rivals={item.rivals}/> }
   </ul>
 }
 
-view WaitingRow(summary: Summary) {
+view WaitingRow(summary: Summary, rivals: [Rival]) {
   live decision = calls.deciding_on(summary.terms)
   live subject = "{summary.name}, {wording.period(summary.terms.period)}"
 
@@ -91,6 +82,7 @@ view WaitingRow(summary: Summary) {
         </p>
       }
       <Problems problems={summary.problems}/>
+      for rival in rivals { <RivalWarning rival={rival}/> }
       if summary.note != "" { <q class="muted">{summary.note}</q> }
     </div>
     <div class="row">

@@ -2,6 +2,7 @@
 import icons { Icon }
 import time { Date }
 import ../../share/wording
+import ../../src/review { Rival }
 import ../../src/summaries { Stage }
 
 pub table stage_label(stage: Stage) -> Str {
@@ -36,3 +37,15 @@ pub view Problems(problems: [Text]) {
     <p class="finding danger"><Icon name={icons.triangle_alert}/><span>{problem}</span></p>
   }
 }
+
+pub view RivalWarning(rival: Rival) {
+  <p class="finding warning rival">
+    <Icon name={icons.scale}/>
+    <span>
+      "Approving this would leave no cover for "
+      <a href="/requests/{rival.id}">"{rival.name}'s request for {wording.period(rival.period)}"</a>
+      "."
+    </span>
+  </p>
+}
+

@@ -1,14 +1,13 @@
 // One request: whether it passes, who would be left, and what has happened to it so far.
-import icons { Icon }
 import locale
 import ../../share/periods { Period }
 import ../../share/wording
 import ../../src/chart { Chart }
 import ../../src/request { Status }
-import ../../src/review { Event, Rival }
+import ../../src/review { Event }
 import ./layout { Shell }
 import ./request_actions { RequestActions }
-import ./request_parts { DateTile, StageBadge }
+import ./request_parts { DateTile, RivalWarning, StageBadge }
 import ./wall_chart { WallChart, present_on }
 
 view RequestScreen(id: Text) at "/requests/{id}" in Shell {
@@ -64,17 +63,6 @@ table verb(status: Status) -> Str {
   :declined  => "declined it"
   :withdrawn => "withdrew it"
   :canceled  => "canceled it"
-}
-
-view RivalWarning(rival: Rival) {
-  <p class="finding warning rival">
-    <Icon name={icons.scale}/>
-    <span>
-      "Approving this would leave no cover for "
-      <a href="/requests/{rival.id}">"{rival.name}'s request for {wording.period(rival.period)}"</a>
-      "."
-    </span>
-  </p>
 }
 
 // For each team, names those who are present on the day of the period that has the fewest.

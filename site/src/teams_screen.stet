@@ -3,12 +3,15 @@ import avatar { Avatar }
 import calls
 import icons { Icon }
 import widgets/dialog
+import ../../src/inbox
 import ../../src/teams { ListedTeam, Member }
+import ./gap_warning { GapWarning }
 import ./layout { Shell }
 import ./team_dialogs { EditTeamDialog, NewTeamDialog }
 
 view TeamsScreen() at "/teams" in Shell {
   live overview = await Server.teams.overview()
+  live gaps = await Server.inbox.gaps()
   var is_adding = false
 
   <title>"Teams"</title>
@@ -21,6 +24,7 @@ view TeamsScreen() at "/teams" in Shell {
       <Icon name={icons.plus}/>"New team"
     </button>
   </header>
+  <GapWarning gaps={@gaps}/>
   if @overview.teams.is_empty() {
     <div class="empty">
       <Icon name={icons.shield_check}/>
