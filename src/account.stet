@@ -6,10 +6,12 @@ import ./state { database, State }
 
 pub type UserName = state.UserName
 
-pub data Me { name: UserName, is_manager: Bool }
+// `has_to_set_up` is true of a manager whose workplace has no teams yet.
+pub data Me { name: UserName, is_manager: Bool, has_to_set_up: Bool }
 
 export query me(user: User, db: State) -> Me {
-  Me { name: own_name(db, user), is_manager: access.is_manager(user) }
+  is_manager = access.is_manager(user)
+  Me { name: own_name(db, user), is_manager, has_to_set_up: is_manager and db.teams.size() == 0 }
 }
 
 export mutation rename(user: User, edit db: State, change: Edit<UserName>) -> UserName {

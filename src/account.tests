@@ -5,6 +5,7 @@ import server/scenarios {
 }
 import ./main { play }
 import ./people { invited }
+import ./teams { add_team }
 
 // Returns the code in the newest mail to them, which starts with a link that ends in it.
 pub fn mailed_code(name: Str, since: Checkpoint) -> Text {
@@ -46,5 +47,15 @@ test "a person changes their own name" with scenarios, test_tabs {
     tab.type("Your name", "Maya Okafor")
     tab.click("Save name")
     expect tab.has_text("Account", "Maya Okafor")
+  })
+}
+
+test "a manager is shown how to set up, until there's a team" with scenarios, test_tabs {
+  play(() => {
+    (manager, ann) = (signed_in("manager"), invited("Ann"))
+    expect manager.open_tab("/").is_visible("Set up your workplace")
+    expect not ann.client.open_tab("/").is_visible("Set up your workplace")
+    _ = add_team(manager, "Front desk", 1, [ann.id])
+    expect not manager.open_tab("/").is_visible("Set up your workplace")
   })
 }

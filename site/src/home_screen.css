@@ -5,6 +5,9 @@
   .planner { grid-area: 1 / 1 / 3 }
 }
 
+.first-steps { padding: 1rem 1.25rem; border-radius: var(--radius); background: var(--selected) }
+.first-steps ol { display: flex; flex-wrap: wrap; gap: 0.25rem 3rem; margin: 0.5rem 0 0; padding-inline-start: 1.25rem; list-style: decimal }
+
 .planner hgroup { margin: 0 }
 
 .balances { display: grid; gap: 1rem }

@@ -1,5 +1,6 @@
 // The first screen, which has a person's own balance and requests.
 import ../../share/wording
+import ../../src/account
 import ../../src/summaries { OwnYear, Summary }
 import ./layout { Shell }
 import ./planner_form { PlannerForm }
@@ -7,9 +8,11 @@ import ./request_parts { DateTile, Problems, StageBadge }
 
 view HomeScreen() at "/" in Shell {
   live mine = await Server.summaries.mine()
+  live me = await Server.account.me()
 
   <title>"My leave"</title>
   <h1>"My leave"</h1>
+  if @me.has_to_set_up { <FirstSteps/> }
   <div class="home">
     <section class="card balances" aria-label="Your balance">
       for year in @mine.years key year.balance.year { <YearBalance year={year}/> }
@@ -36,6 +39,17 @@ view HomeScreen() at "/" in Shell {
         </details>
       }
     </section>
+  </div>
+}
+
+view FirstSteps() {
+  <div class="first-steps">
+    <h2>"Set up your workplace"</h2>
+    <ol>
+      <li><a href="/account">"Choose your name and time zone"</a></li>
+      <li><a href="/people">"Invite your people"</a></li>
+      <li><a href="/teams">"Put them in teams"</a></li>
+    </ol>
   </div>
 }
 
