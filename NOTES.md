@@ -43,3 +43,4 @@ The brief doesn't settle these. Each says what the app does today.
 - Dates that would leave a team short can still be asked for, on purpose, and can be approved once there's cover. Dates over the allowance can't be asked for.
 - A weekend at either end of a request is dropped.
 - Up to three other dates are suggested, each with as many weekdays: the nearest earlier, the nearest later, and the nearest that start on the same day of the week.
+- Managers are emailed when someone asks for, moves or cancels leave, and that person is emailed when a manager approves, declines or cancels it. The mail has no notes or balances.

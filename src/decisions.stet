@@ -3,6 +3,7 @@ import calls { Seen }
 import server/backend { Staff, Tx, User }
 import ./access
 import ./checks { Applicant }
+import ./notices
 import ./request { Note }
 import ./requests { Terms }
 import ./state { State }
@@ -21,12 +22,14 @@ export mutation approve(staff: Staff, edit db: State, edit tx: Tx, seen: Seen<Te
   approved.add(period)
   db.leave.put(id, approved)
   requests.save_step(edit db, tx, opened, :approved, "")
+  notices.announce(db, edit tx, opened, "approved your leave")
 }
 
 export mutation decline(staff: Staff, edit db: State, edit tx: Tx, seen: Seen<Terms>, note: Note) {
   opened = access.any_request(db, User.of_staff(staff), seen.value.id)
   requests.check_open(opened, seen, db.today(tx.now))
   requests.save_step(edit db, tx, opened, :declined, note)
+  notices.announce(db, edit tx, opened, "declined your request")
 }
 
 export mutation cancel(user: User, edit db: State, edit tx: Tx, seen: Seen<Terms>) {
@@ -44,4 +47,5 @@ export mutation cancel(user: User, edit db: State, edit tx: Tx, seen: Seen<Terms
   approved.remove(opened.request.period)
   db.leave.put(opened.owner, approved)
   requests.save_step(edit db, tx, opened, :canceled, "")
+  notices.announce(db, edit tx, opened, "canceled the leave")
 }

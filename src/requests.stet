@@ -6,6 +6,7 @@ import server/private_rows { Private }
 import ../share/periods { Period }
 import ./access { Opened }
 import ./checks { Applicant }
+import ./notices
 import ./request { Note, Request, Status, Step }
 import ./state { State }
 
@@ -30,6 +31,7 @@ export mutation ask(
   period = accepted_dates(db, applicant, dates, despite_cover)
   opened = Opened { id: tx.new_id(), owner: user.id, request: Request { period } }
   save_step(edit db, tx, opened, :waiting, note)
+  notices.announce(db, edit tx, opened, "asked for leave")
   terms_of(opened)
 }
 
@@ -39,7 +41,9 @@ export mutation move_to(user: User, edit db: State, edit tx: Tx, seen: Seen<Term
   check_open(opened, seen, today)
   applicant = access.applicant(db, user, user.id, today, apart_from: opened.id)
   period = accepted_dates(db, applicant, dates, despite_cover: false)
-  db.requests.put(opened.id, Private(opened.owner, Request { ..opened.request, period }))
+  moved = Opened { ..opened, request: Request { ..opened.request, period } }
+  db.requests.put(moved.id, Private(moved.owner, moved.request))
+  notices.announce(db, edit tx, moved, "moved a request, and now asks")
 }
 
 export mutation withdraw(user: User, edit db: State, edit tx: Tx, seen: Seen<Terms>) {

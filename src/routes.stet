@@ -7,6 +7,7 @@ import ./balances
 import ./chart
 import ./decisions
 import ./inbox
+import ./notices
 import ./people
 import ./planner
 import ./requests
@@ -41,6 +42,7 @@ pub fn add(edit router: backend.Router) {
   workplace.add_routes(edit router)
   backend.add_sign_out(edit router, database)
   router.background(() => account_mail.send_links(database))
+  router.background(() => notices.send_all())
 }
 
 // Says who sent each request.

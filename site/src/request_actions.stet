@@ -92,6 +92,7 @@ view DeclineDialog(name: Str, note: Str, on.decline: Reason, on.close) {
     <h2>"Decline {name}'s request"</h2>
     <form
       on.submit={
+        // allow(unchecked-edit): The note starts as a suggestion, and replaces nothing that's saved.
         await on.decline(form)
         on.close()
       }
