@@ -22,14 +22,14 @@ export mutation approve(staff: Staff, edit db: State, edit tx: Tx, seen: Seen<Te
   approved.add(period)
   db.leave.put(id, approved)
   requests.save_step(edit db, tx, opened, :approved, "")
-  notices.announce(db, edit tx, opened, "approved your leave")
+  notices.announce(db, edit tx, opened, "approved the request")
 }
 
 export mutation decline(staff: Staff, edit db: State, edit tx: Tx, seen: Seen<Terms>, note: Note) {
   opened = access.any_request(db, User.of_staff(staff), seen.value.id)
   requests.check_open(opened, seen, db.today(tx.now))
   requests.save_step(edit db, tx, opened, :declined, note)
-  notices.announce(db, edit tx, opened, "declined your request")
+  notices.announce(db, edit tx, opened, "declined the request")
 }
 
 export mutation cancel(user: User, edit db: State, edit tx: Tx, seen: Seen<Terms>) {

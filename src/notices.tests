@@ -25,8 +25,8 @@ test "managers hear what an employee does, and the employee hears the answers" {
       "Ann canceled the leave for Mar 8, 2027.",
     ]
     expect first_lines(since, "ann") == [
-      "Manager approved your leave for Mar 8, 2027.",
-      "Manager declined your request for Mar 9–10, 2027.",
+      "Manager approved the request for Mar 8, 2027.",
+      "Manager declined the request for Mar 9–10, 2027.",
     ]
     expect first_lines(since, "bo") == []
   })
