@@ -1,9 +1,19 @@
+import calls { Seen }
 import server/access_test { Customer }
-import server/scenarios { anonymous }
+import server/request_search
+import server/scenarios { TestClient, anonymous, day, move_clock }
 import server/two_worlds
+import ../share/periods { march, on }
 import ./account { signed_in }
+import ./balances { allow }
 import ./main { play }
-import ./people { Invitation, invitation, invited }
+import ./office { Office, approval, asks, books, canceling, office }
+import ./people { Colleague, Invitation, invitation, invited }
+import ./chart
+import ./planner
+import ./requests
+import ./teams { add_team }
+import ./decisions
 
 // This fails if a user can see or change what's another's, or use what's only for managers. It
 // finds each export by itself.
@@ -30,6 +40,68 @@ test "only a manager can tell what someone's email address is" with scenarios {
   })
 }
 
+test "a teammate can't tell what someone's allowance is, or how much of it they've used"
+    with scenarios {
+  set_time_limit(10m)
+  two_worlds.run(play, worlds => {
+    Office { manager, ann, bo, .. } = office()
+    last_week = asks(ann, march(2, 5))
+    _ = worlds.secretly(owner: manager, outsiders: [copy bo.client], () => {
+      manager.send(approval(last_week))
+      manager.post_call(allow(ann.id, 7, later_days: 9))
+    })
+
+    move_clock(day * 7)
+    _ = bo.client.send(Server.chart.weeks(on(3, 1)))
+    _ = bo.client.send(Server.planner.marked_days(march(1, 31)))
+    _ = bo.client.send(Server.planner.try_dates(march(2, 5)))
+    expect bo.client.send(canceling(last_week)) fails e and e.kind is :not_found
+  })
+}
+
+test "a teammate can't tell what someone has asked for, or why" with scenarios {
+  set_time_limit(10m)
+  two_worlds.run(play, worlds => {
+    Office { ann, bo, .. } = office()
+    _ = asks(bo, march(8, 12))
+    _ = worlds.secretly_either(
+      owner: ann.client,
+      outsiders: [copy bo.client],
+      () => ann.client.post_call(Server.requests.ask(march(8, 9), false, "Interview")),
+      () => ann.client.post_call(Server.requests.ask(march(15, 19), false, "Surgery")),
+    )
+
+    _ = bo.client.send(Server.planner.marked_days(march(1, 31)))
+    _ = bo.client.send(Server.planner.try_dates(march(15, 19)))
+  })
+}
+
+// This sends made-up calls, moves the clock and restarts the server. A call that's stopped only by
+// `State.rules` would reach its caller with no explanation.
+test "no call breaks a rule or panics" with scenarios {
+  set_time_limit(10m)
+  request_search.run(play, u8(each(0..8)), set_up_tight_team)
+}
+
+// The team and the allowance are small, so that a few calls can reach their limits.
+fn set_up_tight_team(name: Str) -> Customer {
+  (manager, user, mate) = (signed_in("manager"), invited(name), invited("mate-{name}"))
+  _ = add_team(manager, name, 1, [user.id, mate.id])
+  _ = manager.send(allow(user.id, 4))
+  _ = asks(mate, march(3, 4))
+  use_leave(manager, user)
+  Customer { people: [user.client, mate.client], staff: [manager] }
+}
+
+// Takes a user through each step that a request can take, and leaves them some to act on.
+fn use_leave(manager: TestClient, user: Colleague) {
+  user.client.send(canceling(books(manager, user, march(8, 9))))
+  manager.send(Server.decisions.decline(Seen.of(asks(user, march(10, 10))), ""))
+  user.client.send(Server.requests.withdraw(Seen.of(asks(user, march(11, 11)))))
+  user.client.send(Server.requests.move_to(Seen.of(asks(user, march(12, 12))), march(15, 15)))
+  _ = books(manager, user, march(2, 3))
+}
+
 // This is called for each of two users, on one server.
 fn set_up_users(name: Str) -> Customer {
   (user, signed_out, manager) = (invited(name), invited("old-{name}").client, signed_in("manager"))
@@ -37,8 +109,10 @@ fn set_up_users(name: Str) -> Customer {
 
   // The test copies the first change of role that it sees. If that were the leaver's, the copy
   // would demote them before their turn.
-  _ = invited("spare-{name}", :manager)
-  leaver = invited("left-{name}", :manager)
+  // Managers get mail about both users, so they aren't named after either.
+  _ = invited("spare-{name.first_bytes(1)}", :manager)
+  leaver = invited("left-{name.first_bytes(1)}", :manager)
+  use_leave(manager, user)
   Customer {
     people: [user.client],
     staff: [copy manager],  // They may see every user's data.
