@@ -37,7 +37,16 @@ pub fn Period.weekdays(self) -> List<Date> {
 }
 
 pub fn Period.years(self) -> List<Int> {
-  List.filled_by(@last.year - @first.year + 1, i => @first.year + i)
+  claim every day: Date {
+    if @has(day) { result.has(day.year) }
+  }
+
+  years = List.filled_by(@last.year - @first.year + 1, i => @first.year + i)
+  prove every day: Date {
+    if @has(day) { years[day.year - @first.year] == day.year }
+  }
+
+  years
 }
 
 pub fn Period.cost(self) -> Int { @weekdays().size }

@@ -52,6 +52,15 @@ pub fn own_request(db: State, user: User, id: Str) -> Opened {
 }
 
 pub fn requests_of(db: State, user: User, person_id: Str) -> List<Opened> {
+  claim if succeeds {
+    every opened in result {
+      db.requests.row(opened.id) is some(stored)
+        and stored.owner == opened.owner
+        and open(user, stored) is some(saved)
+        and identical(saved, opened.request)
+    }
+  }
+
   db.requests.all_with_key(it => it.owner, person_id).keys().map(id => any_request(db, user, id))
 }
 

@@ -3,9 +3,11 @@ import calls { Seen }
 import server/backend { Staff, Tx, User }
 import ./access
 import ./checks { Applicant }
+import ./cover
 import ./notices
 import ./request { Note }
 import ./requests { Terms }
+import ./rules
 import ./state { State }
 
 // The dates are checked here, in the change that saves them. So it doesn't matter what the
@@ -23,6 +25,12 @@ export mutation approve(staff: Staff, edit db: State, edit tx: Tx, seen: Seen<Te
   db.leave.put(id, approved)
   requests.save_step(edit db, tx, opened, :approved, "")
   notices.announce(db, edit tx, opened, "approved the request")
+
+  prove every team in db.teams_of(id) {
+    every day in period.weekdays() { rules.is_staffed(db, team, day) }
+  } by {
+    cover.stays_staffed(old db, db, team, day, id)
+  }
 }
 
 export mutation decline(staff: Staff, edit db: State, edit tx: Tx, seen: Seen<Terms>, note: Note) {

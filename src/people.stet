@@ -8,11 +8,10 @@ import fields
 import server/backend { After, Now, Staff, Tx, User }
 import server/members
 import server/password_reset
-import ./access
 import ./account_mail
 import ./balances { Balance }
 import ./leave { Allowance, Days }
-import ./requests
+import ./leavers
 import ./roles { Role }
 import ./state { database, Person, State, UserName }
 
@@ -110,7 +109,7 @@ Reminder is backend.Change {
 // Removes someone who hasn't accepted, which ends their link and frees their address.
 export mutation withdraw(staff: Staff, edit db: State, edit tx: Tx, id: Text) {
   members.withdraw_invitation(edit tx, id, members.as_staff(staff), database)
-  take_off_teams(edit db, id)
+  leavers.take_off_teams(edit db, id)
   db.people.remove(id)
   db.allowances.remove(id)
 }
@@ -123,29 +122,11 @@ export mutation set_role(staff: Staff, edit _db: State, edit tx: Tx, id: Text, r
 export mutation set_has_left(staff: Staff, edit db: State, edit tx: Tx, id: Text, has_left: Bool) {
   if has_left {
     members.disable(edit tx, id, members.as_staff(staff), database)
-    take_off_teams(edit db, id)
-    decline_open_requests(edit db, tx, User.of_staff(staff), id)
+    leavers.take_off_teams(edit db, id)
+    leavers.decline_open_requests(edit db, tx, User.of_staff(staff), id)
   } else {
     members.enable(edit tx, id, members.as_staff(staff), database)
   }
 
   _ = db.people.update(id, person => { person.has_left = has_left })
-}
-
-// Someone who's gone mustn't be counted as present.
-fn take_off_teams(edit db: State, person_id: Str) {
-  for team_id in db.teams.all().keys() {
-    _ = db.teams.update(team_id, team => {
-      team.members = team.members.filter(id => id != person_id)
-    })
-  }
-}
-
-fn decline_open_requests(edit db: State, tx: Tx, manager: User, person_id: Str) {
-  for id in db.requests.all_with_key(it => it.owner, person_id).keys() {
-    opened = access.any_request(db, manager, id)
-    if opened.request.is_open(db.today(tx.now)) {
-      requests.save_step(edit db, tx, opened, :declined, "They no longer work here.")
-    }
-  }
 }

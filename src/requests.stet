@@ -29,8 +29,9 @@ export mutation ask(
 ) -> Terms {
   applicant = access.applicant(db, user, user.id, db.today(tx.now))
   period = accepted_dates(db, applicant, dates, despite_cover)
-  opened = Opened { id: tx.new_id(), owner: user.id, request: Request { period } }
-  save_step(edit db, tx, opened, :waiting, note)
+  asking = Step { status: :waiting, by: user.id, at: tx.now, note }
+  opened = Opened { id: tx.new_id(), owner: user.id, request: Request { period, steps: [asking] } }
+  db.requests.insert(opened.id, Private(opened.owner, opened.request))
   notices.announce(db, edit tx, opened, "asked for leave")
   terms_of(opened)
 }

@@ -3,6 +3,7 @@
 import time { Date }
 import server/private_rows { Private }
 import ../share/periods { Period }
+import ./request { Request }
 import ./state { State, Team }
 
 // The rules have to read everyone's rows. A claim in main.stet keeps other code from reaching this.
@@ -30,30 +31,29 @@ pub fn allowances_pay_for_leave(before: State, after: State) -> Bool {
   })
 }
 
-pub fn requests_follow_steps(
-  before: State,
-  after: State,
-  user_id: Str,
-  is_manager: Bool,
-  today: Date,
-) -> Bool {
-  after.requests.all_changes(before.requests, (_, old_row, new_row) => {
-    stored = new_row else return false
-    now = inside(stored)
-    is_owner = stored.owner == user_id
-    earlier = old_row else return is_owner and now.status is :waiting
-    was = inside(earlier)
-    if earlier.owner != stored.owner { return false }
-    if was.status is :waiting and now.status is :waiting { return is_owner }
+// Who is making a change, and on what day.
+pub data Actor { id: Text, is_manager: Bool, today: Date }
 
-    now.period == was.period and match (was.status, now.status) {
-      (:waiting, :withdrawn) => is_owner
-      (:waiting, :declined) => is_manager
-      (:waiting, :approved) => is_manager and today <= now.period.first
-      (:approved, :canceled) => (is_owner or is_manager) and today < now.period.first
-      else => false
-    }
-  })
+pub fn is_allowed_step(
+  old_row: Private<Request>?,
+  new_row: Private<Request>?,
+  actor: Actor,
+) -> Bool {
+  stored = new_row else return false
+  now = inside(stored)
+  is_owner = stored.owner == actor.id
+  earlier = old_row else return is_owner and now.status is :waiting
+  was = inside(earlier)
+  if earlier.owner != stored.owner { return false }
+  if now.period != was.period and now.status is not :waiting { return false }
+
+  match (was.status, now.status) {
+    (:waiting, :waiting | :withdrawn) => is_owner
+    (:waiting, :declined) => actor.is_manager
+    (:waiting, :approved) => actor.is_manager and actor.today <= now.period.first
+    (:approved, :canceled) => (is_owner or actor.is_manager) and actor.today < now.period.first
+    else => false
+  }
 }
 
 // Tests each period that has been added to someone's leave.
@@ -70,7 +70,7 @@ pub fn keeps_cover(before: State, after: State) -> Bool {
   })
 }
 
-fn is_staffed(db: State, team: Team, day: Date) -> Bool {
+pub fn is_staffed(db: State, team: Team, day: Date) -> Bool {
   team.members.count(member => not db.leave_of(member).has(day)) >= team.minimum
 }
 

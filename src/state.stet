@@ -103,9 +103,13 @@ pub State is saved_state.Stored {
     )
     proved require kept_paid_for
 
+    actor = rules.Actor { id: tx.user_id, is_manager, today: before.today(tx.now) }
     kept_steps = tx.keeps_rule(
       "a request takes only the steps that are allowed, each by the right person and in time",
-      rules.requests_follow_steps(before, after, tx.user_id, is_manager, before.today(tx.now)),
+      after.requests.all_changes(
+        before.requests,
+        (_, was, now) => rules.is_allowed_step(was, now, actor),
+      ),
     )
     proved require kept_steps
 

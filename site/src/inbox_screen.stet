@@ -53,7 +53,9 @@ view WaitingList(waiting: [Item]) {
     </div>
   }
   <ul class="inbox">
-    for item in waiting key item.summary.id { <WaitingRow summary={item.summary} rivals={item.rivals}/> }
+    for item in waiting key item.summary.id {
+      <WaitingRow summary={item.summary} rivals={item.rivals}/>
+    }
   </ul>
 }
 

@@ -48,4 +48,3 @@ pub view RivalWarning(rival: Rival) {
     </span>
   </p>
 }
-
