@@ -11,7 +11,7 @@
 .planner hgroup { margin: 0 }
 
 .balances { display: grid; gap: 1rem }
-.year { display: grid; gap: 0.5rem }
+.year { display: grid; gap: 0.5rem; margin: 0 }
 .year + .year { padding-top: 1rem; border-top: 1px solid var(--border) }
 .year p { margin: 0; color: var(--muted-foreground) }
 .year strong { color: var(--foreground) }

@@ -1,4 +1,4 @@
-.scroller { position: relative; overflow-x: auto; border: 1px solid var(--border); border-radius: var(--radius); background: var(--card) }
+.scroller { position: relative; isolation: isolate; overflow: auto; border: 1px solid var(--border); border-radius: var(--radius); background: var(--card) }
 
 .wall { --names: 13rem; display: table; width: 100%; min-width: calc(var(--names) + var(--days) * 2rem); border-collapse: separate; border-spacing: 0; table-layout: fixed }
 .wall th, .wall td { height: 1.875rem; padding: 0; border: 0; text-align: center; vertical-align: middle }
@@ -19,6 +19,7 @@
   white-space: nowrap;
 }
 
+.wall thead { position: sticky; top: 0; z-index: 1; background: var(--card) }
 .wall thead th { padding-block: 0.375rem }
 thead small { display: block; height: 1.125rem; color: var(--muted-foreground); font-size: 0.75rem; font-weight: 400 }
 thead .month { color: var(--foreground); font-weight: 650 }
@@ -35,6 +36,11 @@ thead [aria-current] span { background: var(--primary); color: var(--primary-for
 .proposed { background: var(--foreground) }
 .starts { margin-inline-start: 3px; border-start-start-radius: 1rem; border-end-start-radius: 1rem }
 .ends { margin-inline-end: 3px; border-start-end-radius: 1rem; border-end-end-radius: 1rem }
+
+/* A long chart scrolls under its dates. */
+@media screen {
+  .scroller { max-height: calc(100dvh - 8rem) }
+}
 
 @media (max-width: 40rem) {
   .wall { --names: 8rem }
