@@ -9,6 +9,13 @@
 .lobby { padding-top: 12vh }
 .settings { width: 100%; max-width: 32rem; margin-inline: auto }
 
+.brand { white-space: nowrap }
+.own-name { max-width: 12rem; overflow: hidden; text-overflow: ellipsis }
+
+@media (max-width: 62rem) {
+  .own-name { display: none }
+}
+
 .sign-in { width: 100%; max-width: 24rem; margin-inline: auto }
 .signed-out { visibility: hidden }
 .sign-in-again { width: 26rem; border: 0; background: none; box-shadow: none }
