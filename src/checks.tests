@@ -60,3 +60,10 @@ test "dates that have passed, are too far off or are just a weekend are explaine
   expect objections(Period.between(on(12, 29, 2028), on(1, 1, each(2029, 9999))))
     == ["Leave can be planned up to the end of 2028."]
 }
+
+test "a team that's short already is described by its worst day" {
+  var db = clinic()
+  db.leave.put("cy", Leave { periods: [march(11, 11)] })
+  expect problems(db, ann_with(20), march(10, 12)).map(problem => problem.sentence())
+    == ["Front desk would be short on Mar 10–12. It needs 2, and would be down to 0."]
+}

@@ -6,6 +6,7 @@ import ./chart { counts }
 import ./main { play }
 import ./office { Office, approval, asks, books, office }
 import ./requests
+import ./teams { add_team }
 
 with scenarios
 
@@ -117,5 +118,28 @@ test "a teammate can't open someone else's request" with test_tabs {
     Office { ann, bo, .. } = office()
     tab = bo.client.open_tab("/requests/{asks(ann, march(8, 12)).id}")
     expect tab.is_visible("There's no such request.")
+  })
+}
+
+test "a long request's chart has all of its weeks, and its thinnest day is one of its own"
+    with test_tabs {
+  play(() => {
+    Office { manager, ann, bo, cy, di } = office()
+    _ = add_team(manager, "Key holders", 1, [ann.id, bo.id, cy.id, di.id])
+    _ = (books(manager, cy, march(24, 24)), books(manager, di, march(24, 24)))
+    tab = manager.open_tab("/requests/{asks(bo, march(5, 22)).id}")
+    expect counts(tab, 2) == "44443 33333 33333 34244"
+    expect tab.texts(css(".thinnest dd"))[2..]
+      == ["Down to 3, and needs 1", "Fri, Mar 5: Ann, Cy and Di"]
+  })
+}
+
+test "a request isn't a rival if it has no cover anyway, or if the team can spare both" {
+  play(() => {
+    Office { manager, ann, bo, cy, di } = office()
+    _ = add_team(manager, "Key holders", 2, [ann.id, bo.id, cy.id, di.id])
+    _ = books(manager, ann, march(12, 12))
+    _ = (asks(cy, march(9, 12), despite_cover: true), asks(di, march(8, 9)))
+    expect manager.send(Server.review.show(asks(bo, march(8, 9)).id)).rivals == []
   })
 }

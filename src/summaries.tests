@@ -59,3 +59,11 @@ test "the People screen has everyone's teams and balances" with test_tabs {
     expect tab.texts(css("tbody tr:nth-child(2) td"))[1..6] == ["Front desk", "20", "4", "16", "25"]
   })
 }
+
+test "leave is still coming up on its last day" {
+  play(() => {
+    Office { manager, ann, .. } = office()
+    _ = books(manager, ann, march(1, 1))
+    expect ann.client.send(Server.summaries.mine()).upcoming.map(it => it.stage) == [:under_way]
+  })
+}
