@@ -52,7 +52,11 @@ pub fn Period.years(self) -> List<Int> {
 pub fn Period.cost(self) -> Int { @weekdays().size }
 
 // Leave that runs over New Year is paid for from both years' allowances.
-pub fn Period.cost_in(self, year: Int) -> Int { @weekdays().count(day => day.year == year) }
+pub fn Period.cost_in(self, year: Int) -> Int {
+  claim result == @first.through(@last).count(day => day.year == year and time.weekday_of(day) <= 5)
+
+  @first.through(@last).count(day => day.year == year and is_weekday(day))
+}
 
 // Drops a weekend at either end. Returns none if nothing is left.
 pub fn Period.trimmed(self) -> Period? {

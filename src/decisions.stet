@@ -26,6 +26,7 @@ export mutation approve(staff: Staff, edit db: State, edit tx: Tx, seen: Seen<Te
   requests.save_step(edit db, tx, opened, :approved, "")
   notices.announce(db, edit tx, opened, "approved the request")
 
+  // The check was of the days before this change, and the rule is about them after it.
   prove every team in db.teams_of(id) {
     every day in period.weekdays() { rules.is_staffed(db, team, day) }
   } by {

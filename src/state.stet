@@ -57,6 +57,11 @@ pub fn State.is_away(self, person_id: Str, day: Date) -> Bool {
 }
 
 pub fn State.teams_of(self, person_id: Str) -> List<Team> {
+  // The check and the rule both call this, so only this claim would notice a team left out.
+  claim every id: Text {
+    if @teams.row(id) is some(team) and team.members.has(person_id) { result.has(team) }
+  }
+
   @teams.all().values().filter(team => team.members.has(person_id))
 }
 
