@@ -24,6 +24,14 @@ export mutation approve(staff: Staff, edit db: State, edit tx: Tx, seen: Seen<Te
   approved.add(period)
   db.leave.put(id, approved)
   requests.save_step(edit db, tx, opened, :approved, "")
+
+  // Without this step the search for a proof sometimes gives up.
+  prove rules.is_allowed_step(
+    (old db).requests.row(opened.id),
+    db.requests.row(opened.id),
+    rules.Actor { id: tx.user_id, is_manager: true, today },
+  )
+
   notices.announce(db, edit tx, opened, "approved the request")
 
   // The check was of the days before this change, and the rule is about them after it.
