@@ -27,6 +27,8 @@ pub fn Period.overlaps(self, other: Period) -> Bool {
     if @has(day) and other.has(day) { result }
   }
 
+  claim if result { @has(other.first) or other.has(@first) }
+
   @first <= other.last and other.first <= @last
 }
 
@@ -54,12 +56,19 @@ pub fn Period.cost(self) -> Int { @weekdays().size }
 // Leave that runs over New Year is paid for from both years' allowances.
 pub fn Period.cost_in(self, year: Int) -> Int {
   claim result == @first.through(@last).count(day => day.year == year and time.weekday_of(day) <= 5)
+  claim result == 0 or @years().has(year)
 
   @first.through(@last).count(day => day.year == year and is_weekday(day))
 }
 
 // Drops a weekend at either end. Returns none if nothing is left.
 pub fn Period.trimmed(self) -> Period? {
+  claim every day: Date {
+    if is_weekday(day) { @has(day) == (result is some(kept) and kept.has(day)) }
+  }
+
+  claim if result is some(kept) { is_weekday(kept.first) and is_weekday(kept.last) }
+
   days = @weekdays()
   Period.between(try days.first(), try days.last())
 }

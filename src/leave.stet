@@ -1,5 +1,7 @@
 // One person's approved leave, and the allowance that pays for it. A balance is never saved, but is
 // worked out from these, so it can't drift.
+//
+// The checks and the rules both call these functions, so only their own claims would notice a slip.
 import time { Date }
 import ../share/periods { Period }
 
@@ -11,14 +13,32 @@ pub type Days = Int where 0 <= it <= 262, "Enter a number of days from 0 to 262.
 pub data Allowance { year: Int, days: Days, later_days: Days }
 
 pub fn Allowance.days_in(self, year: Int) -> Days {
+  claim if year == @year { result == @days }
+  claim if year > @year { result == @later_days }
+
   if year > @year { @later_days } else { @days }
 }
 
 pub data Leave { periods: List<Period> = [] }
 
-pub fn Leave.has(self, day: Date) -> Bool { @periods.any(period => period.has(day)) }
+pub fn Leave.has(self, day: Date) -> Bool {
+  claim result == any period in @periods { period.first <= day and day <= period.last }
 
-pub fn Leave.cost_in(self, year: Int) -> Int { @periods.sum(period => period.cost_in(year)) }
+  @periods.any(period => period.has(day))
+}
+
+pub fn Leave.cost_in(self, year: Int) -> Int {
+  claim result == @periods.sum(period => {
+    period.first.through(period.last).count(day => day.year == year and time.weekday_of(day) <= 5)
+  })
+
+  // No weekday off is free.
+  claim every day: Date {
+    if @has(day) and day.year == year and time.weekday_of(day) <= 5 { result > 0 }
+  }
+
+  @periods.sum(period => period.cost_in(year))
+}
 
 pub fn Leave.add(edit self, period: Period) {
   claim @periods == (old @periods) + [period]
@@ -45,6 +65,19 @@ pub fn Leave.remove(edit self, period: Period) {
 
 // Returns a year whose leave costs more than `allowance` gives. Years before it was set are over.
 pub fn Leave.overdrawn_year(self, allowance: Allowance) -> Int? {
+  claim if result is some(year) {
+    year >= allowance.year and @cost_in(year) > allowance.days_in(year)
+  } else {
+    every year: Int {
+      year < allowance.year or @cost_in(year) <= allowance.days_in(year)
+    }
+  }
+
+  // A year that no period touches costs nothing, so it's enough to look at the others.
+  prove every year: Int {
+    if every period in @periods { not period.years().has(year) } { @cost_in(year) == 0 }
+  }
+
   @periods
     .flat_map(period => period.years())
     .first_where(year => year >= allowance.year and @cost_in(year) > allowance.days_in(year))
