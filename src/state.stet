@@ -118,6 +118,14 @@ pub State is saved_state.Stored {
     )
     proved require kept_steps
 
+    kept_date = tx.keeps_rule(
+      "once anyone has asked for leave, the date isn't turned back",
+      after.time_zone == before.time_zone
+        or before.requests.size() == 0
+        or after.today(tx.now) >= actor.today,
+    )
+    proved require kept_date
+
     kept_cover = tx.keeps_rule(
       "new leave never takes a team below its minimum",
       rules.keeps_cover(before, after),

@@ -108,6 +108,10 @@ test "the past stays as it was, and only its owner or a manager cancels future l
   expect broken_by_step(each("ann", "manager"), "future", :canceled) == ""
 }
 
+test "the date isn't turned back" {
+  expect broken_by("manager", db => { db.time_zone = "America/Denver" }).contains("turned back")
+}
+
 test "someone is away on just the days of their approved requests" {
   unasked = Leave { periods: [march(4, 4)] }
   expect broken_by("bo", db => db.leave.put("bo", unasked)).contains("just the days")

@@ -1,7 +1,8 @@
 // The workplace's time zone, which decides when a day of leave has begun.
 import calls { Edit }
 import tzdata
-import server/backend { Staff }
+import server/backend { Staff, Tx }
+import ../share/wording
 import ./state { State }
 
 pub data TimeZones { chosen: Text, all: List<Text> }
@@ -10,9 +11,16 @@ export query time_zones(_: Staff, db: State) -> TimeZones {
   TimeZones { chosen: db.time_zone, all: tzdata.names() }
 }
 
-export mutation set_time_zone(_: Staff, edit db: State, change: Edit<Text>) -> Text {
+export mutation set_time_zone(_: Staff, edit db: State, edit tx: Tx, change: Edit<Text>) -> Text {
   name = change.over(db.time_zone)
   if tzdata.load(name) is none { fail calls.invalid("Choose a time zone from the list.") }
+  today = db.today(tx.now)
   db.time_zone = name
+
+  // Going back a day would let begun leave be canceled, and an expired request be approved.
+  if db.requests.size() > 0 and db.today(tx.now) < today {
+    fail calls.invalid("That would turn the date back. Try once it's {wording.day(today)} there.")
+  }
+
   name
 }

@@ -1,8 +1,11 @@
 import test_tabs { role }
-import server/scenarios { TestClient }
+import server/scenarios { TestClient, hour, move_clock }
+import ../share/periods { march, on }
 import ./account { signed_in }
 import ./main { play }
+import ./office { Office, approval, asks, books, canceling, office }
 import ./people { invited }
+import ./summaries
 
 with scenarios
 
@@ -29,5 +32,30 @@ test "an employee can't set the time zone" with test_tabs {
     ann = invited("Ann").client
     expect not ann.open_tab("/account").is_visible("Save time zone")
     expect move_to(ann, "Asia/Tokyo") fails e and e.kind is :forbidden
+  })
+}
+
+test "a new time zone doesn't reopen leave that has begun, or a request that has expired" {
+  play(() => {
+    Office { manager, bo, di, .. } = office()
+    move_to(manager, "Asia/Tokyo")
+    (expired, begun) = (asks(bo, march(1, 5)), books(manager, di, march(2, 5)))
+    move_clock(hour * 14)  // It's 08:00 on March 2 in Tokyo, and 23:00 on March 1 in UTC.
+
+    going_back = Server.workplace.set_time_zone(Edit.of("Asia/Tokyo", "UTC"))
+    expect manager.send(going_back) fails e
+      and e.message == "That would turn the date back. Try once it's Tue, Mar 2 there."
+    expect manager.send(approval(expired)) fails e and e.message.contains("expired")
+    expect di.client.send(canceling(begun)) fails e and e.message.contains("already begun")
+    move_clock(hour)
+    expect manager.send(going_back) == "UTC"
+  })
+}
+
+test "a new workplace can choose a time zone in which it's still yesterday" {
+  play(() => {
+    manager = signed_in("manager")
+    move_to(manager, "Pacific/Honolulu")
+    expect manager.send(Server.summaries.mine()).today == on(2, 28)
   })
 }
