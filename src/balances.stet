@@ -1,6 +1,6 @@
 // How much leave each person has left, and the allowances that managers give them.
 import calls { Edit }
-import server/backend { Now, Staff, User }
+import server/backend { Staff, Tx, User }
 import server/private_rows { Private }
 import ../share/wording
 import ./access
@@ -20,12 +20,12 @@ pub fn balance(db: State, user: User, person_id: Str, year: Int) -> Balance {
 
 export mutation set_allowance(
   staff: Staff,
-  now: Now,
   edit db: State,
+  edit tx: Tx,
   id: Text,
   change: Edit<Grant>,
 ) -> Grant {
-  year = db.today(now).year
+  year = db.today(tx.now).year
   saved = access.allowance(db, User.of_staff(staff), id)
   current = Grant { year, days: saved.days_in(year), later_days: saved.days_in(year + 1) }
   Grant { days, later_days, .. } = change.over(current)

@@ -109,6 +109,7 @@ Reminder is backend.Change {
 // Removes someone who hasn't accepted, which ends their link and frees their address.
 export mutation withdraw(staff: Staff, edit db: State, edit tx: Tx, id: Text) {
   members.withdraw_invitation(edit tx, id, members.as_staff(staff), database)
+  if db.leave.has(id) { panic("someone who has never signed in has no leave") }
   leavers.take_off_teams(edit db, id)
   db.people.remove(id)
   db.allowances.remove(id)

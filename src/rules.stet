@@ -24,10 +24,15 @@ pub fn is_same_setup(before: State, after: State, user_id: Str) -> Bool {
     and after.time_zone == before.time_zone
 }
 
-pub fn allowances_pay_for_leave(before: State, after: State) -> Bool {
+pub fn allowances_pay_for_leave(before: State, after: State, today: Date) -> Bool {
   after.allowances.all_changes(before.allowances, (id, _, changed) => {
-    stored = changed else return true
-    stored.owner == id and after.leave_of(id).overdrawn_year(inside(stored)) is none
+    approved = after.leave_of(id)
+    stored = changed else return approved.periods.is_empty()
+
+    // `overdrawn_year` skips the years before an allowance's own, so that can't be a later one.
+    stored.owner == id
+      and inside(stored).year <= today.year
+      and approved.overdrawn_year(inside(stored)) is none
   })
 }
 

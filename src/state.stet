@@ -95,6 +95,7 @@ pub State is saved_state.Stored {
     // A new table won't compile until it's listed here, as a reminder to give it a rule.
     State { people: _, teams: _, allowances: _, requests: _, leave: _, time_zone: _ } = after
     is_manager = tx.role >= Role.manager.rank()
+    actor = rules.Actor { id: tx.user_id, is_manager, today: before.today(tx.now) }
 
     kept_setup = tx.keeps_rule(
       "only a manager changes teams, allowances, other people or the time zone",
@@ -104,11 +105,10 @@ pub State is saved_state.Stored {
 
     kept_paid_for = tx.keeps_rule(
       "no allowance is cut below what's been approved",
-      rules.allowances_pay_for_leave(before, after),
+      rules.allowances_pay_for_leave(before, after, actor.today),
     )
     proved require kept_paid_for
 
-    actor = rules.Actor { id: tx.user_id, is_manager, today: before.today(tx.now) }
     kept_steps = tx.keeps_rule(
       "a request takes only the steps that are allowed, each by the right person and in time",
       after.requests.all_changes(

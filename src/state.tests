@@ -68,8 +68,10 @@ test "an employee changes nothing of the setup but their own name" {
 }
 
 test "no allowance is cut below what's been approved" {
-  cut = Private("ann", Allowance { ..five_days, days: 2 })
+  cut = Private("ann", Allowance { ..five_days, year: each(2027, 2028), days: 2 })
   expect broken_by("manager", db => db.allowances.put("ann", cut)).contains("no allowance is cut")
+  expect broken_by("manager", db => db.allowances.remove("ann")).contains("no allowance is cut")
+  expect broken_by("manager", db => db.allowances.remove("bo")) == ""
 }
 
 test "a manager approves only leave that has cover, is affordable and isn't charged already" {
