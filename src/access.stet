@@ -9,6 +9,7 @@ import ./checks { Applicant }
 import ./leave { Allowance }
 import ./request { Request }
 import ./roles { Role }
+import ./rules
 import ./state { State, Team }
 
 pub fn is_manager(user: User) -> Bool { roles.with_rank(user.role) is :manager }
@@ -18,6 +19,7 @@ pub fn open<T>(user: User, stored: Private<T>) -> read T? {
   from stored
 
   claim (result is not none) == (stored.owner == user.id or user.role >= Role.manager.rank())
+  claim if result is some(row) { identical(row, rules.inside(stored)) }
 
   stored.read(private_rows.read_as(if is_manager(user) { stored.owner } else { user.id }))
 }
@@ -30,6 +32,10 @@ pub fn allowance(db: State, user: User, person_id: Str) -> Allowance {
 // A request that the user may see.
 pub data Opened { id: Text, owner: Text, request: Request }
 
+pub spec fn Opened.is_in(self, row: Private<Request>?) -> Bool {
+  row is some(stored) and stored.owner == @owner and identical(rules.inside(stored), @request)
+}
+
 fn find_request(db: State, user: User, id: Str) -> Opened? {
   stored = try db.requests.get(id)
   Opened { id, owner: stored.owner, request: try open(user, stored) }
@@ -37,6 +43,8 @@ fn find_request(db: State, user: User, id: Str) -> Opened? {
 
 // Someone else's request gets the same answer as one that doesn't exist.
 pub fn any_request(db: State, user: User, id: Str) -> Opened {
+  claim if succeeds { result.id == id and result.is_in(db.requests.row(id)) }
+
   find_request(db, user, id) else fail calls.not_found("There's no such request.")
 }
 
@@ -53,12 +61,7 @@ pub fn own_request(db: State, user: User, id: Str) -> Opened {
 
 pub fn requests_of(db: State, user: User, person_id: Str) -> List<Opened> {
   claim if succeeds {
-    every opened in result {
-      db.requests.row(opened.id) is some(stored)
-        and stored.owner == opened.owner
-        and open(user, stored) is some(saved)
-        and identical(saved, opened.request)
-    }
+    every opened in result { opened.is_in(db.requests.row(opened.id)) }
   }
 
   db.requests.all_with_key(it => it.owner, person_id).keys().map(id => any_request(db, user, id))

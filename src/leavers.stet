@@ -4,30 +4,49 @@ import server/private_rows { Private }
 import ./access
 import ./request { Request }
 import ./requests
-import ./state { State }
+import ./rules
+import ./state { State, Team }
 
 // Someone who's gone mustn't be counted as present.
 pub fn take_off_teams(edit db: State, person_id: Str) {
-  for team_id in db.teams.all().keys() {
+  claim every id: Text { is_without(person_id, (old db).teams.row(id), db.teams.row(id)) }
+
+  ids = db.teams.all().keys()
+  for done, team_id in ids {
+    invariant every id: Text {
+      if ids[..done].has(id) {
+        is_without(person_id, (old db).teams.row(id), db.teams.row(id))
+      } else {
+        identical((old db).teams.row(id), db.teams.row(id))
+      }
+    }
+
     _ = db.teams.update(team_id, team => {
       team.members = team.members.filter(id => id != person_id)
     })
   }
 }
 
+// Whether a team has the members that it had, apart from this person.
+spec fn is_without(person_id: Str, old_row: Team?, new_row: Team?) -> Bool {
+  now = new_row else return old_row is none
+  old_row is some(was) and every id: Text { now.members.has(id) == (was.members.has(id) and id != person_id) }
+}
+
 pub fn decline_open_requests(edit db: State, tx: Tx, manager: User, person_id: Str) {
+  claim every id: Text { is_kept_or_allowed((old db).requests.row(id), db.requests.row(id)) }
+
   today = db.today(tx.now)
   for opened in access.requests_of(db, manager, person_id) {
     invariant every id: Text {
-      is_kept_or_declined(manager, (old db).requests.row(id), db.requests.row(id))
+      is_kept_or_allowed((old db).requests.row(id), db.requests.row(id))
     }
 
     if opened.request.is_open(today) {
       spec earlier = db.requests
       requests.save_step(edit db, tx, opened, :declined, "They no longer work here.")
       prove db.requests.differs_only_at(earlier, opened.id)
-      prove is_kept_or_declined(
-        manager,
+      prove is_kept_or_allowed(
         (old db).requests.row(opened.id),
         db.requests.row(opened.id),
       )
@@ -35,19 +54,9 @@ pub fn decline_open_requests(edit db: State, tx: Tx, manager: User, person_id: S
   }
 }
 
-// The proof of `State.rules` needs to know this of each row, after the loop above.
-spec fn is_kept_or_declined(
-  manager: User,
-  old_row: Private<Request>?,
-  new_row: Private<Request>?,
-) -> Bool {
-  if identical(old_row, new_row) { return true }
-  old_row is some(earlier)
-    and new_row is some(later)
-    and earlier.owner == later.owner
-    and access.open(manager, earlier) is some(was)
-    and access.open(manager, later) is some(now)
-    and was.status is :waiting
-    and now.status is :declined
-    and now.period == was.period
+// Whether a request is unchanged, or has taken a step that any manager may take.
+spec fn is_kept_or_allowed(old_row: Private<Request>?, new_row: Private<Request>?) -> Bool {
+  identical(old_row, new_row) or every actor: rules.Actor {
+    if actor.is_manager { rules.is_allowed_step(old_row, new_row, actor) }
+  }
 }

@@ -8,6 +8,7 @@ import ./access { Opened }
 import ./checks { Applicant }
 import ./notices
 import ./request { Note, Request, Status, Step }
+import ./rules
 import ./state { State }
 
 // A request as someone saw it when they chose to act. Their screen may be out of date, so the page
@@ -43,7 +44,7 @@ export mutation move_to(user: User, edit db: State, edit tx: Tx, seen: Seen<Term
   applicant = access.applicant(db, user, user.id, today, apart_from: opened.id)
   period = accepted_dates(db, applicant, dates, despite_cover: false)
   moved = Opened { ..opened, request: Request { ..opened.request, period } }
-  db.requests.put(moved.id, Private(moved.owner, moved.request))
+  save(edit db, moved)
   notices.announce(db, edit tx, moved, "moved a request, and now asks")
 }
 
@@ -76,6 +77,19 @@ pub fn check_open(opened: Opened, seen: Seen<Terms>, today: Date) {
 
 // Gives a request a status, and records who did that.
 pub fn save_step(edit db: State, tx: Tx, opened: Opened, status: Status, note: Note) {
+  claim db.requests.differs_only_at((old db).requests, opened.id)
+  claim db.requests.row(opened.id) is some(stored)
+    and stored.owner == opened.owner
+    and rules.inside(stored).period == opened.request.period
+    and rules.inside(stored).status == status
+
   steps = opened.request.steps + [Step { status, by: tx.user_id, at: tx.now, note }]
-  db.requests.put(opened.id, Private(opened.owner, Request { ..opened.request, status, steps }))
+  save(edit db, Opened { ..opened, request: Request { ..opened.request, status, steps } })
+}
+
+fn save(edit db: State, opened: Opened) {
+  claim opened.is_in(db.requests.row(opened.id))
+  claim db.requests.differs_only_at((old db).requests, opened.id)
+
+  db.requests.put(opened.id, Private(opened.owner, opened.request))
 }

@@ -6,8 +6,9 @@ import ../share/periods { Period }
 import ./request { Request }
 import ./state { State, Team }
 
-// The rules have to read everyone's rows. A claim in main.stet keeps other code from reaching this.
-fn inside<T>(stored: Private<T>) -> read T {
+// The rules and the claims have to read everyone's rows. A claim in main.stet keeps other code from
+// reaching this.
+pub fn inside<T>(stored: Private<T>) -> read T {
   from stored
 
   stored.read(private_rows.read_as(stored.owner)) else panic("an owner can read their row")
@@ -77,6 +78,19 @@ pub fn keeps_cover(before: State, after: State) -> Bool {
 
 pub fn is_staffed(db: State, team: Team, day: Date) -> Bool {
   team.members.count(member => not db.leave_of(member).has(day)) >= team.minimum
+}
+
+// `is_staffed` counts any member who has no leave, so nobody who has gone may be one.
+pub fn members_work_here(before: State, after: State) -> Bool {
+  only_current_people = after.teams.all_changes(before.teams, (_, _, changed) => {
+    team = changed else return true
+    team.members.all(member => after.works_here(member))
+  })
+
+  only_current_people
+    and after.people.all_changes(before.people, (id, _, _) => {
+      after.works_here(id) or after.teams_of(id).is_empty()
+    })
 }
 
 pub fn is_affordable(before: State, after: State) -> Bool {

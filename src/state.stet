@@ -11,6 +11,7 @@ import ./leave { Allowance, Leave }
 import ./request { Request, RequestIndexes }
 import ./roles { Role }
 import ./rules
+import ./valid
 
 // A form shows the message that follows each `where`.
 pub type UserName = Text
@@ -137,6 +138,11 @@ pub State is saved_state.Stored {
       rules.is_affordable(before, after),
     )
     proved require kept_affordable
+
+    // Only the tests that break a rule on purpose skip its proof.
+    if not tx.skips_proof {
+      proved require if valid.members_work_here(before) { valid.members_work_here(after) }
+    }
   }
 
   // These hold of all the rows, and a new release tests them on the rows that it starts with.
@@ -146,5 +152,10 @@ pub State is saved_state.Stored {
       rules.leave_matches_requests(before, after),
     )
     checks.guard_rule("nobody is charged twice for a day", rules.has_no_overlaps(before, after))
+
+    checks.guard_rule("every member of a team works here", rules.members_work_here(before, after))
+    proved require if valid.members_work_here(before) and checks.have_passed() {
+      valid.members_work_here(after)
+    }
   }
 }

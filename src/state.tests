@@ -6,9 +6,10 @@ import ./request { Status }
 const five_days = Allowance { year: 2027, days: 5, later_days: 2 }
 
 // It's March 2, and the desk needs Ann or Bo. Ann's leave began today, and she has more to come.
+// Cy is in no team.
 fn sample() -> State {
   var db = State {}
-  for id in ["ann", "bo"] {
+  for id in ["ann", "bo", "cy"] {
     db.people.put(id, Person { name: "Someone" })
     db.allowances.put(id, Private(id, five_days))
   }
@@ -53,14 +54,14 @@ fn broken_by_step(user_id: Str, id: Str, status: Status) -> Text {
 const wrong_step = "a request takes only the steps"
 
 test "an employee changes nothing of the setup but their own name" {
-  expect broken_by("ann", db => db.people.put("ann", Person { name: "Ann" })) == ""
+  expect broken_by("cy", db => db.people.put("cy", Person { name: "Cy" })) == ""
   part = each("name", "leaving", "team", "allowance", "zone")
-  user_id = each("ann", "manager")
+  user_id = each("cy", "manager")
   broken = broken_by(user_id, db => match part {
     "name" => db.people.put("bo", Person { name: "Bo" })
-    "leaving" => db.people.put("ann", Person { name: "Ann", has_left: true })
+    "leaving" => db.people.put("cy", Person { name: "Cy", has_left: true })
     "team" => db.teams.remove("desk")
-    "allowance" => db.allowances.put("ann", Private("ann", Allowance { ..five_days, days: 99 }))
+    "allowance" => db.allowances.put("cy", Private("cy", Allowance { ..five_days, days: 99 }))
     else => { db.time_zone = "Asia/Tokyo" }
   })
 
@@ -108,6 +109,17 @@ test "the past stays as it was, and only its owner or a manager cancels future l
   expect broken_by_step("manager", "begun", :canceled).contains(wrong_step)
   expect broken_by_step("bo", "future", :canceled).contains(wrong_step)
   expect broken_by_step(each("ann", "manager"), "future", :canceled) == ""
+}
+
+test "a team doesn't count someone who has left, was removed or never existed" {
+  way = each("left", "removed", "unknown")
+  broken = broken_by("manager", db => match way {
+    "left" => db.people.put("bo", Person { name: "Bo", has_left: true })
+    "removed" => db.people.remove("bo")
+    else => db.teams.put("keys", Team { name: "Keys", minimum: 1, members: ["bo", "ghost"] })
+  })
+
+  expect broken.contains("every member of a team works here")
 }
 
 test "the date isn't turned back" {
