@@ -6,7 +6,8 @@ import server/backend { User }
 import server/private_rows { Private }
 import ../share/periods { Period }
 import ./checks { Applicant }
-import ./leave { Allowance }
+import ./cover { Member, Roster }
+import ./leave { Allowance, Leave }
 import ./request { Request }
 import ./roles { Role }
 import ./rules
@@ -27,6 +28,14 @@ pub fn open<T>(user: User, stored: Private<T>) -> read T? {
 pub fn allowance(db: State, user: User, person_id: Str) -> Allowance {
   stored = db.allowances.get(person_id) else fail calls.not_found()
   open(user, stored) else fail calls.not_found()
+}
+
+// All of someone's leave, which tells how much of their allowance they've used.
+pub fn all_leave(db: State, user: User, person_id: Str) -> Leave {
+  claim succeeds == (person_id == user.id or user.role >= Role.manager.rank())
+
+  if person_id != user.id and not is_manager(user) { fail calls.not_found() }
+  db.leave_of(person_id)
 }
 
 // A request that the user may see.
@@ -89,6 +98,8 @@ pub fn applicant(
     id: person_id,
     today,
     allowance: allowance(db, user, person_id),
+    approved: all_leave(db, user, person_id),
+    teams: rosters_of(db, user, person_id, today),
     waiting: requests_of(db, user, person_id)
       .filter(other => other.id != apart_from and other.request.is_open(today))
       .map(other => other.request.period),
@@ -101,11 +112,40 @@ pub fn visible_days(user: User, today: Date) -> Period {
   Period.between(first.monday(), periods.plannable(today).last)
 }
 
-pub fn visible_teams(db: State, user: User) -> List<Team> {
-  if is_manager(user) { db.teams.all().values() } else { db.teams_of(user.id) }
+// The part of someone's leave that the user may see.
+pub fn days_off(db: State, user: User, person_id: Str, today: Date) -> Leave {
+  claim every day: Date {
+    if user.role < Role.manager.rank() and day < today.monday() { not result.has(day) }
+  }
+
+  claim every day: Date {
+    if day >= today { result.has(day) == db.leave_of(person_id).has(day) }
+  }
+
+  all = db.leave_of(person_id)
+  if is_manager(user) { all } else { all.since(today.monday()) }
 }
 
-pub fn visible_people_without_team(db: State, user: User) -> List<Text> {
+fn member(db: State, user: User, id: Str, today: Date) -> Member {
+  Member { id, name: db.name_of(id), away: days_off(db, user, id, today) }
+}
+
+pub fn roster(db: State, user: User, team: Team, today: Date) -> Roster {
+  members = team.members.map(id => member(db, user, id, today))
+  Roster { name: team.name, minimum: team.minimum, members }
+}
+
+pub fn rosters_of(db: State, user: User, person_id: Str, today: Date) -> List<Roster> {
+  db.teams_of(person_id).map(team => roster(db, user, team, today))
+}
+
+pub fn visible_teams(db: State, user: User, today: Date) -> List<Roster> {
+  teams = if is_manager(user) { db.teams.all().values() } else { db.teams_of(user.id) }
+  teams.map(team => roster(db, user, team, today))
+}
+
+pub fn visible_people_without_team(db: State, user: User, today: Date) -> List<Member> {
   db.current_people()
     .filter(id => (is_manager(user) or id == user.id) and db.teams_of(id).is_empty())
+    .map(id => member(db, user, id, today))
 }

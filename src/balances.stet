@@ -4,7 +4,7 @@ import server/backend { Staff, Tx, User }
 import server/private_rows { Private }
 import ../share/wording
 import ./access
-import ./leave { Allowance, Days }
+import ./leave { Allowance, Days, Leave }
 import ./state { State }
 
 pub data Balance { year: Int, allowance: Days, approved: Int, left: Int }
@@ -14,7 +14,7 @@ pub data Grant { year: Int, days: Days, later_days: Days }
 
 pub fn balance(db: State, user: User, person_id: Str, year: Int) -> Balance {
   allowance = access.allowance(db, user, person_id).days_in(year)
-  approved = db.leave_of(person_id).cost_in(year)
+  approved = access.all_leave(db, user, person_id).cost_in(year)
   Balance { year, allowance, approved, left: allowance - approved }
 }
 
@@ -25,16 +25,15 @@ export mutation set_allowance(
   id: Text,
   change: Edit<Grant>,
 ) -> Grant {
-  year = db.today(tx.now).year
-  saved = access.allowance(db, User.of_staff(staff), id)
+  (user, year) = (User.of_staff(staff), db.today(tx.now).year)
+  saved = access.allowance(db, user, id)
   current = Grant { year, days: saved.days_in(year), later_days: saved.days_in(year + 1) }
   Grant { days, later_days, .. } = change.over(current)
-  save_allowance(edit db, id, Allowance { year, days, later_days })
+  save_allowance(edit db, id, Allowance { year, days, later_days }, access.all_leave(db, user, id))
   Grant { year, days, later_days }
 }
 
-pub fn save_allowance(edit db: State, person_id: Str, allowance: Allowance) {
-  approved = db.leave_of(person_id)
+pub fn save_allowance(edit db: State, person_id: Str, allowance: Allowance, approved: Leave) {
   if approved.overdrawn_year(allowance) is some(year) {
     cost = wording.days(approved.cost_in(year))
     fail calls.invalid("They already have {cost} approved in {year}, so allow at least that many.")

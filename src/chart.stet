@@ -4,7 +4,8 @@ import unicode
 import server/backend { Now, User }
 import ../share/periods { Period }
 import ./access { Opened }
-import ./state { State, Team }
+import ./cover { Member, Roster }
+import ./state { State }
 
 // `proposed` is the request that's being reviewed. It counts as away, and one that's waiting
 // doesn't.
@@ -28,9 +29,9 @@ export query weeks(user: User, now: Now, db: State, start: Date?) -> Weeks {
   shown = working_weeks(monday, weeks_shown)
 
   plan = Plan { days: shown.weekdays(), waiting: access.open_requests(db, user, today) }
-  var groups = access.visible_teams(db, user).map(team => plan.team_group(db, team))
-  others = access.visible_people_without_team(db, user)
-  if not others.is_empty() { groups.push(plan.group(db, "In no team", none, others)) }
+  var groups = access.visible_teams(db, user, today).map(team => plan.team_group(team))
+  others = access.visible_people_without_team(db, user, today)
+  if not others.is_empty() { groups.push(plan.group("In no team", none, others)) }
 
   Weeks {
     shown,
@@ -54,7 +55,7 @@ pub fn around(db: State, user: User, opened: Opened, today: Date) -> Chart {
     proposed_id: opened.id,
   }
 
-  groups = db.teams_of(opened.owner).map(team => plan.team_group(db, team))
+  groups = access.rosters_of(db, user, opened.owner, today).map(team => plan.team_group(team))
   Chart { today, days: plan.days, groups }
 }
 
@@ -66,24 +67,22 @@ fn working_weeks(monday: Date, count: Int) -> Period {
 // What to draw. `proposed_id` is one of the `waiting` requests, or "".
 data Plan { days: List<Date>, waiting: List<Opened>, proposed_id: Text = "" }
 
-fn Plan.team_group(self, db: State, team: Team) -> Group {
-  @group(db, team.name, team.minimum, team.members)
-}
+fn Plan.team_group(self, team: Roster) -> Group { @group(team.name, team.minimum, team.members) }
 
-fn Plan.group(self, db: State, name: Str, minimum: Int?, members: [Text]) -> Group {
-  rows = members.map(id => @row(db, id)).sorted_by(row => unicode.name_key(row.name))
+fn Plan.group(self, name: Str, minimum: Int?, members: [Member]) -> Group {
+  rows = members.map(member => @row(member)).sorted_by(row => unicode.name_key(row.name))
   present =
     List.filled_by(@days.size, i => Int(rows.count(row => row.days[i] is :present | :waiting)))
   Group { name, minimum, present, rows }
 }
 
-fn Plan.row(self, db: State, person_id: Str) -> Row {
-  asked = @waiting.filter(opened => opened.owner == person_id)
+fn Plan.row(self, member: Member) -> Row {
+  asked = @waiting.filter(opened => opened.owner == member.id)
   days = @days.map(day => {
-    if db.is_away(person_id, day) { return Presence.away }
+    if member.away.has(day) { return Presence.away }
     found = asked.first_where(opened => opened.request.period.has(day)) else return Presence.present
     if found.id == @proposed_id { Presence.proposed } else { Presence.waiting }
   })
 
-  Row { name: db.name_of(person_id), days }
+  Row { name: member.name, days }
 }

@@ -4,12 +4,18 @@ import calls
 import time { Date }
 import ../share/periods { Period }
 import ../share/wording
-import ./cover { Shortfall }
-import ./leave { Allowance }
-import ./state { State }
+import ./cover { Roster, Shortfall }
+import ./leave { Allowance, Leave }
 
 // Someone who wants leave. `waiting` has the dates of their other requests that await an answer.
-pub data Applicant { id: Text, today: Date, allowance: Allowance, waiting: List<Period> = [] }
+pub data Applicant {
+  id: Text,
+  today: Date,
+  allowance: Allowance,
+  approved: Leave,
+  teams: List<Roster>,
+  waiting: List<Period> = [],
+}
 
 // What some dates would take from one year's allowance, which has `left` days before that.
 pub data Charge { year: Int, cost: Int, left: Int }
@@ -23,10 +29,11 @@ pub type Problem =
   | over_allowance(Charge)
   | short(Shortfall)
 
-pub fn problems(db: State, applicant: Applicant, period: Period) -> List<Problem> {
+pub fn problems(applicant: Applicant, period: Period) -> List<Problem> {
   if date_problem(applicant.today, period) is some(problem) { return [problem] }
-  short = cover.shortfalls(db, applicant.id, period).map(shortfall => Problem.short(shortfall))
-  own_problems(db, applicant, period) + short
+  short = cover.shortfalls(applicant.teams, applicant.id, period)
+    .map(shortfall => Problem.short(shortfall))
+  own_problems(applicant, period) + short
 }
 
 // This comes before any other check, since the rest go through the days one by one.
@@ -39,8 +46,8 @@ pub fn date_problem(today: Date, period: Period) -> Problem? {
 }
 
 // The problems that have nothing to do with anyone else's leave.
-pub fn own_problems(db: State, applicant: Applicant, period: Period) -> List<Problem> {
-  if db.leave_of(applicant.id).periods.first_where(other => other.overlaps(period)) is some(other) {
+pub fn own_problems(applicant: Applicant, period: Period) -> List<Problem> {
+  if applicant.approved.periods.first_where(other => other.overlaps(period)) is some(other) {
     return [:already_off(other)]
   }
 
@@ -48,17 +55,16 @@ pub fn own_problems(db: State, applicant: Applicant, period: Period) -> List<Pro
     return [:already_asked(other)]
   }
 
-  charges(db, applicant, period)
+  charges(applicant, period)
     .filter(charge => charge.cost > charge.left)
     .map(charge => Problem.over_allowance(charge))
 }
 
-pub fn charges(db: State, applicant: Applicant, period: Period) -> List<Charge> {
-  approved = db.leave_of(applicant.id)
+pub fn charges(applicant: Applicant, period: Period) -> List<Charge> {
   period.years().map(year => Charge {
     year,
     cost: period.cost_in(year),
-    left: applicant.allowance.days_in(year) - approved.cost_in(year),
+    left: applicant.allowance.days_in(year) - applicant.approved.cost_in(year),
   })
 }
 

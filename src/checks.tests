@@ -1,26 +1,38 @@
+import server/backend
 import ../share/periods { march, new_year, on }
-import ./leave { Leave }
-import ./state { Team }
+import ./access
+import ./state { State, Team }
 
 // Ann is at the front desk and a first aider. She has nothing to do with the lab.
 pub fn clinic() -> State {
-  var db = State {}
+  var db = state.empty_state()
   db.teams.put("1", Team { name: "Front desk", minimum: 2, members: ["ann", "bo", "cy"] })
   db.teams.put("2", Team { name: "First aiders", minimum: 1, members: ["ann", "di"] })
   db.teams.put("3", Team { name: "Lab", minimum: 1, members: ["ed"] })
-  db.leave.put("ann", Leave { periods: [march(29, 31)] })
-  db.leave.put("bo", Leave { periods: [march(10, 15)] })
-  db.leave.put("di", Leave { periods: [march(15, 16)] })
-  db.leave.put("ed", Leave { periods: [march(1, 31)] })
+  db.set_leave("ann", Leave { periods: [march(29, 31)] })
+  db.set_leave("bo", Leave { periods: [march(10, 15)] })
+  db.set_leave("di", Leave { periods: [march(15, 16)] })
+  db.set_leave("ed", Leave { periods: [march(1, 31)] })
   db
 }
 
-pub fn ann_with(days: Int, later_days: Int = 25) -> Applicant {
-  Applicant { id: "ann", today: on(3, 2), allowance: Allowance { year: 2027, days, later_days } }
+pub fn applying(db: State, id: Str, days: Int, later_days: Int = 25) -> Applicant {
+  (user, today) = (backend.fake_user(id), on(3, 2))
+  Applicant {
+    id,
+    today,
+    allowance: Allowance { year: 2027, days, later_days },
+    approved: db.leave_of(id),
+    teams: access.rosters_of(db, user, id, today),
+  }
 }
 
-fn objections(period: Period, applicant: Applicant = ann_with(20)) -> List<Text> {
-  problems(clinic(), applicant, period).map(problem => problem.sentence())
+pub fn ann_with(days: Int, later_days: Int = 25) -> Applicant {
+  applying(clinic(), "ann", days, later_days)
+}
+
+fn objections(period: Period, applicant: Applicant? = none) -> List<Text> {
+  problems(applicant else ann_with(20), period).map(problem => problem.sentence())
 }
 
 test "dates pass if they leave each of the person's own teams at its minimum" {
@@ -63,7 +75,7 @@ test "dates that have passed, are too far off or are just a weekend are explaine
 
 test "a team that's short already is described by its worst day" {
   var db = clinic()
-  db.leave.put("cy", Leave { periods: [march(11, 11)] })
-  expect problems(db, ann_with(20), march(10, 12)).map(problem => problem.sentence())
+  db.set_leave("cy", Leave { periods: [march(11, 11)] })
+  expect problems(applying(db, "ann", 20), march(10, 12)).map(problem => problem.sentence())
     == ["Front desk would be short on Mar 10–12. It needs 2, and would be down to 0."]
 }

@@ -1,6 +1,8 @@
 // Approving and declining requests, and canceling leave. Nothing else changes who is away.
 import calls { Seen }
+import time { Date }
 import server/backend { Staff, Tx, User }
+import ../share/periods { Period }
 import ./access
 import ./checks { Applicant }
 import ./cover
@@ -8,7 +10,7 @@ import ./notices
 import ./request { Note }
 import ./requests { Terms }
 import ./rules
-import ./state { State }
+import ./state { State, Team }
 
 // The dates are checked here, in the change that saves them. So it doesn't matter what the
 // manager's screen said, or who else is approving at the same time.
@@ -17,12 +19,19 @@ export mutation approve(staff: Staff, edit db: State, edit tx: Tx, seen: Seen<Te
   opened = access.any_request(db, user, seen.value.id)
   requests.check_open(opened, seen, today)
   (id, period) = (opened.owner, opened.request.period)
-  applicant = Applicant { id, today, allowance: access.allowance(db, user, id) }
-  checks.refuse_any(checks.problems(db, applicant, period))
+  applicant = Applicant {
+    id,
+    today,
+    allowance: access.allowance(db, user, id),
+    approved: access.all_leave(db, user, id),
+    teams: access.rosters_of(db, user, id, today),
+  }
 
-  var approved = db.leave_of(id)
+  checks.refuse_any(checks.problems(applicant, period))
+
+  var approved = applicant.approved
   approved.add(period)
-  db.leave.put(id, approved)
+  db.set_leave(id, approved)
   requests.save_step(edit db, tx, opened, :approved, "")
 
   // Without this step the search for a proof sometimes gives up.
@@ -35,11 +44,43 @@ export mutation approve(staff: Staff, edit db: State, edit tx: Tx, seen: Seen<Te
   notices.announce(db, edit tx, opened, "approved the request")
 
   // The check was of the days before this change, and the rule is about them after it.
-  prove every team in db.teams_of(id) {
-    every day in period.weekdays() { rules.is_staffed(db, team, day) }
+  proof stays_covered(old db, db, user, today, id, period)
+}
+
+// Teams that could spare someone are still staffed once that person has been given the leave.
+proof fn stays_covered(
+  before: State,
+  after: State,
+  user: User,
+  today: Date,
+  id: Text,
+  period: Period,
+) {
+  require today <= period.first
+  require cover.shortfalls(access.rosters_of(before, user, id, today), id, period).is_empty()
+  require identical(after.teams, before.teams) and after.has_same_leave_but_for(before, id)
+  claim rules.is_covered(after, id, period)
+
+  prove every team in after.teams_of(id) {
+    every day in period.weekdays() { rules.is_staffed(after, team, day) }
   } by {
-    cover.stays_staffed(old db, db, team, day, id)
+    prove access.rosters_of(before, user, id, today).has(access.roster(before, user, team, today))
+    stays_staffed(before, after, user, today, team, day, id)
   }
+}
+
+proof fn stays_staffed(
+  before: State,
+  after: State,
+  user: User,
+  today: Date,
+  team: Team,
+  day: Date,
+  id: Text,
+) {
+  require day >= today and cover.can_spare(access.roster(before, user, team, today), day, id)
+  require after.has_same_leave_but_for(before, id)
+  claim rules.is_staffed(after, team, day)
 }
 
 export mutation decline(staff: Staff, edit db: State, edit tx: Tx, seen: Seen<Terms>, note: Note) {
@@ -60,9 +101,9 @@ export mutation cancel(user: User, edit db: State, edit tx: Tx, seen: Seen<Terms
 
   seen.check_unchanged(requests.terms_of(opened))
 
-  var approved = db.leave_of(opened.owner)
+  var approved = access.all_leave(db, user, opened.owner)
   approved.remove(opened.request.period)
-  db.leave.put(opened.owner, approved)
+  db.set_leave(opened.owner, approved)
   requests.save_step(edit db, tx, opened, :canceled, "")
   notices.announce(db, edit tx, opened, "canceled the leave")
 }

@@ -5,9 +5,9 @@ import server/backend { Now, Staff, User }
 import ../share/periods
 import ../share/wording
 import ./access
-import ./cover
+import ./cover { Roster }
 import ./review { Rival }
-import ./state { State, Team }
+import ./state { State }
 import ./summaries { Stage, Summary }
 
 pub data Item { summary: Summary, rivals: List<Rival> }
@@ -27,16 +27,17 @@ export query waiting(staff: Staff, now: Now, db: State) -> List<Item> {
 
 // Gives a sentence for each team that's short already.
 export query gaps(staff: Staff, now: Now, db: State) -> List<Text> {
-  access.visible_teams(db, User.of_staff(staff)).filter_map(team => gap(db, team, db.today(now)))
+  today = db.today(now)
+  access.visible_teams(db, User.of_staff(staff), today).filter_map(team => gap(team, today))
 }
 
 // No approval leaves a team short, but a higher minimum or a lost member can.
-fn gap(db: State, team: Team, today: Date) -> Text? {
+fn gap(team: Roster, today: Date) -> Text? {
   if team.members.size < team.minimum {
     return "{team.name} is short every day. It needs {team.minimum}, and has only {team.members.size}."
   }
 
-  days = periods.plannable(today).weekdays().filter(day => cover.is_short(db, team, day))
+  days = periods.plannable(today).weekdays().filter(day => cover.is_short(team, day))
   if days.is_empty() { return none }
   "{team.name} is short on {wording.list(periods.runs(days).map(wording.period))}."
 }

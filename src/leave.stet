@@ -27,6 +27,17 @@ pub fn Leave.has(self, day: Date) -> Bool {
   @periods.any(period => period.has(day))
 }
 
+// The part of this leave that's on or after `first`.
+pub fn Leave.since(self, first: Date) -> Leave {
+  claim every day: Date { result.has(day) == (@has(day) and day >= first) }
+
+  Leave {
+    periods: @periods
+      .filter(period => period.last >= first)
+      .map(period => Period.between(max(period.first, first), period.last)),
+  }
+}
+
 pub fn Leave.cost_in(self, year: Int) -> Int {
   claim result == @periods.sum(period => {
     period.first.through(period.last).count(day => day.year == year and time.weekday_of(day) <= 5)

@@ -19,3 +19,8 @@ test "an allowance has to pay for its own year and later ones, but not for earli
   expect booked.overdrawn_year(Allowance { year: 2027, days: 5, later_days: 2 }) == 2028
   expect booked.overdrawn_year(Allowance { year: 2028, days: 3, later_days: 0 }) is none
 }
+
+test "leave since a day has none of the days before it, even of leave that's under way" {
+  expect booked.since(on(3, 8)).periods == [march(8, 9), new_year]
+  expect booked.since(on(3, 10)).periods == [new_year]
+}

@@ -9,7 +9,9 @@ import ./state { State, Team }
 
 // Someone who's gone mustn't be counted as present.
 pub fn take_off_teams(edit db: State, person_id: Str) {
-  claim every id: Text { is_without(person_id, (old db).teams.row(id), db.teams.row(id)) }
+  claim every id: Text {
+    is_without(person_id, (old db).teams.row(id), db.teams.row(id))
+  }
 
   ids = db.teams.all().keys()
   for done, team_id in ids {
@@ -30,11 +32,15 @@ pub fn take_off_teams(edit db: State, person_id: Str) {
 // Whether a team has the members that it had, apart from this person.
 spec fn is_without(person_id: Str, old_row: Team?, new_row: Team?) -> Bool {
   now = new_row else return old_row is none
-  old_row is some(was) and every id: Text { now.members.has(id) == (was.members.has(id) and id != person_id) }
+  old_row is some(was) and every id: Text {
+    now.members.has(id) == (was.members.has(id) and id != person_id)
+  }
 }
 
 pub fn decline_open_requests(edit db: State, tx: Tx, manager: User, person_id: Str) {
-  claim every id: Text { is_kept_or_allowed((old db).requests.row(id), db.requests.row(id)) }
+  claim every id: Text {
+    is_kept_or_allowed((old db).requests.row(id), db.requests.row(id))
+  }
 
   today = db.today(tx.now)
   for opened in access.requests_of(db, manager, person_id) {
@@ -46,10 +52,7 @@ pub fn decline_open_requests(edit db: State, tx: Tx, manager: User, person_id: S
       spec earlier = db.requests
       requests.save_step(edit db, tx, opened, :declined, "They no longer work here.")
       prove db.requests.differs_only_at(earlier, opened.id)
-      prove is_kept_or_allowed(
-        (old db).requests.row(opened.id),
-        db.requests.row(opened.id),
-      )
+      prove is_kept_or_allowed((old db).requests.row(opened.id), db.requests.row(opened.id))
     }
   }
 }

@@ -25,6 +25,17 @@ claim never uses private_rows.read_as except [
   state.State.invariants,
 ]
 
+// Someone's leave tells what they've used, so the same goes for that.
+claim never uses state.State.leave_of except [
+  access.all_leave,
+  access.days_off,
+  people.add_first_manager,  // which runs at a start, and replies to nobody
+  state.State.rules,
+  state.State.invariants,
+]
+
+claim never uses state.State.all_leave_changes except [state.State.rules, state.State.invariants]
+
 fn main() {
   system.private_file_modes()  // so that this machine's other users can't read what it saves
   host = settings.host("HOST") else "127.0.0.1"

@@ -8,9 +8,10 @@ import fields
 import server/backend { After, Now, Staff, Tx, User }
 import server/members
 import server/password_reset
+import ./access
 import ./account_mail
 import ./balances { Balance }
-import ./leave { Allowance, Days }
+import ./leave { Allowance, Days, Leave }
 import ./leavers
 import ./roles { Role }
 import ./state { database, Person, State, UserName }
@@ -30,16 +31,17 @@ pub fn add_first_manager() {
       if draft.tx.role < Role.manager.rank() { panic("the first manager adds themselves") }
       year = draft.state.today(draft.tx.now).year
       allowance = Allowance { year, days: first_allowance, later_days: first_allowance }
-      add_person(edit draft.state, manager.id, "Manager", allowance) catch _ {
+      approved = draft.state.leave_of(manager.id)
+      add_person(edit draft.state, manager.id, "Manager", allowance, approved) catch _ {
         panic("a new account has no leave to pay for")
       }
     },
   )
 }
 
-fn add_person(edit db: State, id: Str, name: UserName, allowance: Allowance) {
+fn add_person(edit db: State, id: Str, name: UserName, allowance: Allowance, approved: Leave) {
   db.people.put(id, Person { name })
-  balances.save_allowance(edit db, id, allowance)
+  balances.save_allowance(edit db, id, allowance, approved)
 }
 
 pub data ListedPerson {
@@ -87,7 +89,8 @@ Invitation is backend.Change {
   fn save(self, staff: Staff, edit db: State, edit tx: Tx) {
     member = password_reset.invite(edit tx, @email, members.as_staff(staff), database)
     allowance = Allowance { year: db.today(tx.now).year, days: @days, later_days: @later_days }
-    add_person(edit db, member.id, @name, allowance)
+    approved = access.all_leave(db, User.of_staff(staff), member.id)
+    add_person(edit db, member.id, @name, allowance, approved)
   }
 }
 
@@ -109,7 +112,10 @@ Reminder is backend.Change {
 // Removes someone who hasn't accepted, which ends their link and frees their address.
 export mutation withdraw(staff: Staff, edit db: State, edit tx: Tx, id: Text) {
   members.withdraw_invitation(edit tx, id, members.as_staff(staff), database)
-  if db.leave.has(id) { panic("someone who has never signed in has no leave") }
+  if not access.all_leave(db, User.of_staff(staff), id).periods.is_empty() {
+    panic("someone who has never signed in has no leave")
+  }
+
   leavers.take_off_teams(edit db, id)
   db.people.remove(id)
   db.allowances.remove(id)

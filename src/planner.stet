@@ -17,10 +17,10 @@ pub data Verdict {
 }
 
 export query try_dates(user: User, now: Now, db: State, dates: Period) -> Verdict {
-  verdict(db, access.applicant(db, user, user.id, db.today(now)), dates)
+  verdict(access.applicant(db, user, user.id, db.today(now)), dates)
 }
 
-pub fn verdict(db: State, applicant: Applicant, dates: Period) -> Verdict {
+pub fn verdict(applicant: Applicant, dates: Period) -> Verdict {
   if checks.date_problem(applicant.today, dates) is some(problem) {
     return Verdict {
       charges: [],
@@ -31,16 +31,12 @@ pub fn verdict(db: State, applicant: Applicant, dates: Period) -> Verdict {
   }
 
   period = dates.trimmed() else panic("dates with no weekday have been refused")
-  problems = checks.problems(db, applicant, period)
+  problems = checks.problems(applicant, period)
   Verdict {
-    charges: checks.charges(db, applicant, period),
+    charges: checks.charges(applicant, period),
     problems: problems.map(problem => problem.sentence()),
     may_ask: problems.all(problem => problem is :short(_)),
-    suggestions: if problems.is_empty() {
-      none
-    } else {
-      suggestions.nearest(db, applicant, period)
-    },
+    suggestions: if problems.is_empty() { none } else { suggestions.nearest(applicant, period) },
   }
 }
 
@@ -54,12 +50,12 @@ export query marked_days(user: User, now: Now, db: State, shown: Period) -> List
   periods.plannable(applicant.today)
     .weekdays()
     .filter(day => shown.has(day))
-    .filter_map(day => MarkedDay { day, mark: try mark_for(db, applicant, day) })
+    .filter_map(day => MarkedDay { day, mark: try mark_for(applicant, day) })
 }
 
-fn mark_for(db: State, applicant: Applicant, day: Date) -> Mark? {
-  if db.is_away(applicant.id, day) { return :away }
+fn mark_for(applicant: Applicant, day: Date) -> Mark? {
+  if applicant.approved.has(day) { return :away }
   if applicant.waiting.any(period => period.has(day)) { return :waiting }
-  short = cover.shortfalls(db, applicant.id, Period.between(day, day))
+  short = cover.shortfalls(applicant.teams, applicant.id, Period.between(day, day))
   if short.is_empty() { none } else { :needed(short.map(shortfall => shortfall.team)) }
 }

@@ -29,7 +29,7 @@ export mutation ask(
   note: Note,
 ) -> Terms {
   applicant = access.applicant(db, user, user.id, db.today(tx.now))
-  period = accepted_dates(db, applicant, dates, despite_cover)
+  period = accepted_dates(applicant, dates, despite_cover)
   asking = Step { status: :waiting, by: user.id, at: tx.now, note }
   opened = Opened { id: tx.new_id(), owner: user.id, request: Request { period, steps: [asking] } }
   db.requests.insert(opened.id, Private(opened.owner, opened.request))
@@ -42,7 +42,7 @@ export mutation move_to(user: User, edit db: State, edit tx: Tx, seen: Seen<Term
   opened = access.own_request(db, user, seen.value.id)
   check_open(opened, seen, today)
   applicant = access.applicant(db, user, user.id, today, apart_from: opened.id)
-  period = accepted_dates(db, applicant, dates, despite_cover: false)
+  period = accepted_dates(applicant, dates, despite_cover: false)
   moved = Opened { ..opened, request: Request { ..opened.request, period } }
   save(edit db, moved)
   notices.announce(db, edit tx, moved, "moved a request, and now asks")
@@ -55,8 +55,8 @@ export mutation withdraw(user: User, edit db: State, edit tx: Tx, seen: Seen<Ter
 }
 
 // Returns the dates without a weekend at either end, so that leave begins on a day that costs.
-fn accepted_dates(db: State, applicant: Applicant, dates: Period, despite_cover: Bool) -> Period {
-  problems = checks.problems(db, applicant, dates)
+fn accepted_dates(applicant: Applicant, dates: Period, despite_cover: Bool) -> Period {
+  problems = checks.problems(applicant, dates)
   checks.refuse_any(problems.filter(problem => not (despite_cover and problem is :short(_))))
   dates.trimmed() else panic("dates with no weekday have been refused")
 }

@@ -49,7 +49,7 @@ export query show(user: User, now: Now, db: State, id: Text) -> Review {
 
   if saved.is_open(today) {
     applicant = access.applicant(db, user, opened.owner, today, apart_from: id)
-    review.verdict = planner.verdict(db, applicant, saved.period)
+    review.verdict = planner.verdict(applicant, saved.period)
     if review.summary.problems.is_empty() { review.rivals = rivals(db, user, opened, today) }
   }
 
@@ -58,17 +58,17 @@ export query show(user: User, now: Now, db: State, id: Text) -> Review {
 
 pub fn rivals(db: State, user: User, opened: Opened, today: Date) -> List<Rival> {
   days = opened.request.period.weekdays()
-  access.open_requests(db, user, today).filter_map(other => {
-    period = other.request.period
-    is_rival = other.owner != opened.owner
-      and days.any(
-        day => period.has(day) and not cover.can_spare_both(db, day, opened.owner, other.owner)
-      )
-      and cover.shortfalls(db, other.owner, period).is_empty()
-    if is_rival {
-      some(Rival { id: other.id, name: db.name_of(other.owner), period })
-    } else {
-      none
-    }
+  teams = access.rosters_of(db, user, opened.owner, today)
+  clashing = access.open_requests(db, user, today).filter(other => {
+    other.owner != opened.owner and days.any(day => {
+      other.request.period.has(day)
+        and not cover.can_spare_both(teams, day, opened.owner, other.owner)
+    })
+  })
+
+  clashing.filter_map(other => {
+    (period, their_teams) = (other.request.period, access.rosters_of(db, user, other.owner, today))
+    if not cover.shortfalls(their_teams, other.owner, period).is_empty() { return none }
+    some(Rival { id: other.id, name: db.name_of(other.owner), period })
   })
 }

@@ -64,16 +64,18 @@ pub fn is_allowed_step(
 
 // Tests each period that has been added to someone's leave.
 fn all_new_leave(before: State, after: State, rule: fn(Str, Period) -> Bool) -> Bool {
-  after.leave.all_changes(before.leave, (id, _, _) => {
+  after.all_leave_changes(before, id => {
     earlier = before.leave_of(id).periods
     after.leave_of(id).periods.all(period => earlier.has(period) or rule(id, period))
   })
 }
 
 pub fn keeps_cover(before: State, after: State) -> Bool {
-  all_new_leave(before, after, (id, period) => {
-    after.teams_of(id).all(team => period.weekdays().all(day => is_staffed(after, team, day)))
-  })
+  all_new_leave(before, after, (id, period) => is_covered(after, id, period))
+}
+
+pub fn is_covered(db: State, person_id: Str, period: Period) -> Bool {
+  db.teams_of(person_id).all(team => period.weekdays().all(day => is_staffed(db, team, day)))
 }
 
 pub fn is_staffed(db: State, team: Team, day: Date) -> Bool {
@@ -87,10 +89,9 @@ pub fn members_work_here(before: State, after: State) -> Bool {
     team.members.all(member => after.works_here(member))
   })
 
-  only_current_people
-    and after.people.all_changes(before.people, (id, _, _) => {
-      after.works_here(id) or after.teams_of(id).is_empty()
-    })
+  only_current_people and after.people.all_changes(before.people, (id, _, _) => {
+    after.works_here(id) or after.teams_of(id).is_empty()
+  })
 }
 
 pub fn is_affordable(before: State, after: State) -> Bool {
@@ -101,7 +102,7 @@ pub fn is_affordable(before: State, after: State) -> Bool {
 }
 
 pub fn leave_matches_requests(before: State, after: State) -> Bool {
-  after.leave.all_changes(before.leave, (id, _, _) => is_away_as_approved(after, id))
+  after.all_leave_changes(before, id => is_away_as_approved(after, id))
     and after.requests.all_changes(before.requests, (_, _, stored) => {
       is_away_as_approved(after, stored?.owner else "")
     })
@@ -118,7 +119,7 @@ fn is_away_as_approved(db: State, person_id: Str) -> Bool {
 }
 
 pub fn has_no_overlaps(before: State, after: State) -> Bool {
-  after.leave.all_changes(before.leave, (id, _, _) => {
+  after.all_leave_changes(before, id => {
     booked = after.leave_of(id).periods
     booked.all(period => booked.count(other => other.overlaps(period)) == 1)
   })

@@ -36,8 +36,9 @@ pub type State {
   pub allowances: store.Table<Text, Private<Allowance>> = store.Table(),  // by account id
   pub requests: store.Table<Text, Private<Request>, store.InMemory, RequestIndexes> = store.Table(),
 
-  // By account id. This isn't private, since checking one person's dates reads their teammates'.
-  pub leave: store.Table<Text, Leave> = store.Table(),
+  // By account id. Other modules read this through `leave_of`, and main.stet says which of them
+  // may.
+  leave: store.Table<Text, Leave> = store.Table(),
   pub time_zone: Text = "UTC",
 }
 
@@ -53,8 +54,22 @@ pub fn State.name_of(self, person_id: Str) -> Text { @people.get(person_id)?.nam
 
 pub fn State.leave_of(self, person_id: Str) -> Leave { @leave.get(person_id) else Leave {} }
 
-pub fn State.is_away(self, person_id: Str, day: Date) -> Bool {
-  @leave.read(person_id, approved => approved.has(day)) else false
+pub fn State.set_leave(edit self, person_id: Str, approved: Leave) {
+  claim identical(@leave_of(person_id), approved)
+  claim @has_same_leave_but_for(old self, person_id)
+
+  @leave.put(person_id, approved)
+}
+
+pub spec fn State.has_same_leave_but_for(self, before: State, person_id: Str) -> Bool {
+  @leave.differs_only_at(before.leave, person_id) and every id: Text {
+    id == person_id or identical(@leave_of(id), before.leave_of(id))
+  }
+}
+
+// Tests the id of each person whose leave has changed since `before`.
+pub fn State.all_leave_changes(self, before: State, rule: fn(Text) -> Bool) -> Bool {
+  @leave.all_changes(before.leave, (id, _, _) => rule(id))
 }
 
 pub fn State.teams_of(self, person_id: Str) -> List<Team> {
@@ -62,6 +77,8 @@ pub fn State.teams_of(self, person_id: Str) -> List<Team> {
   claim every id: Text {
     if @teams.row(id) is some(team) and team.members.has(person_id) { result.has(team) }
   }
+
+  claim every team in result { team.members.has(person_id) }
 
   @teams.all().values().filter(team => team.members.has(person_id))
 }
@@ -159,3 +176,5 @@ pub State is saved_state.Stored {
     }
   }
 }
+
+pub proof fn a_new_workplace_is_valid() { claim valid.members_work_here(State {}) }

@@ -5,6 +5,8 @@ import ./request { Status }
 
 const five_days = Allowance { year: 2027, days: 5, later_days: 2 }
 
+pub fn empty_state() -> State { State {} }
+
 // It's March 2, and the desk needs Ann or Bo. Ann's leave began today, and she has more to come.
 // Cy is in no team.
 fn sample() -> State {

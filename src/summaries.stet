@@ -27,7 +27,7 @@ pub fn summarize(db: State, user: User, opened: Opened, today: Date) -> Summary 
   var problems = List<Text>()
   if saved.is_open(today) {
     applicant = access.applicant(db, user, owner, today, apart_from: id)
-    problems = checks.problems(db, applicant, saved.period).map(problem => problem.sentence())
+    problems = checks.problems(applicant, saved.period).map(problem => problem.sentence())
   }
 
   Summary {

@@ -5,11 +5,9 @@ import ./state { State }
 pub spec fn members_work_here(db: State) -> Bool {
   every id: Text {
     if db.teams.row(id) is some(team) {
-      every member in team.members { db.people.row(member) is some(person) and not person.has_left }
+      every member in team.members {
+        db.people.row(member) is some(person) and not person.has_left
+      }
     }
   }
-}
-
-pub proof fn a_new_workplace_is_valid() {
-  claim members_work_here(State {})
 }
