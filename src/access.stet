@@ -85,8 +85,19 @@ pub fn open_requests(db: State, user: User, today: Date) -> List<Opened> {
     .filter_map(id => find_request(db, user, id))
 }
 
-// What's needed to check a person's dates. A request isn't checked against itself, so it can be
-// left out with `apart_from`.
+// What's needed to check a person's dates, apart from their other requests.
+pub fn standing(db: State, user: User, person_id: Str, today: Date) -> Applicant {
+  Applicant {
+    id: person_id,
+    today,
+    allowance: allowance(db, user, person_id),
+    approved: all_leave(db, user, person_id),
+    teams: rosters_of(db, user, person_id, today),
+  }
+}
+
+// The same, with their other requests. A request isn't checked against itself, so it can be left
+// out with `apart_from`.
 pub fn applicant(
   db: State,
   user: User,
@@ -94,16 +105,14 @@ pub fn applicant(
   today: Date,
   apart_from: Str = "",
 ) -> Applicant {
-  Applicant {
-    id: person_id,
-    today,
-    allowance: allowance(db, user, person_id),
-    approved: all_leave(db, user, person_id),
-    teams: rosters_of(db, user, person_id, today),
-    waiting: requests_of(db, user, person_id)
-      .filter(other => other.id != apart_from and other.request.is_open(today))
-      .map(other => other.request.period),
-  }
+  with_waiting(standing(db, user, person_id, today), requests_of(db, user, person_id), apart_from)
+}
+
+pub fn with_waiting(take person: Applicant, theirs: [Opened], apart_from: Str) -> Applicant {
+  waiting = theirs
+    .filter(other => other.id != apart_from and other.request.is_open(person.today))
+    .map(other => other.request.period)
+  Applicant { ..person, waiting }
 }
 
 // An employee can't look back, or they could add up how much leave a teammate has used.
@@ -145,7 +154,7 @@ pub fn visible_teams(db: State, user: User, today: Date) -> List<Roster> {
 }
 
 pub fn visible_people_without_team(db: State, user: User, today: Date) -> List<Member> {
-  db.current_people()
-    .filter(id => (is_manager(user) or id == user.id) and db.teams_of(id).is_empty())
+  db.people_without_team()
+    .filter(id => is_manager(user) or id == user.id)
     .map(id => member(db, user, id, today))
 }

@@ -12,10 +12,13 @@ pub data Balance { year: Int, allowance: Days, approved: Int, left: Int }
 // An allowance as a manager's form has it. `year` is the current one.
 pub data Grant { year: Int, days: Days, later_days: Days }
 
+pub fn Balance.new(allowance: Allowance, leave: Leave, year: Int) -> Balance {
+  (days, approved) = (allowance.days_in(year), leave.cost_in(year))
+  Balance { year, allowance: days, approved, left: days - approved }
+}
+
 pub fn balance(db: State, user: User, person_id: Str, year: Int) -> Balance {
-  allowance = access.allowance(db, user, person_id).days_in(year)
-  approved = access.all_leave(db, user, person_id).cost_in(year)
-  Balance { year, allowance, approved, left: allowance - approved }
+  Balance(access.allowance(db, user, person_id), access.all_leave(db, user, person_id), year)
 }
 
 export mutation set_allowance(

@@ -4,7 +4,7 @@ import time { Date }
 import server/backend { Staff, Tx, User }
 import ../share/periods { Period }
 import ./access
-import ./checks { Applicant }
+import ./checks
 import ./cover
 import ./notices
 import ./request { Note }
@@ -19,14 +19,7 @@ export mutation approve(staff: Staff, edit db: State, edit tx: Tx, seen: Seen<Te
   opened = access.any_request(db, user, seen.value.id)
   requests.check_open(opened, seen, today)
   (id, period) = (opened.owner, opened.request.period)
-  applicant = Applicant {
-    id,
-    today,
-    allowance: access.allowance(db, user, id),
-    approved: access.all_leave(db, user, id),
-    teams: access.rosters_of(db, user, id, today),
-  }
-
+  applicant = access.standing(db, user, id, today)
   checks.refuse_any(checks.problems(applicant, period))
 
   var approved = applicant.approved

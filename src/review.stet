@@ -66,9 +66,11 @@ pub fn rivals(db: State, user: User, opened: Opened, today: Date) -> List<Rival>
     })
   })
 
-  clashing.filter_map(other => {
-    (period, their_teams) = (other.request.period, access.rosters_of(db, user, other.owner, today))
-    if not cover.shortfalls(their_teams, other.owner, period).is_empty() { return none }
-    some(Rival { id: other.id, name: db.name_of(other.owner), period })
-  })
+  clashing.map(other => rival_if_covered(db, user, other, today)).filter_map(rival => rival)
+}
+
+pub fn rival_if_covered(db: State, user: User, opened: Opened, today: Date) -> Rival? {
+  (period, teams) = (opened.request.period, access.rosters_of(db, user, opened.owner, today))
+  if not cover.shortfalls(teams, opened.owner, period).is_empty() { return none }
+  Rival { id: opened.id, name: db.name_of(opened.owner), period }
 }

@@ -90,6 +90,10 @@ pub fn State.current_people(self) -> List<Text> {
   @people.all().keys().filter(id => @works_here(id)).sorted_by(id => unicode.name_key(@name_of(id)))
 }
 
+pub fn State.people_without_team(self) -> List<Text> {
+  @current_people().filter(id => @teams_of(id).is_empty())
+}
+
 pub const database = saved_state.Database<State>.new()
 
 // Users sign in with an email address that they've shown is theirs. Their session is in a cookie.

@@ -3,7 +3,7 @@ import time { Date }
 import server/backend { Now, User }
 import ./access { Opened }
 import ./balances { Balance }
-import ./checks
+import ./checks { Applicant }
 import ./request { Request }
 import ./requests { Terms }
 import ./state { State }
@@ -23,17 +23,23 @@ pub data Summary {
 }
 
 pub fn summarize(db: State, user: User, opened: Opened, today: Date) -> Summary {
-  Opened { id, owner, request: saved } = opened
+  person = access.standing(db, user, opened.owner, today)
+  summary_of(opened, db.name_of(opened.owner), person, access.requests_of(db, user, opened.owner))
+}
+
+// `theirs` are all of the person's requests.
+fn summary_of(opened: Opened, name: Str, person: Applicant, theirs: [Opened]) -> Summary {
+  (id, saved, today) = (opened.id, opened.request, person.today)
   var problems = List<Text>()
   if saved.is_open(today) {
-    applicant = access.applicant(db, user, owner, today, apart_from: id)
+    applicant = access.with_waiting(person, theirs, apart_from: id)
     problems = checks.problems(applicant, saved.period).map(problem => problem.sentence())
   }
 
   Summary {
     id,
     terms: requests.terms_of(opened),
-    name: db.name_of(owner),
+    name,
     cost: saved.period.cost(),
     stage: stage_of(saved, today),
     note: saved.latest_note(),
@@ -66,14 +72,16 @@ pub data OwnLeave {
 
 export query mine(user: User, now: Now, db: State) -> OwnLeave {
   today = db.today(now)
-  all = access.requests_of(db, user, user.id)
-    .map(opened => summarize(db, user, opened, today))
+  (name, person) = (db.name_of(user.id), access.standing(db, user, user.id, today))
+  theirs = access.requests_of(db, user, user.id)
+  all = theirs
+    .map(opened => summary_of(opened, name, person, theirs))
     .sorted_by(summary => summary.terms.period.first)
   waiting = all.filter(summary => summary.stage is :waiting)
   OwnLeave {
     today,
     years: [today.year, today.year + 1].map(year => OwnYear {
-      balance: balances.balance(db, user, user.id, year),
+      balance: Balance(person.allowance, person.approved, year),
       waiting: waiting.sum(summary => summary.terms.period.cost_in(year)),
     }),
     upcoming: all.filter(summary => is_upcoming(summary, today)),

@@ -1,0 +1,313 @@
+// Proves that an employee can't learn a teammate's balance. Each function makes a real call,
+// changes what that balance is worked out from, and makes the call again. Nothing runs them, but
+// `stet prove` shows that the two replies are the same, and so are two refusals.
+//
+// Add a function here for each new export that takes a `User` and the State.
+import calls { Edit, Seen }
+import time { Date }
+import server/backend { Now, Tx, User }
+import server/private_rows { Private }
+import ../share/periods { Period }
+import ./access
+import ./account
+import ./chart
+import ./decisions
+import ./leave { Allowance, Leave }
+import ./planner
+import ./request { Note }
+import ./requests { Terms }
+import ./review
+import ./roles { Role }
+import ./state { State, UserName }
+import ./summaries
+
+// Another allowance for someone, and other leave.
+pub data Secret { person_id: Text, allowance: Allowance, approved: Leave }
+
+// Returns the saved rows with the secret in them, or none if the user may know of it. They may if
+// it's their own, if they're a manager, or if it changes who is away from this week on.
+fn with_secret(db: State, user: User, now: Moment, secret: Secret) -> State? {
+  claim if result is some(other) { look_alike(db, other, user, db.today(now)) }
+
+  (id, monday) = (secret.person_id, db.today(now).monday())
+  if user.id == id or user.role >= Role.manager.rank() { return none }
+  if secret.approved.since(monday) != db.leave_of(id).since(monday) { return none }
+
+  var other = copy db
+  other.allowances.put(id, Private(id, secret.allowance))
+  other.set_leave(id, secret.approved)
+  other
+}
+
+type Outcome<T, E> = replied(T) | refused(E)
+
+fn outcome<T, E>(call: fn() -> T fails E) -> Outcome<T, E> {
+  :replied(call() catch failure { return :refused(failure) })
+}
+
+// Whether a call ends in the same way on both sets of rows.
+fn agree<T, E>(a: State, b: State, call: fn(State) -> T fails E) -> ProofOnly<Bool> {
+  (first, second) = (outcome(() => call(a)), outcome(() => call(b)))
+  proof_only(identical(first, second))
+}
+
+// The same for a mutation.
+fn writes_agree<T, E>(
+  a: State,
+  b: State,
+  tx: Tx,
+  call: fn(edit State, edit Tx) -> T fails E,
+) -> ProofOnly<Bool> {
+  agree(a, b, db => {
+    var rows = copy db, change = copy tx
+    // allow(lost-edit): only the reply is compared
+    call(edit rows, edit change)
+  })
+}
+
+// ## Queries
+
+pub fn hidden_from_me(user: User, now: Now, db: State, secret: Secret) -> ProofOnly<Bool>
+    fails nothing {
+  claim result
+
+  other = with_secret(db, user, now, secret) else return proof_only(true)
+  agree(db, other, rows => account.me(user, rows))
+}
+
+pub fn hidden_from_try_dates(
+  user: User,
+  now: Now,
+  db: State,
+  secret: Secret,
+  dates: Period,
+) -> ProofOnly<Bool> fails nothing {
+  claim result
+
+  other = with_secret(db, user, now, secret) else return proof_only(true)
+  compare_applicants(db, other, user, db.today(now), user.id)
+  agree(db, other, rows => planner.try_dates(user, now, rows, dates))
+}
+
+pub fn hidden_from_marked_days(
+  user: User,
+  now: Now,
+  db: State,
+  secret: Secret,
+  shown: Period,
+) -> ProofOnly<Bool> fails nothing {
+  claim result
+
+  other = with_secret(db, user, now, secret) else return proof_only(true)
+  compare_applicants(db, other, user, db.today(now), user.id)
+  agree(db, other, rows => planner.marked_days(user, now, rows, shown))
+}
+
+pub fn hidden_from_weeks(
+  user: User,
+  now: Now,
+  db: State,
+  secret: Secret,
+  start: Date?,
+) -> ProofOnly<Bool> fails nothing {
+  claim result
+
+  other = with_secret(db, user, now, secret) else return proof_only(true)
+  proof same_groups(db, other, user, db.today(now))
+  agree(db, other, rows => chart.weeks(user, now, rows, start))
+}
+
+pub fn hidden_from_mine(user: User, now: Now, db: State, secret: Secret) -> ProofOnly<Bool>
+    fails nothing {
+  claim result
+
+  other = with_secret(db, user, now, secret) else return proof_only(true)
+  compare_applicants(db, other, user, db.today(now), user.id)
+  agree(db, other, rows => summaries.mine(user, now, rows))
+}
+
+pub fn hidden_from_show(
+  user: User,
+  now: Now,
+  db: State,
+  secret: Secret,
+  id: Text,
+) -> ProofOnly<Bool> fails nothing {
+  claim result
+
+  other = with_secret(db, user, now, secret) else return proof_only(true)
+  today = db.today(now)
+  same_request = agree(db, other, rows => access.any_request(rows, user, id))
+  prove same_request and other.today(now) == today
+  if outcome(() => access.any_request(db, user, id)) is :replied(opened) {
+    compare_applicants(db, other, user, today, opened.owner)
+    same_applicant = agree(db, other, rows => access.applicant(rows, user, opened.owner, today, id))
+    prove same_applicant
+    same_summary = agree(db, other, rows => summaries.summarize(rows, user, opened, today))
+    prove same_summary
+    proof same_chart(db, other, user, today, opened)
+    proof same_rivals(db, other, user, today, opened)
+  }
+
+  agree(db, other, rows => review.show(user, now, rows, id))
+}
+
+// ## Mutations
+
+pub fn hidden_from_rename(
+  user: User,
+  tx: Tx,
+  db: State,
+  secret: Secret,
+  name: Edit<UserName>,
+) -> ProofOnly<Bool> fails nothing {
+  claim result
+
+  other = with_secret(db, user, tx.now, secret) else return proof_only(true)
+  writes_agree(db, other, tx, (rows, _) => account.rename(user, edit rows, name))
+}
+
+// This compares the dates in the reply, and not the request's new id, which is random.
+pub fn hidden_from_ask(
+  user: User,
+  tx: Tx,
+  db: State,
+  secret: Secret,
+  dates: Period,
+  despite_cover: Bool,
+  note: Note,
+) -> ProofOnly<Bool> fails nothing {
+  claim result
+
+  other = with_secret(db, user, tx.now, secret) else return proof_only(true)
+  compare_applicants(db, other, user, db.today(tx.now), user.id)
+  writes_agree(
+    db,
+    other,
+    tx,
+    (rows, change) => requests.ask(user, edit rows, edit change, dates, despite_cover, note).period,
+  )
+}
+
+pub fn hidden_from_move_to(
+  user: User,
+  tx: Tx,
+  db: State,
+  secret: Secret,
+  seen: Seen<Terms>,
+  dates: Period,
+) -> ProofOnly<Bool> fails nothing {
+  claim result
+
+  other = with_secret(db, user, tx.now, secret) else return proof_only(true)
+  compare_applicants(db, other, user, db.today(tx.now), user.id)
+  writes_agree(
+    db,
+    other,
+    tx,
+    (rows, change) => requests.move_to(user, edit rows, edit change, seen, dates),
+  )
+}
+
+pub fn hidden_from_withdraw(
+  user: User,
+  tx: Tx,
+  db: State,
+  secret: Secret,
+  seen: Seen<Terms>,
+) -> ProofOnly<Bool> fails nothing {
+  claim result
+
+  other = with_secret(db, user, tx.now, secret) else return proof_only(true)
+  writes_agree(
+    db,
+    other,
+    tx,
+    (rows, change) => requests.withdraw(user, edit rows, edit change, seen),
+  )
+}
+
+pub fn hidden_from_cancel(
+  user: User,
+  tx: Tx,
+  db: State,
+  secret: Secret,
+  seen: Seen<Terms>,
+) -> ProofOnly<Bool> fails nothing {
+  claim result
+
+  other = with_secret(db, user, tx.now, secret) else return proof_only(true)
+  writes_agree(
+    db,
+    other,
+    tx,
+    (rows, change) => decisions.cancel(user, edit rows, edit change, seen),
+  )
+}
+
+// ## Steps that those proofs share
+
+// All that access.stet lets this employee read is the same in both.
+spec fn look_alike(a: State, b: State, user: User, today: Date) -> Bool {
+  user.role < Role.manager.rank()
+    and identical(a.people, b.people)
+    and identical(a.teams, b.teams)
+    and identical(a.requests, b.requests)
+    and a.time_zone == b.time_zone
+    and identical(a.allowances.row(user.id), b.allowances.row(user.id))
+    and identical(a.leave_of(user.id), b.leave_of(user.id))
+    and every id: Text {
+      identical(access.days_off(a, user, id, today), access.days_off(b, user, id, today))
+    }
+}
+
+proof fn same_rosters(a: State, b: State, user: User, today: Date, id: Text) {
+  require look_alike(a, b, user, today)
+  claim identical(access.rosters_of(a, user, id, today), access.rosters_of(b, user, id, today))
+}
+
+proof fn same_chart(a: State, b: State, user: User, today: Date, opened: access.Opened) {
+  require look_alike(a, b, user, today)
+  claim identical(chart.around(a, user, opened, today), chart.around(b, user, opened, today))
+
+  same_rosters(a, b, user, today, opened.owner)
+  prove identical(access.open_requests(a, user, today), access.open_requests(b, user, today))
+  unfold chart.around
+}
+
+proof fn same_rivals(a: State, b: State, user: User, today: Date, opened: access.Opened) {
+  require look_alike(a, b, user, today)
+  claim identical(review.rivals(a, user, opened, today), review.rivals(b, user, opened, today))
+
+  same_rosters(a, b, user, today, opened.owner)
+  prove identical(access.open_requests(a, user, today), access.open_requests(b, user, today))
+  prove every other: access.Opened {
+    identical(
+      review.rival_if_covered(a, user, other, today),
+      review.rival_if_covered(b, user, other, today),
+    )
+  } by {
+    same_rosters(a, b, user, today, other.owner)
+  }
+
+  unfold review.rivals
+}
+
+proof fn same_groups(a: State, b: State, user: User, today: Date) {
+  require look_alike(a, b, user, today)
+  claim identical(access.visible_teams(a, user, today), access.visible_teams(b, user, today))
+  claim identical(
+    access.visible_people_without_team(a, user, today),
+    access.visible_people_without_team(b, user, today),
+  )
+  claim identical(access.open_requests(a, user, today), access.open_requests(b, user, today))
+}
+
+// This isn't a lemma, since a lemma can't compare two refusals.
+fn compare_applicants(a: State, b: State, user: User, today: Date, id: Text) {
+  proved require look_alike(a, b, user, today)
+
+  proof same_rosters(a, b, user, today, id)
+  same_standing = agree(a, b, db => access.standing(db, user, id, today))
+  prove same_standing
+}
