@@ -11,6 +11,7 @@ import ./request { Note }
 import ./requests { Terms }
 import ./rules
 import ./state { State, Team }
+import ./valid
 
 // The dates are checked here, in the change that saves them. So it doesn't matter what the
 // manager's screen said, or who else is approving at the same time.
@@ -38,6 +39,7 @@ export mutation approve(staff: Staff, edit db: State, edit tx: Tx, seen: Seen<Te
 
   // The check was of the days before this change, and the rule is about them after it.
   proof stays_covered(old db, db, user, today, id, period)
+  proof valid.kept_by_approving(old db, db, opened.id, id, period)
 }
 
 // Teams that could spare someone are still staffed once that person has been given the leave.
@@ -99,4 +101,5 @@ export mutation cancel(user: User, edit db: State, edit tx: Tx, seen: Seen<Terms
   db.set_leave(opened.owner, approved)
   requests.save_step(edit db, tx, opened, :canceled, "")
   notices.announce(db, edit tx, opened, "canceled the leave")
+  proof valid.kept_by_canceling(old db, db, opened.id, opened.owner, opened.request.period)
 }

@@ -63,6 +63,7 @@ pub fn Leave.add(edit self, period: Period) {
 }
 
 pub fn Leave.remove(edit self, period: Period) {
+  claim (old @periods).find(period) is some(at) and @periods == (old @periods).without(at)
   claim every year: Int {
     @cost_in(year) == (old self).cost_in(year) - period.cost_in(year)
   }

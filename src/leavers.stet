@@ -39,27 +39,32 @@ spec fn is_without(person_id: Str, old_row: Team?, new_row: Team?) -> Bool {
 
 pub fn decline_open_requests(edit db: State, tx: Tx, manager: User, person_id: Str) {
   claim every id: Text {
-    is_kept_or_allowed((old db).requests.row(id), db.requests.row(id))
+    is_kept_or_declined((old db).requests.row(id), db.requests.row(id))
   }
 
   today = db.today(tx.now)
   for opened in access.requests_of(db, manager, person_id) {
     invariant every id: Text {
-      is_kept_or_allowed((old db).requests.row(id), db.requests.row(id))
+      is_kept_or_declined((old db).requests.row(id), db.requests.row(id))
     }
 
     if opened.request.is_open(today) {
       spec earlier = db.requests
       requests.save_step(edit db, tx, opened, :declined, "They no longer work here.")
       prove db.requests.differs_only_at(earlier, opened.id)
-      prove is_kept_or_allowed((old db).requests.row(opened.id), db.requests.row(opened.id))
+      prove is_kept_or_declined((old db).requests.row(opened.id), db.requests.row(opened.id))
     }
   }
 }
 
-// Whether a request is unchanged, or has taken a step that any manager may take.
-spec fn is_kept_or_allowed(old_row: Private<Request>?, new_row: Private<Request>?) -> Bool {
-  identical(old_row, new_row) or every actor: rules.Actor {
-    if actor.is_manager { rules.is_allowed_step(old_row, new_row, actor) }
-  }
+// Whether a request is unchanged, or was waiting and has been declined in a way that's allowed.
+spec fn is_kept_or_declined(old_row: Private<Request>?, new_row: Private<Request>?) -> Bool {
+  if identical(old_row, new_row) { return true }
+  old_row is some(was)
+    and new_row is some(now)
+    and rules.inside(was).status is :waiting
+    and rules.inside(now).status is :declined
+    and every actor: rules.Actor {
+      if actor.is_manager { rules.is_allowed_step(old_row, new_row, actor) }
+    }
 }

@@ -36,6 +36,7 @@ claim never uses state.State.leave_of except [
 ]
 
 claim never uses state.State.all_leave_changes except [state.State.rules, state.State.invariants]
+claim never uses state.State.people_with_leave except [state.State.invariants]
 
 fn main() {
   system.private_file_modes()  // so that this machine's other users can't read what it saves

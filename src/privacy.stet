@@ -60,6 +60,7 @@ fn writes_agree<T, E>(
 ) -> ProofOnly<Bool> {
   agree(a, b, db => {
     var rows = copy db, change = copy tx
+
     // allow(lost-edit): only the reply is compared
     call(edit rows, edit change)
   })

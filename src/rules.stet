@@ -5,6 +5,7 @@ import server/private_rows { Private }
 import ../share/periods { Period }
 import ./request { Request }
 import ./state { State, Team }
+import ./valid
 
 // The rules and the claims have to read everyone's rows. A claim in main.stet keeps other code from
 // reaching this.
@@ -108,19 +109,62 @@ pub fn leave_matches_requests(before: State, after: State) -> Bool {
     })
 }
 
-fn is_away_as_approved(db: State, person_id: Str) -> Bool {
-  approved = db.requests
-    .all_with_key(it => it.owner, person_id)
-    .values()
-    .filter(stored => inside(stored).status is :approved)
-    .map(stored => inside(stored).period)
-  approved.sorted_by(period => period.first)
-    == db.leave_of(person_id).periods.sorted_by(period => period.first)
+fn is_away_as_approved(db: State, person_id: Text) -> Bool {
+  claim if result { valid.is_away_as_approved(db, person_id) }
+
+  (approved, booked) = (approved_requests(db, person_id), db.leave_of(person_id).periods)
+  booked.all(period => approved.any(it => it.period == period))
+    and approved.all(it => booked.has(it.period))
+    and approved.all(it => approved.all(other => other.id == it.id or other.period != it.period))
+}
+
+data Approved { id: Text, period: Period }
+
+fn approved_requests(db: State, person_id: Text) -> List<Approved> {
+  claim every id: Text {
+    every period: Period {
+      result.has(Approved { id, period }) == valid.grants(db, id, person_id, period)
+    }
+  }
+
+  db.requests.all_with_key(it => it.owner, person_id).keys().filter_map(id => {
+    stored = try db.requests.get(id)
+    if inside(stored).status is not :approved { return none }
+    some(Approved { id, period: inside(stored).period })
+  })
 }
 
 pub fn has_no_overlaps(before: State, after: State) -> Bool {
-  after.all_leave_changes(before, id => {
-    booked = after.leave_of(id).periods
-    booked.all(period => booked.count(other => other.overlaps(period)) == 1)
-  })
+  after.all_leave_changes(before, id => are_apart(after.leave_of(id).periods))
+}
+
+fn are_apart(booked: [Period]) -> Bool {
+  claim if result { valid.are_apart(booked) }
+
+  booked.all(period => booked.count(other => other.overlaps(period)) == 1)
+}
+
+pub fn are_all_valid(db: State) -> Bool {
+  claim if result { valid.is_valid(db) }
+
+  has_only_current_members(db) and has_only_approved_leave(db)
+}
+
+fn has_only_current_members(db: State) -> Bool {
+  claim if result { valid.members_work_here(db) }
+
+  db.teams.all().values().all(team => team.members.all(member => db.works_here(member)))
+}
+
+fn has_only_approved_leave(db: State) -> Bool {
+  claim if result { valid.leave_is_as_approved(db) }
+
+  ids = db.people_with_leave()
+  approved = db.requests.all().values().filter(stored => inside(stored).status is :approved)
+  if not approved.all(stored => ids.has(stored.owner)) { return false }
+  prove every id: Text { ids.has(id) or valid.is_away_as_approved(db, id) } by {
+    unfold valid.is_away_as_approved(db, id)
+  }
+
+  ids.all(id => is_away_as_approved(db, id) and are_apart(db.leave_of(id).periods))
 }

@@ -67,6 +67,8 @@ pub spec fn State.has_same_leave_but_for(self, before: State, person_id: Str) ->
   }
 }
 
+pub fn State.people_with_leave(self) -> List<Text> { @leave.all().keys() }
+
 // Tests the id of each person whose leave has changed since `before`.
 pub fn State.all_leave_changes(self, before: State, rule: fn(Text) -> Bool) -> Bool {
   @leave.all_changes(before.leave, (id, _, _) => rule(id))
@@ -163,6 +165,8 @@ pub State is saved_state.Stored {
     // Only the tests that break a rule on purpose skip its proof.
     if not tx.skips_proof {
       proved require if valid.members_work_here(before) { valid.members_work_here(after) }
+      proof valid.kept_by_other_changes(before, after)
+      proved require if valid.leave_is_as_approved(before) { valid.leave_is_as_approved(after) }
     }
   }
 
@@ -173,12 +177,15 @@ pub State is saved_state.Stored {
       rules.leave_matches_requests(before, after),
     )
     checks.guard_rule("nobody is charged twice for a day", rules.has_no_overlaps(before, after))
-
     checks.guard_rule("every member of a team works here", rules.members_work_here(before, after))
-    proved require if valid.members_work_here(before) and checks.have_passed() {
-      valid.members_work_here(after)
-    }
+
+    // The proofs in `rules` go from valid rows to valid rows. This gives them their first, at a
+    // start, which has no rows `before`.
+    checks.guard_rule(
+      "the saved rows are valid",
+      before.people.size() > 0 or rules.are_all_valid(after),
+    )
   }
 }
 
-pub proof fn a_new_workplace_is_valid() { claim valid.members_work_here(State {}) }
+pub proof fn a_new_workplace_is_valid() { claim valid.is_valid(State {}) }

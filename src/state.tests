@@ -137,6 +137,15 @@ test "someone is away on just the days of their approved requests" {
   expect broken_by("ann", db => db.requests.put("future", unrefunded)).contains("just the days")
 }
 
+test "the same leave doesn't stand for two approved requests" {
+  twin = Private("ann", Request { period: march(8, 9), status: :approved })
+  before = sample()
+  var after = copy before
+  after.requests.put("twin", twin)
+  expect rules.are_all_valid(before) and not rules.are_all_valid(after)
+  expect not rules.leave_matches_requests(before, after)
+}
+
 test "today is the date at the workplace" {
   expect "{State {}.today(Moment.epoch())}" == "1970-01-01"
   expect "{State { time_zone: "America/Denver" }.today(Moment.epoch())}" == "1969-12-31"
