@@ -47,6 +47,14 @@ pub fn date_problem(today: Date, period: Period) -> Problem? {
 
 // The problems that have nothing to do with anyone else's leave.
 pub fn own_problems(applicant: Applicant, period: Period) -> List<Problem> {
+  spec is_new = every other in applicant.approved.periods { not other.overlaps(period) }
+  spec is_unasked = every other in applicant.waiting { not other.overlaps(period) }
+  spec fits = every year in period.years() {
+    applicant.approved.cost_in(year) + period.cost_in(year) <= applicant.allowance.days_in(year)
+  }
+
+  claim result.is_empty() == (is_new and is_unasked and fits)
+
   if applicant.approved.periods.first_where(other => other.overlaps(period)) is some(other) {
     return [:already_off(other)]
   }
