@@ -57,6 +57,24 @@ pub fn Period.years(self) -> List<Int> {
 
 pub fn Period.cost(self) -> Int { @weekdays().size }
 
+pub proof fn weekdays_are_in_order(period: Period) {
+  claim every i, a in period.weekdays() {
+    every j, b in period.weekdays() { (i < j) == (a < b) }
+  }
+}
+
+// What the dates from one of a period's weekdays to another cost.
+pub proof fn cost_of_part(whole: Period, part: Period, i: Int, j: Int) {
+  require 0 <= i < whole.weekdays().size and 0 <= j < whole.weekdays().size
+  require part.first == whole.weekdays()[i] and part.last == whole.weekdays()[j]
+  claim i <= j and part.cost() == j - i + 1
+  claim every k in i..=j { part.weekdays().has(whole.weekdays()[k]) }
+
+  weekdays_are_in_order(whole)
+  weekdays_are_in_order(part)
+  same_members_sorted(part.weekdays(), whole.weekdays()[i..j + 1], (a, b) => a < b)
+}
+
 // Leave that runs over New Year is paid for from both years' allowances.
 pub fn Period.cost_in(self, year: Int) -> Int {
   claim result == @first.through(@last).count(day => day.year == year and time.weekday_of(day) <= 5)

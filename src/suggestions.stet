@@ -1,5 +1,5 @@
 // Finds other dates for a request that doesn't pass.
-import time
+import time { Date }
 import ../share/periods { Period }
 import ./checks { Applicant }
 import ./cover
@@ -8,34 +8,151 @@ import ./cover
 // asked for Monday to Friday may not want Wednesday to Tuesday, so it adds the nearest that start
 // on the same day of the week. They're in order of distance, and the later one wins a tie.
 pub fn nearest(applicant: Applicant, wanted: Period) -> List<Period> {
-  claim every period in result { checks.problems(applicant, period).is_empty() }
+  claim every period in result { passes(applicant, period) and period.cost() == wanted.cost() }
+
+  // Whatever dates would work, a suggestion on the same side is at least as near.
+  claim if checks.date_problem(applicant.today, wanted) is none {
+    every other: Period {
+      if works(applicant, other, wanted.cost()) { has_one_as_near(result, wanted, other) }
+    }
+  }
 
   if checks.date_problem(applicant.today, wanted) is not none { return [] }
 
-  options = likely_periods(applicant, wanted.cost()).sorted_by(option => distance(wanted, option))
-  picks = [
-    options.filter(option => option.first < wanted.first),
-    options.filter(option => option.first > wanted.first),
-    options.filter(option => option.first.weekday() == wanted.first.weekday()),
-  ].filter_map(kind => kind.first_where(option => checks.problems(applicant, option).is_empty()))
-
-  options.filter(option => picks.has(option))
+  options = by_distance(likely_periods(applicant, wanted.cost()), wanted)
+  best_of(applicant, options, wanted)
 }
 
-fn distance(wanted: Period, option: Period) -> (Int, Bool) {
-  (time.days_between(wanted.first, option.first).abs(), option.first < wanted.first)
+fn passes(applicant: Applicant, period: Period) -> Bool {
+  checks.problems(applicant, period).is_empty()
+}
+
+// Whether these are `length` weekdays that pass, with no weekend at either end.
+spec fn works(applicant: Applicant, period: Period, length: Int) -> Bool {
+  periods.is_weekday(period.first)
+    and periods.is_weekday(period.last)
+    and period.cost() == length
+    and passes(applicant, period)
+}
+
+spec fn has_one_as_near(picks: [Period], wanted: Period, other: Period) -> Bool {
+  any pick in picks { is_between(pick.first, wanted.first, other.first) }
+}
+
+spec fn is_between(day: Date, a: Date, b: Date) -> Bool { a <= day <= b or b <= day <= a }
+
+fn distance(wanted: Period, option: Period) -> Int {
+  time.days_between(wanted.first, option.first).abs()
+}
+
+fn by_distance(options: [Period], wanted: Period) -> List<Period> {
+  claim every option: Period { result.has(option) == options.has(option) }
+  claim is_nearest_first(result, wanted)
+
+  options.sorted_by(option => (distance(wanted, option), option.first < wanted.first))
+}
+
+spec fn is_nearest_first(options: [Period], wanted: Period) -> Bool {
+  every i, a in options {
+    every j, b in options { i > j or distance(wanted, a) <= distance(wanted, b) }
+  }
+}
+
+fn best_of(applicant: Applicant, options: [Period], wanted: Period) -> List<Period> {
+  proved require is_nearest_first(options, wanted)
+  claim every period in result { options.has(period) and passes(applicant, period) }
+  claim every other in options {
+    if passes(applicant, other) { has_one_as_near(result, wanted, other) }
+  }
+
+  earlier = options.first_where(it => it.first < wanted.first and passes(applicant, it))
+  later = options.first_where(it => it.first > wanted.first and passes(applicant, it))
+  same_weekday = options.first_where(
+    it => it.first.weekday() == wanted.first.weekday() and passes(applicant, it)
+  )
+  picks = options.filter(option => earlier == option or later == option or same_weekday == option)
+
+  prove every other in options {
+    if passes(applicant, other) { has_one_as_near(picks, wanted, other) }
+  } by {
+    best = if other.first < wanted.first {
+      earlier
+    } else if other.first > wanted.first {
+      later
+    } else {
+      same_weekday
+    }
+
+    prove best is some(pick)
+      and picks.has(pick)
+      and distance(wanted, pick) <= distance(wanted, other)
+    prove best is some(pick) and is_between(pick.first, wanted.first, other.first)
+  }
+
+  picks
 }
 
 // Returns every run of `length` weekdays that looks free. This works out each day's cover just
 // once, which the full check would do again for every run that has the day.
 fn likely_periods(applicant: Applicant, length: Int) -> List<Period> {
-  days = periods.plannable(applicant.today).weekdays()
-  var found = List<Period>(), free_in_a_row = 0
-  for i, day in days {
-    is_free = applicant.teams.all(team => cover.can_spare(team, day, applicant.id))
-    free_in_a_row = if is_free { free_in_a_row + 1 } else { 0 }
-    if free_in_a_row >= length { found.push(Period.between(days[i + 1 - length], day)) }
+  require length >= 1
+  claim every period in result { period.cost() == length }
+  claim every period: Period {
+    if works(applicant, period, length) { result.has(period) }
   }
 
-  found.filter(period => checks.own_problems(applicant, period).is_empty())
+  covered_runs(applicant, periods.plannable(applicant.today), length)
+    .filter(period => checks.own_problems(applicant, period).is_empty())
+}
+
+fn is_free(applicant: Applicant, day: Date) -> Bool {
+  applicant.teams.all(team => cover.can_spare(team, day, applicant.id))
+}
+
+spec fn is_covered_run(applicant: Applicant, whole: Period, part: Period, length: Int) -> Bool {
+  whole.weekdays().has(part.first)
+    and whole.weekdays().has(part.last)
+    and part.cost() == length
+    and every day in part.weekdays() { is_free(applicant, day) }
+}
+
+fn covered_runs(applicant: Applicant, whole: Period, length: Int) -> List<Period> {
+  require length >= 1
+  claim every run in result { run.cost() == length }
+  claim every run: Period {
+    if is_covered_run(applicant, whole, run, length) { result.has(run) }
+  }
+
+  days = whole.weekdays()
+  var found = List<Period>(), free_in_a_row = 0
+  for i, day in days {
+    invariant 0 <= free_in_a_row <= i
+    invariant free_in_a_row == i or not is_free(applicant, days[i - free_in_a_row - 1])
+    invariant every run in found { run.cost() == length }
+    invariant every run: Period {
+      if is_covered_run(applicant, whole, run, length) and days[..i].has(run.last) {
+        found.has(run)
+      }
+    }
+
+    free_in_a_row = if is_free(applicant, day) { free_in_a_row + 1 } else { 0 }
+    if free_in_a_row >= length {
+      latest = Period.between(days[i + 1 - length], day)
+      proof periods.weekdays_are_in_order(whole)
+      proof periods.cost_of_part(whole, latest, i + 1 - length, i)
+      found.push(latest)
+    }
+
+    prove every run: Period {
+      if is_covered_run(applicant, whole, run, length) and run.last == day { found.has(run) }
+    } by {
+      if days.find(run.first) is some(start) {
+        periods.cost_of_part(whole, run, start, i)
+        prove every k in start..=i { is_free(applicant, days[k]) }
+        prove free_in_a_row >= length
+      }
+    }
+  }
+
+  found
 }

@@ -1,4 +1,3 @@
-import time { Date }
 import ../share/periods { march, on }
 import ./checks { ann_with, applying, clinic }
 import ./leave { Leave }
