@@ -1,4 +1,4 @@
-import calls { Seen }
+import calls { Edit, Seen }
 import server/access_test { Customer }
 import server/request_search
 import server/scenarios { TestClient, anonymous, day, move_clock }
@@ -8,11 +8,13 @@ import ./account { signed_in }
 import ./balances { allow }
 import ./main { play }
 import ./office { Office, approval, asks, books, canceling, office }
-import ./people { Colleague, Invitation, invitation, invited }
+import ./people { Colleague, Invitation, id_of, invitation, invited }
 import ./chart
 import ./planner
-import ./requests
-import ./teams { add_team }
+import ./requests { Terms }
+import ./review
+import ./teams { Details, add_team }
+import ./workplace
 import ./decisions
 
 // This fails if a user can see or change what's another's, or use what's only for managers. It
@@ -27,16 +29,26 @@ test "each route keeps users apart" with scenarios {
 test "only a manager can tell what someone's email address is" with scenarios {
   set_time_limit(5m)
   two_worlds.run(play, worlds => {
-    (manager, bo) = (signed_in("manager"), invited("bo").client)
+    (manager, bo) = (signed_in("manager"), invited("bo"))
+    team_id = add_team(manager, "Keys", 1, [bo.id])
     _ = worlds.secretly_either(
       owner: manager,
-      outsiders: [bo, anonymous()],
+      outsiders: [copy bo.client, anonymous()],
       () => manager.post_call(Server.people.invite(invitation("Ann"))),
       () => manager.post_call(Server.people.invite(Invitation {
         ..invitation("Amy"),
         name: "Ann",
       })),
     )
+
+    team = Details { name: "Keys", members: [bo.id] }
+    with_ann = Edit.of(team, Details { ..team, members: [id_of(manager, "Ann")] })
+    for outsider in [bo.client, anonymous()] {
+      _ = outsider.post_call(Server.teams.update(team_id, with_ann))
+      _ = outsider.post_call(Server.workplace.set_time_zone(Edit.of("UTC", "Asia/Tokyo")))
+      _ = outsider.post_call(Server.planner.try_dates(march(8, 12)))
+      _ = outsider.post_call(Server.planner.marked_days(march(1, 31)))
+    }
   })
 }
 
@@ -56,7 +68,46 @@ test "a teammate can't tell what someone's allowance is, or how much of it they'
     _ = bo.client.send(Server.planner.marked_days(march(1, 31)))
     _ = bo.client.send(Server.planner.try_dates(march(2, 5)))
     expect bo.client.send(canceling(last_week)) fails e and e.kind is :not_found
+    pry(bo.client, ann.id, last_week)
   })
+}
+
+test "a teammate can't tell when leave began, if that was before this week" with scenarios {
+  set_time_limit(10m)
+  two_worlds.run(play, worlds => {
+    Office { manager, ann, bo, .. } = office()
+    _ = asks(bo, march(9, 12))
+    _ = worlds.secretly_either(
+      owner: ann.client,
+      outsiders: [copy bo.client],
+      () => manager.post_call(approval(asks(ann, march(2, 10)))),
+      () => manager.post_call(approval(asks(ann, march(5, 10)))),
+    )
+
+    move_clock(day * 7)
+    _ = bo.client.send(Server.chart.weeks(on(3, 1)))
+    _ = bo.client.send(Server.planner.marked_days(march(1, 31)))
+    expect bo.client.send(Server.planner.try_dates(march(8, 8))).problems.size == 1
+    pry(bo.client, ann.id, asks(ann, march(22, 22)))
+  })
+}
+
+// Tries each call that can be aimed at this person or at their request, and some of a manager's.
+fn pry(outsider: TestClient, person_id: Str, terms: Terms) {
+  _ = outsider.post_call(Server.review.show(terms.id))
+  _ = outsider.post_call(allow(person_id, 0))
+  _ = outsider.post_call(Server.workplace.set_time_zone(Edit.of("UTC", "Asia/Tokyo")))
+  for call in [
+    approval(terms),
+    canceling(Terms { ..terms, status: :approved }),
+    Server.decisions.decline(Seen.of(terms), ""),
+    Server.requests.withdraw(Seen.of(terms)),
+    Server.requests.move_to(Seen.of(terms), march(29, 29)),
+    Server.people.invite_again(person_id),
+    Server.people.withdraw(person_id),
+  ] {
+    expect outsider.send(call) fails e and e.kind is :forbidden | :not_found
+  }
 }
 
 test "a teammate can't tell what someone has asked for, or why" with scenarios {
@@ -89,8 +140,24 @@ fn set_up_tight_team(name: Str) -> Customer {
   _ = add_team(manager, name, 1, [user.id, mate.id])
   _ = manager.send(allow(user.id, 4))
   _ = asks(mate, march(3, 4))
+  use_setup(manager, name)
   use_leave(manager, user)
   Customer { people: [user.client, mate.client], staff: [manager] }
+}
+
+// Shows the search the calls that it can't make up, and leaves it an invitation to act on.
+fn use_setup(manager: TestClient, name: Str) {
+  zone = manager.send(Server.workplace.time_zones()).chosen
+  for (from, to) in [(zone, "Asia/Tokyo"), ("Asia/Tokyo", zone)] {
+    _ = manager.send(Server.workplace.set_time_zone(Edit.of(from, to)))
+  }
+
+  for newcomer in ["kept-{name}", "dropped-{name}"] {
+    manager.send(Server.people.invite(invitation(newcomer)))
+    manager.send(Server.people.invite_again(id_of(manager, newcomer)))
+  }
+
+  manager.send(Server.people.withdraw(id_of(manager, "dropped-{name}")))
 }
 
 // Takes a user through each step that a request can take, and leaves them some to act on.
