@@ -1,6 +1,7 @@
 import tasks
 import server/scenarios { TestClient, day, hour, kill, move_clock, start }
 import ../share/periods { march, new_year }
+import ./account { signed_in }
 import ./balances { allow }
 import ./main { play }
 import ./office { Office, approval, asks, books, canceling, office }
@@ -97,6 +98,42 @@ test "an allowance can't be cut below what's been approved" {
       and e.message.contains("3 days approved in 2028")
     _ = manager.send(allow(ann.id, 2, later_days: 3))
     expect days_left(manager, ann) == (0, 0)
+  })
+}
+
+test "leave that its owner and a manager cancel at once is returned once" {
+  play(() => {
+    (manager, ann) = (signed_in("manager"), invited("Ann"))
+    _ = books(manager, ann, march(2, 3))
+    (holiday, callers) = (books(manager, ann, march(8, 12)), [manager, ann.client])
+    simulate(only: [], () => {
+      replies = tasks.map_index(2, i => callers[i].post_call(canceling(holiday)))
+      expect replies.count(reply => reply.status() == 200) == 1
+      expect replies.count(reply => reply.contains("already been canceled")) == 1
+    })
+
+    expect days_left(manager, ann) == (18, 25)
+  })
+}
+
+test "of an approval and a cut that would overdraw it, sent at once, exactly one is saved" {
+  play(() => {
+    (manager, ann) = (signed_in("manager"), invited("Ann"))
+    seen = asks(ann, march(8, 12))
+    simulate(only: [], () => {
+      were_saved = tasks.map_index(2, i => {
+        reply = if i == 0 {
+          manager.post_call(approval(seen))
+        } else {
+          manager.post_call(allow(ann.id, 4))
+        }
+
+        reply.status() == 200
+      })
+
+      expect were_saved[0] != were_saved[1]
+      expect days_left(manager, ann).0 == if were_saved[0] { 15 } else { 4 }
+    })
   })
 }
 
