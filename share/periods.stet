@@ -18,7 +18,9 @@ pub fn Period.between(a: Date, b: Date) -> Period {
 // Leave can be planned from today to the end of next year.
 pub fn plannable(today: Date) -> Period {
   claim every day: Date {
-    if today.year < 9999 { result.has(day) == (today <= day and day.year <= today.year + 1) }
+    if today.year < 9999 {
+      result.has(day) == (today <= day and day.year <= today.year + 1)
+    }
   }
 
   Period.between(today, Date.of(today.year + 1, 12, 31) else today)

@@ -172,5 +172,6 @@ pub fn no_day_is_charged_twice(
   owner = access.any_request(db, User.of_staff(staff), seen.value.id).owner
   was_paid_for = db.leave_of(owner).has(day)
   decisions.approve(staff, edit db, edit tx, seen)
+  prove every other in (old db).leave_of(owner).periods { not other.overlaps(seen.value.period) }
   not (was_paid_for and seen.value.period.has(day))
 }

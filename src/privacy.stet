@@ -141,9 +141,7 @@ pub fn hidden_from_show(
   same_request = agree(db, other, rows => access.any_request(rows, user, id))
   prove same_request and other.today(now) == today
   if outcome(() => access.any_request(db, user, id)) is :replied(opened) {
-    compare_applicants(db, other, user, today, opened.owner)
-    same_applicant = agree(db, other, rows => access.applicant(rows, user, opened.owner, today, id))
-    prove same_applicant
+    compare_applicants(db, other, user, today, opened.owner, apart_from: id)
     same_summary = agree(db, other, rows => summaries.summarize(rows, user, opened, today))
     prove same_summary
     proof same_chart(db, other, user, today, opened)
@@ -305,10 +303,12 @@ proof fn same_groups(a: State, b: State, user: User, today: Date) {
 }
 
 // This isn't a lemma, since a lemma can't compare two refusals.
-fn compare_applicants(a: State, b: State, user: User, today: Date, id: Text) {
+fn compare_applicants(a: State, b: State, user: User, today: Date, id: Text, apart_from: Str = "") {
   proved require look_alike(a, b, user, today)
 
   proof same_rosters(a, b, user, today, id)
   same_standing = agree(a, b, db => access.standing(db, user, id, today))
   prove same_standing
+  same_applicant = agree(a, b, db => access.applicant(db, user, id, today, apart_from))
+  prove same_applicant
 }
