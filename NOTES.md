@@ -12,12 +12,12 @@ The brief doesn't settle these. Each says what the app does today.
 ## Rules that must always hold
 
 ### Cover and cost
-1. Approving leave never takes a team below its minimum on any weekday, even from an old screen, or when two managers approve at once.
+1. Approving leave never takes a team below its minimum on any weekday, even from an old screen, or when two managers approve at once. Only people who still work here count as cover.
 2. Only weekdays cost leave, one day each, from the allowance of the year that they fall in.
 3. Nobody is charged twice for the same day.
 4. Nobody is given more leave than their allowance, and no allowance is cut below what's been approved.
 5. Canceling future leave returns exactly what it cost, to the years that it came from.
-6. The past stays as it was. Leave isn't approved once its first day has passed, or canceled once that day has come.
+6. The past stays as it was. Leave isn't approved once its first day has passed, or canceled once that day has come. A new time zone doesn't undo that.
 7. Someone is away on just the days of their approved requests.
 8. A manager approves the dates that they were shown. A request's dates can't change once it's been answered.
 
@@ -37,7 +37,7 @@ The brief doesn't settle these. Each says what the app does today.
 - Someone who's been invited counts as cover before they accept. Someone who has left is taken off their teams, and their waiting requests are declined. Neither is undone if they return.
 - A team is saved only with a name of its own, and a minimum from 1 up to its size.
 - An allowance is a number of whole days for this year, and another for each later year. Unused days don't carry over by themselves. The first manager starts with 25.
-- "Today" is the date in the workplace's time zone, which is UTC until a manager sets it.
+- "Today" is the date in the workplace's time zone, which is UTC until a manager sets it. Once anyone has asked for leave, a zone can't be chosen while the date there is earlier than today.
 - Leave is in whole days, from today to the end of next year.
 - A request that waits holds no cover and costs nothing, but its owner can't ask for the same days again. It expires if its first day passes unanswered.
 - Dates that would leave a team short can still be asked for, on purpose, and can be approved once there's cover. Dates over the allowance can't be asked for.

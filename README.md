@@ -7,24 +7,36 @@ A vacation planner for one workplace. Managers set up overlapping teams, each wi
 Open http://127.0.0.1:8081, and sign in with those, as the first manager. Invite everyone else from the People screen. `stet run` prints each email, with its link, in place of sending it, and so does a built server that's given SMTP=log. Any manager can demote or remove another. `stet run --watch` and `stet test` need Node 22.15 or later.
 
 ## What's proved, and what's only tested
-These are proved for every mutation, in `State.rules`:
-- New leave never takes any of the person's teams below its minimum on a weekday.
-- New leave never takes someone over their allowance, and no allowance is cut below what's approved. Adding up a year's leave, choosing that year's allowance and finding the year that a cut would overdraw are only tested.
+### Proved of every mutation
+These are in `State.rules`, and are checked on every change too.
+- New leave never takes any of the person's teams below its minimum on a weekday. A change to a team still can (NOTES.md).
+- Every member of a team still works here.
+- Someone is away on just the days of their approved requests, and no day is in two of them.
+- New leave never takes someone over their allowance, and no allowance is cut below what's approved for this year or a later one.
 - Only a manager approves or declines a request, or changes a team, an allowance or the time zone. Only its owner makes, moves or withdraws a request, and only they or a manager cancel it.
-- A request isn't approved after its first day, or canceled from that day on, and its dates are fixed once it's answered. Working out today's date is only tested.
+- A request isn't approved after its first day, or canceled from that day on, and its dates are fixed once it's answered. Once there's a request, a new time zone can't turn the date back. Working out today's date is only tested.
 
-These are proved of the functions that do the work:
-- Dates cost one day for each weekday, in the year that it falls in.
-- An approval that goes through lowers the balance by just the cost of the dates that the manager saw, and none of those days was paid for already. A cancellation raises it by just that cost (src/guarantees.stet).
-- A saved allowance or request can be opened only for its owner or a manager.
-- Every suggestion passes the check that approval makes, since each is put through it.
+The second and third are proved to be true of a new workplace, and to stay true. Rows that an earlier release saved are checked when this one first starts.
 
-That someone is away on just the days of their approved requests is checked on every change, and isn't proved.
+### Proved of the functions that do the work
+- Dates cost one day for each weekday, in the year that it falls in, and a year's leave is the sum of those. An allowance gives its first number of days in the year that it was set, and its second in each later year.
+- A manager's approval goes through exactly when the request is waiting, is as they saw it, has a weekday, lies between today and the end of next year, overlaps no approved leave, fits the allowance and has cover. It lowers the balance by just the cost of those dates.
+- A cancellation goes through exactly when the leave is approved, is as the caller saw it, starts after today, and the caller is its owner or a manager. It raises the balance by just that cost.
+- Each suggestion has as many weekdays as was wanted, and passes the check that approval makes, since each is put through it. If other such dates would pass, a suggestion on the same side is at least as near. Nothing is suggested for dates that have passed, are too far off or are just a weekend.
 
-The rest is only tested. That includes that good dates are accepted, that suggestions are the nearest, that no reply gives away a teammate's balance or past leave, the email, and all that the page shows. The tests have old screens, approvals that race, lost replies and crashes in them.
+These proofs are about calls that don't panic. It's also proved that canceling always finds the leave that it removes.
+
+### Proved about privacy
+- A saved allowance or request, or the whole of someone's leave, can be opened only for its owner or a manager. Anyone else gets just the days off from this week on. The compiler keeps queries from going around that, even ones that are added later.
+- Changing a teammate's allowance, or their leave before this week, changes no reply or refusal that an employee gets.
+
+The second covers the eleven exports in src/privacy.stet, which are all that give an employee anything from the tables today. It doesn't cover timing, panics, mail, a new request's id or what a mutation saves. It leaves the teammate's requests as they are, so that no count or refusal gives those away is only tested.
+
+### Only tested
+The rest is only tested. That includes signing in, that managers' exports refuse everyone else, which teams an employee is shown, that good dates can be asked for, the suggestion on the same weekday, the email, and all that the page shows. The tests compare the server with a plain model, and have old screens, decisions that race, lost replies and crashes in them.
 
 ## Reading the code
-Start at src/state.stet and src/rules.stet, for the data and its rules, and src/access.stet, for who may see what. src/checks.stet decides whether dates pass, and src/decisions.stet approves them. The page is in site/, and share/ has the date arithmetic that both sides use.
+Start at src/state.stet and src/rules.stet, for the data and its rules, and src/access.stet, for who may see what. src/checks.stet decides whether dates pass, and src/decisions.stet approves them. src/valid.stet, src/guarantees.stet and src/privacy.stet hold only proofs. The page is in site/, and share/ has the date arithmetic that both sides use.
 
 The page uses Stet's look, data table, dialogs, menus, tabs, toasts, tooltips and comboboxes. The wall chart doesn't use extra/data_table, since it's a drawing whose bars run across cells, with nothing to sort, filter or page. The day picker is our own, since this copy of Stet has none.
 

@@ -144,6 +144,7 @@ fn are_apart(booked: [Period]) -> Bool {
   booked.all(period => booked.count(other => other.overlaps(period)) == 1)
 }
 
+// This reads every row, so it's only for a start.
 pub fn are_all_valid(db: State) -> Bool {
   claim if result { valid.is_valid(db) }
 
