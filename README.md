@@ -22,7 +22,7 @@ The second and third are proved to be true of a new workplace, and to stay true.
 - Dates cost one day for each weekday, in the year that it falls in, and a year's leave is the sum of those. An allowance gives its first number of days in the year that it was set, and its second in each later year.
 - A manager's approval goes through exactly when the request is waiting, is as they saw it, has a weekday, lies between today and the end of next year, overlaps no approved leave, fits the allowance and has cover. It lowers the balance by just the cost of those dates.
 - A cancellation goes through exactly when the leave is approved, is as the caller saw it, starts after today, and the caller is its owner or a manager. It raises the balance by just that cost.
-- Each suggestion has as many weekdays as was wanted, and passes the check that approval makes, since each is put through it. If other such dates would pass, a suggestion on the same side is at least as near. Nothing is suggested for dates that have passed, are too far off or are just a weekend.
+- Each suggestion has as many weekdays as was wanted, and passes the check that approval makes, since each is put through it. If other such dates would pass, a suggestion on the same side is at least as near. That leaves out wanted dates that have passed, are too far off or are just a weekend, which get no suggestions.
 
 These proofs are about calls that don't panic. It's also proved that canceling always finds the leave that it removes.
 
