@@ -133,3 +133,13 @@ test "two clicks pick the ends in either order, and the calendar follows typed d
     expect tab.texts(css(".month h3")) == ["December 2027", "January 2028"]
   })
 }
+
+test "a note stays while the dates are moved to a later week" with test_tabs {
+  play(() => {
+    tab = office().ann.client.open_tab("/")
+    type_dates(tab, march(8, 12))
+    tab.type("Note for your manager", "A wedding")
+    type_dates(tab, march(15, 19))
+    expect tab.value("Note for your manager") == "A wedding"
+  })
+}
