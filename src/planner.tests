@@ -1,8 +1,9 @@
 import test_tabs { BrowserTab, css }
 import server/scenarios { becomes_true, wait }
-import ../share/periods { march, new_year }
+import ../share/periods { march, new_year, on }
 import ./main { play }
 import ./office { Office, asks, books, office }
+import ./people { invited }
 import ./summaries
 import ./teams { add_team }
 
@@ -141,5 +142,37 @@ test "a note stays while the dates are moved to a later week" with test_tabs {
     tab.type("Note for your manager", "A wedding")
     type_dates(tab, march(15, 19))
     expect tab.value("Note for your manager") == "A wedding"
+  })
+}
+
+type DayOfMarch = Int where 1 <= it <= 31
+
+// A date that's none clears its field.
+type DateChange = first(DayOfMarch?) | last(DayOfMarch?) | pick_a_day
+type DateChanges = List<DateChange> where it.size <= 6
+
+fn change_date(tab: BrowserTab, change: DateChange) {
+  match change {
+    :first(number) => tab.type("First day", number.map(it => "{on(3, it)}") else "")
+    :last(number) => tab.type("Last day", number.map(it => "{on(3, it)}") else "")
+    :pick_a_day => tab.click("Wed, Mar 17")
+  }
+}
+
+test "a note is sent with the next request and no other, however the dates change" (
+  changes: DateChanges,
+) with test_tabs {
+  play(() => {
+    ann = invited("Ann").client
+    tab = ann.open_tab("/")
+    type_dates(tab, march(8, 12))
+    tab.type("Note for your manager", "A wedding")
+    for change in changes { change_date(tab, change) }
+    for dates in [march(2, 2), march(3, 3)] {
+      type_dates(tab, dates)
+      tab.click("Send request")
+    }
+
+    expect ann.send(Server.summaries.mine()).upcoming.map(it => it.note) == ["A wedding", ""]
   })
 }
