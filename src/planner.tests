@@ -176,3 +176,14 @@ test "a note is sent with the next request and no other, however the dates chang
     expect ann.send(Server.summaries.mine()).upcoming.map(it => it.note) == ["A wedding", ""]
   })
 }
+
+test "a note that's too long is refused, and stays to be shortened" with test_tabs {
+  play(() => {
+    tab = invited("Ann").client.open_tab("/")
+    type_dates(tab, march(8, 12))
+    tab.type("Note for your manager", "x".repeat(501))
+    tab.click("Send request")
+    expect tab.is_visible("Keep the note to 500 characters.")
+    expect tab.value("Note for your manager") == "x".repeat(501)
+  })
+}

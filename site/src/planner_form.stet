@@ -13,6 +13,7 @@ import ./verdict { VerdictPanel }
 pub view PlannerForm(today: Date) {
   var first: Date? = none
   var last: Date? = none
+  var note = ""  // The Proposal can't hold this, since it goes away while a date is half typed.
   live chosen = if @first is some(first) and @last is some(last) and first <= last {
     some(Period { first, last })
   } else {
@@ -21,19 +22,24 @@ pub view PlannerForm(today: Date) {
 
   fn choose(dates: Period?) { (@first, @last) = (dates?.first, dates?.last) }
 
+  fn start_over() {
+    choose(none)
+    @note = ""
+  }
+
   <DayPicker today={today} chosen={@chosen} on.choose={choose(value)}/>
   <div class="pair">
     <Field label="First day" type="date" value={edit @first}/>
     <Field label="Last day" type="date" value={edit @last}/>
   </div>
   if @chosen is some(dates) {
-    <Proposal dates={dates} on.pick={choose(value)} on.sent={choose(none)}/>
+    <Proposal dates={dates} note={edit @note} on.pick={choose(value)} on.sent={start_over()}/>
   } else if @first is not none and @last is not none {
     <p class="alert warning">"The last day can't be before the first."</p>
   }
 }
 
-view Proposal(dates: Period, on.pick: Period, on.sent) {
+view Proposal(dates: Period, edit note: Text, on.pick: Period, on.sent) {
   live latest = Server.planner.try_dates(dates)
 
   // The last verdict stays while the next is on its way, so that the form doesn't jump.
@@ -51,7 +57,13 @@ view Proposal(dates: Period, on.pick: Period, on.sent) {
       await on.sent()
     }
   >
-    <Field label="Note for your manager" name="note" placeholder="Optional" autocomplete="off"/>
+    <Field
+      label="Note for your manager"
+      name="note"
+      value={edit @note}
+      placeholder="Optional"
+      autocomplete="off"
+    />
     <button class.primary={not is_short} disabled={not verdict.may_ask or @shown.is_stale}>
       if is_short and verdict.may_ask { "Ask anyway" } else { "Send request" }
     </button>
