@@ -1,10 +1,11 @@
 import calls { Edit, Seen }
-import server/scenarios { Checkpoint, checkpoint, wait }
+import server/scenarios { Checkpoint, checkpoint, set_peer, wait }
 import ../share/periods { march }
-import ./account
+import ./account { signed_in }
 import ./decisions
 import ./main { play }
 import ./office { Office, asks, books, canceling, office }
+import ./people { invited }
 
 with scenarios
 
@@ -39,5 +40,20 @@ test "a line break in a name doesn't stop the mail" {
     since = checkpoint()
     _ = asks(ann, march(8, 8))
     expect first_lines(since, "manager").size == 1 and first_lines(since, "x") == []
+  })
+}
+
+test "mail that was held up doesn't go to a manager who has since been demoted" {
+  play(() => {
+    (manager, ann, bo) = (signed_in("manager"), invited("Ann"), invited("Bo", :manager))
+    set_peer("smtp", :down)
+    _ = asks(ann, march(8, 8))
+    manager.send(Server.people.set_role(bo.id, :employee))
+
+    since = checkpoint()
+    set_peer("smtp", :ok)
+    wait(1m)
+    expect first_lines(since, "manager") == ["Ann asked for leave for Mar 8, 2027."]
+    expect first_lines(since, "bo") == []
   })
 }
