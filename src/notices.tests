@@ -6,6 +6,7 @@ import ./decisions
 import ./main { play }
 import ./office { Office, asks, books, canceling, office }
 import ./people { invited }
+import ./roles { Role }
 
 with scenarios
 
@@ -55,5 +56,34 @@ test "mail that was held up doesn't go to a manager who has since been demoted" 
     wait(1m)
     expect first_lines(since, "manager") == ["Ann asked for leave for Mar 8, 2027."]
     expect first_lines(since, "bo") == []
+  })
+}
+
+type AccountChange = role(Role) | has_left(Bool)
+type AccountChanges = List<AccountChange> where it.size <= 4
+
+test "a notice goes to someone only if they may see its request when it's sent" (
+  changes: AccountChanges,
+) {
+  play(() => {
+    (manager, ann, bo) = (signed_in("manager"), invited("Ann"), invited("Bo", :manager))
+    set_peer("smtp", :down)
+    _ = (asks(ann, march(8, 8)), books(manager, bo, march(9, 9)))
+    for change in changes {
+      manager.send(match change {
+        :role(role) => Server.people.set_role(bo.id, role)
+        :has_left(has_left) => Server.people.set_has_left(bo.id, has_left)
+      })
+    }
+
+    since = checkpoint()
+    set_peer("smtp", :ok)
+    wait(1m)
+    everyone = manager.send(Server.people.list())
+    listed = everyone.first_where(it => it.id == bo.id) else never
+    heard = first_lines(since, "bo")
+    expect heard.has("Manager approved the request for Mar 9, 2027.") == not listed.has_left
+    expect heard.has("Ann asked for leave for Mar 8, 2027.")
+      == (listed.role is :manager and not listed.has_left)
   })
 }
