@@ -3,6 +3,7 @@
 import calls
 import time { Date }
 import server/backend { User }
+import server/members
 import server/private_rows { Private }
 import ../share/periods { Period }
 import ./checks { Applicant }
@@ -55,6 +56,12 @@ pub fn any_request(db: State, user: User, id: Str) -> Opened {
   claim if succeeds { result.id == id and result.is_in(db.requests.row(id)) }
 
   find_request(db, user, id) else fail calls.not_found("There's no such request.")
+}
+
+// Whether this account may be mailed about a request.
+pub fn may_hear_of(db: State, account: members.Member, request_id: Str) -> Bool {
+  is_owner = db.requests.get(request_id)?.owner == account.id
+  not account.disabled and (is_owner or roles.with_rank(account.role) is :manager)
 }
 
 pub fn owns(user: User, opened: Opened) -> Bool { opened.owner == user.id }

@@ -45,11 +45,11 @@ pub fn send_all() {
   Outbox {}.run_calls(database, :one_peer, job => send(mailer, site_url, job))
 }
 
-// If this fails, it's called again later.
+// If this fails, it's called again for days, by when its reader may have been demoted or have left.
 fn send(mailer: Mailer, site_url: Href, job: jobs.Job<Notice>) {
   Notice { to_id, request_id, sentence } = job.value
   member = database.members().get(to_id) else return
-  if member.disabled { return }
+  if not access.may_hear_of(database.state(), member, request_id) { return }
 
   address =
     smtp.Address.parse_international(member.name) else fail jobs.give_up(error.other("bad address"))
