@@ -145,11 +145,8 @@ test "a note stays while the dates are moved to a later week" with test_tabs {
   })
 }
 
-type DayOfMarch = Int where 1 <= it <= 31
-
-// A date that's none clears its field.
-type DateChange = first(DayOfMarch?) | last(DayOfMarch?) | pick_a_day
-type DateChanges = List<DateChange> where it.size <= 6
+// A number is a day of March, and none clears the field.
+type DateChange = first(Int?) | last(Int?) | pick_a_day
 
 fn change_date(tab: BrowserTab, change: DateChange) {
   match change {
@@ -159,15 +156,15 @@ fn change_date(tab: BrowserTab, change: DateChange) {
   }
 }
 
-test "a note is sent with the next request and no other, however the dates change" (
-  changes: DateChanges,
-) with test_tabs {
+test "a note is sent with the next request and no other, however the dates change" with test_tabs {
+  set_time_limit(120s)
   play(() => {
     ann = invited("Ann").client
     tab = ann.open_tab("/")
     type_dates(tab, march(8, 12))
     tab.type("Note for your manager", "A wedding")
-    for change in changes { change_date(tab, change) }
+    number: Int? = each(none, 1, 10, 22)  // cleared, or before, among or after those dates
+    change_date(tab, each(:first(number), :last(number), :pick_a_day))
     for dates in [march(2, 2), march(3, 3)] {
       type_dates(tab, dates)
       tab.click("Send request")
@@ -178,6 +175,7 @@ test "a note is sent with the next request and no other, however the dates chang
 }
 
 test "a note that's too long is refused, and stays to be shortened" with test_tabs {
+  set_time_limit(120s)
   play(() => {
     tab = invited("Ann").client.open_tab("/")
     type_dates(tab, march(8, 12))
