@@ -96,3 +96,13 @@ test "a new link replaces an invitation's first one" {
     anonymous().send(Server.reset.set_password(mailed_code("Ann", since), "a-password"))
   })
 }
+
+test "inviting an address a second time doesn't replace the person who has it" {
+  play(() => {
+    manager = signed_in("manager")
+    manager.send(Server.people.invite(invitation("Ann")))
+    mistyped = Invitation { ..invitation("Ann"), name: "Anna", days: 5 }
+    expect manager.send(Server.people.invite(mistyped)) fails e
+      and e.message == "Ann has already been invited at that address."
+  })
+}
