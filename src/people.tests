@@ -106,3 +106,27 @@ test "inviting an address a second time doesn't replace the person who has it" {
       and e.message == "Ann has already been invited at that address."
   })
 }
+
+test "no invitation changes anyone who is listed already" {
+  play(() => {
+    (manager, _, bo) = (signed_in("manager"), invited("Ann"), invited("Bo"))
+    manager.send(Server.people.set_has_left(bo.id, true))
+    since = checkpoint()
+    manager.send(Server.people.invite(invitation("Cy")))
+    (code, everyone) = (mailed_code("Cy", since), manager.send(Server.people.list()))
+
+    for person in everyone {
+      for email in [copy person.email, person.email.upper_ascii(), " {person.email} "] {
+        _ = manager.post_call(Server.people.invite(Invitation {
+          ..invitation("Di"),
+          email,
+          days: 5,
+        }))
+
+        expect manager.send(Server.people.list()) == everyone
+      }
+    }
+
+    anonymous().send(Server.reset.set_password(code, "a-password"))
+  })
+}
