@@ -40,7 +40,7 @@ pub fn add_first_manager() {
 }
 
 fn add_person(edit db: State, id: Str, name: UserName, allowance: Allowance, approved: Leave) {
-  db.people.put(id, Person { name })
+  db.people.insert(id, Person { name })
   balances.save_allowance(edit db, id, allowance, approved)
 }
 
@@ -88,6 +88,12 @@ export mutation invite(_: Staff, invitation: Invitation) -> After<Invitation, ()
 Invitation is backend.Change {
   fn save(self, staff: Staff, edit db: State, edit tx: Tx) {
     member = password_reset.invite(edit tx, @email, members.as_staff(staff), database)
+
+    // For an address whose invitation is still open, that returns the account that it already has.
+    if db.people.get(member.id) is some(person) {
+      fail calls.invalid("{person.name} has already been invited at that address.", field: "email")
+    }
+
     allowance = Allowance { year: db.today(tx.now).year, days: @days, later_days: @later_days }
     approved = access.all_leave(db, User.of_staff(staff), member.id)
     add_person(edit db, member.id, @name, allowance, approved)
