@@ -1,0 +1,122 @@
+#!/usr/bin/env python3
+# Fills the built server with a large workplace's requests, and times the queries that read them.
+# An open screen runs its queries again every 2 seconds, so none may take that long.
+import datetime, http.client, json, os, re, subprocess, sys, time
+from concurrent.futures import ThreadPoolExecutor
+
+LIMIT_SECONDS = 2
+PASSWORD = "a-long-password"
+STAFF, SPARE_PLACES, PART_TIMERS = 300, 60, 6
+
+
+class Client:
+    def __init__(self):
+        self.connection = http.client.HTTPConnection("127.0.0.1", os.environ["PORT"], timeout=60)
+        self.headers = {"content-type": "application/json", "origin": os.environ["URL"].rstrip("/")}
+
+    def call(self, export, **arguments):
+        self.connection.request("POST", f"/_calls/{export}", json.dumps(arguments), self.headers)
+        reply = self.connection.getresponse()
+        body = reply.read()
+        assert reply.status == 200, f"{export} gave {reply.status}: {body[:200]}"
+        if cookies := reply.headers.get_all("set-cookie"):
+            self.headers["cookie"] = "; ".join(cookie.split(";")[0] for cookie in cookies)
+        return json.loads(body)
+
+    def ask(self, first, last):
+        dates = {"first": first, "last": last}
+        return self.call("requests/ask", dates=dates, despite_cover=False, note="")
+
+
+def wait_for(attempt):
+    for _ in range(600):
+        try:
+            if result := attempt():
+                return result
+        except ConnectionRefusedError:
+            pass
+        time.sleep(0.1)
+    sys.exit("gave up waiting for the server")
+
+
+def signed_in(email):
+    client = Client()
+    client.call("account/sign_in", email=email, password=PASSWORD)
+    return client
+
+
+def mailed_codes():
+    with open("server.log") as log:
+        return re.findall(r"/reset#([\w.-]+)", log.read())
+
+
+# Returns a client for each new employee, and their ids.
+def hire(manager, count):
+    for i in range(count):
+        invitation = {"name": f"P{i}", "email": f"p{i}@example.com", "days": 25, "later_days": 25}
+        manager.call("people/invite", invitation=invitation)
+
+    wait_for(lambda: len(mailed_codes()) == count)
+    people = [person for person in manager.call("people/list") if person["is_invited"]]
+    with ThreadPoolExecutor(2) as pool:
+        accept = lambda code: Client().call("reset/set_password", code=code, password=PASSWORD)
+        list(pool.map(accept, mailed_codes()))
+        clients = list(pool.map(signed_in, [person["email"] for person in people]))
+    return clients, [person["id"] for person in people]
+
+
+def fill_and_time():
+    manager = wait_for(lambda: signed_in("manager@example.com"))
+    clients, ids = hire(manager, STAFF + PART_TIMERS)
+    for name, members, spare in [("Floor", ids[:STAFF], SPARE_PLACES), ("Desk", ids[STAFF:], 1)]:
+        details = {"name": name, "minimum": len(members) - spare, "members": members}
+        manager.call("teams/add", details=details)
+
+    today = datetime.date.fromisoformat(manager.call("summaries/mine")["today"])
+    days = [today + datetime.timedelta(ahead) for ahead in range(2, 366)]
+    weekdays = [str(day) for day in days if day.weekday() < 5]
+
+    # Everyone on the floor has some leave, and wants the same week, which has one place left.
+    for i, client in enumerate(clients[:STAFF]):
+        for day in weekdays[5 + i % 30 :: 30]:
+            manager.call("decisions/approve", seen=client.ask(day, day))
+    asked = [client.ask(weekdays[0], weekdays[4]) for client in clients[:STAFF]]
+    for terms in asked[1:SPARE_PLACES]:
+        manager.call("decisions/approve", seen=terms)
+
+    # Everyone at the desk asks for each day of a year, one at a time.
+    for client in clients[STAFF:]:
+        for day in weekdays:
+            client.ask(day, day)
+
+    fortnight = {"first": weekdays[0], "last": weekdays[9]}
+    queries = [
+        (manager, "inbox/waiting", {}),
+        (manager, "inbox/gaps", {}),
+        (manager, "inbox/record", {"year": None}),
+        (manager, "people/list", {}),
+        (manager, "chart/weeks", {"start": None}),
+        (manager, "review/show", {"id": asked[0]["id"]}),
+        (clients[0], "planner/try_dates", {"dates": fortnight}),
+        (clients[0], "planner/marked_days", {"shown": fortnight}),
+        (clients[-1], "summaries/mine", {}),
+    ]
+    too_slow = []
+    for client, export, arguments in queries:
+        start = time.monotonic()
+        client.call(export, **arguments)
+        seconds = time.monotonic() - start
+        print(f"{export}: {seconds:.3f} s")
+        if seconds >= LIMIT_SECONDS:
+            too_slow.append(export)
+    assert not too_slow, f"too slow: {too_slow}"
+
+
+settings = {"ADMIN_EMAIL": "manager@example.com", "ADMIN_PASSWORD": PASSWORD, "SMTP": "log"}
+with open("server.log", "w") as log:
+    server = subprocess.Popen(os.environ["PROGRAM"], env=os.environ | settings, stdout=log, stderr=log)
+try:
+    fill_and_time()
+finally:
+    server.terminate()
+    server.wait()
