@@ -1,8 +1,9 @@
 import calls { Seen }
 import test_tabs { css }
 import server/scenarios { becomes_true, day, move_clock }
-import ../share/periods { march }
+import ../share/periods { march, on }
 import ./chart { counts }
+import ./inbox
 import ./main { play }
 import ./office { Office, approval, asks, books, office }
 import ./requests
@@ -141,5 +142,39 @@ test "a request isn't a rival if it has no cover anyway, or if the team can spar
     _ = books(manager, ann, march(12, 12))
     _ = (asks(cy, march(9, 12), despite_cover: true), asks(di, march(8, 9)))
     expect manager.send(Server.review.show(asks(bo, march(8, 9)).id)).rivals == []
+  })
+}
+
+type Seat = Int where 0 <= it <= 3
+type Weekday = Int where 8 <= it <= 12
+type Spare = Int where 1 <= it <= 2
+data Wish { a: Weekday, b: Weekday }
+
+test "the rivals are the requests that approval takes the cover from" (
+  wishes: [Wish; 4],
+  spare: Spare,
+  first: Seat,
+) {
+  play(() => {
+    Office { manager, ann, bo, cy, di } = office()
+    staff = [ann, bo, cy, di]
+    _ = add_team(manager, "Key holders", 4 - spare, staff.map(it => it.id))
+    asked = List.filled_by(4, i => {
+      asks(staff[i], Period.between(on(3, wishes[i].a), on(3, wishes[i].b)))
+    })
+
+    for turn in 0..4 {
+      terms = asked[(first + turn) % 4]
+      passing = manager.send(Server.inbox.waiting()).filter(it => it.summary.problems.is_empty())
+      item = passing.first_where(it => it.summary.id == terms.id) else continue
+      expect manager.send(Server.review.show(terms.id)).rivals == item.rivals
+
+      manager.send(approval(terms))
+      ruled_out = manager.send(Server.inbox.waiting())
+        .filter(it => not it.summary.problems.is_empty())
+        .map(it => it.summary.id)
+        .filter(id => passing.any(it => it.summary.id == id))
+      expect item.rivals.map(rival => rival.id) == ruled_out
+    }
   })
 }
