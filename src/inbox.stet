@@ -17,6 +17,10 @@ export query count(_: Staff, now: Now, db: State) -> Int {
 }
 
 export query waiting(staff: Staff, now: Now, db: State) -> List<Item> {
+  // Reading requests again for each one that waits would take seconds in a large workplace.
+  claim access.open_requests.calls.size <= 1
+  claim never uses access.requests_of
+
   (user, today) = (User.of_staff(staff), db.today(now))
   access.open_requests(db, user, today).map(opened => {
     summary = summaries.summarize(db, user, opened, today)
