@@ -25,13 +25,19 @@ pub fn can_spare(team: Roster, day: Date, person_id: Str) -> Bool {
   present_without(team, day, person_id) >= team.minimum
 }
 
-// `teams` are those of `one`.
-pub fn can_spare_both(teams: [Roster], day: Date, one: Str, other: Str) -> Bool {
-  teams.all(team => {
-    rest = team.members.count(
-      member => member.id != one and member.id != other and not member.away.has(day)
-    )
-    rest >= team.minimum or not team.members.any(member => member.id == other)
+// The days on which a team could spare none of its other members.
+pub data TightSpot { member_ids: Set<Text>, days: List<Date> }
+
+pub fn TightSpot.needs(self, person_id: Str, period: Period) -> Bool {
+  @days.any(day => period.has(day)) and @member_ids.has(person_id)
+}
+
+// Where this person's teams would have nobody else to spare if they were away.
+pub fn tight_spots(teams: [Roster], person_id: Str, period: Period) -> List<TightSpot> {
+  teams.filter_map(team => {
+    days = period.weekdays().filter(day => present_without(team, day, person_id) <= team.minimum)
+    if days.is_empty() { return none }
+    some(TightSpot { member_ids: Set.of(team.members.map(member => member.id)), days })
   })
 }
 

@@ -4,13 +4,17 @@ import time { Date }
 import server/backend { Now, Staff, User }
 import ../share/periods
 import ../share/wording
-import ./access
+import ./access { Opened }
 import ./cover { Roster }
 import ./review { Rival }
 import ./state { State }
 import ./summaries { Stage, Summary }
 
-pub data Item { summary: Summary, rivals: List<Rival> }
+// Everyone who wants a week's last place is everyone else's rival, so the inbox names only the
+// first few. A request's own screen has them all.
+const rivals_named = 3
+
+pub data Item { summary: Summary, rivals: List<Rival> = [], more_rivals: Int = 0 }
 
 export query count(_: Staff, now: Now, db: State) -> Int {
   db.requests.all_by(it => it.waiting).from(db.today(now)).count()
@@ -22,10 +26,20 @@ export query waiting(staff: Staff, now: Now, db: State) -> List<Item> {
   claim never uses access.requests_of
 
   (user, today) = (User.of_staff(staff), db.today(now))
-  access.open_requests(db, user, today).map(opened => {
-    summary = summaries.summarize(db, user, opened, today)
-    rivals = if summary.problems.is_empty() { review.rivals(db, user, opened, today) } else { [] }
-    Item { summary, rivals }
+  all = access.open_requests(db, user, today)
+  covered = all.filter(opened => review.has_cover(db, user, opened, today))
+  var by_owner = Map<Text, List<Opened>>()
+  for opened in all { by_owner.get_or_insert(opened.owner, []).push(opened) }
+
+  all.map(opened => {
+    person = access.standing(db, user, opened.owner, today)
+    theirs = by_owner.get(opened.owner) else never
+    summary = summaries.summary_of(opened, db.name_of(opened.owner), person, theirs)
+    if not summary.problems.is_empty() { return Item { summary } }
+
+    clashing = review.clashing(opened, person.teams, covered)
+    rivals = clashing[..min(clashing.size, rivals_named)].map(other => Rival(db, other))
+    Item { summary, rivals, more_rivals: clashing.size - rivals.size }
   })
 }
 

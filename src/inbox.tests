@@ -1,9 +1,10 @@
 import test_tabs { css }
 import server/scenarios { day, move_clock }
 import ../share/periods { march, new_year }
+import ./account { signed_in }
 import ./main { play }
 import ./office { Office, asks, books, office }
-import ./people
+import ./people { invited }
 import ./teams { add_team }
 
 with scenarios
@@ -33,6 +34,23 @@ test "the soonest request is first, and approving one marks those that it rules 
       "Every team keeps its minimum.",
     ]
     expect tab.is_disabled("Approve Bo, Mar 12–16, 2027") and tab.count(css(".gaps")) == 0
+  })
+}
+
+test "the inbox names three rivals and counts the rest, and the request's screen names them all"
+    with test_tabs {
+  play(() => {
+    manager = signed_in("manager")
+    staff = ["Ann", "Bo", "Cy", "Di", "Ed", "Flo"].map(name => invited(name))
+    _ = add_team(manager, "Front desk", 5, staff.map(person => person.id))
+    for person in staff { _ = asks(person, march(8, 8)) }
+
+    tab = manager.open_tab("/requests")
+    expect tab.texts(css(".inbox li:first-child .rival a"))
+      == ["Bo", "Cy", "Di"].map(name => "{name}'s request for Mar 8, 2027")
+    expect tab.has_text(css(".inbox li:first-child"), "The same goes for 2 more requests.")
+    tab.click("Review Ann, Mar 8, 2027")
+    expect tab.count(css(".rival")) == 5
   })
 }
 

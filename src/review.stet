@@ -4,7 +4,7 @@ import server/backend { Now, User }
 import ../share/periods { Period }
 import ./access { Opened }
 import ./chart { Chart }
-import ./cover
+import ./cover { Roster }
 import ./planner { Verdict }
 import ./request { Status }
 import ./state { State }
@@ -14,6 +14,10 @@ pub data Event { status: Status, name: Text, at: Moment, note: Text }
 
 // Someone else's request, which has cover now but wouldn't if this one were approved.
 pub data Rival { key id: Text, name: Text, period: Period }
+
+pub fn Rival.new(db: State, opened: Opened) -> Rival {
+  Rival { id: opened.id, name: db.name_of(opened.owner), period: opened.request.period }
+}
 
 pub data Review {
   summary: Summary,
@@ -57,20 +61,21 @@ export query show(user: User, now: Now, db: State, id: Text) -> Review {
 }
 
 pub fn rivals(db: State, user: User, opened: Opened, today: Date) -> List<Rival> {
-  days = opened.request.period.weekdays()
   teams = access.rosters_of(db, user, opened.owner, today)
-  clashing = access.open_requests(db, user, today).filter(other => {
-    other.owner != opened.owner and days.any(day => {
-      other.request.period.has(day)
-        and not cover.can_spare_both(teams, day, opened.owner, other.owner)
-    })
-  })
-
-  clashing.map(other => rival_if_covered(db, user, other, today)).filter_map(rival => rival)
+  clashing(opened, teams, access.open_requests(db, user, today))
+    .filter(other => has_cover(db, user, other, today))
+    .map(other => Rival(db, other))
 }
 
-pub fn rival_if_covered(db: State, user: User, opened: Opened, today: Date) -> Rival? {
-  (period, teams) = (opened.request.period, access.rosters_of(db, user, opened.owner, today))
-  if not cover.shortfalls(teams, opened.owner, period).is_empty() { return none }
-  Rival { id: opened.id, name: db.name_of(opened.owner), period }
+// Those of the `others` for which the owner's `teams` would have no cover if this were approved.
+pub fn clashing(opened: Opened, teams: [Roster], others: [Opened]) -> List<Opened> {
+  spots = cover.tight_spots(teams, opened.owner, opened.request.period)
+  others.filter(other => {
+    spots.any(spot => spot.needs(other.owner, other.request.period)) and other.owner != opened.owner
+  })
+}
+
+pub fn has_cover(db: State, user: User, opened: Opened, today: Date) -> Bool {
+  teams = access.rosters_of(db, user, opened.owner, today)
+  cover.shortfalls(teams, opened.owner, opened.request.period).is_empty()
 }

@@ -27,8 +27,8 @@ pub fn summarize(db: State, user: User, opened: Opened, today: Date) -> Summary 
   summary_of(opened, db.name_of(opened.owner), person, access.requests_of(db, user, opened.owner))
 }
 
-// `theirs` are all of the person's requests.
-fn summary_of(opened: Opened, name: Str, person: Applicant, theirs: [Opened]) -> Summary {
+// `theirs` are the person's requests, or at least those that await an answer.
+pub fn summary_of(opened: Opened, name: Str, person: Applicant, theirs: [Opened]) -> Summary {
   (id, saved, today) = (opened.id, opened.request, person.today)
   var problems = List<Text>()
   if saved.is_open(today) {

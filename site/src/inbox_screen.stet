@@ -54,12 +54,12 @@ view WaitingList(waiting: [Item]) {
   }
   <ul class="inbox">
     for item in waiting key item.summary.id {
-      <WaitingRow summary={item.summary} rivals={item.rivals}/>
+      <WaitingRow summary={item.summary} rivals={item.rivals} more_rivals={item.more_rivals}/>
     }
   </ul>
 }
 
-view WaitingRow(summary: Summary, rivals: [Rival]) {
+view WaitingRow(summary: Summary, rivals: [Rival], more_rivals: Int) {
   live decision = calls.deciding_on(summary.terms)
   live subject = "{summary.name}, {wording.period(summary.terms.period)}"
 
@@ -85,6 +85,11 @@ view WaitingRow(summary: Summary, rivals: [Rival]) {
       }
       <Problems problems={summary.problems}/>
       for rival in rivals { <RivalWarning rival={rival}/> }
+      if more_rivals > 0 {
+        <p class="muted">
+          "The same goes for {more_rivals.with_noun("more request", "more requests")}."
+        </p>
+      }
       if summary.note != "" { <q class="muted">{summary.note}</q> }
     </div>
     <div class="row">
