@@ -6,6 +6,7 @@ import ./decisions
 import ./main { play }
 import ./office { Office, asks, books, canceling, office }
 import ./people { invited }
+import ./requests
 import ./roles { Role }
 
 with scenarios
@@ -85,5 +86,20 @@ test "a notice goes to someone only if they may see its request when it's sent" 
     expect heard.has("Manager approved the request for Mar 9, 2027.") == not listed.has_left
     expect heard.has("Ann asked for leave for Mar 8, 2027.")
       == (listed.role is :manager and not listed.has_left)
+  })
+}
+
+test "an employee can't send a manager mail without end" {
+  set_time_limit(5m)
+  play(() => {
+    (ann, since) = (invited("Ann"), checkpoint())
+    var terms = asks(ann, march(8, 8))
+    for i in 1..700 {
+      period = march(8 + i % 2, 9)
+      _ = ann.client.post_call(Server.requests.move_to(Seen.of(terms), period))
+      terms.period = period
+    }
+
+    expect first_lines(since, "manager").size == 600
   })
 }
