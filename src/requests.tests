@@ -1,5 +1,7 @@
+import server/saved_state
 import server/scenarios { anonymous, day, kill, move_clock, start }
-import ../share/periods { march }
+import ../share/periods { march, on }
+import ./leave { Allowance }
 import ./main { play }
 import ./office { Office, asks, office }
 
@@ -67,4 +69,46 @@ test "a request is made once, even if it's sent again after the server is killed
     start([])
     expect same_call.send(asking) == first
   })
+}
+
+// At `now`, Ann has just made and withdrawn this many requests.
+fn after_asking(count: Int, now: Moment) -> State {
+  var db = state.empty_state()
+  for id in ["ann", "bo"] {
+    db.allowances.put(id, Private(id, Allowance { year: 2027, days: 20, later_days: 20 }))
+  }
+
+  steps = [Status.waiting, :withdrawn].map(status => Step { status, by: "ann", at: now, note: "" })
+  withdrawn = Request { period: march(8, 8), status: :withdrawn, steps }
+  for i in 0..count { db.requests.put("earlier {i}", Private("ann", withdrawn)) }
+  db
+}
+
+// Asks for some dates, either with a new request or by moving `latest` to them.
+fn ask_again(edit db: State, edit tx: Tx, latest: Terms, dates: Period, is_move: Bool) -> Terms {
+  user = backend.fake_user(tx.user_id)
+  if not is_move { return ask(user, edit db, edit tx, dates, false, "") }
+  move_to(user, edit db, edit tx, Seen.of(latest), dates)
+  Terms { ..latest, period: dates }
+}
+
+test "each person can ask 600 times in 24 hours, whichever way they do it" {
+  (ann, bo, now) = (backend.fake_user("ann"), backend.fake_user("bo"), on(3, 1).start_of_day())
+  var db = after_asking(597, now), tx = saved_state.fake_tx("ann", now)
+  var latest = ask(ann, edit db, edit tx, march(8, 8), false, "")
+  for dates in [march(9, 9), march(10, 10)] {
+    latest = ask_again(edit db, edit tx, latest, dates, each(false, true))
+  }
+
+  tx = saved_state.fake_tx("ann", now + 23h)
+  for is_move in [false, true] {
+    expect ask_again(edit db, edit tx, latest, march(15, 15), is_move) fails calls.CallError(e)
+      and e.message == "You've asked for too many dates in one day. Try again in 24 hours."
+  }
+
+  withdraw(ann, edit db, edit tx, Seen.of(latest))
+  tx = saved_state.fake_tx("bo", now + 1h)
+  expect ask(bo, edit db, edit tx, march(8, 8), false, "") succeeds
+  tx = saved_state.fake_tx("ann", now + 24h)
+  expect ask(ann, edit db, edit tx, march(15, 15), false, "") succeeds
 }

@@ -73,8 +73,9 @@ def fill_and_time():
         manager.call("teams/add", details=details)
 
     today = datetime.date.fromisoformat(manager.call("summaries/mine")["today"])
-    days = [today + datetime.timedelta(ahead) for ahead in range(2, 366)]
-    weekdays = [str(day) for day in days if day.weekday() < 5]
+    days = [today + datetime.timedelta(ahead) for ahead in range(1, 731)]
+    plannable = [str(day) for day in days if day.weekday() < 5 and day.year <= today.year + 1]
+    weekdays = plannable[:260]
 
     # Everyone on the floor has some leave, and wants the same week, which has one place left.
     for i, client in enumerate(clients[:STAFF]):
@@ -84,10 +85,13 @@ def fill_and_time():
     for terms in asked[1:SPARE_PLACES]:
         manager.call("decisions/approve", seen=terms)
 
-    # Everyone at the desk asks for each day of a year, one at a time.
+    # Everyone at the desk asks for each day of a year, one at a time. One goes on to the end of next
+    # year, which is as many requests as anyone can have waiting.
     for client in clients[STAFF:]:
         for day in weekdays:
             client.ask(day, day)
+    for day in plannable[260:]:
+        clients[-1].ask(day, day)
 
     fortnight = {"first": weekdays[0], "last": weekdays[9]}
     queries = [
