@@ -12,7 +12,7 @@ pub type Status = waiting | approved | declined | withdrawn | canceled
 // Who gave a request a status, when, and what they said.
 pub data Step { status: Status, by: Text, at: Moment, note: Note }
 
-// The first of the `steps` is the asking.
+// The first of the `steps` is the asking, and any other that leaves it waiting is a move.
 pub data Request { period: Period, status: Status = :waiting, steps: List<Step> = [] }
 
 // Once its first day has passed, a request that nobody answered has expired.
@@ -20,6 +20,10 @@ pub fn Request.is_open(self, today: Date) -> Bool { @status is :waiting and toda
 
 pub fn Request.is_future_leave(self, today: Date) -> Bool {
   @status is :approved and today < @period.first
+}
+
+pub fn Request.times_asked_since(self, since: Moment) -> Int {
+  @steps.count(step => step.status is :waiting and step.at > since)
 }
 
 pub fn Request.latest_note(self) -> Text {

@@ -28,6 +28,7 @@ export mutation ask(
   despite_cover: Bool,
   note: Note,
 ) -> Terms {
+  check_daily_limit(access.requests_of(db, user, user.id), tx.now)
   applicant = access.applicant(db, user, user.id, db.today(tx.now))
   period = accepted_dates(applicant, dates, despite_cover)
   asking = Step { status: :waiting, by: user.id, at: tx.now, note }
@@ -41,9 +42,11 @@ export mutation move_to(user: User, edit db: State, edit tx: Tx, seen: Seen<Term
   today = db.today(tx.now)
   opened = access.own_request(db, user, seen.value.id)
   check_open(opened, seen, today)
+  check_daily_limit(access.requests_of(db, user, user.id), tx.now)
   applicant = access.applicant(db, user, user.id, today, apart_from: opened.id)
   period = accepted_dates(applicant, dates, despite_cover: false)
-  moved = Opened { ..opened, request: Request { ..opened.request, period } }
+  steps = opened.request.steps + [Step { status: :waiting, by: user.id, at: tx.now, note: "" }]
+  moved = Opened { ..opened, request: Request { ..opened.request, period, steps } }
   save(edit db, moved)
   notices.announce(db, edit tx, moved, "moved a request, and now asks")
 }
@@ -52,6 +55,16 @@ export mutation withdraw(user: User, edit db: State, edit tx: Tx, seen: Seen<Ter
   opened = access.own_request(db, user, seen.value.id)
   check_open(opened, seen, db.today(tx.now))
   save_step(edit db, tx, opened, :withdrawn, "")
+}
+
+// Each asking is kept for good, and mails every manager. Two years have fewer weekdays than this,
+// so someone can still ask for each of them by itself.
+const max_daily_askings = 600
+
+fn check_daily_limit(theirs: [Opened], now: Moment) {
+  if theirs.sum(opened => opened.request.times_asked_since(now - 24h)) >= max_daily_askings {
+    fail calls.invalid("You've asked for too many dates in one day. Try again in 24 hours.")
+  }
 }
 
 // Returns the dates without a weekend at either end, so that leave begins on a day that costs.

@@ -97,6 +97,7 @@ test "an employee moves a request that has lost its cover, and then withdraws it
     tab.click("Withdraw")
     tab.click("Withdraw it")
     expect tab.is_visible("Withdrawn")
+    expect tab.texts(css(".history strong")) == ["Ann asked", "Ann moved it", "Ann withdrew it"]
   })
 }
 

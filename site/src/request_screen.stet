@@ -49,7 +49,7 @@ view History(events: [Event]) {
   <ol class="history">
     for i, step in events key i {
       <li>
-        <strong>"{step.name} {verb(step.status)}"</strong>
+        <strong>"{step.name} {verb(step.status, i)}"</strong>
         <span class="muted">" on {locale.moment_date(step.at)}"</span>
         if not step.note.is_blank() { <q>{step.note}</q> }
       </li>
@@ -57,12 +57,13 @@ view History(events: [Event]) {
   </ol>
 }
 
-table verb(status: Status) -> Str {
-  :waiting   => "asked"
-  :approved  => "approved it"
-  :declined  => "declined it"
-  :withdrawn => "withdrew it"
-  :canceled  => "canceled it"
+table verb(status: Status, position: Int) -> Str {
+  :waiting   | 0 => "asked"
+  :waiting   | _ => "moved it"
+  :approved  | _ => "approved it"
+  :declined  | _ => "declined it"
+  :withdrawn | _ => "withdrew it"
+  :canceled  | _ => "canceled it"
 }
 
 // For each team, names those who are present on the day of the period that has the fewest.
