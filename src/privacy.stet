@@ -281,7 +281,10 @@ proof fn same_rivals(a: State, b: State, user: User, today: Date, opened: access
   same_rosters(a, b, user, today, opened.owner)
   prove identical(access.open_requests(a, user, today), access.open_requests(b, user, today))
   prove every other: access.Opened {
-    review.has_cover(a, user, other, today) == review.has_cover(b, user, other, today)
+    identical(
+      review.rival_if_covered(a, user, other, today),
+      review.rival_if_covered(b, user, other, today),
+    )
   } by {
     same_rosters(a, b, user, today, other.owner)
   }
