@@ -13,11 +13,18 @@ import server/http
 import server/private_rows
 import server/saved_state
 import ./access
+import ./chart
+import ./decisions
 import ./guarantees  // so that they're proved
+import ./inbox
 import ./people
+import ./planner
 import ./privacy  // so that it's proved
+import ./requests
+import ./review
 import ./routes
 import ./state { database }
+import ./summaries
 
 // Only `access.open` and the rules can look inside a private row. This doesn't cover a copy of one.
 claim never uses private_rows.read_as except [
@@ -33,6 +40,21 @@ claim never uses state.State.leave_of except [
   people.add_first_manager,  // which runs at a start, and replies to nobody
   state.State.rules,
   state.State.invariants,
+]
+
+// `days_off` trusts the date that it's given, so an export could use it to look back. List one here
+// only if it takes `Staff`, or has a proof in privacy.stet.
+claim never uses access.days_off except [
+  chart.weeks,
+  decisions.approve,
+  inbox.gaps,
+  inbox.waiting,
+  planner.marked_days,
+  planner.try_dates,
+  requests.ask,
+  requests.move_to,
+  review.show,
+  summaries.mine,
 ]
 
 claim never uses state.State.all_leave_changes except [state.State.rules, state.State.invariants]
