@@ -24,6 +24,9 @@ pub fn nearest(applicant: Applicant, wanted: Period) -> List<Period> {
 }
 
 fn passes(applicant: Applicant, period: Period) -> Bool {
+  // The search and its claims both call this, so only this claim would notice a slip.
+  claim result == checks.problems(applicant, period).is_empty()
+
   checks.problems(applicant, period).is_empty()
 }
 
