@@ -47,9 +47,24 @@ pub fn shortfalls(teams: [Roster], person_id: Str, period: Period) -> List<Short
     every day in period.weekdays() { can_spare(team, day, person_id) }
   }
 
+  // Each team that would fall short is named, and no other.
+  claim every team in teams {
+    if needs(team, person_id, period) {
+      any found in result { found.team == team.name }
+    }
+  }
+
+  claim every found in result {
+    any team in teams { team.name == found.team and needs(team, person_id, period) }
+  }
+
   teams.filter_map(team => {
     days = period.weekdays().filter(day => not can_spare(team, day, person_id))
     fewest = try days.map(day => present_without(team, day, person_id)).min()
     Shortfall { team: team.name, minimum: team.minimum, days, fewest }
   })
+}
+
+spec fn needs(team: Roster, person_id: Str, period: Period) -> Bool {
+  any day in period.weekdays() { not can_spare(team, day, person_id) }
 }

@@ -1,12 +1,12 @@
-// Proofs about approving and canceling. Each function makes the real call. Nothing runs them, but
-// `stet prove` shows that their claims hold, whatever is saved and whoever calls.
+// Proofs about checking, approving and canceling. Each function makes the real call. Nothing runs
+// them, but `stet prove` shows that their claims hold, whatever is saved and whoever calls.
 import calls { Seen }
 import time { Date }
 import server/backend { Staff, Tx, User }
 import ../share/periods { Period }
 import ./access
 import ./balances
-import ./checks
+import ./checks { Applicant }
 import ./cover
 import ./decisions
 import ./leave { Leave }
@@ -16,7 +16,18 @@ import ./rules
 import ./state { State, Team }
 import ./valid
 
-// ## When they go through
+// ## What the check names
+
+// Another problem, such as with the allowance, doesn't hide a team that would fall short.
+pub fn each_shortfall_is_a_problem(applicant: Applicant, period: Period) -> Bool {
+  claim result
+
+  if checks.date_problem(applicant.today, period) is not none { return true }
+  found = checks.problems(applicant, period)
+  cover.shortfalls(applicant.teams, applicant.id, period).all(it => found.has(:short(it)))
+}
+
+// ## When approving and canceling go through
 
 pub fn approval_is_refused_only_for_a_reason(
   staff: Staff,
