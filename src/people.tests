@@ -1,5 +1,6 @@
+import tasks
 import test_tabs { css }
-import server/scenarios { TestClient, anonymous, checkpoint }
+import server/scenarios { TestClient, anonymous, checkpoint, wait }
 import ./account { mailed_code, signed_in }
 import ./main { play }
 import ./people
@@ -128,5 +129,42 @@ test "no invitation changes anyone who is listed already" {
     }
 
     anonymous().send(Server.reset.set_password(code, "a-password"))
+  })
+}
+
+test "of two managers who demote or remove each other at once, one is left" {
+  play(() => {
+    (first, ann) = (signed_in("manager"), invited("Ann", :manager))
+    (managers, others) = ([first, ann.client], [ann.id, id_of(first, "Manager")])
+    is_removal = each(false, true)
+    simulate(only: [], () => {
+      replies = tasks.map_index(
+        2,
+        i => managers[i].post_call(
+          if is_removal {
+            Server.people.set_has_left(others[i], true)
+          } else {
+            Server.people.set_role(others[i], :employee)
+          }
+        ),
+      )
+
+      expect replies.count(reply => reply.status() == 200) == 1
+    })
+  })
+}
+
+test "a made-up code sets no password, and nor does the code of someone who has since left" {
+  play(() => {
+    (manager, ann) = (signed_in("manager"), invited("Ann"))
+    wait(1h)
+    since = checkpoint()
+    anonymous().send(Server.reset.send_link("ann@example.com"))
+    mailed = mailed_code("Ann", since)
+    manager.send(Server.people.set_has_left(ann.id, true))
+    for code in [mailed, "", ".", "x".repeat(9000), "{ann.id}.x"] {
+      expect anonymous().post_call(Server.reset.set_password(code, "a-new-password")).status()
+        == 400
+    }
   })
 }
