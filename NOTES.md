@@ -8,6 +8,9 @@ The brief doesn't settle these. Each says what the app does today.
 - **May a change to a team leave it short?** Yes. People resign and minimums rise whatever has been approved, so the change is saved, the leave stands, and the manager is shown the days that are short.
 - **May teammates see each other's days off?** Yes, from this week on. Someone who kept a tally all year would know how many days a teammate took, but not their allowance.
 - **Can leave be cut short once it has begun?** No. Only leave that starts after today can be canceled.
+- **Should someone count as cover before they accept their invitation?** They do, even once it has expired, so that a team can have staff who never sign in. But a newcomer who is put in a team before they start lets the others' leave be approved with nobody there.
+- **May two people have the same name?** Yes, and anyone can take a teammate's. Only the People screen, which has their addresses, tells them apart, so a manager could approve or pick the wrong one.
+- **Should dates that have passed, are too far off or are just a weekend get suggestions?** They get only the reason, and an expired request gets none either.
 
 ## Rules that must always hold
 
@@ -33,14 +36,16 @@ The brief doesn't settle these. Each says what the app does today.
 11. Nobody asks for leave in someone else's name, or moves someone else's request.
 
 ## Other rules
-- Nobody joins by themselves. A manager invites them.
-- Someone who's been invited counts as cover before they accept. Someone who has left is taken off their teams, and their waiting requests are declined. Neither is undone if they return.
+- Nobody joins by themselves. A manager invites them, at an address that nobody else has or has been invited at. To correct an invitation's name, withdraw it and send another.
+- Someone who has left is taken off their teams, and their waiting requests are declined. Neither is undone if they return.
 - A team is saved only with a name of its own, and a minimum from 1 up to its size.
 - An allowance is a number of whole days for this year, and another for each later year. Unused days don't carry over by themselves. The first manager starts with 25.
-- "Today" is the date in the workplace's time zone, which is UTC until a manager sets it. Once anyone has asked for leave, a zone can't be chosen while the date there is earlier than today.
+- "Today" is the date in the workplace's time zone, which is UTC until a manager sets it. Once anyone has asked for leave, a zone can't be chosen while the date there is earlier than today. So one that's 24 hours or more behind takes two steps.
 - Leave is in whole days, from today to the end of next year.
 - A request that waits holds no cover and costs nothing, but its owner can't ask for the same days again. It expires if its first day passes unanswered.
+- Each person can make or move requests 600 times in 24 hours. A move shows in the request's history.
 - Dates that would leave a team short can still be asked for, on purpose, and can be approved once there's cover. Dates over the allowance can't be asked for.
 - A weekend at either end of a request is dropped.
 - Up to three other dates are suggested, each with as many weekdays: the nearest earlier, the nearest later, and the nearest that start on the same day of the week.
-- Managers are emailed when someone asks for, moves or cancels leave, and that person is emailed when a manager approves, declines or cancels it. The mail has no notes or balances.
+- A manager is warned of the other requests that an approval would take the cover from. The inbox names the first three, and the request's own screen names them all.
+- Managers are emailed when someone asks for, moves or cancels leave, and that person is emailed when a manager approves, declines or cancels it. The mail has no notes or balances, and is dropped if its reader may no longer see the request when it can be sent.

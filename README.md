@@ -4,13 +4,13 @@ A vacation planner for one workplace. Managers set up overlapping teams, each wi
 
     ADMIN_EMAIL=you@example.com ADMIN_PASSWORD=a-long-password stet run --watch
 
-Open http://127.0.0.1:8081, and sign in with those, as the first manager. Invite everyone else from the People screen. `stet run` prints each email, with its link, in place of sending it, and so does a built server that's given SMTP=log. Any manager can demote or remove another. `stet run --watch` and `stet test` need Node 22.15 or later.
+Open http://127.0.0.1:8081, and sign in with those, as the first manager. Invite everyone else from the People screen. `stet run` prints each email, with its link, in place of sending it, and so does a built server that's given SMTP=log. Any manager can demote or remove another. `stet run --watch` and `stet test` need Node 22.15 or later, and `stet test --scripts` needs Python 3.9 too.
 
 ## What's proved, and what's only tested
 ### Proved of every mutation
 These are in `State.rules`, and are checked on every change too.
 - New leave never takes any of the person's teams below its minimum on a weekday. A change to a team still can (NOTES.md).
-- Every member of a team still works here.
+- Every member of a team still works here. That removing someone marks them as having left is only tested.
 - Someone is away on just the days of their approved requests, and no day is in two of them.
 - New leave never takes someone over their allowance, and no allowance is cut below what's approved for this year or a later one.
 - Only a manager approves or declines a request, or changes a team, an allowance or the time zone. Only its owner makes, moves or withdraws a request, and only they or a manager cancel it.
@@ -20,6 +20,7 @@ The second and third are proved to be true of a new workplace, and to stay true.
 
 ### Proved of the functions that do the work
 - Dates cost one day for each weekday, in the year that it falls in, and a year's leave is the sum of those. An allowance gives its first number of days in the year that it was set, and its second in each later year.
+- For dates that can be planned, the check names each of the person's teams that would fall short. The days and numbers that it gives for a team, and its wording, are only tested.
 - A manager's approval goes through exactly when the request is waiting, is as they saw it, has a weekday, lies between today and the end of next year, overlaps no approved leave, fits the allowance and has cover. It lowers the balance by just the cost of those dates.
 - A cancellation goes through exactly when the leave is approved, is as the caller saw it, starts after today, and the caller is its owner or a manager. It raises the balance by just that cost.
 - Each suggestion has as many weekdays as was wanted, and passes the check that approval makes, since each is put through it. If other such dates would pass, a suggestion on the same side is at least as near. That leaves out wanted dates that have passed, are too far off or are just a weekend, which get no suggestions.
@@ -27,13 +28,13 @@ The second and third are proved to be true of a new workplace, and to stay true.
 These proofs are about calls that don't panic. It's also proved that canceling always finds the leave that it removes.
 
 ### Proved about privacy
-- A saved allowance or request, or the whole of someone's leave, can be opened only for its owner or a manager. Anyone else gets just the days off from this week on. The compiler keeps queries from going around that, even ones that are added later.
+- A saved allowance or request, or the whole of someone's leave, can be opened only for its owner or a manager. The compiler keeps queries from going around that, even ones that are added later. It lets only the exports that src/main.stet lists read a teammate's days off.
 - Changing a teammate's allowance, or their leave before this week, changes no reply or refusal that an employee gets.
 
 The second covers the eleven exports in src/privacy.stet, which are all that give an employee anything from the tables today. It doesn't cover timing, panics, mail, a new request's id or what a mutation saves. It leaves the teammate's requests as they are, so that no count or refusal gives those away is only tested.
 
 ### Only tested
-The rest is only tested. That includes signing in, that managers' exports refuse everyone else, which teams an employee is shown, that good dates can be asked for, the suggestion on the same weekday, the email, and all that the page shows. The tests compare the server with a plain model, and have old screens, decisions that race, lost replies and crashes in them.
+The rest is only tested. That includes signing in, that managers' exports refuse everyone else, which teams an employee is shown, that good dates can be asked for, the suggestion on the same weekday, the warnings about other requests, the daily limit on asking, the email and who gets it, and all that the page shows. The tests compare the server with a plain model, and have old screens, decisions that race, lost replies and crashes in them. test/large_workplace.py times the built server with 300 people and about 2,000 waiting requests.
 
 ## Reading the code
 Start at src/state.stet and src/rules.stet, for the data and its rules, and src/access.stet, for who may see what. src/checks.stet decides whether dates pass, and src/decisions.stet approves them. src/valid.stet, src/guarantees.stet and src/privacy.stet hold only proofs. The page is in site/, and share/ has the date arithmetic that both sides use.
@@ -47,5 +48,5 @@ For a hosting service, run `stet release --verify --target x86_64-linux-gnu` and
 - HOST=0.0.0.0 serves other machines, and PORT is 8080 by default. HOSTS lists the names that people call it by, separated by commas, such as notes.example.com or a router's nas.lan or nas.fritz.box. The server refuses any other, apart from an address or a local name such as localhost.
 - STET_BEHIND_PROXY=https says that a proxy in front of it handles TLS. With no proxy, as on a local network, set it to `none`. Passwords and cookies then travel unencrypted.
 - DATA is the folder that it saves in, which has to be on a disk that lasts. After the first start, set DATA_THERE=1, so that it won't start empty if that disk is missing. Back it up with `out/backup --from FOLDER --to NEW_FOLDER`, and never with cp.
-- ADMIN_EMAIL and ADMIN_PASSWORD add the first manager. Use an address that's yours, since its mail can reset the password. If no manager can sign in, a new address adds another.
+- ADMIN_EMAIL and ADMIN_PASSWORD add the first manager. Use an address that's yours, since its mail can reset the password. Starting with a new address adds another manager, which is the way back in if none can sign in.
 - SMTP is the mail relay's HOST:PORT, and SMTP_LOGIN is user:password@HOST if it needs a login. MAIL_FROM is the sender's address, and SITE_URL is where a mail's links lead. Nobody can be invited until these are set.
