@@ -6,7 +6,7 @@ The brief doesn't settle these. Each says what the app does today.
 - **Should public holidays be free?** They cost a day like any other weekday, and teams need their minimum on them. To save the day, ask for the days on either side.
 - **May a manager approve their own leave?** Yes, since there may be only one manager. The same checks apply, and the request shows who approved it.
 - **May a change to a team leave it short?** Yes. People resign and minimums rise whatever has been approved, so the change is saved, the leave stands, and the manager is shown the days that are short.
-- **May teammates see each other's days off?** Yes, from this week on. Someone who kept a tally all year would know how many days a teammate took, but not their allowance.
+- **May teammates see each other's days off?** Yes, from this week on. So they can count all of a teammate's days for next year, and this year's too if they look in its first week or keep a tally. Allowances are hidden, but where everyone's is the same, that gives the balance away.
 - **Can leave be cut short once it has begun?** No. Only leave that starts after today can be canceled.
 - **Should someone count as cover before they accept their invitation?** They do, even once it has expired, so that a team can have staff who never sign in. But a newcomer who is put in a team before they start lets the others' leave be approved with nobody there.
 - **May two people have the same name?** Yes, and anyone can take a teammate's. Only the People screen, which has their addresses, tells them apart, so a manager could approve or pick the wrong one.
