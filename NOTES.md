@@ -1,16 +1,7 @@
 # Notes
 
 ## Open questions
-The brief doesn't settle these. Each says what the app does today.
-
-- **Should public holidays be free?** They cost a day like any other weekday, and teams need their minimum on them. To save the day, ask for the days on either side.
-- **May a manager approve their own leave?** Yes, since there may be only one manager. The same checks apply, and the request shows who approved it.
-- **May a change to a team leave it short?** Yes. People resign and minimums rise whatever has been approved, so the change is saved, the leave stands, and the manager is shown the days that are short.
-- **May teammates see each other's days off?** Yes, from this week on. So they can count all of a teammate's days for next year, and this year's too if they look in its first week or keep a tally. Allowances are hidden, but where everyone's is the same, that gives the balance away.
-- **Can leave be cut short once it has begun?** No. Only leave that starts after today can be canceled.
-- **Should someone count as cover before they accept their invitation?** They do, even once it has expired, so that a team can have staff who never sign in. But a newcomer who is put in a team before they start lets the others' leave be approved with nobody there.
-- **May two people have the same name?** Yes, and anyone can take a teammate's. Only the People screen, which has their addresses, tells them apart, so a manager could approve or pick the wrong one.
-- **Should dates that have passed, are too far off or are just a weekend get suggestions?** They get only the reason, and an expired request gets none either.
+None.
 
 ## Rules that must always hold
 
@@ -23,6 +14,7 @@ The brief doesn't settle these. Each says what the app does today.
 6. The past stays as it was. Leave isn't approved once its first day has passed, or canceled once that day has come. A new time zone doesn't undo that.
 7. Someone is away on just the days of their approved requests.
 8. A manager approves the dates that they were shown. A request's dates can't change once it's been answered.
+9. No request that passes is shown to a manager without a warning if its cover rests on someone who hasn't accepted their invitation.
 
 ### Who may see and do what
 | | Sees | Does |
@@ -31,21 +23,29 @@ The brief doesn't settle these. Each says what the app does today.
 | An employee | Their own balance and requests. Their own teams, and who in them is away from this week on | Asks for leave, moves or withdraws a request that's waiting, and cancels their own future leave |
 | A manager | Everyone's balances, requests and days off, and every team | The same, and approves or declines requests, cancels anyone's future leave, sets up teams, invites people, and sets allowances and the time zone |
 
-9. A balance is visible only to its employee and to managers. So are a request and its notes.
-10. Only a manager approves or declines a request, or changes a team or an allowance.
-11. Nobody asks for leave in someone else's name, or moves someone else's request.
+10. A balance is visible only to its employee and to managers. So are a request and its notes.
+11. Nothing that an employee is told depends on a colleague's requests, apart from the approved days off that they may see.
+12. Only a manager approves or declines a request, or changes a team or an allowance.
+13. Nobody asks for leave in someone else's name, or moves someone else's request.
 
 ## Other rules
 - Nobody joins by themselves. A manager invites them, at an address that nobody else has or has been invited at. To correct an invitation's name, withdraw it and send another.
 - Someone who has left is taken off their teams, and their waiting requests are declined. Neither is undone if they return.
 - A team is saved only with a name of its own, and a minimum from 1 up to its size.
+- A change to a team is saved even if it leaves approved leave short. The leave stands, and the manager is shown the days that are short.
+- Someone who hasn't accepted their invitation counts as cover, even once it has expired, since some staff never sign in. The Teams screen marks them "Invited".
+- If a waiting request passes, but one of its owner's teams would be below its minimum on one of its weekdays without those people, managers are warned in the inbox and on the request's own screen. The warning names each such team, and its members who haven't accepted. The request can still be approved. Employees see neither the warning nor the mark.
+- Teammates see each other's days off by name, from this week on. They can add those up, so where all allowances are the same, that can give a balance away.
+- A manager may approve their own leave. The same checks apply, and the request shows who approved it.
 - An allowance is a number of whole days for this year, and another for each later year. Unused days don't carry over by themselves. The first manager starts with 25.
 - "Today" is the date in the workplace's time zone, which is UTC until a manager sets it. Once anyone has asked for leave, a zone can't be chosen while the date there is earlier than today. So one that's 24 hours or more behind takes two steps.
 - Leave is in whole days, from today to the end of next year.
+- For now, a public holiday costs a day like any other weekday, and teams need their minimum on it.
+- For now, leave that has begun can't be cut short.
 - A request that waits holds no cover and costs nothing, but its owner can't ask for the same days again. It expires if its first day passes unanswered.
 - Each person can make or move requests 600 times in 24 hours. A move shows in the request's history.
 - Dates that would leave a team short can still be asked for, on purpose, and can be approved once there's cover. Dates over the allowance can't be asked for.
 - A weekend at either end of a request is dropped.
-- Up to three other dates are suggested, each with as many weekdays: the nearest earlier, the nearest later, and the nearest that start on the same day of the week.
+- Up to three other dates are suggested, each with as many weekdays: the nearest earlier, the nearest later, and the nearest that start on the same day of the week. Dates that have passed, are too far off or are just a weekend get the reason and no suggestions, and an expired request gets none either.
 - A manager is warned of the other requests that an approval would take the cover from. The inbox names the first three, and the request's own screen names them all.
 - Managers are emailed when someone asks for, moves or cancels leave, and that person is emailed when a manager approves, declines or cancels it. The mail has no notes or balances, and is dropped if its reader may no longer see the request when it can be sent.
