@@ -9,8 +9,8 @@ import ./summaries
 
 with scenarios
 
-pub fn move_to(manager: TestClient, zone: Str) {
-  _ = manager.send(Server.workplace.set_time_zone(Edit.of("UTC", zone)))
+pub fn move_to(manager: TestClient, zone: Str, from: Str = "UTC") {
+  _ = manager.send(Server.workplace.set_time_zone(Edit.of(from, zone)))
 }
 
 test "a manager chooses the time zone from those that exist" with test_tabs {
@@ -49,6 +49,22 @@ test "a new time zone doesn't reopen leave that has begun, or a request that has
     expect di.client.send(canceling(begun)) fails e and e.message.contains("already begun")
     move_clock(hour)
     expect manager.send(going_back) == "UTC"
+  })
+}
+
+test "a zone that's a whole day behind is reached by way of one in between" {
+  play(() => {
+    (manager, ann) = (signed_in("manager"), invited("Ann"))
+    move_to(manager, "Pacific/Kiritimati")
+    _ = asks(ann, march(8, 8))
+    expect move_to(manager, "Pacific/Honolulu", from: "Pacific/Kiritimati") fails e
+      and e.message == "That would turn the date back. Choose a zone in between first, such as UTC."
+
+    move_to(manager, "UTC", from: "Pacific/Kiritimati")
+    expect move_to(manager, "Pacific/Honolulu") fails e
+      and e.message == "That would turn the date back. Try once it's Mon, Mar 1 there."
+    move_clock(hour)
+    move_to(manager, "Pacific/Honolulu")
   })
 }
 
