@@ -1,4 +1,5 @@
 import test_tabs { role }
+import zone
 import server/scenarios { TestClient, hour, move_clock }
 import ../share/periods { march, on }
 import ./account { signed_in }
@@ -6,6 +7,7 @@ import ./main { play }
 import ./office { Office, approval, asks, books, canceling, office }
 import ./people { invited }
 import ./summaries
+import ./requests
 
 with scenarios
 
@@ -65,6 +67,45 @@ test "a zone that's a whole day behind is reached by way of one in between" {
       and e.message == "That would turn the date back. Try once it's Mon, Mar 1 there."
     move_clock(hour)
     move_to(manager, "Pacific/Honolulu")
+  })
+}
+
+// Chooses a zone, and if that's refused, does what the refusal says.
+fn follow_advice(manager: TestClient, from: Str, to: Str) {
+  max_depth 2
+
+  _ = move_to(manager, to, from) catch refusal {
+    if refusal.message.ends_with("Choose a zone in between first, such as UTC.") {
+      expect is_a_day_behind(from, to)
+      follow_advice(manager, from, "UTC")
+      follow_advice(manager, "UTC", to)
+    } else {
+      named = wall_clock(from).date
+      expect refusal.message.ends_with("Try once it's {wording.day(named)} there.")
+      while wall_clock(to).date < named { move_clock(15m) }
+      move_to(manager, to, from)
+    }
+  }
+}
+
+fn wall_clock(name: Str) -> zone.LocalTime { (tzdata.load(name) else never).to_local(Clock.now()) }
+
+fn is_a_day_behind(from: Str, to: Str) -> Bool {
+  (here, there) = (wall_clock(from), wall_clock(to))
+  (there.date.plus_days(1) else never, there.time) <= (here.date, here.time)
+}
+
+// In March these zones are from 21½ to 26 hours apart.
+test "doing what a refusal says always reaches the zone" {
+  from = each("Etc/GMT-12", "Pacific/Auckland", "Pacific/Chatham", "Pacific/Kiritimati")
+  to = each("Pacific/Marquesas", "Pacific/Honolulu", "Pacific/Pago_Pago", "Etc/GMT+12")
+  play(() => {
+    manager = signed_in("manager")
+    move_to(manager, from)
+    _ = manager.send(Server.requests.ask(march(8, 8), false, ""))
+    move_clock(hour * each(0, 2, 12))
+    follow_advice(manager, from, to)
+    expect manager.send(Server.workplace.time_zones()).chosen == to
   })
 }
 
