@@ -3,6 +3,7 @@
 import time { Date }
 import tzdata
 import unicode
+import zone { Zone }
 import server/members
 import server/private_rows { Private }
 import server/saved_state
@@ -44,11 +45,12 @@ pub type State {
 
 pub State is store.Tables
 
+fn State.zone(self) -> Zone { tzdata.load(@time_zone) else panic("only a known zone is saved") }
+
 // The date at the workplace.
-pub fn State.today(self, now: Moment) -> Date {
-  zone = tzdata.load(@time_zone) else panic("only a known zone is saved")
-  zone.to_local(now).date
-}
+pub fn State.today(self, now: Moment) -> Date { @zone().to_local(now).date }
+
+pub fn State.utc_offset(self, now: Moment) -> Duration { 1s * @zone().offset_at(now).seconds }
 
 pub fn State.name_of(self, person_id: Str) -> Text { @people.get(person_id)?.name else "" }
 
