@@ -25,11 +25,13 @@ None.
 
 10. A balance is visible only to its employee and to managers. So are a request and its notes.
 11. Nothing that an employee is told depends on a colleague's requests, apart from the approved days off that they may see.
-12. Only a manager approves or declines a request, or changes a team or an allowance.
-13. Nobody asks for leave in someone else's name, or moves someone else's request.
+12. An employee is never sent anyone else's email address.
+13. Only a manager approves or declines a request, or changes a team or an allowance.
+14. Nobody asks for leave in someone else's name, or moves someone else's request.
 
 ## Other rules
 - Nobody joins by themselves. A manager invites them, at an address that nobody else has or has been invited at. To correct an invitation's name, withdraw it and send another.
+- Two people may share a name. So a manager is shown a person's email address, apart from their name, on each row of the inbox (on both of its tabs), on a request's own screen, and beside each person offered or chosen in the team picker.
 - Someone who has left is taken off their teams, and their waiting requests are declined. Neither is undone if they return.
 - A team is saved only with a name of its own, and a minimum from 1 up to its size.
 - A change to a team is saved even if it leaves approved leave short. The leave stands, and the manager is shown the days that are short.

@@ -31,6 +31,9 @@
 .person strong { font-weight: 550 }
 .person small { display: block; color: var(--muted-foreground); font-weight: 400 }
 
+/* An address has a line of its own, so that no name can pass for one or push it out of sight. */
+.email { display: block; color: var(--muted-foreground); font-size: 0.8125rem; font-weight: 400; overflow-wrap: anywhere }
+
 /* Leave has the same paint in every bar, calendar, chart and legend. */
 .away { background: var(--chart-1) }
 .waiting {

@@ -1,1 +1,13 @@
-// What's known about people from their accounts, which only managers are shown.
+// What's known about people from their accounts, which only managers are shown. A query that takes
+// the State can't reach the accounts, so one that needs both gets the State by `database.read`.
+import server/members { Member }
+import ./state { database }
+
+pub type Directory { accounts: Map<Text, Member> }
+
+pub fn load() -> Directory {
+  Directory { accounts: Map.of(database.members().list().items, member => (member.id, member)) }
+}
+
+// Anyone can take a teammate's name, but not their address.
+pub fn Directory.email_of(self, person_id: Str) -> Text { @accounts.get(person_id)?.name else "" }

@@ -1,31 +1,36 @@
 // What needs a manager's attention, and the record of every request.
 import fields
 import time { Date }
-import server/backend { Now, Staff, User }
+import server/backend { Now, Request, Staff, User }
 import ../share/periods
 import ../share/wording
 import ./access { Opened }
 import ./cover { Roster }
+import ./directory { Directory }
 import ./review { Rival }
-import ./state { State }
+import ./state { database, State }
 import ./summaries { Stage, Summary }
 
 // Everyone who wants a week's last place is everyone else's rival, so the inbox names only the
 // first few. A request's own screen has them all.
 const rivals_named = 3
 
-pub data Item { summary: Summary, rivals: List<Rival> = [], more_rivals: Int = 0 }
+pub data Item { summary: Summary, email: Text, rivals: List<Rival> = [], more_rivals: Int = 0 }
 
 export query count(_: Staff, now: Now, db: State) -> Int {
   db.requests.all_by(it => it.waiting).from(db.today(now)).count()
 }
 
-export query waiting(staff: Staff, now: Now, db: State) -> List<Item> {
+export query waiting(staff: Staff, now: Now, call: Request) -> List<Item> {
+  people = directory.load()
+  database.read(call, db => items(db, people, User.of_staff(staff), db.today(now)))
+}
+
+pub fn items(db: State, people: Directory, user: User, today: Date) -> List<Item> {
   // Reading requests again for each one that waits would take seconds in a large workplace.
   claim access.open_requests.calls.size <= 1
   claim never uses access.requests_of
 
-  (user, today) = (User.of_staff(staff), db.today(now))
   all = access.open_requests(db, user, today)
   covered = all.filter(opened => review.has_cover(db, user, opened, today))
   var by_owner = Map<Text, List<Opened>>()
@@ -35,11 +40,12 @@ export query waiting(staff: Staff, now: Now, db: State) -> List<Item> {
     person = access.standing(db, user, opened.owner, today)
     theirs = by_owner.get(opened.owner) else never
     summary = summaries.summary_of(opened, db.name_of(opened.owner), person, theirs)
-    if not summary.problems.is_empty() { return Item { summary } }
+    email = people.email_of(opened.owner)
+    if not summary.problems.is_empty() { return Item { summary, email } }
 
     clashing = review.clashing(opened, person.teams, covered)
     rivals = clashing[..min(clashing.size, rivals_named)].map(other => Rival(db, other))
-    Item { summary, rivals, more_rivals: clashing.size - rivals.size }
+    Item { summary, email, rivals, more_rivals: clashing.size - rivals.size }
   })
 }
 
@@ -63,6 +69,7 @@ fn gap(team: Roster, today: Date) -> Text? {
 pub data Entry {
   id: Text,
   name: Text,
+  email: Text,
   first: Date,
   last: Date,
   cost: Int,
@@ -75,8 +82,12 @@ pub Entry is fields.Fields
 pub data Record { year: Int, entries: List<Entry> }
 
 // Every request that has a day in the year, which is the current one if none is given.
-export query record(staff: Staff, now: Now, db: State, year: time.Year?) -> Record {
-  (user, today) = (User.of_staff(staff), db.today(now))
+export query record(staff: Staff, now: Now, call: Request, year: time.Year?) -> Record {
+  people = directory.load()
+  database.read(call, db => record_of(db, people, User.of_staff(staff), db.today(now), year))
+}
+
+fn record_of(db: State, people: Directory, user: User, today: Date, year: time.Year?) -> Record {
   shown_year: Int = year else today.year
   entries = db.requests.all_with_key(it => it.year, shown_year).keys().map(id => {
     opened = access.any_request(db, user, id)
@@ -84,6 +95,7 @@ export query record(staff: Staff, now: Now, db: State, year: time.Year?) -> Reco
     Entry {
       id,
       name: db.name_of(opened.owner),
+      email: people.email_of(opened.owner),
       first: saved.period.first,
       last: saved.period.last,
       cost: saved.period.cost_in(shown_year),

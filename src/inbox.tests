@@ -77,11 +77,11 @@ test "the record has each year's requests, with the days that fall in that year"
     tab = manager.open_tab("/requests")
     tab.click("All requests")
     expect tab.texts(css("tbody td:not(:last-child)")) == [
-      "Ann",
+      "Ann ann@example.com",
       "Dec 30, 2027 – Jan 5, 2028",
       "2",
       "Approved",
-      "Bo",
+      "Bo bo@example.com",
       "Mar 5–10, 2027",
       "4",
       "Waiting",

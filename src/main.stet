@@ -15,6 +15,7 @@ import server/saved_state
 import ./access
 import ./chart
 import ./decisions
+import ./directory
 import ./guarantees  // so that they're proved
 import ./inbox
 import ./people
@@ -25,6 +26,7 @@ import ./review
 import ./routes
 import ./state { database }
 import ./summaries
+import ./teams
 
 // Only `access.open` and the rules can look inside a private row. This doesn't cover a copy of one.
 claim never uses private_rows.read_as except [
@@ -48,14 +50,17 @@ claim never uses access.days_off except [
   chart.weeks,
   decisions.approve,
   inbox.gaps,
-  inbox.waiting,
+  inbox.items,
   planner.marked_days,
   planner.try_dates,
   requests.ask,
   requests.move_to,
-  review.show,
+  review.describe,
   summaries.mine,
 ]
+
+// The same goes for people's addresses.
+claim never uses directory.load except [inbox.record, inbox.waiting, review.show, teams.overview]
 
 claim never uses state.State.all_leave_changes except [state.State.rules, state.State.invariants]
 claim never uses state.State.people_with_leave except [state.State.invariants]

@@ -12,6 +12,7 @@ import ./access
 import ./account
 import ./chart
 import ./decisions
+import ./directory { Directory }
 import ./leave { Allowance, Leave }
 import ./planner
 import ./request { Note }
@@ -127,11 +128,14 @@ pub fn hidden_from_mine(user: User, now: Now, db: State, secret: Secret) -> Proo
   agree(db, other, rows => summaries.mine(user, now, rows))
 }
 
+// This changes everyone's accounts too.
 pub fn hidden_from_show(
   user: User,
   now: Now,
   db: State,
   secret: Secret,
+  people: Directory,
+  other_people: Directory,
   id: Text,
 ) -> ProofOnly<Bool> fails nothing {
   claim result
@@ -148,7 +152,9 @@ pub fn hidden_from_show(
     proof same_rivals(db, other, user, today, opened)
   }
 
-  agree(db, other, rows => review.show(user, now, rows, id))
+  first = outcome(() => review.describe(db, people, user, now, id))
+  second = outcome(() => review.describe(other, other_people, user, now, id))
+  proof_only(identical(first, second))
 }
 
 // ## Mutations

@@ -1,13 +1,14 @@
 // All that's known about one request, for the person who asked and for whoever decides.
 import time { Date }
-import server/backend { Now, User }
+import server/backend { Now, Request, User }
 import ../share/periods { Period }
 import ./access { Opened }
 import ./chart { Chart }
 import ./cover { Roster }
+import ./directory { Directory }
 import ./planner { Verdict }
 import ./request { Status }
-import ./state { State }
+import ./state { database, State }
 import ./summaries { Summary }
 
 pub data Event { status: Status, name: Text, at: Moment, note: Text }
@@ -21,6 +22,7 @@ pub fn Rival.new(db: State, opened: Opened) -> Rival {
 
 pub data Review {
   summary: Summary,
+  email: Text? = none,  // the owner's, which only a manager is sent
   history: List<Event>,
   verdict: Verdict? = none,
   chart: Chart? = none,
@@ -30,7 +32,13 @@ pub data Review {
   may_cancel: Bool,
 }
 
-export query show(user: User, now: Now, db: State, id: Text) -> Review {
+// Put no more in here, since privacy.stet's proof is about `describe`.
+export query show(user: User, now: Now, call: Request, id: Text) -> Review {
+  people = directory.load()
+  database.read(call, db => describe(db, people, user, now, id))
+}
+
+pub fn describe(db: State, people: Directory, user: User, now: Moment, id: Str) -> Review {
   today = db.today(now)
   opened = access.any_request(db, user, id)
   saved = opened.request
@@ -46,6 +54,8 @@ export query show(user: User, now: Now, db: State, id: Text) -> Review {
     may_change: saved.is_open(today) and access.owns(user, opened),
     may_cancel: saved.is_future_leave(today),
   }
+
+  if access.is_manager(user) { review.email = people.email_of(opened.owner) }
 
   if saved.is_open(today) or saved.is_future_leave(today) {
     review.chart = chart.around(db, user, opened, today)

@@ -1,12 +1,13 @@
 // Teams, and how many of each have to be present. A person can be in any number of them.
 import calls { Edit, Seen }
 import unicode
-import server/backend { Staff, Tx }
-import ./state { MemberIds, Minimum, State, Team, TeamName }
+import server/backend { Request, Staff, Tx }
+import ./directory { Directory }
+import ./state { database, MemberIds, Minimum, State, Team, TeamName }
 
 pub data Details { name: TeamName, minimum: Minimum = 1, members: MemberIds = [] }
 pub data ListedTeam { key id: Text, details: Details }
-pub data Member { key id: Text, name: Text }
+pub data Member { key id: Text, name: Text, email: Text }
 
 // `people` are those who can be put in a team.
 pub data Overview { teams: List<ListedTeam>, people: List<Member> }
@@ -15,11 +16,17 @@ fn Details.new(team: Team) -> Details {
   Details { name: team.name, minimum: team.minimum, members: team.members }
 }
 
-export query overview(_: Staff, db: State) -> Overview {
+export query overview(_: Staff, call: Request) -> Overview {
+  people = directory.load()
+  database.read(call, db => overview_of(db, people))
+}
+
+fn overview_of(db: State, people: Directory) -> Overview {
   teams = db.teams.all().map(row => ListedTeam { id: row.key(), details: Details(row.value()) })
   Overview {
     teams: teams.sorted_by(team => unicode.name_key(team.details.name)),
-    people: db.current_people().map(id => Member { id, name: db.name_of(id) }),
+    people: db.current_people()
+      .map(id => Member { id, name: db.name_of(id), email: people.email_of(id) }),
   }
 }
 

@@ -16,7 +16,7 @@ fn first_team(manager: TestClient) -> ListedTeam {
 
 fn pick_member(tab: BrowserTab, name: Str) {
   tab.type(css("#members"), name)
-  tab.click(role(:option, name))
+  tab.click(role(:option, "{name} {name.lower_ascii()}@example.com"))
 }
 
 test "a manager adds, edits and deletes a team" with test_tabs {

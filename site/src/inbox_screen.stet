@@ -7,8 +7,6 @@ import widgets/toasts
 import ../../share/wording
 import ../../src/decisions
 import ../../src/inbox { Item }
-import ../../src/review { Rival }
-import ../../src/summaries { Summary }
 import ./gap_warning { GapWarning }
 import ./layout { Shell }
 import ./record_table { RecordTable }
@@ -53,50 +51,51 @@ view WaitingList(waiting: [Item]) {
     </div>
   }
   <ul class="inbox">
-    for item in waiting key item.summary.id {
-      <WaitingRow summary={item.summary} rivals={item.rivals} more_rivals={item.more_rivals}/>
-    }
+    for item in waiting key item.summary.id { <WaitingRow item={item}/> }
   </ul>
 }
 
-view WaitingRow(summary: Summary, rivals: [Rival], more_rivals: Int) {
-  live decision = calls.deciding_on(summary.terms)
-  live subject = "{summary.name}, {wording.period(summary.terms.period)}"
+view WaitingRow(item: Item) {
+  live summary = item.summary
+  live decision = calls.deciding_on(@summary.terms)
+  live subject = "{@summary.name}, {wording.period(@summary.terms.period)}"
 
   fn approve() {
-    name = copy summary.name
+    name = copy @summary.name
     await Server.decisions.approve(@decision.seen)
     toasts.show("{name}'s leave is approved.", kind: :success)
   }
 
   <li>
     <div class="person">
-      <Avatar name={summary.name}/>
+      <Avatar name={@summary.name}/>
       <div>
-        <strong>{summary.name}</strong>
-        <small>"{wording.period(summary.terms.period)} · {wording.days(summary.cost)}"</small>
+        <strong>{@summary.name}</strong>
+        <span class="email" id="email-{@summary.id}">{item.email}</span>
+        <small>"{wording.period(@summary.terms.period)} · {wording.days(@summary.cost)}"</small>
       </div>
     </div>
     <div class="findings">
-      if summary.problems.is_empty() {
+      if @summary.problems.is_empty() {
         <p class="finding success">
           <Icon name={icons.circle_check}/>"Every team keeps its minimum."
         </p>
       }
-      <Problems problems={summary.problems}/>
-      for rival in rivals { <RivalWarning rival={rival}/> }
-      if more_rivals > 0 {
+      <Problems problems={@summary.problems}/>
+      for rival in item.rivals { <RivalWarning rival={rival}/> }
+      if item.more_rivals > 0 {
         <p class="muted">
-          "The same goes for {more_rivals.with_noun("more request", "more requests")}."
+          "The same goes for {item.more_rivals.with_noun("more request", "more requests")}."
         </p>
       }
-      if summary.note != "" { <q class="muted">{summary.note}</q> }
+      if @summary.note != "" { <q class="muted">{@summary.note}</q> }
     </div>
     <div class="row">
-      <a class="button" href="/requests/{summary.id}" aria-label="Review {@subject}">"Review"</a>
+      <a class="button" href="/requests/{@summary.id}" aria-label="Review {@subject}" aria-describedby="email-{@summary.id}">"Review"</a>
       <button
         aria-label="Approve {@subject}"
-        disabled={not summary.problems.is_empty()}
+        aria-describedby="email-{@summary.id}"
+        disabled={not @summary.problems.is_empty()}
         on.click={await approve()}
       >
         <Icon name={icons.check}/>"Approve"

@@ -16,7 +16,7 @@ pub view RecordTable() {
   live stages =
     Stage.all.map(stage => FilterOption { value: stage.name, label: stage_label(stage) })
   live columns = [
-    data_table.column("name", "Person", filter: true),
+    data_table.column("name", "Person", filter: true, also_shows: ["email"]),
     data_table.column("first", "Dates"),
     data_table.column("cost", "Days in the year"),
     data_table.column("stage", "Status", options: @stages),
@@ -51,7 +51,10 @@ pub view RecordTable() {
     }
     view cell(entry, field) {
       match field {
-        "name" => <a class="row-link" href="/requests/{entry.id}">{entry.name}</a>
+        "name" => <a class="row-link" href="/requests/{entry.id}">
+          {entry.name}
+          <span class="email">{entry.email}</span>
+        </a>
         "first" => "{wording.period(Period.between(entry.first, entry.last))}"
         "stage" => <StageBadge stage={entry.stage}/>
         else => "{@table.cell_text(entry, field)}"

@@ -21,6 +21,7 @@ view RequestScreen(id: Text) at "/requests/{id}" in Shell {
     <hgroup>
       <h1>{wording.period(@period)}</h1>
       <p>"{@summary.name} · {wording.weekdays(@period)} · {wording.days(@summary.cost)}"</p>
+      if @shown.email is some(email) { <p class="email">{email}</p> }
     </hgroup>
     <StageBadge stage={@summary.stage}/>
   </div>

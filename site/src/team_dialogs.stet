@@ -49,7 +49,7 @@ view TeamFields(edit team: Draft<Details>, people: [Member]) {
   live chosen = @team.members.map(member => option_for(member.text(), people))
   live offered = people
     .filter(person => text_search.contains(person.name, @search))
-    .map(person => Option { value: person.id, label: person.name })
+    .map(option_of)
 
   <Field label="Team name" value={edit @team.name} placeholder="Front desk" required autofocus/>
   <div class="stack" style.--gap="0.375rem">
@@ -62,7 +62,10 @@ view TeamFields(edit team: Draft<Details>, people: [Member]) {
       no_options="Nobody else matches. Invite people on the People screen."
       on.search={@search = value}
       on.change={@team.members.set(value.map(option => option.value))}
-    />
+    >
+      view row(option) { <Choice option={option} people={people}/> }
+      view chip(option) { <Choice option={option} people={people}/> }
+    </combobox.MultiSelect>
   </div>
   <Field
     label="Minimum present on weekdays"
@@ -73,7 +76,20 @@ view TeamFields(edit team: Draft<Details>, people: [Member]) {
   />
 }
 
+view Choice(option: Option, people: [Member]) {
+  if people.first_where(person => person.id == option.value) is some(person) {
+    <span>{person.name}<span class="email">{person.email}</span></span>
+  } else {
+    {option.label}
+  }
+}
+
+// A screen reader says the label, as in a chip's Remove button.
+fn option_of(person: Member) -> Option {
+  Option { value: person.id, label: "{person.name}, {person.email}" }
+}
+
 fn option_for(id: Str, people: [Member]) -> Option {
-  name = people.first_where(person => person.id == id)?.name
-  Option { value: id, label: name else "Someone who has left" }
+  person = people.first_where(it => it.id == id)
+  person.map(option_of) else Option { value: id, label: "Someone who has left" }
 }
