@@ -11,3 +11,8 @@ pub fn load() -> Directory {
 
 // Anyone can take a teammate's name, but not their address.
 pub fn Directory.email_of(self, person_id: Str) -> Text { @accounts.get(person_id)?.name else "" }
+
+// An invitation that has expired still hasn't been accepted.
+pub fn Directory.has_accepted(self, person_id: Str) -> Bool {
+  @accounts.get(person_id)?.invited == false
+}

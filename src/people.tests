@@ -25,6 +25,21 @@ pub fn invited(name: Str, role: Role = :employee) -> Colleague {
   Colleague { client: signed_in(name), id }
 }
 
+// Returns the id of someone whom the manager has invited, and who hasn't accepted.
+pub fn newcomer(name: Str) -> Text {
+  (manager, since) = (signed_in("manager"), checkpoint())
+  manager.send(Server.people.invite(invitation(name)))
+  _ = mailed_code(name, since)
+  id_of(manager, name)
+}
+
+// Has the manager send a newcomer another link, which they use.
+pub fn accepts(name: Str) {
+  (manager, since) = (signed_in("manager"), checkpoint())
+  manager.send(Server.people.invite_again(id_of(manager, name)))
+  anonymous().send(Server.reset.set_password(mailed_code(name, since), "a-password"))
+}
+
 pub fn id_of(manager: TestClient, name: Str) -> Text {
   everyone = manager.send(Server.people.list())
   copy (everyone.first_where(it => it.name == name) else panic("not listed")).id

@@ -7,7 +7,7 @@ import ./state { database, MemberIds, Minimum, State, Team, TeamName }
 
 pub data Details { name: TeamName, minimum: Minimum = 1, members: MemberIds = [] }
 pub data ListedTeam { key id: Text, details: Details }
-pub data Member { key id: Text, name: Text, email: Text }
+pub data Member { key id: Text, name: Text, email: Text, is_invited: Bool }
 
 // `people` are those who can be put in a team.
 pub data Overview { teams: List<ListedTeam>, people: List<Member> }
@@ -25,8 +25,12 @@ fn overview_of(db: State, people: Directory) -> Overview {
   teams = db.teams.all().map(row => ListedTeam { id: row.key(), details: Details(row.value()) })
   Overview {
     teams: teams.sorted_by(team => unicode.name_key(team.details.name)),
-    people: db.current_people()
-      .map(id => Member { id, name: db.name_of(id), email: people.email_of(id) }),
+    people: db.current_people().map(id => Member {
+      id,
+      name: db.name_of(id),
+      email: people.email_of(id),
+      is_invited: not people.has_accepted(id),
+    }),
   }
 }
 

@@ -1,8 +1,8 @@
 import test_tabs { BrowserTab, css, role }
-import server/scenarios { TestClient }
+import server/scenarios { TestClient, becomes_true }
 import ./account { signed_in }
 import ./main { play }
-import ./people { id_of, invitation, invited }
+import ./people { accepts, id_of, invitation, invited, newcomer }
 
 with scenarios
 
@@ -44,6 +44,17 @@ test "a manager adds, edits and deletes a team" with test_tabs {
     tab.click("Delete Front desk")
     tab.click(css("dialog .danger"))
     expect tab.is_visible("No teams yet")
+  })
+}
+
+test "a member is marked as invited until they accept" with test_tabs {
+  play(() => {
+    manager = signed_in("manager")
+    _ = add_team(manager, "First aiders", 1, [invited("Ann").id, newcomer("Nia")])
+    tab = manager.open_tab("/teams")
+    expect tab.texts(css(".members .name, .members .badge")) == ["Ann", "Nia", "Invited"]
+    accepts("Nia")
+    expect becomes_true(5s, () => not tab.is_visible("Invited"))
   })
 }
 

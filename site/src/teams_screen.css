@@ -5,3 +5,4 @@
 .slack { margin: 0 }
 .members { display: grid; gap: 0.5rem; margin: 0; padding: 0.75rem 0 0; border-top: 1px solid var(--border) }
 .members li { display: flex; gap: 0.625rem; align-items: center; margin: 0 }
+.name { overflow-wrap: anywhere }

@@ -76,7 +76,11 @@ view TeamCard(team: ListedTeam, people: [Member]) {
     <Slack size={@members.size} minimum={team.details.minimum}/>
     <ul class="members">
       for member in @members {
-        <li><Avatar name={member.name}/><span class="name">{member.name}</span></li>
+        <li>
+          <Avatar name={member.name}/>
+          <span class="name">{member.name}</span>
+          if member.is_invited { <span class="badge warning">"Invited"</span> }
+        </li>
       }
     </ul>
   </article>
