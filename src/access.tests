@@ -1,10 +1,10 @@
 import calls { Edit, Seen }
 import server/access_test { Customer }
 import server/request_search
-import server/scenarios { TestClient, anonymous, day, move_clock }
+import server/scenarios { TestClient, anonymous, checkpoint, day, move_clock }
 import server/two_worlds
 import ../share/periods { march, on }
-import ./account { signed_in }
+import ./account { mailed_code, signed_in }
 import ./balances { allow }
 import ./main { play }
 import ./office { Office, approval, asks, books, canceling, office }
@@ -16,6 +16,7 @@ import ./review
 import ./teams { Details, add_team }
 import ./workplace
 import ./decisions
+import ./reset
 
 // This fails if a user can see or change what's another's, or use what's only for managers. It
 // finds each export by itself.
@@ -49,6 +50,31 @@ test "only a manager can tell what someone's email address is" with scenarios {
       _ = outsider.post_call(Server.planner.try_dates(march(8, 12)))
       _ = outsider.post_call(Server.planner.marked_days(march(1, 31)))
     }
+  })
+}
+
+test "an employee can't tell whether their cover has accepted an invitation" with scenarios {
+  set_time_limit(5m)
+
+  // The outsider is given all of the scene's words, and with Nia's password or code they could
+  // tell.
+  her_own: [Str] = ["POST /_calls/account/sign_in", "POST /_calls/reset/set_password"]
+  two_worlds.run(play, except: her_own, worlds => {
+    (manager, ann, since) = (signed_in("manager"), invited("Ann"), checkpoint())
+    manager.send(Server.people.invite(invitation("Nia")))
+    code = mailed_code("Nia", since)
+    _ = add_team(manager, "First aiders", 1, [ann.id, id_of(manager, "Nia")])
+    anns = asks(ann, march(8, 12))
+    _ = worlds.secretly(
+      owner: manager,
+      outsiders: [copy ann.client],
+      () => anonymous().post_call(Server.reset.set_password(code, "a-password")),
+    )
+
+    _ = ann.client.send(Server.review.show(anns.id))
+    _ = ann.client.send(Server.planner.try_dates(march(15, 19)))
+    _ = ann.client.send(Server.planner.marked_days(march(1, 31)))
+    pry(ann.client, id_of(manager, "Nia"), asks(invited("Bo"), march(8, 8)))
   })
 }
 

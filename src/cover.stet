@@ -1,6 +1,7 @@
 // Who is left in a team on a given day.
 import time { Date }
 import ../share/periods { Period }
+import ./directory { Directory }
 import ./leave { Leave }
 
 // `away` has only the days off that the user may see.
@@ -67,4 +68,29 @@ pub fn shortfalls(teams: [Roster], person_id: Str, period: Period) -> List<Short
 
 spec fn needs(team: Roster, person_id: Str, period: Period) -> Bool {
   any day in period.weekdays() { not can_spare(team, day, person_id) }
+}
+
+// A team that needs the members who haven't accepted their invitations, and their names.
+pub data Reliance { team: Text, names: List<Text> }
+
+// Those of this person's teams that would fall short if they were away, and only the members who
+// have accepted counted. This is for dates that pass, since it also finds a team that's just short.
+pub fn reliances(
+  teams: [Roster],
+  people: Directory,
+  person_id: Str,
+  period: Period,
+) -> List<Reliance> {
+  teams.filter_map(team => {
+    names =
+      team.members.filter(member => not people.has_accepted(member.id)).map(member => member.name)
+    if names.is_empty() { return none }
+    joined = Roster {
+      ..team,
+      members: team.members.filter(member => people.has_accepted(member.id)),
+    }
+
+    if period.weekdays().all(day => can_spare(joined, day, person_id)) { return none }
+    some(Reliance { team: team.name, names })
+  })
 }

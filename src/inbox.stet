@@ -5,7 +5,7 @@ import server/backend { Now, Request, Staff, User }
 import ../share/periods
 import ../share/wording
 import ./access { Opened }
-import ./cover { Roster }
+import ./cover { Reliance, Roster }
 import ./directory { Directory }
 import ./review { Rival }
 import ./state { database, State }
@@ -15,7 +15,7 @@ import ./summaries { Stage, Summary }
 // first few. A request's own screen has them all.
 const rivals_named = 3
 
-pub data Item { summary: Summary, email: Text, rivals: List<Rival> = [], more_rivals: Int = 0 }
+pub data Item { summary: Summary, email: Text, reliances: List<Reliance> = [], rivals: List<Rival> = [], more_rivals: Int = 0 }
 
 export query count(_: Staff, now: Now, db: State) -> Int {
   db.requests.all_by(it => it.waiting).from(db.today(now)).count()
@@ -43,9 +43,10 @@ pub fn items(db: State, people: Directory, user: User, today: Date) -> List<Item
     email = people.email_of(opened.owner)
     if not summary.problems.is_empty() { return Item { summary, email } }
 
+    reliances = cover.reliances(person.teams, people, opened.owner, opened.request.period)
     clashing = review.clashing(opened, person.teams, covered)
     rivals = clashing[..min(clashing.size, rivals_named)].map(other => Rival(db, other))
-    Item { summary, email, rivals, more_rivals: clashing.size - rivals.size }
+    Item { summary, email, reliances, rivals, more_rivals: clashing.size - rivals.size }
   })
 }
 

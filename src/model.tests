@@ -8,12 +8,14 @@ import ./account { signed_in }
 import ./balances { Grant }
 import ./chart
 import ./decisions
+import ./inbox
 import ./main { play }
 import ./office { Office, approval, canceling, office }
-import ./people { Colleague }
+import ./people { Colleague, newcomer }
 import ./request { Status }
 import ./requests { Terms }
 import ./summaries
+import ./teams { add_team }
 
 type Who = ann | bo | cy | di
 type Start = Int where 0 <= it <= 14
@@ -66,6 +68,15 @@ fn Model.has_cover(self, who: Who, days: [Int]) -> Bool {
   teams: List<List<Who>> = [[:ann, :bo, :cy], [:ann, :di]]
   mates = teams.filter(team => team.has(who)).flat_map(team => team)
   not mates.any(mate => @days_off(mate).any(it => days.has(it)))
+}
+
+// The key holders need one of Bo, Di and Nia, who never accepts her invitation or takes leave.
+fn Model.rests_on_nia(self, who: Who, days: [Int]) -> Bool {
+  match who {
+    :bo => @days_off(:di).any(it => days.has(it))
+    :di => @days_off(:bo).any(it => days.has(it))
+    else => false
+  }
 }
 
 fn Model.ask(edit self, client: TestClient, who: Who, start: Int, more_days: Few) {
@@ -126,10 +137,22 @@ fn Model.compare(self, manager: TestClient, person: Colleague, who: Who) {
   expect row.days.map(it => it is :away) == shown.days.map(date => taken.map(date_of).has(date))
 }
 
+fn Model.compare_warnings(self, manager: TestClient) {
+  waiting = manager.send(Server.inbox.waiting())
+  for Asked { who, days, status, terms } in @asked {
+    if status is not :waiting or days[0] < @today { continue }
+    item = waiting.first_where(it => it.summary.id == terms.id) else panic("not in the inbox")
+    is_warned = @can_pay(who, days) and @has_cover(who, days) and @rests_on_nia(who, days)
+    expect item.reliances.map(it => "{it.team}: {it.names.join(", ")}")
+      == if is_warned { ["Key holders: Nia"] } else { [] }
+  }
+}
+
 fn act_out(actions: [Action]) {
   play(() => {
     move_clock(day * 294)
     Office { manager: first_session, ann, bo, cy, di } = office()
+    _ = add_team(first_session, "Key holders", 1, [bo.id, di.id, newcomer("Nia")])
     var model = Model {}, manager = copy first_session, staff = [ann, bo, cy, di]
     for action in actions {
       match action {
@@ -153,6 +176,7 @@ fn act_out(actions: [Action]) {
       }
 
       for who in Who.all { model.compare(manager, staff[Int(who)], who) }
+      model.compare_warnings(manager)
     }
   })
 }
@@ -178,4 +202,8 @@ test "the server agrees with the model at the limits of cover, allowance and tim
     :allow(:bo, 1, 0),
     :ask(:bo, 2, 0),
   ])
+}
+
+test "the server agrees with the model about when cover rests on a newcomer" with scenarios {
+  act_out([:ask(:bo, 3, 4), :book(:di, 7, 0), :cancel(0), :book(:di, 4, 0), :allow(:bo, 1, 0)])
 }

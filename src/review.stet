@@ -4,7 +4,7 @@ import server/backend { Now, Request, User }
 import ../share/periods { Period }
 import ./access { Opened }
 import ./chart { Chart }
-import ./cover { Roster }
+import ./cover { Reliance, Roster }
 import ./directory { Directory }
 import ./planner { Verdict }
 import ./request { Status }
@@ -22,7 +22,6 @@ pub fn Rival.new(db: State, opened: Opened) -> Rival {
 
 pub data Review {
   summary: Summary,
-  email: Text? = none,  // the owner's, which only a manager is sent
   history: List<Event>,
   verdict: Verdict? = none,
   chart: Chart? = none,
@@ -30,6 +29,10 @@ pub data Review {
   may_decide: Bool,
   may_change: Bool,
   may_cancel: Bool,
+
+  // Only a manager is sent these.
+  email: Text? = none,
+  reliances: List<Reliance> = [],
 }
 
 // Put no more in here, since privacy.stet's proof is about `describe`.
@@ -64,7 +67,12 @@ pub fn describe(db: State, people: Directory, user: User, now: Moment, id: Str) 
   if saved.is_open(today) {
     applicant = access.applicant(db, user, opened.owner, today, apart_from: id)
     review.verdict = planner.verdict(applicant, saved.period)
-    if review.summary.problems.is_empty() { review.rivals = rivals(db, user, opened, today) }
+    if review.summary.problems.is_empty() {
+      review.rivals = rivals(db, user, opened, today)
+      if access.is_manager(user) {
+        review.reliances = cover.reliances(applicant.teams, people, opened.owner, saved.period)
+      }
+    }
   }
 
   review

@@ -10,7 +10,7 @@ import ../../src/inbox { Item }
 import ./gap_warning { GapWarning }
 import ./layout { Shell }
 import ./record_table { RecordTable }
-import ./request_parts { Problems, RivalWarning }
+import ./request_parts { Problems, RelianceWarnings, RivalWarning }
 
 type Tab = waiting | record
 
@@ -82,6 +82,7 @@ view WaitingRow(item: Item) {
         </p>
       }
       <Problems problems={@summary.problems}/>
+      <RelianceWarnings reliances={item.reliances}/>
       for rival in item.rivals { <RivalWarning rival={rival}/> }
       if item.more_rivals > 0 {
         <p class="muted">

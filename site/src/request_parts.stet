@@ -2,6 +2,7 @@
 import icons { Icon }
 import time { Date }
 import ../../share/wording
+import ../../src/cover { Reliance }
 import ../../src/review { Rival }
 import ../../src/summaries { Stage }
 
@@ -35,6 +36,21 @@ pub view DateTile(day: Date) {
 pub view Problems(problems: [Text]) {
   for problem in problems {
     <p class="finding danger"><Icon name={icons.triangle_alert}/><span>{problem}</span></p>
+  }
+}
+
+pub view RelianceWarnings(reliances: [Reliance]) {
+  for reliance in reliances key reliance.team {
+    who = if reliance.names.size == 1 {
+      "who hasn't accepted their invitation"
+    } else {
+      "who haven't accepted their invitations"
+    }
+
+    <p class="finding warning reliance">
+      <Icon name={icons.user_x}/>
+      <span>"{reliance.team} would be short without {wording.list(reliance.names)}, {who}."</span>
+    </p>
   }
 }
 

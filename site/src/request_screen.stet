@@ -7,7 +7,7 @@ import ../../src/request { Status }
 import ../../src/review { Event }
 import ./layout { Shell }
 import ./request_actions { RequestActions }
-import ./request_parts { DateTile, RivalWarning, StageBadge }
+import ./request_parts { DateTile, RelianceWarnings, RivalWarning, StageBadge }
 import ./wall_chart { WallChart, present_on }
 
 view RequestScreen(id: Text) at "/requests/{id}" in Shell {
@@ -28,6 +28,7 @@ view RequestScreen(id: Text) at "/requests/{id}" in Shell {
   <div class="card stack">
     <History events={@shown.history}/>
     <RequestActions shown={@shown}>
+      <RelianceWarnings reliances={@shown.reliances}/>
       for rival in @shown.rivals { <RivalWarning rival={rival}/> }
     </RequestActions>
   </div>
