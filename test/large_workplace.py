@@ -6,7 +6,7 @@ from concurrent.futures import ThreadPoolExecutor
 
 LIMIT_SECONDS = 2
 PASSWORD = "a-long-password"
-STAFF, SPARE_PLACES, PART_TIMERS = 300, 60, 6
+STAFF, SPARE_PLACES, PART_TIMERS, NEWCOMERS = 300, 60, 6, 299
 
 
 class Client:
@@ -50,14 +50,18 @@ def mailed_codes():
         return re.findall(r"/reset#([\w.-]+)", log.read())
 
 
+# Returns everyone who hasn't accepted an invitation, once these have been sent.
+def invite(manager, prefix, count):
+    for name in [f"{prefix}{i}" for i in range(count)]:
+        invitation = {"name": name, "email": f"{name}@example.com", "days": 25, "later_days": 25}
+        manager.call("people/invite", invitation=invitation)
+    return [person for person in manager.call("people/list") if person["is_invited"]]
+
+
 # Returns a client for each new employee, and their ids.
 def hire(manager, count):
-    for i in range(count):
-        invitation = {"name": f"P{i}", "email": f"p{i}@example.com", "days": 25, "later_days": 25}
-        manager.call("people/invite", invitation=invitation)
-
+    people = invite(manager, "p", count)
     wait_for(lambda: len(mailed_codes()) == count)
-    people = [person for person in manager.call("people/list") if person["is_invited"]]
     with ThreadPoolExecutor(2) as pool:
         accept = lambda code: Client().call("reset/set_password", code=code, password=PASSWORD)
         list(pool.map(accept, mailed_codes()))
@@ -105,6 +109,23 @@ def fill_and_time():
         (clients[0], "planner/marked_days", {"shown": fortnight}),
         (clients[-1], "summaries/mine", {}),
     ]
+    time_queries(queries)
+
+    # That person joins a team of 300, whose others haven't accepted. Each warning names them all.
+    newcomers = [person["id"] for person in invite(manager, "n", NEWCOMERS)]
+    details = {"name": "Reserve", "minimum": 1, "members": ids[-1:] + newcomers}
+    manager.call("teams/add", details=details)
+    warned = [item for item in manager.call("inbox/waiting") if item["reliances"]]
+    assert len(warned) == len(plannable)
+    assert all(len(item["reliances"][0]["names"]) == NEWCOMERS for item in warned)
+    time_queries([
+        (manager, "inbox/waiting", {}),
+        (manager, "review/show", {"id": warned[0]["summary"]["id"]}),
+        (manager, "teams/overview", {}),
+    ])
+
+
+def time_queries(queries):
     too_slow = []
     for client, export, arguments in queries:
         start = time.monotonic()
