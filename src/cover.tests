@@ -2,13 +2,11 @@ import test_tabs { BrowserTab, css }
 import server/scenarios { TestClient, anonymous, becomes_true, checkpoint, day, move_clock }
 import ../share/periods { march, on }
 import ./account { mailed_code, signed_in }
-import ./inbox
 import ./main { play }
 import ./office { approval, asks, books, canceling }
 import ./people { accepts, invited, newcomer }
 import ./requests { Terms }
 import ./reset
-import ./review
 import ./summaries
 import ./teams { add_team }
 

@@ -15,7 +15,13 @@ import ./summaries { Stage, Summary }
 // first few. A request's own screen has them all.
 const rivals_named = 3
 
-pub data Item { summary: Summary, email: Text, reliances: List<Reliance> = [], rivals: List<Rival> = [], more_rivals: Int = 0 }
+pub data Item {
+  summary: Summary,
+  email: Text,
+  reliances: List<Reliance> = [],
+  rivals: List<Rival> = [],
+  more_rivals: Int = 0,
+}
 
 export query count(_: Staff, now: Now, db: State) -> Int {
   db.requests.all_by(it => it.waiting).from(db.today(now)).count()

@@ -45,7 +45,9 @@ pub type State {
 
 pub State is store.Tables
 
-fn State.zone(self) -> Zone { tzdata.load(@time_zone) else panic("only a known zone is saved") }
+fn State.zone(self) -> Zone {
+  tzdata.load(@time_zone) else panic("only a known zone is saved")
+}
 
 // The date at the workplace.
 pub fn State.today(self, now: Moment) -> Date { @zone().to_local(now).date }

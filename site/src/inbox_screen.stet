@@ -92,7 +92,14 @@ view WaitingRow(item: Item) {
       if @summary.note != "" { <q class="muted">{@summary.note}</q> }
     </div>
     <div class="row">
-      <a class="button" href="/requests/{@summary.id}" aria-label="Review {@subject}" aria-describedby="email-{@summary.id}">"Review"</a>
+      <a
+        class="button"
+        href="/requests/{@summary.id}"
+        aria-label="Review {@subject}"
+        aria-describedby="email-{@summary.id}"
+      >
+        "Review"
+      </a>
       <button
         aria-label="Approve {@subject}"
         aria-describedby="email-{@summary.id}"

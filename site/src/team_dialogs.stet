@@ -47,9 +47,7 @@ pub view EditTeamDialog(team: ListedTeam, people: [Member], on.close) {
 view TeamFields(edit team: Draft<Details>, people: [Member]) {
   var search = ""
   live chosen = @team.members.map(member => option_for(member.text(), people))
-  live offered = people
-    .filter(person => text_search.contains(person.name, @search))
-    .map(option_of)
+  live offered = people.filter(person => text_search.contains(person.name, @search)).map(option_of)
 
   <Field label="Team name" value={edit @team.name} placeholder="Front desk" required autofocus/>
   <div class="stack" style.--gap="0.375rem">
