@@ -85,11 +85,12 @@ pub fn requests_of(db: State, user: User, person_id: Str) -> List<Opened> {
 
 // The requests that await an answer and that the user may see, with the soonest first.
 pub fn open_requests(db: State, user: User, today: Date) -> List<Opened> {
-  db.requests
-    .all_by(it => it.waiting)
-    .from(today)
-    .keys()
-    .filter_map(id => find_request(db, user, id))
+  claim every opened in result {
+    opened.is_in(db.requests.row(opened.id)) and opened.request.is_open(today)
+  }
+
+  ids = db.requests.all_by(it => it.waiting).from(today).keys()
+  ids.filter_map(id => find_request(db, user, id)).filter(opened => opened.request.is_open(today))
 }
 
 // What's needed to check a person's dates, apart from their other requests.

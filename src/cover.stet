@@ -81,16 +81,26 @@ pub fn reliances(
   person_id: Str,
   period: Period,
 ) -> List<Reliance> {
-  teams.filter_map(team => {
-    names =
-      team.members.filter(member => not people.has_accepted(member.id)).map(member => member.name)
-    if names.is_empty() { return none }
-    joined = Roster {
-      ..team,
-      members: team.members.filter(member => people.has_accepted(member.id)),
-    }
+  teams.filter_map(team => reliance(team, people, person_id, period))
+}
 
-    if period.weekdays().all(day => can_spare(joined, day, person_id)) { return none }
-    some(Reliance { team: team.name, names })
-  })
+pub fn reliance(team: Roster, people: Directory, person_id: Str, period: Period) -> Reliance? {
+  spec newcomers = team.members.filter(it => not people.has_accepted(it.id))
+  spec is_short_without = any day in period.weekdays() {
+    team.members.count(
+      it => it.id != person_id and people.has_accepted(it.id) and not it.away.has(day)
+    ) < team.minimum
+  }
+
+  claim (result is not none) == (newcomers.size > 0 and is_short_without)
+  claim if result is some(found) {
+    found.team == team.name and found.names == newcomers.map(it => it.name)
+  }
+
+  names =
+    team.members.filter(member => not people.has_accepted(member.id)).map(member => member.name)
+  if names.is_empty() { return none }
+  joined = Roster { ..team, members: team.members.filter(member => people.has_accepted(member.id)) }
+  if period.weekdays().all(day => can_spare(joined, day, person_id)) { return none }
+  Reliance { team: team.name, names }
 }

@@ -10,6 +10,7 @@ import ./directory { Directory }
 import ./review { Rival }
 import ./state { database, State }
 import ./summaries { Stage, Summary }
+import ./warnings
 
 // Everyone who wants a week's last place is everyone else's rival, so the inbox names only the
 // first few. A request's own screen has them all.
@@ -33,6 +34,12 @@ export query waiting(staff: Staff, now: Now, call: Request) -> List<Item> {
 }
 
 pub fn items(db: State, people: Directory, user: User, today: Date) -> List<Item> {
+  claim if succeeds {
+    every shown in result {
+      warnings.are_right(db, people, shown.summary, shown.reliances)
+    }
+  }
+
   // Reading requests again for each one that waits would take seconds in a large workplace.
   claim access.open_requests.calls.size <= 1
   claim never uses access.requests_of
@@ -42,18 +49,35 @@ pub fn items(db: State, people: Directory, user: User, today: Date) -> List<Item
   var by_owner = Map<Text, List<Opened>>()
   for opened in all { by_owner.get_or_insert(opened.owner, []).push(opened) }
 
-  all.map(opened => {
-    person = access.standing(db, user, opened.owner, today)
-    theirs = by_owner.get(opened.owner) else never
-    summary = summaries.summary_of(opened, db.name_of(opened.owner), person, theirs)
-    email = people.email_of(opened.owner)
-    if not summary.problems.is_empty() { return Item { summary, email } }
+  all.map(
+    opened => item(db, people, user, today, opened, by_owner.get(opened.owner) else never, covered)
+  )
+}
 
-    reliances = cover.reliances(person.teams, people, opened.owner, opened.request.period)
-    clashing = review.clashing(opened, person.teams, covered)
-    rivals = clashing[..min(clashing.size, rivals_named)].map(other => Rival(db, other))
-    Item { summary, email, reliances, rivals, more_rivals: clashing.size - rivals.size }
-  })
+// `theirs` are the owner's waiting requests, and `covered` are everyone's that have cover.
+fn item(
+  db: State,
+  people: Directory,
+  user: User,
+  today: Date,
+  opened: Opened,
+  theirs: [Opened],
+  covered: [Opened],
+) -> Item {
+  claim if succeeds and opened.is_in(db.requests.row(opened.id)) and opened.request.is_open(today) {
+    warnings.are_right(db, people, result.summary, result.reliances)
+  }
+
+  person = access.standing(db, user, opened.owner, today)
+  summary = summaries.summary_of(opened, db.name_of(opened.owner), person, theirs)
+  email = people.email_of(opened.owner)
+  if not summary.problems.is_empty() { return Item { summary, email } }
+
+  reliances = cover.reliances(person.teams, people, opened.owner, opened.request.period)
+  proof warnings.name_each_team(db, people, user, today, opened.owner, opened.request.period)
+  clashing = review.clashing(opened, person.teams, covered)
+  rivals = clashing[..min(clashing.size, rivals_named)].map(other => Rival(db, other))
+  Item { summary, email, reliances, rivals, more_rivals: clashing.size - rivals.size }
 }
 
 // Gives a sentence for each team that's short already.

@@ -8,8 +8,10 @@ import ./cover { Reliance, Roster }
 import ./directory { Directory }
 import ./planner { Verdict }
 import ./request { Status }
+import ./roles { Role }
 import ./state { database, State }
 import ./summaries { Summary }
+import ./warnings
 
 pub data Event { status: Status, name: Text, at: Moment, note: Text }
 
@@ -42,6 +44,10 @@ export query show(user: User, now: Now, call: Request, id: Text) -> Review {
 }
 
 pub fn describe(db: State, people: Directory, user: User, now: Moment, id: Str) -> Review {
+  claim if succeeds and user.role >= Role.manager.rank() {
+    warnings.are_right(db, people, result.summary, result.reliances)
+  }
+
   today = db.today(now)
   opened = access.any_request(db, user, id)
   saved = opened.request
@@ -71,6 +77,7 @@ pub fn describe(db: State, people: Directory, user: User, now: Moment, id: Str) 
       review.rivals = rivals(db, user, opened, today)
       if access.is_manager(user) {
         review.reliances = cover.reliances(applicant.teams, people, opened.owner, saved.period)
+        proof warnings.name_each_team(db, people, user, today, opened.owner, saved.period)
       }
     }
   }

@@ -29,6 +29,9 @@ pub fn summarize(db: State, user: User, opened: Opened, today: Date) -> Summary 
 
 // `theirs` are the person's requests, or at least those that await an answer.
 pub fn summary_of(opened: Opened, name: Str, person: Applicant, theirs: [Opened]) -> Summary {
+  claim result.id == opened.id
+    and (result.stage is :waiting) == opened.request.is_open(person.today)
+
   (id, saved, today) = (opened.id, opened.request, person.today)
   var problems = List<Text>()
   if saved.is_open(today) {
