@@ -1,6 +1,6 @@
 import server/saved_state
 import server/scenarios { anonymous, day, kill, move_clock, start }
-import ../share/periods { march, on }
+import ../share/periods { Period, march, on }
 import ./leave { Allowance }
 import ./main { play }
 import ./office { Office, asks, office }
@@ -23,6 +23,16 @@ test "a request is refused if it's over the allowance, or for days already asked
       and e.message == "That overlaps the request for Mar 8–12, 2027."
     ann.client.send(Server.requests.withdraw(Seen.of(first)))
     _ = asks(ann, march(12, 15))
+  })
+}
+
+test "a refusal is the same whether or not a colleague has a request waiting" {
+  play(() => {
+    Office { ann, bo, .. } = office()
+    last_week = Period.between(on(2, 22), on(2, 26))
+    expect asks(bo, last_week) fails e and e.message == "The first day has already passed."
+    _ = asks(ann, march(8, 9))
+    expect asks(bo, last_week) fails e and e.message == "The first day has already passed."
   })
 }
 
