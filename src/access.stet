@@ -46,7 +46,7 @@ pub spec fn Opened.is_in(self, row: Private<Request>?) -> Bool {
   row is some(stored) and stored.owner == @owner and identical(rules.inside(stored), @request)
 }
 
-fn find_request(db: State, user: User, id: Str) -> Opened? {
+pub fn find_request(db: State, user: User, id: Str) -> Opened? {
   stored = try db.requests.get(id)
   Opened { id, owner: stored.owner, request: try open(user, stored) }
 }
@@ -75,22 +75,30 @@ pub fn own_request(db: State, user: User, id: Str) -> Opened {
   opened
 }
 
+// An employee is refused someone else's, even if there are none.
 pub fn requests_of(db: State, user: User, person_id: Str) -> List<Opened> {
   claim if succeeds {
     every opened in result { opened.is_in(db.requests.row(opened.id)) }
   }
 
-  db.requests.all_with_key(it => it.owner, person_id).keys().map(id => any_request(db, user, id))
+  if person_id != user.id and not is_manager(user) { fail calls.not_found() }
+  find_all(db, user, db.request_ids_of(person_id))
 }
 
-// The requests that await an answer and that the user may see, with the soonest first.
+// The requests that await an answer and that the user may see. A manager's have the soonest first.
 pub fn open_requests(db: State, user: User, today: Date) -> List<Opened> {
   claim every opened in result {
     opened.is_in(db.requests.row(opened.id)) and opened.request.is_open(today)
   }
 
-  ids = db.requests.all_by(it => it.waiting).from(today).keys()
-  ids.filter_map(id => find_request(db, user, id)).filter(opened => opened.request.is_open(today))
+  claim every opened in result { opened.owner == user.id or user.role >= Role.manager.rank() }
+
+  ids = if is_manager(user) { db.waiting_ids(today) } else { db.request_ids_of(user.id) }
+  find_all(db, user, ids).filter(opened => opened.request.is_open(today))
+}
+
+pub fn find_all(db: State, user: User, ids: [Text]) -> List<Opened> {
+  ids.map(id => find_request(db, user, id)).filter_map(found => found)
 }
 
 // What's needed to check a person's dates, apart from their other requests.

@@ -1,6 +1,6 @@
-// Proves that an employee can't learn a teammate's balance. Each function makes a real call,
-// changes what that balance is worked out from, and makes the call again. Nothing runs them, but
-// `stet prove` shows that the two replies are the same, and so are two refusals.
+// Proves that an employee can't learn of a colleague's balance or requests. Each function makes a
+// real call, changes those, and makes the call again. Nothing runs them, but `stet prove` shows
+// that the two replies are the same, and so are two refusals.
 //
 // Add a function here for each new export that takes a `User` and the State.
 import calls { Edit, Seen }
@@ -15,29 +15,45 @@ import ./decisions
 import ./directory { Directory }
 import ./leave { Allowance, Leave }
 import ./planner
-import ./request { Note }
+import ./request { Note, Request }
 import ./requests { Terms }
 import ./review
 import ./roles { Role }
 import ./state { State, UserName }
 import ./summaries
 
-// Another allowance for someone, and other leave.
-pub data Secret { person_id: Text, allowance: Allowance, approved: Leave }
+// Another allowance for someone, other leave, and a request of theirs that's new or changed. Any
+// two workplaces that look alike to an employee are a number of such changes apart.
+pub data Secret {
+  person_id: Text,
+  allowance: Allowance,
+  approved: Leave,
+  request_id: Text,
+  request: Request,
+}
 
 // Returns the saved rows with the secret in them, or none if the user may know of it. They may if
-// it's their own, if they're a manager, or if it changes who is away from this week on.
+// it's their own, if they're a manager, or if it changes who in their teams is away from this week
+// on.
 fn with_secret(db: State, user: User, now: Moment, secret: Secret) -> State? {
   claim if result is some(other) { look_alike(db, other, user, db.today(now)) }
 
   (id, monday) = (secret.person_id, db.today(now).monday())
   if user.id == id or user.role >= Role.manager.rank() { return none }
-  if secret.approved.since(monday) != db.leave_of(id).since(monday) { return none }
+  if db.requests.get(secret.request_id)?.owner == user.id { return none }
+  if is_teammate(db, user, id) and secret.approved.since(monday) != db.leave_of(id).since(monday) {
+    return none
+  }
 
   var other = copy db
   other.allowances.put(id, Private(id, secret.allowance))
   other.set_leave(id, secret.approved)
+  other.requests.put(secret.request_id, Private(id, secret.request))
   other
+}
+
+fn is_teammate(db: State, user: User, person_id: Str) -> Bool {
+  db.teams_of(user.id).any(team => team.members.has(person_id))
 }
 
 type Outcome<T, E> = replied(T) | refused(E)
@@ -87,7 +103,7 @@ pub fn hidden_from_try_dates(
   claim result
 
   other = with_secret(db, user, now, secret) else return proof_only(true)
-  compare_applicants(db, other, user, db.today(now), user.id)
+  compare_applicants(db, other, user, db.today(now))
   agree(db, other, rows => planner.try_dates(user, now, rows, dates))
 }
 
@@ -101,7 +117,7 @@ pub fn hidden_from_marked_days(
   claim result
 
   other = with_secret(db, user, now, secret) else return proof_only(true)
-  compare_applicants(db, other, user, db.today(now), user.id)
+  compare_applicants(db, other, user, db.today(now))
   agree(db, other, rows => planner.marked_days(user, now, rows, shown))
 }
 
@@ -124,7 +140,7 @@ pub fn hidden_from_mine(user: User, now: Now, db: State, secret: Secret) -> Proo
   claim result
 
   other = with_secret(db, user, now, secret) else return proof_only(true)
-  compare_applicants(db, other, user, db.today(now), user.id)
+  compare_applicants(db, other, user, db.today(now))
   agree(db, other, rows => summaries.mine(user, now, rows))
 }
 
@@ -145,11 +161,12 @@ pub fn hidden_from_show(
   same_request = agree(db, other, rows => access.any_request(rows, user, id))
   prove same_request and other.today(now) == today
   if outcome(() => access.any_request(db, user, id)) is :replied(opened) {
-    compare_applicants(db, other, user, today, opened.owner, apart_from: id)
+    compare_applicants(db, other, user, today, apart_from: id)
     same_summary = agree(db, other, rows => summaries.summarize(rows, user, opened, today))
     prove same_summary
     proof same_chart(db, other, user, today, opened)
-    proof same_rivals(db, other, user, today, opened)
+    proof no_rivals(db, user, today, opened)
+    proof no_rivals(other, user, today, opened)
   }
 
   first = outcome(() => review.describe(db, people, user, now, id))
@@ -185,7 +202,7 @@ pub fn hidden_from_ask(
   claim result
 
   other = with_secret(db, user, tx.now, secret) else return proof_only(true)
-  compare_applicants(db, other, user, db.today(tx.now), user.id)
+  compare_applicants(db, other, user, db.today(tx.now))
   writes_agree(
     db,
     other,
@@ -205,7 +222,7 @@ pub fn hidden_from_move_to(
   claim result
 
   other = with_secret(db, user, tx.now, secret) else return proof_only(true)
-  compare_applicants(db, other, user, db.today(tx.now), user.id)
+  compare_applicants(db, other, user, db.today(tx.now))
   writes_agree(
     db,
     other,
@@ -257,45 +274,76 @@ spec fn look_alike(a: State, b: State, user: User, today: Date) -> Bool {
   user.role < Role.manager.rank()
     and identical(a.people, b.people)
     and identical(a.teams, b.teams)
-    and identical(a.requests, b.requests)
     and a.time_zone == b.time_zone
     and identical(a.allowances.row(user.id), b.allowances.row(user.id))
     and identical(a.leave_of(user.id), b.leave_of(user.id))
+    and have_same_own_requests(a, b, user)
     and every id: Text {
-      identical(access.days_off(a, user, id, today), access.days_off(b, user, id, today))
+      if id == user.id or is_teammate(a, user, id) {
+        identical(access.days_off(a, user, id, today), access.days_off(b, user, id, today))
+      }
     }
 }
 
-proof fn same_rosters(a: State, b: State, user: User, today: Date, id: Text) {
+spec fn have_same_own_requests(a: State, b: State, user: User) -> Bool {
+  every id: Text {
+    if a.requests.row(id)?.owner == user.id or b.requests.row(id)?.owner == user.id {
+      identical(a.requests.row(id), b.requests.row(id))
+    }
+  }
+}
+
+proof fn same_requests(a: State, b: State, user: User, today: Date) {
+  require user.role < Role.manager.rank() and have_same_own_requests(a, b, user)
+  claim every id: Text {
+    identical(access.find_request(a, user, id), access.find_request(b, user, id))
+  }
+
+  claim identical(
+    access.find_all(a, user, a.request_ids_of(user.id)),
+    access.find_all(b, user, b.request_ids_of(user.id)),
+  )
+  claim identical(access.open_requests(a, user, today), access.open_requests(b, user, today))
+
+  same_members_sorted(a.request_ids_of(user.id), b.request_ids_of(user.id), (x, y) => x < y)
+  prove every id: Text {
+    identical(access.find_request(a, user, id), access.find_request(b, user, id))
+  }
+
+  unfold access.find_all
+  prove identical(
+    access.find_all(a, user, a.request_ids_of(user.id)),
+    access.find_all(b, user, b.request_ids_of(user.id)),
+  )
+  prove not access.is_manager(user)
+  unfold access.open_requests
+}
+
+proof fn same_rosters(a: State, b: State, user: User, today: Date) {
   require look_alike(a, b, user, today)
-  claim identical(access.rosters_of(a, user, id, today), access.rosters_of(b, user, id, today))
+  claim identical(
+    access.rosters_of(a, user, user.id, today),
+    access.rosters_of(b, user, user.id, today),
+  )
+
+  prove every team in a.teams_of(user.id) {
+    identical(access.roster(a, user, team, today), access.roster(b, user, team, today))
+  }
 }
 
 proof fn same_chart(a: State, b: State, user: User, today: Date, opened: access.Opened) {
-  require look_alike(a, b, user, today)
+  require look_alike(a, b, user, today) and opened.owner == user.id
   claim identical(chart.around(a, user, opened, today), chart.around(b, user, opened, today))
 
-  same_rosters(a, b, user, today, opened.owner)
-  prove identical(access.open_requests(a, user, today), access.open_requests(b, user, today))
+  same_rosters(a, b, user, today)
+  same_requests(a, b, user, today)
   unfold chart.around
 }
 
-proof fn same_rivals(a: State, b: State, user: User, today: Date, opened: access.Opened) {
-  require look_alike(a, b, user, today)
-  claim identical(review.rivals(a, user, opened, today), review.rivals(b, user, opened, today))
-
-  same_rosters(a, b, user, today, opened.owner)
-  prove identical(access.open_requests(a, user, today), access.open_requests(b, user, today))
-  prove every other: access.Opened {
-    identical(
-      review.rival_if_covered(a, user, other, today),
-      review.rival_if_covered(b, user, other, today),
-    )
-  } by {
-    same_rosters(a, b, user, today, other.owner)
-  }
-
-  unfold review.rivals
+// An employee sees only their own requests, which aren't each other's rivals.
+proof fn no_rivals(db: State, user: User, today: Date, opened: access.Opened) {
+  require user.role < Role.manager.rank() and opened.owner == user.id
+  claim review.rivals(db, user, opened, today).is_empty()
 }
 
 proof fn same_groups(a: State, b: State, user: User, today: Date) {
@@ -306,15 +354,21 @@ proof fn same_groups(a: State, b: State, user: User, today: Date) {
     access.visible_people_without_team(b, user, today),
   )
   claim identical(access.open_requests(a, user, today), access.open_requests(b, user, today))
+
+  same_rosters(a, b, user, today)
+  same_requests(a, b, user, today)
 }
 
 // This isn't a lemma, since a lemma can't compare two refusals.
-fn compare_applicants(a: State, b: State, user: User, today: Date, id: Text, apart_from: Str = "") {
+fn compare_applicants(a: State, b: State, user: User, today: Date, apart_from: Str = "") {
   proved require look_alike(a, b, user, today)
 
-  proof same_rosters(a, b, user, today, id)
-  same_standing = agree(a, b, db => access.standing(db, user, id, today))
+  proof same_rosters(a, b, user, today)
+  proof same_requests(a, b, user, today)
+  same_standing = agree(a, b, db => access.standing(db, user, user.id, today))
   prove same_standing
-  same_applicant = agree(a, b, db => access.applicant(db, user, id, today, apart_from))
+  same_list = agree(a, b, db => access.requests_of(db, user, user.id))
+  prove same_list
+  same_applicant = agree(a, b, db => access.applicant(db, user, user.id, today, apart_from))
   prove same_applicant
 }

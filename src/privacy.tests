@@ -2,11 +2,26 @@ import server/backend
 import ../share/periods { march, on }
 import ./checks { clinic }
 
+const allowance = Allowance { year: 2027, days: 30, later_days: 30 }
+
+// It's March 17, and the user is Ann. Bo is in one of her teams, and Ed isn't.
+fn kept_from_ann(person_id: Str, approved: Leave, request_id: Str = "new") -> State? {
+  request = Request { period: march(22, 26) }
+  var db = clinic()
+  db.requests.put("anns", Private("ann", request))
+  secret = Secret { person_id, allowance, approved, request_id, request }
+  with_secret(db, backend.fake_user("ann"), on(3, 17).start_of_day(), secret)
+}
+
 // The proofs would all pass if nothing counted as a secret.
-test "a teammate's allowance and earlier weeks are a secret, but this week isn't" {
-  (ann, now) = (backend.fake_user("ann"), on(3, 17).start_of_day())
-  allowance = Allowance { year: 2027, days: 30, later_days: 30 }
-  secret = Secret { person_id: "bo", allowance, approved: Leave { periods: [march(1, 15)] } }
-  expect with_secret(clinic(), ann, now, secret)?.leave_of("bo") == secret.approved
-  expect with_secret(clinic(), ann, now, Secret { ..secret, approved: Leave {} }) is none
+test "a teammate's allowance, requests and earlier weeks are a secret, but this week isn't" {
+  earlier = Leave { periods: [march(1, 15)] }
+  other = kept_from_ann("bo", earlier) else never
+  expect other.leave_of("bo") == earlier and other.request_ids_of("bo") == ["new"]
+  expect kept_from_ann("bo", Leave {}) is none
+  expect kept_from_ann("bo", earlier, request_id: "anns") is none
+}
+
+test "all the leave of someone in another team is a secret" {
+  expect kept_from_ann("ed", Leave {})?.leave_of("ed") == Leave {}
 }

@@ -56,6 +56,18 @@ pub fn State.utc_offset(self, now: Moment) -> Duration { 1s * @zone().offset_at(
 
 pub fn State.name_of(self, person_id: Str) -> Text { @people.get(person_id)?.name else "" }
 
+pub fn State.request_ids_of(self, person_id: Str) -> List<Text> {
+  claim every id: Text { result.has(id) == (@requests.row(id)?.owner == person_id) }
+  claim result.strictly_sorted((a, b) => a < b)
+
+  @requests.all_with_key(it => it.owner, person_id).keys()
+}
+
+// The requests that await an answer, with the soonest first.
+pub fn State.waiting_ids(self, today: Date) -> List<Text> {
+  @requests.all_by(it => it.waiting).from(today).keys()
+}
+
 pub fn State.leave_of(self, person_id: Str) -> Leave { @leave.get(person_id) else Leave {} }
 
 pub fn State.set_leave(edit self, person_id: Str, approved: Leave) {
