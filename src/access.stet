@@ -47,20 +47,20 @@ pub spec fn Opened.is_in(self, row: Private<Request>?) -> Bool {
 }
 
 pub fn find_request(db: State, user: User, id: Str) -> Opened? {
-  stored = try db.requests.get(id)
+  stored = try db.request_rows().get(id)
   Opened { id, owner: stored.owner, request: try open(user, stored) }
 }
 
 // Someone else's request gets the same answer as one that doesn't exist.
 pub fn any_request(db: State, user: User, id: Str) -> Opened {
-  claim if succeeds { result.id == id and result.is_in(db.requests.row(id)) }
+  claim if succeeds { result.id == id and result.is_in(db.request_rows().row(id)) }
 
   find_request(db, user, id) else fail calls.not_found("There's no such request.")
 }
 
 // Whether this account may be mailed about a request.
 pub fn may_hear_of(db: State, account: members.Member, request_id: Str) -> Bool {
-  is_owner = db.requests.get(request_id)?.owner == account.id
+  is_owner = db.request_rows().get(request_id)?.owner == account.id
   not account.disabled and (is_owner or roles.with_rank(account.role) is :manager)
 }
 
@@ -78,7 +78,7 @@ pub fn own_request(db: State, user: User, id: Str) -> Opened {
 // An employee is refused someone else's, even if there are none.
 pub fn requests_of(db: State, user: User, person_id: Str) -> List<Opened> {
   claim if succeeds {
-    every opened in result { opened.is_in(db.requests.row(opened.id)) }
+    every opened in result { opened.is_in(db.request_rows().row(opened.id)) }
   }
 
   if person_id != user.id and not is_manager(user) { fail calls.not_found() }
@@ -88,7 +88,7 @@ pub fn requests_of(db: State, user: User, person_id: Str) -> List<Opened> {
 // The requests that await an answer and that the user may see. A manager's have the soonest first.
 pub fn open_requests(db: State, user: User, today: Date) -> List<Opened> {
   claim every opened in result {
-    opened.is_in(db.requests.row(opened.id)) and opened.request.is_open(today)
+    opened.is_in(db.request_rows().row(opened.id)) and opened.request.is_open(today)
   }
 
   claim every opened in result { opened.owner == user.id or user.role >= Role.manager.rank() }

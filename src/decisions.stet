@@ -30,8 +30,8 @@ export mutation approve(staff: Staff, edit db: State, edit tx: Tx, seen: Seen<Te
 
   // Without this step the search for a proof sometimes gives up.
   prove rules.is_allowed_step(
-    (old db).requests.row(opened.id),
-    db.requests.row(opened.id),
+    (old db).request_rows().row(opened.id),
+    db.request_rows().row(opened.id),
     rules.Actor { id: tx.user_id, is_manager: true, today },
   )
 

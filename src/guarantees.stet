@@ -40,7 +40,7 @@ pub fn approval_is_refused_only_for_a_reason(
 
   // These lines only guide the proof.
   (user, today) = (User.of_staff(staff), db.today(tx.now))
-  if db.requests.get(seen.value.id) is some(stored) {
+  if db.request_rows().get(seen.value.id) is some(stored) {
     proof check_matches_cover(db, user, today, stored.owner, seen.value.period)
     applicant = access.standing(db, user, stored.owner, today)
     found = checks.problems(applicant, seen.value.period)
@@ -51,7 +51,7 @@ pub fn approval_is_refused_only_for_a_reason(
 }
 
 spec fn may_be_approved(db: State, seen: Terms, today: Date) -> Bool {
-  stored = db.requests.row(seen.id) else return false
+  stored = db.request_rows().row(seen.id) else return false
   (saved, period) = (rules.inside(stored), seen.period)
   saved.status is :waiting
     and seen.status is :waiting
@@ -116,7 +116,7 @@ pub fn future_leave_can_be_canceled(user: User, edit db: State, edit tx: Tx, see
   // The claim above says nothing of a panic, and `remove` has one for leave that isn't there.
   claim before Leave.remove(approved, period) { approved.periods.has(period) }
 
-  if db.requests.get(seen.value.id) is some(stored) {
+  if db.request_rows().get(seen.value.id) is some(stored) {
     proof approved_leave_is_there(db, seen.value.id, stored.owner, rules.inside(stored).period)
   }
 
@@ -129,7 +129,7 @@ proof fn approved_leave_is_there(db: State, id: Text, person_id: Text, period: P
 }
 
 spec fn may_be_canceled(db: State, user: User, seen: Terms, today: Date) -> Bool {
-  stored = db.requests.row(seen.id) else return false
+  stored = db.request_rows().row(seen.id) else return false
   saved = rules.inside(stored)
   (stored.owner == user.id or user.role >= Role.manager.rank())
     and saved.status is :approved

@@ -25,7 +25,7 @@ pub data Item {
 }
 
 export query count(_: Staff, now: Now, db: State) -> Int {
-  db.requests.all_by(it => it.waiting).from(db.today(now)).count()
+  db.request_rows().all_by(it => it.waiting).from(db.today(now)).count()
 }
 
 export query waiting(staff: Staff, now: Now, call: Request) -> List<Item> {
@@ -33,7 +33,7 @@ export query waiting(staff: Staff, now: Now, call: Request) -> List<Item> {
   database.read(call, db => items(db, people, User.of_staff(staff), db.today(now)))
 }
 
-pub fn items(db: State, people: Directory, user: User, today: Date) -> List<Item> {
+fn items(db: State, people: Directory, user: User, today: Date) -> List<Item> {
   claim if succeeds {
     every shown in result {
       warnings.are_right(db, people, shown.summary, shown.reliances)
@@ -64,7 +64,9 @@ fn item(
   theirs: [Opened],
   covered: [Opened],
 ) -> Item {
-  claim if succeeds and opened.is_in(db.requests.row(opened.id)) and opened.request.is_open(today) {
+  claim if succeeds
+      and opened.is_in(db.request_rows().row(opened.id))
+      and opened.request.is_open(today) {
     warnings.are_right(db, people, result.summary, result.reliances)
   }
 
@@ -120,7 +122,7 @@ export query record(staff: Staff, now: Now, call: Request, year: time.Year?) -> 
 
 fn record_of(db: State, people: Directory, user: User, today: Date, year: time.Year?) -> Record {
   shown_year: Int = year else today.year
-  entries = db.requests.all_with_key(it => it.year, shown_year).keys().map(id => {
+  entries = db.request_rows().all_with_key(it => it.year, shown_year).keys().map(id => {
     opened = access.any_request(db, user, id)
     saved = opened.request
     Entry {

@@ -39,20 +39,23 @@ spec fn is_without(person_id: Str, old_row: Team?, new_row: Team?) -> Bool {
 
 pub fn decline_open_requests(edit db: State, tx: Tx, manager: User, person_id: Str) {
   claim every id: Text {
-    is_kept_or_declined((old db).requests.row(id), db.requests.row(id))
+    is_kept_or_declined((old db).request_rows().row(id), db.request_rows().row(id))
   }
 
   today = db.today(tx.now)
   for opened in access.requests_of(db, manager, person_id) {
     invariant every id: Text {
-      is_kept_or_declined((old db).requests.row(id), db.requests.row(id))
+      is_kept_or_declined((old db).request_rows().row(id), db.request_rows().row(id))
     }
 
     if opened.request.is_open(today) {
-      spec earlier = db.requests
+      spec earlier = db.request_rows()
       requests.save_step(edit db, tx, opened, :declined, "They no longer work here.")
-      prove db.requests.differs_only_at(earlier, opened.id)
-      prove is_kept_or_declined((old db).requests.row(opened.id), db.requests.row(opened.id))
+      prove db.request_rows().differs_only_at(earlier, opened.id)
+      prove is_kept_or_declined(
+        (old db).request_rows().row(opened.id),
+        db.request_rows().row(opened.id),
+      )
     }
   }
 }

@@ -18,6 +18,7 @@ import ./decisions
 import ./directory
 import ./guarantees  // so that they're proved
 import ./inbox
+import ./notices
 import ./people
 import ./planner
 import ./privacy  // so that it's proved
@@ -27,6 +28,7 @@ import ./routes
 import ./state { database }
 import ./summaries
 import ./teams
+import ./workplace
 
 // Only `access.open` and the rules can look inside a private row. This doesn't cover a copy of one.
 claim never uses private_rows.read_as except [
@@ -34,6 +36,22 @@ claim never uses private_rows.read_as except [
   state.State.rules,
   state.State.invariants,
 ]
+
+// privacy.stet proves that the first three tell an employee nothing of a colleague's requests. The
+// fourth only decides who gets mail. List an export here only if it takes `Staff`.
+claim never uses state.State.request_rows except [
+  access.find_request,
+  access.open_requests,
+  access.requests_of,
+  access.may_hear_of,
+  inbox.count,
+  inbox.record,
+  workplace.set_time_zone,
+  state.State.rules,
+  state.State.invariants,
+]
+
+claim never uses access.may_hear_of except [notices.send_all]
 
 // Someone's leave tells what they've used, so the same goes for that.
 claim never uses state.State.leave_of except [
@@ -50,7 +68,7 @@ claim never uses access.days_off except [
   chart.weeks,
   decisions.approve,
   inbox.gaps,
-  inbox.items,
+  inbox.waiting,
   planner.marked_days,
   planner.try_dates,
   requests.ask,
@@ -59,7 +77,9 @@ claim never uses access.days_off except [
   summaries.mine,
 ]
 
-// The same goes for people's addresses.
+claim never uses review.describe except [review.show]
+
+// List an export here only if it takes `Staff`, or its proof in privacy.stet changes the accounts.
 claim never uses directory.load except [inbox.record, inbox.waiting, review.show, teams.overview]
 
 claim never uses state.State.all_leave_changes except [state.State.rules, state.State.invariants]

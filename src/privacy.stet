@@ -40,7 +40,7 @@ fn with_secret(db: State, user: User, now: Moment, secret: Secret) -> State? {
 
   (id, monday) = (secret.person_id, db.today(now).monday())
   if user.id == id or user.role >= Role.manager.rank() { return none }
-  if db.requests.get(secret.request_id)?.owner == user.id { return none }
+  if db.request_rows().get(secret.request_id)?.owner == user.id { return none }
   if is_teammate(db, user, id) and secret.approved.since(monday) != db.leave_of(id).since(monday) {
     return none
   }
@@ -48,7 +48,7 @@ fn with_secret(db: State, user: User, now: Moment, secret: Secret) -> State? {
   var other = copy db
   other.allowances.put(id, Private(id, secret.allowance))
   other.set_leave(id, secret.approved)
-  other.requests.put(secret.request_id, Private(id, secret.request))
+  other.put_request(secret.request_id, Private(id, secret.request))
   other
 }
 
@@ -81,6 +81,26 @@ fn writes_agree<T, E>(
     // allow(lost-edit): only the reply is compared
     call(edit rows, edit change)
   })
+}
+
+// ## Requests, for any code that reads them
+
+pub fn hidden_from_access(
+  user: User,
+  now: Now,
+  db: State,
+  secret: Secret,
+  id: Text,
+  day: Date,
+) -> ProofOnly<Bool> fails nothing {
+  claim result
+
+  other = with_secret(db, user, now, secret) else return proof_only(true)
+  proof same_requests(db, other, user, day)
+  same_one = agree(db, other, rows => access.find_request(rows, user, id))
+  same_open = agree(db, other, rows => access.open_requests(rows, user, day))
+  same_list = agree(db, other, rows => access.requests_of(rows, user, id))
+  proof_only(same_one and same_open and same_list)
 }
 
 // ## Queries
@@ -287,8 +307,8 @@ spec fn look_alike(a: State, b: State, user: User, today: Date) -> Bool {
 
 spec fn have_same_own_requests(a: State, b: State, user: User) -> Bool {
   every id: Text {
-    if a.requests.row(id)?.owner == user.id or b.requests.row(id)?.owner == user.id {
-      identical(a.requests.row(id), b.requests.row(id))
+    if a.request_rows().row(id)?.owner == user.id or b.request_rows().row(id)?.owner == user.id {
+      identical(a.request_rows().row(id), b.request_rows().row(id))
     }
   }
 }

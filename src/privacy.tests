@@ -8,7 +8,7 @@ const allowance = Allowance { year: 2027, days: 30, later_days: 30 }
 fn kept_from_ann(person_id: Str, approved: Leave, request_id: Str = "new") -> State? {
   request = Request { period: march(22, 26) }
   var db = clinic()
-  db.requests.put("anns", Private("ann", request))
+  db.put_request("anns", Private("ann", request))
   secret = Secret { person_id, allowance, approved, request_id, request }
   with_secret(db, backend.fake_user("ann"), on(3, 17).start_of_day(), secret)
 }

@@ -33,7 +33,7 @@ export mutation ask(
   period = accepted_dates(applicant, dates, despite_cover)
   asking = Step { status: :waiting, by: user.id, at: tx.now, note }
   opened = Opened { id: tx.new_id(), owner: user.id, request: Request { period, steps: [asking] } }
-  db.requests.insert(opened.id, Private(opened.owner, opened.request))
+  db.add_request(opened.id, Private(opened.owner, opened.request))
   notices.announce(db, edit tx, opened, "asked for leave")
   terms_of(opened)
 }
@@ -90,8 +90,8 @@ pub fn check_open(opened: Opened, seen: Seen<Terms>, today: Date) {
 
 // Gives a request a status, and records who did that.
 pub fn save_step(edit db: State, tx: Tx, opened: Opened, status: Status, note: Note) {
-  claim db.requests.differs_only_at((old db).requests, opened.id)
-  claim db.requests.row(opened.id) is some(stored)
+  claim db.request_rows().differs_only_at((old db).request_rows(), opened.id)
+  claim db.request_rows().row(opened.id) is some(stored)
     and stored.owner == opened.owner
     and rules.inside(stored).period == opened.request.period
     and rules.inside(stored).status == status
@@ -101,8 +101,8 @@ pub fn save_step(edit db: State, tx: Tx, opened: Opened, status: Status, note: N
 }
 
 fn save(edit db: State, opened: Opened) {
-  claim opened.is_in(db.requests.row(opened.id))
-  claim db.requests.differs_only_at((old db).requests, opened.id)
+  claim opened.is_in(db.request_rows().row(opened.id))
+  claim db.request_rows().differs_only_at((old db).request_rows(), opened.id)
 
-  db.requests.put(opened.id, Private(opened.owner, opened.request))
+  db.put_request(opened.id, Private(opened.owner, opened.request))
 }

@@ -90,7 +90,7 @@ fn after_asking(count: Int, now: Moment) -> State {
 
   steps = [Status.waiting, :withdrawn].map(status => Step { status, by: "ann", at: now, note: "" })
   withdrawn = Request { period: march(8, 8), status: :withdrawn, steps }
-  for i in 0..count { db.requests.put("earlier {i}", Private("ann", withdrawn)) }
+  for i in 0..count { db.put_request("earlier {i}", Private("ann", withdrawn)) }
   db
 }
 

@@ -104,7 +104,7 @@ pub fn is_affordable(before: State, after: State) -> Bool {
 
 pub fn leave_matches_requests(before: State, after: State) -> Bool {
   after.all_leave_changes(before, id => is_away_as_approved(after, id))
-    and after.requests.all_changes(before.requests, (_, _, stored) => {
+    and after.request_rows().all_changes(before.request_rows(), (_, _, stored) => {
       is_away_as_approved(after, stored?.owner else "")
     })
 }
@@ -127,8 +127,8 @@ fn approved_requests(db: State, person_id: Text) -> List<Approved> {
     }
   }
 
-  db.requests.all_with_key(it => it.owner, person_id).keys().filter_map(id => {
-    stored = try db.requests.get(id)
+  db.request_rows().all_with_key(it => it.owner, person_id).keys().filter_map(id => {
+    stored = try db.request_rows().get(id)
     if inside(stored).status is not :approved { return none }
     some(Approved { id, period: inside(stored).period })
   })
@@ -161,7 +161,7 @@ fn has_only_approved_leave(db: State) -> Bool {
   claim if result { valid.leave_is_as_approved(db) }
 
   ids = db.people_with_leave()
-  approved = db.requests.all().values().filter(stored => inside(stored).status is :approved)
+  approved = db.request_rows().all().values().filter(stored => inside(stored).status is :approved)
   if not approved.all(stored => ids.has(stored.owner)) { return false }
   prove every id: Text { ids.has(id) or valid.is_away_as_approved(db, id) } by {
     unfold valid.is_away_as_approved(db, id)

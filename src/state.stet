@@ -35,7 +35,10 @@ pub type State {
   pub people: store.Table<Text, Person> = store.Table(),                  // by account id
   pub teams: store.Table<Text, Team> = store.Table(),                     // by id
   pub allowances: store.Table<Text, Private<Allowance>> = store.Table(),  // by account id
-  pub requests: store.Table<Text, Private<Request>, store.InMemory, RequestIndexes> = store.Table(),
+
+  // By id. Even a count of these tells of someone's requests, so other modules read them through
+  // `request_rows`, and main.stet says which of them may.
+  requests: store.Table<Text, Private<Request>, store.InMemory, RequestIndexes> = store.Table(),
 
   // By account id. Other modules read this through `leave_of`, and main.stet says which of them
   // may.
@@ -56,16 +59,26 @@ pub fn State.utc_offset(self, now: Moment) -> Duration { 1s * @zone().offset_at(
 
 pub fn State.name_of(self, person_id: Str) -> Text { @people.get(person_id)?.name else "" }
 
+pub fn State.request_rows(
+  self,
+) -> read store.Table<Text, Private<Request>, store.InMemory, RequestIndexes> {
+  @requests
+}
+
+pub fn State.add_request(edit self, id: Str, row: Private<Request>) { @requests.insert(id, row) }
+
+pub fn State.put_request(edit self, id: Str, row: Private<Request>) { @requests.put(id, row) }
+
 pub fn State.request_ids_of(self, person_id: Str) -> List<Text> {
   claim every id: Text { result.has(id) == (@requests.row(id)?.owner == person_id) }
   claim result.strictly_sorted((a, b) => a < b)
 
-  @requests.all_with_key(it => it.owner, person_id).keys()
+  @request_rows().all_with_key(it => it.owner, person_id).keys()
 }
 
 // The requests that await an answer, with the soonest first.
 pub fn State.waiting_ids(self, today: Date) -> List<Text> {
-  @requests.all_by(it => it.waiting).from(today).keys()
+  @request_rows().all_by(it => it.waiting).from(today).keys()
 }
 
 pub fn State.leave_of(self, person_id: Str) -> Leave { @leave.get(person_id) else Leave {} }

@@ -46,7 +46,7 @@ pub spec fn is_away_as_approved(db: State, person_id: Text) -> Bool {
 
 // Whether the request with this id is the person's, is for these dates, and has been approved.
 pub spec fn grants(db: State, id: Text, person_id: Text, period: Period) -> Bool {
-  db.requests.row(id) is some(stored)
+  db.request_rows().row(id) is some(stored)
     and stored.owner == person_id
     and rules.inside(stored).status is :approved
     and rules.inside(stored).period == period
@@ -67,8 +67,9 @@ pub proof fn kept_by_approving(
   person_id: Text,
   period: Period,
 ) {
-  require after.requests.differs_only_at(before.requests, id)
-  require before.requests.row(id) is some(stored) and rules.inside(stored).status is not :approved
+  require after.request_rows().differs_only_at(before.request_rows(), id)
+  require before.request_rows().row(id) is some(stored)
+    and rules.inside(stored).status is not :approved
   require grants(after, id, person_id, period)
   require after.has_same_leave_but_for(before, person_id)
   require after.leave_of(person_id).periods == before.leave_of(person_id).periods + [period]
@@ -92,9 +93,10 @@ pub proof fn kept_by_canceling(
   person_id: Text,
   period: Period,
 ) {
-  require after.requests.differs_only_at(before.requests, id)
+  require after.request_rows().differs_only_at(before.request_rows(), id)
   require grants(before, id, person_id, period)
-  require after.requests.row(id) is some(stored) and rules.inside(stored).status is not :approved
+  require after.request_rows().row(id) is some(stored)
+    and rules.inside(stored).status is not :approved
   require after.has_same_leave_but_for(before, person_id)
   require before.leave_of(person_id).periods.find(period) is some(at)
     and after.leave_of(person_id).periods == before.leave_of(person_id).periods.without(at)

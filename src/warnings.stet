@@ -14,7 +14,7 @@ import ./summaries { Summary }
 // A request that's shown as passing names just the teams that need their newcomers. Any other has
 // no warning.
 pub spec fn are_right(db: State, people: Directory, shown: Summary, found: [Reliance]) -> Bool {
-  stored = db.requests.row(shown.id) else return false
+  stored = db.request_rows().row(shown.id) else return false
   if shown.stage is not :waiting or not shown.problems.is_empty() { return found.is_empty() }
   are_complete(db, people, stored.owner, rules.inside(stored).period, found)
 }

@@ -18,7 +18,7 @@ export mutation set_time_zone(_: Staff, edit db: State, edit tx: Tx, change: Edi
   db.time_zone = name
 
   // Going back a day would let begun leave be canceled, and an expired request be approved.
-  if db.requests.size() > 0 and db.today(tx.now) < today {
+  if db.request_rows().size() > 0 and db.today(tx.now) < today {
     // Such a zone has an earlier date at every hour, so waiting wouldn't help.
     if offset - db.utc_offset(tx.now) >= 24h {
       fail calls.invalid(
