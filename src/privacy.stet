@@ -181,12 +181,17 @@ pub fn hidden_from_show(
   same_request = agree(db, other, rows => access.any_request(rows, user, id))
   prove same_request and other.today(now) == today
   if outcome(() => access.any_request(db, user, id)) is :replied(opened) {
+    prove opened.owner == user.id and not access.is_manager(user)
     compare_applicants(db, other, user, today, apart_from: id)
     same_summary = agree(db, other, rows => summaries.summarize(rows, user, opened, today))
     prove same_summary
     proof same_chart(db, other, user, today, opened)
     proof no_rivals(db, user, today, opened)
     proof no_rivals(other, user, today, opened)
+    prove identical(
+      review.rivals(db, user, opened, today),
+      review.rivals(other, user, opened, today),
+    )
   }
 
   first = outcome(() => review.describe(db, people, user, now, id))

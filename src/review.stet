@@ -88,12 +88,8 @@ pub fn describe(db: State, people: Directory, user: User, now: Moment, id: Str) 
 pub fn rivals(db: State, user: User, opened: Opened, today: Date) -> List<Rival> {
   teams = access.rosters_of(db, user, opened.owner, today)
   clashing(opened, teams, access.open_requests(db, user, today))
-    .map(other => rival_if_covered(db, user, other, today))
-    .filter_map(rival => rival)
-}
-
-pub fn rival_if_covered(db: State, user: User, opened: Opened, today: Date) -> Rival? {
-  if has_cover(db, user, opened, today) { Rival(db, opened) } else { none }
+    .filter(other => has_cover(db, user, other, today))
+    .map(other => Rival(db, other))
 }
 
 // Those of the `others` for which the owner's `teams` would have no cover if this were approved.
