@@ -1,7 +1,7 @@
 # Notes
 
 ## Open questions
-None.
+- **Should the warning about cover be everywhere that a manager comes across a request?** It's in the two places that say a request passes and let it be approved: the inbox's "To answer" tab and the request's own screen. "All requests", the wall chart and a manager's own "My leave", with its planner, don't have it.
 
 ## Rules that must always hold
 
@@ -14,7 +14,7 @@ None.
 6. The past stays as it was. Leave isn't approved once its first day has passed, or canceled once that day has come. A new time zone doesn't undo that.
 7. Someone is away on just the days of their approved requests.
 8. A manager approves the dates that they were shown. A request's dates can't change once it's been answered.
-9. No request that passes is shown to a manager without a warning if its cover rests on someone who hasn't accepted their invitation.
+9. No request that passes is shown to a manager without a warning if its cover rests on someone who hasn't accepted their invitation (but see the open question).
 
 ### Who may see and do what
 | | Sees | Does |

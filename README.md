@@ -1,6 +1,6 @@
 # Enough Cover
 
-A vacation planner for one workplace. Managers set up overlapping teams, each with a minimum present on weekdays. As an employee picks dates, the app checks them against approved leave and their allowance, names any team that would fall short, and suggests the nearest dates that work. A manager sees who would be left, and approves or declines. NOTES.md has the rules and the open questions.
+A vacation planner for one workplace. Managers set up overlapping teams, each with a minimum present on weekdays. As an employee picks dates, the app checks them against approved leave and their allowance, names any team that would fall short, and suggests the nearest dates that work. A manager sees who would be left, is warned if that rests on someone who hasn't accepted their invitation, and approves or declines. NOTES.md has the rules and the open questions.
 
     ADMIN_EMAIL=you@example.com ADMIN_PASSWORD=a-long-password stet run --watch
 
@@ -24,20 +24,23 @@ The second and third are proved to be true of a new workplace, and to stay true.
 - A manager's approval goes through exactly when the request is waiting, is as they saw it, has a weekday, lies between today and the end of next year, overlaps no approved leave, fits the allowance and has cover. It lowers the balance by just the cost of those dates.
 - A cancellation goes through exactly when the leave is approved, is as the caller saw it, starts after today, and the caller is its owner or a manager. It raises the balance by just that cost.
 - Each suggestion has as many weekdays as was wanted, and passes the check that approval makes, since each is put through it. If other such dates would pass, a suggestion on the same side is at least as near. That leaves out wanted dates that have passed, are too far off or are just a weekend, which get no suggestions.
+- When the inbox or a request's screen tells a manager that a waiting request passes, the reply warns of just those of its owner's teams that would be below their minimum on one of its weekdays without the members who haven't accepted. Any other request has no warning. Finding out who has accepted, the names in the warning and drawing it are only tested.
 
 These proofs are about calls that don't panic. It's also proved that canceling always finds the leave that it removes.
 
 ### Proved about privacy
 - A saved allowance or request, or the whole of someone's leave, can be opened only for its owner or a manager. The compiler keeps queries from going around that, even ones that are added later. It lets only the exports that src/main.stet lists read a teammate's days off.
-- Changing a teammate's allowance, or their leave before this week, changes no reply or refusal that an employee gets.
+- Code that's acting for an employee can't find or count a colleague's requests. The compiler lets it reach them only by three functions, which give the same answers whatever a colleague has asked for. That covers signing in, mail and exports that are added later. The exceptions are listed in src/main.stet: three exports for managers, the rules, and the test of who may get a mail.
+- Changing a colleague's requests, allowance or leave changes no reply or refusal that an employee gets, unless it changes who in their teams is away from this week on.
+- What an employee is sent for a request's screen doesn't depend on anyone's address, or on who has accepted. That no other reply has an address is only tested.
 
-The second covers the eleven exports in src/privacy.stet, which are all that give an employee anything from the tables today. It doesn't cover timing, panics, mail, a new request's id or what a mutation saves. It leaves the teammate's requests as they are, so that no count or refusal gives those away is only tested.
+The third covers the eleven exports in src/privacy.stet, which are all that give an employee anything from the tables today. For a request's screen, it and the fourth are about `review.describe`, and the two lines that call it are only tested. Neither covers timing, panics, mail, a new request's id (which shows when it was made) or what a mutation saves.
 
 ### Only tested
-The rest is only tested. That includes signing in, that managers' exports refuse everyone else, which teams an employee is shown, that good dates can be asked for, the suggestion on the same weekday, the warnings about other requests, the daily limit on asking, the email and who gets it, and all that the page shows. The tests compare the server with a plain model, and have old screens, decisions that race, lost replies and crashes in them. test/large_workplace.py times the built server with 300 people and about 2,000 waiting requests.
+The rest is only tested. That includes signing in, that managers' exports refuse everyone else, which teams an employee is shown, that good dates can be asked for, the suggestion on the same weekday, the warnings about other requests, the daily limit on asking, the addresses that a manager is shown, the advice when a time zone is refused, the email and who gets it, and all that the page shows. The tests compare the server with a plain model, and have old screens, decisions that race, lost replies and crashes in them. test/large_workplace.py times the built server with 300 people and about 2,000 waiting requests, and then with a team of 299 more who haven't accepted.
 
 ## Reading the code
-Start at src/state.stet and src/rules.stet, for the data and its rules, and src/access.stet, for who may see what. src/checks.stet decides whether dates pass, and src/decisions.stet approves them. src/valid.stet, src/guarantees.stet and src/privacy.stet hold only proofs. The page is in site/, and share/ has the date arithmetic that both sides use.
+Start at src/state.stet and src/rules.stet, for the data and its rules, and src/access.stet, for who may see what. src/checks.stet decides whether dates pass, and src/decisions.stet approves them. src/directory.stet has what managers are shown from the accounts. src/valid.stet, src/guarantees.stet, src/warnings.stet and src/privacy.stet hold only proofs. The page is in site/, and share/ has the date arithmetic that both sides use.
 
 The page uses Stet's look, data table, dialogs, menus, tabs, toasts, tooltips and comboboxes. The wall chart doesn't use extra/data_table, since it's a drawing whose bars run across cells, with nothing to sort, filter or page. The day picker is our own, since this copy of Stet has none.
 
