@@ -30,7 +30,7 @@ These proofs are about calls that don't panic. It's also proved that canceling a
 
 ### Proved about privacy
 - A saved allowance or request, or the whole of someone's leave, can be opened only for its owner or a manager. The compiler keeps queries from going around that, even ones that are added later. It lets only the exports that src/main.stet lists read a teammate's days off.
-- Code that's acting for an employee can't find or count a colleague's requests. The compiler lets it reach them only by three functions, which give the same answers whatever a colleague has asked for. That covers signing in, mail and exports that are added later. The exceptions are listed in src/main.stet: three exports for managers, the rules, and the test of who may get a mail.
+- Code that's acting for an employee can't find or count a colleague's requests. Outside src/state.stet, the compiler lets it reach them only by three functions, which give the same answers whatever a colleague has asked for. That covers signing in, and exports that are added later. The exceptions are listed in src/main.stet: three exports for managers, the rules, and the test of who may get a mail. What a manager's decision mails to an employee is only tested.
 - Changing a colleague's requests, allowance or leave changes no reply or refusal that an employee gets, unless it changes who in their teams is away from this week on.
 - What an employee is sent for a request's screen doesn't depend on anyone's address, or on who has accepted. That no other reply has an address is only tested.
 
