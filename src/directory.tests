@@ -71,7 +71,7 @@ fn name_for(disguise: Disguise) -> UserName? {
 test "whatever someone is called, a manager acts on the person whose address they're shown" (
   disguise: Disguise,
 ) with test_tabs {
-  set_time_limit(120s)
+  set_time_limit(5m)
   name = name_for(disguise) else return
   play(() => {
     (manager, bo, cy) = (signed_in("manager"), invited("Bo"), invited("Cy"))

@@ -65,9 +65,11 @@ pub fn State.request_rows(
   @requests
 }
 
-pub fn State.add_request(edit self, id: Str, row: Private<Request>) { @requests.insert(id, row) }
+pub fn State.add_request(edit self, id: Str, take row: Private<Request>) {
+  @requests.insert(id, row)
+}
 
-pub fn State.put_request(edit self, id: Str, row: Private<Request>) { @requests.put(id, row) }
+pub fn State.put_request(edit self, id: Str, take row: Private<Request>) { @requests.put(id, row) }
 
 pub fn State.request_ids_of(self, person_id: Str) -> List<Text> {
   claim every id: Text { result.has(id) == (@requests.row(id)?.owner == person_id) }
