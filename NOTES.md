@@ -1,32 +1,36 @@
 # Notes
 
 ## Open questions
-- **Should the warning about cover be everywhere that a manager comes across a request?** It's in the two places that say a request passes and let it be approved: the inbox's "To answer" tab and the request's own screen. "All requests", the wall chart and a manager's own "My leave", with its planner, don't have it.
+- **Should a warning about invitations name a newcomer who doesn't work on the days in question?** It doesn't, since they aren't cover on those days.
+- **Should the leave of someone who has left stop a closure from being removed?** It does, if it would take them over their allowance, since no balance may be negative. A manager can cancel that leave or raise the allowance first.
+- **Should leave be cancelable until its first working day?** It isn't. Requests keep their dates, so rule 6 goes by the first of those, even if that's now closed or a day that its owner doesn't work.
 
 ## Rules that must always hold
 
 ### Cover and cost
-1. Approving leave never takes a team below its minimum on any weekday, even from an old screen, or when two managers approve at once. Only people who still work here count as cover.
-2. Only weekdays cost leave, one day each, from the allowance of the year that they fall in.
+Someone's *working days* are the weekdays that they work, apart from closed ones.
+
+1. Approving leave never takes a team below its minimum on any of its owner's working days, even from an old screen, or when two managers approve at once. People count as cover only on their working days, and only while they still work here.
+2. Only working days cost leave, one day each, from the allowance of the year that they fall in. A balance is always the allowance less the working days in approved leave, in whatever order things were done.
 3. Nobody is charged twice for the same day.
-4. Nobody is given more leave than their allowance, and no allowance is cut below what's been approved.
-5. Canceling future leave returns exactly what it cost, to the years that it came from.
-6. The past stays as it was. Leave isn't approved once its first day has passed, or canceled once that day has come. A new time zone doesn't undo that.
+4. No balance is negative. Nobody is given more leave than their allowance, no allowance is cut below what's been approved, and no change to a closure or a week takes anyone over theirs.
+5. Canceling future leave returns exactly what it costs by then, to the years that it came from.
+6. The past stays as it was. Leave isn't approved once its first day has passed, or canceled once that day has come. A new time zone doesn't undo that. No change to a closure or a week alters the cost or the cover of a day that has passed.
 7. Someone is away on just the days of their approved requests.
-8. A manager approves the dates that they were shown. A request's dates can't change once it's been answered.
-9. No request that passes is shown to a manager without a warning if its cover rests on someone who hasn't accepted their invitation (but see the open question).
+8. A manager approves the dates that they were shown. A request's dates can't change once it's been answered, and no closure or week changes them.
+9. No request that passes is shown to a manager without a warning if its cover rests on someone who hasn't accepted their invitation. That's in the inbox's "To answer" tab and on the request's own screen, and nowhere else.
 
 ### Who may see and do what
 | | Sees | Does |
 |-|-|-|
 | A visitor | The sign-in form | Signs in, or resets their password |
-| An employee | Their own balance and requests. Their own teams, and who in them is away from this week on | Asks for leave, moves or withdraws a request that's waiting, and cancels their own future leave |
-| A manager | Everyone's balances, requests and days off, and every team | The same, and approves or declines requests, cancels anyone's future leave, sets up teams, invites people, and sets allowances and the time zone |
+| An employee | Their own balance, requests and week. Every closure. Their own teams, and who in them works or is away on each day from this week on | Asks for leave, moves or withdraws a request that's waiting, and cancels their own future leave |
+| A manager | Everyone's balances, requests, weeks and days off, and every team and closure | The same, and approves or declines requests, cancels anyone's future leave, sets up teams, invites people, adds and removes closures, and sets allowances, weeks and the time zone |
 
 10. A balance is visible only to its employee and to managers. So are a request and its notes.
-11. Nothing that an employee is told depends on a colleague's requests, apart from the approved days off that they may see.
+11. Nothing that an employee is told depends on a colleague's requests, apart from the approved days off that they may see. Nor does it depend on a colleague's week, apart from the days that a teammate works from this week on.
 12. An employee is never sent anyone else's email address.
-13. Only a manager approves or declines a request, or changes a team or an allowance.
+13. Only a manager approves or declines a request, or changes a team, an allowance, a closure or a week.
 14. Nobody asks for leave in someone else's name, or moves someone else's request.
 
 ## Other rules
@@ -34,20 +38,25 @@
 - Two people may share a name. So a manager is shown a person's email address, apart from their name, on each row of the inbox (on both of its tabs), on a request's own screen, and beside each person offered or chosen in the team picker.
 - Someone who has left is taken off their teams, and their waiting requests are declined. Neither is undone if they return.
 - A team is saved only with a name of its own, and a minimum from 1 up to its size.
-- A change to a team is saved even if it leaves approved leave short. The leave stands, and the manager is shown the days that are short.
+- A change to a team, a closure or a week is saved even if it leaves a team short. Approved leave stands, and the inbox and the Teams screen name each team's first five short stretches, and count the rest. A stretch runs on over a weekend, but not over a closed day.
+- A closure has a name of up to 60 characters, and lies between today and the end of next year. It has a weekday, and shares no day with another, not even a weekend. It can be removed until its first day has passed. No team needs cover on a closed day.
+- Everyone starts on Monday to Friday. A week has at least one weekday, and is set from a day between today and the end of next year. That replaces whatever was planned from that day on, so setting the week that's already in force drops those plans. If another manager has changed the person's week meanwhile, the first try is refused. Allowances don't change by themselves.
+- When a closure or a week changes, requests keep their dates, and their cost follows at once, even to nothing. A waiting request with no working day can't be approved. A change that would take anyone over their allowance is refused, naming each such person and year. Nobody is emailed about any of this.
+- A request holds all of its dates, even those that cost nothing, so its owner can't ask for others that overlap them.
+- The day picker and the charts show closures by name, and the days that someone doesn't work, and neither is drawn as leave. "Who would be left" looks at the owner's working days, and lists only those who'd be working.
+- A team's card says how many can be away on each weekday, by the weeks in force today. If that's the same all week, it says so once.
 - Someone who hasn't accepted their invitation counts as cover, even once it has expired, since some staff never sign in. The Teams screen marks them "Invited".
-- If a waiting request passes, but one of its owner's teams would be below its minimum on one of its weekdays without those people, managers are warned in the inbox and on the request's own screen. The warning names each such team, and its members who haven't accepted. The request can still be approved. Employees see neither the warning nor the mark.
+- If a waiting request passes, but one of its owner's teams would be below its minimum on one of its working days without those people, managers are warned in the inbox and on the request's own screen. The warning names each such team, and those of its members who haven't accepted and who work on such a day. The request can still be approved. Employees see neither the warning nor the mark.
 - Teammates see each other's days off by name, from this week on. They can add those up, so where all allowances are the same, that can give a balance away.
 - A manager may approve their own leave. The same checks apply, and the request shows who approved it.
 - An allowance is a number of whole days for this year, and another for each later year. Unused days don't carry over by themselves. The first manager starts with 25.
 - "Today" is the date in the workplace's time zone, which is UTC until a manager sets it. Once anyone has asked for leave, a zone can't be chosen while the date there is earlier than today. The refusal says when to try again, or if the zone is now 24 hours or more behind, to choose one in between first.
 - Leave is in whole days, from today to the end of next year.
-- For now, a public holiday costs a day like any other weekday, and teams need their minimum on it.
 - For now, leave that has begun can't be cut short.
 - A request that waits holds no cover and costs nothing, but its owner can't ask for the same days again. It expires if its first day passes unanswered.
 - Each person can make or move requests 600 times in 24 hours. A move shows in the request's history.
 - Dates that would leave a team short can still be asked for, on purpose, and can be approved once there's cover. Dates over the allowance can't be asked for.
-- A weekend at either end of a request is dropped.
-- Up to three other dates are suggested, each with as many weekdays: the nearest earlier, the nearest later, and the nearest that start on the same day of the week. Dates that have passed, are too far off or are just a weekend get the reason and no suggestions, and an expired request gets none either.
+- Days that aren't working days are dropped from either end of the dates asked for. Dates with no working day are refused, and a weekend alone has a sentence of its own.
+- Up to three other dates are suggested, each with as many working days, and beginning and ending on one: the nearest earlier, the nearest later, and the nearest that start on the same day of the week. Dates that have passed, are too far off or have no working day get the reason and no suggestions, and an expired request gets none either.
 - A manager is warned of the other requests that an approval would take the cover from. The inbox names the first three, and the request's own screen names them all.
 - Managers are emailed when someone asks for, moves or cancels leave, and that person is emailed when a manager approves, declines or cancels it. The mail has no notes or balances, and is dropped if its reader may no longer see the request when it can be sent.
