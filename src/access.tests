@@ -121,6 +121,7 @@ test "a teammate can't tell when leave began, if that was before this week" with
 // Tries each call that can be aimed at this person or at their request, and some of a manager's.
 fn pry(outsider: TestClient, person_id: Str, terms: Terms) {
   _ = outsider.post_call(Server.review.show(terms.id))
+  _ = outsider.post_call(Server.review.show_to_manager(terms.id))
   _ = outsider.post_call(allow(person_id, 0))
   _ = outsider.post_call(Server.workplace.set_time_zone(Edit.of("UTC", "Asia/Tokyo")))
   for call in [
@@ -211,7 +212,7 @@ fn set_up_users(name: Str) -> Customer {
     staff: [copy manager],  // They may see every user's data.
     staff_only: [
       "/_calls/balances/*", "/_calls/decisions/approve", "/_calls/decisions/decline",
-      "/_calls/inbox/*", "/_calls/people/*", "/_calls/teams/*", "/_calls/workplace/*",
+      "/_calls/inbox/*", "/_calls/people/*", "/_calls/review/show_to_manager", "/_calls/teams/*", "/_calls/workplace/*",
     ],
     refused: [(signed_out, "/_calls/account/me")],
     leavers: [(leaver.client, manager.new_call(Server.people.set_has_left(leaver.id, true)))],

@@ -81,7 +81,7 @@ test "whatever someone is called, a manager acts on the person whose address the
     tab = manager.open_tab("/requests")
     expect tab.texts(css(".inbox .email")) == ["cy@example.com", "bo@example.com"]
     tab.click(css(".inbox li:first-child button"))
-    expect cy.client.send(Server.review.show(cys.id)).summary.stage is :approved
+    expect cy.client.send(Server.review.show(cys.id))?.summary.stage == :approved
 
     tab.click("All requests")
     tab.click(css("tbody .email", text: "cy@example.com"))

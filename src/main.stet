@@ -73,14 +73,13 @@ claim never uses access.days_off except [
   planner.try_dates,
   requests.ask,
   requests.move_to,
-  review.describe,
+  review.show,
+  review.show_to_manager,
   summaries.mine,
 ]
 
-claim never uses review.describe except [review.show]
-
-// List an export here only if it takes `Staff`, or its proof in privacy.stet changes the accounts.
-claim never uses directory.load except [inbox.record, inbox.waiting, review.show, teams.overview]
+// This has everyone's address, so list an export here only if it takes `Staff`.
+claim never uses directory.load except [inbox.record, inbox.waiting, review.show_to_manager, teams.overview]
 
 claim never uses state.State.all_leave_changes except [state.State.rules, state.State.invariants]
 claim never uses state.State.people_with_leave except [state.State.invariants]

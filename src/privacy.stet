@@ -12,7 +12,6 @@ import ./access
 import ./account
 import ./chart
 import ./decisions
-import ./directory { Directory }
 import ./leave { Allowance, Leave }
 import ./planner
 import ./request { Note, Request }
@@ -164,14 +163,11 @@ pub fn hidden_from_mine(user: User, now: Now, db: State, secret: Secret) -> Proo
   agree(db, other, rows => summaries.mine(user, now, rows))
 }
 
-// This changes everyone's accounts too.
 pub fn hidden_from_show(
   user: User,
   now: Now,
   db: State,
   secret: Secret,
-  people: Directory,
-  other_people: Directory,
   id: Text,
 ) -> ProofOnly<Bool> fails nothing {
   claim result
@@ -192,11 +188,11 @@ pub fn hidden_from_show(
       review.rivals(db, user, opened, today),
       review.rivals(other, user, opened, today),
     )
+    same_review = agree(db, other, rows => review.describe(rows, user, now, id))
+    prove same_review
   }
 
-  first = outcome(() => review.describe(db, people, user, now, id))
-  second = outcome(() => review.describe(other, other_people, user, now, id))
-  proof_only(identical(first, second))
+  agree(db, other, rows => review.show(user, now, rows, id))
 }
 
 // ## Mutations

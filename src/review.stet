@@ -1,6 +1,6 @@
 // All that's known about one request, for the person who asked and for whoever decides.
 import time { Date }
-import server/backend { Now, Request, User }
+import server/backend { Now, Request, Staff, User }
 import ../share/periods { Period }
 import ./access { Opened }
 import ./chart { Chart }
@@ -37,17 +37,38 @@ pub data Review {
   reliances: List<Reliance> = [],
 }
 
-// Put no more in here, since privacy.stet's proof is about `describe`.
-export query show(user: User, now: Now, call: Request, id: Text) -> Review {
-  people = directory.load()
-  database.read(call, db => describe(db, people, user, now, id))
+// A manager gets none, and calls `show_to_manager`. That has to load the accounts, and privacy.stet
+// couldn't follow this call if it did.
+export query show(user: User, now: Now, db: State, id: Text) -> Review? {
+  claim if succeeds { (result is none) == (user.role >= Role.manager.rank()) }
+
+  _ = access.any_request(db, user, id)
+  if access.is_manager(user) { none } else { describe(db, user, now, id) }
 }
 
-pub fn describe(db: State, people: Directory, user: User, now: Moment, id: Str) -> Review {
-  claim if succeeds and user.role >= Role.manager.rank() {
+export query show_to_manager(staff: Staff, now: Now, call: Request, id: Text) -> Review {
+  people = directory.load()
+  database.read(call, db => describe_to_manager(db, people, User.of_staff(staff), now, id))
+}
+
+fn describe_to_manager(db: State, people: Directory, user: User, now: Moment, id: Str) -> Review {
+  claim if succeeds {
     warnings.are_right(db, people, result.summary, result.reliances)
   }
 
+  (today, opened) = (db.today(now), access.any_request(db, user, id))
+  var review = describe(db, user, now, id)
+  review.email = people.email_of(opened.owner)
+  if review.summary.stage is :waiting and review.summary.problems.is_empty() {
+    teams = access.rosters_of(db, user, opened.owner, today)
+    review.reliances = cover.reliances(teams, people, opened.owner, opened.request.period)
+    proof warnings.name_each_team(db, people, user, today, opened.owner, opened.request.period)
+  }
+
+  review
+}
+
+pub fn describe(db: State, user: User, now: Moment, id: Str) -> Review {
   today = db.today(now)
   opened = access.any_request(db, user, id)
   saved = opened.request
@@ -64,8 +85,6 @@ pub fn describe(db: State, people: Directory, user: User, now: Moment, id: Str) 
     may_cancel: saved.is_future_leave(today),
   }
 
-  if access.is_manager(user) { review.email = people.email_of(opened.owner) }
-
   if saved.is_open(today) or saved.is_future_leave(today) {
     review.chart = chart.around(db, user, opened, today)
   }
@@ -73,13 +92,7 @@ pub fn describe(db: State, people: Directory, user: User, now: Moment, id: Str) 
   if saved.is_open(today) {
     applicant = access.applicant(db, user, opened.owner, today, apart_from: id)
     review.verdict = planner.verdict(applicant, saved.period)
-    if review.summary.problems.is_empty() {
-      review.rivals = rivals(db, user, opened, today)
-      if access.is_manager(user) {
-        review.reliances = cover.reliances(applicant.teams, people, opened.owner, saved.period)
-        proof warnings.name_each_team(db, people, user, today, opened.owner, saved.period)
-      }
-    }
+    if review.summary.problems.is_empty() { review.rivals = rivals(db, user, opened, today) }
   }
 
   review

@@ -64,7 +64,7 @@ test "Approve on an old screen is refused, and names the team" with test_tabs {
       () => tab.texts(css("[role=alert]"))
         .any(it => it.contains("Front desk would be short on Mar 12.")),
     )
-    expect manager.send(Server.review.show(anns.id)).summary.stage is :waiting
+    expect manager.send(Server.review.show_to_manager(anns.id)).summary.stage is :waiting
   })
 }
 
@@ -123,6 +123,22 @@ test "a teammate can't open someone else's request" with test_tabs {
   })
 }
 
+test "a manager is shown nothing of a request until its warnings have come too" with test_tabs {
+  play(() => {
+    Office { manager, ann, .. } = office()
+    anns = asks(ann, march(8, 12))
+    expect ann.client.send(Server.review.show_to_manager(anns.id)) fails e and e.kind is :forbidden
+
+    tab = manager.open_tab("/requests/unknown")
+    expect tab.is_visible("There's no such request.")
+    tab.click("Requests 1")
+    tab.set_network(:late_request(2s), only: "/_calls/review/show_to_manager")
+    tab.click("Review Ann, Mar 8–12, 2027")
+    expect tab.address() == "/requests/{anns.id}" and tab.count(css(".verdict")) == 0
+    expect becomes_true(10s, () => tab.is_visible("Approve"))
+  })
+}
+
 test "a long request's chart has all of its weeks, and its thinnest day is one of its own"
     with test_tabs {
   play(() => {
@@ -142,7 +158,7 @@ test "a request isn't a rival if it has no cover anyway, or if the team can spar
     _ = add_team(manager, "Key holders", 2, [ann.id, bo.id, cy.id, di.id])
     _ = books(manager, ann, march(12, 12))
     _ = (asks(cy, march(9, 12), despite_cover: true), asks(di, march(8, 9)))
-    expect manager.send(Server.review.show(asks(bo, march(8, 9)).id)).rivals == []
+    expect manager.send(Server.review.show_to_manager(asks(bo, march(8, 9)).id)).rivals == []
   })
 }
 
@@ -168,7 +184,7 @@ test "the rivals are the requests that approval takes the cover from" (
       terms = asked[(first + turn) % 4]
       passing = manager.send(Server.inbox.waiting()).filter(it => it.summary.problems.is_empty())
       item = passing.first_where(it => it.summary.id == terms.id) else continue
-      expect manager.send(Server.review.show(terms.id)).rivals == item.rivals
+      expect manager.send(Server.review.show_to_manager(terms.id)).rivals == item.rivals
 
       manager.send(approval(terms))
       ruled_out = manager.send(Server.inbox.waiting())

@@ -104,7 +104,7 @@ def fill_and_time():
         (manager, "inbox/record", {"year": None}),
         (manager, "people/list", {}),
         (manager, "chart/weeks", {"start": None}),
-        (manager, "review/show", {"id": asked[0]["id"]}),
+        (manager, "review/show_to_manager", {"id": asked[0]["id"]}),
         (clients[0], "planner/try_dates", {"dates": fortnight}),
         (clients[0], "planner/marked_days", {"shown": fortnight}),
         (clients[-1], "summaries/mine", {}),
@@ -120,7 +120,7 @@ def fill_and_time():
     assert all(len(item["reliances"][0]["names"]) == NEWCOMERS for item in warned)
     time_queries([
         (manager, "inbox/waiting", {}),
-        (manager, "review/show", {"id": warned[0]["summary"]["id"]}),
+        (manager, "review/show_to_manager", {"id": warned[0]["summary"]["id"]}),
         (manager, "teams/overview", {}),
     ])
 

@@ -4,15 +4,31 @@ import ../../share/periods { Period }
 import ../../share/wording
 import ../../src/chart { Chart }
 import ../../src/request { Status }
-import ../../src/review { Event }
+import ../../src/review { Event, Review }
 import ./layout { Shell }
 import ./request_actions { RequestActions }
 import ./request_parts { DateTile, RelianceWarnings, RivalWarning, StageBadge }
 import ./wall_chart { WallChart, present_on }
 
 view RequestScreen(id: Text) at "/requests/{id}" in Shell {
-  live shown = await Server.review.show(id)
-  live summary = @shown.summary
+  live own = await Server.review.show(id)
+
+  if @own is some(shown) { <Details shown={shown}/> } else { <ManagersDetails id={id}/> }
+}
+
+// The verdict and its warnings come in one reply, so neither is drawn without the other.
+view ManagersDetails(id: Text) {
+  live latest = Server.review.show_to_manager(id)
+
+  if @latest is some(shown) {
+    <Details shown={shown}/>
+  } else if @latest.failure is some(error) {
+    <div class="empty"><h1>{error.message}</h1></div>
+  }
+}
+
+view Details(shown: Review) {
+  live summary = shown.summary
   live period = @summary.terms.period
 
   <title>"{@summary.name}, {wording.period(@period)}"</title>
@@ -21,18 +37,18 @@ view RequestScreen(id: Text) at "/requests/{id}" in Shell {
     <hgroup>
       <h1>{wording.period(@period)}</h1>
       <p>"{@summary.name} · {wording.weekdays(@period)} · {wording.days(@summary.cost)}"</p>
-      if @shown.email is some(email) { <p class="email">{email}</p> }
+      if shown.email is some(email) { <p class="email">{email}</p> }
     </hgroup>
     <StageBadge stage={@summary.stage}/>
   </div>
   <div class="card stack">
-    <History events={@shown.history}/>
-    <RequestActions shown={@shown}>
-      <RelianceWarnings reliances={@shown.reliances}/>
-      for rival in @shown.rivals { <RivalWarning rival={rival}/> }
+    <History events={shown.history}/>
+    <RequestActions shown={shown}>
+      <RelianceWarnings reliances={shown.reliances}/>
+      for rival in shown.rivals { <RivalWarning rival={rival}/> }
     </RequestActions>
   </div>
-  if @shown.chart is some(drawn) {
+  if shown.chart is some(drawn) {
     <div class="stack left">
       <h2>
         if @summary.stage is :waiting { "Who would be left" } else { "Who will be left" }
