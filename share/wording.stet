@@ -1,6 +1,7 @@
 // How dates and counts are written. The server's refusals and the page use the same words.
 import time { Date }
 import ./periods { Period }
+import ./weeks { Week }
 
 pub const weekday_names: [Str; 7] = ["Mon", "Tue", "Wed", "Thu", "Fri", "Sat", "Sun"]
 
@@ -10,6 +11,18 @@ pub fn weekdays(dates: Period) -> Text {
   if dates.first == dates.last { return weekday(dates.first) }
   "{weekday(dates.first)} to {weekday(dates.last)}"
 }
+
+// Takes weekdays' numbers in order, and gives "Mon to Wed" or "Mon, Tue and Fri".
+pub fn days_of_week(numbers: [Int]) -> Text {
+  names = numbers.map(number => Text(weekday_names[number - 1]))
+  if numbers.size > 2 and numbers[numbers.size - 1] - numbers[0] == numbers.size - 1 {
+    return "{names[0]} to {names[names.size - 1]}"
+  }
+
+  list(names)
+}
+
+pub fn week(worked: Week) -> Text { days_of_week(weeks.weekdays.filter(it => worked.has(it))) }
 
 pub fn month(date: Date) -> Text { time.month_names[date.month - 1].first_bytes(3) }
 

@@ -1,4 +1,5 @@
 import ./periods { march, new_year, on }
+import ./weeks { week_of }
 
 expect day(on(3, 7)) == "Sun, Mar 7"
 
@@ -10,3 +11,8 @@ test "a period repeats neither its month nor its year" {
 }
 
 expect list([]) == "" and list(["Ann"]) == "Ann" and list(["Ann", "Bo", "Cy"]) == "Ann, Bo and Cy"
+
+test "a week names its days, or the ends of a run of three or more" {
+  expect ["12345", "234", "45", "125", "3"].map(days => week(week_of(days)))
+    == ["Mon to Fri", "Tue to Thu", "Thu and Fri", "Mon, Tue and Fri", "Wed"]
+}

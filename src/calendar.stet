@@ -1,0 +1,51 @@
+// Someone's working days, which are the weekdays that they work, apart from closed ones. Only those
+// cost them leave.
+import time { Date }
+import ../share/periods { Period }
+import ../share/weeks { Schedule }
+
+pub type ClosureName = Text
+  where not it.is_blank() and it.char_count() <= 60, "Enter a name of up to 60 characters."
+
+// Days on which the workplace is shut.
+pub data Closure { name: ClosureName, period: Period }
+
+pub data Calendar { closures: List<Closure> = [], schedule: Schedule = Schedule {} }
+
+pub fn is_closed(closures: [Closure], day: Date) -> Bool {
+  claim result == any closure in closures { closure.period.first <= day <= closure.period.last }
+
+  closures.any(closure => closure.period.has(day))
+}
+
+pub fn Calendar.is_working(self, day: Date) -> Bool {
+  @schedule.works_on(day) and not is_closed(@closures, day)
+}
+
+pub fn Calendar.working_days(self, period: Period) -> List<Date> {
+  claim every day: Date { result.has(day) == (period.has(day) and @is_working(day)) }
+
+  period.first.through(period.last).filter(day => @is_working(day))
+}
+
+pub fn Calendar.cost(self, period: Period) -> Int { @working_days(period).size }
+
+// Leave that runs over New Year is paid for from both years' allowances.
+pub fn Calendar.cost_in(self, period: Period, year: Int) -> Int {
+  claim result == @working_days(period).count(day => day.year == year)
+  claim result == 0 or period.years().has(year)
+
+  period.first.through(period.last).count(day => day.year == year and @is_working(day))
+}
+
+// Drops the days at either end that aren't working days. Returns none if nothing is left.
+pub fn Calendar.trimmed(self, period: Period) -> Period? {
+  claim every day: Date {
+    if @is_working(day) { period.has(day) == (result is some(kept) and kept.has(day)) }
+  }
+
+  claim if result is some(kept) { @is_working(kept.first) and @is_working(kept.last) }
+
+  days = @working_days(period)
+  Period.between(try days.first(), try days.last())
+}
