@@ -1,4 +1,4 @@
-// Runs of days, and what they cost.
+// Runs of days.
 import time { Date }
 
 // Both ends are included.
@@ -57,51 +57,11 @@ pub fn Period.years(self) -> List<Int> {
   years
 }
 
-pub fn Period.cost(self) -> Int { @weekdays().size }
-
-pub proof fn weekdays_are_in_order(period: Period) {
-  claim every i, a in period.weekdays() {
-    every j, b in period.weekdays() { (i < j) == (a < b) }
-  }
-}
-
-// What the dates from one of a period's weekdays to another cost.
-pub proof fn cost_of_part(whole: Period, part: Period, i: Int, j: Int) {
-  require 0 <= i < whole.weekdays().size and 0 <= j < whole.weekdays().size
-  require part.first == whole.weekdays()[i] and part.last == whole.weekdays()[j]
-  claim i <= j and part.cost() == j - i + 1
-  claim every k in i..=j { part.weekdays().has(whole.weekdays()[k]) }
-
-  weekdays_are_in_order(whole)
-  weekdays_are_in_order(part)
-  same_members_sorted(part.weekdays(), whole.weekdays()[i..j + 1], (a, b) => a < b)
-}
-
-// Leave that runs over New Year is paid for from both years' allowances.
-pub fn Period.cost_in(self, year: Int) -> Int {
-  claim result == @first.through(@last).count(day => day.year == year and time.weekday_of(day) <= 5)
-  claim result == 0 or @years().has(year)
-
-  @first.through(@last).count(day => day.year == year and is_weekday(day))
-}
-
-// Drops a weekend at either end. Returns none if nothing is left.
-pub fn Period.trimmed(self) -> Period? {
-  claim every day: Date {
-    if is_weekday(day) { @has(day) == (result is some(kept) and kept.has(day)) }
-  }
-
-  claim if result is some(kept) { is_weekday(kept.first) and is_weekday(kept.last) }
-
-  days = @weekdays()
-  Period.between(try days.first(), try days.last())
-}
-
 // Takes weekdays in order, and joins those that have no other weekday between them.
 pub fn runs(days: [Date]) -> List<Period> {
   var joined = List<Period>()
   for day in days {
-    if joined.last() is some(run) and Period.between(run.last, day).cost() == 2 {
+    if joined.last() is some(run) and Period.between(run.last, day).weekdays().size == 2 {
       joined[joined.size - 1] = Period.between(run.first, day)
     } else {
       joined.push(Period.between(day, day))

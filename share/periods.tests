@@ -8,27 +8,7 @@ pub fn on(month: Int, day: Int, year: Int = 2027) -> Date {
 // From a Thursday to a Wednesday, with two weekdays in 2027 and three in 2028.
 pub const new_year = Period { first: on(12, 30), last: on(1, 5, 2028) }
 
-test "only weekdays cost leave" {
-  expect march(8, 8).cost() == 1
-  expect march(6, 7).cost() == 0
-  expect march(5, 8).cost() == 2
-  expect march(1, 31).cost() == 23
-}
-
-test "any seven days in a row cost five" (start: u16) {
-  first = Date.from_day_number(Int(start))
-  expect Period { first, last: Date.from_day_number(Int(start) + 6) }.cost() == 5
-}
-
-test "each day is charged to its own year" {
-  expect new_year.years() == [2027, 2028]
-  expect [2026, 2027, 2028].map(year => new_year.cost_in(year)) == [0, 2, 3]
-}
-
-test "a weekend at either end is trimmed off" {
-  expect march(6, 21).trimmed() == march(8, 19)
-  expect march(6, 7).trimmed() is none
-}
+expect new_year.years() == [2027, 2028]
 
 test "periods overlap if they share even one day" {
   expect march(8, 10).overlaps(each(march(10, 12), march(1, 8), march(9, 9), march(1, 31)))

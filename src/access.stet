@@ -6,6 +6,8 @@ import server/backend { User }
 import server/members
 import server/private_rows { Private }
 import ../share/periods { Period }
+import ../share/weeks { Schedule }
+import ./calendar { Calendar }
 import ./checks { Applicant }
 import ./cover { Member, Roster }
 import ./leave { Allowance, Leave }
@@ -37,6 +39,14 @@ pub fn all_leave(db: State, user: User, person_id: Str) -> Leave {
 
   if person_id != user.id and not is_manager(user) { fail calls.not_found() }
   db.leave_of(person_id)
+}
+
+// All of someone's working days, even those of earlier weeks.
+pub fn whole_calendar(db: State, user: User, person_id: Str) -> Calendar {
+  claim succeeds == (person_id == user.id or user.role >= Role.manager.rank())
+
+  if person_id != user.id and not is_manager(user) { fail calls.not_found() }
+  db.calendar_of(person_id)
 }
 
 // A request that the user may see.
@@ -108,6 +118,7 @@ pub fn standing(db: State, user: User, person_id: Str, today: Date) -> Applicant
     today,
     allowance: allowance(db, user, person_id),
     approved: all_leave(db, user, person_id),
+    calendar: whole_calendar(db, user, person_id),
     teams: rosters_of(db, user, person_id, today),
   }
 }
@@ -151,8 +162,31 @@ pub fn days_off(db: State, user: User, person_id: Str, today: Date) -> Leave {
   if is_manager(user) { all } else { all.since(today.monday()) }
 }
 
-fn member(db: State, user: User, id: Str, today: Date) -> Member {
-  Member { id, name: db.name_of(id), away: days_off(db, user, id, today) }
+// The part of someone's weeks that the user may see.
+pub fn weeks_worked(db: State, user: User, person_id: Str, today: Date) -> Schedule {
+  claim every day: Date {
+    if user.role < Role.manager.rank() and day < today.monday() {
+      result.week_on(day) == result.week_on(today.monday())
+    }
+  }
+
+  claim every day: Date {
+    if day >= today {
+      result.works_on(day) == db.schedule_of(person_id).works_on(day)
+    }
+  }
+
+  all = db.schedule_of(person_id)
+  if is_manager(user) { all } else { all.since(today.monday()) }
+}
+
+pub fn member(db: State, user: User, id: Str, today: Date) -> Member {
+  Member {
+    id,
+    name: db.name_of(id),
+    away: days_off(db, user, id, today),
+    schedule: weeks_worked(db, user, id, today),
+  }
 }
 
 pub fn roster(db: State, user: User, team: Team, today: Date) -> Roster {

@@ -4,6 +4,7 @@ import server/backend { Staff, Tx, User }
 import server/private_rows { Private }
 import ../share/wording
 import ./access
+import ./calendar { Calendar }
 import ./leave { Allowance, Days, Leave }
 import ./state { State }
 
@@ -12,13 +13,18 @@ pub data Balance { year: Int, allowance: Days, approved: Int, left: Int }
 // An allowance as a manager's form has it. `year` is the current one.
 pub data Grant { year: Int, days: Days, later_days: Days }
 
-pub fn Balance.new(allowance: Allowance, leave: Leave, year: Int) -> Balance {
-  (days, approved) = (allowance.days_in(year), leave.cost_in(year))
+pub fn Balance.new(allowance: Allowance, leave: Leave, calendar: Calendar, year: Int) -> Balance {
+  (days, approved) = (allowance.days_in(year), leave.cost_in(calendar, year))
   Balance { year, allowance: days, approved, left: days - approved }
 }
 
 pub fn balance(db: State, user: User, person_id: Str, year: Int) -> Balance {
-  Balance(access.allowance(db, user, person_id), access.all_leave(db, user, person_id), year)
+  Balance(
+    access.allowance(db, user, person_id),
+    access.all_leave(db, user, person_id),
+    access.whole_calendar(db, user, person_id),
+    year,
+  )
 }
 
 export mutation set_allowance(
@@ -32,13 +38,20 @@ export mutation set_allowance(
   saved = access.allowance(db, user, id)
   current = Grant { year, days: saved.days_in(year), later_days: saved.days_in(year + 1) }
   Grant { days, later_days, .. } = change.over(current)
-  save_allowance(edit db, id, Allowance { year, days, later_days }, access.all_leave(db, user, id))
+  (approved, calendar) = (access.all_leave(db, user, id), access.whole_calendar(db, user, id))
+  save_allowance(edit db, id, Allowance { year, days, later_days }, approved, calendar)
   Grant { year, days, later_days }
 }
 
-pub fn save_allowance(edit db: State, person_id: Str, allowance: Allowance, approved: Leave) {
-  if approved.overdrawn_year(allowance) is some(year) {
-    cost = wording.days(approved.cost_in(year))
+pub fn save_allowance(
+  edit db: State,
+  person_id: Str,
+  allowance: Allowance,
+  approved: Leave,
+  calendar: Calendar,
+) {
+  if approved.overdrawn_year(calendar, allowance) is some(year) {
+    cost = wording.days(approved.cost_in(calendar, year))
     fail calls.invalid("They already have {cost} approved in {year}, so allow at least that many.")
   }
 

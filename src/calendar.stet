@@ -49,3 +49,28 @@ pub fn Calendar.trimmed(self, period: Period) -> Period? {
   days = @working_days(period)
   Period.between(try days.first(), try days.last())
 }
+
+pub proof fn working_days_are_in_order(calendar: Calendar, period: Period) {
+  claim every i, a in calendar.working_days(period) {
+    every j, b in calendar.working_days(period) { (i < j) == (a < b) }
+  }
+}
+
+// What the dates from one of a period's working days to another cost.
+pub proof fn cost_of_part(calendar: Calendar, whole: Period, part: Period, i: Int, j: Int) {
+  require 0 <= i < calendar.cost(whole) and 0 <= j < calendar.cost(whole)
+  require part.first == calendar.working_days(whole)[i]
+  require part.last == calendar.working_days(whole)[j]
+  claim i <= j and calendar.cost(part) == j - i + 1
+  claim every k in i..=j {
+    calendar.working_days(part).has(calendar.working_days(whole)[k])
+  }
+
+  working_days_are_in_order(calendar, whole)
+  working_days_are_in_order(calendar, part)
+  same_members_sorted(
+    calendar.working_days(part),
+    calendar.working_days(whole)[i..j + 1],
+    (a, b) => a < b,
+  )
+}

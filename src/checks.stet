@@ -4,6 +4,7 @@ import calls
 import time { Date }
 import ../share/periods { Period }
 import ../share/wording
+import ./calendar { Calendar }
 import ./cover { Roster, Shortfall }
 import ./leave { Allowance, Leave }
 
@@ -13,6 +14,7 @@ pub data Applicant {
   today: Date,
   allowance: Allowance,
   approved: Leave,
+  calendar: Calendar,
   teams: List<Roster>,
   waiting: List<Period> = [],
 }
@@ -24,24 +26,26 @@ pub type Problem =
   | in_the_past
   | too_far_ahead(last_year: Int)
   | no_weekdays
+  | no_working_day
   | already_off(Period)
   | already_asked(Period)
   | over_allowance(Charge)
   | short(Shortfall)
 
 pub fn problems(applicant: Applicant, period: Period) -> List<Problem> {
-  if date_problem(applicant.today, period) is some(problem) { return [problem] }
-  short = cover.shortfalls(applicant.teams, applicant.id, period)
+  if date_problem(applicant, period) is some(problem) { return [problem] }
+  short = cover.shortfalls(applicant.teams, applicant.id, applicant.calendar.working_days(period))
     .map(shortfall => Problem.short(shortfall))
   own_problems(applicant, period) + short
 }
 
 // This comes before any other check, since the rest go through the days one by one.
-pub fn date_problem(today: Date, period: Period) -> Problem? {
-  if period.first < today { return :in_the_past }
-  last_day = periods.plannable(today).last
+pub fn date_problem(applicant: Applicant, period: Period) -> Problem? {
+  if period.first < applicant.today { return :in_the_past }
+  last_day = periods.plannable(applicant.today).last
   if period.last > last_day { return :too_far_ahead(last_day.year) }
-  if period.cost() == 0 { return :no_weekdays }
+  if period.weekdays().is_empty() { return :no_weekdays }
+  if applicant.calendar.cost(period) == 0 { return :no_working_day }
   none
 }
 
@@ -50,7 +54,8 @@ pub fn own_problems(applicant: Applicant, period: Period) -> List<Problem> {
   spec is_new = every other in applicant.approved.periods { not other.overlaps(period) }
   spec is_unasked = every other in applicant.waiting { not other.overlaps(period) }
   spec fits = every year in period.years() {
-    applicant.approved.cost_in(year) + period.cost_in(year) <= applicant.allowance.days_in(year)
+    applicant.approved.cost_in(applicant.calendar, year) + applicant.calendar.cost_in(period, year)
+      <= applicant.allowance.days_in(year)
   }
 
   claim result.is_empty() == (is_new and is_unasked and fits)
@@ -71,8 +76,8 @@ pub fn own_problems(applicant: Applicant, period: Period) -> List<Problem> {
 pub fn charges(applicant: Applicant, period: Period) -> List<Charge> {
   period.years().map(year => Charge {
     year,
-    cost: period.cost_in(year),
-    left: applicant.allowance.days_in(year) - applicant.approved.cost_in(year),
+    cost: applicant.calendar.cost_in(period, year),
+    left: applicant.allowance.days_in(year) - applicant.approved.cost_in(applicant.calendar, year),
   })
 }
 
@@ -88,6 +93,7 @@ pub fn Problem.sentence(self) -> Text {
     :in_the_past => "The first day has already passed."
     :too_far_ahead(year) => "Leave can be planned up to the end of {year}."
     :no_weekdays => "That's a weekend, which needs no leave."
+    :no_working_day => "There's no working day in those dates, so they need no leave."
     :already_off(other) => "That overlaps the leave approved for {wording.period(other)}."
     :already_asked(other) => "That overlaps the request for {wording.period(other)}."
     :over_allowance(Charge { year, cost, left }) =>

@@ -1,6 +1,8 @@
 import server/backend
 import ../share/periods { march, new_year, on }
+import ../share/weeks { schedule_of }
 import ./access
+import ./calendar { Closure }
 import ./state { State, Team }
 
 // Ann is at the front desk and a first aider. She has nothing to do with the lab.
@@ -23,6 +25,7 @@ pub fn applying(db: State, id: Str, days: Int, later_days: Int = 25) -> Applican
     today,
     allowance: Allowance { year: 2027, days, later_days },
     approved: db.leave_of(id),
+    calendar: db.calendar_of(id),
     teams: access.rosters_of(db, user, id, today),
   }
 }
@@ -78,4 +81,26 @@ test "a team that's short already is described by its worst day" {
   db.set_leave("cy", Leave { periods: [march(11, 11)] })
   expect problems(applying(db, "ann", 20), march(10, 12)).map(problem => problem.sentence())
     == ["Front desk would be short on Mar 10–12. It needs 2, and would be down to 0."]
+}
+
+test "a closed day costs nothing and needs no cover, and dates with no working day are refused" {
+  var db = clinic()
+  db.closures.put("1", Closure { name: "Refit", period: march(11, 15) })
+  ann = applying(db, "ann", 6)
+  expect objections(march(10, 17), ann) == [
+    "Front desk would be short on Mar 10. It needs 2, and would be down to 1.",
+    "First aiders would be short on Mar 16. It needs 1, and would be down to 0.",
+  ]
+  expect objections(march(12, 15), ann)
+    == ["There's no working day in those dates, so they need no leave."]
+  expect objections(march(13, 14), ann) == ["That's a weekend, which needs no leave."]
+}
+
+test "people are cover only on their working days, and are checked only on those" {
+  var db = clinic()
+  db.set_schedule("cy", schedule_of([(22, "123")]))
+  expect objections(march(17, 25), applying(db, "ann", 20))
+    == ["Front desk would be short on Mar 25. It needs 2, and would be down to 1."]
+  db.set_schedule("ann", schedule_of([(22, "123")]))
+  expect objections(march(17, 25), applying(db, "ann", 9)) == []
 }

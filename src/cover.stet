@@ -1,76 +1,83 @@
-// Who is left in a team on a given day.
+// Who is left in a team on a given day. The `days` that these functions take are the working days
+// of the person who would be away, so none of them is closed.
 import time { Date }
 import ../share/periods { Period }
+import ../share/weeks { Schedule }
 import ./directory { Directory }
 import ./leave { Leave }
 
-// `away` has only the days off that the user may see.
-pub data Member { id: Text, name: Text, away: Leave }
+// `away` and `schedule` have only what the user may see.
+pub data Member { id: Text, name: Text, away: Leave, schedule: Schedule }
 
-// A team, with its members' days off.
+pub fn Member.is_present(self, day: Date) -> Bool { @schedule.works_on(day) and not @away.has(day) }
+
+// A team, with its members' weeks and days off.
 pub data Roster { name: Text, minimum: Int, members: List<Member> }
 
 // `days` are those on which the team is below its minimum, and `fewest` are present on the worst.
 pub data Shortfall { team: Text, minimum: Int, days: List<Date>, fewest: Int }
 
 pub fn is_short(team: Roster, day: Date) -> Bool {
-  team.members.count(member => not member.away.has(day)) < team.minimum
+  team.members.count(member => member.is_present(day)) < team.minimum
 }
 
 // How many of the team are present, not counting this person.
 fn present_without(team: Roster, day: Date, person_id: Str) -> Int {
-  team.members.count(member => member.id != person_id and not member.away.has(day))
+  team.members.count(member => member.id != person_id and member.is_present(day))
 }
 
 pub fn can_spare(team: Roster, day: Date, person_id: Str) -> Bool {
   present_without(team, day, person_id) >= team.minimum
 }
 
-// The days on which a team could spare none of its other members.
-pub data TightSpot { member_ids: Set<Text>, days: List<Date> }
+// The days on which a team could spare none of its other members, and their weeks by id.
+pub data TightSpot { schedules: Map<Text, Schedule>, days: List<Date> }
 
 pub fn TightSpot.needs(self, person_id: Str, period: Period) -> Bool {
-  @days.any(day => period.has(day)) and @member_ids.has(person_id)
+  @days.any(day => period.has(day))
+    and @schedules.get(person_id) is some(schedule)
+    and @days.any(day => period.has(day) and schedule.works_on(day))
 }
 
 // Where this person's teams would have nobody else to spare if they were away.
-pub fn tight_spots(teams: [Roster], person_id: Str, period: Period) -> List<TightSpot> {
+pub fn tight_spots(teams: [Roster], person_id: Str, days: [Date]) -> List<TightSpot> {
   teams.filter_map(team => {
-    days = period.weekdays().filter(day => present_without(team, day, person_id) <= team.minimum)
-    if days.is_empty() { return none }
-    some(TightSpot { member_ids: Set.of(team.members.map(member => member.id)), days })
+    tight = days.filter(day => present_without(team, day, person_id) <= team.minimum)
+    if tight.is_empty() { return none }
+    some(TightSpot { schedules: Map.of(team.members, it => (it.id, it.schedule)), days: tight })
   })
 }
 
 // Those of this person's teams that would fall short if they were away.
-pub fn shortfalls(teams: [Roster], person_id: Str, period: Period) -> List<Shortfall> {
+pub fn shortfalls(teams: [Roster], person_id: Str, days: [Date]) -> List<Shortfall> {
   claim result.is_empty() == every team in teams {
-    every day in period.weekdays() { can_spare(team, day, person_id) }
+    every day in days { can_spare(team, day, person_id) }
   }
 
   // Each team that would fall short is named, and no other.
   claim every team in teams {
-    if needs(team, person_id, period) {
+    if needs(team, person_id, days) {
       any found in result { found.team == team.name }
     }
   }
 
   claim every found in result {
-    any team in teams { team.name == found.team and needs(team, person_id, period) }
+    any team in teams { team.name == found.team and needs(team, person_id, days) }
   }
 
   teams.filter_map(team => {
-    days = period.weekdays().filter(day => not can_spare(team, day, person_id))
-    fewest = try days.map(day => present_without(team, day, person_id)).min()
-    Shortfall { team: team.name, minimum: team.minimum, days, fewest }
+    short = days.filter(day => not can_spare(team, day, person_id))
+    fewest = try short.map(day => present_without(team, day, person_id)).min()
+    Shortfall { team: team.name, minimum: team.minimum, days: short, fewest }
   })
 }
 
-spec fn needs(team: Roster, person_id: Str, period: Period) -> Bool {
-  any day in period.weekdays() { not can_spare(team, day, person_id) }
+spec fn needs(team: Roster, person_id: Str, days: [Date]) -> Bool {
+  any day in days { not can_spare(team, day, person_id) }
 }
 
-// A team that needs the members who haven't accepted their invitations, and their names.
+// A team that needs members who haven't accepted their invitations, and the names of those who work
+// on a day when it does.
 pub data Reliance { team: Text, names: List<Text> }
 
 // Those of this person's teams that would fall short if they were away, and only the members who
@@ -79,28 +86,43 @@ pub fn reliances(
   teams: [Roster],
   people: Directory,
   person_id: Str,
-  period: Period,
+  days: [Date],
 ) -> List<Reliance> {
-  teams.filter_map(team => reliance(team, people, person_id, period))
+  teams.filter_map(team => reliance(team, people, person_id, days))
 }
 
-pub fn reliance(team: Roster, people: Directory, person_id: Str, period: Period) -> Reliance? {
-  spec newcomers = team.members.filter(it => not people.has_accepted(it.id))
-  spec is_short_without = any day in period.weekdays() {
-    team.members.count(
-      it => it.id != person_id and people.has_accepted(it.id) and not it.away.has(day)
-    ) < team.minimum
-  }
+pub fn reliance(team: Roster, people: Directory, person_id: Str, days: [Date]) -> Reliance? {
+  claim (result is not none)
+    == any member in team.members { is_relied_on(member, team, people, person_id, days) }
 
-  claim (result is not none) == (newcomers.size > 0 and is_short_without)
   claim if result is some(found) {
-    found.team == team.name and found.names == newcomers.map(it => it.name)
+    found.team == team.name
+      and found.names
+        == team.members
+          .filter(it => is_relied_on(it, team, people, person_id, days))
+          .map(it => it.name)
   }
 
-  names =
-    team.members.filter(member => not people.has_accepted(member.id)).map(member => member.name)
-  if names.is_empty() { return none }
+  if team.members.all(member => people.has_accepted(member.id)) { return none }
   joined = Roster { ..team, members: team.members.filter(member => people.has_accepted(member.id)) }
-  if period.weekdays().all(day => can_spare(joined, day, person_id)) { return none }
-  Reliance { team: team.name, names }
+  short = days.filter(day => not can_spare(joined, day, person_id))
+  names = team.members
+    .filter(it => not people.has_accepted(it.id) and short.any(day => it.schedule.works_on(day)))
+    .map(it => it.name)
+  if names.is_empty() { none } else { Reliance { team: team.name, names } }
+}
+
+spec fn is_relied_on(
+  member: Member,
+  team: Roster,
+  people: Directory,
+  person_id: Str,
+  days: [Date],
+) -> Bool {
+  not people.has_accepted(member.id) and any day in days {
+    member.schedule.works_on(day)
+      and team.members.count(
+        it => it.id != person_id and people.has_accepted(it.id) and it.is_present(day)
+      ) < team.minimum
+  }
 }

@@ -52,12 +52,17 @@ proof fn stays_covered(
   period: Period,
 ) {
   require today <= period.first
-  require cover.shortfalls(access.rosters_of(before, user, id, today), id, period).is_empty()
+  require cover.shortfalls(
+    access.rosters_of(before, user, id, today),
+    id,
+    before.calendar_of(id).working_days(period),
+  ).is_empty()
+  require after.has_same_calendars(before)
   require identical(after.teams, before.teams) and after.has_same_leave_but_for(before, id)
   claim rules.is_covered(after, id, period)
 
   prove every team in after.teams_of(id) {
-    every day in period.weekdays() { rules.is_staffed(after, team, day) }
+    every day in after.calendar_of(id).working_days(period) { rules.is_staffed(after, team, day) }
   } by {
     prove access.rosters_of(before, user, id, today).has(access.roster(before, user, team, today))
     stays_staffed(before, after, user, today, team, day, id)
@@ -74,7 +79,7 @@ proof fn stays_staffed(
   id: Text,
 ) {
   require day >= today and cover.can_spare(access.roster(before, user, team, today), day, id)
-  require after.has_same_leave_but_for(before, id)
+  require after.has_same_leave_but_for(before, id) and after.has_same_calendars(before)
   claim rules.is_staffed(after, team, day)
 }
 

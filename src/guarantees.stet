@@ -22,9 +22,10 @@ import ./valid
 pub fn each_shortfall_is_a_problem(applicant: Applicant, period: Period) -> Bool {
   claim result
 
-  if checks.date_problem(applicant.today, period) is not none { return true }
+  if checks.date_problem(applicant, period) is not none { return true }
   found = checks.problems(applicant, period)
-  cover.shortfalls(applicant.teams, applicant.id, period).all(it => found.has(:short(it)))
+  days = applicant.calendar.working_days(period)
+  cover.shortfalls(applicant.teams, applicant.id, days).all(it => found.has(:short(it)))
 }
 
 // ## When approving and canceling go through
@@ -58,7 +59,7 @@ spec fn may_be_approved(db: State, seen: Terms, today: Date) -> Bool {
     and saved.period == period
     and today <= period.first
     and period.last <= periods.plannable(today).last
-    and period.cost() > 0
+    and db.calendar_of(stored.owner).cost(period) > 0
     and can_pay(db, stored.owner, period)
     and can_be_spared(db, stored.owner, period)
 }
@@ -66,9 +67,10 @@ spec fn may_be_approved(db: State, seen: Terms, today: Date) -> Bool {
 spec fn can_pay(db: State, person_id: Text, period: Period) -> Bool {
   stored = db.allowances.row(person_id) else return false
   (allowance, approved) = (rules.inside(stored), db.leave_of(person_id))
+  calendar = db.calendar_of(person_id)
   is_new = every other in approved.periods { not other.overlaps(period) }
   is_new and every year in period.years() {
-    approved.cost_in(year) + period.cost_in(year) <= allowance.days_in(year)
+    approved.cost_in(calendar, year) + calendar.cost_in(period, year) <= allowance.days_in(year)
   }
 }
 
@@ -76,18 +78,25 @@ spec fn can_be_spared(db: State, person_id: Text, period: Period) -> Bool {
   opaque
 
   every team in db.teams_of(person_id) {
-    every day in period.weekdays() { others_present(db, team, day, person_id) >= team.minimum }
+    every day in db.calendar_of(person_id).working_days(period) {
+      others_present(db, team, day, person_id) >= team.minimum
+    }
   }
 }
 
 spec fn others_present(db: State, team: Team, day: Date, person_id: Text) -> Int {
-  team.members.count(id => id != person_id and not db.leave_of(id).has(day))
+  team.members.count(
+    id => id != person_id and db.schedule_of(id).works_on(day) and not db.leave_of(id).has(day)
+  )
 }
 
 proof fn check_matches_cover(db: State, user: User, today: Date, id: Text, period: Period) {
   claim if today <= period.first {
-    cover.shortfalls(access.rosters_of(db, user, id, today), id, period).is_empty()
-      == can_be_spared(db, id, period)
+    cover.shortfalls(
+      access.rosters_of(db, user, id, today),
+      id,
+      db.calendar_of(id).working_days(period),
+    ).is_empty() == can_be_spared(db, id, period)
   }
 
   unfold can_be_spared(db, id, period)
@@ -152,8 +161,9 @@ pub fn approving_charges_the_cost(
   user = User.of_staff(staff)
   owner = access.any_request(db, user, seen.value.id).owner
   before = balances.balance(db, user, owner, year).left
+  cost = db.calendar_of(owner).cost_in(seen.value.period, year)
   decisions.approve(staff, edit db, edit tx, seen)
-  balances.balance(db, user, owner, year).left == before - seen.value.period.cost_in(year)
+  balances.balance(db, user, owner, year).left == before - cost
 }
 
 pub fn canceling_returns_the_cost(
@@ -167,8 +177,9 @@ pub fn canceling_returns_the_cost(
 
   owner = access.any_request(db, user, seen.value.id).owner
   before = balances.balance(db, user, owner, year).left
+  cost = db.calendar_of(owner).cost_in(seen.value.period, year)
   decisions.cancel(user, edit db, edit tx, seen)
-  balances.balance(db, user, owner, year).left == before + seen.value.period.cost_in(year)
+  balances.balance(db, user, owner, year).left == before + cost
 }
 
 pub fn no_day_is_charged_twice(

@@ -5,6 +5,7 @@ import server/backend { Now, Request, Staff, User }
 import ../share/periods
 import ../share/wording
 import ./access { Opened }
+import ./calendar { Calendar }
 import ./cover { Reliance, Roster }
 import ./directory { Directory }
 import ./review { Rival }
@@ -75,9 +76,10 @@ fn item(
   email = people.email_of(opened.owner)
   if not summary.problems.is_empty() { return Item { summary, email } }
 
-  reliances = cover.reliances(person.teams, people, opened.owner, opened.request.period)
+  days = person.calendar.working_days(opened.request.period)
+  reliances = cover.reliances(person.teams, people, opened.owner, days)
   proof warnings.name_each_team(db, people, user, today, opened.owner, opened.request.period)
-  clashing = review.clashing(opened, person.teams, covered)
+  clashing = review.clashing(opened, person, covered)
   rivals = clashing[..min(clashing.size, rivals_named)].map(other => Rival(db, other))
   Item { summary, email, reliances, rivals, more_rivals: clashing.size - rivals.size }
 }
@@ -85,16 +87,17 @@ fn item(
 // Gives a sentence for each team that's short already.
 export query gaps(staff: Staff, now: Now, db: State) -> List<Text> {
   today = db.today(now)
-  access.visible_teams(db, User.of_staff(staff), today).filter_map(team => gap(team, today))
+  open_days = Calendar { closures: db.all_closures() }.working_days(periods.plannable(today))
+  access.visible_teams(db, User.of_staff(staff), today).filter_map(team => gap(team, open_days))
 }
 
-// No approval leaves a team short, but a higher minimum or a lost member can.
-fn gap(team: Roster, today: Date) -> Text? {
+// No approval leaves a team short, but a change to it, to a week or to a closure can.
+fn gap(team: Roster, open_days: [Date]) -> Text? {
   if team.members.size < team.minimum {
     return "{team.name} is short every day. It needs {team.minimum}, and has only {team.members.size}."
   }
 
-  days = periods.plannable(today).weekdays().filter(day => cover.is_short(team, day))
+  days = open_days.filter(day => cover.is_short(team, day))
   if days.is_empty() { return none }
   "{team.name} is short on {wording.list(periods.runs(days).map(wording.period))}."
 }
@@ -131,7 +134,7 @@ fn record_of(db: State, people: Directory, user: User, today: Date, year: time.Y
       email: people.email_of(opened.owner),
       first: saved.period.first,
       last: saved.period.last,
-      cost: saved.period.cost_in(shown_year),
+      cost: access.whole_calendar(db, user, opened.owner).cost_in(saved.period, shown_year),
       stage: summaries.stage_of(saved, today),
       note: saved.latest_note(),
     }

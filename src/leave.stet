@@ -1,9 +1,10 @@
 // One person's approved leave, and the allowance that pays for it. A balance is never saved, but is
-// worked out from these, so it can't drift.
+// worked out from these and their calendar, so it can't drift.
 //
 // The checks and the rules both call these functions, so only their own claims would notice a slip.
 import time { Date }
 import ../share/periods { Period }
+import ./calendar { Calendar }
 
 // No year has more than 262 weekdays.
 pub type Days = Int where 0 <= it <= 262, "Enter a number of days from 0 to 262."
@@ -38,23 +39,26 @@ pub fn Leave.since(self, first: Date) -> Leave {
   }
 }
 
-pub fn Leave.cost_in(self, year: Int) -> Int {
+pub fn Leave.cost_in(self, calendar: Calendar, year: Int) -> Int {
   claim result == @periods.sum(period => {
-    period.first.through(period.last).count(day => day.year == year and time.weekday_of(day) <= 5)
+    period.first.through(period.last).count(day => day.year == year and calendar.is_working(day))
   })
 
-  // No weekday off is free.
+  // No working day off is free.
   claim every day: Date {
-    if @has(day) and day.year == year and time.weekday_of(day) <= 5 { result > 0 }
+    if @has(day) and day.year == year and calendar.is_working(day) { result > 0 }
   }
 
-  @periods.sum(period => period.cost_in(year))
+  @periods.sum(period => calendar.cost_in(period, year))
 }
 
 pub fn Leave.add(edit self, period: Period) {
   claim @periods == (old @periods) + [period]
-  claim every year: Int {
-    @cost_in(year) == (old self).cost_in(year) + period.cost_in(year)
+  claim every calendar: Calendar {
+    every year: Int {
+      @cost_in(calendar, year)
+        == (old self).cost_in(calendar, year) + calendar.cost_in(period, year)
+    }
   }
 
   claim every day: Date { @has(day) == ((old self).has(day) or period.has(day)) }
@@ -64,8 +68,11 @@ pub fn Leave.add(edit self, period: Period) {
 
 pub fn Leave.remove(edit self, period: Period) {
   claim (old @periods).find(period) is some(at) and @periods == (old @periods).without(at)
-  claim every year: Int {
-    @cost_in(year) == (old self).cost_in(year) - period.cost_in(year)
+  claim every calendar: Calendar {
+    every year: Int {
+      @cost_in(calendar, year)
+        == (old self).cost_in(calendar, year) - calendar.cost_in(period, year)
+    }
   }
 
   claim every other in old @periods { other == period or @periods.has(other) }
@@ -76,21 +83,23 @@ pub fn Leave.remove(edit self, period: Period) {
 }
 
 // Returns a year whose leave costs more than `allowance` gives. Years before it was set are over.
-pub fn Leave.overdrawn_year(self, allowance: Allowance) -> Int? {
+pub fn Leave.overdrawn_year(self, calendar: Calendar, allowance: Allowance) -> Int? {
   claim if result is some(year) {
-    year >= allowance.year and @cost_in(year) > allowance.days_in(year)
+    year >= allowance.year and @cost_in(calendar, year) > allowance.days_in(year)
   } else {
     every year: Int {
-      year < allowance.year or @cost_in(year) <= allowance.days_in(year)
+      year < allowance.year or @cost_in(calendar, year) <= allowance.days_in(year)
     }
   }
 
   // A year that no period touches costs nothing, so it's enough to look at the others.
   prove every year: Int {
-    if every period in @periods { not period.years().has(year) } { @cost_in(year) == 0 }
+    if every period in @periods { not period.years().has(year) } { @cost_in(calendar, year) == 0 }
   }
 
   @periods
     .flat_map(period => period.years())
-    .first_where(year => year >= allowance.year and @cost_in(year) > allowance.days_in(year))
+    .first_where(
+      year => year >= allowance.year and @cost_in(calendar, year) > allowance.days_in(year)
+    )
 }

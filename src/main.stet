@@ -62,6 +62,13 @@ claim never uses state.State.leave_of except [
   state.State.invariants,
 ]
 
+claim never uses state.State.schedule_of except [
+  access.weeks_worked,
+  access.whole_calendar,
+  people.add_first_manager,
+  state.State.rules,
+]
+
 // `days_off` trusts the date that it's given, so an export could use it to look back. List one here
 // only if it takes `Staff`, or has a proof in privacy.stet.
 claim never uses access.days_off except [
@@ -78,8 +85,16 @@ claim never uses access.days_off except [
   summaries.mine,
 ]
 
+// The same goes for this. It's only for `member`, which calls `days_off` too.
+claim never uses access.weeks_worked except [access.member]
+
 // This has everyone's address, so list an export here only if it takes `Staff`.
-claim never uses directory.load except [inbox.record, inbox.waiting, review.show_to_manager, teams.overview]
+claim never uses directory.load except [
+  inbox.record,
+  inbox.waiting,
+  review.show_to_manager,
+  teams.overview,
+]
 
 claim never uses state.State.all_leave_changes except [state.State.rules, state.State.invariants]
 claim never uses state.State.people_with_leave except [state.State.invariants]

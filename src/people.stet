@@ -11,6 +11,7 @@ import server/password_reset
 import ./access
 import ./account_mail
 import ./balances { Balance }
+import ./calendar { Calendar }
 import ./leave { Allowance, Days, Leave }
 import ./leavers
 import ./roles { Role }
@@ -31,17 +32,24 @@ pub fn add_first_manager() {
       if draft.tx.role < Role.manager.rank() { panic("the first manager adds themselves") }
       year = draft.state.today(draft.tx.now).year
       allowance = Allowance { year, days: first_allowance, later_days: first_allowance }
-      approved = draft.state.leave_of(manager.id)
-      add_person(edit draft.state, manager.id, "Manager", allowance, approved) catch _ {
+      (approved, calendar) = (draft.state.leave_of(manager.id), draft.state.calendar_of(manager.id))
+      add_person(edit draft.state, manager.id, "Manager", allowance, approved, calendar) catch _ {
         panic("a new account has no leave to pay for")
       }
     },
   )
 }
 
-fn add_person(edit db: State, id: Str, name: UserName, allowance: Allowance, approved: Leave) {
+fn add_person(
+  edit db: State,
+  id: Str,
+  name: UserName,
+  allowance: Allowance,
+  approved: Leave,
+  calendar: Calendar,
+) {
   db.people.insert(id, Person { name })
-  balances.save_allowance(edit db, id, allowance, approved)
+  balances.save_allowance(edit db, id, allowance, approved, calendar)
 }
 
 pub data ListedPerson {
@@ -96,7 +104,8 @@ Invitation is backend.Change {
 
     allowance = Allowance { year: db.today(tx.now).year, days: @days, later_days: @later_days }
     approved = access.all_leave(db, User.of_staff(staff), member.id)
-    add_person(edit db, member.id, @name, allowance, approved)
+    calendar = access.whole_calendar(db, User.of_staff(staff), member.id)
+    add_person(edit db, member.id, @name, allowance, approved, calendar)
   }
 }
 

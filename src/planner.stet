@@ -21,7 +21,7 @@ export query try_dates(user: User, now: Now, db: State, dates: Period) -> Verdic
 }
 
 pub fn verdict(applicant: Applicant, dates: Period) -> Verdict {
-  if checks.date_problem(applicant.today, dates) is some(problem) {
+  if checks.date_problem(applicant, dates) is some(problem) {
     return Verdict {
       charges: [],
       problems: [problem.sentence()],
@@ -30,7 +30,8 @@ pub fn verdict(applicant: Applicant, dates: Period) -> Verdict {
     }
   }
 
-  period = dates.trimmed() else panic("dates with no weekday have been refused")
+  period =
+    applicant.calendar.trimmed(dates) else panic("dates with no working day have been refused")
   problems = checks.problems(applicant, period)
   Verdict {
     charges: checks.charges(applicant, period),
@@ -47,8 +48,7 @@ pub data MarkedDay { day: Date, mark: Mark }
 
 export query marked_days(user: User, now: Now, db: State, shown: Period) -> List<MarkedDay> {
   applicant = access.applicant(db, user, user.id, db.today(now))
-  periods.plannable(applicant.today)
-    .weekdays()
+  applicant.calendar.working_days(periods.plannable(applicant.today))
     .filter(day => shown.has(day))
     .filter_map(day => MarkedDay { day, mark: try mark_for(applicant, day) })
 }
@@ -56,6 +56,6 @@ export query marked_days(user: User, now: Now, db: State, shown: Period) -> List
 fn mark_for(applicant: Applicant, day: Date) -> Mark? {
   if applicant.approved.has(day) { return :away }
   if applicant.waiting.any(period => period.has(day)) { return :waiting }
-  short = cover.shortfalls(applicant.teams, applicant.id, Period.between(day, day))
+  short = cover.shortfalls(applicant.teams, applicant.id, [day])
   if short.is_empty() { none } else { :needed(short.map(shortfall => shortfall.team)) }
 }

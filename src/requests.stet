@@ -67,11 +67,15 @@ fn check_daily_limit(theirs: [Opened], now: Moment) {
   }
 }
 
-// Returns the dates without a weekend at either end, so that leave begins on a day that costs.
+// Returns the dates from their first working day to their last. The days that are dropped may be in
+// another request, so they're dropped before the rest is checked.
 fn accepted_dates(applicant: Applicant, dates: Period, despite_cover: Bool) -> Period {
-  problems = checks.problems(applicant, dates)
+  if checks.date_problem(applicant, dates) is some(problem) { checks.refuse_any([problem]) }
+  period =
+    applicant.calendar.trimmed(dates) else panic("dates with no working day have been refused")
+  problems = checks.problems(applicant, period)
   checks.refuse_any(problems.filter(problem => not (despite_cover and problem is :short(_))))
-  dates.trimmed() else panic("dates with no weekday have been refused")
+  period
 }
 
 // Fails unless the request still awaits an answer, and is as the person saw it.

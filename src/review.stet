@@ -4,7 +4,8 @@ import server/backend { Now, Request, Staff, User }
 import ../share/periods { Period }
 import ./access { Opened }
 import ./chart { Chart }
-import ./cover { Reliance, Roster }
+import ./checks { Applicant }
+import ./cover { Reliance }
 import ./directory { Directory }
 import ./planner { Verdict }
 import ./request { Status }
@@ -60,8 +61,9 @@ fn describe_to_manager(db: State, people: Directory, user: User, now: Moment, id
   var review = describe(db, user, now, id)
   review.email = people.email_of(opened.owner)
   if review.summary.stage is :waiting and review.summary.problems.is_empty() {
-    teams = access.rosters_of(db, user, opened.owner, today)
-    review.reliances = cover.reliances(teams, people, opened.owner, opened.request.period)
+    person = access.standing(db, user, opened.owner, today)
+    days = person.calendar.working_days(opened.request.period)
+    review.reliances = cover.reliances(person.teams, people, opened.owner, days)
     proof warnings.name_each_team(db, people, user, today, opened.owner, opened.request.period)
   }
 
@@ -99,15 +101,19 @@ pub fn describe(db: State, user: User, now: Moment, id: Str) -> Review {
 }
 
 pub fn rivals(db: State, user: User, opened: Opened, today: Date) -> List<Rival> {
-  teams = access.rosters_of(db, user, opened.owner, today)
-  clashing(opened, teams, access.open_requests(db, user, today))
+  clashing(
+    opened,
+    access.standing(db, user, opened.owner, today),
+    access.open_requests(db, user, today),
+  )
     .filter(other => has_cover(db, user, other, today))
     .map(other => Rival(db, other))
 }
 
-// Those of the `others` for which the owner's `teams` would have no cover if this were approved.
-pub fn clashing(opened: Opened, teams: [Roster], others: [Opened]) -> List<Opened> {
-  spots = cover.tight_spots(teams, opened.owner, opened.request.period)
+// Those of the `others` for which the `owner`'s teams would have no cover if this were approved.
+pub fn clashing(opened: Opened, owner: Applicant, others: [Opened]) -> List<Opened> {
+  spots =
+    cover.tight_spots(owner.teams, opened.owner, owner.calendar.working_days(opened.request.period))
   others.filter(other => {
     spots.any(spot => spot.needs(other.owner, other.request.period)) and other.owner != opened.owner
   })
@@ -115,5 +121,6 @@ pub fn clashing(opened: Opened, teams: [Roster], others: [Opened]) -> List<Opene
 
 pub fn has_cover(db: State, user: User, opened: Opened, today: Date) -> Bool {
   teams = access.rosters_of(db, user, opened.owner, today)
-  cover.shortfalls(teams, opened.owner, opened.request.period).is_empty()
+  days = access.whole_calendar(db, user, opened.owner).working_days(opened.request.period)
+  cover.shortfalls(teams, opened.owner, days).is_empty()
 }

@@ -34,7 +34,7 @@ pub fn allowances_pay_for_leave(before: State, after: State, today: Date) -> Boo
     // `overdrawn_year` skips the years before an allowance's own, so that can't be a later one.
     stored.owner == id
       and inside(stored).year <= today.year
-      and approved.overdrawn_year(inside(stored)) is none
+      and approved.overdrawn_year(after.calendar_of(id), inside(stored)) is none
   })
 }
 
@@ -76,14 +76,16 @@ pub fn keeps_cover(before: State, after: State) -> Bool {
 }
 
 pub fn is_covered(db: State, person_id: Str, period: Period) -> Bool {
-  db.teams_of(person_id).all(team => period.weekdays().all(day => is_staffed(db, team, day)))
+  days = db.calendar_of(person_id).working_days(period)
+  db.teams_of(person_id).all(team => days.all(day => is_staffed(db, team, day)))
 }
 
 pub fn is_staffed(db: State, team: Team, day: Date) -> Bool {
-  team.members.count(member => not db.leave_of(member).has(day)) >= team.minimum
+  team.members.count(id => db.schedule_of(id).works_on(day) and not db.leave_of(id).has(day))
+    >= team.minimum
 }
 
-// `is_staffed` counts any member who has no leave, so nobody who has gone may be one.
+// `is_staffed` counts any member who is due at work, so nobody who has gone may be one.
 pub fn members_work_here(before: State, after: State) -> Bool {
   only_current_people = after.teams.all_changes(before.teams, (_, _, changed) => {
     team = changed else return true
@@ -98,7 +100,9 @@ pub fn members_work_here(before: State, after: State) -> Bool {
 pub fn is_affordable(before: State, after: State) -> Bool {
   all_new_leave(before, after, (id, period) => {
     stored = after.allowances.get(id) else return false
-    period.years().all(year => after.leave_of(id).cost_in(year) <= inside(stored).days_in(year))
+    calendar = after.calendar_of(id)
+    period.years()
+      .all(year => after.leave_of(id).cost_in(calendar, year) <= inside(stored).days_in(year))
   })
 }
 

@@ -8,6 +8,8 @@ import server/members
 import server/private_rows { Private }
 import server/saved_state
 import server/store
+import ../share/weeks { Schedule }
+import ./calendar { Calendar, Closure }
 import ./leave { Allowance, Leave }
 import ./request { Request, RequestIndexes }
 import ./roles { Role }
@@ -28,7 +30,7 @@ pub type Minimum = Int where it >= 1, "At least one person has to be present."
 // Someone who was listed twice would count as two people present.
 pub type MemberIds = List<Text> where Set.of(it).size == it.size, "List each member only once."
 
-// `minimum` of the `members` have to be present on each weekday.
+// `minimum` of the `members` have to be present on each weekday that isn't closed.
 pub data Team { name: TeamName, minimum: Minimum, members: MemberIds }
 
 pub type State {
@@ -44,6 +46,11 @@ pub type State {
   // may.
   leave: store.Table<Text, Leave> = store.Table(),
   pub time_zone: Text = "UTC",
+  pub closures: store.Table<Text, Closure> = store.Table(),  // by id
+
+  // By account id, for those whose week has been set. Other modules read this through
+  // `schedule_of`, and main.stet says which of them may.
+  schedules: store.Table<Text, Schedule> = store.Table(),
 }
 
 pub State is store.Tables
@@ -105,6 +112,35 @@ pub fn State.all_leave_changes(self, before: State, rule: fn(Text) -> Bool) -> B
   @leave.all_changes(before.leave, (id, _, _) => rule(id))
 }
 
+pub fn State.all_closures(self) -> List<Closure> {
+  // The checks and the rules both call this, so only these claims would notice a slip.
+  claim every id: Text {
+    if @closures.row(id) is some(closure) { result.has(closure) }
+  }
+
+  claim every closure in result {
+    any id: Text { @closures.row(id) == closure }
+  }
+
+  @closures.all().values()
+}
+
+pub fn State.schedule_of(self, person_id: Str) -> Schedule {
+  @schedules.get(person_id) else Schedule {}
+}
+
+pub fn State.set_schedule(edit self, person_id: Str, schedule: Schedule) {
+  @schedules.put(person_id, schedule)
+}
+
+pub fn State.calendar_of(self, person_id: Str) -> Calendar {
+  Calendar { closures: @all_closures(), schedule: @schedule_of(person_id) }
+}
+
+pub spec fn State.has_same_calendars(self, before: State) -> Bool {
+  identical(@closures, before.closures) and identical(@schedules, before.schedules)
+}
+
 pub fn State.teams_of(self, person_id: Str) -> List<Team> {
   // The check and the rule both call this, so only this claim would notice a team left out.
   claim every id: Text {
@@ -148,7 +184,17 @@ pub State is saved_state.Stored {
   // saved.
   fn rules(before: State, after: State, edit tx: saved_state.Tx) {
     // A new table won't compile until it's listed here, as a reminder to give it a rule.
-    State { people: _, teams: _, allowances: _, requests: _, leave: _, time_zone: _ } = after
+    State {
+      people: _,
+      teams: _,
+      allowances: _,
+      requests: _,
+      leave: _,
+      time_zone: _,
+      closures: _,
+      schedules: _,
+    } = after
+
     is_manager = tx.role >= Role.manager.rank()
     actor = rules.Actor { id: tx.user_id, is_manager, today: before.today(tx.now) }
 

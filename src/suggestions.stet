@@ -1,25 +1,28 @@
 // Finds other dates for a request that doesn't pass.
 import time { Date }
 import ../share/periods { Period }
+import ./calendar
 import ./checks { Applicant }
 import ./cover
 
-// Returns the nearest earlier and later dates that pass and have as many weekdays. Someone who
-// asked for Monday to Friday may not want Wednesday to Tuesday, so it adds the nearest that start
-// on the same day of the week. They're in order of distance, and the later one wins a tie.
+// Returns the nearest earlier and later dates that pass and have as many working days. Someone
+// who asked for Monday to Friday may not want Wednesday to Tuesday, so it adds the nearest that
+// start on the same day of the week. They're in order of distance, and the later one wins a tie.
 pub fn nearest(applicant: Applicant, wanted: Period) -> List<Period> {
-  claim every period in result { passes(applicant, period) and period.cost() == wanted.cost() }
+  claim every period in result { works(applicant, period, applicant.calendar.cost(wanted)) }
 
   // Whatever dates would work, a suggestion on the same side is at least as near.
-  claim if checks.date_problem(applicant.today, wanted) is none {
+  claim if checks.date_problem(applicant, wanted) is none {
     every other: Period {
-      if works(applicant, other, wanted.cost()) { has_one_as_near(result, wanted, other) }
+      if works(applicant, other, applicant.calendar.cost(wanted)) {
+        has_one_as_near(result, wanted, other)
+      }
     }
   }
 
-  if checks.date_problem(applicant.today, wanted) is not none { return [] }
+  if checks.date_problem(applicant, wanted) is not none { return [] }
 
-  options = by_distance(likely_periods(applicant, wanted.cost()), wanted)
+  options = by_distance(likely_periods(applicant, applicant.calendar.cost(wanted)), wanted)
   best_of(applicant, options, wanted)
 }
 
@@ -30,12 +33,15 @@ fn passes(applicant: Applicant, period: Period) -> Bool {
   checks.problems(applicant, period).is_empty()
 }
 
-// Whether these are `length` weekdays that pass, with no weekend at either end.
+// Whether these dates have `length` working days, and begin and end on one.
+spec fn is_run(applicant: Applicant, period: Period, length: Int) -> Bool {
+  applicant.calendar.is_working(period.first)
+    and applicant.calendar.is_working(period.last)
+    and applicant.calendar.cost(period) == length
+}
+
 spec fn works(applicant: Applicant, period: Period, length: Int) -> Bool {
-  periods.is_weekday(period.first)
-    and periods.is_weekday(period.last)
-    and period.cost() == length
-    and passes(applicant, period)
+  is_run(applicant, period, length) and passes(applicant, period)
 }
 
 spec fn has_one_as_near(picks: [Period], wanted: Period, other: Period) -> Bool {
@@ -95,11 +101,11 @@ fn best_of(applicant: Applicant, options: [Period], wanted: Period) -> List<Peri
   picks
 }
 
-// Returns every run of `length` weekdays that looks free. This works out each day's cover just
+// Returns every run of `length` working days that looks free. This works out each day's cover just
 // once, which the full check would do again for every run that has the day.
 fn likely_periods(applicant: Applicant, length: Int) -> List<Period> {
   require length >= 1
-  claim every period in result { period.cost() == length }
+  claim every period in result { is_run(applicant, period, length) }
   claim every period: Period {
     if works(applicant, period, length) { result.has(period) }
   }
@@ -113,25 +119,25 @@ fn is_free(applicant: Applicant, day: Date) -> Bool {
 }
 
 spec fn is_covered_run(applicant: Applicant, whole: Period, part: Period, length: Int) -> Bool {
-  whole.weekdays().has(part.first)
-    and whole.weekdays().has(part.last)
-    and part.cost() == length
-    and every day in part.weekdays() { is_free(applicant, day) }
+  applicant.calendar.working_days(whole).has(part.first)
+    and applicant.calendar.working_days(whole).has(part.last)
+    and applicant.calendar.cost(part) == length
+    and every day in applicant.calendar.working_days(part) { is_free(applicant, day) }
 }
 
 fn covered_runs(applicant: Applicant, whole: Period, length: Int) -> List<Period> {
   require length >= 1
-  claim every run in result { run.cost() == length }
+  claim every run in result { is_run(applicant, run, length) }
   claim every run: Period {
     if is_covered_run(applicant, whole, run, length) { result.has(run) }
   }
 
-  days = whole.weekdays()
+  days = applicant.calendar.working_days(whole)
   var found = List<Period>(), free_in_a_row = 0
   for i, day in days {
     invariant 0 <= free_in_a_row <= i
     invariant free_in_a_row == i or not is_free(applicant, days[i - free_in_a_row - 1])
-    invariant every run in found { run.cost() == length }
+    invariant every run in found { is_run(applicant, run, length) }
     invariant every run: Period {
       if is_covered_run(applicant, whole, run, length) and days[..i].has(run.last) {
         found.has(run)
@@ -141,8 +147,8 @@ fn covered_runs(applicant: Applicant, whole: Period, length: Int) -> List<Period
     free_in_a_row = if is_free(applicant, day) { free_in_a_row + 1 } else { 0 }
     if free_in_a_row >= length {
       latest = Period.between(days[i + 1 - length], day)
-      proof periods.weekdays_are_in_order(whole)
-      proof periods.cost_of_part(whole, latest, i + 1 - length, i)
+      proof calendar.working_days_are_in_order(applicant.calendar, whole)
+      proof calendar.cost_of_part(applicant.calendar, whole, latest, i + 1 - length, i)
       found.push(latest)
     }
 
@@ -150,7 +156,7 @@ fn covered_runs(applicant: Applicant, whole: Period, length: Int) -> List<Period
       if is_covered_run(applicant, whole, run, length) and run.last == day { found.has(run) }
     } by {
       if days.find(run.first) is some(start) {
-        periods.cost_of_part(whole, run, start, i)
+        calendar.cost_of_part(applicant.calendar, whole, run, start, i)
         prove every k in start..=i { is_free(applicant, days[k]) }
         prove free_in_a_row >= length
       }

@@ -1,4 +1,6 @@
 import ../share/periods { march, on }
+import ../share/weeks { Schedule, Week, schedule_of }
+import ./calendar { Calendar, Closure }
 import ./checks { ann_with, applying, clinic }
 import ./leave { Leave }
 
@@ -25,23 +27,37 @@ test "there's nothing to suggest to someone whom a team always needs" {
   expect nearest(applying(clinic(), "ed", 200), Period.between(on(6, 1), on(6, 2))) == []
 }
 
+test "a suggestion runs over days that aren't worked, and begins and ends on one that is" {
+  var db = clinic()
+  db.closures.put("1", Closure { name: "Refit", period: march(22, 22) })
+  db.set_schedule("ann", schedule_of([(2, "123")]))
+  expect nearest(applying(db, "ann", 20), march(15, 16)) == [march(17, 23), march(8, 9)]
+}
+
 type DayOfMarch = Int where 2 <= it <= 31
 
 test "no dates that pass are nearer than those suggested" (
   days_off: List<DayOfMarch>,
+  closed: List<DayOfMarch>,
+  week: Week?,
   a: DayOfMarch,
   b: DayOfMarch,
 ) {
   var db = clinic()
   db.set_leave("bo", Leave { periods: days_off.map(day => march(day, day)) })
-  wanted = march(min(a, b), max(a, b)).trimmed() else return
+  db.set_schedule("ann", Schedule { initial: week else weeks.full_week })
+  for day in closed {
+    db.closures.put("{day}", Closure { name: "Shut", period: march(day, day) })
+  }
+
   ann = applying(db, "ann", 40)
-  suggested = nearest(ann, wanted)
+  wanted = ann.calendar.trimmed(march(min(a, b), max(a, b))) else return
+  (suggested, cost) = (nearest(ann, wanted), ann.calendar.cost(wanted))
 
   for step in [-1, 1] {
     for count in 1..45 {
-      option =
-        starting_on(wanted.first.plus_days(step * count) else never, wanted.cost()) else continue
+      first = wanted.first.plus_days(step * count) else never
+      option = starting_on(first, cost, ann.calendar) else continue
       if checks.problems(ann, option).is_empty() {
         expect suggested.has(option)
         break
@@ -49,14 +65,15 @@ test "no dates that pass are nearer than those suggested" (
     }
   }
 
-  expect suggested.all(period => period.cost() == wanted.cost())
+  expect suggested.all(period => starting_on(period.first, cost, ann.calendar) == period)
 }
 
-fn starting_on(first: Date, cost: Int) -> Period? {
-  if first.weekday() > 5 { return none }
-  var last = first
-  for _ in 1..cost {
-    last = try last.plus_days(if last.weekday() == 5 { 3 } else { 1 })
+fn starting_on(first: Date, cost: Int, worked: Calendar) -> Period? {
+  if not worked.is_working(first) { return none }
+  var last = first, counted = 1
+  while counted < cost {
+    last = try last.plus_days(1)
+    if worked.is_working(last) { counted += 1 }
   }
 
   Period { first, last }

@@ -43,7 +43,7 @@ pub fn summary_of(opened: Opened, name: Str, person: Applicant, theirs: [Opened]
     id,
     terms: requests.terms_of(opened),
     name,
-    cost: saved.period.cost(),
+    cost: person.calendar.cost(saved.period),
     stage: stage_of(saved, today),
     note: saved.latest_note(),
     problems,
@@ -84,8 +84,8 @@ export query mine(user: User, now: Now, db: State) -> OwnLeave {
   OwnLeave {
     today,
     years: [today.year, today.year + 1].map(year => OwnYear {
-      balance: Balance(person.allowance, person.approved, year),
-      waiting: waiting.sum(summary => summary.terms.period.cost_in(year)),
+      balance: Balance(person.allowance, person.approved, person.calendar, year),
+      waiting: waiting.sum(summary => person.calendar.cost_in(summary.terms.period, year)),
     }),
     upcoming: all.filter(summary => is_upcoming(summary, today)),
     earlier: all.filter(summary => not is_upcoming(summary, today)).reversed(),

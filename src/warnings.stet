@@ -46,11 +46,16 @@ spec fn needs_newcomers(
   owner: Text,
   period: Period,
 ) -> Bool {
-  team.members.any(id => not people.has_accepted(id)) and any day in period.weekdays() {
-    team.members.count(
-      id => id != owner and people.has_accepted(id) and not db.leave_of(id).has(day)
-    ) < team.minimum
+  any day in db.calendar_of(owner).working_days(period) {
+    team.members.any(id => not people.has_accepted(id) and db.schedule_of(id).works_on(day))
+      and team.members.count(
+        id => id != owner and people.has_accepted(id) and is_at_work(db, id, day)
+      ) < team.minimum
   }
+}
+
+spec fn is_at_work(db: State, person_id: Text, day: Date) -> Bool {
+  db.schedule_of(person_id).works_on(day) and not db.leave_of(person_id).has(day)
 }
 
 pub proof fn name_each_team(
@@ -67,13 +72,23 @@ pub proof fn name_each_team(
       people,
       owner,
       period,
-      cover.reliances(access.rosters_of(db, user, owner, today), people, owner, period),
+      cover.reliances(
+        access.rosters_of(db, user, owner, today),
+        people,
+        owner,
+        db.calendar_of(owner).working_days(period),
+      ),
     )
   }
 
   if today <= period.first {
     prove every team in db.teams_of(owner) {
-      found = cover.reliance(access.roster(db, user, team, today), people, owner, period)
+      found = cover.reliance(
+        access.roster(db, user, team, today),
+        people,
+        owner,
+        db.calendar_of(owner).working_days(period),
+      )
       found?.team
         == if needs_newcomers(db, people, team, owner, period) {
           some(Text(team.name))
@@ -96,14 +111,18 @@ proof fn finds_team(
   period: Period,
 ) {
   require today <= period.first
-  claim (cover.reliance(access.roster(db, user, team, today), people, owner, period) is not none)
-    == needs_newcomers(db, people, team, owner, period)
+  claim (cover.reliance(
+    access.roster(db, user, team, today),
+    people,
+    owner,
+    db.calendar_of(owner).working_days(period),
+  ) is not none) == needs_newcomers(db, people, team, owner, period)
 
-  prove every day in period.weekdays() {
+  prove every day in db.calendar_of(owner).working_days(period) {
     access.roster(db, user, team, today).members
-        .count(it => it.id != owner and people.has_accepted(it.id) and not it.away.has(day))
+        .count(it => it.id != owner and people.has_accepted(it.id) and it.is_present(day))
       == team.members.count(
-        id => id != owner and people.has_accepted(id) and not db.leave_of(id).has(day)
+        id => id != owner and people.has_accepted(id) and is_at_work(db, id, day)
       )
   }
 }
