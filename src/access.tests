@@ -6,6 +6,7 @@ import server/two_worlds
 import ../share/periods { march, on }
 import ./account { mailed_code, signed_in }
 import ./balances { allow }
+import ./closures { closes }
 import ./main { play }
 import ./office { Office, approval, asks, books, canceling, office }
 import ./people { Colleague, Invitation, id_of, invitation, invited }
@@ -22,7 +23,9 @@ import ./reset
 // finds each export by itself.
 test "each route keeps users apart" with scenarios {
   set_time_limit(5m)
-  access_test.run(play, set_up_users, [:shared("/_calls/reset/*")])
+  access_test.run(play, set_up_users, [
+    :shared("/_calls/closures/overview"), :shared("/_calls/reset/*"),
+  ])
 }
 
 // The test above lets a `:shared` route send anything. This one plays a scene twice, changing only
@@ -179,6 +182,8 @@ fn use_setup(manager: TestClient, name: Str) {
     _ = manager.send(Server.workplace.set_time_zone(Edit.of(from, to)))
   }
 
+  manager.send(Server.closures.remove(closes(manager, name, march(16, 17))))
+  _ = manager.post_call(Server.closures.add(name, march(4, 5)))
   for newcomer in ["kept-{name}", "dropped-{name}"] {
     manager.send(Server.people.invite(invitation(newcomer)))
     manager.send(Server.people.invite_again(id_of(manager, newcomer)))
@@ -211,8 +216,9 @@ fn set_up_users(name: Str) -> Customer {
     people: [user.client],
     staff: [copy manager],  // They may see every user's data.
     staff_only: [
-      "/_calls/balances/*", "/_calls/decisions/approve", "/_calls/decisions/decline",
-      "/_calls/inbox/*", "/_calls/people/*", "/_calls/review/show_to_manager", "/_calls/teams/*",
+      "/_calls/balances/*", "/_calls/closures/add", "/_calls/closures/remove",
+      "/_calls/decisions/approve", "/_calls/decisions/decline", "/_calls/inbox/*",
+      "/_calls/people/*", "/_calls/review/show_to_manager", "/_calls/teams/*",
       "/_calls/workplace/*",
     ],
     refused: [(signed_out, "/_calls/account/me")],

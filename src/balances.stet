@@ -57,3 +57,23 @@ pub fn save_allowance(
 
   db.allowances.put(person_id, Private(person_id, allowance))
 }
+
+// Fails if a change to a closure or a week has taken any of these people over their allowance.
+pub fn refuse_overdrafts(before: State, after: State, manager: User, person_ids: [Text]) {
+  found = person_ids.flat_map(id => overdrafts(before, after, manager, id))
+  if not found.is_empty() {
+    fail calls.invalid("That would go over an allowance. {found.sorted().join(" ")}")
+  }
+}
+
+// Gives a sentence for each year. One whose cost hasn't risen is left out, since an allowance says
+// nothing true of the years before it was set.
+fn overdrafts(before: State, after: State, manager: User, id: Str) -> List<Text> {
+  (allowance, approved) = (access.allowance(after, manager, id), access.all_leave(after, manager, id))
+  (was, now) = (access.whole_calendar(before, manager, id), access.whole_calendar(after, manager, id))
+  approved.years().filter_map(year => {
+    (cost, days) = (approved.cost_in(now, year), allowance.days_in(year))
+    if cost <= days or cost <= approved.cost_in(was, year) { return none }
+    some("{after.name_of(id)}'s leave in {year} would cost {wording.days(cost)}, with {days} allowed.")
+  })
+}

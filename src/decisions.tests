@@ -11,7 +11,7 @@ import ./workplace { move_to }
 
 with scenarios
 
-fn days_left(manager: TestClient, person: Colleague) -> (Int, Int) {
+pub fn days_left(manager: TestClient, person: Colleague) -> (Int, Int) {
   everyone = manager.send(Server.people.list())
   listed = everyone.first_where(it => it.id == person.id) else never
   (listed.this_year.left, listed.next_year.left)

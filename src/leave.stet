@@ -39,6 +39,17 @@ pub fn Leave.since(self, first: Date) -> Leave {
   }
 }
 
+// Each year that this leave has a day in, once and in order.
+pub fn Leave.years(self) -> List<Int> {
+  claim every calendar: Calendar {
+    every year: Int { result.has(year) or @cost_in(calendar, year) == 0 }
+  }
+
+  var years = @periods.flat_map(period => period.years()).sorted()
+  years.dedup()
+  years
+}
+
 pub fn Leave.cost_in(self, calendar: Calendar, year: Int) -> Int {
   claim result == @periods.sum(period => {
     period.first.through(period.last).count(day => day.year == year and calendar.is_working(day))
@@ -92,14 +103,7 @@ pub fn Leave.overdrawn_year(self, calendar: Calendar, allowance: Allowance) -> I
     }
   }
 
-  // A year that no period touches costs nothing, so it's enough to look at the others.
-  prove every year: Int {
-    if every period in @periods { not period.years().has(year) } { @cost_in(calendar, year) == 0 }
-  }
-
-  @periods
-    .flat_map(period => period.years())
-    .first_where(
-      year => year >= allowance.year and @cost_in(calendar, year) > allowance.days_in(year)
-    )
+  @years().first_where(
+    year => year >= allowance.year and @cost_in(calendar, year) > allowance.days_in(year)
+  )
 }

@@ -10,13 +10,19 @@ import ./decisions
 
 pub data Office { manager: TestClient, ann: Colleague, bo: Colleague, cy: Colleague, di: Colleague }
 
-// Each team can spare one person, and Ann is in both. Everyone has 20 days in 2027, and 25 in 2028.
-pub fn office() -> Office {
+// The front desk needs two of Ann, Bo and Cy. Everyone has 20 days in 2027, and 25 in 2028.
+pub fn front_desk() -> Office {
   manager = signed_in("manager")
   (ann, bo, cy, di) = (invited("Ann"), invited("Bo"), invited("Cy"), invited("Di"))
   _ = add_team(manager, "Front desk", 2, [ann.id, bo.id, cy.id])
-  _ = add_team(manager, "First aiders", 1, [ann.id, di.id])
   Office { manager, ann, bo, cy, di }
+}
+
+// The same with first aiders. Each team can spare one person, and Ann is in both.
+pub fn office() -> Office {
+  staff = front_desk()
+  _ = add_team(staff.manager, "First aiders", 1, [staff.ann.id, staff.di.id])
+  staff
 }
 
 pub fn asks(person: Colleague, dates: Period, despite_cover: Bool = false) -> Terms {

@@ -5,6 +5,7 @@ import ./account
 import ./account_mail
 import ./balances
 import ./chart
+import ./closures
 import ./decisions
 import ./inbox
 import ./notices
@@ -30,6 +31,7 @@ pub fn add(edit router: backend.Router) {
   account.add_routes(edit router)
   balances.add_routes(edit router)
   chart.add_routes(edit router)
+  closures.add_routes(edit router)
   decisions.add_routes(edit router)
   inbox.add_routes(edit router)
   people.add_routes(edit router)

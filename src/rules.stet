@@ -3,6 +3,7 @@
 import time { Date }
 import server/private_rows { Private }
 import ../share/periods { Period }
+import ./calendar { Closure }
 import ./request { Request }
 import ./state { State, Team }
 import ./valid
@@ -23,7 +24,35 @@ pub fn is_same_setup(before: State, after: State, user_id: Str) -> Bool {
   only_own_name
     and after.teams.all_changes(before.teams, (_, _, _) => false)
     and after.allowances.all_changes(before.allowances, (_, _, _) => false)
+    and has_same_closures(before, after)
     and after.time_zone == before.time_zone
+}
+
+fn has_same_closures(before: State, after: State) -> Bool {
+  after.closures.all_changes(before.closures, (_, _, _) => false)
+}
+
+pub fn keeps_past_days(before: State, after: State, today: Date) -> Bool {
+  after.closures.all_changes(before.closures, (_, was, now) => {
+    not has_begun(was, today) and not has_begun(now, today)
+  })
+}
+
+fn has_begun(row: Closure?, today: Date) -> Bool { row is some(it) and it.period.first < today }
+
+pub fn calendars_are_paid_for(before: State, after: State) -> Bool {
+  has_same_closures(before, after)
+    or after.allowances.all().keys().all(id => stays_paid_for(before, after, id))
+}
+
+// Whether each year of someone's leave fits their allowance, or else costs no more than it did.
+pub fn stays_paid_for(before: State, after: State, person_id: Str) -> Bool {
+  stored = after.allowances.get(person_id) else return true
+  (was, now) = (before.calendar_of(person_id), after.calendar_of(person_id))
+  approved = after.leave_of(person_id)
+  approved.years().all(year => {
+    approved.cost_in(now, year) <= max(inside(stored).days_in(year), approved.cost_in(was, year))
+  })
 }
 
 pub fn allowances_pay_for_leave(before: State, after: State, today: Date) -> Bool {

@@ -199,7 +199,7 @@ pub State is saved_state.Stored {
     actor = rules.Actor { id: tx.user_id, is_manager, today: before.today(tx.now) }
 
     kept_setup = tx.keeps_rule(
-      "only a manager changes teams, allowances, other people or the time zone",
+      "only a manager changes teams, allowances, closures, weeks, other people or the time zone",
       is_manager or rules.is_same_setup(before, after, tx.user_id),
     )
     proved require kept_setup
@@ -209,6 +209,18 @@ pub State is saved_state.Stored {
       rules.allowances_pay_for_leave(before, after, actor.today),
     )
     proved require kept_paid_for
+
+    kept_past = tx.keeps_rule(
+      "no closure or week changes a day that has passed",
+      rules.keeps_past_days(before, after, actor.today),
+    )
+    proved require kept_past
+
+    kept_balances = tx.keeps_rule(
+      "no closure or week takes anyone over their allowance",
+      rules.calendars_are_paid_for(before, after),
+    )
+    proved require kept_balances
 
     kept_steps = tx.keeps_rule(
       "a request takes only the steps that are allowed, each by the right person and in time",

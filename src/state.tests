@@ -5,10 +5,12 @@ import ./request { Status }
 
 const five_days = Allowance { year: 2027, days: 5, later_days: 2 }
 
+fn shut(period: Period) -> Closure { Closure { name: "Shut", period } }
+
 pub fn empty_state() -> State { State {} }
 
 // It's March 2, and the desk needs Ann or Bo. Ann's leave began today, and she has more to come.
-// Cy is in no team.
+// Cy is in no team, and his leave fits his allowance only because April 9 is closed.
 fn sample() -> State {
   var db = State {}
   for id in ["ann", "bo", "cy"] {
@@ -17,6 +19,9 @@ fn sample() -> State {
   }
 
   db.teams.put("desk", Team { name: "Desk", minimum: 1, members: ["ann", "bo"] })
+  db.closures.put("past", shut(march(1, 1)))
+  db.closures.put("april", shut(Period.between(on(4, 9), on(4, 9))))
+  force(edit db, "spans", "cy", Period.between(on(4, 5), on(4, 12)), :approved)
   force(edit db, "begun", "ann", march(2, 2), :approved)
   force(edit db, "future", "ann", march(8, 9), :approved)
   force(edit db, "fits", "bo", march(15, 19), :waiting)
@@ -57,13 +62,14 @@ const wrong_step = "a request takes only the steps"
 
 test "an employee changes nothing of the setup but their own name" {
   expect broken_by("cy", db => db.people.put("cy", Person { name: "Cy" })) == ""
-  part = each("name", "leaving", "team", "allowance", "zone")
+  part = each("name", "leaving", "team", "allowance", "closure", "zone")
   user_id = each("cy", "manager")
   broken = broken_by(user_id, db => match part {
     "name" => db.people.put("bo", Person { name: "Bo" })
     "leaving" => db.people.put("cy", Person { name: "Cy", has_left: true })
     "team" => db.teams.remove("desk")
     "allowance" => db.allowances.put("cy", Private("cy", Allowance { ..five_days, days: 99 }))
+    "closure" => db.closures.put("new", shut(march(4, 4)))
     else => { db.time_zone = "Asia/Tokyo" }
   })
 
@@ -75,6 +81,20 @@ test "no allowance is cut below what's been approved" {
   expect broken_by("manager", db => db.allowances.put("ann", cut)).contains("no allowance is cut")
   expect broken_by("manager", db => db.allowances.remove("ann")).contains("no allowance is cut")
   expect broken_by("manager", db => db.allowances.remove("bo")) == ""
+}
+
+test "no closure is added, moved or removed once its first day has passed" {
+  (id, first) = each(("new", 1), ("april", 1), ("past", 2))
+  expect broken_by("manager", db => db.closures.put(id, shut(march(first, 3))))
+    .contains("has passed")
+  expect broken_by("manager", db => db.closures.remove("past")).contains("has passed")
+  expect broken_by("manager", db => db.closures.put("new", shut(march(2, 3)))) == ""
+}
+
+test "no closure is removed or moved if that takes someone over their allowance" {
+  expect broken_by("manager", db => db.closures.remove("april")).contains("over their allowance")
+  expect broken_by("manager", db => db.closures.put("april", shut(march(4, 4))))
+    .contains("over their allowance")
 }
 
 test "a manager approves only leave that has cover, is affordable and isn't charged already" {

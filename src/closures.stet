@@ -1,0 +1,63 @@
+// The days on which the workplace is shut. They cost no leave, and no team needs cover on them.
+import calls
+import time { Date }
+import server/backend { Now, Staff, Tx, User }
+import ../share/periods { Period }
+import ../share/wording
+import ./access
+import ./balances
+import ./calendar { Closure, ClosureName }
+import ./state { State }
+
+pub data ListedClosure { key id: Text, name: Text, period: Period, may_remove: Bool }
+
+// The closures are in order of their dates.
+pub data Overview { today: Date, may_add: Bool, closures: List<ListedClosure> }
+
+export query overview(user: User, now: Now, db: State) -> Overview {
+  (today, is_manager) = (db.today(now), access.is_manager(user))
+  closures = db.closures.all().map(row => {
+    Closure { name, period } = row.value()
+    ListedClosure { id: row.key(), name, period, may_remove: is_manager and today <= period.first }
+  })
+
+  Overview { today, may_add: is_manager, closures: closures.sorted_by(it => it.period.first) }
+}
+
+export mutation add(
+  _: Staff,
+  edit db: State,
+  edit tx: Tx,
+  name: ClosureName,
+  period: Period,
+) -> Text {
+  plannable = periods.plannable(db.today(tx.now))
+  if period.first < plannable.first {
+    fail calls.invalid("That day has already passed.", field: "first")
+  }
+
+  if period.last > plannable.last {
+    fail calls.invalid("A closure has to end by the end of {plannable.last.year}.", field: "last")
+  }
+
+  if period.weekdays().is_empty() { fail calls.invalid("A closure has to have a weekday in it.") }
+  if db.all_closures().first_where(it => it.period.overlaps(period)) is some(other) {
+    fail calls.invalid("That overlaps {other.name}, on {wording.period(other.period)}.")
+  }
+
+  id = tx.new_id()
+  db.closures.insert(id, Closure { name, period })
+  id
+}
+
+// A closure is never edited, so its id is enough to say what the manager saw.
+export mutation remove(staff: Staff, edit db: State, edit tx: Tx, id: Text) {
+  closure = db.closures.get(id) else return
+  if closure.period.first < db.today(tx.now) {
+    fail calls.invalid("This closure's first day has passed, so it can't be removed.")
+  }
+
+  before = copy db
+  db.closures.remove(id)
+  balances.refuse_overdrafts(before, db, User.of_staff(staff), db.allowances.all().keys())
+}

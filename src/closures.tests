@@ -1,0 +1,179 @@
+import calls { Edit }
+import tasks
+import server/scenarios { TestClient, day, kill, move_clock, start }
+import ../share/periods { march, new_year, on }
+import ./account { signed_in }
+import ./balances { Grant, allow }
+import ./decisions { days_left }
+import ./inbox
+import ./main { play }
+import ./office { Office, approval, asks, books, canceling, front_desk }
+import ./people { invited }
+import ./planner
+import ./summaries
+
+with scenarios
+
+pub const no_working_day = "There's no working day in those dates, so they need no leave."
+
+pub const easter_fortnight = Period.between(on(3, 22), on(4, 2))
+
+// Returns the closure's id.
+pub fn closes(manager: TestClient, name: Str, period: Period) -> Text {
+  manager.send(Server.closures.add(name, period))
+}
+
+pub fn closes_easter(manager: TestClient) -> Text { closes(manager, "Easter", march(26, 29)) }
+
+fn names(client: TestClient) -> List<Text> {
+  client.send(Server.closures.overview()).closures.map(it => it.name)
+}
+
+test "closed days cost nothing, need no cover and don't count toward a suggestion" {
+  play(() => {
+    Office { manager, ann, bo, .. } = front_desk()
+    _ = closes_easter(manager)
+    anns = asks(ann, easter_fortnight)
+    mine = ann.client.send(Server.summaries.mine())
+    expect mine.upcoming[0].cost == 8 and mine.years[0].waiting == 8
+    manager.send(approval(anns))
+    expect days_left(manager, ann) == (12, 25)
+    expect manager.send(Server.inbox.record(none)).entries.map(it => it.cost) == [8]
+
+    refused = bo.client.send(Server.planner.try_dates(march(26, 29)))
+    expect refused.problems == [no_working_day] and refused.suggestions is none
+    expect asks(bo, march(26, 29), despite_cover: true) fails e and e.message == no_working_day
+
+    short = bo.client.send(Server.planner.try_dates(march(25, 30)))
+    expect short.charges.map(it => it.cost) == [2]
+    expect short.problems
+      == ["Front desk would be short on Mar 25 and Mar 30. It needs 2, and would be down to 1."]
+    expect short.suggestions == [march(18, 19), Period.between(on(4, 5), on(4, 6))]
+  })
+}
+
+test "approved leave's cost follows a closure, which stays while an allowance needs it" {
+  play(() => {
+    Office { manager, ann, .. } = front_desk()
+    holiday = books(manager, ann, easter_fortnight)
+    expect days_left(manager, ann).0 == 10
+    first_id = closes_easter(manager)
+    expect days_left(manager, ann).0 == 12
+    manager.send(Server.closures.remove(first_id))
+    expect days_left(manager, ann).0 == 10
+    removal = Server.closures.remove(closes_easter(manager))
+    expect days_left(manager, ann).0 == 12
+
+    _ = manager.send(allow(ann.id, 8))
+    expect manager.send(removal) fails e
+      and e.message
+        == "That would go over an allowance. Ann's leave in 2027 would cost 10 days, with 8 allowed."
+    expect days_left(manager, ann).0 == 0 and names(manager) == ["Easter"]
+    ann.client.send(canceling(holiday))
+    expect days_left(manager, ann).0 == 8
+    manager.send(removal)
+    expect names(manager) == []
+  })
+}
+
+test "a closure over New Year counts in both years, and outlasts a restart" {
+  play(() => {
+    Office { manager, ann, bo, .. } = front_desk()
+    _ = closes(manager, "Winter", Period.between(on(12, 24), on(1, 3, 2028)))
+    expect closes(manager, "Eve", Period.between(on(12, 31), on(12, 31))) fails e
+      and e.message == "That overlaps Winter, on Dec 24, 2027 – Jan 3, 2028."
+    expect closes(manager, "Weekend", march(6, 7)) fails e and e.message.contains("have a weekday")
+    holiday = books(manager, ann, Period.between(on(12, 20), on(1, 7, 2028)))
+
+    bos_dates = Period.between(on(12, 23), on(1, 4, 2028))
+    for _ in 0..2 {
+      expect days_left(manager, ann) == (16, 21) and names(bo.client) == ["Winter"]
+      expect bo.client.send(Server.planner.try_dates(bos_dates)).problems
+        == ["Front desk would be short on Dec 23 and Jan 4. It needs 2, and would be down to 1."]
+      kill()
+      start([])
+    }
+
+    ann.client.send(canceling(holiday))
+    expect days_left(manager, ann) == (20, 25)
+  })
+}
+
+test "a refused removal names each person and year, even of someone who has left" {
+  play(() => {
+    Office { manager, ann, bo, di, .. } = front_desk()
+    winter = closes(manager, "Winter", Period.between(on(12, 31), on(1, 3, 2028)))
+    _ = (
+      books(manager, di, new_year),
+      books(manager, ann, new_year),
+      books(manager, bo, march(8, 8)),
+    )
+    _ = manager.send(allow(ann.id, 1, later_days: 2))
+    _ = manager.send(allow(di.id, 2, later_days: 2))
+    manager.send(Server.people.set_has_left(di.id, true))
+    expect manager.send(Server.closures.remove(winter)) fails e
+      and e.message
+        == [
+          "That would go over an allowance.",
+          "Ann's leave in 2027 would cost 2 days, with 1 allowed.",
+          "Ann's leave in 2028 would cost 3 days, with 2 allowed.",
+          "Di's leave in 2028 would cost 3 days, with 2 allowed.",
+        ].join(" ")
+  })
+}
+
+test "last year's leave doesn't stop a removal, though this year's allowance is smaller" {
+  play(() => {
+    ann = invited("Ann")
+    _ = books(signed_in("manager"), ann, march(8, 19))
+    move_clock(day * 306)  // to January 1
+    (manager, usual) = (signed_in("manager"), Grant { year: 2028, days: 25, later_days: 25 })
+    _ = manager.send(Server.balances.set_allowance(ann.id, Edit.of(usual, Grant {
+      ..usual,
+      days: 5,
+    })))
+
+    id = closes(manager, "Refit", Period.between(on(1, 3, 2028), on(1, 3, 2028)))
+    manager.send(Server.closures.remove(id))
+  })
+}
+
+test "only a manager adds or removes a closure, between today and the end of next year" {
+  play(() => {
+    (manager, ann) = (signed_in("manager"), invited("Ann").client)
+    last_days = Period.between(on(12, 29, 2028), on(12, 31, 2028))
+    ids = [closes(manager, "x".repeat(60), last_days), closes(manager, "Today", march(1, 1))]
+    expect names(ann) == ["Today", "x".repeat(60)]
+    expect closes_easter(ann) fails e and e.kind is :forbidden
+    expect ann.send(Server.closures.remove(ids[0])) fails e and e.kind is :forbidden
+    for id in ids[..] + ids { manager.send(Server.closures.remove(id)) }
+
+    expect closes(manager, "Late", Period.between(on(2, 28), on(3, 2))) fails e
+      and e.message == "That day has already passed."
+    expect closes(
+      manager,
+      "Far",
+      Period.between(last_days.first, on(1, 1, each(2029, 9999))),
+    ) fails e and e.message == "A closure has to end by the end of 2028."
+    for name in [" ".repeat(3), "x".repeat(61)] {
+      body =
+        `{"name":"NAME","period":{"first":"2027-03-08","last":"2027-03-08"}}`.replace("NAME", name)
+      expect manager.post("/_calls/closures/add", body).contains("up to 60 characters")
+    }
+
+    expect names(manager) == []
+  })
+}
+
+test "of an approval and a removal that would overdraw it, sent at once, exactly one is saved" {
+  play(() => {
+    (manager, ann) = (signed_in("manager"), invited("Ann"))
+    _ = manager.send(allow(ann.id, 9))
+    both = [Server.closures.remove(closes_easter(manager)), approval(asks(ann, easter_fortnight))]
+    simulate(only: [], () => {
+      were_saved = tasks.map_index(2, i => manager.post_call(both[i]).status() == 200)
+      expect were_saved[0] != were_saved[1]
+      expect days_left(manager, ann).0 == if were_saved[0] { 9 } else { 1 }
+    })
+  })
+}
