@@ -4,16 +4,18 @@ import server/request_search
 import server/scenarios { TestClient, anonymous, checkpoint, day, move_clock }
 import server/two_worlds
 import ../share/periods { march, on }
+import ../share/weeks { full_week }
 import ./account { mailed_code, signed_in }
 import ./balances { allow }
 import ./closures { closes }
 import ./main { play }
-import ./office { Office, approval, asks, books, canceling, office }
+import ./office { Office, approval, asks, books, canceling, front_desk, office }
 import ./people { Colleague, Invitation, id_of, invitation, invited }
 import ./chart
 import ./planner
 import ./requests { Terms }
 import ./review
+import ./schedules { Outlook, setting_week }
 import ./teams { Details, add_team }
 import ./workplace
 import ./decisions
@@ -121,6 +123,24 @@ test "a teammate can't tell when leave began, if that was before this week" with
   })
 }
 
+test "someone who isn't a teammate can't tell what a person's week is" with scenarios {
+  set_time_limit(10m)
+  two_worlds.run(play, worlds => {
+    Office { manager, cy, di, .. } = front_desk()
+    (dis, part_time) = (asks(di, march(11, 12)), setting_week(manager, cy.id, "123"))
+    _ = worlds.secretly(
+      owner: manager,
+      outsiders: [copy di.client],
+      () => manager.post_call(part_time),
+    )
+
+    _ = di.client.send(Server.review.show(dis.id))
+    _ = di.client.send(Server.planner.marked_days(march(1, 31)))
+    _ = di.client.send(Server.planner.try_dates(march(4, 5)))
+    pry(di.client, cy.id, asks(cy, march(8, 8)))
+  })
+}
+
 // Tries each call that can be aimed at this person or at their request, and some of a manager's.
 fn pry(outsider: TestClient, person_id: Str, terms: Terms) {
   _ = outsider.post_call(Server.review.show(terms.id))
@@ -133,6 +153,12 @@ fn pry(outsider: TestClient, person_id: Str, terms: Terms) {
     Server.decisions.decline(Seen.of(terms), ""),
     Server.requests.withdraw(Seen.of(terms)),
     Server.requests.move_to(Seen.of(terms), march(29, 29)),
+    Server.schedules.set_week(
+      Seen.of(Outlook { person_id, current: full_week, planned: [] }),
+      on(3, 29),
+      full_week,
+    ),
+    Server.closures.remove(terms.id),
     Server.people.invite_again(person_id),
     Server.people.withdraw(person_id),
   ] {
@@ -171,6 +197,7 @@ fn set_up_tight_team(name: Str) -> Customer {
   _ = manager.send(allow(user.id, 4))
   _ = asks(mate, march(3, 4))
   use_setup(manager, name)
+  manager.send(setting_week(manager, user.id, "123", on(3, 22)))
   use_leave(manager, user)
   Customer { people: [user.client, mate.client], staff: [manager] }
 }
@@ -218,8 +245,8 @@ fn set_up_users(name: Str) -> Customer {
     staff_only: [
       "/_calls/balances/*", "/_calls/closures/add", "/_calls/closures/remove",
       "/_calls/decisions/approve", "/_calls/decisions/decline", "/_calls/inbox/*",
-      "/_calls/people/*", "/_calls/review/show_to_manager", "/_calls/teams/*",
-      "/_calls/workplace/*",
+      "/_calls/people/*", "/_calls/review/show_to_manager", "/_calls/schedules/*",
+      "/_calls/teams/*", "/_calls/workplace/*",
     ],
     refused: [(signed_out, "/_calls/account/me")],
     leavers: [(leaver.client, manager.new_call(Server.people.set_has_left(leaver.id, true)))],

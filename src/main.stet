@@ -97,6 +97,7 @@ claim never uses directory.load except [
 ]
 
 claim never uses state.State.all_leave_changes except [state.State.rules, state.State.invariants]
+claim never uses state.State.all_schedule_changes except [state.State.rules]
 claim never uses state.State.people_with_leave except [state.State.invariants]
 
 fn main() {

@@ -15,6 +15,7 @@ import ./calendar { Calendar }
 import ./leave { Allowance, Days, Leave }
 import ./leavers
 import ./roles { Role }
+import ./schedules { Outlook }
 import ./state { database, Person, State, UserName }
 
 // The first manager has nobody to give them an allowance, so they start with this one.
@@ -63,13 +64,14 @@ pub data ListedPerson {
   teams: Text,
   this_year: Balance,
   next_year: Balance,
+  weeks: Outlook,
 }
 
 pub ListedPerson is fields.Fields
 
 export query list(staff: Staff, now: Now) -> List<ListedPerson> {
   db = database.state()
-  (user, year) = (User.of_staff(staff), db.today(now).year)
+  (user, today) = (User.of_staff(staff), db.today(now))
   database.members().list().items.map(member => ListedPerson {
     id: member.id,
     name: db.name_of(member.id),
@@ -79,8 +81,9 @@ export query list(staff: Staff, now: Now) -> List<ListedPerson> {
     has_left: member.disabled,
     is_you: member.id == staff.id,
     teams: db.teams_of(member.id).map(team => Text(team.name)).join(", "),
-    this_year: balances.balance(db, user, member.id, year),
-    next_year: balances.balance(db, user, member.id, year + 1),
+    this_year: balances.balance(db, user, member.id, today.year),
+    next_year: balances.balance(db, user, member.id, today.year + 1),
+    weeks: schedules.outlook(db, user, member.id, today),
   })
 }
 
@@ -134,6 +137,7 @@ export mutation withdraw(staff: Staff, edit db: State, edit tx: Tx, id: Text) {
   leavers.take_off_teams(edit db, id)
   db.people.remove(id)
   db.allowances.remove(id)
+  db.remove_schedule(id)
 }
 
 export mutation set_role(staff: Staff, edit _db: State, edit tx: Tx, id: Text, role: Role) {

@@ -14,6 +14,7 @@ import ./planner
 import ./requests
 import ./reset
 import ./review
+import ./schedules
 import ./state { database }
 import ./summaries
 import ./teams
@@ -39,6 +40,7 @@ pub fn add(edit router: backend.Router) {
   requests.add_routes(edit router)
   reset.add_routes(edit router)
   review.add_routes(edit router)
+  schedules.add_routes(edit router)
   summaries.add_routes(edit router)
   teams.add_routes(edit router)
   workplace.add_routes(edit router)

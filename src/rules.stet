@@ -3,6 +3,7 @@
 import time { Date }
 import server/private_rows { Private }
 import ../share/periods { Period }
+import ../share/weeks { Schedule }
 import ./calendar { Closure }
 import ./request { Request }
 import ./state { State, Team }
@@ -25,6 +26,7 @@ pub fn is_same_setup(before: State, after: State, user_id: Str) -> Bool {
     and after.teams.all_changes(before.teams, (_, _, _) => false)
     and after.allowances.all_changes(before.allowances, (_, _, _) => false)
     and has_same_closures(before, after)
+    and after.all_schedule_changes(before, _ => false)
     and after.time_zone == before.time_zone
 }
 
@@ -33,16 +35,34 @@ fn has_same_closures(before: State, after: State) -> Bool {
 }
 
 pub fn keeps_past_days(before: State, after: State, today: Date) -> Bool {
-  after.closures.all_changes(before.closures, (_, was, now) => {
+  only_later_closures = after.closures.all_changes(before.closures, (_, was, now) => {
     not has_begun(was, today) and not has_begun(now, today)
+  })
+
+  only_later_closures and after.all_schedule_changes(before, id => {
+    // When an invitation is withdrawn, its weeks go with it.
+    is_gone = not after.people.has(id) and after.leave_of(id).periods.is_empty()
+    is_gone or have_same_past(before.schedule_of(id), after.schedule_of(id), today)
   })
 }
 
 fn has_begun(row: Closure?, today: Date) -> Bool { row is some(it) and it.period.first < today }
 
+fn have_same_past(a: Schedule, b: Schedule, today: Date) -> Bool {
+  claim every day: Date {
+    if result and day < today { a.week_on(day) == b.week_on(day) }
+  }
+
+  a.initial == b.initial
+    and a.changes.filter(it => it.first < today) == b.changes.filter(it => it.first < today)
+}
+
 pub fn calendars_are_paid_for(before: State, after: State) -> Bool {
-  has_same_closures(before, after)
-    or after.allowances.all().keys().all(id => stays_paid_for(before, after, id))
+  if not has_same_closures(before, after) {
+    return after.allowances.all().keys().all(id => stays_paid_for(before, after, id))
+  }
+
+  after.all_schedule_changes(before, id => stays_paid_for(before, after, id))
 }
 
 // Whether each year of someone's leave fits their allowance, or else costs no more than it did.

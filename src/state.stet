@@ -133,6 +133,13 @@ pub fn State.set_schedule(edit self, person_id: Str, schedule: Schedule) {
   @schedules.put(person_id, schedule)
 }
 
+pub fn State.remove_schedule(edit self, person_id: Str) { @schedules.remove(person_id) }
+
+// Tests the id of each person whose weeks have changed since `before`.
+pub fn State.all_schedule_changes(self, before: State, rule: fn(Text) -> Bool) -> Bool {
+  @schedules.all_changes(before.schedules, (id, _, _) => rule(id))
+}
+
 pub fn State.calendar_of(self, person_id: Str) -> Calendar {
   Calendar { closures: @all_closures(), schedule: @schedule_of(person_id) }
 }

@@ -1,6 +1,7 @@
 // These tests break each rule on purpose. The mutations never do, so nothing else would notice if
 // one were weakened or removed.
 import ../share/periods { Period, march, new_year, on }
+import ../share/weeks { schedule_of, week_of }
 import ./request { Status }
 
 const five_days = Allowance { year: 2027, days: 5, later_days: 2 }
@@ -10,10 +11,11 @@ fn shut(period: Period) -> Closure { Closure { name: "Shut", period } }
 pub fn empty_state() -> State { State {} }
 
 // It's March 2, and the desk needs Ann or Bo. Ann's leave began today, and she has more to come.
-// Cy is in no team, and his leave fits his allowance only because April 9 is closed.
+// Cy is in no team, and his leave fits his allowance only because April 9 is closed. Di's
+// fits because she works only on Mondays.
 fn sample() -> State {
   var db = State {}
-  for id in ["ann", "bo", "cy"] {
+  for id in ["ann", "bo", "cy", "di"] {
     db.people.put(id, Person { name: "Someone" })
     db.allowances.put(id, Private(id, five_days))
   }
@@ -22,6 +24,8 @@ fn sample() -> State {
   db.closures.put("past", shut(march(1, 1)))
   db.closures.put("april", shut(Period.between(on(4, 9), on(4, 9))))
   force(edit db, "spans", "cy", Period.between(on(4, 5), on(4, 12)), :approved)
+  db.set_schedule("di", schedule_of([(1, "1")]))
+  force(edit db, "mondays", "di", march(8, 17), :approved)
   force(edit db, "begun", "ann", march(2, 2), :approved)
   force(edit db, "future", "ann", march(8, 9), :approved)
   force(edit db, "fits", "bo", march(15, 19), :waiting)
@@ -62,7 +66,7 @@ const wrong_step = "a request takes only the steps"
 
 test "an employee changes nothing of the setup but their own name" {
   expect broken_by("cy", db => db.people.put("cy", Person { name: "Cy" })) == ""
-  part = each("name", "leaving", "team", "allowance", "closure", "zone")
+  part = each("name", "leaving", "team", "allowance", "closure", "week", "zone")
   user_id = each("cy", "manager")
   broken = broken_by(user_id, db => match part {
     "name" => db.people.put("bo", Person { name: "Bo" })
@@ -70,6 +74,7 @@ test "an employee changes nothing of the setup but their own name" {
     "team" => db.teams.remove("desk")
     "allowance" => db.allowances.put("cy", Private("cy", Allowance { ..five_days, days: 99 }))
     "closure" => db.closures.put("new", shut(march(4, 4)))
+    "week" => db.set_schedule("cy", schedule_of([(4, "123")]))
     else => { db.time_zone = "Asia/Tokyo" }
   })
 
@@ -95,6 +100,32 @@ test "no closure is removed or moved if that takes someone over their allowance"
   expect broken_by("manager", db => db.closures.remove("april")).contains("over their allowance")
   expect broken_by("manager", db => db.closures.put("april", shut(march(4, 4))))
     .contains("over their allowance")
+}
+
+test "no week is changed for a day that has passed" {
+  backdated = each(schedule_of([(1, "123")]), Schedule { initial: week_of("123") })
+  expect broken_by("manager", db => db.set_schedule("bo", backdated)).contains("has passed")
+  expect broken_by("manager", db => db.remove_schedule("di")).contains("has passed")
+  expect broken_by("manager", db => db.set_schedule("bo", schedule_of([(2, "123")]))) == ""
+}
+
+test "no week takes someone over their allowance" {
+  expect broken_by("manager", db => db.set_schedule("di", schedule_of([(1, "1"), (9, "123")])))
+    .contains("over their allowance")
+  expect broken_by("manager", db => db.set_schedule("di", schedule_of([(1, "1"), (9, "125")])))
+    == ""
+}
+
+test "someone who doesn't work on a day isn't cover for it, and needs none" {
+  expect broken_by("manager", db => {
+    db.set_schedule("ann", schedule_of([(2, "1345")]))
+    force(edit db, "fits", "bo", march(15, 19), :approved)
+  }).contains("below its minimum")
+
+  expect broken_by("manager", db => {
+    db.set_schedule("bo", schedule_of([(2, "1345")]))
+    force(edit db, "clashes", "bo", march(9, 10), :approved)
+  }) == ""
 }
 
 test "a manager approves only leave that has cover, is affordable and isn't charged already" {

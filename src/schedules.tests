@@ -1,0 +1,147 @@
+import calls { ExportCall }
+import tasks
+import server/scenarios { TestClient, day, move_clock }
+import ../share/periods { Period, march, on }
+import ../share/weeks { week_of }
+import ./account { signed_in }
+import ./balances { allow }
+import ./closures { closes, no_working_day }
+import ./decisions { days_left }
+import ./main { play }
+import ./office { Office, approval, asks, books, canceling, front_desk }
+import ./people { Colleague, invited, newcomer }
+import ./planner
+import ./summaries
+
+with scenarios
+
+fn outlook_of(manager: TestClient, person_id: Str) -> Outlook {
+  everyone = manager.send(Server.people.list())
+  copy (everyone.first_where(it => it.id == person_id) else panic("not listed")).weeks
+}
+
+// The call that a manager's screen would make now. `days` is as for `week_of`.
+pub fn setting_week(
+  manager: TestClient,
+  person_id: Str,
+  days: Str,
+  first: Date = on(3, 1),
+) -> ExportCall<()> {
+  Server.schedules.set_week(Seen.of(outlook_of(manager, person_id)), first, week_of(days))
+}
+
+pub fn works(manager: TestClient, person: Colleague, days: Str, first: Date = on(3, 1)) {
+  manager.send(setting_week(manager, person.id, days, first))
+}
+
+fn costs(person: Colleague) -> List<Int> {
+  person.client.send(Server.summaries.mine()).upcoming.map(it => it.cost)
+}
+
+test "a part-timer is cover only on their own days, and pays only for those" {
+  play(() => {
+    Office { manager, ann, cy, .. } = front_desk()
+    works(manager, cy, "123")
+    short = ann.client.send(Server.planner.try_dates(march(10, 11)))
+    expect short.problems
+      == ["Front desk would be short on Mar 11. It needs 2, and would be down to 1."]
+    expect short.suggestions == [march(9, 10), march(15, 16)]
+
+    expect asks(cy, march(4, 19)).period == march(8, 17) and costs(cy) == [6]
+    expect cy.client.send(setting_week(manager, cy.id, "12345")) fails e and e.kind is :forbidden
+  })
+}
+
+test "a week replaces what was planned, unless that would go over the allowance" {
+  play(() => {
+    Office { manager, cy, .. } = front_desk()
+    works(manager, cy, "123")
+    _ = manager.send(allow(cy.id, 6))
+    _ = books(manager, cy, march(8, 17))
+    expect works(manager, cy, "12345", on(3, 8)) fails e
+      and e.message
+        == "That would go over an allowance. Cy's leave in 2027 would cost 8 days, with 6 allowed."
+    works(manager, cy, "12345", on(3, 15))
+    expect days_left(manager, cy).0 == 0
+
+    works(manager, cy, "12", on(3, 9))
+    expect outlook_of(manager, cy.id).planned
+      == [WeekChange { first: on(3, 9), week: week_of("12") }]
+    expect asks(cy, march(19, 19)) fails e and e.message == no_working_day
+    expect costs(cy) == [4] and days_left(manager, cy).0 == 2
+
+    no_days = setting_week(manager, cy.id, "12").body.replace("true", "false")
+    expect manager.post("/_calls/schedules/set_week", no_days).contains("Choose at least one day.")
+  })
+}
+
+test "no week or closure changes a day that has passed" {
+  play(() => {
+    Office { manager, ann, .. } = front_desk()
+    _ = books(manager, ann, march(1, 12))
+    expect days_left(manager, ann).0 == 10
+    closed = closes(manager, "Stocktaking", march(3, 3))
+    expect days_left(manager, ann).0 == 11
+
+    move_clock(day * 7)
+    passed = "That day has already passed."
+    expect works(manager, ann, "123", on(3, 5)) fails e and e.message == passed
+    expect closes(manager, "Late", march(5, 5)) fails e and e.message == passed
+    expect manager.send(Server.closures.remove(closed)) fails e and e.message.contains("has passed")
+    works(manager, ann, "123", on(3, 8))
+    expect days_left(manager, ann).0 == 13
+  })
+}
+
+test "leave can come to cost nothing, and canceling returns what it costs by then" {
+  play(() => {
+    (manager, ann) = (signed_in("manager"), invited("Ann"))
+    (_, holiday) = (books(manager, ann, march(1, 2)), books(manager, ann, march(11, 12)))
+    (days, cost) = each(("123", 0), ("125", 1))
+    works(manager, ann, days)
+    expect costs(ann) == [2, cost] and days_left(manager, ann).0 == 18 - cost
+    ann.client.send(canceling(holiday))
+    expect days_left(manager, ann).0 == 18
+  })
+}
+
+test "a request holds the days that cost nothing, but one that's dropped doesn't overlap it" {
+  play(() => {
+    (manager, ann) = (signed_in("manager"), invited("Ann"))
+    _ = books(manager, ann, march(11, 12))
+    works(manager, ann, "123")
+    expect asks(ann, march(10, 15)) fails e and e.message.contains("overlaps the leave approved")
+    expect ann.client.send(Server.planner.try_dates(march(11, 16))).may_ask
+    expect asks(ann, march(11, 16)).period == march(15, 16)
+  })
+}
+
+test "a week is set up to the end of next year, and not over a plan that hasn't been seen" {
+  play(() => {
+    (manager, nia) = (signed_in("manager"), newcomer("Nia"))
+    expect manager.send(setting_week(manager, nia, "1", on(1, 1, 2029))) fails e
+      and e.message == "A week has to start by the end of 2028."
+    from_old_screen = setting_week(manager, nia, "123")
+    manager.send(setting_week(manager, nia, "1", on(12, 31, 2028)))
+    expect manager.send(from_old_screen) fails e and e.code == "changed_elsewhere"
+
+    manager.send(setting_week(manager, nia, "123"))
+    move_clock(day * 7)
+    manager.send(Server.people.withdraw(nia))
+    expect manager.send(from_old_screen) fails e and e.kind is :not_found
+  })
+}
+
+test "of an approval and a week that would overdraw it, sent at once, exactly one is saved" {
+  play(() => {
+    (manager, ann) = (signed_in("manager"), invited("Ann"))
+    works(manager, ann, "123")
+    _ = manager.send(allow(ann.id, 7))
+    both = [setting_week(manager, ann.id, "12345"), approval(asks(ann, march(8, 17)))]
+    simulate(only: [], () => {
+      were_saved = tasks.map_index(2, i => manager.post_call(both[i]).status() == 200)
+      expect were_saved[0] != were_saved[1]
+      expect days_left(manager, ann).0 == if were_saved[0] { 7 } else { 1 }
+    })
+  })
+}
