@@ -2,11 +2,13 @@ import test_tabs { BrowserTab, css }
 import server/scenarios { TestClient, anonymous, becomes_true, checkpoint, day, move_clock }
 import ../share/periods { march, on }
 import ./account { mailed_code, signed_in }
+import ./closures { closes }
 import ./main { play }
 import ./office { approval, asks, books, canceling }
 import ./people { accepts, invited, newcomer }
 import ./requests { Terms }
 import ./reset
+import ./schedules { setting_week, works }
 import ./summaries
 import ./teams { add_team }
 
@@ -96,5 +98,27 @@ test "the warning names each team that needs newcomers, with its own, even for a
       "Front desk would be short without Nia and Omar, who haven't accepted their invitations.",
       about_nia("First aiders"),
     ]
+  })
+}
+
+test "the warning goes by working days, and names only the newcomers who would be at work"
+    with test_tabs {
+  play(() => {
+    (manager, ann, bo, omar) =
+      (signed_in("manager"), invited("Ann"), invited("Bo"), newcomer("Omar"))
+    _ = add_team(manager, "Front desk", 1, [ann.id, bo.id, newcomer("Nia"), omar])
+    anns = asks(ann, march(8, 12))
+    manager.send(setting_week(manager, omar, "1234"))
+    expect warnings(manager, anns) == []
+    works(manager, bo, "1234")
+    expect warnings(manager, anns) == [about_nia("Front desk")]
+
+    if each(true, false) {
+      works(manager, ann, "1234")
+    } else {
+      _ = closes(manager, "Refit", march(12, 12))
+    }
+
+    expect warnings(manager, anns) == []
   })
 }

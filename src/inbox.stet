@@ -91,6 +91,9 @@ export query gaps(staff: Staff, now: Now, db: State) -> List<Text> {
   access.visible_teams(db, User.of_staff(staff), today).filter_map(team => gap(team, open_days))
 }
 
+// A team that nobody covers on Fridays is short a hundred times, so only the first few are named.
+const stretches_named = 5
+
 // No approval leaves a team short, but a change to it, to a week or to a closure can.
 fn gap(team: Roster, open_days: [Date]) -> Text? {
   if team.members.size < team.minimum {
@@ -99,7 +102,12 @@ fn gap(team: Roster, open_days: [Date]) -> Text? {
 
   days = open_days.filter(day => cover.is_short(team, day))
   if days.is_empty() { return none }
-  "{team.name} is short on {wording.list(periods.runs(days).map(wording.period))}."
+  stretches = periods.runs(days)
+  named = stretches[..min(stretches.size, stretches_named)].map(wording.period)
+  sentence: Text = "{team.name} is short on {wording.list(named)}."
+  more = stretches.size - named.size
+  if more == 0 { return sentence }
+  "{sentence} The same goes for {more.with_noun("more stretch", "more stretches")}."
 }
 
 pub data Entry {

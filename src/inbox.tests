@@ -1,10 +1,12 @@
 import test_tabs { css }
-import server/scenarios { day, move_clock }
-import ../share/periods { march, new_year }
+import server/scenarios { becomes_true, day, move_clock }
+import ../share/periods { march, new_year, on }
 import ./account { signed_in }
+import ./closures { closes, closes_easter, no_working_day }
 import ./main { play }
-import ./office { Office, asks, books, office }
+import ./office { Office, approval, asks, books, front_desk, office }
 import ./people { invited }
+import ./schedules { works }
 import ./teams { add_team }
 
 with scenarios
@@ -67,6 +69,65 @@ test "a manager is shown the gaps that changes to teams have opened" with test_t
       "Front desk is short on Mar 11–16, 2027.",
       "Key holders is short every day. It needs 2, and has only 1.",
     ]
+  })
+}
+
+test "weeks that leave a team short are saved, and the inbox names the first five stretches"
+    with test_tabs {
+  play(() => {
+    Office { manager, bo, cy, .. } = front_desk()
+    works(manager, cy, "123")
+    works(manager, bo, "1234")
+    _ = asks(cy, march(8, 17))
+    tab = manager.open_tab("/requests")
+    fridays = "Mar 5, 2027, Mar 12, 2027, Mar 19, 2027, Mar 26, 2027 and Apr 2, 2027"
+    expect tab.texts(css(".gaps .finding"))
+      == ["Front desk is short on {fridays}. The same goes for 91 more stretches."]
+
+    expect tab.texts(css(".inbox .finding")) == ["Every team keeps its minimum."]
+    tab.click("Approve Cy, Mar 8–17, 2027")
+    expect tab.is_visible("Cy's leave is approved.")
+
+    works(manager, bo, "12345", on(4, 9))
+    expect manager.send(Server.inbox.gaps()) == ["Front desk is short on {fridays}."]
+    works(manager, bo, "1234")
+    works(manager, bo, "12345", on(4, 10))
+    expect manager.send(Server.inbox.gaps())[0].ends_with("The same goes for 1 more stretch.")
+  })
+}
+
+test "a closed day is never short, and splits a stretch until the closure is removed" {
+  play(() => {
+    Office { manager, ann, bo, .. } = front_desk()
+    _ = books(manager, ann, march(22, 31))
+    _ = add_team(manager, "Keys", 2, [ann.id, bo.id])
+    easter = closes_easter(manager)
+    expect manager.send(Server.inbox.gaps())
+      == ["Keys is short on Mar 22–25, 2027 and Mar 30–31, 2027."]
+    manager.send(Server.closures.remove(easter))
+    expect manager.send(Server.inbox.gaps()) == ["Keys is short on Mar 22–31, 2027."]
+  })
+}
+
+test "an old screen can't approve leave that a week has left short, or that has no working day"
+    with test_tabs {
+  play(() => {
+    Office { manager, ann, bo, .. } = front_desk()
+    anns = asks(ann, march(12, 12))
+    tab = manager.open_tab("/requests")
+    expect tab.texts(css(".inbox .finding")) == ["Every team keeps its minimum."]
+    tab.set_network(:late_request(2s), only: "/_calls/decisions/approve")
+    tab.click("Approve Ann, Mar 12, 2027")
+    works(manager, bo, "1234")
+    short = "Front desk would be short on Mar 12. It needs 2, and would be down to 1."
+    expect becomes_true(10s, () => tab.texts(css("[role=alert]")).any(it => it.contains(short)))
+
+    _ = closes(manager, "Training", march(12, 12))
+    tab.reload()
+    expect tab.texts(css(".inbox small")) == ["Mar 12, 2027 · 0 days"]
+    expect tab.texts(css(".inbox .finding")) == [no_working_day] and tab.count(css(".gaps")) == 0
+    expect tab.is_disabled("Approve Ann, Mar 12, 2027")
+    expect manager.send(approval(anns)) fails e and e.message == no_working_day
   })
 }
 

@@ -1,12 +1,16 @@
 import calls { Seen }
 import test_tabs { css }
-import server/scenarios { becomes_true, day, move_clock }
+import server/scenarios { TestClient, becomes_true, day, move_clock }
 import ../share/periods { march, on }
+import ./account { signed_in }
 import ./chart { counts }
+import ./closures { closes }
 import ./inbox
 import ./main { play }
 import ./office { Office, approval, asks, books, office }
-import ./requests
+import ./people { invited }
+import ./requests { Terms }
+import ./schedules { works }
 import ./teams { add_team }
 
 with scenarios
@@ -159,6 +163,29 @@ test "a request isn't a rival if it has no cover anyway, or if the team can spar
     _ = books(manager, ann, march(12, 12))
     _ = (asks(cy, march(9, 12), despite_cover: true), asks(di, march(8, 9)))
     expect manager.send(Server.review.show_to_manager(asks(bo, march(8, 9)).id)).rivals == []
+  })
+}
+
+fn rival_names(manager: TestClient, terms: Terms) -> List<Text> {
+  manager.send(Server.review.show_to_manager(terms.id)).rivals.map(it => it.name)
+}
+
+test "a request is a rival only on a day that both people work" {
+  play(() => {
+    (manager, ann, bo, cy) = (signed_in("manager"), invited("Ann"), invited("Bo"), invited("Cy"))
+    _ = add_team(manager, "Front desk", 1, [ann.id, bo.id, cy.id])
+    (anns, _) = (asks(ann, march(11, 15)), asks(bo, march(8, 11)))
+    expect rival_names(manager, anns) == []
+    works(manager, cy, "1235")
+    expect rival_names(manager, anns) == ["Bo"]
+
+    match each("owner", "rival", "closed") {
+      "owner" => works(manager, ann, "15")
+      "rival" => works(manager, bo, "123")
+      else => { _ = closes(manager, "Refit", march(11, 11)) }
+    }
+
+    expect rival_names(manager, anns) == []
   })
 }
 

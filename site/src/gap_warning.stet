@@ -5,6 +5,6 @@ pub view GapWarning(gaps: [Text]) {
   if gaps.is_empty() { return }
   <div class="gaps">
     <Problems problems={gaps}/>
-    <p>"To fill a gap, add someone to the team, or cancel some leave."</p>
+    <p>"To fill a gap, add someone to the team, change someone's week, or cancel some leave."</p>
   </div>
 }
