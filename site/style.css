@@ -41,9 +41,13 @@
   background: repeating-linear-gradient(135deg, var(--stripe) 0 3px, var(--warning-soft) 3px 6px);
 }
 
+/* Days that aren't working days are gray, so that they don't pass for leave. */
+.closed { background: color-mix(in srgb, var(--muted-foreground) 26%, var(--card)); print-color-adjust: exact }
+.not-worked { background: radial-gradient(color-mix(in srgb, var(--muted-foreground) 55%, transparent) 0.75px, transparent 1.25px) 0 0 / 5px 5px; print-color-adjust: exact }
+
 .legend { display: flex; flex-wrap: wrap; gap: 0.25rem 1rem; margin: 0; padding: 0; color: var(--muted-foreground); font-size: 0.8125rem }
-.legend li { display: flex; gap: 0.375rem; align-items: center; margin: 0 }
-.legend i { width: 0.75rem; height: 0.75rem; border-radius: 0.25rem }
+.legend li { display: flex; gap: 0.375rem; align-items: center; margin: 0; overflow-wrap: anywhere }
+.legend i { flex: none; width: 0.75rem; height: 0.75rem; border-radius: 0.25rem }
 
 /* One thing that a check found, after its icon. */
 .finding { display: flex; gap: 0.5rem; max-width: none; margin: 0 }

@@ -141,6 +141,25 @@ test "someone who isn't a teammate can't tell what a person's week is" with scen
   })
 }
 
+test "a teammate can't tell which days someone worked before this week" with scenarios {
+  set_time_limit(10m)
+  two_worlds.run(play, worlds => {
+    Office { manager, bo, cy, .. } = front_desk()
+    _ = worlds.secretly_either(
+      owner: manager,
+      outsiders: [copy bo.client],
+      () => manager.post_call(setting_week(manager, cy.id, "123", on(3, 1))),
+      () => manager.post_call(setting_week(manager, cy.id, "123", on(3, 8))),
+    )
+
+    move_clock(day * 7)
+    _ = bo.client.send(Server.chart.weeks(on(3, 1)))
+    _ = bo.client.send(Server.planner.marked_days(march(1, 31)))
+    _ = bo.client.send(Server.planner.try_dates(march(4, 12)))
+    pry(bo.client, cy.id, asks(cy, march(22, 22)))
+  })
+}
+
 // Tries each call that can be aimed at this person or at their request, and some of a manager's.
 fn pry(outsider: TestClient, person_id: Str, terms: Terms) {
   _ = outsider.post_call(Server.review.show(terms.id))

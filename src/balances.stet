@@ -69,11 +69,15 @@ pub fn refuse_overdrafts(before: State, after: State, manager: User, person_ids:
 // Gives a sentence for each year. One whose cost hasn't risen is left out, since an allowance says
 // nothing true of the years before it was set.
 fn overdrafts(before: State, after: State, manager: User, id: Str) -> List<Text> {
-  (allowance, approved) = (access.allowance(after, manager, id), access.all_leave(after, manager, id))
-  (was, now) = (access.whole_calendar(before, manager, id), access.whole_calendar(after, manager, id))
+  (allowance, approved) =
+    (access.allowance(after, manager, id), access.all_leave(after, manager, id))
+  (was, now) =
+    (access.whole_calendar(before, manager, id), access.whole_calendar(after, manager, id))
   approved.years().filter_map(year => {
     (cost, days) = (approved.cost_in(now, year), allowance.days_in(year))
     if cost <= days or cost <= approved.cost_in(was, year) { return none }
-    some("{after.name_of(id)}'s leave in {year} would cost {wording.days(cost)}, with {days} allowed.")
+    some(
+      "{after.name_of(id)}'s leave in {year} would cost {wording.days(cost)}, with {days} allowed."
+    )
   })
 }

@@ -1,5 +1,6 @@
 // Someone's working days, which are the weekdays that they work, apart from closed ones. Only those
 // cost them leave.
+import json { Json }
 import time { Date }
 import ../share/periods { Period }
 import ../share/weeks { Schedule }
@@ -9,6 +10,8 @@ pub type ClosureName = Text
 
 // Days on which the workplace is shut.
 pub data Closure { name: ClosureName, period: Period }
+
+pub Closure is Json  // Everyone may see all of it.
 
 pub data Calendar { closures: List<Closure> = [], schedule: Schedule = Schedule {} }
 

@@ -1,8 +1,10 @@
 import test_tabs { BrowserTab, css }
 import server/scenarios { day, move_clock }
 import ../share/periods { march, on }
+import ./closures { closes, closes_easter, easter_fortnight }
 import ./main { play }
-import ./office { Office, asks, books, canceling, office }
+import ./office { Office, asks, books, canceling, front_desk, office }
+import ./schedules { works }
 
 with scenarios
 
@@ -65,5 +67,46 @@ test "an employee can't look back to add up a teammate's leave" {
     expect manager.send(Server.chart.weeks(on(3, 1))).chart.days[0] == on(3, 1)
     expect manager.send(Server.chart.weeks(on(1, 1, 0))).earlier is none
     expect manager.send(Server.chart.weeks(on(12, 31, 9999))).later is none
+  })
+}
+
+test "a closure is shown by name, and is neither leave nor short of cover" with test_tabs {
+  play(() => {
+    Office { manager, ann, .. } = front_desk()
+    _ = (closes_easter(manager), books(manager, ann, easter_fortnight))
+    tab = ann.client.open_tab("/calendar?start=2027-03-22")
+    expect tab.texts(css(".closure-names .closed")) == ["Easter"]
+    expect tab.attribute(css(".closure-names td:nth-child(6)"), "colspan") == "2"
+    expect tab.texts(css(".closures li")) == ["Easter: closed Mar 26–29"]
+    expect tab.texts(css(".counts td"))[3..7] == ["2", "Closed", "Closed", "2"]
+    expect tab.count(css(".bar")) == 8 and tab.count(css(".count.short")) == 0
+
+    tab.click("Today")
+    expect tab.attribute(css(".closure-names .closed"), "colspan") == "1"
+  })
+}
+
+test "a day that a teammate doesn't work lowers the count, and isn't drawn as leave"
+    with test_tabs {
+  play(() => {
+    Office { manager, ann, cy, .. } = front_desk()
+    works(manager, cy, "123")
+    _ = books(manager, cy, march(10, 15))
+    tab = ann.client.open_tab("/calendar")
+    expect counts(tab, 1) == "33322 33222 23322 33322"
+    expect tab.texts(css("td.not-worked"))
+      == [4, 5, 11, 12, 18, 19, 25, 26].map(number => "Cy doesn't work on Mar {number}")
+    expect tab.texts(css(".bar")) == ["Cy is away on Mar 10", "Cy is away on Mar 15"]
+  })
+}
+
+test "a new week leaves the chart of earlier days as it was" with test_tabs {
+  play(() => {
+    Office { manager, ann, .. } = front_desk()
+    _ = (books(manager, ann, march(1, 12)), closes(manager, "Stocktaking", march(3, 3)))
+    move_clock(day * 7)
+    works(manager, ann, "123", on(3, 8))
+    expect manager.open_tab("/calendar?start=2027-03-01").texts(css(".bar"))
+      == [1, 2, 4, 5, 8, 9, 10].map(number => "Ann is away on Mar {number}")
   })
 }

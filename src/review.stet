@@ -28,6 +28,7 @@ pub data Review {
   history: List<Event>,
   verdict: Verdict? = none,
   chart: Chart? = none,
+  working_days: List<Date> = [],  // the request's own, if there's a chart
   rivals: List<Rival> = [],
   may_decide: Bool,
   may_change: Bool,
@@ -89,6 +90,7 @@ pub fn describe(db: State, user: User, now: Moment, id: Str) -> Review {
 
   if saved.is_open(today) or saved.is_future_leave(today) {
     review.chart = chart.around(db, user, opened, today)
+    review.working_days = access.whole_calendar(db, user, opened.owner).working_days(saved.period)
   }
 
   if saved.is_open(today) {

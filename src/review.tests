@@ -4,7 +4,7 @@ import server/scenarios { TestClient, becomes_true, day, move_clock }
 import ../share/periods { march, on }
 import ./account { signed_in }
 import ./chart { counts }
-import ./closures { closes }
+import ./closures { closes, no_working_day }
 import ./inbox
 import ./main { play }
 import ./office { Office, approval, asks, books, office }
@@ -153,6 +153,31 @@ test "a long request's chart has all of its weeks, and its thinnest day is one o
     expect counts(tab, 2) == "44443 33333 33333 34244"
     expect tab.texts(css(".thinnest dd"))[2..]
       == ["Down to 3, and needs 1", "Fri, Mar 5: Ann, Cy and Di"]
+  })
+}
+
+test "those who would be left are the ones at work, on a day that the owner would have worked"
+    with test_tabs {
+  play(() => {
+    Office { manager, ann, bo, cy, di } = office()
+    _ = add_team(manager, "Key holders", 1, [ann.id, bo.id, cy.id, di.id])
+    works(manager, bo, "1234")
+    works(manager, cy, "123")
+    works(manager, di, "1235")
+    _ = closes(manager, "Refit", march(15, 15))
+    tab = manager.open_tab("/requests/{asks(di, march(10, 16)).id}")
+    expect tab.texts(css(".thinnest dd"))[2..] == ["Down to 1, and needs 1", "Fri, Mar 12: Ann"]
+    expect tab.count(css("tbody:nth-of-type(2) .bar.proposed")) == 3
+
+    works(manager, di, "123")
+    tab.reload()
+    expect tab.texts(css(".thinnest dd"))[2..]
+      == ["Down to 3, and needs 1", "Wed, Mar 10: Ann, Bo and Cy"]
+    works(manager, di, "4")
+    _ = closes(manager, "Training", march(11, 11))
+    tab.reload()
+    expect tab.texts(css(".verdict p")) == [no_working_day] and tab.count(css(".thinnest dd")) == 0
+    expect tab.is_visible("Di · Wed to Tue · 0 days") and tab.is_disabled("Approve")
   })
 }
 

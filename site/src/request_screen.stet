@@ -1,6 +1,6 @@
 // One request: whether it passes, who would be left, and what has happened to it so far.
 import locale
-import ../../share/periods { Period }
+import time { Date }
 import ../../share/wording
 import ../../src/chart { Chart }
 import ../../src/request { Status }
@@ -56,7 +56,7 @@ view Details(shown: Review) {
       if drawn.groups.is_empty() {
         <p class="muted">"{@summary.name} isn't in a team, so no minimum applies."</p>
       } else {
-        <ThinnestDays drawn={drawn} period={@period}/>
+        <ThinnestDays drawn={drawn} days={shown.working_days}/>
         <WallChart drawn={drawn}/>
       }
     </div>
@@ -84,9 +84,9 @@ table verb(status: Status, position: Int) -> Str {
   :canceled  | _ => "canceled it"
 }
 
-// For each team, names those who are present on the day of the period that has the fewest.
-view ThinnestDays(drawn: Chart, period: Period) {
-  live positions = List.filled_by(drawn.days.size, i => i).filter(i => period.has(drawn.days[i]))
+// For each team, names those who are present on whichever of the `days` has the fewest.
+view ThinnestDays(drawn: Chart, days: [Date]) {
+  live positions = List.filled_by(drawn.days.size, i => i).filter(i => days.has(drawn.days[i]))
 
   <dl class="thinnest">
     for i, group in drawn.groups key i {

@@ -25,8 +25,10 @@ thead small { display: block; height: 1.125rem; color: var(--muted-foreground); 
 thead .month { color: var(--foreground); font-weight: 650 }
 thead span { display: inline-block; width: 1.5rem; border-radius: 50%; color: var(--foreground); line-height: 1.5rem }
 thead [aria-current] span { background: var(--primary); color: var(--primary-foreground) }
+.wall .closure-names td { height: 1.25rem; overflow: hidden; font-size: 0.75rem; font-weight: 600; text-overflow: ellipsis; white-space: nowrap }
 
-.wall tr.counts > * { height: 2.375rem; border-top: 1px solid var(--border); background: var(--muted); font-weight: 600; white-space: normal }
+.wall tr.counts > * { height: 2.375rem; border-top: 1px solid var(--border); font-weight: 600; white-space: normal }
+.wall tr.counts > :not(.closed) { background: var(--muted) }
 .counts small { display: inline-block; margin-inline-start: 0.375rem; color: var(--muted-foreground); font-weight: 400 }
 .count { display: inline-block; min-width: 1.625rem; border-radius: 0.375rem; color: var(--muted-foreground); font-size: 0.8125rem; line-height: 1.625rem }
 .tight { background: var(--warning-soft); box-shadow: inset 0 0 0 1px var(--warning-mark); color: var(--warning) }
