@@ -83,7 +83,7 @@ export query list(staff: Staff, now: Now) -> List<ListedPerson> {
     teams: db.teams_of(member.id).map(team => Text(team.name)).join(", "),
     this_year: balances.balance(db, user, member.id, today.year),
     next_year: balances.balance(db, user, member.id, today.year + 1),
-    weeks: schedules.outlook(db, user, member.id, today),
+    weeks: Outlook(member.id, access.whole_calendar(db, user, member.id).schedule, today),
   })
 }
 

@@ -3,6 +3,7 @@ import time { Date }
 import server/backend { Now, User }
 import ../share/periods { Period }
 import ./access
+import ./calendar { Calendar, Closure }
 import ./checks { Applicant, Charge }
 import ./cover
 import ./state { State }
@@ -42,18 +43,22 @@ pub fn verdict(applicant: Applicant, dates: Period) -> Verdict {
 }
 
 // Why a day isn't free to ask for. `needed` names the teams that can't spare the person.
-pub type Mark = away | waiting | needed(teams: List<Text>)
+pub type Mark = closed(Closure) | not_worked | away | waiting | needed(teams: List<Text>)
 
 pub data MarkedDay { day: Date, mark: Mark }
 
 export query marked_days(user: User, now: Now, db: State, shown: Period) -> List<MarkedDay> {
   applicant = access.applicant(db, user, user.id, db.today(now))
-  applicant.calendar.working_days(periods.plannable(applicant.today))
+  periods.plannable(applicant.today)
+    .weekdays()
     .filter(day => shown.has(day))
     .filter_map(day => MarkedDay { day, mark: try mark_for(applicant, day) })
 }
 
 fn mark_for(applicant: Applicant, day: Date) -> Mark? {
+  Calendar { closures, schedule } = applicant.calendar
+  if closures.first_where(it => it.period.has(day)) is some(closure) { return :closed(closure) }
+  if not schedule.works_on(day) { return :not_worked }
   if applicant.approved.has(day) { return :away }
   if applicant.waiting.any(period => period.has(day)) { return :waiting }
   short = cover.shortfalls(applicant.teams, applicant.id, [day])

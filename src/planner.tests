@@ -1,9 +1,11 @@
 import test_tabs { BrowserTab, css }
 import server/scenarios { becomes_true, wait }
 import ../share/periods { march, new_year, on }
+import ./closures { closes, closes_easter, no_working_day }
 import ./main { play }
 import ./office { Office, asks, books, office }
 import ./people { invited }
+import ./schedules { works }
 import ./summaries
 import ./teams { add_team }
 
@@ -116,6 +118,32 @@ test "the calendar marks a person's own leave, and the days on which a team need
     expect tab.texts(css(".day.needed")) == ["12", "15", "16"]
     expect tab.is_enabled("Mon, Mar 15: Front desk and First aiders can't spare you")
     expect tab.is_disabled("Sat, Mar 13") and tab.is_disabled("Previous month")
+  })
+}
+
+test "the calendar names closures, and marks neither them nor days that aren't worked as leave"
+    with test_tabs {
+  play(() => {
+    Office { manager, ann, .. } = office()
+    _ = (books(manager, ann, march(24, 30)), closes_easter(manager))
+    _ = closes(manager, "Refit", Period.between(on(5, 3), on(5, 3)))
+    works(manager, ann, "1235", on(3, 15))
+    works(manager, ann, "12345", on(4, 2))
+    tab = ann.client.open_tab("/")
+    expect tab.texts(css(".closures li")) == ["Easter: closed Mar 26–29"]
+    expect tab.texts(css(".day.closed")) == ["26", "29"]
+    expect tab.texts(css(".day.not-worked")) == ["18", "25", "1"]
+    expect tab.texts(css(".day.away")) == ["24", "30"]
+    expect tab.is_disabled("Fri, Mar 26: Closed for Easter")
+    expect tab.is_disabled("Thu, Mar 18: You don't work")
+    expect tab.texts(css(".own-week .week > *"))
+      == ["Mon to Fri", "Mon, Tue, Wed and Fri from Mar 15, 2027", "Mon to Fri from Apr 2, 2027"]
+
+    type_dates(tab, march(17, 19))
+    expect tab.texts(css(".day[aria-pressed=true]")) == ["17", "19"]
+    expect tab.is_visible("Costs 2 days in 2027, which leaves 16.")
+    type_dates(tab, march(25, 29))
+    expect tab.texts(css(".verdict p")) == [no_working_day] and tab.is_disabled("Send request")
   })
 }
 

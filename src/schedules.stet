@@ -8,11 +8,11 @@ import ./access
 import ./balances
 import ./state { State }
 
-// Someone's week today and the changes that are planned, which a manager sees and sends back.
+// Someone's week today and the changes that are planned.
 pub data Outlook { person_id: Text, current: Week, planned: List<WeekChange> }
 
-pub fn outlook(db: State, user: User, person_id: Str, today: Date) -> Outlook {
-  Schedule { initial, changes } = access.whole_calendar(db, user, person_id).schedule.since(today)
+pub fn Outlook.new(person_id: Str, schedule: Schedule, today: Date) -> Outlook {
+  Schedule { initial, changes } = schedule.since(today)
   Outlook { person_id, current: initial, planned: changes }
 }
 
@@ -36,10 +36,10 @@ export mutation set_week(
   }
 
   // This replaces what was planned, so it mustn't undo a plan that the manager hasn't seen.
-  seen.check_unchanged(outlook(db, user, id, today))
+  var schedule = access.whole_calendar(db, user, id).schedule
+  seen.check_unchanged(Outlook(id, schedule, today))
 
   before = copy db
-  var schedule = access.whole_calendar(db, user, id).schedule
   schedule.set(first, week)
   db.set_schedule(id, schedule)
   balances.refuse_overdrafts(before, db, user, [id])

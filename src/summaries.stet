@@ -6,6 +6,7 @@ import ./balances { Balance }
 import ./checks { Applicant }
 import ./request { Request }
 import ./requests { Terms }
+import ./schedules { Outlook }
 import ./state { State }
 
 // A status, with what the passing of time has made of it.
@@ -68,6 +69,7 @@ pub data OwnYear { balance: Balance, waiting: Int }
 // stays home by mistake.
 pub data OwnLeave {
   today: Date,
+  weeks: Outlook,
   years: List<OwnYear>,
   upcoming: List<Summary>,
   earlier: List<Summary>,
@@ -83,6 +85,7 @@ export query mine(user: User, now: Now, db: State) -> OwnLeave {
   waiting = all.filter(summary => summary.stage is :waiting)
   OwnLeave {
     today,
+    weeks: Outlook(user.id, person.calendar.schedule, today),
     years: [today.year, today.year + 1].map(year => OwnYear {
       balance: Balance(person.allowance, person.approved, person.calendar, year),
       waiting: waiting.sum(summary => person.calendar.cost_in(summary.terms.period, year)),

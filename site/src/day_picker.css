@@ -9,6 +9,7 @@
 
 .day { display: grid; place-items: center; height: 2.25rem; border-radius: 0.5rem; font-variant-numeric: tabular-nums; font-weight: 500 }
 .day:disabled { color: var(--muted-foreground); font-weight: 400; opacity: 0.6 }
+.day.closed, .day.not-worked { opacity: 1 }
 .day:enabled:hover { box-shadow: inset 0 0 0 2px var(--ring) }
 .day[aria-current] { text-decoration: underline 2px; text-underline-offset: 0.3em }
 .day.away { color: var(--background) }

@@ -1,11 +1,13 @@
-// Two months to pick a run of days from. It marks the person's own leave, and the days on which a
-// team can't spare them.
+// Two months to pick a run of days from. It marks the person's own leave, the days that they don't
+// work or that are closed, and those on which a team can't spare them.
 import calls
 import icons { Icon }
 import time { Date, YearMonth }
 import ../../share/periods { Period, is_weekday, plannable }
 import ../../share/wording
+import ../../src/calendar { Closure }
 import ../../src/planner { Mark, MarkedDay }
+import ./closure_legend { ClosureLegend }
 
 pub view DayPicker(today: Date, chosen: Period?, on.choose: Period) {
   var month = today.year_month()
@@ -16,6 +18,7 @@ pub view DayPicker(today: Date, chosen: Period?, on.choose: Period) {
   live in_view = Period.between(@month.first_day(), @next_month.last_day())
   live latest = Server.planner.marked_days(@in_view)
   live marked = calls.keep_previous(@latest)
+  live marks = @marked.value else []
 
   fn pick(day: Date) {
     if @anchor is some(start) and chosen == Period.between(start, start) {
@@ -59,7 +62,7 @@ pub view DayPicker(today: Date, chosen: Period?, on.choose: Period) {
         month={shown}
         today={today}
         chosen={chosen}
-        marked={@marked.value else []}
+        marked={@marks}
         on.pick={pick(value)}
       />
     }
@@ -68,7 +71,20 @@ pub view DayPicker(today: Date, chosen: Period?, on.choose: Period) {
     <li><i class="away"></i>"Your leave"</li>
     <li><i class="waiting"></i>"Waiting for an answer"</li>
     <li><i class="needed"></i>"A team needs you"</li>
+    if @marks.any(it => it.mark is :not_worked) {
+      <li><i class="not-worked"></i>"You don't work"</li>
+    }
   </ul>
+  <ClosureLegend closures={closures_in(@marks)}/>
+}
+
+fn closures_in(marked: [MarkedDay]) -> List<Closure> {
+  var found = List<Closure>()
+  for it in marked {
+    if it.mark is :closed(closure) { found.push_unique(closure) }
+  }
+
+  found
 }
 
 view Month(month: YearMonth, today: Date, chosen: Period?, marked: [MarkedDay], on.pick: Date) {
@@ -77,17 +93,20 @@ view Month(month: YearMonth, today: Date, chosen: Period?, marked: [MarkedDay], 
     for name in wording.weekday_names { <small aria-hidden="true">{name.first_bytes(2)}</small> }
     for day in month.first_day().through(month.last_day()) key day {
       mark = copy marked.first_where(it => it.day == day)?.mark
+      is_working = is_weekday(day) and mark is not some(:closed(_) | :not_worked)
       <button
         class="plain day"
+        class.closed={mark is some(:closed(_))}
+        class.not-worked={mark is some(:not_worked)}
         class.away={mark is some(:away)}
         class.waiting={mark is some(:waiting)}
         class.needed={mark is some(:needed(_))}
         style.grid-column="{day.weekday()}"
         aria-label={label(day, mark)}
-        aria-pressed={chosen is some(dates) and dates.has(day) and is_weekday(day)}
+        aria-pressed={chosen is some(dates) and dates.has(day) and is_working}
         aria-current={if day == today { "date" }}
         data-tip={mark.map(describe)}
-        disabled={not (is_weekday(day) and plannable(today).has(day))}
+        disabled={not (is_working and plannable(today).has(day))}
         on.click={on.pick(day)}
       >
         "{day.day}"
@@ -102,6 +121,8 @@ fn label(day: Date, mark: Mark?) -> Text {
 
 fn describe(mark: Mark) -> Text {
   match mark {
+    :closed(closure) => "Closed for {closure.name}"
+    :not_worked => "You don't work"
     :away => "Your leave"
     :waiting => "Waiting for an answer"
     :needed(teams) => "{wording.list(teams)} can't spare you"

@@ -12,7 +12,9 @@
 
 .balances { display: grid; gap: 1rem }
 .year { display: grid; gap: 0.5rem; margin: 0 }
-.year + .year { padding-top: 1rem; border-top: 1px solid var(--border) }
+.own-week { display: flex; gap: 0.75rem }
+.own-week strong { flex: none }
+.year + .year, .own-week { padding-top: 1rem; border-top: 1px solid var(--border) }
 .year p { margin: 0; color: var(--muted-foreground) }
 .year strong { color: var(--foreground) }
 .year:first-child strong { margin-inline-end: 0.25rem; font-size: 2rem; line-height: 1.1; letter-spacing: -0.02em }

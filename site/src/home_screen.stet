@@ -5,6 +5,7 @@ import ../../src/summaries { OwnYear, Summary }
 import ./layout { Shell }
 import ./planner_form { PlannerForm }
 import ./request_parts { DateTile, Problems, StageBadge }
+import ./week_summary { WeekSummary }
 
 view HomeScreen() at "/" in Shell {
   live mine = await Server.summaries.mine()
@@ -16,11 +17,15 @@ view HomeScreen() at "/" in Shell {
   <div class="home">
     <section class="card balances" aria-label="Your balance">
       for year in @mine.years key year.balance.year { <YearBalance year={year}/> }
+      <div class="own-week">
+        <strong>"Your week"</strong>
+        <WeekSummary weeks={@mine.weeks}/>
+      </div>
     </section>
     <section class="card stack planner">
       <hgroup>
         <h2>"Plan time off"</h2>
-        <p>"Pick your first day, and then your last. Weekends cost nothing."</p>
+        <p>"Pick your first day, and then your last. Only your working days cost leave."</p>
       </hgroup>
       <PlannerForm today={@mine.today}/>
     </section>

@@ -1,0 +1,1 @@
+.week { display: grid }
