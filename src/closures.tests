@@ -1,5 +1,6 @@
 import calls { Edit }
 import tasks
+import test_tabs { BrowserTab, css }
 import server/scenarios { TestClient, day, kill, move_clock, start }
 import ../share/periods { march, new_year, on }
 import ./account { signed_in }
@@ -175,5 +176,59 @@ test "of an approval and a removal that would overdraw it, sent at once, exactly
       expect were_saved[0] != were_saved[1]
       expect days_left(manager, ann).0 == if were_saved[0] { 9 } else { 1 }
     })
+  })
+}
+
+// ## The screen
+
+fn add_on_screen(tab: BrowserTab, first: Str, last: Str) {
+  tab.type("First day", first)
+  tab.type("Last day", last)
+  tab.click("Add closure")
+}
+
+test "a manager adds and removes a closure, and is told why when they can't" with test_tabs {
+  play(() => {
+    (manager, ann) = (signed_in("manager"), invited("Ann"))
+    tab = manager.open_tab("/")
+    tab.click("Closures")
+    expect tab.is_visible("No closures coming up")
+    tab.click("New closure")
+    tab.type("Name", "Easter")
+    add_on_screen(tab, "2027-02-26", "2027-03-29")
+    expect tab.is_visible("That day has already passed.")
+    add_on_screen(tab, "2027-03-30", "2027-03-29")
+    expect tab.has_text(css("dialog"), "The last day can't be before the first.")
+    add_on_screen(tab, "2027-03-26", "2027-03-29")
+    expect tab.texts(css(".upcoming .about > *")) == ["Easter", "Mar 26–29, 2027 · Fri to Mon"]
+
+    _ = manager.send(allow(ann.id, 8))
+    holiday = books(manager, ann, easter_fortnight)
+    for target in ["Remove Easter, Mar 26–29, 2027", "Remove"] { tab.click(target) }
+    expect tab.has_text(css("body"), "Ann's leave in 2027 would cost 10 days")
+    ann.client.send(canceling(holiday))
+    for target in ["Remove Easter, Mar 26–29, 2027", "Remove"] { tab.click(target) }
+    expect tab.is_visible("No closures coming up")
+  })
+}
+
+test "everyone sees every closure, and only a manager is offered those that can be removed"
+    with test_tabs {
+  play(() => {
+    (manager, ann) = (signed_in("manager"), invited("Ann").client)
+    for (name, first, last) in [("Next", 10, 10), ("Over", 2, 3), ("Begun", 5, 9)] {
+      _ = closes(manager, name, march(first, last))
+    }
+
+    move_clock(day * 8)
+    tab = ann.open_tab("/")
+    tab.click("All closures")
+    tab.click("Past (1)")
+    expect tab.texts(css(".upcoming strong")) == ["Begun", "Next"]
+    expect tab.texts(css(".earlier strong")) == ["Over"] and tab.count(css("main button")) == 0
+
+    managers_tab = manager.open_tab("/closures")
+    expect managers_tab.count(css("main li button")) == 1
+    expect managers_tab.is_enabled("Remove Next, Mar 10, 2027")
   })
 }

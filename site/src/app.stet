@@ -5,6 +5,7 @@ import site
 import ./layout { Layout }
 import ./account_screen
 import ./calendar_screen
+import ./closures_screen
 import ./home_screen
 import ./inbox_screen
 import ./people_screen

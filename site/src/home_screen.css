@@ -13,7 +13,7 @@
 .balances { display: grid; gap: 1rem }
 .year { display: grid; gap: 0.5rem; margin: 0 }
 .own-week { display: flex; gap: 0.75rem }
-.own-week strong { flex: none }
+.own-week strong, .own-week a { flex: none }
 .year + .year, .own-week { padding-top: 1rem; border-top: 1px solid var(--border) }
 .year p { margin: 0; color: var(--muted-foreground) }
 .year strong { color: var(--foreground) }

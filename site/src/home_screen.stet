@@ -20,6 +20,7 @@ view HomeScreen() at "/" in Shell {
       <div class="own-week">
         <strong>"Your week"</strong>
         <WeekSummary weeks={@mine.weeks}/>
+        <a class="end" href="/closures">"All closures"</a>
       </div>
     </section>
     <section class="card stack planner">

@@ -1,0 +1,96 @@
+// The days on which the workplace is shut. Everyone can see them, and managers change them.
+import icons { Icon }
+import widgets/dialog
+import ../../share/wording
+import ../../src/closures { ListedClosure }
+import ./layout { DialogButtons, Field, Shell }
+import ./request_parts { DateTile }
+
+view ClosuresScreen() at "/closures" in Shell {
+  live overview = await Server.closures.overview()
+  live upcoming = @overview.closures.filter(it => it.period.last >= @overview.today)
+  live earlier = @overview.closures.filter(it => it.period.last < @overview.today).reversed()
+  var is_adding = false
+
+  <title>"Closures"</title>
+  <header>
+    <hgroup>
+      <h1>"Closures"</h1>
+      <p>"A closed day costs no leave, and no team needs cover on it."</p>
+    </hgroup>
+    if @overview.may_add {
+      <button class="primary" on.click={@is_adding = true}>
+        <Icon name={icons.plus}/>"New closure"
+      </button>
+    }
+  </header>
+  if @upcoming.is_empty() {
+    <div class="empty">
+      <Icon name={icons.calendar_off}/>
+      <h2>"No closures coming up"</h2>
+      <p>"Public holidays and shutdowns go here."</p>
+    </div>
+  }
+  <ul class="list upcoming">
+    for closure in @upcoming { <ClosureRow closure={closure}/> }
+  </ul>
+  if not @earlier.is_empty() {
+    <details>
+      <summary>"Past ({@earlier.size})"</summary>
+      <ul class="list earlier">
+        for closure in @earlier { <ClosureRow closure={closure}/> }
+      </ul>
+    </details>
+  }
+  if @is_adding { <NewClosureDialog on.close={@is_adding = false}/> }
+}
+
+view ClosureRow(closure: ListedClosure) {
+  live dates = wording.period(closure.period)
+
+  fn remove() {
+    (id, question) = (copy closure.id, "Remove {closure.name}?")
+    detail = "Its days will cost leave again, even in leave that's approved, and teams will need cover."
+    if await dialog.confirm(question, detail, accept: "Remove", is_destructive: true) {
+      await Server.closures.remove(id)
+    }
+  }
+
+  <li>
+    <DateTile day={closure.period.first}/>
+    <div class="about">
+      <strong>{closure.name}</strong>
+      <small>"{@dates} · {wording.weekdays(closure.period)}"</small>
+    </div>
+    if closure.may_remove {
+      <button
+        class="ghost icon"
+        aria-label="Remove {closure.name}, {@dates}"
+        data-tip="Remove"
+        on.click={await remove()}
+      >
+        <Icon name={icons.trash_2}/>
+      </button>
+    }
+  </li>
+}
+
+view NewClosureDialog(on.close) {
+  <dialog.Dialog aria-label="Add a closure" on.close={on.close()}>
+    <h2>"Add a closure"</h2>
+    <p class="muted">"Leave that's already approved for these days stops costing anything."</p>
+    <form
+      on.submit={
+        _ = await Server.closures.add(form)
+        on.close()
+      }
+    >
+      <Field label="Name" name="name" placeholder="Easter" required autofocus autocomplete="off"/>
+      <div class="pair">
+        <Field label="First day" name="first" type="date" required/>
+        <Field label="Last day" name="last" type="date" required/>
+      </div>
+      <DialogButtons accept="Add closure" on.close={on.close()}/>
+    </form>
+  </dialog.Dialog>
+}
