@@ -5,6 +5,7 @@
 // read what's private to them. People choose their own passwords, by a link that's mailed to them.
 import calls
 import fields
+import time { Date }
 import server/backend { After, Now, Staff, Tx, User }
 import server/members
 import server/password_reset
@@ -65,6 +66,7 @@ pub data ListedPerson {
   this_year: Balance,
   next_year: Balance,
   weeks: Outlook,
+  today: Date,
 }
 
 pub ListedPerson is fields.Fields
@@ -84,6 +86,7 @@ export query list(staff: Staff, now: Now) -> List<ListedPerson> {
     this_year: balances.balance(db, user, member.id, today.year),
     next_year: balances.balance(db, user, member.id, today.year + 1),
     weeks: Outlook(member.id, access.whole_calendar(db, user, member.id).schedule, today),
+    today,
   })
 }
 

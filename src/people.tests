@@ -80,7 +80,7 @@ test "a manager invites someone, sets their allowance, promotes them and removes
     tab.type("Days off in 2027", "12")
     tab.type("Days in each later year", "24")
     tab.click("Send invitation")
-    expect tab.texts(css("tbody tr:first-child td"))[2..6] == ["12", "0", "12", "24"]
+    expect tab.texts(css("tbody tr:first-child td"))[2..7] == ["Mon to Fri", "12", "0", "12", "24"]
     expect tab.is_visible("Invited")
     anonymous().send(Server.reset.set_password(mailed_code("Ann", since), "a-password"))
     ann = signed_in("Ann")
@@ -93,7 +93,7 @@ test "a manager invites someone, sets their allowance, promotes them and removes
     expect tab.is_visible("Enter a number of days from 0 to 262.")
     tab.type("Days off in 2027", "15")
     tab.click("Save")
-    expect tab.texts(css("tbody tr:first-child td"))[2..6] == ["15", "0", "15", "24"]
+    expect tab.texts(css("tbody tr:first-child td"))[2..7] == ["Mon to Fri", "15", "0", "15", "24"]
 
     for button in ["Change Ann", "Make a manager", "Make manager"] { tab.click(button) }
     expect ann.send(Server.people.list()).size == 2

@@ -1,6 +1,7 @@
 import calls { ExportCall }
 import tasks
-import server/scenarios { TestClient, day, move_clock }
+import test_tabs { BrowserTab, css }
+import server/scenarios { TestClient, becomes_true, day, move_clock, wait }
 import ../share/periods { Period, march, on }
 import ../share/weeks { week_of }
 import ./account { signed_in }
@@ -143,5 +144,60 @@ test "of an approval and a week that would overdraw it, sent at once, exactly on
       expect were_saved[0] != were_saved[1]
       expect days_left(manager, ann).0 == if were_saved[0] { 7 } else { 1 }
     })
+  })
+}
+
+// ## The screen
+
+fn open_week(tab: BrowserTab, toggled: [Str]) {
+  for target in ["Change Ann", "Set working week"] { tab.click(target) }
+  for label in toggled { tab.click(label) }
+}
+
+fn anns_weeks(tab: BrowserTab) -> List<Text> { tab.texts(css("tbody tr:first-child .week > *")) }
+
+test "a manager sets a week on People, plans a change and replaces it" with test_tabs {
+  play(() => {
+    _ = invited("Ann")
+    tab = signed_in("manager").open_tab("/people")
+    expect anns_weeks(tab) == ["Mon to Fri"]
+    open_week(tab, ["Thu", "Fri"])
+    expect tab.value("From") == "2027-03-01"
+    tab.click("Save")
+    expect anns_weeks(tab) == ["Mon to Wed"]
+
+    open_week(tab, ["Mon", "Tue", "Wed"])
+    tab.click("Save")
+    expect tab.is_visible("Choose at least one day.")
+    tab.click("Fri")
+    tab.type("From", "2027-02-26")
+    tab.click("Save")
+    expect tab.is_visible("That day has already passed.")
+    tab.type("From", "2027-03-15")
+    tab.click("Save")
+    expect anns_weeks(tab) == ["Mon to Wed", "Fri from Mar 15, 2027"]
+
+    open_week(tab, ["Tue"])
+    tab.type("From", "2027-03-09")
+    tab.click("Save")
+    expect anns_weeks(tab) == ["Mon to Wed", "Mon and Wed from Mar 9, 2027"]
+    move_clock(day * 8)
+    tab.reload()
+    expect anns_weeks(tab) == ["Mon and Wed"]
+  })
+}
+
+test "Save is stopped once if someone else changes the week while its form is open" with test_tabs {
+  play(() => {
+    (manager, ann) = (signed_in("manager"), invited("Ann"))
+    tab = manager.open_tab("/people")
+    open_week(tab, ["Fri"])
+    works(invited("Bo", :manager).client, ann, "12", on(4, 5))
+    expect becomes_true(5s, () => anns_weeks(tab).size == 2)
+    wait(1s)
+    tab.click("Save")
+    expect tab.has_text(css("dialog"), "changed") and anns_weeks(tab).size == 2
+    tab.click("Save")
+    expect anns_weeks(tab) == ["Mon to Thu"]
   })
 }

@@ -54,9 +54,10 @@ test "the People screen has everyone's teams and balances" with test_tabs {
     Office { manager, ann, bo, .. } = office()
     _ = (books(manager, ann, new_year), asks(ann, march(8, 12)), books(manager, bo, march(5, 10)))
     tab = manager.open_tab("/people")
-    expect tab.texts(css("tbody tr:nth-child(1) td"))[1..6]
-      == ["Front desk, First aiders", "20", "2", "18", "22"]
-    expect tab.texts(css("tbody tr:nth-child(2) td"))[1..6] == ["Front desk", "20", "4", "16", "25"]
+    expect tab.texts(css("tbody tr:nth-child(1) td"))[1..7]
+      == ["Front desk, First aiders", "Mon to Fri", "20", "2", "18", "22"]
+    expect tab.texts(css("tbody tr:nth-child(2) td"))[1..7]
+      == ["Front desk", "Mon to Fri", "20", "4", "16", "25"]
   })
 }
 

@@ -1,13 +1,18 @@
 // Teams, and how many of each have to be present. A person can be in any number of them.
 import calls { Edit, Seen }
+import time { Date }
 import unicode
-import server/backend { Request, Staff, Tx }
+import server/backend { Now, Request, Staff, Tx, User }
+import ../share/weeks { Week }
+import ./access
 import ./directory { Directory }
 import ./state { database, MemberIds, Minimum, State, Team, TeamName }
 
 pub data Details { name: TeamName, minimum: Minimum = 1, members: MemberIds = [] }
 pub data ListedTeam { key id: Text, details: Details }
-pub data Member { key id: Text, name: Text, email: Text, is_invited: Bool }
+
+// `week` is the one that's in force today.
+pub data Member { key id: Text, name: Text, email: Text, is_invited: Bool, week: Week }
 
 // `people` are those who can be put in a team.
 pub data Overview { teams: List<ListedTeam>, people: List<Member> }
@@ -16,12 +21,12 @@ fn Details.new(team: Team) -> Details {
   Details { name: team.name, minimum: team.minimum, members: team.members }
 }
 
-export query overview(_: Staff, call: Request) -> Overview {
+export query overview(staff: Staff, now: Now, call: Request) -> Overview {
   people = directory.load()
-  database.read(call, db => overview_of(db, people))
+  database.read(call, db => overview_of(db, people, User.of_staff(staff), db.today(now)))
 }
 
-fn overview_of(db: State, people: Directory) -> Overview {
+fn overview_of(db: State, people: Directory, user: User, today: Date) -> Overview {
   teams = db.teams.all().map(row => ListedTeam { id: row.key(), details: Details(row.value()) })
   Overview {
     teams: teams.sorted_by(team => unicode.name_key(team.details.name)),
@@ -30,6 +35,7 @@ fn overview_of(db: State, people: Directory) -> Overview {
       name: db.name_of(id),
       email: people.email_of(id),
       is_invited: not people.has_accepted(id),
+      week: access.whole_calendar(db, user, id).schedule.week_on(today),
     }),
   }
 }

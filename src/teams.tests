@@ -1,8 +1,11 @@
 import test_tabs { BrowserTab, css, role }
-import server/scenarios { TestClient, becomes_true }
+import server/scenarios { TestClient, becomes_true, day, move_clock }
+import ../share/periods { on }
 import ./account { signed_in }
 import ./main { play }
+import ./office { Office, front_desk }
 import ./people { accepts, id_of, invitation, invited, newcomer }
+import ./schedules { works }
 
 with scenarios
 
@@ -44,6 +47,23 @@ test "a manager adds, edits and deletes a team" with test_tabs {
     tab.click("Delete Front desk")
     tab.click(css("dialog .danger"))
     expect tab.is_visible("No teams yet")
+  })
+}
+
+test "a card says how many can be away on each weekday, by the weeks in force today"
+    with test_tabs {
+  play(() => {
+    Office { manager, bo, cy, .. } = front_desk()
+    works(manager, cy, "123")
+    works(manager, bo, "1234", on(3, 2))
+    tab = manager.open_tab("/teams")
+    expect tab.texts(css(".slack .badge"))
+      == ["Mon to Wed: 1 can be away", "Thu and Fri: Nobody can be away"]
+
+    move_clock(day)
+    tab.reload()
+    expect tab.texts(css(".slack .badge"))
+      == ["Mon to Wed: 1 can be away", "Thu: Nobody can be away", "Fri: Short by 1"]
   })
 }
 

@@ -50,7 +50,8 @@ view ClosureRow(closure: ListedClosure) {
 
   fn remove() {
     (id, question) = (copy closure.id, "Remove {closure.name}?")
-    detail = "Its days will cost leave again, even in leave that's approved, and teams will need cover."
+    detail =
+      "Its days will cost leave again, even in leave that's approved, and teams will need cover."
     if await dialog.confirm(question, detail, accept: "Remove", is_destructive: true) {
       await Server.closures.remove(id)
     }

@@ -58,13 +58,7 @@ pub view DayPicker(today: Date, chosen: Period?, on.choose: Period) {
       <Icon name={icons.chevron_right}/>
     </button>
     for shown in [@month, @next_month] key "{shown}" {
-      <Month
-        month={shown}
-        today={today}
-        chosen={chosen}
-        marked={@marks}
-        on.pick={pick(value)}
-      />
+      <Month month={shown} today={today} chosen={chosen} marked={@marks} on.pick={pick(value)}/>
     }
   </div>
   <ul class="legend">

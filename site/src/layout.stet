@@ -60,7 +60,9 @@ view ManagerLinks() {
   </a>
   <a href="/teams" aria-current={current("teams")}><Icon name={icons.shield_check}/>"Teams"</a>
   <a href="/people" aria-current={current("people")}><Icon name={icons.users}/>"People"</a>
-  <a href="/closures" aria-current={current("closures")}><Icon name={icons.calendar_off}/>"Closures"</a>
+  <a href="/closures" aria-current={current("closures")}>
+    <Icon name={icons.calendar_off}/>"Closures"
+  </a>
 }
 
 fn current(section: Str) -> Literal? {

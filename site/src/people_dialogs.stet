@@ -1,9 +1,12 @@
-// The forms that invite someone and set their allowance.
+// The forms that invite someone, and set their allowance and their week.
+import calls
 import editing { Draft }
 import widgets/dialog
 import ../../src/balances { Grant }
 import ../../src/people { ListedPerson }
+import ../../src/schedules
 import ./layout { DialogButtons, Field }
+import ./week_summary { WeekSummary }
 
 pub view InviteDialog(year: Int, on.close) {
   <dialog.Dialog aria-label="Invite someone" on.close={on.close()}>
@@ -55,6 +58,40 @@ pub view AllowanceDialog(person: ListedPerson, on.close) {
           required
         />
       </div>
+      <DialogButtons accept="Save" on.close={on.close()}/>
+    </form>
+  </dialog.Dialog>
+}
+
+pub view WeekDialog(person: ListedPerson, on.close) {
+  live decision = calls.deciding_on(person.weeks)
+  live week = person.weeks.current
+
+  <dialog.Dialog aria-label="Working week" on.close={on.close()}>
+    <h2>"{person.name}'s working week"</h2>
+    <WeekSummary weeks={person.weeks}/>
+    <form
+      on.submit={
+        await Server.schedules.set_week(@decision.seen, form)
+        on.close()
+      }
+    >
+      <fieldset name="week">
+        <legend>"Days worked"</legend>
+        <div class="row">
+          <label><input type="checkbox" name="week.monday" checked={@week.monday}/>"Mon"</label>
+          <label><input type="checkbox" name="week.tuesday" checked={@week.tuesday}/>"Tue"</label>
+          <label>
+            <input type="checkbox" name="week.wednesday" checked={@week.wednesday}/>"Wed"
+          </label>
+          <label><input type="checkbox" name="week.thursday" checked={@week.thursday}/>"Thu"</label>
+          <label><input type="checkbox" name="week.friday" checked={@week.friday}/>"Fri"</label>
+        </div>
+      </fieldset>
+      <Field label="From" name="first" type="date" value={person.today} required/>
+      <p class="muted">
+        "This replaces whatever was planned from that day on. Their allowance stays as it is."
+      </p>
       <DialogButtons accept="Save" on.close={on.close()}/>
     </form>
   </dialog.Dialog>

@@ -1,4 +1,4 @@
-// The manager's list of everyone, with their balances.
+// The manager's list of everyone, with their weeks and balances.
 import avatar { Avatar }
 import icons { Icon }
 import extra/data_table
@@ -7,7 +7,8 @@ import widgets/menus
 import widgets/toasts
 import ../../src/people { ListedPerson }
 import ./layout { Shell }
-import ./people_dialogs { AllowanceDialog, InviteDialog }
+import ./people_dialogs { AllowanceDialog, InviteDialog, WeekDialog }
+import ./week_summary { WeekSummary }
 
 view PeopleScreen() at "/people" in Shell {
   live everyone = await Server.people.list()
@@ -15,6 +16,7 @@ view PeopleScreen() at "/people" in Shell {
   live columns = [
     data_table.column("name", "Name", also_shows: ["email"]),
     data_table.column("teams", "Teams", cell_class: "wrap"),
+    data_table.column("weeks", "Week", cell_class: "wrap", has_data: false),
     data_table.column("this_year.allowance", "{@year} allowance"),
     data_table.column("this_year.approved", "Approved"),
     data_table.column("this_year.left", "Left"),
@@ -24,6 +26,7 @@ view PeopleScreen() at "/people" in Shell {
   live table = data_table.table(@everyone, person => person.id, @columns, default_sort: "name")
   var is_inviting = false
   var editing_id: Text? = none
+  var scheduling_id: Text? = none
 
   <title>"People"</title>
   <header>
@@ -39,7 +42,12 @@ view PeopleScreen() at "/people" in Shell {
     view cell(person, field) {
       match field {
         "name" => <NameCell person={person}/>
-        "actions" => <PersonMenu person={person} on.allowance={@editing_id = person.id}/>
+        "weeks" => <WeekSummary weeks={person.weeks}/>
+        "actions" => <PersonMenu
+          person={person}
+          on.allowance={@editing_id = person.id}
+          on.week={@scheduling_id = person.id}
+        />
         else => "{@table.cell_text(person, field)}"
       }
     }
@@ -49,6 +57,9 @@ view PeopleScreen() at "/people" in Shell {
   }
   if @everyone.first_where(person => person.id == @editing_id) is some(person) {
     <AllowanceDialog person={person} on.close={@editing_id = none}/>
+  }
+  if @everyone.first_where(person => person.id == @scheduling_id) is some(person) {
+    <WeekDialog person={person} on.close={@scheduling_id = none}/>
   }
 }
 
@@ -62,10 +73,11 @@ view NameCell(person: ListedPerson) {
   </div>
 }
 
-view PersonMenu(person: ListedPerson, on.allowance) {
+view PersonMenu(person: ListedPerson, on.allowance, on.week) {
   <menus.Menu class="ghost icon" aria-label="Change {person.name}">
     view label() { <Icon name={icons.ellipsis}/> }
     <menus.MenuItem on.click={on.allowance()}>"Set allowance"</menus.MenuItem>
+    <menus.MenuItem on.click={on.week()}>"Set working week"</menus.MenuItem>
     if person.has_left {
       <menus.MenuItem on.click={Server.people.set_has_left(person.id, false)}>
         "Let back in"

@@ -3,6 +3,8 @@ import avatar { Avatar }
 import calls
 import icons { Icon }
 import widgets/dialog
+import ../../share/weeks { weekdays }
+import ../../share/wording
 import ../../src/inbox
 import ../../src/teams { ListedTeam, Member }
 import ./gap_warning { GapWarning }
@@ -73,7 +75,7 @@ view TeamCard(team: ListedTeam, people: [Member]) {
         <Icon name={icons.trash_2}/>
       </button>
     </div>
-    <Slack size={@members.size} minimum={team.details.minimum}/>
+    <Slack members={@members} minimum={team.details.minimum}/>
     <ul class="members">
       for member in @members {
         <li>
@@ -89,15 +91,40 @@ view TeamCard(team: ListedTeam, people: [Member]) {
   }
 }
 
-view Slack(size: Int, minimum: Int) {
+view Slack(members: [Member], minimum: Int) {
+  live by_spare = weekdays_by_spare(members, minimum)
+
   <p class="row slack">
-    <span>"Needs {minimum} of {size} present"</span>
-    if size > minimum {
-      <span class="badge success">"{size - minimum} can be away"</span>
-    } else if size == minimum {
-      <span class="badge warning">"Nobody can be away"</span>
-    } else {
+    <span>"Needs {minimum} of {members.size} present"</span>
+    if members.size < minimum {
       <span class="badge danger">"Short every day"</span>
+    } else {
+      for spare, days in @by_spare {
+        <span
+          class="badge"
+          class.success={spare > 0}
+          class.warning={spare == 0}
+          class.danger={spare < 0}
+        >
+          if @by_spare.size > 1 { "{wording.days_of_week(days)}: " }
+          {describe(spare)}
+        </span>
+      }
     }
   </p>
+}
+
+// Groups the weekdays by how many of the members can be away on them.
+fn weekdays_by_spare(members: [Member], minimum: Int) -> Map<Int, List<Int>> {
+  var groups = Map<Int, List<Int>>()
+  for day in weekdays {
+    groups.get_or_insert(members.count(member => member.week.has(day)) - minimum, []).push(day)
+  }
+
+  groups
+}
+
+fn describe(spare: Int) -> Text {
+  if spare < 0 { return "Short by {-spare}" }
+  if spare == 0 { "Nobody can be away" } else { "{spare} can be away" }
 }
