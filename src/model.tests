@@ -4,9 +4,11 @@ import calls { Edit, ExportCall, Seen }
 import time { Date }
 import server/scenarios { TestClient, day, move_clock }
 import ../share/periods { Period, on }
+import ../share/weeks { Week, week_of }
 import ./account { signed_in }
 import ./balances { Grant }
 import ./chart
+import ./closures
 import ./decisions
 import ./inbox
 import ./main { play }
@@ -14,6 +16,7 @@ import ./office { Office, approval, canceling, office }
 import ./people { Colleague, newcomer }
 import ./request { Status }
 import ./requests { Terms }
+import ./schedules { outlook_of }
 import ./summaries
 import ./teams { add_team }
 
@@ -21,7 +24,8 @@ type Who = ann | bo | cy | di
 type Start = Int where 0 <= it <= 14
 type Few = Int where 0 <= it <= 7
 
-// A start is a number of days from today, and a request is chosen by counting back from the latest.
+// A start is a number of days from today, and a request or a closure is chosen by counting back
+// from the latest.
 type Action =
   | ask(who: Who, start: Start, more_days: Few)
   | book(who: Who, start: Start, more_days: Few)
@@ -29,16 +33,27 @@ type Action =
   | decline(Few)
   | cancel(Few)
   | allow(who: Who, days: Few, later_days: Few)
+  | close(start: Start, more_days: Few)
+  | reopen(Few)
+  | work(who: Who, start: Start, week: Week)
   | wait(Few)
 
 type Actions = List<Action> where it.size <= 24
 
+// No run of actions reaches this day.
+const horizon = 200
+
+// `days` has all of a request's dates, whether or not they're working days.
 data Asked { who: Who, days: List<Int>, status: Status, terms: Terms }
+
+data Shut { id: Text, days: List<Int> }
 
 data Model {
   today: Int = 0,
   asked: List<Asked> = [],
   allowances: Map<(Who, Int), Int> = Map(),  // by person and year, if it's been changed
+  closures: List<Shut> = [],
+  is_in_week: Map<(Who, Int), Bool> = Map(),  // by person and day, if their week has been set
 }
 
 fn year_of(number: Int) -> Int {
@@ -47,7 +62,15 @@ fn year_of(number: Int) -> Int {
 
 fn date_of(number: Int) -> Date { on(12, 20).plus_days(number) else never }
 
-fn cost(days: [Int], year: Int) -> Int { days.count(it => it % 7 < 5 and year_of(it) == year) }
+fn Model.is_closed(self, number: Int) -> Bool { @closures.any(it => it.days.has(number)) }
+
+fn Model.works(self, who: Who, number: Int) -> Bool {
+  number % 7 < 5 and not @is_closed(number) and (@is_in_week.get((who, number)) else true)
+}
+
+fn Model.cost(self, who: Who, days: [Int], year: Int) -> Int {
+  days.count(it => @works(who, it) and year_of(it) == year)
+}
 
 fn Model.days_off(self, who: Who) -> List<Int> {
   @asked.filter(it => it.who == who and it.status is :approved).flat_map(it => it.days)
@@ -59,29 +82,40 @@ fn Model.allowance(self, who: Who, year: Int) -> Int {
 
 fn Model.can_pay(self, who: Who, days: [Int]) -> Bool {
   [2027, 2028].all(year => {
-    cost(days, year) == 0 or cost(@days_off(who) + days, year) <= @allowance(who, year)
+    @cost(who, days, year) == 0 or @cost(who, @days_off(who) + days, year) <= @allowance(who, year)
+  })
+}
+
+fn Model.is_paid_for(self) -> Bool {
+  Who.all.all(
+    who => [2027, 2028].all(year => @cost(who, @days_off(who), year) <= @allowance(who, year))
+  )
+}
+
+// Whether any of a team would be missing too, on a day that this person would have worked.
+fn Model.lacks_another(self, team: [Who], who: Who, days: [Int]) -> Bool {
+  team.has(who) and days.any(number => {
+    @works(who, number)
+      and team.any(mate => not @works(mate, number) or @days_off(mate).has(number))
   })
 }
 
 // Each of the office's teams can spare one person.
-fn Model.has_cover(self, who: Who, days: [Int]) -> Bool {
-  teams: List<List<Who>> = [[:ann, :bo, :cy], [:ann, :di]]
-  mates = teams.filter(team => team.has(who)).flat_map(team => team)
-  not mates.any(mate => @days_off(mate).any(it => days.has(it)))
+fn Model.passes(self, who: Who, days: [Int]) -> Bool {
+  days.any(it => @works(who, it))
+    and @can_pay(who, days)
+    and not @lacks_another([:ann, :bo, :cy], who, days)
+    and not @lacks_another([:ann, :di], who, days)
 }
 
 // The key holders need one of Bo, Di and Nia, who never accepts her invitation or takes leave.
-fn Model.rests_on_nia(self, who: Who, days: [Int]) -> Bool {
-  match who {
-    :bo => @days_off(:di).any(it => days.has(it))
-    :di => @days_off(:bo).any(it => days.has(it))
-    else => false
-  }
-}
+fn Model.rests_on_nia(self, who: Who, days: [Int]) -> Bool { @lacks_another([:bo, :di], who, days) }
 
 fn Model.ask(edit self, client: TestClient, who: Who, start: Int, more_days: Few) {
   first = @today + start
-  days = List.filled_by(more_days + 1, i => first + i).filter(it => it % 7 < 5)
+  wanted = List.filled_by(more_days + 1, i => first + i)
+  worked = wanted.filter(it => @works(who, it))
+  days = wanted.filter(it => worked.any(a => a <= it) and worked.any(b => it <= b))
   open = @asked.filter(it => it.who == who and it.status is :waiting and it.days[0] >= @today)
   held = @days_off(who) + open.flat_map(it => it.days)
 
@@ -89,7 +123,9 @@ fn Model.ask(edit self, client: TestClient, who: Who, start: Int, more_days: Few
   if days.is_empty() or days.any(it => held.has(it)) or not @can_pay(who, days) {
     expect client.send(asking) fails e and e.kind is :invalid
   } else {
-    @asked.push(Asked { who, days, status: :waiting, terms: client.send(asking) })
+    terms = client.send(asking)
+    expect terms.period == Period.between(date_of(days[0]), date_of(days[days.size - 1]))
+    @asked.push(Asked { who, days, status: :waiting, terms })
   }
 }
 
@@ -99,7 +135,7 @@ fn Model.decide(edit self, manager: TestClient, back: Int, status: Status) {
   Asked { who, days, status: was, terms } = copy @asked[position]
   (seen, is_open) = (Terms { ..terms, status: was }, was is :waiting and days[0] >= @today)
   (call, is_allowed) = match status {
-    :approved => (approval(seen), is_open and @can_pay(who, days) and @has_cover(who, days))
+    :approved => (approval(seen), is_open and @passes(who, days))
     :declined => (Server.decisions.decline(Seen.of(seen), ""), is_open)
     else => (canceling(seen), was is :approved and days[0] > @today)
   }
@@ -112,12 +148,44 @@ fn Model.allow(edit self, manager: TestClient, who: Who, id: Str, days: Few, lat
   (year, taken) = (year_of(@today), @days_off(who))
   saved = Grant { year, days: @allowance(who, year), later_days: @allowance(who, year + 1) }
   change = Edit.of(saved, Grant { year, days, later_days })
-  is_allowed = cost(taken, year) <= days and cost(taken, year + 1) <= later_days
+  is_allowed = @cost(who, taken, year) <= days and @cost(who, taken, year + 1) <= later_days
   expect_answer(manager, Server.balances.set_allowance(id, change), is_allowed)
   if is_allowed {
     @allowances[(who, year)] = days
     for later in year + 1..=2029 { @allowances[(who, later)] = later_days }
   }
+}
+
+fn Model.close(edit self, manager: TestClient, start: Int, more_days: Few) {
+  days = List.filled_by(more_days + 1, i => @today + start + i)
+  closing = Server.closures.add("Shut", Period.between(date_of(days[0]), date_of(days[more_days])))
+  if days.any(it => it % 7 < 5) and not days.any(it => @is_closed(it)) {
+    @closures.push(Shut { id: manager.send(closing), days })
+  } else {
+    expect_answer(manager, closing, false)
+  }
+}
+
+fn Model.reopen(edit self, manager: TestClient, back: Int) {
+  if @closures.is_empty() { return }
+  var changed = copy self
+  Shut { id, days } = changed.closures.remove(@closures.size - 1 - back % @closures.size)
+  is_allowed = days[0] >= @today and changed.is_paid_for()
+  expect_answer(manager, Server.closures.remove(id), is_allowed)
+  if is_allowed { @closures = changed.closures }
+}
+
+fn Model.work(edit self, manager: TestClient, who: Who, id: Str, start: Int, week: Week) {
+  ticks = [week.monday, week.tuesday, week.wednesday, week.thursday, week.friday, false, false]
+  var changed = copy self
+  for number in @today + start..horizon { changed.is_in_week[(who, number)] = ticks[number % 7] }
+  seen = Seen.of(outlook_of(manager, id))
+  expect_answer(
+    manager,
+    Server.schedules.set_week(seen, date_of(@today + start), week),
+    changed.is_paid_for(),
+  )
+  if changed.is_paid_for() { @is_in_week = changed.is_in_week }
 }
 
 fn expect_answer<T: Owned>(client: TestClient, call: ExportCall<T>, is_allowed: Bool) {
@@ -129,12 +197,15 @@ fn expect_answer<T: Owned>(client: TestClient, call: ExportCall<T>, is_allowed: 
 fn Model.compare(self, manager: TestClient, person: Colleague, who: Who) {
   (year, taken) = (year_of(@today), @days_off(who))
   expect person.client.send(Server.summaries.mine()).years.map(it => it.balance.left)
-    == [year, year + 1].map(it => @allowance(who, it) - cost(taken, it))
+    == [year, year + 1].map(it => @allowance(who, it) - @cost(who, taken, it))
 
   shown = manager.send(Server.chart.weeks(none)).chart
   rows = shown.groups.flat_map(group => group.rows)
   row = rows.first_where(it => it.name.lower_ascii() == who.name) else panic("not on the chart")
-  expect row.days.map(it => it is :away) == shown.days.map(date => taken.map(date_of).has(date))
+  numbers = shown.days.map(date => time.days_between(date_of(0), date))
+  expect row.days.map(it => it is :away) == numbers.map(it => taken.has(it) and @works(who, it))
+  expect row.days.map(it => it is :closed) == numbers.map(it => @is_closed(it))
+  expect row.days.map(it => it is :closed | :not_worked) == numbers.map(it => not @works(who, it))
 }
 
 fn Model.compare_warnings(self, manager: TestClient) {
@@ -142,7 +213,9 @@ fn Model.compare_warnings(self, manager: TestClient) {
   for Asked { who, days, status, terms } in @asked {
     if status is not :waiting or days[0] < @today { continue }
     item = waiting.first_where(it => it.summary.id == terms.id) else panic("not in the inbox")
-    is_warned = @can_pay(who, days) and @has_cover(who, days) and @rests_on_nia(who, days)
+    expect item.summary.problems.is_empty() == @passes(who, days)
+    expect item.summary.cost == days.count(it => @works(who, it))
+    is_warned = @passes(who, days) and @rests_on_nia(who, days)
     expect item.reliances.map(it => "{it.team}: {it.names.join(", ")}")
       == if is_warned { ["Key holders: Nia"] } else { [] }
   }
@@ -165,6 +238,9 @@ fn act_out(actions: [Action]) {
         :decline(back) => model.decide(manager, back, :declined)
         :cancel(back) => model.decide(manager, back, :canceled)
         :allow(who, days, later) => model.allow(manager, who, staff[Int(who)].id, days, later)
+        :close(start, more) => model.close(manager, start, more)
+        :reopen(back) => model.reopen(manager, back)
+        :work(who, start, week) => model.work(manager, who, staff[Int(who)].id, start, week)
         :wait(days) => {
           move_clock(day * days)
           model.today += days
@@ -206,4 +282,27 @@ test "the server agrees with the model at the limits of cover, allowance and tim
 
 test "the server agrees with the model about when cover rests on a newcomer" with scenarios {
   act_out([:ask(:bo, 3, 4), :book(:di, 7, 0), :cancel(0), :book(:di, 4, 0), :allow(:bo, 1, 0)])
+}
+
+test "the server agrees with the model as closures and weeks change under approved leave"
+    with scenarios {
+  act_out([
+    :close(11, 3),
+    :work(:ann, 0, week_of("123")),
+    :book(:ann, 3, 7),
+    :book(:ann, 11, 5),
+    :allow(:ann, 3, 2),
+    :reopen(0),
+    :work(:ann, 7, week_of("1234")),
+    :work(:ann, 9, week_of("45")),
+    :ask(:bo, 3, 1),
+    :work(:di, 4, week_of("1")),
+    :close(3, 0),
+    :approve(0),
+    :wait(7),
+    :reopen(0),
+    :cancel(1),
+    :reopen(1),
+    :work(:ann, 0, week_of("12345")),
+  ])
 }

@@ -16,7 +16,7 @@ import ./summaries
 
 with scenarios
 
-fn outlook_of(manager: TestClient, person_id: Str) -> Outlook {
+pub fn outlook_of(manager: TestClient, person_id: Str) -> Outlook {
   everyone = manager.send(Server.people.list())
   copy (everyone.first_where(it => it.id == person_id) else panic("not listed")).weeks
 }

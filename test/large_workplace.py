@@ -7,6 +7,7 @@ from concurrent.futures import ThreadPoolExecutor
 LIMIT_SECONDS = 2
 PASSWORD = "a-long-password"
 STAFF, SPARE_PLACES, PART_TIMERS, NEWCOMERS = 300, 60, 6, 299
+CLOSURES, WEEKDAYS = 30, ["monday", "tuesday", "wednesday", "thursday", "friday"]
 
 
 class Client:
@@ -111,18 +112,35 @@ def fill_and_time():
     ]
     time_queries(queries)
 
+    close_and_cut_weeks(manager, ids[:STAFF:3], str(today), weekdays[10::8][:CLOSURES])
+    time_queries(queries + [(manager, "closures/overview", {})])
+    assert any(item["rivals"] for item in manager.call("inbox/waiting"))
+    assert "more stretches" in manager.call("inbox/gaps")[0]
+
     # That person joins a team of 300, whose others haven't accepted. Each warning names them all.
     newcomers = [person["id"] for person in invite(manager, "n", NEWCOMERS)]
     details = {"name": "Reserve", "minimum": 1, "members": ids[-1:] + newcomers}
     manager.call("teams/add", details=details)
     warned = [item for item in manager.call("inbox/waiting") if item["reliances"]]
-    assert len(warned) == len(plannable)
+    assert len(warned) == len(plannable) - CLOSURES
     assert all(len(item["reliances"][0]["names"]) == NEWCOMERS for item in warned)
     time_queries([
         (manager, "inbox/waiting", {}),
         (manager, "review/show_to_manager", {"id": warned[0]["summary"]["id"]}),
         (manager, "teams/overview", {}),
+        (manager, "closures/remove", {"id": manager.call("closures/overview")["closures"][0]["id"]}),
     ])
+
+
+# Closes each of these days. The people stop working on one weekday from today, and then on another.
+def close_and_cut_weeks(manager, ids, today, closed):
+    for day in closed:
+        manager.call("closures/add", name="x" * 60, period={"first": day, "last": day})
+    for first, dropped in [(today, ["monday"]), (closed[10], ["thursday", "friday"])]:
+        for person in manager.call("people/list"):
+            if person["id"] in ids:
+                week = {name: name not in dropped for name in WEEKDAYS}
+                manager.call("schedules/set_week", seen=person["weeks"], first=first, week=week)
 
 
 def time_queries(queries):
