@@ -49,11 +49,10 @@ pub fn Period.years(self) -> List<Int> {
     if @has(day) { result.has(day.year) }
   }
 
-  years = List.filled_by(@last.year - @first.year + 1, i => @first.year + i)
-  prove every day: Date {
-    if @has(day) { years[day.year - @first.year] == day.year }
-  }
+  claim every year in @first.year..=@last.year { result.has(year) }
 
+  years = List.filled_by(@last.year - @first.year + 1, i => @first.year + i)
+  prove every year in @first.year..=@last.year { years[year - @first.year] == year }
   years
 }
 

@@ -42,13 +42,27 @@ pub fn Schedule.works_on(self, day: Date) -> Bool {
   @week_on(day).has(day.weekday())
 }
 
+pub fn Schedule.changes_before(self, day: Date) -> List<WeekChange> {
+  @changes.filter(change => change.first < day)
+}
+
 // Replaces whatever was planned from `first` on.
 pub fn Schedule.set(edit self, first: Date, week: Week) {
   claim every day: Date {
     @week_on(day) == if day >= first { week } else { (old self).week_on(day) }
   }
 
+  claim @initial == old @initial and every day: Date {
+    if day <= first { @changes_before(day) == (old self).changes_before(day) }
+  }
+
   @changes = @changes.filter(change => change.first < first)
+  prove every day: Date {
+    if day <= first { @changes_before(day) == (old self).changes_before(day) }
+  } by {
+    if day <= first { filter_twice((old self).changes, first, day) }
+  }
+
   if @week_on(first) != week { @changes.push(WeekChange { first, week }) }
 }
 
@@ -58,4 +72,12 @@ pub fn Schedule.since(self, first: Date) -> Schedule {
 
   in_force = @changes.find_last_where(change => change.first <= first) else return self
   Schedule { initial: @changes[in_force].week, changes: @changes[in_force + 1..] }
+}
+
+proof fn filter_twice(changes: [WeekChange], later: Date, earlier: Date) {
+  require earlier <= later
+  claim changes.filter(it => it.first < later).filter(it => it.first < earlier)
+    == changes.filter(it => it.first < earlier)
+
+  if changes.size > 0 { filter_twice(changes[..changes.size - 1], later, earlier) }
 }

@@ -7,6 +7,7 @@ import ./access
 import ./calendar { Calendar }
 import ./leave { Allowance, Days, Leave }
 import ./state { State }
+import ./working_days
 
 pub data Balance { year: Int, allowance: Days, approved: Int, left: Int }
 
@@ -60,6 +61,10 @@ pub fn save_allowance(
 
 // Fails if a change to a closure or a week has taken any of these people over their allowance.
 pub fn refuse_overdrafts(before: State, after: State, manager: User, person_ids: [Text]) {
+  claim if succeeds {
+    every id in person_ids { working_days.stays_paid_for(before, after, id) }
+  }
+
   found = person_ids.flat_map(id => overdrafts(before, after, manager, id))
   if not found.is_empty() {
     fail calls.invalid("That would go over an allowance. {found.sorted().join(" ")}")
@@ -68,16 +73,26 @@ pub fn refuse_overdrafts(before: State, after: State, manager: User, person_ids:
 
 // Gives a sentence for each year. One whose cost hasn't risen is left out, since an allowance says
 // nothing true of the years before it was set.
-fn overdrafts(before: State, after: State, manager: User, id: Str) -> List<Text> {
+fn overdrafts(before: State, after: State, manager: User, id: Text) -> List<Text> {
+  claim if succeeds {
+    result.is_empty() == working_days.stays_paid_for(before, after, id)
+  }
+
   (allowance, approved) =
     (access.allowance(after, manager, id), access.all_leave(after, manager, id))
   (was, now) =
     (access.whole_calendar(before, manager, id), access.whole_calendar(after, manager, id))
-  approved.years().filter_map(year => {
-    (cost, days) = (approved.cost_in(now, year), allowance.days_in(year))
-    if cost <= days or cost <= approved.cost_in(was, year) { return none }
-    some(
-      "{after.name_of(id)}'s leave in {year} would cost {wording.days(cost)}, with {days} allowed."
+  proof working_days.cost_is_days_used(before, id, approved)
+  proof working_days.cost_is_days_used(after, id, approved)
+  years = approved.years()
+  proof working_days.other_years_are_free(after, id, approved, years)
+  years
+    .filter(
+      year => approved.cost_in(now, year)
+        > max(allowance.days_in(year), approved.cost_in(was, year))
     )
-  })
+    .map(year => {
+      (name, cost) = (after.name_of(id), wording.days(approved.cost_in(now, year)))
+      "{name}'s leave in {year} would cost {cost}, with {allowance.days_in(year)} allowed."
+    })
 }

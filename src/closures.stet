@@ -8,6 +8,7 @@ import ./access
 import ./balances
 import ./calendar { Closure, ClosureName }
 import ./state { State }
+import ./working_days
 
 pub data ListedClosure { key id: Text, name: Text, period: Period, may_remove: Bool }
 
@@ -47,6 +48,10 @@ export mutation add(
 
   id = tx.new_id()
   db.closures.insert(id, Closure { name, period })
+  prove every person_id: Text { working_days.stays_paid_for(old db, db, person_id) } by {
+    working_days.paid_for_after_closing(old db, db, id, person_id)
+  }
+
   id
 }
 

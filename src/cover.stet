@@ -106,6 +106,16 @@ pub fn reliance(team: Roster, people: Directory, person_id: Str, days: [Date]) -
   if team.members.all(member => people.has_accepted(member.id)) { return none }
   joined = Roster { ..team, members: team.members.filter(member => people.has_accepted(member.id)) }
   short = days.filter(day => not can_spare(joined, day, person_id))
+  prove every day: Date {
+    short.has(day)
+      == (days.has(day) and accepted_present(team, people, person_id, day) < team.minimum)
+  }
+
+  prove every it in team.members {
+    is_relied_on(it, team, people, person_id, days)
+      == (not people.has_accepted(it.id) and short.any(day => it.schedule.works_on(day)))
+  }
+
   names = team.members
     .filter(it => not people.has_accepted(it.id) and short.any(day => it.schedule.works_on(day)))
     .map(it => it.name)
@@ -120,9 +130,10 @@ spec fn is_relied_on(
   days: [Date],
 ) -> Bool {
   not people.has_accepted(member.id) and any day in days {
-    member.schedule.works_on(day)
-      and team.members.count(
-        it => it.id != person_id and people.has_accepted(it.id) and it.is_present(day)
-      ) < team.minimum
+    member.schedule.works_on(day) and accepted_present(team, people, person_id, day) < team.minimum
   }
+}
+
+pub spec fn accepted_present(team: Roster, people: Directory, person_id: Str, day: Date) -> Int {
+  team.members.count(it => it.id != person_id and people.has_accepted(it.id) and it.is_present(day))
 }

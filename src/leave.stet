@@ -45,8 +45,16 @@ pub fn Leave.years(self) -> List<Int> {
     every year: Int { result.has(year) or @cost_in(calendar, year) == 0 }
   }
 
+  claim every period in @periods {
+    every year in period.first.year..=period.last.year { result.has(year) }
+  }
+
   var years = @periods.flat_map(period => period.years()).sorted()
   years.dedup()
+  prove every year: Int {
+    years.has(year) or every period in @periods { not period.years().has(year) }
+  }
+
   years
 }
 

@@ -1,6 +1,6 @@
-// Proves that an employee can't learn of a colleague's balance or requests. Each function makes a
-// real call, changes those, and makes the call again. Nothing runs them, but `stet prove` shows
-// that the two replies are the same, and so are two refusals.
+// Proves that an employee can't learn of a colleague's balance, weeks or requests. Each function
+// makes a real call, changes those, and makes the call again. Nothing runs them, but `stet prove`
+// shows that the two replies are the same, and so are two refusals.
 //
 // Add a function here for each new export that takes a `User` and the State.
 import calls { Edit, Seen }
@@ -8,9 +8,12 @@ import time { Date }
 import server/backend { Now, Tx, User }
 import server/private_rows { Private }
 import ../share/periods { Period }
+import ../share/weeks { Schedule }
 import ./access
 import ./account
 import ./chart
+import ./checks { Applicant }
+import ./closures
 import ./decisions
 import ./leave { Allowance, Leave }
 import ./planner
@@ -21,32 +24,35 @@ import ./roles { Role }
 import ./state { State, UserName }
 import ./summaries
 
-// Another allowance for someone, other leave, and a request of theirs that's new or changed. Any
-// two workplaces that look alike to an employee are a number of such changes apart.
+// Another allowance for someone, other leave and weeks, and a request of theirs that's new or
+// changed. Any two workplaces that look alike to an employee are a number of such changes apart.
 pub data Secret {
   person_id: Text,
   allowance: Allowance,
   approved: Leave,
+  schedule: Schedule,
   request_id: Text,
   request: Request,
 }
 
 // Returns the saved rows with the secret in them, or none if the user may know of it. They may if
-// it's their own, if they're a manager, or if it changes who in their teams is away from this week
-// on.
+// it's their own, if they're a manager, or if it changes a teammate's days off or weeks from this
+// week on.
 fn with_secret(db: State, user: User, now: Moment, secret: Secret) -> State? {
   claim if result is some(other) { look_alike(db, other, user, db.today(now)) }
 
   (id, monday) = (secret.person_id, db.today(now).monday())
   if user.id == id or user.role >= Role.manager.rank() { return none }
   if db.request_rows().get(secret.request_id)?.owner == user.id { return none }
-  if is_teammate(db, user, id) and secret.approved.since(monday) != db.leave_of(id).since(monday) {
-    return none
+  if is_teammate(db, user, id) {
+    if secret.approved.since(monday) != db.leave_of(id).since(monday) { return none }
+    if secret.schedule.since(monday) != db.schedule_of(id).since(monday) { return none }
   }
 
   var other = copy db
   other.allowances.put(id, Private(id, secret.allowance))
   other.set_leave(id, secret.approved)
+  other.set_schedule(id, secret.schedule)
   other.put_request(secret.request_id, Private(id, secret.request))
   other
 }
@@ -110,6 +116,14 @@ pub fn hidden_from_me(user: User, now: Now, db: State, secret: Secret) -> ProofO
 
   other = with_secret(db, user, now, secret) else return proof_only(true)
   agree(db, other, rows => account.me(user, rows))
+}
+
+pub fn hidden_from_closures(user: User, now: Now, db: State, secret: Secret) -> ProofOnly<Bool>
+    fails nothing {
+  claim result
+
+  other = with_secret(db, user, now, secret) else return proof_only(true)
+  agree(db, other, rows => closures.overview(user, now, rows))
 }
 
 pub fn hidden_from_try_dates(
@@ -182,12 +196,10 @@ pub fn hidden_from_show(
     same_summary = agree(db, other, rows => summaries.summarize(rows, user, opened, today))
     prove same_summary
     proof same_chart(db, other, user, today, opened)
-    proof no_rivals(db, user, today, opened)
-    proof no_rivals(other, user, today, opened)
-    prove identical(
-      review.rivals(db, user, opened, today),
-      review.rivals(other, user, opened, today),
-    )
+    same_calendar = agree(db, other, rows => access.whole_calendar(rows, user, opened.owner))
+    prove same_calendar
+    proof no_rivals(db, user, opened)
+    proof no_rivals(other, user, opened)
     same_review = agree(db, other, rows => review.describe(rows, user, now, id))
     prove same_review
   }
@@ -295,13 +307,19 @@ spec fn look_alike(a: State, b: State, user: User, today: Date) -> Bool {
   user.role < Role.manager.rank()
     and identical(a.people, b.people)
     and identical(a.teams, b.teams)
+    and identical(a.closures, b.closures)
     and a.time_zone == b.time_zone
     and identical(a.allowances.row(user.id), b.allowances.row(user.id))
     and identical(a.leave_of(user.id), b.leave_of(user.id))
+    and identical(a.schedule_of(user.id), b.schedule_of(user.id))
     and have_same_own_requests(a, b, user)
     and every id: Text {
       if id == user.id or is_teammate(a, user, id) {
         identical(access.days_off(a, user, id, today), access.days_off(b, user, id, today))
+          and identical(
+            access.weeks_worked(a, user, id, today),
+            access.weeks_worked(b, user, id, today),
+          )
       }
     }
 }
@@ -362,9 +380,9 @@ proof fn same_chart(a: State, b: State, user: User, today: Date, opened: access.
 }
 
 // An employee sees only their own requests, which aren't each other's rivals.
-proof fn no_rivals(db: State, user: User, today: Date, opened: access.Opened) {
+proof fn no_rivals(db: State, user: User, opened: access.Opened) {
   require user.role < Role.manager.rank() and opened.owner == user.id
-  claim review.rivals(db, user, opened, today).is_empty()
+  claim every owner: Applicant { review.rivals(db, user, opened, owner).is_empty() }
 }
 
 proof fn same_groups(a: State, b: State, user: User, today: Date) {

@@ -3,6 +3,7 @@ import time { Date }
 import server/backend { Now, Request, Staff, User }
 import ../share/periods { Period }
 import ./access { Opened }
+import ./calendar { Calendar }
 import ./chart { Chart }
 import ./checks { Applicant }
 import ./cover { Reliance }
@@ -96,19 +97,15 @@ pub fn describe(db: State, user: User, now: Moment, id: Str) -> Review {
   if saved.is_open(today) {
     applicant = access.applicant(db, user, opened.owner, today, apart_from: id)
     review.verdict = planner.verdict(applicant, saved.period)
-    if review.summary.problems.is_empty() { review.rivals = rivals(db, user, opened, today) }
+    if review.summary.problems.is_empty() { review.rivals = rivals(db, user, opened, applicant) }
   }
 
   review
 }
 
-pub fn rivals(db: State, user: User, opened: Opened, today: Date) -> List<Rival> {
-  clashing(
-    opened,
-    access.standing(db, user, opened.owner, today),
-    access.open_requests(db, user, today),
-  )
-    .filter(other => has_cover(db, user, other, today))
+pub fn rivals(db: State, user: User, opened: Opened, owner: Applicant) -> List<Rival> {
+  clashing(opened, owner, access.open_requests(db, user, owner.today))
+    .filter(other => has_cover(db, user, other, owner.today))
     .map(other => Rival(db, other))
 }
 
@@ -123,6 +120,7 @@ pub fn clashing(opened: Opened, owner: Applicant, others: [Opened]) -> List<Open
 
 pub fn has_cover(db: State, user: User, opened: Opened, today: Date) -> Bool {
   teams = access.rosters_of(db, user, opened.owner, today)
-  days = access.whole_calendar(db, user, opened.owner).working_days(opened.request.period)
+  schedule = access.weeks_worked(db, user, opened.owner, today)
+  days = Calendar { closures: db.all_closures(), schedule }.working_days(opened.request.period)
   cover.shortfalls(teams, opened.owner, days).is_empty()
 }

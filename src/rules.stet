@@ -8,6 +8,7 @@ import ./calendar { Closure }
 import ./request { Request }
 import ./state { State, Team }
 import ./valid
+import ./working_days
 
 // The rules and the claims have to read everyone's rows. A claim in main.stet keeps other code from
 // reaching this.
@@ -53,8 +54,7 @@ fn have_same_past(a: Schedule, b: Schedule, today: Date) -> Bool {
     if result and day < today { a.week_on(day) == b.week_on(day) }
   }
 
-  a.initial == b.initial
-    and a.changes.filter(it => it.first < today) == b.changes.filter(it => it.first < today)
+  a.initial == b.initial and a.changes_before(today) == b.changes_before(today)
 }
 
 pub fn calendars_are_paid_for(before: State, after: State) -> Bool {
@@ -65,12 +65,17 @@ pub fn calendars_are_paid_for(before: State, after: State) -> Bool {
   after.all_schedule_changes(before, id => stays_paid_for(before, after, id))
 }
 
-// Whether each year of someone's leave fits their allowance, or else costs no more than it did.
-pub fn stays_paid_for(before: State, after: State, person_id: Str) -> Bool {
+fn stays_paid_for(before: State, after: State, person_id: Text) -> Bool {
+  claim result == working_days.stays_paid_for(before, after, person_id)
+
   stored = after.allowances.get(person_id) else return true
   (was, now) = (before.calendar_of(person_id), after.calendar_of(person_id))
   approved = after.leave_of(person_id)
-  approved.years().all(year => {
+  proof working_days.cost_is_days_used(before, person_id, approved)
+  proof working_days.cost_is_days_used(after, person_id, approved)
+  years = approved.years()
+  proof working_days.other_years_are_free(after, person_id, approved, years)
+  years.all(year => {
     approved.cost_in(now, year) <= max(inside(stored).days_in(year), approved.cost_in(was, year))
   })
 }

@@ -15,6 +15,7 @@ import ./request { Request, RequestIndexes }
 import ./roles { Role }
 import ./rules
 import ./valid
+import ./working_days
 
 // A form shows the message that follows each `where`.
 pub type UserName = Text
@@ -130,6 +131,12 @@ pub fn State.schedule_of(self, person_id: Str) -> Schedule {
 }
 
 pub fn State.set_schedule(edit self, person_id: Str, schedule: Schedule) {
+  claim every id: Text {
+    identical(@schedule_of(id), if id == person_id { schedule } else { (old self).schedule_of(id) })
+  }
+
+  claim @schedules.differs_only_at((old self).schedules, person_id)
+
   @schedules.put(person_id, schedule)
 }
 
@@ -263,6 +270,12 @@ pub State is saved_state.Stored {
       proved require if valid.members_work_here(before) { valid.members_work_here(after) }
       proof valid.kept_by_other_changes(before, after)
       proved require if valid.leave_is_as_approved(before) { valid.leave_is_as_approved(after) }
+
+      // The two rules about closures and weeks look only at the rows that changed. These say what
+      // they're for, of everyone and every day.
+      proved require working_days.have_same_past(before, after, actor.today)
+      proof working_days.paid_for_by_other_changes(before, after)
+      proved require every id: Text { working_days.stays_paid_for(before, after, id) }
     }
   }
 
