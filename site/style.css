@@ -16,6 +16,11 @@
   .own-name { display: none }
 }
 
+/* A manager's six links fit a tablet's bar only without their icons. */
+@media (48rem < width <= 62rem) {
+  .shell > header nav svg { display: none }
+}
+
 .sign-in { width: 100%; max-width: 24rem; margin-inline: auto }
 .signed-out { visibility: hidden }
 .sign-in-again { width: 26rem; border: 0; background: none; box-shadow: none }
@@ -43,7 +48,7 @@
 
 /* Days that aren't working days are gray, so that they don't pass for leave. */
 .closed { background: color-mix(in srgb, var(--muted-foreground) 26%, var(--card)); print-color-adjust: exact }
-.not-worked { background: radial-gradient(color-mix(in srgb, var(--muted-foreground) 55%, transparent) 0.75px, transparent 1.25px) 0 0 / 5px 5px; print-color-adjust: exact }
+.not-worked { background: radial-gradient(color-mix(in srgb, var(--muted-foreground) 38%, transparent) 0.75px, transparent 1.25px) 0 0 / 5px 5px; print-color-adjust: exact }
 
 .legend { display: flex; flex-wrap: wrap; gap: 0.25rem 1rem; margin: 0; padding: 0; color: var(--muted-foreground); font-size: 0.8125rem }
 .legend li { display: flex; gap: 0.375rem; align-items: center; margin: 0; overflow-wrap: anywhere }

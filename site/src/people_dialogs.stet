@@ -78,7 +78,7 @@ pub view WeekDialog(person: ListedPerson, on.close) {
     >
       <fieldset name="week">
         <legend>"Days worked"</legend>
-        <div class="row">
+        <div class="row" style.--gap="0.5rem 0.875rem">
           <label><input type="checkbox" name="week.monday" checked={@week.monday}/>"Mon"</label>
           <label><input type="checkbox" name="week.tuesday" checked={@week.tuesday}/>"Tue"</label>
           <label>
