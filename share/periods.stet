@@ -51,9 +51,7 @@ pub fn Period.years(self) -> List<Int> {
 
   claim every year in @first.year..=@last.year { result.has(year) }
 
-  years = List.filled_by(@last.year - @first.year + 1, i => @first.year + i)
-  prove every year in @first.year..=@last.year { years[year - @first.year] == year }
-  years
+  List.filled_by(@last.year - @first.year + 1, i => @first.year + i)
 }
 
 // Takes weekdays in order, and joins those that have no other weekday between them.

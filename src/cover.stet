@@ -106,11 +106,6 @@ pub fn reliance(team: Roster, people: Directory, person_id: Str, days: [Date]) -
   if team.members.all(member => people.has_accepted(member.id)) { return none }
   joined = Roster { ..team, members: team.members.filter(member => people.has_accepted(member.id)) }
   short = days.filter(day => not can_spare(joined, day, person_id))
-  prove every day: Date {
-    short.has(day)
-      == (days.has(day) and accepted_present(team, people, person_id, day) < team.minimum)
-  }
-
   prove every it in team.members {
     is_relied_on(it, team, people, person_id, days)
       == (not people.has_accepted(it.id) and short.any(day => it.schedule.works_on(day)))
@@ -134,6 +129,6 @@ spec fn is_relied_on(
   }
 }
 
-pub spec fn accepted_present(team: Roster, people: Directory, person_id: Str, day: Date) -> Int {
+spec fn accepted_present(team: Roster, people: Directory, person_id: Str, day: Date) -> Int {
   team.members.count(it => it.id != person_id and people.has_accepted(it.id) and it.is_present(day))
 }

@@ -106,8 +106,6 @@ pub proof fn paid_for_after_closing(before: State, after: State, id: Text, perso
   prove every day: Date {
     is_working_day(before, person_id, day) or not is_working_day(after, person_id, day)
   }
-
-  unfold stays_paid_for(before, after, person_id)
 }
 
 pub proof fn paid_for_by_other_changes(before: State, after: State) {
