@@ -2,12 +2,14 @@ import calls { Edit, Seen }
 import server/scenarios { Checkpoint, checkpoint, set_peer, wait }
 import ../share/periods { march }
 import ./account { signed_in }
+import ./closures { closes_easter }
 import ./decisions
 import ./main { play }
 import ./office { Office, asks, books, canceling, office }
 import ./people { invited }
 import ./requests
 import ./roles { Role }
+import ./schedules { works }
 
 with scenarios
 
@@ -32,6 +34,18 @@ test "managers hear what an employee does, and the employee hears the answers" {
       "Manager declined the request for Mar 9–10, 2027.",
     ]
     expect first_lines(since, "bo") == []
+  })
+}
+
+test "nobody is mailed when a closure or a week changes what their leave costs" {
+  play(() => {
+    Office { manager, ann, .. } = office()
+    _ = books(manager, ann, march(22, 26))
+    wait(20s)
+    since = checkpoint()
+    manager.send(Server.closures.remove(closes_easter(manager)))
+    works(manager, ann, "123")
+    expect first_lines(since, "ann") == [] and first_lines(since, "manager") == []
   })
 }
 
