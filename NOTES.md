@@ -50,7 +50,7 @@ Someone's *working days* are the weekdays that they work, apart from closed ones
 - Teammates see each other's days off by name, from this week on. They can add those up, so where all allowances are the same, that can give a balance away.
 - A manager may approve their own leave. The same checks apply, and the request shows who approved it.
 - An allowance is a number of whole days for this year, and another for each later year. Unused days don't carry over by themselves. The first manager starts with 25.
-- "Today" is the date in the workplace's time zone, which is UTC until a manager sets it. Once anyone has asked for leave, a zone can't be chosen while the date there is earlier than today. The refusal says when to try again, or if the zone is now 24 hours or more behind, to choose one in between first.
+- "Today" is the date in the workplace's time zone, which is UTC until a manager sets it. Whether a day has passed goes by that, for closures and weeks too. Once anyone has asked for leave, a zone can't be chosen while the date there is earlier than today. The refusal says when to try again, or if the zone is now 24 hours or more behind, to choose one in between first.
 - Leave is in whole days, from today to the end of next year.
 - For now, leave that has begun can't be cut short.
 - A request that waits holds no cover and costs nothing, but its owner can't ask for the same days again. It expires if its first day passes unanswered.

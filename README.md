@@ -1,6 +1,6 @@
 # Enough Cover
 
-A vacation planner for one workplace. Managers set up overlapping teams, each with a minimum present on weekdays. As an employee picks dates, the app checks them against approved leave and their allowance, names any team that would fall short, and suggests the nearest dates that work. A manager sees who would be left, is warned if that rests on someone who hasn't accepted their invitation, and approves or declines. NOTES.md has the rules and the open questions.
+A vacation planner for one workplace. Managers set up overlapping teams, each with a minimum present on weekdays, and say when the workplace is closed and which weekdays each person works. As an employee picks dates, the app checks them against approved leave and their allowance, names any team that would fall short, and suggests the nearest dates that work. A manager sees who would be left, is warned if that rests on someone who hasn't accepted their invitation, and approves or declines. NOTES.md has the rules and the open questions.
 
     ADMIN_EMAIL=you@example.com ADMIN_PASSWORD=a-long-password stet run --watch
 
@@ -9,40 +9,43 @@ Open http://127.0.0.1:8081, and sign in with those, as the first manager. Invite
 ## What's proved, and what's only tested
 ### Proved of every mutation
 These are in `State.rules`, and are checked on every change too.
-- New leave never takes any of the person's teams below its minimum on a weekday. A change to a team still can (NOTES.md).
+- New leave never takes any of the person's teams below its minimum on one of their working days, counting only those who work that day. A change to a team, a closure or a week still can (NOTES.md).
 - Every member of a team still works here. That removing someone marks them as having left is only tested.
 - Someone is away on just the days of their approved requests, and no day is in two of them.
 - New leave never takes someone over their allowance, and no allowance is cut below what's approved for this year or a later one.
-- Only a manager approves or declines a request, or changes a team, an allowance or the time zone. Only its owner makes, moves or withdraws a request, and only they or a manager cancel it.
+- No closure or week takes anyone over their allowance, in any year.
+- No closure or week changes whether a day before today is someone's working day. The exception is someone whose invitation is withdrawn, who has no leave, and whose weeks go with it.
+- Only a manager approves or declines a request, or changes a team, an allowance, a closure, a week or the time zone. Only its owner makes, moves or withdraws a request, and only they or a manager cancel it.
 - A request isn't approved after its first day, or canceled from that day on, and its dates are fixed once it's answered. Once there's a request, a new time zone can't turn the date back. Working out today's date is only tested.
 
 The second and third are proved to be true of a new workplace, and to stay true. Rows that an earlier release saved are checked when this one first starts.
 
 ### Proved of the functions that do the work
-- Dates cost one day for each weekday, in the year that it falls in, and a year's leave is the sum of those. An allowance gives its first number of days in the year that it was set, and its second in each later year.
+- A balance is the allowance less one day for each working day of approved leave in that year. It's worked out from the closures and weeks as they're saved, whatever order that was done in. An allowance gives its first number of days in the year that it was set, and its second in each later year.
+- Setting someone's week gives them that week from the chosen day on, and changes no earlier day and nobody else's. That everyone starts on Monday to Friday is only tested.
 - For dates that can be planned, the check names each of the person's teams that would fall short. The days and numbers that it gives for a team, and its wording, are only tested.
-- A manager's approval goes through exactly when the request is waiting, is as they saw it, has a weekday, lies between today and the end of next year, overlaps no approved leave, fits the allowance and has cover. It lowers the balance by just the cost of those dates.
-- A cancellation goes through exactly when the leave is approved, is as the caller saw it, starts after today, and the caller is its owner or a manager. It raises the balance by just that cost.
-- Each suggestion has as many weekdays as was wanted, and passes the check that approval makes, since each is put through it. If other such dates would pass, a suggestion on the same side is at least as near. That leaves out wanted dates that have passed, are too far off or are just a weekend, which get no suggestions.
-- When the inbox or a request's screen tells a manager that a waiting request passes, the reply warns of just those of its owner's teams that would be below their minimum on one of its weekdays without the members who haven't accepted. Any other request has no warning. Finding out who has accepted, the names in the warning and drawing it are only tested.
+- A manager's approval goes through exactly when the request is waiting, is as they saw it, has a working day, lies between today and the end of next year, overlaps no approved leave, fits the allowance and has cover. It lowers the balance by just the cost of those dates.
+- A cancellation goes through exactly when the leave is approved, is as the caller saw it, starts after today, and the caller is its owner or a manager. It raises the balance by just what those dates cost by then.
+- Each suggestion has as many working days as was wanted, begins and ends on one, and passes the check that approval makes, since each is put through it. If other such dates would pass, a suggestion on the same side is at least as near. That leaves out wanted dates that have passed, are too far off or have no working day, which get no suggestions.
+- When the inbox or a request's screen tells a manager that a waiting request passes, the reply warns of just those of its owner's teams that would be below their minimum on one of its working days without the members who haven't accepted and who work that day. Any other request has no warning. Finding out who has accepted, the names in the warning and drawing it are only tested.
 
 These proofs are about calls that don't panic. It's also proved that canceling always finds the leave that it removes.
 
 ### Proved about privacy
-- A saved allowance or request, or the whole of someone's leave, can be opened only for its owner or a manager. The compiler keeps queries from going around that, even ones that are added later. It lets only the exports that src/main.stet lists read a teammate's days off.
+- A saved allowance or request, or the whole of someone's leave or weeks, can be opened only for its owner or a manager. The compiler keeps queries from going around that, even ones that are added later. It lets only the exports that src/main.stet lists read a teammate's days off or weeks.
 - Code that's acting for an employee can't find or count a colleague's requests. Outside src/state.stet, the compiler lets it reach them only by three functions, which give the same answers whatever a colleague has asked for. That covers signing in, and exports that are added later. The exceptions are listed in src/main.stet: three exports for managers, the rules, and the test of who may get a mail. What a manager's decision mails to an employee is only tested.
-- Changing a colleague's requests, allowance or leave changes no reply or refusal that an employee gets, unless it changes who in their teams is away from this week on.
-- What an employee is sent for a request's screen doesn't depend on anyone's address, or on who has accepted. That no other reply has an address is only tested.
+- Changing a colleague's requests, allowance, leave or weeks changes no reply or refusal that an employee gets, unless it changes a teammate's days off or weeks from this week on.
+- The call that an employee makes for a request's screen can't read the accounts, so it doesn't depend on anyone's address, or on who has accepted. That no other reply has an address is only tested.
 
-The third covers the eleven exports in src/privacy.stet, which are all that give an employee anything from the tables today. For a request's screen, it and the fourth are about `review.describe`, and the two lines that call it are only tested. Neither covers timing, panics, mail, a new request's id (which shows when it was made) or what a mutation saves.
+The third covers the whole of each of the twelve exports in src/privacy.stet, which are all that give an employee anything from the tables today. It doesn't cover timing, panics, mail, a new request's id (which shows when it was made) or what a mutation saves.
 
 ### Only tested
-The rest is only tested. That includes signing in, that managers' exports refuse everyone else, which teams an employee is shown, that good dates can be asked for, the suggestion on the same weekday, the warnings about other requests, the daily limit on asking, the addresses that a manager is shown, the advice when a time zone is refused, the email and who gets it, and all that the page shows. The tests compare the server with a plain model, and have old screens, decisions that race, lost replies and crashes in them. test/large_workplace.py times the built server with 300 people and about 2,000 waiting requests, and then with a team of 299 more who haven't accepted.
+The rest is only tested. That includes signing in, that managers' exports refuse everyone else, which teams an employee is shown, that good dates can be asked for, which closures and weeks are accepted, the names in a refusal about allowances, the short stretches in the inbox, the suggestion on the same weekday, the warnings about other requests, the daily limit on asking, the addresses that a manager is shown, the advice when a time zone is refused, the email and who gets it, and all that the page shows. The tests compare the server with a plain model, and have old screens, decisions that race, lost replies and crashes in them. test/large_workplace.py times the built server with 300 people and about 2,000 waiting requests, then with 30 closures and a third of those people part-time, and then with a team of 299 more who haven't accepted.
 
 ## Reading the code
-Start at src/state.stet and src/rules.stet, for the data and its rules, and src/access.stet, for who may see what. src/checks.stet decides whether dates pass, and src/decisions.stet approves them. src/directory.stet has what managers are shown from the accounts. src/valid.stet, src/guarantees.stet, src/warnings.stet and src/privacy.stet hold only proofs. The page is in site/, and share/ has the date arithmetic that both sides use.
+Start at src/state.stet and src/rules.stet, for the data and its rules, and src/access.stet, for who may see what. src/calendar.stet works out someone's working days, from what src/closures.stet and src/schedules.stet save. src/checks.stet decides whether dates pass, and src/decisions.stet approves them. src/directory.stet has what managers are shown from the accounts. src/valid.stet, src/guarantees.stet, src/working_days.stet, src/warnings.stet and src/privacy.stet hold only proofs. The page is in site/, and share/ has the dates and weeks that both sides use.
 
-The page uses Stet's look, data table, dialogs, menus, tabs, toasts, tooltips and comboboxes. The wall chart doesn't use extra/data_table, since it's a drawing whose bars run across cells, with nothing to sort, filter or page. The day picker is our own, since this copy of Stet has none.
+The page uses Stet's look, data table, dialogs, menus, tabs, toasts, tooltips and comboboxes. The wall chart doesn't use extra/data_table, since it's a drawing whose bars run across cells, with nothing to sort, filter or page. Nor does the Closures screen, which is a list in date order, like someone's own requests. The day picker is our own, since this copy of Stet has none.
 
 ## Putting it online
 Stet's pages are experimental, and `stet doc KNOWN.pages` lists their known bugs.
@@ -50,6 +53,6 @@ Stet's pages are experimental, and `stet doc KNOWN.pages` lists their known bugs
 For a hosting service, run `stet release --verify --target x86_64-linux-gnu` and then `stet deploy docker`, which adds a Dockerfile and out/backup. Ship everything in out/, and give it these settings. `stet doc DEPLOY BACKUPS` has the rest.
 - HOST=0.0.0.0 serves other machines, and PORT is 8080 by default. HOSTS lists the names that people call it by, separated by commas, such as notes.example.com or a router's nas.lan or nas.fritz.box. The server refuses any other, apart from an address or a local name such as localhost.
 - STET_BEHIND_PROXY=https says that a proxy in front of it handles TLS. With no proxy, as on a local network, set it to `none`. Passwords and cookies then travel unencrypted.
-- DATA is the folder that it saves in, which has to be on a disk that lasts. After the first start, set DATA_THERE=1, so that it won't start empty if that disk is missing. Back it up with `out/backup --from FOLDER --to NEW_FOLDER`, and never with cp.
+- DATA is the folder that it saves in, which has to be on a disk that lasts. After the first start, set DATA_THERE=1, so that it won't start empty if that disk is missing. Back it up with `out/backup --from FOLDER --to NEW_FOLDER`, and never with cp. Once a closure or a week has been saved, a release from before those won't open the folder.
 - ADMIN_EMAIL and ADMIN_PASSWORD add the first manager. Use an address that's yours, since its mail can reset the password. Starting with a new address adds another manager, which is the way back in if none can sign in.
 - SMTP is the mail relay's HOST:PORT, and SMTP_LOGIN is user:password@HOST if it needs a login. MAIL_FROM is the sender's address, and SITE_URL is where a mail's links lead. Nobody can be invited until these are set.
