@@ -156,6 +156,7 @@ test "a teammate can't tell which days someone worked before this week" with sce
     _ = bo.client.send(Server.chart.weeks(on(3, 1)))
     _ = bo.client.send(Server.planner.marked_days(march(1, 31)))
     _ = bo.client.send(Server.planner.try_dates(march(4, 12)))
+    _ = bo.client.send(Server.account.rename(Edit.of("Bo", "Cy")))
     pry(bo.client, cy.id, asks(cy, march(22, 22)))
   })
 }
@@ -216,8 +217,9 @@ fn set_up_tight_team(name: Str) -> Customer {
   _ = manager.send(allow(user.id, 4))
   _ = asks(mate, march(3, 4))
   use_setup(manager, name)
-  manager.send(setting_week(manager, user.id, "123", on(3, 22)))
   use_leave(manager, user)
+  manager.send(Server.closures.remove(closes(manager, name, march(16, 17))))
+  manager.send(setting_week(manager, user.id, "123", on(3, 22)))
   Customer { people: [user.client, mate.client], staff: [manager] }
 }
 
@@ -228,8 +230,6 @@ fn use_setup(manager: TestClient, name: Str) {
     _ = manager.send(Server.workplace.set_time_zone(Edit.of(from, to)))
   }
 
-  manager.send(Server.closures.remove(closes(manager, name, march(16, 17))))
-  _ = manager.post_call(Server.closures.add(name, march(4, 5)))
   for newcomer in ["kept-{name}", "dropped-{name}"] {
     manager.send(Server.people.invite(invitation(newcomer)))
     manager.send(Server.people.invite_again(id_of(manager, newcomer)))
@@ -255,8 +255,9 @@ fn set_up_users(name: Str) -> Customer {
   // The test copies the first change of role that it sees. If that were the leaver's, the copy
   // would demote them before their turn.
   // Managers get mail about both users, so they aren't named after either.
-  _ = invited("spare-{name.first_bytes(1)}", :manager)
+  spare = invited("spare-{name.first_bytes(1)}", :manager)
   leaver = invited("left-{name.first_bytes(1)}", :manager)
+  _ = add_team(manager, "Team {name.first_bytes(1)}", 1, [spare.id, leaver.id])
   use_leave(manager, user)
   Customer {
     people: [user.client],
