@@ -1,37 +1,39 @@
 # Notes
 
 ## Open questions
-- **Should a warning about invitations name a newcomer who doesn't work on the days in question?** It doesn't, since they aren't cover on those days.
-- **Should the leave of someone who has left stop a closure from being removed?** It does, if it would take them over their allowance, since no balance may be negative. A manager can cancel that leave or raise the allowance first.
-- **Should leave be cancelable until its first working day?** It isn't. Requests keep their dates, so rule 6 goes by the first of those, even if that's now closed or a day that its owner doesn't work.
+- **Should leave be put back over dates that its owner has asked for again?** It isn't while that request waits, since a request holds its dates. Withdraw or decline that one first, or just approve it.
+- **Should leave be put back if it no longer has a working day?** It is, and costs nothing, just as if it had never been canceled. A waiting request like that still can't be approved.
+- **Should putting back count toward the 600 askings a day?** It does when it's one's own leave. Otherwise an employee could cancel and put back without end, and mail every manager each time.
+- **Should a manager be warned before putting back leave whose cover rests on an invitation?** They aren't. Rule 9 is taken to be about waiting requests, since a canceled one isn't shown as passing, and its owner could put it back unwarned.
 
 ## Rules that must always hold
 
 ### Cover and cost
 Someone's *working days* are the weekdays that they work, apart from closed ones.
 
-1. Approving leave never takes a team below its minimum on any of its owner's working days, even from an old screen, or when two managers approve at once. People count as cover only on their working days, and only while they still work here.
+1. Approving leave or putting it back never takes a team below its minimum on any of its owner's working days, even from an old screen, or when two managers approve at once. People count as cover only on their working days, and only while they still work here.
 2. Only working days cost leave, one day each, from the allowance of the year that they fall in. A balance is always the allowance less the working days in approved leave, in whatever order things were done.
 3. Nobody is charged twice for the same day.
 4. No balance is negative. Nobody is given more leave than their allowance, no allowance is cut below what's been approved, and no change to a closure or a week takes anyone over theirs.
 5. Canceling future leave returns exactly what it costs by then, to the years that it came from.
-6. The past stays as it was. Leave isn't approved once its first day has passed, or canceled once that day has come. A new time zone doesn't undo that. No change to a closure or a week alters the cost or the cover of a day that has passed.
+6. The past stays as it was. Leave isn't approved or put back once its first day has passed, or canceled once that day has come. A new time zone doesn't undo that. No change to a closure or a week alters the cost or the cover of a day that has passed.
 7. Someone is away on just the days of their approved requests.
-8. A manager approves the dates that they were shown. A request's dates can't change once it's been answered, and no closure or week changes them.
+8. A manager approves the dates that they were shown. A request's dates can't change once it's been answered, and no closure or week changes them. Leave that's put back has just the dates that were approved.
 9. No request that passes is shown to a manager without a warning if its cover rests on someone who hasn't accepted their invitation. That's in the inbox's "To answer" tab and on the request's own screen, and nowhere else.
 
 ### Who may see and do what
 | | Sees | Does |
 |-|-|-|
 | A visitor | The sign-in form | Signs in, or resets their password |
-| An employee | Their own balance, requests and week. Every closure. Their own teams, and who in them works or is away on each day from this week on | Asks for leave, moves or withdraws a request that's waiting, and cancels their own future leave |
-| A manager | Everyone's balances, requests, weeks and days off, and every team and closure | The same, and approves or declines requests, cancels anyone's future leave, sets up teams, invites people, adds and removes closures, and sets allowances, weeks and the time zone |
+| An employee | Their own balance, requests and week. Every closure. Their own teams, and who in them works or is away on each day from this week on | Asks for leave, moves or withdraws a request that's waiting, cancels their own future leave, and puts back what they canceled |
+| A manager | Everyone's balances, requests, weeks and days off, and every team and closure | The same, and approves or declines requests, cancels anyone's future leave or puts it back, sets up teams, invites people, adds and removes closures, and sets allowances, weeks and the time zone |
 
 10. A balance is visible only to its employee and to managers. So are a request and its notes.
 11. Nothing that an employee is told depends on a colleague's requests, apart from the approved days off that they may see. Nor does it depend on a colleague's week, apart from the days that a teammate works from this week on.
 12. An employee is never sent anyone else's email address.
 13. Only a manager approves or declines a request, or changes a team, an allowance, a closure or a week.
 14. Nobody asks for leave in someone else's name, or moves someone else's request.
+15. An employee puts back only their own leave, and only if they were the last to cancel it.
 
 ## Other rules
 - Nobody joins by themselves. A manager invites them, at an address that nobody else has or has been invited at. To correct an invitation's name, withdraw it and send another.
@@ -41,7 +43,7 @@ Someone's *working days* are the weekdays that they work, apart from closed ones
 - A change to a team, a closure or a week is saved even if it leaves a team short. Approved leave stands, and the inbox and the Teams screen name each team's first five short stretches, and count the rest. A stretch runs on over a weekend, but not over a closed day.
 - A closure has a name of up to 60 characters, and lies between today and the end of next year. It has a weekday, and shares no day with another, not even a weekend. It can be removed until its first day has passed. No team needs cover on a closed day.
 - Everyone starts on Monday to Friday. A week has at least one weekday, and is set from a day between today and the end of next year. That replaces whatever was planned from that day on, so setting the week that's already in force drops those plans. If another manager has changed the person's week meanwhile, the first try is refused. Allowances don't change by themselves.
-- When a closure or a week changes, requests keep their dates, and their cost follows at once, even to nothing. A waiting request with no working day can't be approved. A change that would take anyone over their allowance is refused, naming each such person and year. Nobody is emailed about any of this.
+- When a closure or a week changes, requests keep their dates, and their cost follows at once, even to nothing. A waiting request with no working day can't be approved. A change that would take anyone over their allowance is refused, naming each such person and year, even if they've left. Nobody is emailed about any of this.
 - A request holds all of its dates, even those that cost nothing, so its owner can't ask for others that overlap them.
 - The day picker and the charts show closures by name, and the days that someone doesn't work, and neither is drawn as leave. "Who would be left" looks at the owner's working days, and lists only those who'd be working.
 - A team's card says how many can be away on each weekday, by the weeks in force today. If that's the same all week, it says so once.
@@ -52,11 +54,14 @@ Someone's *working days* are the weekdays that they work, apart from closed ones
 - An allowance is a number of whole days for this year, and another for each later year. Unused days don't carry over by themselves. The first manager starts with 25.
 - "Today" is the date in the workplace's time zone, which is UTC until a manager sets it. Whether a day has passed goes by that, for closures and weeks too. Once anyone has asked for leave, a zone can't be chosen while the date there is earlier than today. The refusal says when to try again, or if the zone is now 24 hours or more behind, to choose one in between first.
 - Leave is in whole days, from today to the end of next year.
-- For now, leave that has begun can't be cut short.
+- For now, leave that has begun can't be cut short. It begins on its first date, even if that's no longer a working day.
+- A canceled request's own screen offers "Put it back" until 7 days of 24 hours have gone by since it was last canceled. The same request is then approved leave again, without going through the inbox, and its history gains a step. A manager can do that for someone who has left, too.
+- Canceled leave holds no cover, allowance or dates. So putting it back is refused, with the reason, if its first day has passed, a team would be short, it's over the allowance, or it overlaps its owner's other leave or waiting requests. The button is still offered then.
+- Canceling or putting back from an old screen is refused once if the leave has been canceled and put back since, so that a late press doesn't undo a newer one.
 - A request that waits holds no cover and costs nothing, but its owner can't ask for the same days again. It expires if its first day passes unanswered.
-- Each person can make or move requests 600 times in 24 hours. A move shows in the request's history.
+- Each person can make or move requests, or put back their own leave, 600 times in 24 hours. A move shows in the request's history.
 - Dates that would leave a team short can still be asked for, on purpose, and can be approved once there's cover. Dates over the allowance can't be asked for.
 - Days that aren't working days are dropped from either end of the dates asked for. Dates with no working day are refused, and a weekend alone has a sentence of its own.
 - Up to three other dates are suggested, each with as many working days, and beginning and ending on one: the nearest earlier, the nearest later, and the nearest that start on the same day of the week. Dates that have passed, are too far off or have no working day get the reason and no suggestions, and an expired request gets none either.
 - A manager is warned of the other requests that an approval would take the cover from. The inbox names the first three, and the request's own screen names them all.
-- Managers are emailed when someone asks for, moves or cancels leave, and that person is emailed when a manager approves, declines or cancels it. The mail has no notes or balances, and is dropped if its reader may no longer see the request when it can be sent.
+- Managers are emailed when someone asks for, moves, cancels or puts back leave, and that person is emailed when a manager approves, declines, cancels or puts it back. The mail has no notes or balances, and is dropped if its reader may no longer see the request when it can be sent.
