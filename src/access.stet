@@ -76,6 +76,11 @@ pub fn may_hear_of(db: State, account: members.Member, request_id: Str) -> Bool 
 
 pub fn owns(user: User, opened: Opened) -> Bool { opened.owner == user.id }
 
+// An employee can't undo a manager's canceling.
+pub fn may_undo_canceling(user: User, opened: Opened) -> Bool {
+  is_manager(user) or (owns(user, opened) and opened.request.last_canceling()?.by == user.id)
+}
+
 pub fn own_request(db: State, user: User, id: Str) -> Opened {
   opened = any_request(db, user, id)
   if not owns(user, opened) {

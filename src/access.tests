@@ -9,7 +9,9 @@ import ./account { mailed_code, signed_in }
 import ./balances { allow }
 import ./closures { closes }
 import ./main { play }
-import ./office { Office, approval, asks, books, canceling, front_desk, office }
+import ./office {
+  Office, approval, asks, books, canceling, cancels, front_desk, office, putting_back,
+}
 import ./people { Colleague, Invitation, id_of, invitation, invited }
 import ./chart
 import ./planner
@@ -170,6 +172,7 @@ fn pry(outsider: TestClient, person_id: Str, terms: Terms) {
   for call in [
     approval(terms),
     canceling(Terms { ..terms, status: :approved }),
+    putting_back(Terms { ..terms, status: :canceled }),
     Server.decisions.decline(Seen.of(terms), ""),
     Server.requests.withdraw(Seen.of(terms)),
     Server.requests.move_to(Seen.of(terms), march(29, 29)),
@@ -241,6 +244,7 @@ fn use_setup(manager: TestClient, name: Str) {
 // Takes a user through each step that a request can take, and leaves them some to act on.
 fn use_leave(manager: TestClient, user: Colleague) {
   user.client.send(canceling(books(manager, user, march(8, 9))))
+  user.client.send(putting_back(cancels(user.client, books(manager, user, march(18, 18)))))
   manager.send(Server.decisions.decline(Seen.of(asks(user, march(10, 10))), ""))
   user.client.send(Server.requests.withdraw(Seen.of(asks(user, march(11, 11)))))
   user.client.send(Server.requests.move_to(Seen.of(asks(user, march(12, 12))), march(15, 15)))

@@ -34,6 +34,16 @@ pub type Problem =
 
 pub fn problems(applicant: Applicant, period: Period) -> List<Problem> {
   if date_problem(applicant, period) is some(problem) { return [problem] }
+  conflicts(applicant, period)
+}
+
+// Approved leave may have no working day left, so that doesn't stop it from being put back.
+pub fn problems_putting_back(applicant: Applicant, period: Period) -> List<Problem> {
+  if period.first < applicant.today { return [:in_the_past] }
+  conflicts(applicant, period)
+}
+
+fn conflicts(applicant: Applicant, period: Period) -> List<Problem> {
   short = cover.shortfalls(applicant.teams, applicant.id, applicant.calendar.working_days(period))
     .map(shortfall => Problem.short(shortfall))
   own_problems(applicant, period) + short

@@ -1,4 +1,5 @@
-// Approving and declining requests, and canceling leave. Nothing else changes who is away.
+// Approving and declining requests, canceling leave and putting it back. Nothing else changes who
+// is away.
 import calls { Seen }
 import time { Date }
 import server/backend { Staff, Tx, User }
@@ -7,7 +8,7 @@ import ./access
 import ./checks
 import ./cover
 import ./notices
-import ./request { Note }
+import ./request { Note, days_to_put_back }
 import ./requests { Terms }
 import ./rules
 import ./state { State, Team }
@@ -32,7 +33,7 @@ export mutation approve(staff: Staff, edit db: State, edit tx: Tx, seen: Seen<Te
   prove rules.is_allowed_step(
     (old db).request_rows().row(opened.id),
     db.request_rows().row(opened.id),
-    rules.Actor { id: tx.user_id, is_manager: true, today },
+    rules.Actor { id: tx.user_id, is_manager: true, now: tx.now, today },
   )
 
   notices.announce(db, edit tx, opened, "approved the request")
@@ -107,4 +108,34 @@ export mutation cancel(user: User, edit db: State, edit tx: Tx, seen: Seen<Terms
   requests.save_step(edit db, tx, opened, :canceled, "")
   notices.announce(db, edit tx, opened, "canceled the leave")
   proof valid.kept_by_canceling(old db, db, opened.id, opened.owner, opened.request.period)
+}
+
+// Canceled leave holds no cover, allowance or dates, so all of those are checked again.
+export mutation put_back(user: User, edit db: State, edit tx: Tx, seen: Seen<Terms>) {
+  today = db.today(tx.now)
+  opened = access.any_request(db, user, seen.value.id)
+  (id, period, status) = (opened.owner, opened.request.period, opened.request.status)
+  if status is :approved { fail calls.invalid("This leave is already approved.") }
+  if status is not :canceled { fail calls.invalid("Only canceled leave can be put back.") }
+  if not access.may_undo_canceling(user, opened) {
+    fail calls.forbidden("A manager canceled this leave, so only a manager can put it back.")
+  }
+
+  if not opened.request.is_recently_canceled(tx.now) {
+    fail calls.invalid(
+      "It's too late to put this back, since it was canceled over {days_to_put_back} days ago."
+    )
+  }
+
+  seen.check_unchanged(requests.terms_of(opened))
+  applicant = access.applicant(db, user, id, today)
+  checks.refuse_any(checks.problems_putting_back(applicant, period))
+
+  var approved = applicant.approved
+  approved.add(period)
+  db.set_leave(id, approved)
+  requests.save_step(edit db, tx, opened, :approved, "")
+  notices.announce(db, edit tx, opened, "put back the leave")
+  proof stays_covered(old db, db, user, today, id, period)
+  proof valid.kept_by_approving(old db, db, opened.id, id, period)
 }

@@ -1,11 +1,17 @@
 import tasks
-import server/scenarios { TestClient, day, hour, kill, move_clock, start }
-import ../share/periods { march, new_year }
+import server/scenarios { TestClient, checkpoint, day, hour, kill, move_clock, start, wait }
+import ../share/periods { march, new_year, on }
 import ./account { signed_in }
 import ./balances { allow }
+import ./closures { closes }
 import ./main { play }
-import ./office { Office, approval, asks, books, canceling, office }
+import ./notices { first_lines }
+import ./office {
+  Office, approval, asks, books, canceling, cancels, front_desk, office, putting_back,
+}
 import ./people { Colleague, invited }
+import ./review
+import ./schedules { works }
 import ./teams { add_team }
 import ./workplace { move_to }
 
@@ -213,5 +219,165 @@ test "the requests of someone who leaves are declined" {
     seen = asks(ann, march(8, 12))
     manager.send(Server.people.set_has_left(ann.id, true))
     expect manager.send(approval(seen)) fails e and e.message.contains("already been declined")
+  })
+}
+
+// ## Putting leave back
+
+// Expects this refusal, and that it changes nothing and mails nobody.
+fn expect_not_put_back(staff: Office, caller: TestClient, seen: Terms, why: Str) {
+  wait(20s)
+  (since, showing) = (checkpoint(), Server.review.show_to_manager(seen.id))
+  (shown, left) = (staff.manager.send(showing), days_left(staff.manager, staff.ann))
+  expect caller.send(putting_back(seen)) fails e and e.message == why
+  expect staff.manager.send(showing) == shown and days_left(staff.manager, staff.ann) == left
+  for name in ["manager", "ann"] { expect first_lines(since, name) == [] }
+}
+
+test "leave isn't put back once its cover, its allowance or its dates have gone" {
+  play(() => {
+    staff = front_desk()
+    Office { manager, ann, bo, .. } = staff
+    seen = cancels(ann.client, books(manager, ann, march(15, 19)))
+    why = match each("teammate", "week", "team", "allowance", "leave", "request") {
+      "teammate" => {
+        _ = books(manager, bo, march(19, 22))
+        "Front desk would be short on Mar 19. It needs 2, and would be down to 1."
+      }
+      "week" => {
+        works(manager, bo, "2345")
+        "Front desk would be short on Mar 15. It needs 2, and would be down to 1."
+      }
+      "team" => {
+        _ = add_team(manager, "Key holders", 1, [ann.id])
+        "Key holders would be short on Mar 15–19. It needs 1, and would be down to 0."
+      }
+      "allowance" => {
+        _ = books(manager, ann, Period.between(on(4, 5), on(4, 26)))
+        "That takes 5 days from the 2027 allowance, which has 4 left."
+      }
+      "leave" => {
+        _ = books(manager, ann, march(15, 19))
+        "That overlaps the leave approved for Mar 15–19, 2027."
+      }
+      else => {
+        _ = asks(ann, march(19, 22))
+        "That overlaps the request for Mar 19–22, 2027."
+      }
+    }
+
+    for caller in [ann.client, manager] { expect_not_put_back(staff, caller, seen, why) }
+  })
+}
+
+test "leave can be put back until its first day ends at the workplace" {
+  play(() => {
+    staff = front_desk()
+    Office { manager, ann, di, .. } = staff
+    move_to(manager, "Asia/Tokyo")  // It's 18:00 there.
+    anns = cancels(ann.client, books(manager, ann, march(2, 5)))
+    dis = cancels(di.client, books(manager, di, march(2, 5)))
+    move_clock(hour * 29)
+    di.client.send(putting_back(dis))
+    move_clock(hour)
+    for caller in [ann.client, manager] {
+      expect_not_put_back(staff, caller, anns, "The first day has already passed.")
+    }
+  })
+}
+
+test "only a manager puts back what a manager canceled, and a teammate puts back nothing" {
+  play(() => {
+    staff = front_desk()
+    Office { manager, ann, bo, .. } = staff
+    seen = cancels(manager, books(manager, ann, march(15, 19)))
+    why = "A manager canceled this leave, so only a manager can put it back."
+    expect_not_put_back(staff, ann.client, seen, why)
+    expect_not_put_back(staff, bo.client, seen, "There's no such request.")
+    invited("Ed", :manager).client.send(putting_back(seen))
+    expect days_left(manager, ann) == (15, 25)
+  })
+}
+
+test "the 7 days run from the last canceling" {
+  play(() => {
+    Office { manager, ann, .. } = front_desk()
+    holiday = books(manager, ann, new_year)
+    for _ in 0..2 {
+      seen = cancels(ann.client, holiday)
+      move_clock(day * 6)
+      ann.client.send(putting_back(seen))
+    }
+
+    expect days_left(manager, ann) == (18, 22)
+  })
+}
+
+test "leave with no working day left comes back at no cost, unless other leave has its dates" {
+  play(() => {
+    staff = front_desk()
+    Office { manager, ann, .. } = staff
+    seen = cancels(ann.client, books(manager, ann, march(16, 17)))
+    refit = closes(manager, "Refit", march(16, 17))
+    week = books(manager, ann, march(15, 19))
+    why = "That overlaps the leave approved for Mar 15–19, 2027."
+    expect_not_put_back(staff, ann.client, seen, why)
+    ann.client.send(canceling(week))
+    ann.client.send(putting_back(seen))
+    expect days_left(manager, ann).0 == 20
+    manager.send(Server.closures.remove(refit))
+    expect days_left(manager, ann).0 == 18
+  })
+}
+
+test "a manager can put back the leave of someone who has left" {
+  play(() => {
+    Office { manager, ann, .. } = front_desk()
+    holiday = books(manager, ann, march(15, 19))
+    manager.send(Server.people.set_has_left(ann.id, true))
+    manager.send(putting_back(cancels(manager, holiday)))
+    expect days_left(manager, ann) == (15, 25)
+  })
+}
+
+test "of two puttings back and an approval, sent at once for the last place, exactly one is saved" {
+  play(() => {
+    Office { manager, ann, bo, cy, .. } = front_desk()
+    anns = cancels(ann.client, books(manager, ann, march(15, 19)))
+    bos = cancels(bo.client, books(manager, bo, march(15, 19)))
+    sent = [putting_back(anns), putting_back(bos), approval(asks(cy, march(15, 19)))]
+    callers = [ann.client, bo.client, manager]
+    simulate(only: [], () => {
+      replies = tasks.map_index(3, i => callers[i].post_call(sent[i]))
+      expect replies.count(reply => reply.status() == 200) == 1
+      expect replies.count(reply => reply.contains("Front desk would be short")) == 2
+    })
+  })
+}
+
+test "leave that its owner and a manager put back at once is charged once" {
+  play(() => {
+    (manager, ann) = (signed_in("manager"), invited("Ann"))
+    seen = cancels(ann.client, books(manager, ann, march(15, 19)))
+    callers = [manager, ann.client]
+    simulate(only: [], () => {
+      replies = tasks.map_index(2, i => callers[i].post_call(putting_back(seen)))
+      expect replies.count(reply => reply.status() == 200) == 1
+      expect replies.count(reply => reply.contains("already approved")) == 1
+    })
+
+    expect days_left(manager, ann) == (15, 25)
+  })
+}
+
+test "leave is put back once, even if the server crashes or its disk fails" {
+  play(() => {
+    (manager, ann) = (signed_in("manager"), invited("Ann"))
+    seen = cancels(ann.client, books(manager, ann, march(15, 19)))
+    same_call = ann.client.with_header("idempotency-key", "k1")
+    _ = simulate(() => same_call.post_call(putting_back(seen)))
+    same_call.send(putting_back(seen))
+    expect manager.send(Server.review.show_to_manager(seen.id)).history.size == 4
+    expect days_left(manager, ann) == (15, 25)
   })
 }

@@ -74,6 +74,7 @@ claim never uses state.State.schedule_of except [
 claim never uses access.days_off except [
   chart.weeks,
   decisions.approve,
+  decisions.put_back,
   inbox.gaps,
   inbox.waiting,
   planner.marked_days,

@@ -13,7 +13,7 @@ import ./schedules { works }
 
 with scenarios
 
-fn first_lines(since: Checkpoint, name: Str) -> List<Text> {
+pub fn first_lines(since: Checkpoint, name: Str) -> List<Text> {
   wait(20s)
   since.outgoing_calls("MAIL {name}@example.com").map(sent => Text(sent.body.lines()[0])).sorted()
 }

@@ -33,9 +33,17 @@ pub fn approval(seen: Terms) -> ExportCall<()> { Server.decisions.approve(Seen.o
 
 pub fn canceling(seen: Terms) -> ExportCall<()> { Server.decisions.cancel(Seen.of(seen)) }
 
+pub fn putting_back(seen: Terms) -> ExportCall<()> { Server.decisions.put_back(Seen.of(seen)) }
+
 // Has someone ask for leave, and the manager approve it.
 pub fn books(manager: TestClient, person: Colleague, dates: Period) -> Terms {
   seen = asks(person, dates)
   manager.send(approval(seen))
   Terms { ..seen, status: :approved }
+}
+
+// Returns the terms that the screen has afterwards.
+pub fn cancels(client: TestClient, seen: Terms) -> Terms {
+  client.send(canceling(seen))
+  Terms { ..seen, status: :canceled }
 }

@@ -12,7 +12,8 @@ pub type Status = waiting | approved | declined | withdrawn | canceled
 // Who gave a request a status, when, and what they said.
 pub data Step { status: Status, by: Text, at: Moment, note: Note }
 
-// The first of the `steps` is the asking, and any other that leaves it waiting is a move.
+// The first of the `steps` is the asking, and any other that leaves it waiting is a move. One that
+// approves it after a canceling puts it back.
 pub data Request { period: Period, status: Status = :waiting, steps: List<Step> = [] }
 
 // Once its first day has passed, a request that nobody answered has expired.
@@ -20,6 +21,14 @@ pub fn Request.is_open(self, today: Date) -> Bool { @status is :waiting and toda
 
 pub fn Request.is_future_leave(self, today: Date) -> Bool {
   @status is :approved and today < @period.first
+}
+
+pub fn Request.last_canceling(self) -> Step? { @steps.last_where(step => step.status is :canceled) }
+
+pub const days_to_put_back = 7
+
+pub fn Request.is_recently_canceled(self, now: Moment) -> Bool {
+  @status is :canceled and @last_canceling() is some(step) and now < step.at + 24h * days_to_put_back
 }
 
 pub fn Request.times_asked_since(self, since: Moment) -> Int {

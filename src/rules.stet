@@ -92,8 +92,8 @@ pub fn allowances_pay_for_leave(before: State, after: State, today: Date) -> Boo
   })
 }
 
-// Who is making a change, and on what day.
-pub data Actor { id: Text, is_manager: Bool, today: Date }
+// Who is making a change, and when.
+pub data Actor { id: Text, is_manager: Bool, now: Moment, today: Date }
 
 pub fn is_allowed_step(
   old_row: Private<Request>?,
@@ -113,8 +113,14 @@ pub fn is_allowed_step(
     (:waiting, :declined) => actor.is_manager
     (:waiting, :approved) => actor.is_manager and actor.today <= now.period.first
     (:approved, :canceled) => (is_owner or actor.is_manager) and actor.today < now.period.first
+    (:canceled, :approved) => may_put_back(was, is_owner, actor) and actor.today <= now.period.first
     else => false
   }
+}
+
+fn may_put_back(canceled: Request, is_owner: Bool, actor: Actor) -> Bool {
+  step = canceled.steps.last_where(it => it.status is :canceled) else return false
+  (actor.is_manager or (is_owner and step.by == actor.id)) and actor.now < step.at + 168h
 }
 
 // Tests each period that has been added to someone's leave.

@@ -210,7 +210,7 @@ pub State is saved_state.Stored {
     } = after
 
     is_manager = tx.role >= Role.manager.rank()
-    actor = rules.Actor { id: tx.user_id, is_manager, today: before.today(tx.now) }
+    actor = rules.Actor { id: tx.user_id, is_manager, now: tx.now, today: before.today(tx.now) }
 
     kept_setup = tx.keeps_rule(
       "only a manager changes teams, allowances, closures, weeks, other people or the time zone",

@@ -2,7 +2,7 @@
 // one were weakened or removed.
 import ../share/periods { Period, march, new_year, on }
 import ../share/weeks { schedule_of, week_of }
-import ./request { Status }
+import ./request { Status, Step }
 
 const five_days = Allowance { year: 2027, days: 5, later_days: 2 }
 
@@ -34,7 +34,19 @@ fn sample() -> State {
   force(edit db, "too long next year", "bo", new_year, :waiting)
   force(edit db, "expired", "bo", march(1, 1), :waiting)
   force(edit db, "repeats", "ann", march(9, 10), :waiting)
+  add_canceled(edit db, "by di", march(2, 3), ["manager", "di"])
+  add_canceled(edit db, "by a manager", march(2, 3), ["di", "manager"])
+  add_canceled(edit db, "by ann", march(2, 3), ["ann"])
+  add_canceled(edit db, "too late", march(2, 3), ["di"], ago: 168h)
+  add_canceled(edit db, "passed", march(1, 3), ["di"])
   db
+}
+
+// Saves a request of Di's that each of these people has canceled in turn.
+fn add_canceled(edit db: State, id: Str, period: Period, by: [Str], ago: Duration = 167h) {
+  at = on(3, 2).start_of_day() - ago
+  steps = by.map(name => Step { status: :canceled, by: name, at, note: "" })
+  db.requests.put(id, Private("di", Request { period, status: :canceled, steps }))
 }
 
 // Saves a request, and the leave that goes with it, with none of the mutations' checks.
@@ -162,6 +174,21 @@ test "the past stays as it was, and only its owner or a manager cancels future l
   expect broken_by_step("manager", "begun", :canceled).contains(wrong_step)
   expect broken_by_step("bo", "future", :canceled).contains(wrong_step)
   expect broken_by_step(each("ann", "manager"), "future", :canceled) == ""
+}
+
+test "leave is put back only by a manager, or by its owner if they were the last to cancel it" {
+  expect broken_by_step(each("di", "manager"), "by di", :approved) == ""
+  expect broken_by_step("manager", "by a manager", :approved) == ""
+  expect broken_by_step("di", "by a manager", :approved).contains(wrong_step)
+  expect broken_by_step("ann", each("by di", "by ann"), :approved).contains(wrong_step)
+}
+
+test "leave is put back only in time, and with the dates that it had" {
+  user_id = each("di", "manager")
+  expect broken_by_step(user_id, each("too late", "passed"), :approved).contains(wrong_step)
+  expect broken_by(user_id, db => force(edit db, "by di", "di", march(2, 4), :approved))
+    .contains(wrong_step)
+  expect broken_by_step(user_id, "by di", :waiting).contains(wrong_step)
 }
 
 test "a team doesn't count someone who has left, was removed or never existed" {
