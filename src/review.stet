@@ -34,6 +34,7 @@ pub data Review {
   may_decide: Bool,
   may_change: Bool,
   may_cancel: Bool,
+  may_put_back: Bool,
 
   // Only a manager is sent these.
   email: Text? = none,
@@ -87,6 +88,7 @@ pub fn describe(db: State, user: User, now: Moment, id: Str) -> Review {
     may_decide: saved.is_open(today) and access.is_manager(user),
     may_change: saved.is_open(today) and access.owns(user, opened),
     may_cancel: saved.is_future_leave(today),
+    may_put_back: saved.is_recently_canceled(now) and access.may_undo_canceling(user, opened),
   }
 
   if saved.is_open(today) or saved.is_future_leave(today) {

@@ -1,13 +1,17 @@
 import calls { Seen }
-import test_tabs { css }
-import server/scenarios { TestClient, becomes_true, day, move_clock }
+import test_tabs { BrowserTab, css }
+import server/scenarios {
+  TestClient, becomes_true, checkpoint, day, hour, kill, move_clock, start, wait,
+}
 import ../share/periods { march, on }
 import ./account { signed_in }
 import ./chart { counts }
 import ./closures { closes, no_working_day }
+import ./decisions { days_left }
 import ./inbox
 import ./main { play }
-import ./office { Office, approval, asks, books, office }
+import ./notices { first_lines }
+import ./office { Office, approval, asks, books, cancels, front_desk, office, putting_back }
 import ./people { invited }
 import ./requests { Terms }
 import ./schedules { works }
@@ -244,6 +248,191 @@ test "the rivals are the requests that approval takes the cover from" (
         .map(it => it.summary.id)
         .filter(id => passing.any(it => it.summary.id == id))
       expect item.rivals.map(rival => rival.id) == ruled_out
+    }
+  })
+}
+
+// ## Putting leave back
+
+const put_back_mail = "Ann put back the leave for Mar 15–19, 2027."
+
+fn history(tab: BrowserTab) -> List<Text> { tab.texts(css(".history strong")) }
+
+fn cancel_in(tab: BrowserTab) {
+  for target in ["Cancel leave", "Cancel it"] { tab.click(target) }
+}
+
+// An open screen follows changes. So this holds up a press, which then comes from an old screen.
+fn press_late(client: TestClient, terms: Terms) -> BrowserTab {
+  tab = client.open_tab("/requests/{terms.id}")
+  tab.set_network(:late_request(5s), only: "/_calls/decisions/put_back")
+  tab.click("Put it back")
+  tab.set_network(:ok)
+  tab
+}
+
+fn is_told(tab: BrowserTab, why: Str) -> Bool {
+  becomes_true(10s, () => tab.texts(css("[role=alert]")) == ["{why} Dismiss"])
+}
+
+test "an employee puts back the leave that they canceled, and the manager is only told"
+    with test_tabs {
+  play(() => {
+    Office { manager, ann, bo, .. } = front_desk()
+    asked = ann.client.send(Server.requests.ask(march(15, 19), false, "Skiing"))
+    manager.send(approval(asked))
+    _ = cancels(ann.client, Terms { ..asked, status: :approved })
+    wait(20s)
+    (tab, since) = (ann.client.open_tab("/"), checkpoint())
+    expect tab.is_visible("20 days left of 20 in 2027")
+    for target in ["Past and canceled (1)", "Mar 15–19, 2027", "Put it back"] { tab.click(target) }
+    expect history(tab)
+      == ["Ann asked", "Manager approved it", "Ann canceled it", "Ann put it back"]
+    expect tab.is_visible("Cancel leave") and not tab.is_visible("Put it back")
+
+    tab.click("My leave")
+    expect tab.texts(css(".upcoming .badge")) == ["Approved"] and tab.count(css(".earlier")) == 0
+    expect tab.texts(css(".upcoming .about")) == ["5 days · Skiing"]
+    expect tab.is_visible("15 days left of 20 in 2027")
+    wall = bo.client.open_tab("/calendar")
+    expect wall.texts(css(".bar")) == [15, 16, 17, 18, 19].map(it => "Ann is away on Mar {it}")
+    expect first_lines(since, "manager") == [put_back_mail] and first_lines(since, "ann") == []
+    expect manager.send(Server.inbox.waiting()) == []
+  })
+}
+
+test "leave that a manager canceled has the button only for a manager" with test_tabs {
+  play(() => {
+    Office { manager, ann, .. } = front_desk()
+    seen = cancels(manager, books(manager, ann, march(15, 19)))
+    anns = ann.client.open_tab("/requests/{seen.id}")
+    expect anns.is_visible("Canceled") and not anns.is_visible("Put it back")
+    expect ann.client.send(putting_back(seen)) fails e and e.kind is :forbidden
+    wait(20s)
+
+    (tab, since) = (manager.open_tab("/requests/{seen.id}"), checkpoint())
+    tab.click("Put it back")
+    expect history(tab)[2..] == ["Manager canceled it", "Manager put it back"]
+    expect first_lines(since, "ann") == ["Manager put back the leave for Mar 15–19, 2027."]
+    expect days_left(manager, ann).0 == 15
+  })
+}
+
+test "an old screen doesn't put back what a manager has canceled since" with test_tabs {
+  play(() => {
+    Office { manager, ann, bo, .. } = front_desk()
+    seen = cancels(ann.client, books(manager, ann, march(15, 19)))
+    expect bo.client.send(putting_back(seen)) fails e and e.message == "There's no such request."
+    tab = manager.open_tab("/requests/{seen.id}")
+    anns = press_late(ann.client, seen)
+    tab.click("Put it back")
+    cancel_in(tab)
+    expect is_told(anns, "A manager canceled this leave, so only a manager can put it back.")
+    wait(10s)  // The page sent the press again, and the first is still on its way.
+    expect days_left(manager, ann).0 == 20
+  })
+}
+
+test "leave can be put back for 7 days of 24 hours, even after a restart" with test_tabs {
+  play(() => {
+    Office { manager, ann, .. } = front_desk()
+    seen = cancels(ann.client, books(manager, ann, march(15, 19)))
+    kill()
+    start([])
+    move_clock(day * 7 - hour)
+    tabs = [ann.client, manager].map(client => client.open_tab("/requests/{seen.id}"))
+    expect tabs.all(tab => tab.is_visible("Put it back"))
+    if each(true, false) {
+      tabs[0].click("Put it back")
+      expect days_left(manager, ann).0 == 15
+      return
+    }
+
+    move_clock(hour * 2)
+    too_late = "It's too late to put this back, since it was canceled over 7 days ago."
+    tabs[0].click("Put it back")
+    expect is_told(tabs[0], too_late)
+    expect manager.send(putting_back(seen)) fails e and e.message == too_late
+    for tab in tabs {
+      tab.reload()
+      expect tab.is_visible("Canceled") and not tab.is_visible("Put it back")
+    }
+
+    expect days_left(manager, ann).0 == 20
+  })
+}
+
+test "two tabs put leave back once, and it can be canceled and put back again" with test_tabs {
+  play(() => {
+    Office { manager, ann, .. } = front_desk()
+    seen = cancels(ann.client, books(manager, ann, march(15, 19)))
+    wait(20s)
+    (first, since) = (ann.client.open_tab("/requests/{seen.id}"), checkpoint())
+    second = press_late(ann.client, seen)
+    first.click("Put it back")
+    expect is_told(second, "This leave is already approved.")
+    expect first_lines(since, "manager") == [put_back_mail] and days_left(manager, ann).0 == 15
+    expect history(first)[2..] == ["Ann canceled it", "Ann put it back"]
+
+    cancel_in(first)
+    expect days_left(manager, ann).0 == 20
+    first.click("Put it back")
+    expect days_left(manager, ann).0 == 15
+    expect history(first)[3..] == ["Ann put it back", "Ann canceled it", "Ann put it back"]
+  })
+}
+
+test "leave comes back with its dates, at what they cost now" with test_tabs {
+  play(() => {
+    Office { manager, ann, .. } = front_desk()
+    seen = cancels(ann.client, books(manager, ann, march(15, 19)))
+    (closed, cost) = each((march(17, 17), 4), (march(15, 16), 3))
+    _ = closes(manager, "Refit", closed)
+    tab = ann.client.open_tab("/requests/{seen.id}")
+    tab.click("Put it back")
+    expect tab.texts(css("h1")) == ["Mar 15–19, 2027"] and tab.is_visible("Approved")
+    expect tab.is_visible("Ann · Mon to Fri · {cost} days")
+    expect days_left(manager, ann).0 == 20 - cost
+  })
+}
+
+test "the screen says why leave can't be put back, and the button works once it can"
+    with test_tabs {
+  play(() => {
+    Office { manager, ann, bo, .. } = front_desk()
+    seen = cancels(ann.client, books(manager, ann, march(15, 19)))
+    bos = books(manager, bo, march(17, 17))
+    tab = ann.client.open_tab("/requests/{seen.id}")
+    tab.click("Put it back")
+    expect is_told(tab, "Front desk would be short on Mar 17. It needs 2, and would be down to 1.")
+    expect tab.is_visible("Canceled") and history(tab).size == 3
+    _ = cancels(bo.client, bos)
+    tab.click("Put it back")
+    expect tab.is_visible("Approved")
+  })
+}
+
+test "a request that's withdrawn, declined, expired or waiting can't be put back" with test_tabs {
+  play(() => {
+    Office { manager, ann, bo, cy, di } = front_desk()
+    bos = asks(bo, Period.between(on(4, 5), on(4, 5)))
+    cys = asks(cy, Period.between(on(4, 6), on(4, 6)))
+    bo.client.send(Server.requests.withdraw(Seen.of(bos)))
+    manager.send(Server.decisions.decline(Seen.of(cys), ""))
+    (dis, anns) = (asks(di, march(1, 2)), asks(ann, march(15, 19)))
+    move_clock(day)
+    for (owner, terms, badge) in [
+      (bo, bos, "Withdrawn"),
+      (cy, cys, "Declined"),
+      (di, dis, "Expired"),
+      (ann, anns, "Waiting"),
+    ] {
+      for client in [owner.client, manager] {
+        tab = client.open_tab("/requests/{terms.id}")
+        expect tab.is_visible(badge) and not tab.is_visible("Put it back")
+        expect client.send(putting_back(Terms { ..terms, status: :canceled })) fails e
+          and e.message == "Only canceled leave can be put back."
+      }
     }
   })
 }

@@ -43,6 +43,11 @@ pub view RequestActions(shown: Review, children: view()) {
     }
   }
 
+  fn put_back() {
+    await Server.decisions.put_back(@decision.seen)
+    toasts.show("The leave has been put back.", kind: :success)
+  }
+
   // Only its owner can move a request, so a manager passes the suggestion on instead.
   action use_suggestion(period: Period) {
     skip if running
@@ -59,7 +64,7 @@ pub view RequestActions(shown: Review, children: view()) {
     <VerdictPanel verdict={verdict} on.pick={use_suggestion(value)}/>
   }
   children()
-  if shown.may_decide or shown.may_change or shown.may_cancel {
+  if shown.may_decide or shown.may_change or shown.may_cancel or shown.may_put_back {
     <div class="row">
       if shown.may_decide {
         <button
@@ -73,6 +78,7 @@ pub view RequestActions(shown: Review, children: view()) {
       }
       if shown.may_change { <button on.click={await withdraw()}>"Withdraw"</button> }
       if shown.may_cancel { <button on.click={await cancel()}>"Cancel leave"</button> }
+      if shown.may_put_back { <button on.click={await put_back()}>"Put it back"</button> }
     </div>
   }
   if @declining is some(note) {

@@ -67,7 +67,7 @@ view History(events: [Event]) {
   <ol class="history">
     for i, step in events key i {
       <li>
-        <strong>"{step.name} {verb(step.status, i)}"</strong>
+        <strong>"{step.name} {verb(step.status, events[..i].last()?.status)}"</strong>
         <span class="muted">" on {locale.moment_date(step.at)}"</span>
         if not step.note.is_blank() { <q>{step.note}</q> }
       </li>
@@ -75,13 +75,14 @@ view History(events: [Event]) {
   </ol>
 }
 
-table verb(status: Status, position: Int) -> Str {
-  :waiting   | 0 => "asked"
-  :waiting   | _ => "moved it"
-  :approved  | _ => "approved it"
-  :declined  | _ => "declined it"
-  :withdrawn | _ => "withdrew it"
-  :canceled  | _ => "canceled it"
+table verb(status: Status, previous: Status?) -> Str {
+  :waiting   | none            => "asked"
+  :waiting   | _               => "moved it"
+  :approved  | some(:canceled) => "put it back"
+  :approved  | _               => "approved it"
+  :declined  | _               => "declined it"
+  :withdrawn | _               => "withdrew it"
+  :canceled  | _               => "canceled it"
 }
 
 // For each team, names those who are present on whichever of the `days` has the fewest.
