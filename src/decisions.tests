@@ -7,7 +7,7 @@ import ./closures { closes }
 import ./main { play }
 import ./notices { first_lines }
 import ./office {
-  Office, approval, asks, books, canceling, cancels, front_desk, office, putting_back,
+  Office, approval, asks, books, canceling, cancels, front_desk, office, putting_back, puts_back,
 }
 import ./people { Colleague, invited }
 import ./review
@@ -299,14 +299,28 @@ test "only a manager puts back what a manager canceled, and a teammate puts back
   })
 }
 
+test "a late canceling or putting back doesn't undo a newer one" {
+  play(() => {
+    Office { manager, ann, .. } = front_desk()
+    holiday = books(manager, ann, march(15, 19))
+    canceled = cancels(ann.client, holiday)
+    restored = puts_back(ann.client, canceled)
+    expect manager.send(canceling(holiday)) fails e and e.code == "changed_elsewhere"
+    expect days_left(manager, ann).0 == 15
+    _ = cancels(ann.client, restored)
+    expect manager.send(putting_back(canceled)) fails e and e.code == "changed_elsewhere"
+    expect days_left(manager, ann).0 == 20
+  })
+}
+
 test "the 7 days run from the last canceling" {
   play(() => {
     Office { manager, ann, .. } = front_desk()
-    holiday = books(manager, ann, new_year)
+    var holiday = books(manager, ann, new_year)
     for _ in 0..2 {
       seen = cancels(ann.client, holiday)
       move_clock(day * 6)
-      ann.client.send(putting_back(seen))
+      holiday = puts_back(ann.client, seen)
     }
 
     expect days_left(manager, ann) == (18, 22)

@@ -47,3 +47,8 @@ pub fn cancels(client: TestClient, seen: Terms) -> Terms {
   client.send(canceling(seen))
   Terms { ..seen, status: :canceled }
 }
+
+pub fn puts_back(client: TestClient, seen: Terms) -> Terms {
+  client.send(putting_back(seen))
+  Terms { ..seen, status: :approved, times_put_back: seen.times_put_back + 1 }
+}

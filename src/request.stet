@@ -25,6 +25,11 @@ pub fn Request.is_future_leave(self, today: Date) -> Bool {
 
 pub fn Request.last_canceling(self) -> Step? { @steps.last_where(step => step.status is :canceled) }
 
+pub fn Request.puttings_back(self) -> List<Step> {
+  canceled_at = @steps.find_where(step => step.status is :canceled) else return []
+  @steps[canceled_at..].filter(step => step.status is :approved)
+}
+
 pub const days_to_put_back = 7
 
 pub fn Request.is_recently_canceled(self, now: Moment) -> Bool {

@@ -12,11 +12,12 @@ import ./rules
 import ./state { State }
 
 // A request as someone saw it when they chose to act. Their screen may be out of date, so the page
-// sends this in place of an id.
-pub data Terms { id: Text, period: Period, status: Status }
+// sends this in place of an id. A status can change and change back, which `times_put_back` shows.
+pub data Terms { id: Text, period: Period, status: Status, times_put_back: Int = 0 }
 
 pub fn terms_of(opened: Opened) -> Terms {
-  Terms { id: opened.id, period: opened.request.period, status: opened.request.status }
+  Request { period, status, .. } = opened.request
+  Terms { id: opened.id, period, status, times_put_back: opened.request.puttings_back().size }
 }
 
 // Dates that leave a team short can be asked for `despite_cover`, since a teammate may yet cancel.
