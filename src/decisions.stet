@@ -128,6 +128,10 @@ export mutation put_back(user: User, edit db: State, edit tx: Tx, seen: Seen<Ter
   }
 
   seen.check_unchanged(requests.terms_of(opened))
+  if access.owns(user, opened) {
+    requests.check_daily_limit(access.requests_of(db, user, id), tx.now)
+  }
+
   applicant = access.applicant(db, user, id, today)
   checks.refuse_any(checks.problems_putting_back(applicant, period))
 

@@ -1,11 +1,11 @@
 import calls { Edit, Seen }
-import server/scenarios { Checkpoint, checkpoint, set_peer, wait }
+import server/scenarios { Checkpoint, checkpoint, day, move_clock, set_peer, wait }
 import ../share/periods { march }
 import ./account { signed_in }
 import ./closures { closes_easter }
 import ./decisions
 import ./main { play }
-import ./office { Office, asks, books, canceling, office }
+import ./office { Office, asks, books, canceling, cancels, office, puts_back, putting_back }
 import ./people { invited }
 import ./requests
 import ./roles { Role }
@@ -115,5 +115,23 @@ test "an employee can't send a manager mail without end" {
     }
 
     expect first_lines(since, "manager").size == 600
+  })
+}
+
+test "an employee can't cancel leave and put it back without end" {
+  set_time_limit(5m)
+  play(() => {
+    (manager, ann) = (signed_in("manager"), invited("Ann"))
+    var seen = cancels(ann.client, books(manager, ann, march(8, 8)))
+
+    // A manager's putting back is neither counted nor limited.
+    seen = cancels(ann.client, puts_back(manager, seen))
+    for _ in 1..600 { seen = cancels(ann.client, puts_back(ann.client, seen)) }
+    too_many = "You've asked for too many dates in one day. Try again in 24 hours."
+    expect ann.client.send(putting_back(seen)) fails e and e.message == too_many
+    expect asks(ann, march(9, 9)) fails e and e.message == too_many
+    seen = cancels(ann.client, puts_back(manager, seen))
+    move_clock(day)
+    ann.client.send(putting_back(seen))
   })
 }

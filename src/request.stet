@@ -36,8 +36,10 @@ pub fn Request.is_recently_canceled(self, now: Moment) -> Bool {
   @status is :canceled and @last_canceling() is some(step) and now < step.at + 24h * days_to_put_back
 }
 
-pub fn Request.times_asked_since(self, since: Moment) -> Int {
+// Putting back one's own leave counts as asking for it.
+pub fn Request.times_asked_since(self, owner: Str, since: Moment) -> Int {
   @steps.count(step => step.status is :waiting and step.at > since)
+    + @puttings_back().count(step => step.by == owner and step.at > since)
 }
 
 pub fn Request.latest_note(self) -> Text {

@@ -62,8 +62,8 @@ export mutation withdraw(user: User, edit db: State, edit tx: Tx, seen: Seen<Ter
 // so someone can still ask for each of them by itself.
 const max_daily_askings = 600
 
-fn check_daily_limit(theirs: [Opened], now: Moment) {
-  if theirs.sum(opened => opened.request.times_asked_since(now - 24h)) >= max_daily_askings {
+pub fn check_daily_limit(theirs: [Opened], now: Moment) {
+  if theirs.sum(it => it.request.times_asked_since(it.owner, now - 24h)) >= max_daily_askings {
     fail calls.invalid("You've asked for too many dates in one day. Try again in 24 hours.")
   }
 }
