@@ -12,10 +12,11 @@ import ./closures
 import ./decisions
 import ./inbox
 import ./main { play }
-import ./office { Office, approval, canceling, office }
+import ./office { Office, approval, canceling, office, putting_back }
 import ./people { Colleague, newcomer }
 import ./request { Status }
 import ./requests { Terms }
+import ./review
 import ./schedules { outlook_of }
 import ./summaries
 import ./teams { add_team }
@@ -32,6 +33,8 @@ type Action =
   | approve(Few)
   | decline(Few)
   | cancel(Few)
+  | book_and_cancel(who: Who, start: Start, more_days: Few)
+  | put_back(back: Few, is_by_owner: Bool)
   | allow(who: Who, days: Few, later_days: Few)
   | close(start: Start, more_days: Few)
   | reopen(Few)
@@ -44,7 +47,9 @@ type Actions = List<Action> where it.size <= 24
 const horizon = 200
 
 // `days` has all of a request's dates, whether or not they're working days.
-data Asked { who: Who, days: List<Int>, status: Status, terms: Terms }
+data Asked { who: Who, days: List<Int>, status: Status, terms: Terms, canceled: Canceled? = none }
+
+data Canceled { day: Int, is_by_owner: Bool }
 
 data Shut { id: Text, days: List<Int> }
 
@@ -76,6 +81,11 @@ fn Model.days_off(self, who: Who) -> List<Int> {
   @asked.filter(it => it.who == who and it.status is :approved).flat_map(it => it.days)
 }
 
+fn Model.held_days(self, who: Who) -> List<Int> {
+  open = @asked.filter(it => it.who == who and it.status is :waiting and it.days[0] >= @today)
+  @days_off(who) + open.flat_map(it => it.days)
+}
+
 fn Model.allowance(self, who: Who, year: Int) -> Int {
   @allowances.get((who, year)) else if year == 2027 { 20 } else { 25 }
 }
@@ -100,10 +110,13 @@ fn Model.lacks_another(self, team: [Who], who: Who, days: [Int]) -> Bool {
   })
 }
 
-// Each of the office's teams can spare one person.
 fn Model.passes(self, who: Who, days: [Int]) -> Bool {
-  days.any(it => @works(who, it))
-    and @can_pay(who, days)
+  days.any(it => @works(who, it)) and @fits(who, days)
+}
+
+// Each of the office's teams can spare one person.
+fn Model.fits(self, who: Who, days: [Int]) -> Bool {
+  @can_pay(who, days)
     and not @lacks_another([:ann, :bo, :cy], who, days)
     and not @lacks_another([:ann, :di], who, days)
 }
@@ -116,8 +129,7 @@ fn Model.ask(edit self, client: TestClient, who: Who, start: Int, more_days: Few
   wanted = List.filled_by(more_days + 1, i => first + i)
   worked = wanted.filter(it => @works(who, it))
   days = wanted.filter(it => worked.any(a => a <= it) and worked.any(b => it <= b))
-  open = @asked.filter(it => it.who == who and it.status is :waiting and it.days[0] >= @today)
-  held = @days_off(who) + open.flat_map(it => it.days)
+  held = @held_days(who)
 
   asking = Server.requests.ask(Period.between(date_of(first), date_of(first + more_days)), true, "")
   if days.is_empty() or days.any(it => held.has(it)) or not @can_pay(who, days) {
@@ -129,10 +141,16 @@ fn Model.ask(edit self, client: TestClient, who: Who, start: Int, more_days: Few
   }
 }
 
-fn Model.decide(edit self, manager: TestClient, back: Int, status: Status) {
+fn Model.decide(
+  edit self,
+  client: TestClient,
+  back: Int,
+  status: Status,
+  is_by_owner: Bool = false,
+) {
   if @asked.is_empty() { return }
   position = @asked.size - 1 - back % @asked.size
-  Asked { who, days, status: was, terms } = copy @asked[position]
+  Asked { who, days, status: was, terms, .. } = copy @asked[position]
   (seen, is_open) = (Terms { ..terms, status: was }, was is :waiting and days[0] >= @today)
   (call, is_allowed) = match status {
     :approved => (approval(seen), is_open and @passes(who, days))
@@ -140,8 +158,47 @@ fn Model.decide(edit self, manager: TestClient, back: Int, status: Status) {
     else => (canceling(seen), was is :approved and days[0] > @today)
   }
 
-  expect_answer(manager, call, is_allowed)
-  if is_allowed { @asked[position].status = status }
+  expect_answer(client, call, is_allowed)
+  if not is_allowed { return }
+  @asked[position].status = status
+  if status is :canceled {
+    @asked[position].canceled = Canceled { day: @today, is_by_owner }
+  }
+}
+
+fn Model.put_back(
+  edit self,
+  manager: TestClient,
+  staff: [Colleague],
+  back: Int,
+  is_by_owner: Bool,
+) {
+  if @asked.is_empty() { return }
+  position = @asked.size - 1 - back % @asked.size
+  Asked { who, days, status, terms, canceled } = copy @asked[position]
+  (client, held) = (if is_by_owner { staff[Int(who)].client } else { manager }, @held_days(who))
+  is_forbidden = is_by_owner and canceled?.is_by_owner == false
+  is_offered = canceled is some(it) and @today - it.day < 7 and not is_forbidden
+  shown = if is_by_owner {
+    client.send(Server.review.show(terms.id)) else never
+  } else {
+    client.send(Server.review.show_to_manager(terms.id))
+  }
+
+  expect shown.may_put_back == is_offered
+  call = putting_back(Terms { ..terms, status })
+  if is_forbidden {
+    expect client.send(call) fails e and e.kind is :forbidden
+    return
+  }
+
+  is_allowed =
+    is_offered and days[0] >= @today and not days.any(it => held.has(it)) and @fits(who, days)
+  expect_answer(client, call, is_allowed)
+  if is_allowed {
+    restored = Terms { ..terms, times_put_back: terms.times_put_back + 1 }
+    @asked[position] = Asked { who, days, status: :approved, terms: restored }
+  }
 }
 
 fn Model.allow(edit self, manager: TestClient, who: Who, id: Str, days: Few, later_days: Few) {
@@ -210,7 +267,7 @@ fn Model.compare(self, manager: TestClient, person: Colleague, who: Who) {
 
 fn Model.compare_warnings(self, manager: TestClient) {
   waiting = manager.send(Server.inbox.waiting())
-  for Asked { who, days, status, terms } in @asked {
+  for Asked { who, days, status, terms, .. } in @asked {
     if status is not :waiting or days[0] < @today { continue }
     item = waiting.first_where(it => it.summary.id == terms.id) else panic("not in the inbox")
     expect item.summary.problems.is_empty() == @passes(who, days)
@@ -237,6 +294,15 @@ fn act_out(actions: [Action]) {
         :approve(back) => model.decide(manager, back, :approved)
         :decline(back) => model.decide(manager, back, :declined)
         :cancel(back) => model.decide(manager, back, :canceled)
+        :book_and_cancel(who, start, more) => {
+          count = model.asked.size
+          model.ask(staff[Int(who)].client, who, start, more)
+          if model.asked.size > count {
+            model.decide(manager, 0, :approved)
+            model.decide(staff[Int(who)].client, 0, :canceled, is_by_owner: true)
+          }
+        }
+        :put_back(back, is_by_owner) => model.put_back(manager, staff, back, is_by_owner)
         :allow(who, days, later) => model.allow(manager, who, staff[Int(who)].id, days, later)
         :close(start, more) => model.close(manager, start, more)
         :reopen(back) => model.reopen(manager, back)
@@ -304,5 +370,28 @@ test "the server agrees with the model as closures and weeks change under approv
     :cancel(1),
     :reopen(1),
     :work(:ann, 0, week_of("12345")),
+  ])
+}
+
+test "the server agrees with the model about what can be put back" with scenarios {
+  act_out([
+    :book_and_cancel(:ann, 9, 6),
+    :book(:di, 14, 0),
+    :put_back(1, true),
+    :cancel(0),
+    :put_back(0, true),
+    :allow(:ann, 3, 1),
+    :put_back(1, false),
+    :close(14, 0),
+    :wait(6),
+    :put_back(1, true),
+    :wait(1),
+    :put_back(0, false),
+    :book_and_cancel(:bo, 1, 0),
+    :ask(:bo, 1, 0),
+    :put_back(1, true),
+    :decline(0),
+    :wait(2),
+    :put_back(1, true),
   ])
 }

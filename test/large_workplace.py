@@ -131,6 +131,13 @@ def fill_and_time():
         (manager, "closures/remove", {"id": manager.call("closures/overview")["closures"][0]["id"]}),
     ])
 
+    terms = warned[0]["summary"]["terms"]
+    time_queries([
+        (manager, "decisions/approve", {"seen": terms}),
+        (clients[-1], "decisions/cancel", {"seen": terms | {"status": "approved"}}),
+        (clients[-1], "decisions/put_back", {"seen": terms | {"status": "canceled"}}),
+    ])
+
 
 # Closes each of these days. The people stop working on one weekday from today, and then on another.
 def close_and_cut_weeks(manager, ids, today, closed):
