@@ -4,9 +4,10 @@ import calls { Seen }
 import time { Date }
 import server/backend { Staff, Tx, User }
 import ../share/periods { Period }
-import ./access
+import ./access { Opened }
 import ./checks
 import ./cover
+import ./guarantees
 import ./notices
 import ./request { Note, days_to_put_back }
 import ./requests { Terms }
@@ -110,36 +111,46 @@ export mutation cancel(user: User, edit db: State, edit tx: Tx, seen: Seen<Terms
   proof valid.kept_by_canceling(old db, db, opened.id, opened.owner, opened.request.period)
 }
 
-// Canceled leave holds no cover, allowance or dates, so all of those are checked again.
 export mutation put_back(user: User, edit db: State, edit tx: Tx, seen: Seen<Terms>) {
+  claim succeeds == guarantees.may_be_put_back(old db, user, seen.value, old tx.now)
+
   today = db.today(tx.now)
   opened = access.any_request(db, user, seen.value.id)
-  (id, period, status) = (opened.owner, opened.request.period, opened.request.status)
-  if status is :approved { fail calls.invalid("This leave is already approved.") }
-  if status is not :canceled { fail calls.invalid("Only canceled leave can be put back.") }
-  if not access.may_undo_canceling(user, opened) {
-    fail calls.forbidden("A manager canceled this leave, so only a manager can put it back.")
-  }
-
-  if not opened.request.is_recently_canceled(tx.now) {
-    fail calls.invalid(
-      "It's too late to put this back, since it was canceled over {days_to_put_back} days ago."
-    )
-  }
-
-  seen.check_unchanged(requests.terms_of(opened))
+  check_may_put_back(user, opened, seen, tx.now)
+  (id, period) = (opened.owner, opened.request.period)
   if access.owns(user, opened) {
     requests.check_daily_limit(access.requests_of(db, user, id), tx.now)
   }
 
-  applicant = access.applicant(db, user, id, today)
+  // Canceled leave holds no cover, allowance or dates, so all of those are checked again.
+  applicant = access.applicant(db, user, id, today, apart_from: opened.id)
+  proof guarantees.check_matches_cover(db, user, today, id, period)
+  proof guarantees.waiting_matches(db, user, applicant, id, opened.id, period)
   checks.refuse_any(checks.problems_putting_back(applicant, period))
 
-  var approved = applicant.approved
+  var approved = access.all_leave(db, user, id)
   approved.add(period)
   db.set_leave(id, approved)
   requests.save_step(edit db, tx, opened, :approved, "")
   notices.announce(db, edit tx, opened, "put back the leave")
   proof stays_covered(old db, db, user, today, id, period)
   proof valid.kept_by_approving(old db, db, opened.id, id, period)
+}
+
+// Fails unless the user would be offered the button now, and the request is as they saw it.
+fn check_may_put_back(user: User, opened: Opened, seen: Seen<Terms>, now: Moment) {
+  status = opened.request.status
+  if status is :approved { fail calls.invalid("This leave is already approved.") }
+  if status is not :canceled { fail calls.invalid("Only canceled leave can be put back.") }
+  if not access.may_undo_canceling(user, opened) {
+    fail calls.forbidden("A manager canceled this leave, so only a manager can put it back.")
+  }
+
+  if not opened.request.is_recently_canceled(now) {
+    fail calls.invalid(
+      "It's too late to put this back, since it was canceled over {days_to_put_back} days ago."
+    )
+  }
+
+  seen.check_unchanged(requests.terms_of(opened))
 }

@@ -1,5 +1,6 @@
-// Proofs about checking, approving and canceling. Each function makes the real call. Nothing runs
-// them, but `stet prove` shows that their claims hold, whatever is saved and whoever calls.
+// Proofs about checking, approving, canceling and putting back. Each function makes the real call.
+// Nothing runs them, but `stet prove` shows that their claims hold, whatever is saved and whoever
+// calls.
 import calls { Seen }
 import time { Date }
 import server/backend { Staff, Tx, User }
@@ -10,6 +11,7 @@ import ./checks { Applicant }
 import ./cover
 import ./decisions
 import ./leave { Leave }
+import ./request { Status, Step }
 import ./requests { Terms }
 import ./roles { Role }
 import ./rules
@@ -28,7 +30,7 @@ pub fn each_shortfall_is_a_problem(applicant: Applicant, period: Period) -> Bool
   cover.shortfalls(applicant.teams, applicant.id, days).all(it => found.has(:short(it)))
 }
 
-// ## When approving and canceling go through
+// ## When approving, canceling and putting back go through
 
 pub fn approval_is_refused_only_for_a_reason(
   staff: Staff,
@@ -57,6 +59,7 @@ spec fn may_be_approved(db: State, seen: Terms, today: Date) -> Bool {
   saved.status is :waiting
     and seen.status is :waiting
     and saved.period == period
+    and saved.puttings_back().size == seen.times_put_back
     and today <= period.first
     and period.last <= periods.plannable(today).last
     and db.calendar_of(stored.owner).cost(period) > 0
@@ -90,7 +93,7 @@ spec fn others_present(db: State, team: Team, day: Date, person_id: Text) -> Int
   )
 }
 
-proof fn check_matches_cover(db: State, user: User, today: Date, id: Text, period: Period) {
+pub proof fn check_matches_cover(db: State, user: User, today: Date, id: Text, period: Period) {
   claim if today <= period.first {
     cover.shortfalls(
       access.rosters_of(db, user, id, today),
@@ -144,7 +147,124 @@ spec fn may_be_canceled(db: State, user: User, seen: Terms, today: Date) -> Bool
     and saved.status is :approved
     and seen.status is :approved
     and saved.period == seen.period
+    and saved.puttings_back().size == seen.times_put_back
     and today < saved.period.first
+}
+
+// `decisions.put_back` claims that it goes through just when this is true.
+pub spec fn may_be_put_back(db: State, user: User, seen: Terms, now: Moment) -> Bool {
+  stored = db.request_rows().row(seen.id) else return false
+  (saved, period) = (rules.inside(stored), seen.period)
+  canceling = saved.steps.last_where(step => step.status is :canceled) else return false
+  (user.role >= Role.manager.rank() or (stored.owner == user.id and canceling.by == user.id))
+    and saved.status is :canceled
+    and seen.status is :canceled
+    and saved.period == period
+    and saved.puttings_back().size == seen.times_put_back
+    and now < canceling.at + 168h
+    and db.today(now) <= period.first
+    and db.allowances.row(stored.owner) is some(allowance)
+    and (allowance.owner == user.id or user.role >= Role.manager.rank())
+    and can_pay(db, stored.owner, period)
+    and can_be_spared(db, stored.owner, period)
+    and not has_asked_again(db, stored.owner, seen.id, period, db.today(now))
+    and (stored.owner != user.id or is_under_daily_limit(db, user, now))
+}
+
+spec fn has_asked_again(
+  db: State,
+  person_id: Text,
+  apart_from: Text,
+  period: Period,
+  today: Date,
+) -> Bool {
+  opaque
+
+  any id: Text {
+    id != apart_from
+      and db.request_rows().row(id) is some(stored)
+      and stored.owner == person_id
+      and rules.inside(stored).is_open(today)
+      and rules.inside(stored).period.overlaps(period)
+  }
+}
+
+pub proof fn waiting_matches(
+  db: State,
+  user: User,
+  person: Applicant,
+  owner: Text,
+  apart_from: Text,
+  period: Period,
+) {
+  require owner == user.id or user.role >= Role.manager.rank()
+  require person.waiting
+    == access.find_all(db, user, db.request_ids_of(owner))
+      .filter(other => other.id != apart_from and other.request.is_open(person.today))
+      .map(other => other.request.period)
+  claim has_asked_again(db, owner, apart_from, period, person.today)
+    == any other in person.waiting { other.overlaps(period) }
+
+  unfold has_asked_again(db, owner, apart_from, period, person.today)
+  prove every it in access.find_all(db, user, db.request_ids_of(owner)) {
+    it.owner == owner and it.is_in(db.request_rows().row(it.id))
+  }
+
+  prove every id: Text {
+    if db.request_rows().row(id) is some(stored) and stored.owner == owner {
+      access.find_request(db, user, id) is some(it)
+        and it.id == id
+        and it.is_in(db.request_rows().row(id))
+        and access.find_all(db, user, db.request_ids_of(owner)).has(it)
+    }
+  }
+}
+
+spec fn is_under_daily_limit(db: State, user: User, now: Moment) -> Bool {
+  requests.askings_in_a_day(access.find_all(db, user, db.request_ids_of(user.id)), now) < 600
+}
+
+// ## What they do to a request
+
+// Who may put leave back, and until when, goes by this step.
+pub fn canceling_is_recorded(user: User, edit db: State, edit tx: Tx, seen: Seen<Terms>) {
+  claim if succeeds {
+    gains_a_step(old db, db, seen.value.id, :canceled, old tx.user_id, old tx.now)
+  }
+
+  decisions.cancel(user, edit db, edit tx, seen)
+}
+
+pub fn the_same_leave_comes_back(user: User, edit db: State, edit tx: Tx, seen: Seen<Terms>) {
+  claim if succeeds {
+    gains_a_step(old db, db, seen.value.id, :approved, old tx.user_id, old tx.now)
+  }
+
+  claim if succeeds and (old db).request_rows().row(seen.value.id) is some(stored) {
+    db.has_same_leave_but_for(old db, stored.owner)
+      and db.leave_of(stored.owner).periods
+        == (old db).leave_of(stored.owner).periods + [rules.inside(stored).period]
+  }
+
+  decisions.put_back(user, edit db, edit tx, seen)
+}
+
+// Whether a request has a new status and a step that says so, and all else in the requests is kept.
+spec fn gains_a_step(
+  before: State,
+  after: State,
+  id: Text,
+  status: Status,
+  by: Text,
+  at: Moment,
+) -> Bool {
+  after.request_rows().differs_only_at(before.request_rows(), id)
+    and before.request_rows().row(id) is some(was)
+    and after.request_rows().row(id) is some(now)
+    and now.owner == was.owner
+    and rules.inside(now).period == rules.inside(was).period
+    and rules.inside(now).status == status
+    and rules.inside(now).steps == rules.inside(was).steps + [Step { status, by, at, note: "" }]
 }
 
 // ## What they do to a balance
@@ -180,6 +300,26 @@ pub fn canceling_returns_the_cost(
   cost = db.calendar_of(owner).cost_in(seen.value.period, year)
   decisions.cancel(user, edit db, edit tx, seen)
   balances.balance(db, user, owner, year).left == before + cost
+}
+
+pub fn putting_back_charges_the_cost(
+  user: User,
+  edit db: State,
+  edit tx: Tx,
+  seen: Seen<Terms>,
+  year: Int,
+) -> Bool {
+  claim if succeeds { result }
+
+  owner = access.any_request(db, user, seen.value.id).owner
+  before = balances.balance(db, user, owner, year).left
+  cost = db.calendar_of(owner).cost_in(seen.value.period, year)
+  decisions.put_back(user, edit db, edit tx, seen)
+  prove db.has_same_calendars(old db) and identical(db.allowances, (old db).allowances)
+  prove identical(db.calendar_of(owner), (old db).calendar_of(owner))
+  prove db.leave_of(owner).cost_in(db.calendar_of(owner), year)
+    == (old db).leave_of(owner).cost_in(db.calendar_of(owner), year) + cost
+  balances.balance(db, user, owner, year).left == before - cost
 }
 
 pub fn no_day_is_charged_twice(

@@ -300,6 +300,57 @@ pub fn hidden_from_cancel(
   )
 }
 
+pub fn hidden_from_put_back(
+  user: User,
+  tx: Tx,
+  db: State,
+  secret: Secret,
+  seen: Seen<Terms>,
+) -> ProofOnly<Bool> fails nothing {
+  claim result
+
+  other = with_secret(db, user, tx.now, secret) else return proof_only(true)
+  (id, today) = (seen.value.id, db.today(tx.now))
+  same_request = agree(db, other, rows => access.any_request(rows, user, id))
+  prove same_request and other.today(tx.now) == today
+  if outcome(() => access.any_request(db, user, id)) is :replied(opened) {
+    prove opened.owner == user.id
+    compare_applicants(db, other, user, today, apart_from: opened.id)
+    same_list = agree(db, other, rows => access.requests_of(rows, user, opened.owner))
+    prove same_list
+    same_applicant = agree(
+      db,
+      other,
+      rows => access.applicant(rows, user, opened.owner, today, apart_from: opened.id),
+    )
+    prove same_applicant
+    same_limit = agree(
+      db,
+      other,
+      rows => requests.check_daily_limit(access.requests_of(rows, user, opened.owner), tx.now),
+    )
+    prove same_limit
+    same_problems = agree(
+      db,
+      other,
+      rows => checks.refuse_any(
+        checks.problems_putting_back(
+          access.applicant(rows, user, opened.owner, today, apart_from: opened.id),
+          opened.request.period,
+        )
+      ),
+    )
+    prove same_problems
+  }
+
+  writes_agree(
+    db,
+    other,
+    tx,
+    (rows, change) => decisions.put_back(user, edit rows, edit change, seen),
+  )
+}
+
 // ## Steps that those proofs share
 
 // All that access.stet lets this employee read is the same in both.

@@ -33,7 +33,9 @@ pub fn Request.puttings_back(self) -> List<Step> {
 pub const days_to_put_back = 7
 
 pub fn Request.is_recently_canceled(self, now: Moment) -> Bool {
-  @status is :canceled and @last_canceling() is some(step) and now < step.at + 24h * days_to_put_back
+  @status is :canceled
+    and @last_canceling() is some(step)
+    and now < step.at + 24h * days_to_put_back
 }
 
 // Putting back one's own leave counts as asking for it.

@@ -62,8 +62,12 @@ export mutation withdraw(user: User, edit db: State, edit tx: Tx, seen: Seen<Ter
 // so someone can still ask for each of them by itself.
 const max_daily_askings = 600
 
+pub fn askings_in_a_day(theirs: [Opened], now: Moment) -> Int {
+  theirs.sum(opened => opened.request.times_asked_since(opened.owner, now - 24h))
+}
+
 pub fn check_daily_limit(theirs: [Opened], now: Moment) {
-  if theirs.sum(it => it.request.times_asked_since(it.owner, now - 24h)) >= max_daily_askings {
+  if askings_in_a_day(theirs, now) >= max_daily_askings {
     fail calls.invalid("You've asked for too many dates in one day. Try again in 24 hours.")
   }
 }
@@ -100,6 +104,8 @@ pub fn save_step(edit db: State, tx: Tx, opened: Opened, status: Status, note: N
     and stored.owner == opened.owner
     and rules.inside(stored).period == opened.request.period
     and rules.inside(stored).status == status
+    and rules.inside(stored).steps
+      == opened.request.steps + [Step { status, by: tx.user_id, at: tx.now, note }]
 
   steps = opened.request.steps + [Step { status, by: tx.user_id, at: tx.now, note }]
   save(edit db, Opened { ..opened, request: Request { ..opened.request, status, steps } })
