@@ -31,7 +31,7 @@ Someone's *working days* are the weekdays that they work, apart from closed ones
 10. A balance is visible only to its employee and to managers. So are a request and its notes.
 11. Nothing that an employee is told depends on a colleague's requests, apart from the approved days off that they may see. Nor does it depend on a colleague's week, apart from the days that a teammate works from this week on.
 12. An employee is never sent anyone else's email address.
-13. Only a manager approves or declines a request, or changes a team, an allowance, a closure or a week.
+13. Only a manager approves or declines a waiting request, or changes a team, an allowance, a closure or a week.
 14. Nobody asks for leave in someone else's name, or moves someone else's request.
 15. An employee puts back only their own leave, and only if they were the last to cancel it.
 

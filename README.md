@@ -1,6 +1,6 @@
 # Enough Cover
 
-A vacation planner for one workplace. Managers set up overlapping teams, each with a minimum present on weekdays, and say when the workplace is closed and which weekdays each person works. As an employee picks dates, the app checks them against approved leave and their allowance, names any team that would fall short, and suggests the nearest dates that work. A manager sees who would be left, is warned if that rests on someone who hasn't accepted their invitation, and approves or declines. NOTES.md has the rules and the open questions.
+A vacation planner for one workplace. Managers set up overlapping teams, each with a minimum present on weekdays, and say when the workplace is closed and which weekdays each person works. As an employee picks dates, the app checks them against approved leave and their allowance, names any team that would fall short, and suggests the nearest dates that work. A manager sees who would be left, is warned if that rests on someone who hasn't accepted their invitation, and approves or declines. Leave that was canceled by mistake can be put back for 7 days. NOTES.md has the rules and the open questions.
 
     ADMIN_EMAIL=you@example.com ADMIN_PASSWORD=a-long-password stet run --watch
 
@@ -9,14 +9,15 @@ Open http://127.0.0.1:8081, and sign in with those, as the first manager. Invite
 ## What's proved, and what's only tested
 ### Proved of every mutation
 These are in `State.rules`, and are checked on every change too.
-- New leave never takes any of the person's teams below its minimum on one of their working days, counting only those who work that day. A change to a team, a closure or a week still can (NOTES.md).
+- New leave, which includes leave that's put back, never takes any of the person's teams below its minimum on one of their working days, counting only those who work that day. A change to a team, a closure or a week still can (NOTES.md).
 - Every member of a team still works here. That removing someone marks them as having left is only tested.
 - Someone is away on just the days of their approved requests, and no day is in two of them.
 - New leave never takes someone over their allowance, and no allowance is cut below what's approved for this year or a later one.
 - No closure or week takes anyone over their allowance, in any year.
 - No closure or week changes whether a day before today is someone's working day. The exception is someone whose invitation is withdrawn, who has no leave, and whose weeks go with it.
-- Only a manager approves or declines a request, or changes a team, an allowance, a closure, a week or the time zone. Only its owner makes, moves or withdraws a request, and only they or a manager cancel it.
-- A request isn't approved after its first day, or canceled from that day on, and its dates are fixed once it's answered. Once there's a request, a new time zone can't turn the date back. Working out today's date is only tested.
+- Only a manager approves or declines a waiting request, or changes a team, an allowance, a closure, a week or the time zone. Only its owner makes, moves or withdraws a request, and only they or a manager cancel it.
+- Canceled leave is put back only by a manager, or by its owner if its history has them as the last to cancel it, and only within 7 days of that canceling. A request that was withdrawn or declined never changes again.
+- A request isn't approved or put back after its first day, or canceled from that day on, and its dates are fixed once it's answered. Once there's a request, a new time zone can't turn the date back. Working out today's date is only tested.
 
 The second and third are proved to be true of a new workplace, and to stay true. Rows that an earlier release saved are checked when this one first starts.
 
@@ -25,7 +26,9 @@ The second and third are proved to be true of a new workplace, and to stay true.
 - Setting someone's week gives them that week from the chosen day on, and changes no earlier day and nobody else's. That everyone starts on Monday to Friday is only tested.
 - For dates that can be planned, the check names each of the person's teams that would fall short. The days and numbers that it gives for a team, and its wording, are only tested.
 - A manager's approval goes through exactly when the request is waiting, is as they saw it, has a working day, lies between today and the end of next year, overlaps no approved leave, fits the allowance and has cover. It lowers the balance by just the cost of those dates.
-- A cancellation goes through exactly when the leave is approved, is as the caller saw it, starts after today, and the caller is its owner or a manager. It raises the balance by just what those dates cost by then.
+- A cancellation goes through exactly when the leave is approved, is as the caller saw it, starts after today, and the caller is its owner or a manager. It raises the balance by just what those dates cost by then, and its step in the history says who canceled and when.
+- Putting back goes through exactly when the request is canceled and is as the caller saw it, the caller may put it back, the 7 days and its first day haven't passed, it overlaps none of its owner's approved leave or waiting requests, it fits the allowance and has cover, and an owner is under the daily limit. Counting toward that limit is only tested, and so is telling that a screen is from before an earlier putting back.
+- Leave that's put back has just the dates that were approved, and lowers the balance by just what they cost by then. Its history keeps every step and note, and gains one. No other request or leave changes.
 - Each suggestion has as many working days as was wanted, begins and ends on one, and passes the check that approval makes, since each is put through it. If other such dates would pass, a suggestion on the same side is at least as near. That leaves out wanted dates that have passed, are too far off or have no working day, which get no suggestions.
 - When the inbox or a request's screen tells a manager that a waiting request passes, the reply warns of just those of its owner's teams that would be below their minimum on one of its working days without the members who haven't accepted and who work that day. Any other request has no warning. Finding out who has accepted, the names in the warning and drawing it are only tested.
 
@@ -37,13 +40,13 @@ These proofs are about calls that don't panic. It's also proved that canceling a
 - Changing a colleague's requests, allowance, leave or weeks changes no reply or refusal that an employee gets, unless it changes a teammate's days off or weeks from this week on.
 - The call that an employee makes for a request's screen can't read the accounts, so it doesn't depend on anyone's address, or on who has accepted. That no other reply has an address is only tested.
 
-The third covers the whole of each of the twelve exports in src/privacy.stet, which are all that give an employee anything from the tables today. It doesn't cover timing, panics, mail, a new request's id (which shows when it was made) or what a mutation saves.
+The third covers the whole of each of the thirteen exports in src/privacy.stet, which are all that give an employee anything from the tables today. It doesn't cover timing, panics, mail, a new request's id (which shows when it was made) or what a mutation saves.
 
 ### Only tested
-The rest is only tested. That includes signing in, that managers' exports refuse everyone else, which teams an employee is shown, that good dates can be asked for, which closures and weeks are accepted, the names in a refusal about allowances, the short stretches in the inbox, the suggestion on the same weekday, the warnings about other requests, the daily limit on asking, the addresses that a manager is shown, the advice when a time zone is refused, the email and who gets it, and all that the page shows. The tests compare the server with a plain model, and have old screens, decisions that race, lost replies and crashes in them. test/large_workplace.py times the built server with 300 people and about 2,000 waiting requests, then with 30 closures and a third of those people part-time, and then with a team of 299 more who haven't accepted.
+The rest is only tested. That includes signing in, that managers' exports refuse everyone else, which teams an employee is shown, that good dates can be asked for, which closures and weeks are accepted, the names in a refusal about allowances, the short stretches in the inbox, the suggestion on the same weekday, the warnings about other requests, the daily limit on asking, who is offered "Put it back", the addresses that a manager is shown, the advice when a time zone is refused, the email and who gets it, and all that the page shows. The tests compare the server with a plain model, and have old screens, decisions that race, lost replies and crashes in them. test/large_workplace.py times the built server with 300 people and about 2,000 waiting requests, then with 30 closures and a third of those people part-time, and then with a team of 299 more who haven't accepted.
 
 ## Reading the code
-Start at src/state.stet and src/rules.stet, for the data and its rules, and src/access.stet, for who may see what. src/calendar.stet works out someone's working days, from what src/closures.stet and src/schedules.stet save. src/checks.stet decides whether dates pass, and src/decisions.stet approves them. src/directory.stet has what managers are shown from the accounts. src/valid.stet, src/guarantees.stet, src/working_days.stet, src/warnings.stet and src/privacy.stet hold only proofs. The page is in site/, and share/ has the dates and weeks that both sides use.
+Start at src/state.stet and src/rules.stet, for the data and its rules, and src/access.stet, for who may see what. src/calendar.stet works out someone's working days, from what src/closures.stet and src/schedules.stet save. src/checks.stet decides whether dates pass, and src/decisions.stet approves them, cancels them and puts them back. src/directory.stet has what managers are shown from the accounts. src/valid.stet, src/guarantees.stet, src/working_days.stet, src/warnings.stet and src/privacy.stet hold only proofs. The page is in site/, and share/ has the dates and weeks that both sides use.
 
 The page uses Stet's look, data table, dialogs, menus, tabs, toasts, tooltips and comboboxes. The wall chart doesn't use extra/data_table, since it's a drawing whose bars run across cells, with nothing to sort, filter or page. Nor does the Closures screen, which is a list in date order, like someone's own requests. The day picker is our own, since this copy of Stet has none.
 
