@@ -10,7 +10,7 @@ import ./balances { allow }
 import ./closures { closes }
 import ./main { play }
 import ./office {
-  Office, approval, asks, books, canceling, cancels, front_desk, office, putting_back,
+  Office, approval, asks, books, canceling, cancels, front_desk, office, puts_back, putting_back,
 }
 import ./people { Colleague, Invitation, id_of, invitation, invited }
 import ./chart
@@ -243,8 +243,9 @@ fn use_setup(manager: TestClient, name: Str) {
 
 // Takes a user through each step that a request can take, and leaves them some to act on.
 fn use_leave(manager: TestClient, user: Colleague) {
-  user.client.send(canceling(books(manager, user, march(8, 9))))
-  user.client.send(putting_back(cancels(user.client, books(manager, user, march(18, 18)))))
+  canceled = cancels(user.client, books(manager, user, march(8, 9)))
+  user.client.send(canceling(puts_back(user.client, canceled)))
+  user.client.send(canceling(books(manager, user, march(18, 18))))
   manager.send(Server.decisions.decline(Seen.of(asks(user, march(10, 10))), ""))
   user.client.send(Server.requests.withdraw(Seen.of(asks(user, march(11, 11)))))
   user.client.send(Server.requests.move_to(Seen.of(asks(user, march(12, 12))), march(15, 15)))
