@@ -7,40 +7,45 @@ A vacation planner for one workplace. Managers set up overlapping teams, each wi
 Open http://127.0.0.1:8081, and sign in with those, as the first manager. Invite everyone else from the People screen. `stet run` prints each email, with its link, in place of sending it, and so does a built server that's given SMTP=log. Any manager can demote or remove another. `stet run --watch` and `stet test` need Node 22.15 or later, and `stet test --scripts` needs Python 3.9 too.
 
 ## What's proved, and what's only tested
-### Proved of every mutation
+Someone's *working days* are the weekdays that they work, apart from closed ones. The proofs take three things as given, which are only tested: who is signed in, who is a manager, and today's date.
+
+### Proved of every change
 These are in `State.rules`, and are checked on every change too.
-- New leave, which includes leave that's put back, never takes any of the person's teams below its minimum on one of their working days, counting only those who work that day. A change to a team, a closure or a week still can (NOTES.md).
-- Every member of a team still works here. That removing someone marks them as having left is only tested.
+- Approving leave or putting it back never takes any of the person's teams below its minimum on one of their working days, counting only those who work that day. A change to a team, a closure or a week still can (NOTES.md).
+- Nobody who is marked as having left is in a team. That removing someone marks them so is only tested.
 - Someone is away on just the days of their approved requests, and no day is in two of them.
-- New leave never takes someone over their allowance, and no allowance is cut below what's approved for this year or a later one.
+- Approving leave or putting it back never takes someone over their allowance, and no allowance is cut below what's approved for this year or a later one.
 - No closure or week takes anyone over their allowance, in any year.
-- No closure or week changes whether a day before today is someone's working day. The exception is someone whose invitation is withdrawn, who has no leave, and whose weeks go with it.
+- No closure or week changes whether a day before today is someone's working day. Withdrawing an invitation does remove that person's weeks, but they have no leave.
 - Only a manager approves or declines a waiting request, or changes a team, an allowance, a closure, a week or the time zone. Only its owner makes, moves or withdraws a request, and only they or a manager cancel it.
 - Canceled leave is put back only by a manager, or by its owner if its history has them as the last to cancel it, and only within 7 days of that canceling. A request that was withdrawn or declined never changes again.
-- A request isn't approved or put back after its first day, or canceled from that day on, and its dates are fixed once it's answered. Once there's a request, a new time zone can't turn the date back. Working out today's date is only tested.
+- A request isn't approved or put back after its first day, or canceled from that day on, and its dates are fixed once it's answered. Once there's a request, a new time zone can't turn the date back.
 
-The second and third are proved to be true of a new workplace, and to stay true. Rows that an earlier release saved are checked when this one first starts.
+The rules on who is in a team and who is away are also proved of a new workplace. What an earlier release saved is checked against them when this one first starts.
 
 ### Proved of the functions that do the work
+These are about what the server works out, in calls that don't panic. Passing a balance, a cost, a check's findings or the suggestions on to a screen is only tested.
 - A balance is the allowance less one day for each working day of approved leave in that year. It's worked out from the closures and weeks as they're saved, whatever order that was done in. An allowance gives its first number of days in the year that it was set, and its second in each later year.
 - Setting someone's week gives them that week from the chosen day on, and changes no earlier day and nobody else's. That everyone starts on Monday to Friday is only tested.
 - For dates that can be planned, the check names each of the person's teams that would fall short. The days and numbers that it gives for a team, and its wording, are only tested.
-- A manager's approval goes through exactly when the request is waiting, is as they saw it, has a working day, lies between today and the end of next year, overlaps no approved leave, fits the allowance and has cover. It lowers the balance by just the cost of those dates.
-- A cancellation goes through exactly when the leave is approved, is as the caller saw it, starts after today, and the caller is its owner or a manager. It raises the balance by just what those dates cost by then, and its step in the history says who canceled and when.
-- Putting back goes through exactly when the request is canceled and is as the caller saw it, the caller may put it back, the 7 days and its first day haven't passed, it overlaps none of its owner's approved leave or waiting requests, it fits the allowance and has cover, and an owner is under the daily limit. Counting toward that limit is only tested, and so is telling that a screen is from before an earlier putting back.
+- A manager's approval goes through exactly when the request is waiting, has the dates that they saw, has a working day, lies between today and the end of next year, overlaps none of its owner's approved leave, fits the allowance and has cover. It lowers the balance by just what those dates cost by then. A change in the cost or the warnings since the manager looked doesn't stop it.
+- Canceling goes through exactly when the leave is approved, starts after today, and the caller is its owner or a manager, with a screen that's up to date. It always finds the leave to remove, raises the balance by just what those dates cost by then, and adds who canceled and when to the history.
+- Putting back goes through exactly when all of these hold:
+  - The leave was last canceled under 7 days ago, is still canceled, and its first day hasn't passed.
+  - The caller is a manager, or is its owner and was the last to cancel it. Their screen is up to date.
+  - It fits the allowance, has cover, and overlaps none of its owner's approved leave or waiting requests.
+  - If it's the caller's own leave, they're under the daily limit on asking. Counting toward that is only tested.
 - Leave that's put back has just the dates that were approved, and lowers the balance by just what they cost by then. Its history keeps every step and note, and gains one. No other request or leave changes.
-- Each suggestion has as many working days as was wanted, begins and ends on one, and passes the check that approval makes, since each is put through it. If other such dates would pass, a suggestion on the same side is at least as near. That leaves out wanted dates that have passed, are too far off or have no working day, which get no suggestions.
-- When the inbox or a request's screen tells a manager that a waiting request passes, the reply warns of just those of its owner's teams that would be below their minimum on one of its working days without the members who haven't accepted and who work that day. Any other request has no warning. Finding out who has accepted, the names in the warning and drawing it are only tested.
+- Each suggestion has as many working days as was wanted, begins and ends on one, and passes the check, since each is put through it. If earlier dates like that would pass, an earlier suggestion is at least as near, and the same goes for later ones. Wanted dates that have passed, are too far off or have no working day get no suggestions.
+- When a waiting request is ready to approve, the inbox and its own screen warn a manager of just those of its owner's teams that would be short, on one of its working days, without the members who haven't accepted their invitations. No other request has that warning, not even one that can be put back. Finding out who has accepted, and the names in the warning, are only tested.
 
-These proofs are about calls that don't panic. It's also proved that canceling always finds the leave that it removes.
+A screen is up to date if it has the request's dates and status, and the leave hasn't been put back since it was drawn. Noticing that it has been put back is only tested.
 
 ### Proved about privacy
-- A saved allowance or request, or the whole of someone's leave or weeks, can be opened only for its owner or a manager. The compiler keeps queries from going around that, even ones that are added later. It lets only the exports that src/main.stet lists read a teammate's days off or weeks.
-- Code that's acting for an employee can't find or count a colleague's requests. Outside src/state.stet, the compiler lets it reach them only by three functions, which give the same answers whatever a colleague has asked for. That covers signing in, and exports that are added later. The exceptions are listed in src/main.stet: three exports for managers, the rules, and the test of who may get a mail. What a manager's decision mails to an employee is only tested.
-- Changing a colleague's requests, allowance, leave or weeks changes no reply or refusal that an employee gets, unless it changes a teammate's days off or weeks from this week on.
-- The call that an employee makes for a request's screen can't read the accounts, so it doesn't depend on anyone's address, or on who has accepted. That no other reply has an address is only tested.
-
-The third covers the whole of each of the thirteen exports in src/privacy.stet, which are all that give an employee anything from the tables today. It doesn't cover timing, panics, mail, a new request's id (which shows when it was made) or what a mutation saves.
+- A saved allowance or request, or the whole of someone's leave or weeks, can be opened only for its owner or a manager. The compiler keeps queries from going around that, even ones that are added later. It lets only the calls that src/main.stet lists read a teammate's days off or weeks.
+- Code that's acting for an employee can't find or count a colleague's requests. The compiler enforces that too, even for signing in and for calls that are added later. src/main.stet lists the code that may look: three calls for managers, the rules, and the test of who may get a mail.
+- No reply or refusal that an employee gets depends on a colleague's requests, allowance, leave or weeks, apart from a teammate's approved leave and weeks from this week on. Those days off can be added up, so a teammate who knows the allowance may still work out a balance. This is proved of the thirteen calls in src/privacy.stet, which are all that give an employee saved data today. It doesn't cover mail, timing, panics, a new request's id (which shows when it was made) or what a call saves.
+- An employee's screen for a request doesn't depend on anyone's email address, or on who has accepted an invitation. That no other reply to an employee has an address is only tested.
 
 ### Only tested
 The rest is only tested. That includes signing in, that managers' exports refuse everyone else, which teams an employee is shown, that good dates can be asked for, which closures and weeks are accepted, the names in a refusal about allowances, the short stretches in the inbox, the suggestion on the same weekday, the warnings about other requests, the daily limit on asking, who is offered "Put it back", the addresses that a manager is shown, the advice when a time zone is refused, the email and who gets it, and all that the page shows. The tests compare the server with a plain model, and have old screens, decisions that race, lost replies and crashes in them. test/large_workplace.py times the built server with 300 people and about 2,000 waiting requests, then with 30 closures and a third of those people part-time, and then with a team of 299 more who haven't accepted.
