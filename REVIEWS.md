@@ -29,3 +29,29 @@ Each of these was tried, and is as NOTES.md or the ticket has it, but could hurt
 - **The page:** double clicks on Approve, a request moved under an open Decline dialog, a member leaving under an open team form, and one person's week form after another's.
 - **Odd input:** dates in the years 1 and 9999, blank-looking and duplicate team names, an address in capitals, and names with emoji or markup.
 - **Size:** 200 people in 41 overlapping teams, with 60 closures, 7,000 approved requests and 700 waiting. The slowest call was the inbox, at 1.2 s. The screen of a request for nearly two years took 8 s to draw.
+
+## 2027-01-08, a second review, of 14d7d28
+This one looked where the first didn't. The code is the same, so the two bugs above are still open.
+
+### Bugs
+None found.
+
+### For the owner to decide
+Each of these was seen. SPEC.md and NOTES.md allow it or don't say, but it could hurt someone. Front desk needs 2 of Ann, Bo and Cy.
+- **The chart of past weeks changes when someone leaves.** Ann takes March 1–5, and the chart shows 2 present. On March 15 Bo is marked as having left. Those five days now show 1, in red for "Below the minimum", though the desk was never short. A leaver's own days off go from the chart too. Nothing says that past weeks are drawn with today's teams. This is the nearest thing to a bug, since rule 6 begins "The past stays as it was."
+- **Last year's unused days vanish just when they can be carried over.** Ann has 15 of 20 left on December 31. From midnight the allowance form says to add any unused days to 2028's, but no screen has her 2027 balance or allowance. Nor can it be done beforehand, since the only field for 2028 is then "each later year". The manager has to write the balances down in December.
+- **A new week can put someone at work on days that they asked to have off.** Cy works Monday to Wednesday, and asks for March 8–12, which is saved and approved as March 8–10. He's then moved to Wednesday to Friday. He's now due in on March 11–12, and isn't emailed. In a team that needs one of him and Ann, her leave for those two days was approved on his cover.
+- **A request can expire before any of its working days, and nobody is emailed.** Ann asks for March 5–19, and March 5–12 is then closed. On March 8 her request has left the inbox and can't be approved, though the days that she needs are still a week away.
+- **"Let back in" makes a former manager a manager again, with one press and no question.** Their old password works at once, and they see every balance. While they're marked as having left, their menu doesn't offer "Make an employee". Promoting anyone else asks first.
+- **A manager isn't told when an invitation can't be delivered.** The relay answers 550 for a mistyped address. People shows "Invited", and sending again says "A new link is on its way". Only the server's log has the refusal.
+- **When two managers change a team's members, the second chooses without being shown the first's change.** One swaps Cy for Ed, while the other adds Di. The second is stopped with "Keep mine" and "Use theirs", but the form doesn't name Ed or say that Cy was taken off.
+
+### What else was tried, with no bug found
+- **Answers that are only tested:** 60 random workplaces on the built server, with closures and part-time weeks, around New Year, the leap day and the end of 2028. A separately written model agreed on every verdict, suggestion (the same weekday's too), rival, chart count, short team and balance, in about 7,800 comparisons.
+- **Saved data:** folders from the releases before closures and before putting back, opened after a `kill -9`, and then given back to those releases. Each of the store's files cut short, damaged or removed, and a second server on the same folder. It either had all the leave or refused to start.
+- **Settings:** plain HTTP by a local name, DATA_THERE, seven missing or wrong mail settings, and a restart after the first manager changed their password.
+- **Mail and invitations:** one manager's full mailbox among good ones, odd addresses, control characters in names, inviting an expired invitation's address again, withdrawing one that had just been accepted, and lost, late and repeated calls.
+- **The page, in Chromium:** half-typed and impossible dates, two managers in one allowance, week or team form, a restart under a typed note, and a session that ends under a dialog. Also Back after signing out on a shared device, searching and sorting the tables, other languages and time zones, and the main screens at a phone's width. There, a single word of 60 letters in a name runs off the edge.
+- **Size:** 300 people, all in one team and ten smaller ones, with 476 requests waiting. Each screen drew in under a second. With all 300 and five inboxes asking every two seconds, no call failed, and approvals weren't held up.
+
+Backups weren't tried, since `stet deploy docker` needs a tool that this copy of Stet doesn't have.
