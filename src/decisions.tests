@@ -7,7 +7,8 @@ import ./closures { closes }
 import ./main { play }
 import ./notices { first_lines }
 import ./office {
-  Office, approval, asks, books, canceling, cancels, front_desk, office, putting_back, puts_back,
+  Office, approval, asks, books, canceling, cancels, declines, front_desk, office, putting_back,
+  puts_back,
 }
 import ./people { Colleague, invited }
 import ./review
@@ -296,6 +297,54 @@ test "only a manager puts back what a manager canceled, and a teammate puts back
     expect_not_put_back(staff, bo.client, seen, "There's no such request.")
     invited("Ed", :manager).client.send(putting_back(seen))
     expect days_left(manager, ann) == (15, 25)
+  })
+}
+
+pub const turned_down =
+  "A manager has since turned down some of those dates, so only a manager can put this back."
+
+test "only a manager puts back leave once they've declined some of its dates" {
+  play(() => {
+    staff = front_desk()
+    Office { manager, ann, .. } = staff
+    seen = cancels(ann.client, books(manager, ann, march(15, 19)))
+    declines(manager, asks(ann, march(19, 23)))
+    expect_not_put_back(staff, ann.client, seen, turned_down)
+    expect days_left(manager, ann).0 == 20
+
+    restored = puts_back(manager, seen)
+    expect days_left(manager, ann).0 == 15
+    _ = puts_back(ann.client, cancels(ann.client, restored))
+    expect days_left(manager, ann).0 == 15
+  })
+}
+
+test "an employee puts back neither request once a manager has canceled the second" {
+  play(() => {
+    staff = front_desk()
+    Office { manager, ann, .. } = staff
+    first = cancels(ann.client, books(manager, ann, march(15, 19)))
+    second = cancels(manager, books(manager, ann, march(15, 19)))
+    kill()
+    start([])
+    expect_not_put_back(staff, ann.client, first, turned_down)
+    why = "A manager canceled this leave, so only a manager can put it back."
+    expect_not_put_back(staff, ann.client, second, why)
+    expect days_left(manager, ann).0 == 20
+  })
+}
+
+test "a no that came earlier, or was for other dates or someone else, doesn't stop putting back" {
+  play(() => {
+    Office { manager, ann, bo, .. } = front_desk()
+    declines(manager, asks(ann, march(15, 19)))
+    seen = cancels(ann.client, books(manager, ann, march(15, 19)))
+    declines(manager, asks(ann, march(22, 26)))
+    declines(manager, asks(bo, march(15, 19)))
+    ann.client.send(Server.requests.withdraw(Seen.of(asks(ann, march(16, 16)))))
+    _ = cancels(ann.client, books(manager, ann, march(17, 17)))
+    _ = puts_back(ann.client, seen)
+    expect days_left(manager, ann).0 == 15
   })
 }
 

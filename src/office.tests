@@ -42,6 +42,10 @@ pub fn books(manager: TestClient, person: Colleague, dates: Period) -> Terms {
   Terms { ..seen, status: :approved }
 }
 
+pub fn declines(manager: TestClient, seen: Terms) {
+  manager.send(Server.decisions.decline(Seen.of(seen), ""))
+}
+
 // Returns the terms that the screen has afterwards.
 pub fn cancels(client: TestClient, seen: Terms) -> Terms {
   client.send(canceling(seen))

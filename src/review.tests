@@ -7,11 +7,13 @@ import ../share/periods { march, on }
 import ./account { signed_in }
 import ./chart { counts }
 import ./closures { closes, no_working_day }
-import ./decisions { days_left }
+import ./decisions { days_left, turned_down }
 import ./inbox
 import ./main { play }
 import ./notices { first_lines }
-import ./office { Office, approval, asks, books, cancels, front_desk, office, putting_back }
+import ./office {
+  Office, approval, asks, books, cancels, declines, front_desk, office, putting_back,
+}
 import ./people { invited }
 import ./requests { Terms }
 import ./schedules { works }
@@ -330,6 +332,18 @@ test "an old screen doesn't put back what a manager has canceled since" with tes
     expect is_told(anns, "A manager canceled this leave, so only a manager can put it back.")
     wait(10s)  // The page sent the press again, and the first is still on its way.
     expect days_left(manager, ann).0 == 20
+  })
+}
+
+test "the button is still offered after a manager's no, and says who can use it" with test_tabs {
+  play(() => {
+    Office { manager, ann, .. } = front_desk()
+    seen = cancels(ann.client, books(manager, ann, march(15, 19)))
+    declines(manager, asks(ann, march(15, 19)))
+    tab = ann.client.open_tab("/requests/{seen.id}")
+    tab.click("Put it back")
+    expect is_told(tab, turned_down)
+    expect tab.is_visible("Canceled") and tab.is_enabled("Put it back")
   })
 }
 
