@@ -49,7 +49,7 @@ const horizon = 200
 // `days` has all of a request's dates, whether or not they're working days.
 data Asked { who: Who, days: List<Int>, status: Status, terms: Terms, canceled: Canceled? = none }
 
-data Canceled { day: Int, is_by_owner: Bool }
+data Canceled { day: Int, is_by_owner: Bool, is_turned_down: Bool = false }
 
 data Shut { id: Text, days: List<Int> }
 
@@ -161,8 +161,16 @@ fn Model.decide(
   expect_answer(client, call, is_allowed)
   if not is_allowed { return }
   @asked[position].status = status
+  if status is not :approved and not is_by_owner { @turn_down(who, days) }
   if status is :canceled {
     @asked[position].canceled = Canceled { day: @today, is_by_owner }
+  }
+}
+
+fn Model.turn_down(edit self, who: Who, days: [Int]) {
+  for edit other in @asked {
+    if other.who != who or not other.days.any(it => days.has(it)) { continue }
+    if edit other.canceled is some(canceled) { canceled.is_turned_down = true }
   }
 }
 
@@ -187,7 +195,7 @@ fn Model.put_back(
 
   expect shown.may_put_back == is_offered
   call = putting_back(Terms { ..terms, status })
-  if is_forbidden {
+  if is_forbidden or (is_by_owner and is_offered and canceled?.is_turned_down == true) {
     expect client.send(call) fails e and e.kind is :forbidden
     return
   }
@@ -392,6 +400,20 @@ test "the server agrees with the model about what can be put back" with scenario
     :put_back(1, true),
     :decline(0),
     :wait(2),
+    :put_back(1, true),
+    :put_back(1, false),
+  ])
+}
+
+test "the server agrees with the model about a manager's no" with scenarios {
+  act_out([
+    :book_and_cancel(:ann, 7, 4),
+    :book_and_cancel(:ann, 8, 0),
+    :book(:ann, 11, 3),
+    :cancel(0),
+    :put_back(0, false),
+    :cancel(0),
+    :put_back(2, true),
     :put_back(1, true),
   ])
 }

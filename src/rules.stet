@@ -123,6 +123,26 @@ fn may_put_back(canceled: Request, is_owner: Bool, actor: Actor) -> Bool {
   (actor.is_manager or (is_owner and step.by == actor.id)) and actor.now < step.at + 168h
 }
 
+// Any change to a canceled request puts it back.
+pub fn keeps_refusals(before: State, after: State) -> Bool {
+  after.request_rows().all_changes(before.request_rows(), (id, was, _) => {
+    stored = was else return true
+    inside(stored).status is not :canceled or not is_turned_down(before, id, stored)
+  })
+}
+
+fn is_turned_down(db: State, id: Text, canceled: Private<Request>) -> Bool {
+  Request { period, steps, .. } = inside(canceled)
+  canceling = steps.last_where(it => it.status is :canceled) else return false
+  db.request_ids_of(canceled.owner).any(other_id => {
+    other = db.request_rows().get(other_id) else return false
+    other_id != id and inside(other).period.overlaps(period) and inside(other).steps.any(step => {
+      is_a_no = step.status is :declined or (step.status is :canceled and step.by != other.owner)
+      is_a_no and step.at >= canceling.at
+    })
+  })
+}
+
 // Tests each period that has been added to someone's leave.
 fn all_new_leave(before: State, after: State, rule: fn(Str, Period) -> Bool) -> Bool {
   after.all_leave_changes(before, id => {

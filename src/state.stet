@@ -245,6 +245,12 @@ pub State is saved_state.Stored {
     )
     proved require kept_steps
 
+    kept_refusals = tx.keeps_rule(
+      "an employee doesn't get back dates that a manager has since turned down",
+      is_manager or rules.keeps_refusals(before, after),
+    )
+    proved require kept_refusals
+
     kept_date = tx.keeps_rule(
       "once anyone has asked for leave, the date isn't turned back",
       after.time_zone == before.time_zone

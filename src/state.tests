@@ -35,8 +35,8 @@ fn sample() -> State {
   force(edit db, "expired", "bo", march(1, 1), :waiting)
   force(edit db, "repeats", "ann", march(9, 10), :waiting)
   add_canceled(edit db, "by di", march(2, 3), ["manager", "di"])
-  add_canceled(edit db, "by a manager", march(2, 3), ["di", "manager"])
-  add_canceled(edit db, "by ann", march(2, 3), ["ann"])
+  add_canceled(edit db, "by a manager", march(4, 5), ["di", "manager"])
+  add_canceled(edit db, "by ann", march(4, 5), ["ann"])
   add_canceled(edit db, "too late", march(2, 3), ["di"], ago: 168h)
   add_canceled(edit db, "passed", march(1, 3), ["di"])
   db
@@ -60,8 +60,11 @@ fn force(edit db: State, id: Str, owner: Str, period: Period, status: Status) {
 
 // Returns the name of the rule that this edit breaks, or "".
 fn broken_by(user_id: Str, make_edit: fn(edit State)) -> Text {
+  broken_from(sample(), user_id, make_edit)
+}
+
+fn broken_from(before: State, user_id: Str, make_edit: fn(edit State)) -> Text {
   role = if user_id == "manager" { Role.manager } else { Role.employee }
-  before = sample()
   var after = copy before, tx = saved_state.fake_tx(user_id, on(3, 2).start_of_day(), role.rank())
   make_edit(edit after)
   saved_state.run_rules(before, after, edit tx)
@@ -189,6 +192,30 @@ test "leave is put back only in time, and with the dates that it had" {
   expect broken_by(user_id, db => force(edit db, "by di", "di", march(2, 4), :approved))
     .contains(wrong_step)
   expect broken_by_step(user_id, "by di", :waiting).contains(wrong_step)
+}
+
+// Returns the rule that's broken if this user puts back Di's March 2–3, which she canceled 167
+// hours ago, when another request has taken this step.
+fn broken_after(user_id: Str, owner: Str, period: Period, step: Step) -> Text {
+  var before = sample()
+  before.requests.put("other", Private(owner, Request {
+    period,
+    status: step.status,
+    steps: [step],
+  }))
+
+  broken_from(before, user_id, db => force(edit db, "by di", "di", march(2, 3), :approved))
+}
+
+test "only a manager puts back dates that a manager has declined or canceled since" {
+  at = on(3, 2).start_of_day() - 167h + each(0s, 1h)
+  no = Step { status: each(:declined, :canceled), by: "manager", at, note: "" }
+  expect broken_after("di", "di", march(3, 4), no).contains("since turned down")
+  expect broken_after("manager", "di", march(3, 4), no) == ""
+  expect broken_after("di", "di", march(4, 4), no) == ""
+  expect broken_after("di", "bo", march(3, 4), no) == ""
+  expect broken_after("di", "di", march(3, 4), Step { ..no, at: at - 2h }) == ""
+  expect broken_after("di", "di", march(3, 4), Step { ..no, status: :canceled, by: "di" }) == ""
 }
 
 test "a team doesn't count someone who has left, was removed or never existed" {
