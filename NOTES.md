@@ -1,10 +1,7 @@
 # Notes
 
 ## Open questions
-- **Should leave be put back over dates that its owner has asked for again?** It isn't while that request waits, since a request holds its dates. Withdraw or decline that one first, or just approve it.
-- **Should leave be put back if it no longer has a working day?** It is, and costs nothing, just as if it had never been canceled. A waiting request like that still can't be approved.
-- **Should putting back count toward the 600 askings a day?** It does when it's one's own leave. Otherwise an employee could cancel and put back without end, and mail every manager each time.
-- **Should a manager be warned before putting back leave whose cover rests on an invitation?** They aren't. Rule 9 is taken to be about waiting requests, since a canceled one isn't shown as passing, and its owner could put it back unwarned.
+None.
 
 ## Rules that must always hold
 
@@ -34,6 +31,7 @@ Someone's *working days* are the weekdays that they work, apart from closed ones
 13. Only a manager approves or declines a waiting request, or changes a team, an allowance, a closure or a week.
 14. Nobody asks for leave in someone else's name, or moves someone else's request.
 15. An employee puts back only their own leave, and only if they were the last to cancel it.
+16. An employee never gets back, by themselves, dates that a manager has since declined or canceled for them.
 
 ## Other rules
 - Nobody joins by themselves. A manager invites them, at an address that nobody else has or has been invited at. To correct an invitation's name, withdraw it and send another.
@@ -56,7 +54,8 @@ Someone's *working days* are the weekdays that they work, apart from closed ones
 - Leave is in whole days, from today to the end of next year.
 - For now, leave that has begun can't be cut short. It begins on its first date, even if that's no longer a working day.
 - A canceled request's own screen offers "Put it back" until 7 days of 24 hours have gone by since it was last canceled. The same request is then approved leave again, without going through the inbox, and its history gains a step. A manager can do that for someone who has left, too.
-- Canceled leave holds no cover, allowance or dates. So putting it back is refused, with the reason, if its first day has passed, a team would be short, it's over the allowance, or it overlaps its owner's other leave or waiting requests. The button is still offered then.
+- Canceled leave holds no cover, allowance or dates. So putting it back is refused, with the reason, if its first day has passed, a team would be short, it's over the allowance, or it overlaps its owner's other leave or waiting requests. The button is still offered then. Leave with no working day left comes back at no cost, and nobody is warned if its cover rests on an invitation.
+- An employee's putting back is also refused if, since that leave was last canceled, a manager has declined or canceled another of their requests that shares a date with it, even one that has since been put back. "Since" goes by the server's clock, and includes the same millisecond. The button is still offered, and a manager can still put the leave back.
 - Canceling or putting back from an old screen is refused once if the leave has been canceled and put back since, so that a late press doesn't undo a newer one.
 - A request that waits holds no cover and costs nothing, but its owner can't ask for the same days again. It expires if its first day passes unanswered.
 - Each person can make or move requests, or put back their own leave, 600 times in 24 hours. A move shows in the request's history.

@@ -7,7 +7,7 @@ A vacation planner for one workplace. Managers set up overlapping teams, each wi
 Open http://127.0.0.1:8081, and sign in with those, as the first manager. Invite everyone else from the People screen. `stet run` prints each email, with its link, in place of sending it, and so does a built server that's given SMTP=log. Any manager can demote or remove another. `stet run --watch` and `stet test` need Node 22.15 or later, and `stet test --scripts` needs Python 3.9 too.
 
 ## What's proved, and what's only tested
-Someone's *working days* are the weekdays that they work, apart from closed ones. The proofs take three things as given, which are only tested: who is signed in, who is a manager, and today's date.
+Someone's *working days* are the weekdays that they work, apart from closed ones. The proofs take three things as given, which are only tested: who is signed in, who is a manager, and the date and time.
 
 ### Proved of every change
 These are in `State.rules`, and are checked on every change too.
@@ -19,6 +19,7 @@ These are in `State.rules`, and are checked on every change too.
 - No closure or week changes whether a day before today is someone's working day. Withdrawing an invitation does remove that person's weeks, but they have no leave.
 - Only a manager approves or declines a waiting request, or changes a team, an allowance, a closure, a week or the time zone. Only its owner makes, moves or withdraws a request, and only they or a manager cancel it.
 - Canceled leave is put back only by a manager, or by its owner if its history has them as the last to cancel it, and only within 7 days of that canceling. A request that was withdrawn or declined never changes again.
+- An employee doesn't put back leave if, by the times in their requests' histories, a manager has declined or canceled any of its dates for them since it was last canceled.
 - A request isn't approved or put back after its first day, or canceled from that day on, and its dates are fixed once it's answered. Once there's a request, a new time zone can't turn the date back.
 
 The rules on who is in a team and who is away are also proved of a new workplace. What an earlier release saved is checked against them when this one first starts.
@@ -33,6 +34,7 @@ These are about what the server works out, in calls that don't panic. Passing a 
 - Putting back goes through exactly when all of these hold:
   - The leave was last canceled under 7 days ago, is still canceled, and its first day hasn't passed.
   - The caller is a manager, or is its owner and was the last to cancel it. Their screen is up to date.
+  - The caller is a manager, or no manager has since declined or canceled another of their requests that shares a date with it.
   - It fits the allowance, has cover, and overlaps none of its owner's approved leave or waiting requests.
   - If it's the caller's own leave, they're under the daily limit on asking. Counting toward that is only tested.
 - Leave that's put back has just the dates that were approved, and lowers the balance by just what they cost by then. Its history keeps every step and note, and gains one. No other request or leave changes.

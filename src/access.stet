@@ -81,6 +81,16 @@ pub fn may_undo_canceling(user: User, opened: Opened) -> Bool {
   is_manager(user) or (owns(user, opened) and opened.request.last_canceling()?.by == user.id)
 }
 
+// Nor can they get around a manager's later no to the same dates, in another of `theirs`.
+pub fn is_overruled(user: User, opened: Opened, theirs: [Opened]) -> Bool {
+  canceling = opened.request.last_canceling() else return false
+  not is_manager(user) and theirs.any(other => {
+    other.id != opened.id
+      and other.request.period.overlaps(opened.request.period)
+      and other.request.is_turned_down_since(other.owner, canceling.at)
+  })
+}
+
 pub fn own_request(db: State, user: User, id: Str) -> Opened {
   opened = any_request(db, user, id)
   if not owns(user, opened) {

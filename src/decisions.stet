@@ -118,9 +118,15 @@ export mutation put_back(user: User, edit db: State, edit tx: Tx, seen: Seen<Ter
   opened = access.any_request(db, user, seen.value.id)
   check_may_put_back(user, opened, seen, tx.now)
   (id, period) = (opened.owner, opened.request.period)
-  if access.owns(user, opened) {
-    requests.check_daily_limit(access.requests_of(db, user, id), tx.now)
+  theirs = access.requests_of(db, user, id)
+  proof guarantees.overruling_matches(db, user, opened, theirs)
+  if access.is_overruled(user, opened, theirs) {
+    fail calls.forbidden(
+      "A manager has since turned down some of those dates, so only a manager can put this back."
+    )
   }
+
+  if access.owns(user, opened) { requests.check_daily_limit(theirs, tx.now) }
 
   // Canceled leave holds no cover, allowance or dates, so all of those are checked again.
   applicant = access.applicant(db, user, id, today, apart_from: opened.id)

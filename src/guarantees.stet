@@ -5,7 +5,7 @@ import calls { Seen }
 import time { Date }
 import server/backend { Staff, Tx, User }
 import ../share/periods { Period }
-import ./access
+import ./access { Opened }
 import ./balances
 import ./checks { Applicant }
 import ./cover
@@ -168,7 +168,55 @@ pub spec fn may_be_put_back(db: State, user: User, seen: Terms, now: Moment) -> 
     and can_pay(db, stored.owner, period)
     and can_be_spared(db, stored.owner, period)
     and not has_asked_again(db, stored.owner, seen.id, period, db.today(now))
+    and (user.role >= Role.manager.rank() or not was_told_no(db, seen.id))
     and (stored.owner != user.id or is_under_daily_limit(db, user, now))
+}
+
+// Whether a manager has declined or canceled another request for some of this one's dates, since it
+// was last canceled.
+spec fn was_told_no(db: State, canceled_id: Text) -> Bool {
+  opaque
+
+  canceled = db.request_rows().row(canceled_id) else return false
+  canceling =
+    rules.inside(canceled).steps.last_where(it => it.status is :canceled) else return false
+  any id: Text {
+    id != canceled_id
+      and db.request_rows().row(id) is some(stored)
+      and stored.owner == canceled.owner
+      and rules.inside(stored).period.overlaps(rules.inside(canceled).period)
+      and any step in rules.inside(stored).steps {
+        step.at >= canceling.at
+          and (step.status is :declined or (step.status is :canceled and step.by != stored.owner))
+      }
+  }
+}
+
+pub proof fn overruling_matches(db: State, user: User, opened: Opened, theirs: [Opened]) {
+  require opened.is_in(db.request_rows().row(opened.id))
+  require opened.owner == user.id or user.role >= Role.manager.rank()
+  require identical(theirs, access.find_all(db, user, db.request_ids_of(opened.owner))[..])
+  claim access.is_overruled(user, opened, theirs)
+    == (user.role < Role.manager.rank() and was_told_no(db, opened.id))
+
+  unfold was_told_no(db, opened.id)
+  all_requests_are_found(db, user, opened.owner)
+}
+
+proof fn all_requests_are_found(db: State, user: User, owner: Text) {
+  require owner == user.id or user.role >= Role.manager.rank()
+  claim every it in access.find_all(db, user, db.request_ids_of(owner)) {
+    it.owner == owner and it.is_in(db.request_rows().row(it.id))
+  }
+
+  claim every id: Text {
+    if db.request_rows().row(id) is some(stored) and stored.owner == owner {
+      access.find_request(db, user, id) is some(it)
+        and it.id == id
+        and it.is_in(db.request_rows().row(id))
+        and access.find_all(db, user, db.request_ids_of(owner)).has(it)
+    }
+  }
 }
 
 spec fn has_asked_again(
@@ -206,18 +254,7 @@ pub proof fn waiting_matches(
     == any other in person.waiting { other.overlaps(period) }
 
   unfold has_asked_again(db, owner, apart_from, period, person.today)
-  prove every it in access.find_all(db, user, db.request_ids_of(owner)) {
-    it.owner == owner and it.is_in(db.request_rows().row(it.id))
-  }
-
-  prove every id: Text {
-    if db.request_rows().row(id) is some(stored) and stored.owner == owner {
-      access.find_request(db, user, id) is some(it)
-        and it.id == id
-        and it.is_in(db.request_rows().row(id))
-        and access.find_all(db, user, db.request_ids_of(owner)).has(it)
-    }
-  }
+  all_requests_are_found(db, user, owner)
 }
 
 spec fn is_under_daily_limit(db: State, user: User, now: Moment) -> Bool {

@@ -38,6 +38,15 @@ pub fn Request.is_recently_canceled(self, now: Moment) -> Bool {
     and now < step.at + 24h * days_to_put_back
 }
 
+// Whether a manager has declined or canceled this. Steps can share a moment, and then their order
+// isn't known, so one that was taken just at `since` counts.
+pub fn Request.is_turned_down_since(self, owner: Str, since: Moment) -> Bool {
+  @steps.any(step => {
+    step.at >= since
+      and (step.status is :declined or (step.status is :canceled and step.by != owner))
+  })
+}
+
 // Putting back one's own leave counts as asking for it.
 pub fn Request.times_asked_since(self, owner: Str, since: Moment) -> Int {
   @steps.count(step => step.status is :waiting and step.at > since)
