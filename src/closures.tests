@@ -232,3 +232,34 @@ test "everyone sees every closure, and only a manager is offered those that can 
     expect managers_tab.is_enabled("Remove Next, Mar 10, 2027")
   })
 }
+
+// ## Ending one early
+
+const snow_year = Period.between(on(3, 1), on(3, 2, 2028))
+
+fn end_on_screen(tab: BrowserTab, last: Str) {
+  tab.type("New last day", last)
+  tab.click("Save")
+}
+
+test "a manager ends a closure whose last day was a slip, and leave costs days again"
+    with test_tabs {
+  play(() => {
+    Office { manager, ann, bo, .. } = front_desk()
+    _ = (books(manager, ann, march(15, 19)), closes(manager, "Snow", snow_year))
+    expect days_left(manager, ann).0 == 20
+    move_clock(day * 2)
+    expect ann.client.open_tab("/closures").count(css("main button")) == 0
+
+    tab = manager.open_tab("/closures")
+    tab.click(css("button", text: "End it early"))
+    end_on_screen(tab, "2027-03-01")
+    expect tab.is_visible("Days that have passed stay closed, so choose yesterday or later.")
+    end_on_screen(tab, "2027-03-02")
+    expect tab.is_visible("No closures coming up")
+    tab.click("Past (1)")
+    expect tab.texts(css(".earlier .about > *")) == ["Snow", "Mar 1–2, 2027 · Mon to Tue"]
+    expect tab.count(css("main li button")) == 0
+    expect days_left(manager, ann).0 == 15 and asks(bo, march(3, 3)).period == march(3, 3)
+  })
+}
