@@ -263,3 +263,33 @@ test "a manager ends a closure whose last day was a slip, and leave costs days a
     expect days_left(manager, ann).0 == 15 and asks(bo, march(3, 3)).period == march(3, 3)
   })
 }
+
+type DaysAhead = Int where 0 <= it <= 330
+
+test "whenever a closure is found to be wrong, a manager can reopen just the days that haven't passed" (
+  starts_in: DaysAhead,
+  more_days: DaysAhead,
+  found_in: DaysAhead,
+) with test_tabs {
+  set_time_limit(5m)
+  first = on(3, 1).plus_days(starts_in) else never
+  period = Period.between(first, first.plus_days(more_days + 2) else never)
+  days_gone = starts_in + found_in % (more_days + 3)
+  today = on(3, 1).plus_days(days_gone) else never
+  play(() => {
+    _ = closes(signed_in("manager"), "Slip", period)
+    move_clock(day * days_gone)
+    manager = signed_in("manager")
+    tab = manager.open_tab("/closures")
+    tab.click(css(".upcoming button"))
+    if tab.is_visible("Remove Slip?") {
+      tab.click("Remove")
+    } else {
+      end_on_screen(tab, "{today.plus_days(-1) else never}")
+    }
+
+    closed = manager.send(Server.closures.overview()).closures
+      .flat_map(it => it.period.first.through(it.period.last))
+    expect closed == period.first.through(period.last).filter(it => it < today)
+  })
+}
