@@ -23,7 +23,7 @@ Someone's *working days* are the weekdays that they work, apart from closed ones
 |-|-|-|
 | A visitor | The sign-in form | Signs in, or resets their password |
 | An employee | Their own balance, requests and week. Every closure. Their own teams, and who in them works or is away on each day from this week on | Asks for leave, moves or withdraws a request that's waiting, cancels their own future leave, and puts back what they canceled |
-| A manager | Everyone's balances, requests, weeks and days off, and every team and closure | The same, and approves or declines requests, cancels anyone's future leave or puts it back, sets up teams, invites people, adds and removes closures, and sets allowances, weeks and the time zone |
+| A manager | Everyone's balances, requests, weeks and days off, and every team and closure | The same, and approves or declines requests, cancels anyone's future leave or puts it back, sets up teams, invites people, adds, removes and shortens closures, and sets allowances, weeks and the time zone |
 
 10. A balance is visible only to its employee and to managers. So are a request and its notes.
 11. Nothing that an employee is told depends on a colleague's requests, apart from the approved days off that they may see. Nor does it depend on a colleague's week, apart from the days that a teammate works from this week on.
@@ -39,7 +39,8 @@ Someone's *working days* are the weekdays that they work, apart from closed ones
 - Someone who has left is taken off their teams, and their waiting requests are declined. Neither is undone if they return.
 - A team is saved only with a name of its own, and a minimum from 1 up to its size.
 - A change to a team, a closure or a week is saved even if it leaves a team short. Approved leave stands, and the inbox and the Teams screen name each team's first five short stretches, and count the rest. A stretch runs on over a weekend, but not over a closed day.
-- A closure has a name of up to 60 characters, and lies between today and the end of next year. It has a weekday, and shares no day with another, not even a weekend. It can be removed until its first day has passed. No team needs cover on a closed day.
+- A closure has a name of up to 60 characters, and lies between today and the end of next year. It's added with a weekday in it, and shares no day with another, not even a weekend. It can be removed until its first day has passed. No team needs cover on a closed day.
+- Once a closure's first day has passed, and until its last has, managers are offered "End it early". The new last day is yesterday or later, and earlier than the one that's saved by then, whatever their screen showed. The closure keeps its name and first day, even if only a weekend is left.
 - Everyone starts on Monday to Friday. A week has at least one weekday, and is set from a day between today and the end of next year. That replaces whatever was planned from that day on, so setting the week that's already in force drops those plans. If another manager has changed the person's week meanwhile, the first try is refused. Allowances don't change by themselves.
 - When a closure or a week changes, requests keep their dates, and their cost follows at once, even to nothing. A waiting request with no working day can't be approved. A change that would take anyone over their allowance is refused, naming each such person and year, even if they've left. Nobody is emailed about any of this.
 - A request holds all of its dates, even those that cost nothing, so its owner can't ask for others that overlap them.

@@ -1,6 +1,6 @@
 # Enough Cover
 
-A vacation planner for one workplace. Managers set up overlapping teams, each with a minimum present on weekdays, and say when the workplace is closed and which weekdays each person works. As an employee picks dates, the app checks them against approved leave and their allowance, names any team that would fall short, and suggests the nearest dates that work. A manager sees who would be left, is warned if that rests on someone who hasn't accepted their invitation, and approves or declines. Leave that was canceled by mistake can be put back for 7 days. NOTES.md has the rules and the open questions.
+A vacation planner for one workplace. Managers set up overlapping teams, each with a minimum present on weekdays, and say when the workplace is closed and which weekdays each person works. As an employee picks dates, the app checks them against approved leave and their allowance, names any team that would fall short, and suggests the nearest dates that work. A manager sees who would be left, is warned if that rests on someone who hasn't accepted their invitation, and approves or declines. Leave that was canceled by mistake can be put back for 7 days, and a closure that has begun can be ended early. NOTES.md has the rules and the open questions.
 
     ADMIN_EMAIL=you@example.com ADMIN_PASSWORD=a-long-password stet run --watch
 
@@ -28,6 +28,7 @@ The rules on who is in a team and who is away are also proved of a new workplace
 These are about what the server works out, in calls that don't panic. Passing a balance, a cost, a check's findings or the suggestions on to a screen is only tested.
 - A balance is the allowance less one day for each working day of approved leave in that year. It's worked out from the closures and weeks as they're saved, whatever order that was done in. An allowance gives its first number of days in the year that it was set, and its second in each later year.
 - Setting someone's week gives them that week from the chosen day on, and changes no earlier day and nobody else's. That everyone starts on Monday to Friday is only tested.
+- Ending a closure early gives it the chosen last day, which is earlier than the one it had. It keeps its name and first day, and no other closure changes.
 - For dates that can be planned, the check names each of the person's teams that would fall short. The days and numbers that it gives for a team, and its wording, are only tested.
 - A manager's approval goes through exactly when the request is waiting, has the dates that they saw, has a working day, lies between today and the end of next year, overlaps none of its owner's approved leave, fits the allowance and has cover. It lowers the balance by just what those dates cost by then. A change in the cost or the warnings since the manager looked doesn't stop it.
 - Canceling goes through exactly when the leave is approved, starts after today, and the caller is its owner or a manager, with a screen that's up to date. It always finds the leave to remove, raises the balance by just what those dates cost by then, and adds who canceled and when to the history.
@@ -50,7 +51,7 @@ A screen is up to date if it has the request's dates and status, and the leave h
 - An employee's screen for a request doesn't depend on anyone's email address, or on who has accepted an invitation. That no other reply to an employee has an address is only tested.
 
 ### Only tested
-The rest is only tested. That includes signing in, that managers' exports refuse everyone else, which teams an employee is shown, that good dates can be asked for, which closures and weeks are accepted, the names in a refusal about allowances, the short stretches in the inbox, the suggestion on the same weekday, the warnings about other requests, the daily limit on asking, who is offered "Put it back", the addresses that a manager is shown, the advice when a time zone is refused, the email and who gets it, and all that the page shows. The tests compare the server with a plain model, and have old screens, decisions that race, lost replies and crashes in them. test/large_workplace.py times the built server with 300 people and about 2,000 waiting requests, then with 30 closures and a third of those people part-time, and then with a team of 299 more who haven't accepted.
+The rest is only tested. That includes signing in, that managers' exports refuse everyone else, which teams an employee is shown, that good dates can be asked for, which closures, new last days and weeks are accepted, the names in a refusal about allowances, the short stretches in the inbox, the suggestion on the same weekday, the warnings about other requests, the daily limit on asking, who is offered "Put it back", the addresses that a manager is shown, the advice when a time zone is refused, the email and who gets it, and all that the page shows. The tests compare the server with a plain model, and have old screens, decisions that race, lost replies and crashes in them. test/large_workplace.py times the built server with 300 people and about 2,000 waiting requests, then with 30 closures and a third of those people part-time, and then with a team of 299 more who haven't accepted.
 
 ## Reading the code
 Start at src/state.stet and src/rules.stet, for the data and its rules, and src/access.stet, for who may see what. src/calendar.stet works out someone's working days, from what src/closures.stet and src/schedules.stet save. src/checks.stet decides whether dates pass, and src/decisions.stet approves them, cancels them and puts them back. src/directory.stet has what managers are shown from the accounts. src/valid.stet, src/guarantees.stet, src/working_days.stet, src/warnings.stet and src/privacy.stet hold only proofs. The page is in site/, and share/ has the dates and weeks that both sides use.

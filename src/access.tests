@@ -182,6 +182,7 @@ fn pry(outsider: TestClient, person_id: Str, terms: Terms) {
       full_week,
     ),
     Server.closures.remove(terms.id),
+    Server.closures.end_early(terms.id, on(3, 29)),
     Server.people.invite_again(person_id),
     Server.people.withdraw(person_id),
   ] {
@@ -268,7 +269,7 @@ fn set_up_users(name: Str) -> Customer {
     people: [user.client],
     staff: [copy manager],  // They may see every user's data.
     staff_only: [
-      "/_calls/balances/*", "/_calls/closures/add", "/_calls/closures/remove",
+      "/_calls/balances/*", "/_calls/closures/add", "/_calls/closures/end_early", "/_calls/closures/remove",
       "/_calls/decisions/approve", "/_calls/decisions/decline", "/_calls/inbox/*",
       "/_calls/people/*", "/_calls/review/show_to_manager", "/_calls/schedules/*",
       "/_calls/teams/*", "/_calls/workplace/*",

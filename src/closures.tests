@@ -1,7 +1,7 @@
-import calls { Edit }
+import calls { Edit, ExportCall }
 import tasks
 import test_tabs { BrowserTab, css }
-import server/scenarios { TestClient, day, kill, move_clock, start }
+import server/scenarios { TestClient, checkpoint, day, kill, move_clock, start, wait }
 import ../share/periods { march, new_year, on }
 import ./account { signed_in }
 import ./balances { Grant, allow }
@@ -12,6 +12,7 @@ import ./office { Office, approval, asks, books, canceling, front_desk }
 import ./people { invited }
 import ./planner
 import ./summaries
+import ./teams { add_team }
 
 with scenarios
 
@@ -212,7 +213,7 @@ test "a manager adds and removes a closure, and is told why when they can't" wit
   })
 }
 
-test "everyone sees every closure, and only a manager is offered those that can be removed"
+test "everyone sees every closure, and only a manager is offered those that can be changed"
     with test_tabs {
   play(() => {
     (manager, ann) = (signed_in("manager"), invited("Ann").client)
@@ -228,7 +229,8 @@ test "everyone sees every closure, and only a manager is offered those that can 
     expect tab.texts(css(".earlier strong")) == ["Over"] and tab.count(css("main button")) == 0
 
     managers_tab = manager.open_tab("/closures")
-    expect managers_tab.count(css("main li button")) == 1
+    expect managers_tab.count(css("main li button")) == 2
+    expect managers_tab.texts(css(".upcoming li:first-child button")) == ["End it early"]
     expect managers_tab.is_enabled("Remove Next, Mar 10, 2027")
   })
 }
@@ -236,6 +238,89 @@ test "everyone sees every closure, and only a manager is offered those that can 
 // ## Ending one early
 
 const snow_year = Period.between(on(3, 1), on(3, 2, 2028))
+
+fn ending(id: Str, last: Date) -> ExportCall<()> { Server.closures.end_early(id, last) }
+
+fn dates(client: TestClient) -> List<Period> {
+  client.send(Server.closures.overview()).closures.map(it => it.period)
+}
+
+test "only a manager ends a closure, once it has begun, from yesterday to before its last day" {
+  play(() => {
+    (manager, ann) = (signed_in("manager"), invited("Ann").client)
+    id = closes(manager, "Snow", march(2, 12))
+    for _ in 0..2 {
+      expect manager.send(ending(id, on(3, 5))) fails e
+        and e.message == "This closure's first day hasn't passed, so remove it instead."
+      move_clock(day)
+    }
+
+    expect ann.send(ending(id, on(3, 5))) fails e and e.kind is :forbidden
+    expect manager.send(ending("gone", on(3, 5))) fails e and e.kind is :not_found
+    for last in [on(3, 1), on(1, 1, 1)] {
+      expect manager.send(ending(id, last)) fails e and e.message.contains("yesterday or later")
+    }
+
+    manager.send(ending(id, on(3, 5)))
+    for last in [on(3, 5), on(3, 8), on(12, 31, 9999)] {
+      expect manager.send(ending(id, last)) fails e
+        and e.message == "Its last day is Mar 5, 2027, so choose an earlier one."
+    }
+
+    expect dates(ann) == [march(2, 5)]
+    move_clock(day * 2)
+    manager.send(ending(id, on(3, 4)))
+    kill()
+    start([])
+    expect dates(ann) == [march(2, 4)] and names(ann) == ["Snow"]
+  })
+}
+
+test "a closure isn't ended if the days that reopen would take someone over their allowance" {
+  play(() => {
+    Office { manager, ann, .. } = front_desk()
+    _ = books(manager, ann, march(8, 12))
+    id = closes(manager, "Works", march(1, 12))
+    _ = books(manager, ann, Period.between(on(4, 5), on(4, 30)))
+    move_clock(day)
+    expect manager.send(ending(id, on(3, 9))) fails e
+      and e.message
+        == "That would go over an allowance. Ann's leave in 2027 would cost 23 days, with 20 allowed."
+    expect dates(manager) == [march(1, 12)] and days_left(manager, ann).0 == 0
+    _ = manager.send(allow(ann.id, 23))
+    manager.send(ending(id, on(3, 9)))
+    expect dates(manager) == [march(1, 9)] and days_left(manager, ann).0 == 0
+  })
+}
+
+test "a closure is ended even if only a weekend is left and a team is short, and nobody is mailed" {
+  play(() => {
+    Office { manager, ann, .. } = front_desk()
+    id = closes(manager, "Works", march(6, 8))
+    _ = books(manager, ann, march(5, 9))
+    _ = add_team(manager, "Keys", 1, [ann.id])
+    move_clock(day * 7)
+    wait(20s)
+    since = checkpoint()
+    manager.send(ending(id, on(3, 7)))
+    expect dates(manager) == [march(6, 7)] and days_left(manager, ann).0 == 17
+    expect manager.send(Server.inbox.gaps()) == ["Keys is short on Mar 8–9, 2027."]
+    wait(20s)
+    expect since.outgoing_calls("MAIL").is_empty()
+  })
+}
+
+test "of two managers who end a closure at once, the earlier day stands" {
+  play(() => {
+    managers = [signed_in("manager"), invited("Ed", :manager).client]
+    id = closes(managers[0], "Snow", snow_year)
+    move_clock(day * 2)
+    simulate(only: [], () => {
+      replies = tasks.map_index(2, i => managers[i].post_call(ending(id, on(3, 4 + i))))
+      expect replies[0].status() == 200 and dates(managers[0]) == [march(1, 4)]
+    })
+  })
+}
 
 fn end_on_screen(tab: BrowserTab, last: Str) {
   tab.type("New last day", last)
@@ -251,8 +336,9 @@ test "a manager ends a closure whose last day was a slip, and leave costs days a
     move_clock(day * 2)
     expect ann.client.open_tab("/closures").count(css("main button")) == 0
 
-    tab = manager.open_tab("/closures")
-    tab.click(css("button", text: "End it early"))
+    (tab, late) =
+      (manager.open_tab("/closures"), invited("Ed", :manager).client.open_tab("/closures"))
+    for each_tab in [tab, late] { each_tab.click("End it early") }
     end_on_screen(tab, "2027-03-01")
     expect tab.is_visible("Days that have passed stay closed, so choose yesterday or later.")
     end_on_screen(tab, "2027-03-02")
@@ -261,6 +347,11 @@ test "a manager ends a closure whose last day was a slip, and leave costs days a
     expect tab.texts(css(".earlier .about > *")) == ["Snow", "Mar 1–2, 2027 · Mon to Tue"]
     expect tab.count(css("main li button")) == 0
     expect days_left(manager, ann).0 == 15 and asks(bo, march(3, 3)).period == march(3, 3)
+
+    wait(each(0s, 10s))  // The second screen catches up under its open dialog.
+    end_on_screen(late, "2027-03-05")
+    expect late.has_text(css("dialog"), "This closure has already ended, on Mar 2, 2027.")
+    expect dates(manager) == [march(1, 2)]
   })
 }
 

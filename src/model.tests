@@ -38,6 +38,7 @@ type Action =
   | allow(who: Who, days: Few, later_days: Few)
   | close(start: Start, more_days: Few)
   | reopen(Few)
+  | end_early(back: Few, days_kept: Few)
   | work(who: Who, start: Start, week: Week)
   | wait(Few)
 
@@ -240,6 +241,22 @@ fn Model.reopen(edit self, manager: TestClient, back: Int) {
   if is_allowed { @closures = changed.closures }
 }
 
+// The new last day is `days_kept` after the day before yesterday.
+fn Model.end_early(edit self, manager: TestClient, back: Int, days_kept: Few) {
+  if @closures.is_empty() { return }
+  (position, last) = (@closures.size - 1 - back % @closures.size, @today - 2 + days_kept)
+  Shut { id, days } = copy @closures[position]
+  is_offered = days[0] < @today and days.has(@today)
+  listed = manager.send(Server.closures.overview()).closures.first_where(it => it.id == id)
+  expect listed?.may_end_early == is_offered
+
+  var changed = copy self
+  changed.closures[position].days.retain(it => it <= last)
+  is_allowed = is_offered and last >= @today - 1 and days.has(last + 1) and changed.is_paid_for()
+  expect_answer(manager, Server.closures.end_early(id, date_of(last)), is_allowed)
+  if is_allowed { @closures = changed.closures }
+}
+
 fn Model.work(edit self, manager: TestClient, who: Who, id: Str, start: Int, week: Week) {
   ticks = [week.monday, week.tuesday, week.wednesday, week.thursday, week.friday, false, false]
   var changed = copy self
@@ -314,6 +331,7 @@ fn act_out(actions: [Action]) {
         :allow(who, days, later) => model.allow(manager, who, staff[Int(who)].id, days, later)
         :close(start, more) => model.close(manager, start, more)
         :reopen(back) => model.reopen(manager, back)
+        :end_early(back, days_kept) => model.end_early(manager, back, days_kept)
         :work(who, start, week) => model.work(manager, who, staff[Int(who)].id, start, week)
         :wait(days) => {
           move_clock(day * days)
@@ -415,5 +433,24 @@ test "the server agrees with the model about a manager's no" with scenarios {
     :cancel(0),
     :put_back(2, true),
     :put_back(1, true),
+  ])
+}
+
+test "the server agrees with the model about ending a closure early" with scenarios {
+  act_out([
+    :book(:ann, 8, 7),
+    :close(7, 7),
+    :allow(:ann, 1, 2),
+    :end_early(0, 7),
+    :wait(7),
+    :end_early(0, 3),
+    :wait(2),
+    :end_early(0, 7),
+    :end_early(0, 2),
+    :end_early(0, 3),
+    :allow(:ann, 3, 2),
+    :end_early(0, 0),
+    :end_early(0, 1),
+    :end_early(0, 1),
   ])
 }

@@ -37,7 +37,7 @@ fn has_same_closures(before: State, after: State) -> Bool {
 
 pub fn keeps_past_days(before: State, after: State, today: Date) -> Bool {
   only_later_closures = after.closures.all_changes(before.closures, (_, was, now) => {
-    not has_begun(was, today) and not has_begun(now, today)
+    (not has_begun(was, today) and not has_begun(now, today)) or ends_early(was, now, today)
   })
 
   only_later_closures and after.all_schedule_changes(before, id => {
@@ -48,6 +48,14 @@ pub fn keeps_past_days(before: State, after: State, today: Date) -> Bool {
 }
 
 fn has_begun(row: Closure?, today: Date) -> Bool { row is some(it) and it.period.first < today }
+
+fn ends_early(old_row: Closure?, new_row: Closure?, today: Date) -> Bool {
+  (some(was), some(now)) = (old_row, new_row) else return false
+  now.name == was.name
+    and now.period.first == was.period.first
+    and now.period.last < was.period.last
+    and time.days_between(today, now.period.last) >= -1
+}
 
 fn have_same_past(a: Schedule, b: Schedule, today: Date) -> Bool {
   claim every day: Date {

@@ -111,6 +111,21 @@ test "no closure is added, moved or removed once its first day has passed" {
   expect broken_by("manager", db => db.closures.put("new", shut(march(2, 3)))) == ""
 }
 
+test "a closure that has begun only ends sooner, and keeps its name and the days that have passed" {
+  var before = sample()
+  before.closures.put("past", shut(Period.between(on(2, 25), on(3, 5))))
+  (name, first, last, is_allowed) = each(
+    ("Shut", on(2, 25), on(3, 1), true),
+    ("Shut", on(2, 25), on(2, 28), false),
+    ("Shut", on(2, 25), on(3, 8), false),
+    ("Shut", on(2, 26), on(3, 1), false),
+    ("Snow", on(2, 25), on(3, 1), false),
+  )
+  changed = Closure { name, period: Period { first, last } }
+  broken = broken_from(before, "manager", db => db.closures.put("past", changed))
+  expect if is_allowed { broken == "" } else { broken.contains("has passed") }
+}
+
 test "no closure is removed or moved if that takes someone over their allowance" {
   expect broken_by("manager", db => db.closures.remove("april")).contains("over their allowance")
   expect broken_by("manager", db => db.closures.put("april", shut(march(4, 4))))

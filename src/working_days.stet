@@ -7,6 +7,7 @@ import ../share/periods { Period }
 import ../share/weeks { Week }
 import ./balances
 import ./calendar { Closure }
+import ./closures
 import ./leave { Leave }
 import ./rules
 import ./schedules { Outlook }
@@ -126,12 +127,13 @@ pub proof fn paid_for_by_other_changes(before: State, after: State) {
 // Whether each day before today is closed just as it was, and is in the same people's weeks. That
 // leaves out anyone whose invitation has been withdrawn.
 pub spec fn have_same_past(before: State, after: State, today: Date) -> Bool {
-  only_later_closures = every id: Text {
-    identical(after.closures.row(id), before.closures.row(id))
-      or not (has_begun(before.closures.row(id), today) or has_begun(after.closures.row(id), today))
+  same_closed_days = every id: Text {
+    every day: Date {
+      if day < today { closed_for(after.closures.row(id), day) == closed_for(before.closures.row(id), day) }
+    }
   }
 
-  only_later_closures and every id: Text {
+  same_closed_days and every id: Text {
     every day: Date {
       if day < today and after.people.row(id) is not none {
         after.schedule_of(id).week_on(day) == before.schedule_of(id).week_on(day)
@@ -140,14 +142,31 @@ pub spec fn have_same_past(before: State, after: State, today: Date) -> Bool {
   }
 }
 
-spec fn has_begun(row: Closure?, today: Date) -> Bool {
-  row is some(it) and it.period.first < today
+// The closure's name, if it has this day.
+spec fn closed_for(row: Closure?, day: Date) -> Text? {
+  if row is some(it) and it.period.first <= day <= it.period.last { it.name } else { none }
 }
 
 pub proof fn past_days_stay(before: State, after: State, today: Date, person_id: Text, day: Date) {
   require have_same_past(before, after, today)
   require day < today and after.people.row(person_id) is not none
   claim is_working_day(after, person_id, day) == is_working_day(before, person_id, day)
+}
+
+// ## Ending a closure early
+
+pub fn ending_a_closure(staff: Staff, edit db: State, edit tx: Tx, id: Text, last: Date) {
+  claim if succeeds {
+    db.closures.differs_only_at((old db).closures, id)
+      and (old db).closures.row(id) is some(was)
+      and db.closures.row(id) is some(now)
+      and now.name == was.name
+      and now.period.first == was.period.first
+      and now.period.last == last
+      and last < was.period.last
+  }
+
+  closures.end_early(staff, edit db, edit tx, id, last)
 }
 
 // ## Setting a week

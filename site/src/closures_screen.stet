@@ -12,6 +12,9 @@ view ClosuresScreen() at "/closures" in Shell {
   live earlier = @overview.closures.filter(it => it.period.last < @overview.today).reversed()
   var is_adding = false
 
+  // The dialog is drawn here, so that it stays if another manager's change moves its row to "Past".
+  var ending_id: Text? = none
+
   <title>"Closures"</title>
   <header>
     <hgroup>
@@ -32,7 +35,7 @@ view ClosuresScreen() at "/closures" in Shell {
     </div>
   }
   <ul class="list upcoming">
-    for closure in @upcoming { <ClosureRow closure={closure}/> }
+    for closure in @upcoming { <ClosureRow closure={closure} on.end_early={@ending_id = closure.id}/> }
   </ul>
   if not @earlier.is_empty() {
     <details>
@@ -43,9 +46,12 @@ view ClosuresScreen() at "/closures" in Shell {
     </details>
   }
   if @is_adding { <NewClosureDialog on.close={@is_adding = false}/> }
+  if @overview.closures.first_where(it => it.id == @ending_id) is some(closure) {
+    <EndEarlyDialog closure={closure} on.close={@ending_id = none}/>
+  }
 }
 
-view ClosureRow(closure: ListedClosure) {
+view ClosureRow(closure: ListedClosure, on.end_early) {
   live dates = wording.period(closure.period)
 
   fn remove() {
@@ -63,6 +69,7 @@ view ClosureRow(closure: ListedClosure) {
       <strong>{closure.name}</strong>
       <small>"{@dates} · {wording.weekdays(closure.period)}"</small>
     </div>
+    if closure.may_end_early { <button on.click={on.end_early()}>"End it early"</button> }
     if closure.may_remove {
       <button
         class="ghost icon"
@@ -92,6 +99,25 @@ view NewClosureDialog(on.close) {
         <Field label="Last day" name="last" type="date" required/>
       </div>
       <DialogButtons accept="Add closure" on.close={on.close()}/>
+    </form>
+  </dialog.Dialog>
+}
+
+view EndEarlyDialog(closure: ListedClosure, on.close) {
+  <dialog.Dialog aria-label="End a closure early" on.close={on.close()}>
+    <h2>"End {closure.name} early"</h2>
+    <p>"Closed {wording.period(closure.period)}."</p>
+    <p class="muted">
+      "The days that reopen will cost leave again, even in leave that's approved, and teams will need cover."
+    </p>
+    <form
+      on.submit={
+        await Server.closures.end_early(closure.id, form)
+        on.close()
+      }
+    >
+      <Field label="New last day" name="last" type="date" required autofocus/>
+      <DialogButtons accept="Save" on.close={on.close()}/>
     </form>
   </dialog.Dialog>
 }
