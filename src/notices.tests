@@ -1,13 +1,15 @@
 import calls { Edit, Seen }
-import server/scenarios { Checkpoint, checkpoint, day, move_clock, set_peer, wait }
+import server/scenarios { Checkpoint, checkpoint, day, kill, move_clock, set_peer, start, wait }
 import ../share/periods { march }
 import ./account { signed_in }
 import ./closures { closes_easter }
 import ./decisions
 import ./main { play }
-import ./office { Office, asks, books, canceling, cancels, office, puts_back, putting_back }
+import ./office {
+  Office, approval, asks, books, canceling, cancels, office, puts_back, putting_back,
+}
 import ./people { invited }
-import ./requests
+import ./requests { Terms }
 import ./roles { Role }
 import ./schedules { works }
 
@@ -133,5 +135,37 @@ test "an employee can't cancel leave and put it back without end" {
     seen = cancels(ann.client, puts_back(manager, seen))
     move_clock(day)
     ann.client.send(putting_back(seen))
+  })
+}
+
+// ## The order of someone's mail
+
+// The subjects of the mail that has gone to the relay, in order.
+fn subjects(since: Checkpoint, name: Str) -> List<Text> {
+  since.outgoing_calls("MAIL {name}@example.com").map(sent => sent.header("subject"))
+}
+
+const approved = "Manager approved the request for Mar 15–19, 2027"
+const canceled = "Manager canceled the leave for Mar 15–19, 2027"
+
+test "an approval that the relay put off still goes before the canceling" {
+  play(() => {
+    (manager, ann) = (signed_in("manager"), invited("Ann"))
+    asked = asks(ann, march(15, 19))
+    wait(20s)
+    since = checkpoint()
+    set_peer("smtp", :status(421))
+    manager.send(approval(asked))
+    wait(20s)
+    set_peer("smtp", :ok)
+    wait(1s)
+    manager.send(canceling(Terms { ..asked, status: :approved }))
+    if each(false, true) {
+      kill()
+      start([])
+    }
+
+    wait(10m)
+    expect subjects(since, "ann") == [approved, canceled]
   })
 }
