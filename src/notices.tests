@@ -1,12 +1,14 @@
 import calls { Edit, Seen }
-import server/scenarios { Checkpoint, checkpoint, day, kill, move_clock, set_peer, start, wait }
-import ../share/periods { march }
+import server/scenarios {
+  Checkpoint, PeerResponse, checkpoint, day, kill, move_clock, set_peer, start, wait,
+}
+import ../share/periods { Period, march, on }
 import ./account { signed_in }
 import ./closures { closes_easter }
 import ./decisions
 import ./main { play }
 import ./office {
-  Office, approval, asks, books, canceling, cancels, office, puts_back, putting_back,
+  Office, approval, asks, books, canceling, cancels, declines, office, puts_back, putting_back,
 }
 import ./people { invited }
 import ./requests { Terms }
@@ -167,5 +169,54 @@ test "an approval that the relay put off still goes before the canceling" {
 
     wait(10m)
     expect subjects(since, "ann") == [approved, canceled]
+  })
+}
+
+type Trouble = over | busy | refusing | down | stalling | dropping | slow
+type Seconds = Int where 0 <= it <= 400
+
+// Ann asks and is answered while the relay has this trouble, which then lasts for `seconds`.
+data Round { trouble: Trouble, seconds: Seconds = 0, ends_in_restart: Bool = false }
+
+type Rounds = List<Round> where 1 <= it.size <= 6
+
+table Trouble.response(self) -> PeerResponse {
+  :over     => :ok
+  :busy     => :status(421)
+  :refusing => :status(550)
+  :down     => :down
+  :stalling => :stall
+  :dropping => :drop
+  :slow     => :slow(3s)
+}
+
+test "whatever the relay and the server do, nobody is sent an older notice after a newer one" (
+  rounds: Rounds,
+) {
+  set_time_limit(5m)
+  play(() => {
+    (manager, ann, since) = (signed_in("manager"), invited("Ann"), checkpoint())
+    var done = List<Text>()  // Each request has its own date, which its mail ends with.
+    for i, round in rounds + [Round { trouble: :over }] {
+      set_peer("smtp", round.trouble.response(), optional: true)
+      monday = on(3, 8).plus_days(i * 7) else never
+      asked = asks(ann, Period.between(monday, monday))
+      declines(manager, asked)
+      done.push(wording.period(asked.period))
+      wait(1s * round.seconds)
+      if round.ends_in_restart {
+        kill()
+        start([])
+      }
+    }
+
+    wait(30m)
+    for name in ["ann", "manager"] {
+      var sent = subjects(since, name)
+        .map(subject => done.find_where(it => subject.ends_with(it)) else never)
+      sent.dedup()  // A mail is sent again if the relay's answer is lost.
+      expect sent == sent.sorted()
+      expect sent.size == done.size or rounds.any(it => it.trouble is :refusing)
+    }
   })
 }
