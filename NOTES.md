@@ -33,6 +33,9 @@ Someone's *working days* are the weekdays that they work, apart from closed ones
 15. An employee puts back only their own leave, and only if they were the last to cancel it.
 16. An employee never gets back, by themselves, dates that a manager has since declined or canceled for them.
 
+### Mail
+17. Nobody is sent an older email about leave after a newer one, even across outages and restarts.
+
 ## Other rules
 - Nobody joins by themselves. A manager invites them, at an address that nobody else has or has been invited at. To correct an invitation's name, withdraw it and send another.
 - Two people may share a name. So a manager is shown a person's email address, apart from their name, on each row of the inbox (on both of its tabs), on a request's own screen, and beside each person offered or chosen in the team picker.
@@ -65,3 +68,4 @@ Someone's *working days* are the weekdays that they work, apart from closed ones
 - Up to three other dates are suggested, each with as many working days, and beginning and ending on one: the nearest earlier, the nearest later, and the nearest that start on the same day of the week. Dates that have passed, are too far off or have no working day get the reason and no suggestions, and an expired request gets none either.
 - A manager is warned of the other requests that an approval would take the cover from. The inbox names the first three, and the request's own screen names them all.
 - Managers are emailed when someone asks for, moves, cancels or puts back leave, and that person is emailed when a manager approves, declines, cancels or puts it back. The mail has no notes or balances, and is dropped if its reader may no longer see the request when it can be sent.
+- Each person's emails about leave go to the relay one at a time, in the order that things were done. One is given up on, and logged, if the relay refuses it for good, or once it has been failing for three days. The next is then tried, as it is after one that's dropped. Nobody's mail waits for anyone else's.

@@ -37,7 +37,7 @@ export mutation approve(staff: Staff, edit db: State, edit tx: Tx, seen: Seen<Te
     rules.Actor { id: tx.user_id, is_manager: true, now: tx.now, today },
   )
 
-  notices.announce(db, edit tx, opened, "approved the request")
+  notices.announce(edit db, edit tx, opened, "approved the request")
 
   // The check was of the days before this change, and the rule is about them after it.
   proof stays_covered(old db, db, user, today, id, period)
@@ -89,7 +89,7 @@ export mutation decline(staff: Staff, edit db: State, edit tx: Tx, seen: Seen<Te
   opened = access.any_request(db, User.of_staff(staff), seen.value.id)
   requests.check_open(opened, seen, db.today(tx.now))
   requests.save_step(edit db, tx, opened, :declined, note)
-  notices.announce(db, edit tx, opened, "declined the request")
+  notices.announce(edit db, edit tx, opened, "declined the request")
 }
 
 export mutation cancel(user: User, edit db: State, edit tx: Tx, seen: Seen<Terms>) {
@@ -107,7 +107,7 @@ export mutation cancel(user: User, edit db: State, edit tx: Tx, seen: Seen<Terms
   approved.remove(opened.request.period)
   db.set_leave(opened.owner, approved)
   requests.save_step(edit db, tx, opened, :canceled, "")
-  notices.announce(db, edit tx, opened, "canceled the leave")
+  notices.announce(edit db, edit tx, opened, "canceled the leave")
   proof valid.kept_by_canceling(old db, db, opened.id, opened.owner, opened.request.period)
 }
 
@@ -138,7 +138,7 @@ export mutation put_back(user: User, edit db: State, edit tx: Tx, seen: Seen<Ter
   approved.add(period)
   db.set_leave(id, approved)
   requests.save_step(edit db, tx, opened, :approved, "")
-  notices.announce(db, edit tx, opened, "put back the leave")
+  notices.announce(edit db, edit tx, opened, "put back the leave")
   proof stays_covered(old db, db, user, today, id, period)
   proof valid.kept_by_approving(old db, db, opened.id, id, period)
 }

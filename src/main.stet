@@ -52,6 +52,7 @@ claim never uses state.State.request_rows except [
 ]
 
 claim never uses access.may_hear_of except [notices.send_all]
+claim never uses state.State.take_oldest_notice except [notices.queue_next]
 
 // Someone's leave tells what they've used, so the same goes for that.
 claim never uses state.State.leave_of except [

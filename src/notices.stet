@@ -1,7 +1,11 @@
 // Emails that tell managers about a request, and its owner about the answer. They have no notes or
 // balances in them, since mail is often forwarded.
+//
+// A queue tries its jobs in any order. So each person has one notice in the Outbox at a time, and
+// the State holds the rest until that one has been sent, dropped or given up on.
 import error
 import json { Json }
+import logging
 import smtp
 import server/backend { Tx }
 import server/jobs
@@ -10,7 +14,7 @@ import ../share/wording
 import ./access { Opened }
 import ./mail_settings { Mailer }
 import ./roles
-import ./state { database, State }
+import ./state { database, HeldNotice, State }
 
 data Notice { to_id: Text, request_id: Text, sentence: Text }
 
@@ -25,11 +29,18 @@ Outbox is jobs.Queue {
 
 // Tells the other side what the user has just done, as in "Ann asked for leave for Mar 8, 2027".
 // The mail is queued in the same change, so it goes only if that's saved.
-pub fn announce(db: State, edit tx: Tx, opened: Opened, deed: Str) {
+pub fn announce(edit db: State, edit tx: Tx, opened: Opened, deed: Str) {
   sentence: Text = "{db.name_of(tx.user_id)} {deed} for {wording.period(opened.request.period)}"
   for to_id in other_side(tx, opened.owner) {
-    Outbox {}.add(edit tx, to_id, Notice { to_id, request_id: opened.id, sentence })
+    db.hold_notice(to_id, HeldNotice { request_id: opened.id, sentence })
+    queue_next(edit db, edit tx, to_id)
   }
+}
+
+fn queue_next(edit db: State, edit tx: Tx, to_id: Str) {
+  if Outbox {}.count_for(tx, to_id) > 0 { return }
+  HeldNotice { request_id, sentence } = db.take_oldest_notice(to_id) else return
+  Outbox {}.add(edit tx, to_id, Notice { to_id, request_id, sentence })
 }
 
 fn other_side(tx: Tx, owner: Str) -> List<Text> {
@@ -42,17 +53,32 @@ fn other_side(tx: Tx, owner: Str) -> List<Text> {
 // Sends notices until the server stops. account_mail.stet logs what's wrong with the settings.
 pub fn send_all() {
   (mailer, site_url) = (mail_settings.mailer(), mail_settings.site_url()) catch _ { return }
-  Outbox {}.run_calls(database, :one_peer, job => send(mailer, site_url, job))
+  Outbox {}.run(
+    database,
+    :one_peer,
+    job => send_or_give_up(mailer, site_url, job),
+    (db, tx, notice, _) => queue_next(edit db, edit tx, notice.to_id),
+  )
 }
 
-// If this fails, it's called again for days, by when its reader may have been demoted or have left.
-fn send(mailer: Mailer, site_url: Href, job: jobs.Job<Notice>) {
-  Notice { to_id, request_id, sentence } = job.value
-  member = database.members().get(to_id) else return
-  if not access.may_hear_of(database.state(), member, request_id) { return }
+// If the queue gave up on a notice itself, nothing would queue the next.
+fn send_or_give_up(mailer: Mailer, site_url: Href, job: jobs.Job<Notice>) {
+  verdict = send(mailer, site_url, job) else return
+  jobs.require_sent(verdict) catch e {
+    if verdict is not :give_up(_, _) and not job.is_last_try { fail e }
+    logging.error("gave up on a mail about request {job.value.request_id}: {e}")
+  }
+}
 
-  address =
-    smtp.Address.parse_international(member.name) else fail jobs.give_up(error.other("bad address"))
+// A notice is tried for days, by when its reader may have been demoted or have left. This then
+// drops it, and returns none.
+fn send(mailer: Mailer, site_url: Href, job: jobs.Job<Notice>) -> error.Verdict<Text>? {
+  Notice { to_id, request_id, sentence } = job.value
+  member = database.members().get(to_id) else return none
+  if not access.may_hear_of(database.state(), member, request_id) { return none }
+
+  address = smtp.Address.parse_international(member.name)
+    else return :give_up(error.other("bad address"), none)
   link: Href = "{site_url}/requests/{request_id}"
   message = smtp.Mail {
     sender: smtp.Mailbox { name: "Enough Cover", address: mailer.sender },
@@ -61,5 +87,5 @@ fn send(mailer: Mailer, site_url: Href, job: jobs.Job<Notice>) {
     text: "{sentence}.\n\n{link}\n",
   }
 
-  jobs.require_sent(mail.try_send_smtp(mailer.relay, job.idempotency_key, message))
+  mail.try_send_smtp(mailer.relay, job.idempotency_key, message)
 }

@@ -1,6 +1,7 @@
 import calls { Edit, Seen }
 import server/scenarios {
-  Checkpoint, PeerResponse, checkpoint, day, kill, move_clock, set_peer, start, wait,
+  Behavior, Checkpoint, PeerResponse, checkpoint, day, kill, move_clock, set_peer,
+  set_peer_behavior, start, wait,
 }
 import ../share/periods { Period, march, on }
 import ./account { signed_in }
@@ -172,6 +173,56 @@ test "an approval that the relay put off still goes before the canceling" {
   })
 }
 
+test "mail that the relay keeps putting off holds up nobody else's" {
+  play(() => {
+    (manager, ann, bo) = (signed_in("manager"), invited("Ann"), invited("Bo"))
+    (since, response) = (checkpoint(), PeerResponse.status(each(450, 421)))
+    set_peer_behavior("smtp", Behavior { response, path: "ann@example.com" })
+    _ = cancels(manager, books(manager, ann, march(15, 19)))
+    wait(each(1s, 1h))
+    _ = books(manager, bo, march(15, 19))
+    wait(20s)
+    expect subjects(since, "bo") == [approved] and not subjects(since, "ann").has(canceled)
+  })
+}
+
+test "mail that's refused for good, or dropped, doesn't hold up the rest" {
+  play(() => {
+    (manager, ann, bo) = (signed_in("manager"), invited("Ann"), invited("Bo", :manager))
+    since = checkpoint()
+    set_peer("smtp", :status(450))
+    anns = books(manager, ann, march(15, 19))
+    _ = books(manager, bo, march(15, 19))
+    manager.send(Server.people.set_role(bo.id, :employee))
+    set_peer("smtp", :ok)
+    set_peer_behavior("smtp", Behavior { response: :status(550), path: "ann@example.com" })
+    wait(10m)
+    expect since.was_logged("gave up on a mail") and subjects(since, "bo") == [approved]
+
+    set_peer_behavior("smtp", Behavior { response: :ok, path: "ann@example.com" })
+    manager.send(canceling(anns))
+    wait(1s)
+    expect subjects(since, "ann") == [canceled]
+  })
+}
+
+test "mail that has failed for three days is given up on, and the next is sent" {
+  set_time_limit(5m)
+  play(() => {
+    (manager, ann, start) = (signed_in("manager"), invited("Ann"), checkpoint())
+    set_peer("smtp", each<PeerResponse>(:status(450), :down, :stall))
+    _ = cancels(manager, books(manager, ann, march(15, 19)))
+    wait(10m)
+    move_clock(day * 3)
+    wait(20m)
+    expect start.was_logged("gave up on a mail")
+    since = checkpoint()
+    set_peer("smtp", :ok)
+    wait(20m)
+    expect subjects(since, "ann") == [canceled]
+  })
+}
+
 type Trouble = over | busy | refusing | down | stalling | dropping | slow
 type Seconds = Int where 0 <= it <= 400
 
@@ -215,7 +266,7 @@ test "whatever the relay and the server do, nobody is sent an older notice after
       var sent = subjects(since, name)
         .map(subject => done.find_where(it => subject.ends_with(it)) else never)
       sent.dedup()  // A mail is sent again if the relay's answer is lost.
-      expect sent == sent.sorted()
+      expect sent == sent.sorted() and sent.last() == rounds.size
       expect sent.size == done.size or rounds.any(it => it.trouble is :refusing)
     }
   })

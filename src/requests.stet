@@ -35,7 +35,7 @@ export mutation ask(
   asking = Step { status: :waiting, by: user.id, at: tx.now, note }
   opened = Opened { id: tx.new_id(), owner: user.id, request: Request { period, steps: [asking] } }
   db.add_request(opened.id, Private(opened.owner, opened.request))
-  notices.announce(db, edit tx, opened, "asked for leave")
+  notices.announce(edit db, edit tx, opened, "asked for leave")
   terms_of(opened)
 }
 
@@ -49,7 +49,7 @@ export mutation move_to(user: User, edit db: State, edit tx: Tx, seen: Seen<Term
   steps = opened.request.steps + [Step { status: :waiting, by: user.id, at: tx.now, note: "" }]
   moved = Opened { ..opened, request: Request { ..opened.request, period, steps } }
   save(edit db, moved)
-  notices.announce(db, edit tx, moved, "moved a request, and now asks")
+  notices.announce(edit db, edit tx, moved, "moved a request, and now asks")
 }
 
 export mutation withdraw(user: User, edit db: State, edit tx: Tx, seen: Seen<Terms>) {

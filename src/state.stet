@@ -34,6 +34,8 @@ pub type MemberIds = List<Text> where Set.of(it).size == it.size, "List each mem
 // `minimum` of the `members` have to be present on each weekday that isn't closed.
 pub data Team { name: TeamName, minimum: Minimum, members: MemberIds }
 
+pub data HeldNotice { request_id: Text, sentence: Text }
+
 pub type State {
   pub people: store.Table<Text, Person> = store.Table(),                  // by account id
   pub teams: store.Table<Text, Team> = store.Table(),                     // by id
@@ -52,6 +54,10 @@ pub type State {
   // By account id, for those whose week has been set. Other modules read this through
   // `schedule_of`, and main.stet says which of them may.
   schedules: store.Table<Text, Schedule> = store.Table(),
+
+  // Mail that's waiting its turn, by its reader's id and its place in their line. It tells of
+  // requests, so main.stet says who may call `take_oldest_notice`.
+  held_notices: store.Table<(Text, Int), HeldNotice> = store.Table(),
 }
 
 pub State is store.Tables
@@ -147,6 +153,19 @@ pub fn State.all_schedule_changes(self, before: State, rule: fn(Text) -> Bool) -
   @schedules.all_changes(before.schedules, (id, _, _) => rule(id))
 }
 
+pub fn State.hold_notice(edit self, to_id: Str, take notice: HeldNotice) {
+  newest = @held_notices.all().under(to_id).reversed().limit(1).keys()
+  place = if newest is [(_, last_place)] { last_place + 1 } else { 0 }
+  @held_notices.insert((to_id, place), notice)
+}
+
+pub fn State.take_oldest_notice(edit self, to_id: Str) -> HeldNotice? {
+  [key] = @held_notices.all().under(to_id).limit(1).keys() else return none
+  notice = @held_notices.get(key)
+  @held_notices.remove(key)
+  notice
+}
+
 pub fn State.calendar_of(self, person_id: Str) -> Calendar {
   Calendar { closures: @all_closures(), schedule: @schedule_of(person_id) }
 }
@@ -207,6 +226,7 @@ pub State is saved_state.Stored {
       time_zone: _,
       closures: _,
       schedules: _,
+      held_notices: _,
     } = after
 
     is_manager = tx.role >= Role.manager.rank()
