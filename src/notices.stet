@@ -10,6 +10,7 @@ import smtp
 import server/backend { Tx }
 import server/jobs
 import server/mail
+import server/rules
 import ../share/wording
 import ./access { Opened }
 import ./mail_settings { Mailer }
@@ -41,6 +42,27 @@ fn queue_next(edit db: State, edit tx: Tx, to_id: Str) {
   if Outbox {}.count_for(tx, to_id) > 0 { return }
   HeldNotice { request_id, sentence } = db.take_oldest_notice(to_id) else return
   Outbox {}.add(edit tx, to_id, Notice { to_id, request_id, sentence })
+}
+
+// An earlier release queued all of someone's notices at once, and may have left some unsent.
+pub fn line_up_earlier_notices() {
+  database.change(rules.no_caller(), (db, tx) => {
+    for to_id in db.people.all().keys() {
+      if Outbox {}.count_for(tx, to_id) < 2 { continue }
+      var queued = List<jobs.Job<Notice>>()
+      while Outbox {}.first_for(tx, to_id) is some(job) {
+        Outbox {}.cancel(edit tx, job)
+        queued.push(job)
+      }
+
+      for job in queued.sorted_by(it => it.added_at) {
+        Notice { request_id, sentence, .. } = job.value
+        db.hold_notice(to_id, HeldNotice { request_id, sentence })
+      }
+
+      queue_next(edit db, edit tx, to_id)
+    }
+  })
 }
 
 fn other_side(tx: Tx, owner: Str) -> List<Text> {

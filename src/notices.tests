@@ -1,4 +1,6 @@
 import calls { Edit, Seen }
+import tasks
+import server/saved_state
 import server/scenarios {
   Behavior, Checkpoint, PeerResponse, checkpoint, day, kill, move_clock, set_peer,
   set_peer_behavior, start, wait,
@@ -7,7 +9,7 @@ import ../share/periods { Period, march, on }
 import ./account { signed_in }
 import ./closures { closes_easter }
 import ./decisions
-import ./main { play }
+import ./main { play, scene_settings }
 import ./office {
   Office, approval, asks, books, canceling, cancels, declines, office, puts_back, putting_back,
 }
@@ -270,4 +272,47 @@ test "whatever the relay and the server do, nobody is sent an older notice after
       expect sent.size == done.size or rounds.any(it => it.trouble is :refusing)
     }
   })
+}
+
+// Queues the manager three notices at once, as an earlier release did. The older ones are due
+// later.
+fn earlier_release() {
+  with saved_state.Store = database.open(state.store_options) {
+    people.add_first_manager()
+    to_id = copy database.state().people.all().keys()[0]
+    for sentence in ["30", "20", "10"] {
+      notice = Notice { to_id, request_id: "", sentence }
+      database.change(rules.no_caller(), (_, tx) => Outbox {}.add(edit tx, to_id, notice))
+      _ = tasks.sleep(1ms)
+    }
+
+    Outbox {}.run_calls(database, :exact, job => {
+      fail jobs.again_in(1s * (job.value.sentence.to_int() else never))
+    })
+  }
+}
+
+fn either_release() -> u8 {
+  if Env.get("RELEASE") != "earlier" { return main.main() }
+  earlier_release() catch _ { return 1 }
+  0
+}
+
+test "mail that an earlier release left unsent goes in order, and before any that's newer" {
+  scenarios.run(
+    either_release,
+    autostart: false,
+    settings: scene_settings().map(it => it[..]),
+    () => {
+      start(["RELEASE=earlier"])
+      wait(1s)
+      kill()
+      since = checkpoint()
+      start(["RELEASE=this"])
+      wait(1s)
+      _ = asks(invited("Ann"), march(8, 8))
+      wait(1m)
+      expect subjects(since, "manager") == ["30", "20", "10", "Ann asked for leave for Mar 8, 2027"]
+    },
+  )
 }
