@@ -5,6 +5,7 @@ import ./closures { closes, closes_easter, easter_fortnight }
 import ./main { play }
 import ./office { Office, asks, books, canceling, front_desk, office }
 import ./schedules { works }
+import ./people
 
 with scenarios
 
@@ -108,5 +109,54 @@ test "a new week leaves the chart of earlier days as it was" with test_tabs {
     works(manager, ann, "123", on(3, 8))
     expect manager.open_tab("/calendar?start=2027-03-01").texts(css(".bar"))
       == [1, 2, 4, 5, 8, 9, 10].map(number => "Ann is away on Mar {number}")
+  })
+}
+
+// ## Days that have passed
+
+const past_note = "Past days are drawn with today's teams, so they aren't counted."
+
+// The first team's count for each day, with a dash where there's none.
+fn counts_or_gaps(tab: BrowserTab) -> Text {
+  tab.texts(css(".wall tbody:nth-of-type(1) .counts td"))
+    .map(count => if count.is_empty() { "-" } else { copy count })
+    .chunks(5)
+    .map(week => week.join(""))
+    .join(" ")
+}
+
+test "someone's leaving doesn't show a shortage on days that have passed" with test_tabs {
+  play(() => {
+    Office { manager, ann, bo, .. } = front_desk()
+    _ = books(manager, ann, march(1, 5))
+    move_clock(day * 14)
+    manager.send(Server.people.set_has_left(bo.id, true))
+    tab = manager.open_tab("/calendar?start=2027-03-01")
+    expect counts_or_gaps(tab) == "----- ----- 22222 22222"
+    expect tab.count(css(".count.tight")) == 10 and tab.count(css(".count.short")) == 0
+    expect tab.texts(css(".bar")) == [1, 2, 3, 4, 5].map(number => "Ann is away on Mar {number}")
+    expect tab.is_visible(past_note)
+    tab.click("Today")
+    expect counts_or_gaps(tab) == "22222 22222 22222 22222" and not tab.is_visible(past_note)
+
+    move_clock(day * 2)
+    anns = ann.client.open_tab("/calendar")
+    expect counts_or_gaps(anns) == "--222 22222 22222 22222" and anns.is_visible(past_note)
+  })
+}
+
+test "a request's chart doesn't count the days that have passed either" with test_tabs {
+  play(() => {
+    Office { manager, ann, cy, .. } = front_desk()
+    _ = closes(manager, "Snow", march(1, 1))
+    works(manager, cy, "1345")
+    (soon, later) = (asks(ann, march(3, 4)), asks(ann, march(10, 10)))
+    move_clock(day * 2)
+    tab = each(manager, ann.client).open_tab("/requests/{soon.id}")
+    expect counts_or_gaps(tab) == "Closed-223 32333 32333" and tab.is_visible(past_note)
+    expect tab.texts(css("td.not-worked"))[0] == "Cy doesn't work on Mar 2"
+    expect tab.texts(css(".thinnest dd")) == ["Down to 2, and needs 2", "Wed, Mar 3: Bo and Cy"]
+    tab.visit("/requests/{later.id}")
+    expect counts_or_gaps(tab) == "32233 32333 32333" and not tab.is_visible(past_note)
   })
 }
