@@ -14,8 +14,11 @@ pub type Presence = present | away | waiting | proposed | not_worked | closed
 
 // A row's `days` and a group's `present` have an item for each of the chart's days.
 pub data Row { name: Text, days: List<Presence> }
-pub data Group { name: Text, minimum: Int?, present: List<Int>, rows: List<Row> }
+pub data Group { name: Text, minimum: Int?, present: List<Int?>, rows: List<Row> }
+
+// Only today's teams are known, so a count for an earlier day could be one that never happened.
 pub data Chart { today: Date, days: List<Date>, closures: List<Closure>, groups: List<Group> }
+  where groups.all(group => group.present.map(it => it is none) == days.map(day => day < today))
 
 // `earlier` and `later` are where the neighboring charts start, if the user may see them.
 pub data Weeks { shown: Period, chart: Chart, earlier: Date?, later: Date? }
@@ -90,8 +93,10 @@ fn Plan.team_group(self, team: Roster) -> Group { @group(team.name, team.minimum
 
 fn Plan.group(self, name: Str, minimum: Int?, members: [Member]) -> Group {
   rows = members.map(member => @row(member)).sorted_by(row => unicode.name_key(row.name))
-  present =
-    List.filled_by(@days.size, i => Int(rows.count(row => row.days[i] is :present | :waiting)))
+  present = List.filled_by(
+    @days.size,
+    i => some(Int(rows.count(row => row.days[i] is :present | :waiting))),
+  )
   Group { name, minimum, present, rows }
 }
 

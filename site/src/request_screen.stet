@@ -91,12 +91,13 @@ view ThinnestDays(drawn: Chart, days: [Date]) {
 
   <dl class="thinnest">
     for i, group in drawn.groups key i {
-      worst = @positions.min_by(position => group.present[position]) else continue
+      counted = @positions.filter_map(position => some((try group.present[position], position)))
+      (fewest, worst) = counted.min() else continue
       minimum = group.minimum else continue
       <div>
         <dt>{group.name}</dt>
-        <dd class.danger={group.present[worst] < minimum}>
-          "Down to {group.present[worst]}, and needs {minimum}"
+        <dd class.danger={fewest < minimum}>
+          "Down to {fewest}, and needs {minimum}"
         </dd>
         <dd class="muted">"{wording.day(drawn.days[worst])}: {present_on(group, worst)}"</dd>
       </div>

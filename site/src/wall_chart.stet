@@ -82,7 +82,7 @@ view Counts(group: Group, drawn: Chart) {
       <td class.monday={day.weekday() == 1} class.closed={is_closed}>
         if is_closed {
           <span class="sr-only">"Closed"</span>
-        } else if group.minimum is some(minimum) and group.present.get(i) is some(count) {
+        } else if group.minimum is some(minimum) and group.present[i] is some(count) {
           <span
             class="count"
             class.tight={count == minimum}
