@@ -48,6 +48,7 @@ Someone's *working days* are the weekdays that they work, apart from closed ones
 - When a closure or a week changes, requests keep their dates, and their cost follows at once, even to nothing. A waiting request with no working day can't be approved. A change that would take anyone over their allowance is refused, naming each such person and year, even if they've left. Nobody is emailed about any of this.
 - A request holds all of its dates, even those that cost nothing, so its owner can't ask for others that overlap them.
 - The day picker and the charts show closures by name, and the days that someone doesn't work, and neither is drawn as leave. "Who would be left" looks at the owner's working days, and lists only those who'd be working.
+- On every chart, a day before today has no count, and no color for being at or below the minimum. A chart with such a day says why.
 - A team's card says how many can be away on each weekday, by the weeks in force today. If that's the same all week, it says so once.
 - Someone who hasn't accepted their invitation counts as cover, even once it has expired, since some staff never sign in. The Teams screen marks them "Invited".
 - If a waiting request passes, but one of its owner's teams would be below its minimum on one of its working days without those people, managers are warned in the inbox and on the request's own screen. The warning names each such team, and those of its members who haven't accepted and who work on such a day. The request can still be approved. Employees see neither the warning nor the mark.

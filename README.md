@@ -1,6 +1,8 @@
 # Enough Cover
 
-A vacation planner for one workplace. Managers set up overlapping teams, each with a minimum present on weekdays, and say when the workplace is closed and which weekdays each person works. As an employee picks dates, the app checks them against approved leave and their allowance, names any team that would fall short, and suggests the nearest dates that work. A manager sees who would be left, is warned if that rests on someone who hasn't accepted their invitation, and approves or declines. Leave that was canceled by mistake can be put back for 7 days, and a closure that has begun can be ended early. NOTES.md has the rules and the open questions.
+A vacation planner for one workplace. Managers set up overlapping teams, each with a minimum present on weekdays, and say when the workplace is closed and which weekdays each person works. As an employee picks dates, the app checks them against approved leave and their allowance, names any team that would fall short, and suggests the nearest dates that work. A manager sees who would be left, is warned if that rests on someone who hasn't accepted their invitation, and approves or declines. Leave that was canceled by mistake can be put back for 7 days, and a closure that has begun can be ended early. NOTES.md has the rules and any open questions.
+
+The app keeps no history of teams. Charts draw past days with today's teams, so they don't count who was present on those days, and someone who has left isn't on them.
 
     ADMIN_EMAIL=you@example.com ADMIN_PASSWORD=a-long-password stet run --watch
 

@@ -33,6 +33,7 @@ export query weeks(user: User, now: Now, db: State, start: Date?) -> Weeks {
   shown = working_weeks(monday, weeks_shown)
 
   plan = Plan {
+    today,
     days: shown.weekdays(),
     closures: closures_in(db, shown),
     waiting: access.open_requests(db, user, today),
@@ -60,6 +61,7 @@ pub fn around(db: State, user: User, opened: Opened, today: Date) -> Chart {
   weeks_touched = time.days_between(first.monday(), last) / 7 + 1
   shown = working_weeks(first.monday(), max(weeks_touched, 3))
   plan = Plan {
+    today,
     days: shown.weekdays(),
     closures: closures_in(db, shown),
     waiting: access.open_requests(db, user, today),
@@ -83,6 +85,7 @@ fn closures_in(db: State, shown: Period) -> List<Closure> {
 
 // What to draw. `proposed_id` is one of the `waiting` requests, or "".
 data Plan {
+  today: Date,
   days: List<Date>,
   closures: List<Closure>,
   waiting: List<Opened>,
@@ -93,10 +96,11 @@ fn Plan.team_group(self, team: Roster) -> Group { @group(team.name, team.minimum
 
 fn Plan.group(self, name: Str, minimum: Int?, members: [Member]) -> Group {
   rows = members.map(member => @row(member)).sorted_by(row => unicode.name_key(row.name))
-  present = List.filled_by(
-    @days.size,
-    i => some(Int(rows.count(row => row.days[i] is :present | :waiting))),
-  )
+  present = List.filled_by(@days.size, i => {
+    if @days[i] < @today { return none }
+    some(Int(rows.count(row => row.days[i] is :present | :waiting)))
+  })
+
   Group { name, minimum, present, rows }
 }
 

@@ -45,6 +45,9 @@ pub view WallChart(drawn: Chart) {
     <li><i class="short"></i>"Below the minimum"</li>
   </ul>
   <ClosureLegend closures={drawn.closures}/>
+  if drawn.days.any(day => day < drawn.today) {
+    <p class="muted">"Past days are drawn with today's teams, so they aren't counted."</p>
+  }
 }
 
 fn is_drawn(drawn: Chart, presence: Presence) -> Bool {
