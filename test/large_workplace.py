@@ -1,7 +1,8 @@
 #!/usr/bin/env python3
 # Fills the built server with a large workplace's requests, and times the queries that read them.
 # An open screen runs its queries again every 2 seconds, so none may take that long.
-import datetime, http.client, json, os, re, subprocess, sys, time
+# It also loads People during invitations, since a scene can't stop a query between two reads.
+import datetime, http.client, json, os, re, subprocess, sys, threading, time
 from concurrent.futures import ThreadPoolExecutor
 
 LIMIT_SECONDS = 2
@@ -162,11 +163,35 @@ def time_queries(queries):
     assert not too_slow, f"too slow: {too_slow}"
 
 
+def list_while_inviting():
+    manager = wait_for(lambda: signed_in("manager@example.com"))
+    callers = [signed_in("manager@example.com") for _ in range(4)]
+    is_over = threading.Event()
+
+    def keep_listing(caller):
+        loadings = 0
+        while not is_over.is_set():
+            assert any(person["is_you"] for person in caller.call("people/list"))
+            loadings += 1
+        return loadings
+
+    with ThreadPoolExecutor(len(callers)) as pool:
+        listing = pool.map(keep_listing, callers)
+        try:
+            for person in invite(manager, "p", STAFF):
+                manager.call("people/withdraw", id=person["id"])
+        finally:
+            is_over.set()
+        print(f"people/list: {sum(listing)} loadings during invitations")
+
+
 settings = {"ADMIN_EMAIL": "manager@example.com", "ADMIN_PASSWORD": PASSWORD, "SMTP": "log"}
-with open("server.log", "w") as log:
-    server = subprocess.Popen(os.environ["PROGRAM"], env=os.environ | settings, stdout=log, stderr=log)
-try:
-    fill_and_time()
-finally:
-    server.terminate()
-    server.wait()
+for trial in [list_while_inviting, fill_and_time]:
+    env = os.environ | settings | {"DATA": trial.__name__}
+    with open("server.log", "w") as log:
+        server = subprocess.Popen(os.environ["PROGRAM"], env=env, stdout=log, stderr=log)
+    try:
+        trial()
+    finally:
+        server.terminate()
+        server.wait()
