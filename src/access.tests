@@ -269,10 +269,10 @@ fn set_up_users(name: Str) -> Customer {
     people: [user.client],
     staff: [copy manager],  // They may see every user's data.
     staff_only: [
-      "/_calls/balances/*", "/_calls/closures/add", "/_calls/closures/end_early", "/_calls/closures/remove",
-      "/_calls/decisions/approve", "/_calls/decisions/decline", "/_calls/inbox/*",
-      "/_calls/people/*", "/_calls/review/show_to_manager", "/_calls/schedules/*",
-      "/_calls/teams/*", "/_calls/workplace/*",
+      "/_calls/balances/*", "/_calls/closures/add", "/_calls/closures/end_early",
+      "/_calls/closures/remove", "/_calls/decisions/approve", "/_calls/decisions/decline",
+      "/_calls/inbox/*", "/_calls/people/*", "/_calls/review/show_to_manager",
+      "/_calls/schedules/*", "/_calls/teams/*", "/_calls/workplace/*",
     ],
     refused: [(signed_out, "/_calls/account/me")],
     leavers: [(leaver.client, manager.new_call(Server.people.set_has_left(leaver.id, true)))],

@@ -9,6 +9,10 @@ pub fn load() -> Directory {
   Directory { accounts: Map.of(database.members().list().items, member => (member.id, member)) }
 }
 
+pub fn Directory.all(self) -> List<Member> { @accounts.values() }
+
+pub fn Directory.has(self, person_id: Str) -> Bool { @accounts.has(person_id) }
+
 // Anyone can take a teammate's name, but not their address.
 pub fn Directory.email_of(self, person_id: Str) -> Text { @accounts.get(person_id)?.name else "" }
 

@@ -94,6 +94,7 @@ claim never uses access.weeks_worked except [access.member, review.has_cover]
 claim never uses directory.load except [
   inbox.record,
   inbox.waiting,
+  people.list,
   review.show_to_manager,
   teams.overview,
 ]

@@ -14,4 +14,6 @@ pub fn scene_settings() -> List<Text> {
 }
 
 // Starts the server and runs a scene.
-pub fn play(scene: fn()) { scenarios.run(main, settings: scene_settings().map(it => it[..]), scene) }
+pub fn play(scene: fn()) {
+  scenarios.run(main, settings: scene_settings().map(it => it[..]), scene)
+}

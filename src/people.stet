@@ -13,6 +13,7 @@ import ./access
 import ./account_mail
 import ./balances { Balance }
 import ./calendar { Calendar }
+import ./directory { Directory }
 import ./leave { Allowance, Days, Leave }
 import ./leavers
 import ./roles { Role }
@@ -73,15 +74,30 @@ pub ListedPerson is fields.Fields
 
 export query list(staff: Staff, now: Now) -> List<ListedPerson> {
   db = database.state()
-  (user, today) = (User.of_staff(staff), db.today(now))
-  database.members().list().items.map(member => ListedPerson {
+  list_of(db, directory.load(), User.of_staff(staff), db.today(now))
+}
+
+fn list_of(db: State, people: Directory, user: User, today: Date) -> List<ListedPerson> {
+  spec all_have_allowances = every id: Text {
+    db.people.row(id) is none or db.allowances.row(id) is not none
+  }
+
+  claim if user.role >= Role.manager.rank() and all_have_allowances { succeeds }
+  claim if succeeds {
+    every id: Text {
+      (any listed in result { listed.id == id })
+        == (db.people.row(id) is not none and any member in people.all() { member.id == id })
+    }
+  }
+
+  people.all().map(member => ListedPerson {
     id: member.id,
     name: db.name_of(member.id),
     email: member.name,
     role: roles.with_rank(member.role),
     is_invited: member.invited,
     has_left: member.disabled,
-    is_you: member.id == staff.id,
+    is_you: member.id == user.id,
     teams: db.teams_of(member.id).map(team => Text(team.name)).join(", "),
     this_year: balances.balance(db, user, member.id, today.year),
     next_year: balances.balance(db, user, member.id, today.year + 1),

@@ -27,6 +27,10 @@ export query overview(staff: Staff, now: Now, call: Request) -> Overview {
 }
 
 fn overview_of(db: State, people: Directory, user: User, today: Date) -> Overview {
+  claim if succeeds {
+    every member in result.people { people.has(member.id) }
+  }
+
   teams = db.teams.all().map(row => ListedTeam { id: row.key(), details: Details(row.value()) })
   Overview {
     teams: teams.sorted_by(team => unicode.name_key(team.details.name)),

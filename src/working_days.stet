@@ -129,7 +129,9 @@ pub proof fn paid_for_by_other_changes(before: State, after: State) {
 pub spec fn have_same_past(before: State, after: State, today: Date) -> Bool {
   same_closed_days = every id: Text {
     every day: Date {
-      if day < today { closed_for(after.closures.row(id), day) == closed_for(before.closures.row(id), day) }
+      if day < today {
+        closed_for(after.closures.row(id), day) == closed_for(before.closures.row(id), day)
+      }
     }
   }
 

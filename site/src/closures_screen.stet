@@ -35,7 +35,9 @@ view ClosuresScreen() at "/closures" in Shell {
     </div>
   }
   <ul class="list upcoming">
-    for closure in @upcoming { <ClosureRow closure={closure} on.end_early={@ending_id = closure.id}/> }
+    for closure in @upcoming {
+      <ClosureRow closure={closure} on.end_early={@ending_id = closure.id}/>
+    }
   </ul>
   if not @earlier.is_empty() {
     <details>

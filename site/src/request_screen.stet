@@ -96,9 +96,7 @@ view ThinnestDays(drawn: Chart, days: [Date]) {
       minimum = group.minimum else continue
       <div>
         <dt>{group.name}</dt>
-        <dd class.danger={fewest < minimum}>
-          "Down to {fewest}, and needs {minimum}"
-        </dd>
+        <dd class.danger={fewest < minimum}>"Down to {fewest}, and needs {minimum}"</dd>
         <dd class="muted">"{wording.day(drawn.days[worst])}: {present_on(group, worst)}"</dd>
       </div>
     }
