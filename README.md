@@ -43,6 +43,7 @@ These are about what the server works out, in calls that don't panic. Passing a 
 - Leave that's put back has just the dates that were approved, and lowers the balance by just what they cost by then. Its history keeps every step and note, and gains one. No other request or leave changes.
 - Each suggestion has as many working days as was wanted, begins and ends on one, and passes the check, since each is put through it. If earlier dates like that would pass, an earlier suggestion is at least as near, and the same goes for later ones. Wanted dates that have passed, are too far off or have no working day get no suggestions.
 - When a waiting request is ready to approve, the inbox and its own screen warn a manager of just those of its owner's teams that would be short, on one of its working days, without the members who haven't accepted their invitations. No other request has that warning, not even one that can be put back. Finding out who has accepted, and the names in the warning, are only tested.
+- The People list is always given to a manager, even if invitations are sent or withdrawn while it's being read, and has everyone who was there throughout. The team picker offers nobody whose account wasn't found. That everyone has an allowance, which the first of those rests on, is only tested.
 
 A screen is up to date if it has the request's dates and status, and the leave hasn't been put back since it was drawn. Noticing that it has been put back is only tested.
 
@@ -53,7 +54,7 @@ A screen is up to date if it has the request's dates and status, and the leave h
 - An employee's screen for a request doesn't depend on anyone's email address, or on who has accepted an invitation. That no other reply to an employee has an address is only tested.
 
 ### Only tested
-The rest is only tested. That includes signing in, that managers' exports refuse everyone else, which teams an employee is shown, that good dates can be asked for, which closures, new last days and weeks are accepted, the names in a refusal about allowances, the short stretches in the inbox, the suggestion on the same weekday, the warnings about other requests, the daily limit on asking, who is offered "Put it back", the addresses that a manager is shown, the advice when a time zone is refused, the email, who gets it and in what order, and all that the page shows. The tests compare the server with a plain model, and have old screens, decisions that race, lost replies and crashes in them. test/large_workplace.py times the built server with 300 people and about 2,000 waiting requests, then with 30 closures and a third of those people part-time, and then with a team of 299 more who haven't accepted.
+The rest is only tested. That includes signing in, that managers' exports refuse everyone else, which teams an employee is shown, that good dates can be asked for, which closures, new last days and weeks are accepted, the names in a refusal about allowances, the short stretches in the inbox, the suggestion on the same weekday, the warnings about other requests, the daily limit on asking, who is offered "Put it back", the addresses that a manager is shown, the advice when a time zone is refused, the email, who gets it and in what order, and all that the page shows. That a chart counts just the days from today on is checked on every call. The tests compare the server with a plain model, and have old screens, decisions that race, lost replies and crashes in them. test/large_workplace.py times the built server with 300 people and about 2,000 waiting requests, then with 30 closures and a third of those people part-time, and then with a team of 299 more who haven't accepted. It also has four callers load People while 300 invitations are sent and withdrawn.
 
 ## Reading the code
 Start at src/state.stet and src/rules.stet, for the data and its rules, and src/access.stet, for who may see what. src/calendar.stet works out someone's working days, from what src/closures.stet and src/schedules.stet save. src/checks.stet decides whether dates pass, and src/decisions.stet approves them, cancels them and puts them back. src/directory.stet has what managers are shown from the accounts. src/valid.stet, src/guarantees.stet, src/working_days.stet, src/warnings.stet and src/privacy.stet hold only proofs. The page is in site/, and share/ has the dates and weeks that both sides use.

@@ -1,5 +1,7 @@
 // What's known about people from their accounts, which only managers are shown. A query that takes
-// the State can't reach the accounts, so one that needs both gets the State by `database.read`.
+// the State can't reach the accounts, so one that needs both gets the State separately.
+// Someone who is invited in between, or whose invitation is withdrawn, is then in only one of them,
+// so a list of people leaves them out.
 import server/members { Member }
 import ./state { database }
 

@@ -90,7 +90,7 @@ fn list_of(db: State, people: Directory, user: User, today: Date) -> List<Listed
     }
   }
 
-  people.all().map(member => ListedPerson {
+  people.all().filter(member => db.people.has(member.id)).map(member => ListedPerson {
     id: member.id,
     name: db.name_of(member.id),
     email: member.name,

@@ -34,7 +34,7 @@ fn overview_of(db: State, people: Directory, user: User, today: Date) -> Overvie
   teams = db.teams.all().map(row => ListedTeam { id: row.key(), details: Details(row.value()) })
   Overview {
     teams: teams.sorted_by(team => unicode.name_key(team.details.name)),
-    people: db.current_people().map(id => Member {
+    people: db.current_people().filter(id => people.has(id)).map(id => Member {
       id,
       name: db.name_of(id),
       email: people.email_of(id),
