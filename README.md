@@ -57,7 +57,7 @@ A screen is up to date if it has the request's dates and status, and the leave h
 The rest is only tested. That includes signing in, that managers' exports refuse everyone else, which teams an employee is shown, that good dates can be asked for, which closures, new last days and weeks are accepted, the names in a refusal about allowances, the short stretches in the inbox, the suggestion on the same weekday, the warnings about other requests, the daily limit on asking, who is offered "Put it back", the addresses that a manager is shown, the advice when a time zone is refused, the email, who gets it and in what order, and all that the page shows. That a chart counts just the days from today on is checked on every call. The tests compare the server with a plain model, and have old screens, decisions that race, lost replies and crashes in them. test/large_workplace.py times the built server with 300 people and about 2,000 waiting requests, then with 30 closures and a third of those people part-time, and then with a team of 299 more who haven't accepted. It also has four callers load People while 300 invitations are sent and withdrawn.
 
 ## Reading the code
-Start at src/state.stet and src/rules.stet, for the data and its rules, and src/access.stet, for who may see what. src/calendar.stet works out someone's working days, from what src/closures.stet and src/schedules.stet save. src/checks.stet decides whether dates pass, and src/decisions.stet approves them, cancels them and puts them back. src/directory.stet has what managers are shown from the accounts. src/valid.stet, src/guarantees.stet, src/working_days.stet, src/warnings.stet and src/privacy.stet hold only proofs. The page is in site/, and share/ has the dates and weeks that both sides use.
+Start at src/state.stet and src/rules.stet, for the data and its rules, and src/access.stet, for who may see what. src/calendar.stet works out someone's working days, from what src/closures.stet and src/schedules.stet save. src/checks.stet decides whether dates pass, and src/decisions.stet approves them, cancels them and puts them back. src/directory.stet has what managers are shown from the accounts, and src/notices.stet sends each person's mail in order. src/valid.stet, src/guarantees.stet, src/working_days.stet, src/warnings.stet and src/privacy.stet hold only proofs. The page is in site/, and share/ has the dates and weeks that both sides use.
 
 The page uses Stet's look, data table, dialogs, menus, tabs, toasts, tooltips and comboboxes. The wall chart doesn't use extra/data_table, since it's a drawing whose bars run across cells, with nothing to sort, filter or page. Nor does the Closures screen, which is a list in date order, like someone's own requests. The day picker is our own, since this copy of Stet has none.
 
