@@ -5,20 +5,20 @@ import server/scenarios { TestClient, anonymous, checkpoint, day, move_clock }
 import server/two_worlds
 import ../share/periods { march, on }
 import ../share/weeks { full_week }
-import ./account { mailed_code, signed_in }
-import ./balances { allow }
-import ./closures { closes }
+import ./account
+import ./closures
 import ./main { play }
 import ./office {
-  Office, approval, asks, books, canceling, cancels, front_desk, office, puts_back, putting_back,
+  Colleague, Office, add_team, allow, approval, asks, books, canceling, cancels, closes, front_desk,
+  id_of, invitation, invited, mailed_code, office, puts_back, putting_back, setting_week, signed_in,
 }
-import ./people { Colleague, Invitation, id_of, invitation, invited }
+import ./people { Invitation }
 import ./chart
 import ./planner
 import ./requests { Terms }
 import ./review
-import ./schedules { Outlook, setting_week }
-import ./teams { Details, add_team }
+import ./schedules { Outlook }
+import ./teams { Details }
 import ./workplace
 import ./decisions
 import ./reset

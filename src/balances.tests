@@ -1,18 +1,10 @@
 import server/scenarios { day, move_clock }
 import ../share/periods { new_year }
-import ./account { signed_in }
 import ./main { play }
-import ./office { books }
-import ./people { invited }
+import ./office { allow, books, invited, signed_in }
 import ./summaries
 
 with scenarios
-
-// Changes the allowance that `invited` gives.
-pub fn allow(person_id: Str, days: Int, later_days: Int = 25) -> calls.ExportCall<Grant> {
-  usual = Grant { year: 2027, days: 20, later_days: 25 }
-  Server.balances.set_allowance(person_id, Edit.of(usual, Grant { ..usual, days, later_days }))
-}
 
 test "only a manager sets an allowance, and not from a form that's out of date" {
   play(() => {

@@ -1,4 +1,4 @@
-import ../share/periods { march, new_year, on }
+import ../share/periods { march, new_year }
 import ../share/weeks { schedule_of }
 
 pub const easter = Closure { name: "Easter", period: march(26, 29) }

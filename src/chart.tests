@@ -1,21 +1,14 @@
 import test_tabs { BrowserTab, css }
 import server/scenarios { day, move_clock }
 import ../share/periods { march, on }
-import ./closures { closes, closes_easter, easter_fortnight }
 import ./main { play }
-import ./office { Office, asks, books, canceling, front_desk, office }
-import ./schedules { works }
+import ./office {
+  Office, asks, books, canceling, closes, closes_easter, counts, easter_fortnight, front_desk,
+  office, works,
+}
 import ./people
 
 with scenarios
-
-// Returns the counts of the chart's nth team, with a space between weeks.
-pub fn counts(tab: BrowserTab, nth: Int) -> Text {
-  tab.texts(css(".wall tbody:nth-of-type({nth}) .count"))
-    .chunks(5)
-    .map(week => week.join(""))
-    .join(" ")
-}
 
 fn busy_office() -> Office {
   staff = office()

@@ -3,29 +3,18 @@ import tasks
 import test_tabs { BrowserTab, css }
 import server/scenarios { TestClient, checkpoint, day, kill, move_clock, start, wait }
 import ../share/periods { march, new_year, on }
-import ./account { signed_in }
-import ./balances { Grant, allow }
-import ./decisions { days_left }
+import ./balances { Grant }
 import ./inbox
 import ./main { play }
-import ./office { Office, approval, asks, books, canceling, front_desk }
-import ./people { invited }
+import ./office {
+  Office, add_team, allow, approval, asks, books, canceling, closes, closes_easter, days_left,
+  easter_fortnight, front_desk, invited, no_working_day, signed_in,
+}
+import ./people
 import ./planner
 import ./summaries
-import ./teams { add_team }
 
 with scenarios
-
-pub const no_working_day = "There's no working day in those dates, so they need no leave."
-
-pub const easter_fortnight = Period.between(on(3, 22), on(4, 2))
-
-// Returns the closure's id.
-pub fn closes(manager: TestClient, name: Str, period: Period) -> Text {
-  manager.send(Server.closures.add(name, period))
-}
-
-pub fn closes_easter(manager: TestClient) -> Text { closes(manager, "Easter", march(26, 29)) }
 
 fn names(client: TestClient) -> List<Text> {
   client.send(Server.closures.overview()).closures.map(it => it.name)

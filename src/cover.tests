@@ -1,16 +1,14 @@
-import test_tabs { BrowserTab, css }
+import test_tabs { css }
 import server/scenarios { TestClient, anonymous, becomes_true, checkpoint, day, move_clock }
 import ../share/periods { march, on }
-import ./account { mailed_code, signed_in }
-import ./closures { closes }
 import ./main { play }
-import ./office { approval, asks, books, canceling }
-import ./people { accepts, invited, newcomer }
+import ./office {
+  accepts, add_team, approval, asks, books, canceling, closes, invited, mailed_code, newcomer,
+  setting_week, signed_in, works,
+}
 import ./requests { Terms }
 import ./reset
-import ./schedules { setting_week, works }
 import ./summaries
-import ./teams { add_team }
 
 with scenarios
 

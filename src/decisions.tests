@@ -1,28 +1,17 @@
 import tasks
 import server/scenarios { TestClient, checkpoint, day, hour, kill, move_clock, start, wait }
 import ../share/periods { march, new_year, on }
-import ./account { signed_in }
-import ./balances { allow }
-import ./closures { closes }
+import ./closures
 import ./main { play }
-import ./notices { first_lines }
 import ./office {
-  Office, approval, asks, books, canceling, cancels, declines, front_desk, office, putting_back,
-  puts_back,
+  Office, add_team, allow, approval, asks, books, canceling, cancels, closes, days_left, declines,
+  first_lines, front_desk, invited, move_to, office, puts_back, putting_back, signed_in,
+  turned_down, works,
 }
-import ./people { Colleague, invited }
+import ./people
 import ./review
-import ./schedules { works }
-import ./teams { add_team }
-import ./workplace { move_to }
 
 with scenarios
-
-pub fn days_left(manager: TestClient, person: Colleague) -> (Int, Int) {
-  everyone = manager.send(Server.people.list())
-  listed = everyone.first_where(it => it.id == person.id) else never
-  (listed.this_year.left, listed.next_year.left)
-}
 
 // ## Cover
 
@@ -299,9 +288,6 @@ test "only a manager puts back what a manager canceled, and a teammate puts back
     expect days_left(manager, ann) == (15, 25)
   })
 }
-
-pub const turned_down =
-  "A manager has since turned down some of those dates, so only a manager can put this back."
 
 test "only a manager puts back leave once they've declined some of its dates" {
   play(() => {

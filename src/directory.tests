@@ -2,16 +2,15 @@ import calls { Edit }
 import test_tabs { css }
 import server/scenarios
 import ../share/periods { Period, on }
-import ./account { signed_in }
+import ./account
 import ./chart
 import ./main { play }
-import ./office { Office, asks, office }
-import ./people { invited }
+import ./office { Office, add_team, asks, invited, office, signed_in }
 import ./planner
 import ./review
 import ./state { UserName }
 import ./summaries
-import ./teams { add_team }
+import ./teams
 
 with scenarios
 

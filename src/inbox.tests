@@ -1,13 +1,13 @@
 import test_tabs { css }
 import server/scenarios { becomes_true, day, move_clock }
 import ../share/periods { march, new_year, on }
-import ./account { signed_in }
-import ./closures { closes, closes_easter, no_working_day }
+import ./closures
 import ./main { play }
-import ./office { Office, approval, asks, books, front_desk, office }
-import ./people { invited }
-import ./schedules { works }
-import ./teams { add_team }
+import ./office {
+  Office, add_team, approval, asks, books, closes, closes_easter, front_desk, invited,
+  no_working_day, office, signed_in, works,
+}
+import ./people
 
 with scenarios
 

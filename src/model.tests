@@ -5,21 +5,21 @@ import time { Date }
 import server/scenarios { TestClient, day, move_clock }
 import ../share/periods { Period, on }
 import ../share/weeks { Week, week_of }
-import ./account { signed_in }
 import ./balances { Grant }
 import ./chart
 import ./closures
 import ./decisions
 import ./inbox
 import ./main { play }
-import ./office { Office, approval, canceling, office, putting_back }
-import ./people { Colleague, newcomer }
+import ./office {
+  Colleague, Office, add_team, approval, canceling, newcomer, office, outlook_of, putting_back,
+  signed_in,
+}
 import ./request { Status }
 import ./requests { Terms }
 import ./review
-import ./schedules { outlook_of }
+import ./schedules
 import ./summaries
-import ./teams { add_team }
 
 type Who = ann | bo | cy | di
 type Start = Int where 0 <= it <= 14

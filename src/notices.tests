@@ -6,24 +6,19 @@ import server/scenarios {
   set_peer_behavior, start, wait,
 }
 import ../share/periods { Period, march, on }
-import ./account { signed_in }
-import ./closures { closes_easter }
+import ./account
+import ./closures
 import ./decisions
 import ./main { play, scene_settings }
 import ./office {
-  Office, approval, asks, books, canceling, cancels, declines, office, puts_back, putting_back,
+  Office, approval, asks, books, canceling, cancels, closes_easter, declines, first_lines, invited,
+  office, puts_back, putting_back, signed_in, works,
 }
-import ./people { invited }
+import ./people
 import ./requests { Terms }
 import ./roles { Role }
-import ./schedules { works }
 
 with scenarios
-
-pub fn first_lines(since: Checkpoint, name: Str) -> List<Text> {
-  wait(20s)
-  since.outgoing_calls("MAIL {name}@example.com").map(sent => Text(sent.body.lines()[0])).sorted()
-}
 
 test "managers hear what an employee does, and the employee hears the answers" {
   play(() => {

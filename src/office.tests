@@ -1,12 +1,24 @@
-// The workplace that most scenes begin with.
-import calls { ExportCall, Seen }
-import server/scenarios { TestClient }
-import ../share/periods { Period }
-import ./account { signed_in }
-import ./people { Colleague, invited }
-import ./requests { Terms }
-import ./teams { add_team }
+// The workplace that most scenes begin with, and every helper that more than one feature's scenes
+// use.
+import calls { Edit, ExportCall, Seen }
+import test_tabs { BrowserTab, css }
+import time { Date }
+import server/scenarios {
+  Checkpoint, TestClient, anonymous, as_user, becomes_true, checkpoint, last_as_reply, wait,
+}
+import ../share/periods { Period, march, on }
+import ../share/weeks { week_of }
+import ./account
+import ./balances { Grant }
+import ./closures
 import ./decisions
+import ./people { Invitation }
+import ./requests { Terms }
+import ./reset
+import ./roles { Role }
+import ./schedules { Outlook }
+import ./teams { Details }
+import ./workplace
 
 pub data Office { manager: TestClient, ann: Colleague, bo: Colleague, cy: Colleague, di: Colleague }
 
@@ -24,6 +36,102 @@ pub fn office() -> Office {
   _ = add_team(staff.manager, "First aiders", 1, [staff.ann.id, staff.di.id])
   staff
 }
+
+// ## People
+
+pub data Colleague { client: TestClient, id: Text }
+
+// The settings in `play` add a manager, who is `signed_in("manager")`.
+pub fn signed_in(name: Str) -> TestClient {
+  signing_in = Server.account.sign_in("{name.lower_ascii()}@example.com", "a-password")
+  as_user(name).with_login(anonymous().post_call(signing_in))
+}
+
+pub fn sign_in_by_form(tab: BrowserTab, name: Str, password: Str) {
+  tab.type("Email", "{name}@example.com")
+  tab.type("Password", password)
+  tab.click("Sign in")
+}
+
+pub fn invitation(name: Str) -> Invitation {
+  Invitation { name, email: "{name.lower_ascii()}@example.com", days: 20, later_days: 25 }
+}
+
+// Returns someone whom the manager has invited, and who has signed in.
+pub fn invited(name: Str, role: Role = :employee) -> Colleague {
+  (manager, since) = (signed_in("manager"), checkpoint())
+  manager.send(Server.people.invite(invitation(name)))
+  anonymous().send(Server.reset.set_password(mailed_code(name, since), "a-password"))
+  id = id_of(manager, name)
+  if role is :manager { manager.send(Server.people.set_role(id, role)) }
+  Colleague { client: signed_in(name), id }
+}
+
+// Returns the id of someone whom the manager has invited, and who hasn't accepted.
+pub fn newcomer(name: Str) -> Text {
+  (manager, since) = (signed_in("manager"), checkpoint())
+  manager.send(Server.people.invite(invitation(name)))
+  _ = mailed_code(name, since)
+  id_of(manager, name)
+}
+
+// Has the manager send a newcomer another link, which they use.
+pub fn accepts(name: Str) {
+  (manager, since) = (signed_in("manager"), checkpoint())
+  manager.send(Server.people.invite_again(id_of(manager, name)))
+  anonymous().send(Server.reset.set_password(mailed_code(name, since), "a-password"))
+}
+
+pub fn id_of(manager: TestClient, name: Str) -> Text {
+  everyone = manager.send(Server.people.list())
+  copy (everyone.first_where(it => it.name == name) else panic("not listed")).id
+}
+
+// ## Teams, allowances, closures, weeks and the time zone
+
+pub fn add_team(manager: TestClient, name: Str, minimum: Int, members: [Text]) -> Text {
+  manager.send(Server.teams.add(Details { name, minimum, members }))
+}
+
+// Changes the allowance that `invited` gives.
+pub fn allow(person_id: Str, days: Int, later_days: Int = 25) -> calls.ExportCall<Grant> {
+  usual = Grant { year: 2027, days: 20, later_days: 25 }
+  Server.balances.set_allowance(person_id, Edit.of(usual, Grant { ..usual, days, later_days }))
+}
+
+// Returns the closure's id.
+pub fn closes(manager: TestClient, name: Str, period: Period) -> Text {
+  manager.send(Server.closures.add(name, period))
+}
+
+pub fn closes_easter(manager: TestClient) -> Text { closes(manager, "Easter", march(26, 29)) }
+
+pub const easter_fortnight = Period.between(on(3, 22), on(4, 2))
+
+pub fn outlook_of(manager: TestClient, person_id: Str) -> Outlook {
+  everyone = manager.send(Server.people.list())
+  copy (everyone.first_where(it => it.id == person_id) else panic("not listed")).weeks
+}
+
+// The call that a manager's screen would make now. `days` is as for `week_of`.
+pub fn setting_week(
+  manager: TestClient,
+  person_id: Str,
+  days: Str,
+  first: Date = on(3, 1),
+) -> ExportCall<()> {
+  Server.schedules.set_week(Seen.of(outlook_of(manager, person_id)), first, week_of(days))
+}
+
+pub fn works(manager: TestClient, person: Colleague, days: Str, first: Date = on(3, 1)) {
+  manager.send(setting_week(manager, person.id, days, first))
+}
+
+pub fn move_to(manager: TestClient, zone: Str, from: Str = "UTC") {
+  _ = manager.send(Server.workplace.set_time_zone(Edit.of(from, zone)))
+}
+
+// ## Requests
 
 pub fn asks(person: Colleague, dates: Period, despite_cover: Bool = false) -> Terms {
   person.client.send(Server.requests.ask(dates, despite_cover, ""))
@@ -56,3 +164,37 @@ pub fn puts_back(client: TestClient, seen: Terms) -> Terms {
   client.send(putting_back(seen))
   Terms { ..seen, status: :approved, times_put_back: seen.times_put_back + 1 }
 }
+
+// ## What people are shown and sent
+
+pub fn days_left(manager: TestClient, person: Colleague) -> (Int, Int) {
+  everyone = manager.send(Server.people.list())
+  listed = everyone.first_where(it => it.id == person.id) else never
+  (listed.this_year.left, listed.next_year.left)
+}
+
+// Returns the counts of the chart's nth team, with a space between weeks.
+pub fn counts(tab: BrowserTab, nth: Int) -> Text {
+  tab.texts(css(".wall tbody:nth-of-type({nth}) .count"))
+    .chunks(5)
+    .map(week => week.join(""))
+    .join(" ")
+}
+
+// Returns the code in the newest mail to them, which starts with a link that ends in it.
+pub fn mailed_code(name: Str, since: Checkpoint) -> Text {
+  to_them: Text = "MAIL {name.lower_ascii()}@example.com"
+  expect becomes_true(20s, () => not since.outgoing_calls(to_them).is_empty())
+  line = copy last_as_reply(since.outgoing_calls(to_them)).body.lines()[0]
+  Text(line.cut('#').1 else line)
+}
+
+pub fn first_lines(since: Checkpoint, name: Str) -> List<Text> {
+  wait(20s)
+  since.outgoing_calls("MAIL {name}@example.com").map(sent => Text(sent.body.lines()[0])).sorted()
+}
+
+pub const no_working_day = "There's no working day in those dates, so they need no leave."
+
+pub const turned_down =
+  "A manager has since turned down some of those dates, so only a manager can put this back."

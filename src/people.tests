@@ -1,49 +1,12 @@
 import tasks
 import test_tabs { css }
-import server/scenarios { TestClient, anonymous, checkpoint, wait }
-import ./account { mailed_code, signed_in }
+import server/scenarios { anonymous, checkpoint, wait }
 import ./main { play }
+import ./office { Colleague, id_of, invitation, invited, mailed_code, signed_in }
 import ./people
 import ./reset
-import ./roles { Role }
 
 with scenarios
-
-pub data Colleague { client: TestClient, id: Text }
-
-pub fn invitation(name: Str) -> Invitation {
-  Invitation { name, email: "{name.lower_ascii()}@example.com", days: 20, later_days: 25 }
-}
-
-// Returns someone whom the manager has invited, and who has signed in.
-pub fn invited(name: Str, role: Role = :employee) -> Colleague {
-  (manager, since) = (signed_in("manager"), checkpoint())
-  manager.send(Server.people.invite(invitation(name)))
-  anonymous().send(Server.reset.set_password(mailed_code(name, since), "a-password"))
-  id = id_of(manager, name)
-  if role is :manager { manager.send(Server.people.set_role(id, role)) }
-  Colleague { client: signed_in(name), id }
-}
-
-// Returns the id of someone whom the manager has invited, and who hasn't accepted.
-pub fn newcomer(name: Str) -> Text {
-  (manager, since) = (signed_in("manager"), checkpoint())
-  manager.send(Server.people.invite(invitation(name)))
-  _ = mailed_code(name, since)
-  id_of(manager, name)
-}
-
-// Has the manager send a newcomer another link, which they use.
-pub fn accepts(name: Str) {
-  (manager, since) = (signed_in("manager"), checkpoint())
-  manager.send(Server.people.invite_again(id_of(manager, name)))
-  anonymous().send(Server.reset.set_password(mailed_code(name, since), "a-password"))
-}
-
-pub fn id_of(manager: TestClient, name: Str) -> Text {
-  everyone = manager.send(Server.people.list())
-  copy (everyone.first_where(it => it.name == name) else panic("not listed")).id
-}
 
 test "an employee can't invite anyone, give a role or remove anyone" {
   play(() => {

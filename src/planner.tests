@@ -1,13 +1,11 @@
 import test_tabs { BrowserTab, css }
 import server/scenarios { becomes_true, wait }
 import ../share/periods { march, new_year, on }
-import ./closures { closes, closes_easter, no_working_day }
 import ./main { play }
-import ./office { Office, asks, books, office }
-import ./people { invited }
-import ./schedules { works }
+import ./office {
+  Office, add_team, asks, books, closes, closes_easter, invited, no_working_day, office, works,
+}
 import ./summaries
-import ./teams { add_team }
 
 with scenarios
 

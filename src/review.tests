@@ -4,20 +4,15 @@ import server/scenarios {
   TestClient, becomes_true, checkpoint, day, hour, kill, move_clock, start, wait,
 }
 import ../share/periods { march, on }
-import ./account { signed_in }
-import ./chart { counts }
-import ./closures { closes, no_working_day }
-import ./decisions { days_left, turned_down }
+import ./decisions
 import ./inbox
 import ./main { play }
-import ./notices { first_lines }
 import ./office {
-  Office, approval, asks, books, cancels, declines, front_desk, office, putting_back,
+  Office, add_team, approval, asks, books, cancels, closes, counts, days_left, declines,
+  first_lines, front_desk, invited, no_working_day, office, putting_back, signed_in, turned_down,
+  works,
 }
-import ./people { invited }
 import ./requests { Terms }
-import ./schedules { works }
-import ./teams { add_team }
 
 with scenarios
 

@@ -1,39 +1,20 @@
-import calls { ExportCall }
+import calls
 import tasks
 import test_tabs { BrowserTab, css }
-import server/scenarios { TestClient, becomes_true, day, move_clock, wait }
-import ../share/periods { Period, march, on }
+import server/scenarios { becomes_true, day, move_clock, wait }
+import ../share/periods { march, on }
 import ../share/weeks { week_of }
-import ./account { signed_in }
-import ./balances { allow }
-import ./closures { closes, no_working_day }
-import ./decisions { days_left }
+import ./closures
 import ./main { play }
-import ./office { Office, approval, asks, books, canceling, front_desk }
-import ./people { Colleague, invited, newcomer }
+import ./office {
+  Colleague, Office, allow, approval, asks, books, canceling, closes, days_left, front_desk,
+  invited, newcomer, no_working_day, outlook_of, setting_week, signed_in, works,
+}
+import ./people
 import ./planner
 import ./summaries
 
 with scenarios
-
-pub fn outlook_of(manager: TestClient, person_id: Str) -> Outlook {
-  everyone = manager.send(Server.people.list())
-  copy (everyone.first_where(it => it.id == person_id) else panic("not listed")).weeks
-}
-
-// The call that a manager's screen would make now. `days` is as for `week_of`.
-pub fn setting_week(
-  manager: TestClient,
-  person_id: Str,
-  days: Str,
-  first: Date = on(3, 1),
-) -> ExportCall<()> {
-  Server.schedules.set_week(Seen.of(outlook_of(manager, person_id)), first, week_of(days))
-}
-
-pub fn works(manager: TestClient, person: Colleague, days: Str, first: Date = on(3, 1)) {
-  manager.send(setting_week(manager, person.id, days, first))
-}
 
 fn costs(person: Colleague) -> List<Int> {
   person.client.send(Server.summaries.mine()).upcoming.map(it => it.cost)

@@ -1,17 +1,13 @@
 import test_tabs { BrowserTab, css, role }
 import server/scenarios { TestClient, becomes_true, day, move_clock }
 import ../share/periods { on }
-import ./account { signed_in }
 import ./main { play }
-import ./office { Office, front_desk }
-import ./people { accepts, id_of, invitation, invited, newcomer }
-import ./schedules { works }
+import ./office {
+  Office, accepts, add_team, front_desk, id_of, invitation, invited, newcomer, signed_in, works,
+}
+import ./people
 
 with scenarios
-
-pub fn add_team(manager: TestClient, name: Str, minimum: Int, members: [Text]) -> Text {
-  manager.send(Server.teams.add(Details { name, minimum, members }))
-}
 
 fn first_team(manager: TestClient) -> ListedTeam {
   copy manager.send(Server.teams.overview()).teams[0]

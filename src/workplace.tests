@@ -2,18 +2,12 @@ import test_tabs { role }
 import zone
 import server/scenarios { TestClient, hour, move_clock }
 import ../share/periods { march, on }
-import ./account { signed_in }
 import ./main { play }
-import ./office { Office, approval, asks, books, canceling, office }
-import ./people { invited }
+import ./office { Office, approval, asks, books, canceling, invited, move_to, office, signed_in }
 import ./summaries
 import ./requests
 
 with scenarios
-
-pub fn move_to(manager: TestClient, zone: Str, from: Str = "UTC") {
-  _ = manager.send(Server.workplace.set_time_zone(Edit.of(from, zone)))
-}
 
 test "a manager chooses the time zone from those that exist" with test_tabs {
   play(() => {
