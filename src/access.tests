@@ -10,7 +10,7 @@ import ./closures
 import ./main { play }
 import ./office {
   Colleague, Office, add_team, allow, approval, asks, books, canceling, cancels, closes, front_desk,
-  id_of, invitation, invited, mailed_code, office, puts_back, putting_back, setting_week, signed_in,
+  hired, id_of, invitation, mailed_code, office, puts_back, putting_back, setting_week, signed_in,
 }
 import ./people { Invitation }
 import ./chart
@@ -37,7 +37,7 @@ test "each route keeps users apart" with scenarios {
 test "only a manager can tell what someone's email address is" with scenarios {
   set_time_limit(5m)
   two_worlds.run(play, worlds => {
-    (manager, bo) = (signed_in("manager"), invited("bo"))
+    (manager, bo) = (signed_in("manager"), hired("bo"))
     team_id = add_team(manager, "Keys", 1, [bo.id])
     _ = worlds.secretly_either(
       owner: manager,
@@ -67,7 +67,7 @@ test "an employee can't tell whether their cover has accepted an invitation" wit
   // tell.
   her_own: [Str] = ["POST /_calls/account/sign_in", "POST /_calls/reset/set_password"]
   two_worlds.run(play, except: her_own, worlds => {
-    (manager, ann, since) = (signed_in("manager"), invited("Ann"), checkpoint())
+    (manager, ann, since) = (signed_in("manager"), hired("Ann"), checkpoint())
     manager.send(Server.people.invite(invitation("Nia")))
     code = mailed_code("Nia", since)
     _ = add_team(manager, "First aiders", 1, [ann.id, id_of(manager, "Nia")])
@@ -81,7 +81,7 @@ test "an employee can't tell whether their cover has accepted an invitation" wit
     _ = ann.client.send(Server.review.show(anns.id))
     _ = ann.client.send(Server.planner.try_dates(march(15, 19)))
     _ = ann.client.send(Server.planner.marked_days(march(1, 31)))
-    pry(ann.client, id_of(manager, "Nia"), asks(invited("Bo"), march(8, 8)))
+    pry(ann.client, id_of(manager, "Nia"), asks(hired("Bo"), march(8, 8)))
   })
 }
 
@@ -216,7 +216,7 @@ test "no call breaks a rule or panics" with scenarios {
 
 // The team and the allowance are small, so that a few calls can reach their limits.
 fn set_up_tight_team(name: Str) -> Customer {
-  (manager, user, mate) = (signed_in("manager"), invited(name), invited("mate-{name}"))
+  (manager, user, mate) = (signed_in("manager"), hired(name), hired("mate-{name}"))
   _ = add_team(manager, name, 1, [user.id, mate.id])
   _ = manager.send(allow(user.id, 4))
   _ = asks(mate, march(3, 4))
@@ -255,14 +255,14 @@ fn use_leave(manager: TestClient, user: Colleague) {
 
 // This is called for each of two users, on one server.
 fn set_up_users(name: Str) -> Customer {
-  (user, signed_out, manager) = (invited(name), invited("old-{name}").client, signed_in("manager"))
+  (user, signed_out, manager) = (hired(name), hired("old-{name}").client, signed_in("manager"))
   expect signed_out.post("/_calls/sign_out", "").status() == 204
 
   // The test copies the first change of role that it sees. If that were the leaver's, the copy
   // would demote them before their turn.
   // Managers get mail about both users, so they aren't named after either.
-  spare = invited("spare-{name.first_bytes(1)}", :manager)
-  leaver = invited("left-{name.first_bytes(1)}", :manager)
+  spare = hired("spare-{name.first_bytes(1)}", :manager)
+  leaver = hired("left-{name.first_bytes(1)}", :manager)
   _ = add_team(manager, "Team {name.first_bytes(1)}", 1, [spare.id, leaver.id])
   use_leave(manager, user)
   Customer {

@@ -1,11 +1,11 @@
 import test_tabs { open_tab }
 import server/scenarios
 import ./main { play }
-import ./office { add_team, invited, sign_in_by_form, signed_in }
+import ./office { add_team, hired, sign_in_by_form, signed_in }
 
 test "signing in takes the right password, which its owner can change" with scenarios, test_tabs {
   play(() => {
-    (_, tab) = (invited("ann"), open_tab("/"))
+    (_, tab) = (hired("ann"), open_tab("/"))
     sign_in_by_form(tab, "ann", "a-wrong-one")
     expect tab.is_visible("Those details don't match an account.")
     sign_in_by_form(tab, "ann", "a-password")
@@ -28,7 +28,7 @@ test "a person changes their own name" with scenarios, test_tabs {
 
 test "a manager is shown how to set up, until there's a team" with scenarios, test_tabs {
   play(() => {
-    (manager, ann) = (signed_in("manager"), invited("Ann"))
+    (manager, ann) = (signed_in("manager"), hired("Ann"))
     expect manager.open_tab("/").is_visible("Set up your workplace")
     expect not ann.client.open_tab("/").is_visible("Set up your workplace")
     _ = add_team(manager, "Front desk", 1, [ann.id])

@@ -8,7 +8,7 @@ import ./inbox
 import ./main { play }
 import ./office {
   Office, add_team, allow, approval, asks, books, canceling, closes, closes_easter, days_left,
-  easter_fortnight, front_desk, invited, no_working_day, signed_in,
+  easter_fortnight, front_desk, hired, no_working_day, signed_in,
 }
 import ./people
 import ./planner
@@ -115,7 +115,7 @@ test "a refused removal names each person and year, even of someone who has left
 
 test "last year's leave doesn't stop a removal, though this year's allowance is smaller" {
   play(() => {
-    ann = invited("Ann")
+    ann = hired("Ann")
     _ = books(signed_in("manager"), ann, march(8, 19))
     move_clock(day * 306)  // to January 1
     (manager, usual) = (signed_in("manager"), Grant { year: 2028, days: 25, later_days: 25 })
@@ -131,7 +131,7 @@ test "last year's leave doesn't stop a removal, though this year's allowance is 
 
 test "only a manager adds or removes a closure, between today and the end of next year" {
   play(() => {
-    (manager, ann) = (signed_in("manager"), invited("Ann").client)
+    (manager, ann) = (signed_in("manager"), hired("Ann").client)
     last_days = Period.between(on(12, 29, 2028), on(12, 31, 2028))
     ids = [closes(manager, "x".repeat(60), last_days), closes(manager, "Today", march(1, 1))]
     expect names(ann) == ["Today", "x".repeat(60)]
@@ -158,7 +158,7 @@ test "only a manager adds or removes a closure, between today and the end of nex
 
 test "of an approval and a removal that would overdraw it, sent at once, exactly one is saved" {
   play(() => {
-    (manager, ann) = (signed_in("manager"), invited("Ann"))
+    (manager, ann) = (signed_in("manager"), hired("Ann"))
     _ = manager.send(allow(ann.id, 9))
     both = [Server.closures.remove(closes_easter(manager)), approval(asks(ann, easter_fortnight))]
     simulate(only: [], () => {
@@ -179,7 +179,7 @@ fn add_on_screen(tab: BrowserTab, first: Str, last: Str) {
 
 test "a manager adds and removes a closure, and is told why when they can't" with test_tabs {
   play(() => {
-    (manager, ann) = (signed_in("manager"), invited("Ann"))
+    (manager, ann) = (signed_in("manager"), hired("Ann"))
     tab = manager.open_tab("/")
     tab.click("Closures")
     expect tab.is_visible("No closures coming up")
@@ -205,7 +205,7 @@ test "a manager adds and removes a closure, and is told why when they can't" wit
 test "everyone sees every closure, and only a manager is offered those that can be changed"
     with test_tabs {
   play(() => {
-    (manager, ann) = (signed_in("manager"), invited("Ann").client)
+    (manager, ann) = (signed_in("manager"), hired("Ann").client)
     for (name, first, last) in [("Next", 10, 10), ("Over", 2, 3), ("Begun", 5, 9)] {
       _ = closes(manager, name, march(first, last))
     }
@@ -236,7 +236,7 @@ fn dates(client: TestClient) -> List<Period> {
 
 test "only a manager ends a closure, once it has begun, from yesterday to before its last day" {
   play(() => {
-    (manager, ann) = (signed_in("manager"), invited("Ann").client)
+    (manager, ann) = (signed_in("manager"), hired("Ann").client)
     id = closes(manager, "Snow", march(2, 12))
     for _ in 0..2 {
       expect manager.send(ending(id, on(3, 5))) fails e
@@ -301,7 +301,7 @@ test "a closure is ended even if only a weekend is left and a team is short, and
 
 test "of two managers who end a closure at once, the earlier day stands" {
   play(() => {
-    managers = [signed_in("manager"), invited("Ed", :manager).client]
+    managers = [signed_in("manager"), hired("Ed", :manager).client]
     id = closes(managers[0], "Snow", snow_year)
     move_clock(day * 2)
     simulate(only: [], () => {
@@ -326,7 +326,7 @@ test "a manager ends a closure whose last day was a slip, and leave costs days a
     expect ann.client.open_tab("/closures").count(css("main button")) == 0
 
     (tab, late) =
-      (manager.open_tab("/closures"), invited("Ed", :manager).client.open_tab("/closures"))
+      (manager.open_tab("/closures"), hired("Ed", :manager).client.open_tab("/closures"))
     for each_tab in [tab, late] { each_tab.click("End it early") }
     end_on_screen(tab, "2027-03-01")
     expect tab.is_visible("Days that have passed stay closed, so choose yesterday or later.")

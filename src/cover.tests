@@ -3,7 +3,7 @@ import server/scenarios { TestClient, anonymous, becomes_true, checkpoint, day, 
 import ../share/periods { march, on }
 import ./main { play }
 import ./office {
-  accepts, add_team, approval, asks, books, canceling, closes, invited, mailed_code, newcomer,
+  accepts, add_team, approval, asks, books, canceling, closes, hired, mailed_code, newcomer,
   setting_week, signed_in, works,
 }
 import ./requests { Terms }
@@ -28,7 +28,7 @@ fn warnings(manager: TestClient, terms: Terms) -> List<Text> {
 
 test "a manager is warned that the cover hasn't joined, and can still approve" with test_tabs {
   play(() => {
-    (manager, ann) = (signed_in("manager"), invited("Ann"))
+    (manager, ann) = (signed_in("manager"), hired("Ann"))
     _ = add_team(manager, "First aiders", 1, [ann.id, newcomer("Nia")])
     anns = asks(ann, march(8, 12))
     expect warnings(manager, anns) == [about_nia("First aiders")]
@@ -44,7 +44,7 @@ test "a manager is warned that the cover hasn't joined, and can still approve" w
 
 test "the warning outlasts the invitation, and goes when a new one is accepted" with test_tabs {
   play(() => {
-    (ann, since) = (invited("Ann"), checkpoint())
+    (ann, since) = (hired("Ann"), checkpoint())
     _ = add_team(signed_in("manager"), "First aiders", 1, [ann.id, newcomer("Nia")])
     (code, anns) = (mailed_code("Nia", since), asks(ann, Period.between(on(6, 7), on(6, 11))))
     move_clock(day * each(8, 90))
@@ -63,7 +63,7 @@ test "the warning outlasts the invitation, and goes when a new one is accepted" 
 test "the warning comes and goes with teammates' leave, and is only for a request that passes"
     with test_tabs {
   play(() => {
-    (manager, ann, bo, cy) = (signed_in("manager"), invited("Ann"), invited("Bo"), invited("Cy"))
+    (manager, ann, bo, cy) = (signed_in("manager"), hired("Ann"), hired("Bo"), hired("Cy"))
     _ = add_team(manager, "Front desk", 2, [ann.id, bo.id, cy.id, newcomer("Nia")])
     anns = asks(ann, march(8, 12))
     expect warnings(manager, anns) == []
@@ -86,7 +86,7 @@ test "the warning comes and goes with teammates' leave, and is only for a reques
 test "the warning names each team that needs newcomers, with its own, even for a manager's leave"
     with test_tabs {
   play(() => {
-    (ann, bo) = (invited("Ann", :manager), invited("Bo"))
+    (ann, bo) = (hired("Ann", :manager), hired("Bo"))
     (nia, omar, pat) = (newcomer("Nia"), newcomer("Omar"), newcomer("Pat"))
     _ = add_team(ann.client, "Front desk", 2, [ann.id, bo.id, nia, omar])
     _ = add_team(ann.client, "Key holders", 1, [ann.id, bo.id, pat])
@@ -102,8 +102,7 @@ test "the warning names each team that needs newcomers, with its own, even for a
 test "the warning goes by working days, and names only the newcomers who would be at work"
     with test_tabs {
   play(() => {
-    (manager, ann, bo, omar) =
-      (signed_in("manager"), invited("Ann"), invited("Bo"), newcomer("Omar"))
+    (manager, ann, bo, omar) = (signed_in("manager"), hired("Ann"), hired("Bo"), newcomer("Omar"))
     _ = add_team(manager, "Front desk", 1, [ann.id, bo.id, newcomer("Nia"), omar])
     anns = asks(ann, march(8, 12))
     manager.send(setting_week(manager, omar, "1234"))

@@ -5,7 +5,7 @@ import ./closures
 import ./main { play }
 import ./office {
   Office, add_team, allow, approval, asks, books, canceling, cancels, closes, days_left, declines,
-  first_lines, front_desk, invited, move_to, office, puts_back, putting_back, signed_in,
+  first_lines, front_desk, hired, office, puts_back, putting_back, sets_time_zone, signed_in,
   turned_down, works,
 }
 import ./people
@@ -49,7 +49,7 @@ test "a request is checked against a team that was set up after it was made" {
 test "of three approvals sent at once for the last spare place, exactly one is saved" {
   play(() => {
     Office { manager, ann, bo, cy, .. } = office()
-    managers = [manager, invited("Ed", :manager).client, invited("Flo", :manager).client]
+    managers = [manager, hired("Ed", :manager).client, hired("Flo", :manager).client]
     seen = [ann, bo, cy].map(person => asks(person, march(8, 12)))
     simulate(only: [], () => {
       replies = tasks.map_index(3, i => managers[i].post_call(approval(seen[i])))
@@ -99,7 +99,7 @@ test "an allowance can't be cut below what's been approved" {
 
 test "leave that its owner and a manager cancel at once is returned once" {
   play(() => {
-    (manager, ann) = (signed_in("manager"), invited("Ann"))
+    (manager, ann) = (signed_in("manager"), hired("Ann"))
     _ = books(manager, ann, march(2, 3))
     (holiday, callers) = (books(manager, ann, march(8, 12)), [manager, ann.client])
     simulate(only: [], () => {
@@ -114,7 +114,7 @@ test "leave that its owner and a manager cancel at once is returned once" {
 
 test "of an approval and a cut that would overdraw it, sent at once, exactly one is saved" {
   play(() => {
-    (manager, ann) = (signed_in("manager"), invited("Ann"))
+    (manager, ann) = (signed_in("manager"), hired("Ann"))
     seen = asks(ann, march(8, 12))
     simulate(only: [], () => {
       were_saved = tasks.map_index(2, i => {
@@ -161,7 +161,7 @@ test "a request can be approved on its first day, but not after" {
 test "leave can be canceled until midnight at the workplace" {
   play(() => {
     Office { manager, bo, di, .. } = office()
-    move_to(manager, "Asia/Tokyo")  // It's 18:00 there.
+    sets_time_zone(manager, "Asia/Tokyo")  // It's 18:00 there.
     (bos, dis) = (books(manager, bo, march(2, 5)), books(manager, di, march(2, 5)))
     move_clock(hour * 5)
     bo.client.send(canceling(bos))
@@ -264,7 +264,7 @@ test "leave can be put back until its first day ends at the workplace" {
   play(() => {
     staff = front_desk()
     Office { manager, ann, di, .. } = staff
-    move_to(manager, "Asia/Tokyo")  // It's 18:00 there.
+    sets_time_zone(manager, "Asia/Tokyo")  // It's 18:00 there.
     anns = cancels(ann.client, books(manager, ann, march(2, 5)))
     dis = cancels(di.client, books(manager, di, march(2, 5)))
     move_clock(hour * 29)
@@ -284,7 +284,7 @@ test "only a manager puts back what a manager canceled, and a teammate puts back
     why = "A manager canceled this leave, so only a manager can put it back."
     expect_not_put_back(staff, ann.client, seen, why)
     expect_not_put_back(staff, bo.client, seen, "There's no such request.")
-    invited("Ed", :manager).client.send(putting_back(seen))
+    hired("Ed", :manager).client.send(putting_back(seen))
     expect days_left(manager, ann) == (15, 25)
   })
 }
@@ -406,7 +406,7 @@ test "of two puttings back and an approval, sent at once for the last place, exa
 
 test "leave that its owner and a manager put back at once is charged once" {
   play(() => {
-    (manager, ann) = (signed_in("manager"), invited("Ann"))
+    (manager, ann) = (signed_in("manager"), hired("Ann"))
     seen = cancels(ann.client, books(manager, ann, march(15, 19)))
     callers = [manager, ann.client]
     simulate(only: [], () => {
@@ -421,7 +421,7 @@ test "leave that its owner and a manager put back at once is charged once" {
 
 test "leave is put back once, even if the server crashes or its disk fails" {
   play(() => {
-    (manager, ann) = (signed_in("manager"), invited("Ann"))
+    (manager, ann) = (signed_in("manager"), hired("Ann"))
     seen = cancels(ann.client, books(manager, ann, march(15, 19)))
     same_call = ann.client.with_header("idempotency-key", "k1")
     _ = simulate(() => same_call.post_call(putting_back(seen)))

@@ -5,7 +5,7 @@ import ../share/periods { Period, on }
 import ./account
 import ./chart
 import ./main { play }
-import ./office { Office, add_team, asks, invited, office, signed_in }
+import ./office { Office, add_team, asks, hired, office, signed_in }
 import ./planner
 import ./review
 import ./state { UserName }
@@ -73,7 +73,7 @@ test "whatever someone is called, a manager acts on the person whose address the
   set_time_limit(5m)
   name = name_for(disguise) else return
   play(() => {
-    (manager, bo, cy) = (signed_in("manager"), invited("Bo"), invited("Cy"))
+    (manager, bo, cy) = (signed_in("manager"), hired("Bo"), hired("Cy"))
     _ = cy.client.send(Server.account.rename(Edit.of("Cy", name)))
     (cys, _) = (asks(cy, april_week), asks(bo, april_week))
 

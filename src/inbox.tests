@@ -4,8 +4,8 @@ import ../share/periods { march, new_year, on }
 import ./closures
 import ./main { play }
 import ./office {
-  Office, add_team, approval, asks, books, closes, closes_easter, front_desk, invited,
-  no_working_day, office, signed_in, works,
+  Office, add_team, approval, asks, books, closes, closes_easter, front_desk, hired, no_working_day,
+  office, signed_in, works,
 }
 import ./people
 
@@ -43,7 +43,7 @@ test "the inbox names three rivals and counts the rest, and the request's screen
     with test_tabs {
   play(() => {
     manager = signed_in("manager")
-    staff = ["Ann", "Bo", "Cy", "Di", "Ed", "Flo"].map(name => invited(name))
+    staff = ["Ann", "Bo", "Cy", "Di", "Ed", "Flo"].map(name => hired(name))
     _ = add_team(manager, "Front desk", 5, staff.map(person => person.id))
     for person in staff { _ = asks(person, march(8, 8)) }
 

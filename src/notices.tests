@@ -11,7 +11,7 @@ import ./closures
 import ./decisions
 import ./main { play, scene_settings }
 import ./office {
-  Office, approval, asks, books, canceling, cancels, closes_easter, declines, first_lines, invited,
+  Office, approval, asks, books, canceling, cancels, closes_easter, declines, first_lines, hired,
   office, puts_back, putting_back, signed_in, works,
 }
 import ./people
@@ -63,7 +63,7 @@ test "a line break in a name doesn't stop the mail" {
 
 test "mail that was held up doesn't go to a manager who has since been demoted" {
   play(() => {
-    (manager, ann, bo) = (signed_in("manager"), invited("Ann"), invited("Bo", :manager))
+    (manager, ann, bo) = (signed_in("manager"), hired("Ann"), hired("Bo", :manager))
     set_peer("smtp", :down)
     _ = asks(ann, march(8, 8))
     manager.send(Server.people.set_role(bo.id, :employee))
@@ -83,7 +83,7 @@ test "a notice goes to someone only if they may see its request when it's sent" 
   changes: AccountChanges,
 ) {
   play(() => {
-    (manager, ann, bo) = (signed_in("manager"), invited("Ann"), invited("Bo", :manager))
+    (manager, ann, bo) = (signed_in("manager"), hired("Ann"), hired("Bo", :manager))
     set_peer("smtp", :down)
     _ = (asks(ann, march(8, 8)), books(manager, bo, march(9, 9)))
     for change in changes {
@@ -108,7 +108,7 @@ test "a notice goes to someone only if they may see its request when it's sent" 
 test "an employee can't send a manager mail without end" {
   set_time_limit(5m)
   play(() => {
-    (ann, since) = (invited("Ann"), checkpoint())
+    (ann, since) = (hired("Ann"), checkpoint())
     var terms = asks(ann, march(8, 8))
     for i in 1..700 {
       period = march(8 + i % 2, 9)
@@ -123,7 +123,7 @@ test "an employee can't send a manager mail without end" {
 test "an employee can't cancel leave and put it back without end" {
   set_time_limit(5m)
   play(() => {
-    (manager, ann) = (signed_in("manager"), invited("Ann"))
+    (manager, ann) = (signed_in("manager"), hired("Ann"))
     var seen = cancels(ann.client, books(manager, ann, march(8, 8)))
 
     // A manager's putting back is neither counted nor limited.
@@ -150,7 +150,7 @@ const canceled = "Manager canceled the leave for Mar 15–19, 2027"
 
 test "an approval that the relay put off still goes before the canceling" {
   play(() => {
-    (manager, ann) = (signed_in("manager"), invited("Ann"))
+    (manager, ann) = (signed_in("manager"), hired("Ann"))
     asked = asks(ann, march(15, 19))
     wait(20s)
     since = checkpoint()
@@ -172,7 +172,7 @@ test "an approval that the relay put off still goes before the canceling" {
 
 test "mail that the relay keeps putting off holds up nobody else's" {
   play(() => {
-    (manager, ann, bo) = (signed_in("manager"), invited("Ann"), invited("Bo"))
+    (manager, ann, bo) = (signed_in("manager"), hired("Ann"), hired("Bo"))
     (since, response) = (checkpoint(), PeerResponse.status(each(450, 421)))
     set_peer_behavior("smtp", Behavior { response, path: "ann@example.com" })
     _ = cancels(manager, books(manager, ann, march(15, 19)))
@@ -185,7 +185,7 @@ test "mail that the relay keeps putting off holds up nobody else's" {
 
 test "mail that's refused for good, or dropped, doesn't hold up the rest" {
   play(() => {
-    (manager, ann, bo) = (signed_in("manager"), invited("Ann"), invited("Bo", :manager))
+    (manager, ann, bo) = (signed_in("manager"), hired("Ann"), hired("Bo", :manager))
     since = checkpoint()
     set_peer("smtp", :status(450))
     anns = books(manager, ann, march(15, 19))
@@ -206,7 +206,7 @@ test "mail that's refused for good, or dropped, doesn't hold up the rest" {
 test "mail that has failed for three days is given up on, and the next is sent" {
   set_time_limit(5m)
   play(() => {
-    (manager, ann, start) = (signed_in("manager"), invited("Ann"), checkpoint())
+    (manager, ann, start) = (signed_in("manager"), hired("Ann"), checkpoint())
     set_peer("smtp", each<PeerResponse>(:status(450), :down, :stall))
     _ = cancels(manager, books(manager, ann, march(15, 19)))
     wait(10m)
@@ -243,7 +243,7 @@ test "whatever the relay and the server do, nobody is sent an older notice after
 ) {
   set_time_limit(5m)
   play(() => {
-    (manager, ann, since) = (signed_in("manager"), invited("Ann"), checkpoint())
+    (manager, ann, since) = (signed_in("manager"), hired("Ann"), checkpoint())
     var done = List<Text>()  // Each request has its own date, which its mail ends with.
     for i, round in rounds + [Round { trouble: :over }] {
       set_peer("smtp", round.trouble.response(), optional: true)
@@ -305,7 +305,7 @@ test "mail that an earlier release left unsent goes in order, and before any tha
       since = checkpoint()
       start(["RELEASE=this"])
       wait(1s)
-      _ = asks(invited("Ann"), march(8, 8))
+      _ = asks(hired("Ann"), march(8, 8))
       wait(1m)
       expect subjects(since, "manager") == ["30", "20", "10", "Ann asked for leave for Mar 8, 2027"]
     },

@@ -25,7 +25,7 @@ pub data Office { manager: TestClient, ann: Colleague, bo: Colleague, cy: Collea
 // The front desk needs two of Ann, Bo and Cy. Everyone has 20 days in 2027, and 25 in 2028.
 pub fn front_desk() -> Office {
   manager = signed_in("manager")
-  (ann, bo, cy, di) = (invited("Ann"), invited("Bo"), invited("Cy"), invited("Di"))
+  (ann, bo, cy, di) = (hired("Ann"), hired("Bo"), hired("Cy"), hired("Di"))
   _ = add_team(manager, "Front desk", 2, [ann.id, bo.id, cy.id])
   Office { manager, ann, bo, cy, di }
 }
@@ -57,8 +57,8 @@ pub fn invitation(name: Str) -> Invitation {
   Invitation { name, email: "{name.lower_ascii()}@example.com", days: 20, later_days: 25 }
 }
 
-// Returns someone whom the manager has invited, and who has signed in.
-pub fn invited(name: Str, role: Role = :employee) -> Colleague {
+// Returns someone who has accepted the manager's invitation, and has signed in.
+pub fn hired(name: Str, role: Role = :employee) -> Colleague {
   (manager, since) = (signed_in("manager"), checkpoint())
   manager.send(Server.people.invite(invitation(name)))
   anonymous().send(Server.reset.set_password(mailed_code(name, since), "a-password"))
@@ -67,7 +67,7 @@ pub fn invited(name: Str, role: Role = :employee) -> Colleague {
   Colleague { client: signed_in(name), id }
 }
 
-// Returns the id of someone whom the manager has invited, and who hasn't accepted.
+// Returns the id of someone whom the screens mark "Invited", since they haven't accepted.
 pub fn newcomer(name: Str) -> Text {
   (manager, since) = (signed_in("manager"), checkpoint())
   manager.send(Server.people.invite(invitation(name)))
@@ -93,7 +93,7 @@ pub fn add_team(manager: TestClient, name: Str, minimum: Int, members: [Text]) -
   manager.send(Server.teams.add(Details { name, minimum, members }))
 }
 
-// Changes the allowance that `invited` gives.
+// Changes the allowance that `hired` gives.
 pub fn allow(person_id: Str, days: Int, later_days: Int = 25) -> calls.ExportCall<Grant> {
   usual = Grant { year: 2027, days: 20, later_days: 25 }
   Server.balances.set_allowance(person_id, Edit.of(usual, Grant { ..usual, days, later_days }))
@@ -127,7 +127,7 @@ pub fn works(manager: TestClient, person: Colleague, days: Str, first: Date = on
   manager.send(setting_week(manager, person.id, days, first))
 }
 
-pub fn move_to(manager: TestClient, zone: Str, from: Str = "UTC") {
+pub fn sets_time_zone(manager: TestClient, zone: Str, from: Str = "UTC") {
   _ = manager.send(Server.workplace.set_time_zone(Edit.of(from, zone)))
 }
 

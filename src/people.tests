@@ -2,7 +2,7 @@ import tasks
 import test_tabs { css }
 import server/scenarios { anonymous, checkpoint, wait }
 import ./main { play }
-import ./office { Colleague, id_of, invitation, invited, mailed_code, signed_in }
+import ./office { Colleague, hired, id_of, invitation, mailed_code, signed_in }
 import ./people
 import ./reset
 
@@ -10,7 +10,7 @@ with scenarios
 
 test "an employee can't invite anyone, give a role or remove anyone" {
   play(() => {
-    (ann, bo) = (invited("Ann"), invited("Bo"))
+    (ann, bo) = (hired("Ann"), hired("Bo"))
     for call in [
       Server.people.invite(invitation("Cy")),
       Server.people.set_role(ann.id, :manager),
@@ -24,7 +24,7 @@ test "an employee can't invite anyone, give a role or remove anyone" {
 
 test "a manager can demote or remove another, even the first, but not themselves" {
   play(() => {
-    (Colleague { client: ann, id }, first) = (invited("Ann", :manager), signed_in("manager"))
+    (Colleague { client: ann, id }, first) = (hired("Ann", :manager), signed_in("manager"))
     ann.send(Server.people.set_role(id_of(ann, "Manager"), :employee))
     expect first.send(Server.people.list()) fails e and e.kind is :forbidden
     ann.send(Server.people.set_has_left(id_of(ann, "Manager"), true))
@@ -88,7 +88,7 @@ test "inviting an address a second time doesn't replace the person who has it" {
 
 test "no invitation changes anyone who is listed already" {
   play(() => {
-    (manager, _, bo) = (signed_in("manager"), invited("Ann"), invited("Bo"))
+    (manager, _, bo) = (signed_in("manager"), hired("Ann"), hired("Bo"))
     manager.send(Server.people.set_has_left(bo.id, true))
     since = checkpoint()
     manager.send(Server.people.invite(invitation("Cy")))
@@ -112,7 +112,7 @@ test "no invitation changes anyone who is listed already" {
 
 test "of two managers who demote or remove each other at once, one is left" {
   play(() => {
-    (first, ann) = (signed_in("manager"), invited("Ann", :manager))
+    (first, ann) = (signed_in("manager"), hired("Ann", :manager))
     (managers, others) = ([first, ann.client], [ann.id, id_of(first, "Manager")])
     is_removal = each(false, true)
     simulate(only: [], () => {
@@ -134,7 +134,7 @@ test "of two managers who demote or remove each other at once, one is left" {
 
 test "a made-up code sets no password, and nor does the code of someone who has since left" {
   play(() => {
-    (manager, ann) = (signed_in("manager"), invited("Ann"))
+    (manager, ann) = (signed_in("manager"), hired("Ann"))
     wait(1h)
     since = checkpoint()
     anonymous().send(Server.reset.send_link("ann@example.com"))

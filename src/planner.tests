@@ -3,7 +3,7 @@ import server/scenarios { becomes_true, wait }
 import ../share/periods { march, new_year, on }
 import ./main { play }
 import ./office {
-  Office, add_team, asks, books, closes, closes_easter, invited, no_working_day, office, works,
+  Office, add_team, asks, books, closes, closes_easter, hired, no_working_day, office, works,
 }
 import ./summaries
 
@@ -185,7 +185,7 @@ fn change_date(tab: BrowserTab, change: DateChange) {
 test "a note is sent with the next request and no other, however the dates change" with test_tabs {
   set_time_limit(120s)
   play(() => {
-    ann = invited("Ann").client
+    ann = hired("Ann").client
     tab = ann.open_tab("/")
     type_dates(tab, march(8, 12))
     tab.type("Note for your manager", "A wedding")
@@ -203,7 +203,7 @@ test "a note is sent with the next request and no other, however the dates chang
 test "a note that's too long is refused, and stays to be shortened" with test_tabs {
   set_time_limit(120s)
   play(() => {
-    tab = invited("Ann").client.open_tab("/")
+    tab = hired("Ann").client.open_tab("/")
     type_dates(tab, march(8, 12))
     tab.type("Note for your manager", "x".repeat(501))
     tab.click("Send request")

@@ -9,7 +9,7 @@ import ./inbox
 import ./main { play }
 import ./office {
   Office, add_team, approval, asks, books, cancels, closes, counts, days_left, declines,
-  first_lines, front_desk, invited, no_working_day, office, putting_back, signed_in, turned_down,
+  first_lines, front_desk, hired, no_working_day, office, putting_back, signed_in, turned_down,
   works,
 }
 import ./requests { Terms }
@@ -198,7 +198,7 @@ fn rival_names(manager: TestClient, terms: Terms) -> List<Text> {
 
 test "a request is a rival only on a day that both people work" {
   play(() => {
-    (manager, ann, bo, cy) = (signed_in("manager"), invited("Ann"), invited("Bo"), invited("Cy"))
+    (manager, ann, bo, cy) = (signed_in("manager"), hired("Ann"), hired("Bo"), hired("Cy"))
     _ = add_team(manager, "Front desk", 1, [ann.id, bo.id, cy.id])
     (anns, _) = (asks(ann, march(11, 15)), asks(bo, march(8, 11)))
     expect rival_names(manager, anns) == []

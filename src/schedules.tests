@@ -7,8 +7,8 @@ import ../share/weeks { week_of }
 import ./closures
 import ./main { play }
 import ./office {
-  Colleague, Office, allow, approval, asks, books, canceling, closes, days_left, front_desk,
-  invited, newcomer, no_working_day, outlook_of, setting_week, signed_in, works,
+  Colleague, Office, allow, approval, asks, books, canceling, closes, days_left, front_desk, hired,
+  newcomer, no_working_day, outlook_of, setting_week, signed_in, works,
 }
 import ./people
 import ./planner
@@ -77,7 +77,7 @@ test "no week or closure changes a day that has passed" {
 
 test "leave can come to cost nothing, and canceling returns what it costs by then" {
   play(() => {
-    (manager, ann) = (signed_in("manager"), invited("Ann"))
+    (manager, ann) = (signed_in("manager"), hired("Ann"))
     (_, holiday) = (books(manager, ann, march(1, 2)), books(manager, ann, march(11, 12)))
     (days, cost) = each(("123", 0), ("125", 1))
     works(manager, ann, days)
@@ -89,7 +89,7 @@ test "leave can come to cost nothing, and canceling returns what it costs by the
 
 test "a request holds the days that cost nothing, but one that's dropped doesn't overlap it" {
   play(() => {
-    (manager, ann) = (signed_in("manager"), invited("Ann"))
+    (manager, ann) = (signed_in("manager"), hired("Ann"))
     _ = books(manager, ann, march(11, 12))
     works(manager, ann, "123")
     expect asks(ann, march(10, 15)) fails e and e.message.contains("overlaps the leave approved")
@@ -116,7 +116,7 @@ test "a week is set up to the end of next year, and not over a plan that hasn't 
 
 test "of an approval and a week that would overdraw it, sent at once, exactly one is saved" {
   play(() => {
-    (manager, ann) = (signed_in("manager"), invited("Ann"))
+    (manager, ann) = (signed_in("manager"), hired("Ann"))
     works(manager, ann, "123")
     _ = manager.send(allow(ann.id, 7))
     both = [setting_week(manager, ann.id, "12345"), approval(asks(ann, march(8, 17)))]
@@ -139,7 +139,7 @@ fn anns_weeks(tab: BrowserTab) -> List<Text> { tab.texts(css("tbody tr:first-chi
 
 test "a manager sets a week on People, plans a change and replaces it" with test_tabs {
   play(() => {
-    _ = invited("Ann")
+    _ = hired("Ann")
     tab = signed_in("manager").open_tab("/people")
     expect anns_weeks(tab) == ["Mon to Fri"]
     open_week(tab, ["Thu", "Fri"])
@@ -170,10 +170,10 @@ test "a manager sets a week on People, plans a change and replaces it" with test
 
 test "Save is stopped once if someone else changes the week while its form is open" with test_tabs {
   play(() => {
-    (manager, ann) = (signed_in("manager"), invited("Ann"))
+    (manager, ann) = (signed_in("manager"), hired("Ann"))
     tab = manager.open_tab("/people")
     open_week(tab, ["Fri"])
-    works(invited("Bo", :manager).client, ann, "12", on(4, 5))
+    works(hired("Bo", :manager).client, ann, "12", on(4, 5))
     expect becomes_true(5s, () => anns_weeks(tab).size == 2)
     wait(1s)
     tab.click("Save")

@@ -3,7 +3,7 @@ import server/scenarios { TestClient, becomes_true, day, move_clock }
 import ../share/periods { on }
 import ./main { play }
 import ./office {
-  Office, accepts, add_team, front_desk, id_of, invitation, invited, newcomer, signed_in, works,
+  Office, accepts, add_team, front_desk, hired, id_of, invitation, newcomer, signed_in, works,
 }
 import ./people
 
@@ -20,7 +20,7 @@ fn pick_member(tab: BrowserTab, name: Str) {
 
 test "a manager adds, edits and deletes a team" with test_tabs {
   play(() => {
-    for name in ["Ann", "Bo", "Cy", "Di"] { _ = invited(name) }
+    for name in ["Ann", "Bo", "Cy", "Di"] { _ = hired(name) }
     tab = signed_in("manager").open_tab("/teams")
     expect tab.is_visible("No teams yet")
 
@@ -66,7 +66,7 @@ test "a card says how many can be away on each weekday, by the weeks in force to
 test "a member is marked as invited until they accept" with test_tabs {
   play(() => {
     manager = signed_in("manager")
-    _ = add_team(manager, "First aiders", 1, [invited("Ann").id, newcomer("Nia")])
+    _ = add_team(manager, "First aiders", 1, [hired("Ann").id, newcomer("Nia")])
     tab = manager.open_tab("/teams")
     expect tab.texts(css(".members .name, .members .badge")) == ["Ann", "Nia", "Invited"]
     accepts("Nia")
@@ -76,7 +76,7 @@ test "a member is marked as invited until they accept" with test_tabs {
 
 test "a team can't count someone twice or someone unknown, or take another's name" {
   play(() => {
-    (manager, ann) = (signed_in("manager"), invited("Ann").id)
+    (manager, ann) = (signed_in("manager"), hired("Ann").id)
     _ = add_team(manager, "Front desk", 1, [ann])
     expect add_team(manager, "front DESK", 1, [ann]) fails e
       and e.message.contains("already a team")
@@ -89,7 +89,7 @@ test "a team can't count someone twice or someone unknown, or take another's nam
 
 test "a team that another manager has changed isn't overwritten or deleted unseen" {
   play(() => {
-    (manager, ann, bo) = (signed_in("manager"), invited("Ann", :manager), invited("Bo"))
+    (manager, ann, bo) = (signed_in("manager"), hired("Ann", :manager), hired("Bo"))
     id = add_team(manager, "Front desk", 1, [ann.id, bo.id])
     seen = first_team(manager)
     raise = Edit.of(seen.details, Details { ..seen.details, minimum: 2 })
@@ -103,7 +103,7 @@ test "a team that another manager has changed isn't overwritten or deleted unsee
 
 test "someone who leaves, or whose invitation is withdrawn, no longer counts as cover" {
   play(() => {
-    (manager, ann, bo) = (signed_in("manager"), invited("Ann").id, invited("Bo").id)
+    (manager, ann, bo) = (signed_in("manager"), hired("Ann").id, hired("Bo").id)
     manager.send(Server.people.invite(invitation("Cy")))
     cy = id_of(manager, "Cy")
     _ = add_team(manager, "Front desk", 2, [ann, bo, cy])

@@ -3,7 +3,9 @@ import zone
 import server/scenarios { TestClient, hour, move_clock }
 import ../share/periods { march, on }
 import ./main { play }
-import ./office { Office, approval, asks, books, canceling, invited, move_to, office, signed_in }
+import ./office {
+  Office, approval, asks, books, canceling, hired, office, sets_time_zone, signed_in,
+}
 import ./summaries
 import ./requests
 
@@ -25,16 +27,16 @@ test "a manager chooses the time zone from those that exist" with test_tabs {
 
 test "an employee can't set the time zone" with test_tabs {
   play(() => {
-    ann = invited("Ann").client
+    ann = hired("Ann").client
     expect not ann.open_tab("/account").is_visible("Save time zone")
-    expect move_to(ann, "Asia/Tokyo") fails e and e.kind is :forbidden
+    expect sets_time_zone(ann, "Asia/Tokyo") fails e and e.kind is :forbidden
   })
 }
 
 test "a new time zone doesn't reopen leave that has begun, or a request that has expired" {
   play(() => {
     Office { manager, bo, di, .. } = office()
-    move_to(manager, "Asia/Tokyo")
+    sets_time_zone(manager, "Asia/Tokyo")
     (expired, begun) = (asks(bo, march(1, 5)), books(manager, di, march(2, 5)))
     move_clock(hour * 14)  // It's 08:00 on March 2 in Tokyo, and 23:00 on March 1 in UTC.
 
@@ -50,17 +52,17 @@ test "a new time zone doesn't reopen leave that has begun, or a request that has
 
 test "a zone that's a whole day behind is reached by way of one in between" {
   play(() => {
-    (manager, ann) = (signed_in("manager"), invited("Ann"))
-    move_to(manager, "Pacific/Kiritimati")
+    (manager, ann) = (signed_in("manager"), hired("Ann"))
+    sets_time_zone(manager, "Pacific/Kiritimati")
     _ = asks(ann, march(8, 8))
-    expect move_to(manager, "Pacific/Honolulu", from: "Pacific/Kiritimati") fails e
+    expect sets_time_zone(manager, "Pacific/Honolulu", from: "Pacific/Kiritimati") fails e
       and e.message == "That would turn the date back. Choose a zone in between first, such as UTC."
 
-    move_to(manager, "UTC", from: "Pacific/Kiritimati")
-    expect move_to(manager, "Pacific/Honolulu") fails e
+    sets_time_zone(manager, "UTC", from: "Pacific/Kiritimati")
+    expect sets_time_zone(manager, "Pacific/Honolulu") fails e
       and e.message == "That would turn the date back. Try once it's Mon, Mar 1 there."
     move_clock(hour)
-    move_to(manager, "Pacific/Honolulu")
+    sets_time_zone(manager, "Pacific/Honolulu")
   })
 }
 
@@ -68,7 +70,7 @@ test "a zone that's a whole day behind is reached by way of one in between" {
 fn follow_advice(manager: TestClient, from: Str, to: Str) {
   max_depth 2
 
-  _ = move_to(manager, to, from) catch refusal {
+  _ = sets_time_zone(manager, to, from) catch refusal {
     if refusal.message.ends_with("Choose a zone in between first, such as UTC.") {
       expect is_a_day_behind(from, to)
       follow_advice(manager, from, "UTC")
@@ -77,7 +79,7 @@ fn follow_advice(manager: TestClient, from: Str, to: Str) {
       named = wall_clock(from).date
       expect refusal.message.ends_with("Try once it's {wording.day(named)} there.")
       while wall_clock(to).date < named { move_clock(15m) }
-      move_to(manager, to, from)
+      sets_time_zone(manager, to, from)
     }
   }
 }
@@ -95,7 +97,7 @@ test "doing what a refusal says always reaches the zone" {
   to = each("Pacific/Marquesas", "Pacific/Honolulu", "Pacific/Pago_Pago", "Etc/GMT+12")
   play(() => {
     manager = signed_in("manager")
-    move_to(manager, from)
+    sets_time_zone(manager, from)
     _ = manager.send(Server.requests.ask(march(8, 8), false, ""))
     move_clock(hour * each(0, 2, 12))
     follow_advice(manager, from, to)
@@ -106,7 +108,7 @@ test "doing what a refusal says always reaches the zone" {
 test "a new workplace can choose a time zone in which it's still yesterday" {
   play(() => {
     manager = signed_in("manager")
-    move_to(manager, "Pacific/Honolulu")
+    sets_time_zone(manager, "Pacific/Honolulu")
     expect manager.send(Server.summaries.mine()).today == on(2, 28)
   })
 }
