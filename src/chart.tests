@@ -1,4 +1,4 @@
-import test_tabs { BrowserTab, css }
+import test_tabs { css }
 import server/scenarios { day, move_clock }
 import ../share/periods { march, on }
 import ./main { play }
@@ -109,15 +109,6 @@ test "a new week leaves the chart of earlier days as it was" with test_tabs {
 
 const past_note = "Past days are drawn with today's teams, so they aren't counted."
 
-// The first team's count for each day, with a dash where there's none.
-fn counts_or_gaps(tab: BrowserTab) -> Text {
-  tab.texts(css(".wall tbody:nth-of-type(1) .counts td"))
-    .map(count => if count.is_empty() { "-" } else { copy count })
-    .chunks(5)
-    .map(week => week.join(""))
-    .join(" ")
-}
-
 test "someone's leaving doesn't show a shortage on days that have passed" with test_tabs {
   play(() => {
     Office { manager, ann, bo, .. } = front_desk()
@@ -125,16 +116,16 @@ test "someone's leaving doesn't show a shortage on days that have passed" with t
     move_clock(day * 14)
     manager.send(Server.people.set_has_left(bo.id, true))
     tab = manager.open_tab("/calendar?start=2027-03-01")
-    expect counts_or_gaps(tab) == "----- ----- 22222 22222"
+    expect counts(tab, 1) == "----- ----- 22222 22222"
     expect tab.count(css(".count.tight")) == 10 and tab.count(css(".count.short")) == 0
     expect tab.texts(css(".bar")) == [1, 2, 3, 4, 5].map(number => "Ann is away on Mar {number}")
     expect tab.is_visible(past_note)
     tab.click("Today")
-    expect counts_or_gaps(tab) == "22222 22222 22222 22222" and not tab.is_visible(past_note)
+    expect counts(tab, 1) == "22222 22222 22222 22222" and not tab.is_visible(past_note)
 
     move_clock(day * 2)
     anns = ann.client.open_tab("/calendar")
-    expect counts_or_gaps(anns) == "--222 22222 22222 22222" and anns.is_visible(past_note)
+    expect counts(anns, 1) == "--222 22222 22222 22222" and anns.is_visible(past_note)
   })
 }
 
@@ -146,10 +137,10 @@ test "a request's chart doesn't count the days that have passed either" with tes
     (soon, later) = (asks(ann, march(3, 4)), asks(ann, march(10, 10)))
     move_clock(day * 2)
     tab = each(manager, ann.client).open_tab("/requests/{soon.id}")
-    expect counts_or_gaps(tab) == "Closed-223 32333 32333" and tab.is_visible(past_note)
+    expect counts(tab, 1) == "Closed-223 32333 32333" and tab.is_visible(past_note)
     expect tab.texts(css("td.not-worked"))[0] == "Cy doesn't work on Mar 2"
     expect tab.texts(css(".thinnest dd")) == ["Down to 2, and needs 2", "Wed, Mar 3: Bo and Cy"]
     tab.visit("/requests/{later.id}")
-    expect counts_or_gaps(tab) == "32233 32333 32333" and not tab.is_visible(past_note)
+    expect counts(tab, 1) == "32233 32333 32333" and not tab.is_visible(past_note)
   })
 }

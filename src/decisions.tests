@@ -5,7 +5,7 @@ import ./closures
 import ./main { play }
 import ./office {
   Office, add_team, allow, approval, asks, books, canceling, cancels, closes, days_left, declines,
-  first_lines, front_desk, hired, office, puts_back, putting_back, sets_time_zone, signed_in,
+  front_desk, hired, mail_to, office, puts_back, putting_back, sets_time_zone, signed_in,
   turned_down, works,
 }
 import ./people
@@ -221,7 +221,7 @@ fn expect_not_put_back(staff: Office, caller: TestClient, seen: Terms, why: Str)
   (shown, left) = (staff.manager.send(showing), days_left(staff.manager, staff.ann))
   expect caller.send(putting_back(seen)) fails e and e.message == why
   expect staff.manager.send(showing) == shown and days_left(staff.manager, staff.ann) == left
-  for name in ["manager", "ann"] { expect first_lines(since, name) == [] }
+  for name in ["manager", "ann"] { expect mail_to(since, name) == [] }
 }
 
 test "leave isn't put back once its cover, its allowance or its dates have gone" {

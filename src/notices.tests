@@ -2,8 +2,8 @@ import calls { Edit, Seen }
 import tasks
 import server/saved_state
 import server/scenarios {
-  Behavior, Checkpoint, PeerResponse, checkpoint, day, kill, move_clock, set_peer,
-  set_peer_behavior, start, wait,
+  Behavior, PeerResponse, checkpoint, day, kill, move_clock, set_peer, set_peer_behavior, start,
+  wait,
 }
 import ../share/periods { Period, march, on }
 import ./account
@@ -11,7 +11,7 @@ import ./closures
 import ./decisions
 import ./main { play, scene_settings }
 import ./office {
-  Office, approval, asks, books, canceling, cancels, closes_easter, declines, first_lines, hired,
+  Office, approval, asks, books, canceling, cancels, closes_easter, declines, hired, mail_to,
   office, puts_back, putting_back, signed_in, works,
 }
 import ./people
@@ -26,16 +26,16 @@ test "managers hear what an employee does, and the employee hears the answers" {
     since = checkpoint()
     ann.client.send(canceling(books(manager, ann, march(8, 8))))
     manager.send(Server.decisions.decline(Seen.of(asks(ann, march(9, 10))), ""))
-    expect first_lines(since, "manager") == [
-      "Ann asked for leave for Mar 8, 2027.",
-      "Ann asked for leave for Mar 9–10, 2027.",
-      "Ann canceled the leave for Mar 8, 2027.",
+    expect mail_to(since, "manager") == [
+      "Ann asked for leave for Mar 8, 2027",
+      "Ann canceled the leave for Mar 8, 2027",
+      "Ann asked for leave for Mar 9–10, 2027",
     ]
-    expect first_lines(since, "ann") == [
-      "Manager approved the request for Mar 8, 2027.",
-      "Manager declined the request for Mar 9–10, 2027.",
+    expect mail_to(since, "ann") == [
+      "Manager approved the request for Mar 8, 2027",
+      "Manager declined the request for Mar 9–10, 2027",
     ]
-    expect first_lines(since, "bo") == []
+    expect mail_to(since, "bo") == []
   })
 }
 
@@ -47,7 +47,7 @@ test "nobody is mailed when a closure or a week changes what their leave costs" 
     since = checkpoint()
     manager.send(Server.closures.remove(closes_easter(manager)))
     works(manager, ann, "123")
-    expect first_lines(since, "ann") == [] and first_lines(since, "manager") == []
+    expect mail_to(since, "ann") == [] and mail_to(since, "manager") == []
   })
 }
 
@@ -57,7 +57,10 @@ test "a line break in a name doesn't stop the mail" {
     _ = ann.client.send(Server.account.rename(Edit.of("Ann", "Ann\r\nBcc: x@example.com")))
     since = checkpoint()
     _ = asks(ann, march(8, 8))
-    expect first_lines(since, "manager").size == 1 and first_lines(since, "x") == []
+    expect mail_to(since, "x") == []
+
+    // The text keeps the line break, so it doesn't begin with the subject, as `mail_to` expects.
+    expect since.outgoing_calls("MAIL manager@example.com").size == 1
   })
 }
 
@@ -71,8 +74,8 @@ test "mail that was held up doesn't go to a manager who has since been demoted" 
     since = checkpoint()
     set_peer("smtp", :ok)
     wait(1m)
-    expect first_lines(since, "manager") == ["Ann asked for leave for Mar 8, 2027."]
-    expect first_lines(since, "bo") == []
+    expect mail_to(since, "manager") == ["Ann asked for leave for Mar 8, 2027"]
+    expect mail_to(since, "bo") == []
   })
 }
 
@@ -98,9 +101,9 @@ test "a notice goes to someone only if they may see its request when it's sent" 
     wait(1m)
     everyone = manager.send(Server.people.list())
     listed = everyone.first_where(it => it.id == bo.id) else never
-    heard = first_lines(since, "bo")
-    expect heard.has("Manager approved the request for Mar 9, 2027.") == not listed.has_left
-    expect heard.has("Ann asked for leave for Mar 8, 2027.")
+    heard = mail_to(since, "bo")
+    expect heard.has("Manager approved the request for Mar 9, 2027") == not listed.has_left
+    expect heard.has("Ann asked for leave for Mar 8, 2027")
       == (listed.role is :manager and not listed.has_left)
   })
 }
@@ -116,7 +119,7 @@ test "an employee can't send a manager mail without end" {
       terms.period = period
     }
 
-    expect first_lines(since, "manager").size == 600
+    expect mail_to(since, "manager").size == 600
   })
 }
 
@@ -140,11 +143,6 @@ test "an employee can't cancel leave and put it back without end" {
 
 // ## The order of someone's mail
 
-// The subjects of the mail that has gone to the relay, in order.
-fn subjects(since: Checkpoint, name: Str) -> List<Text> {
-  since.outgoing_calls("MAIL {name}@example.com").map(sent => sent.header("subject"))
-}
-
 const approved = "Manager approved the request for Mar 15–19, 2027"
 const canceled = "Manager canceled the leave for Mar 15–19, 2027"
 
@@ -165,8 +163,7 @@ test "an approval that the relay put off still goes before the canceling" {
       start([])
     }
 
-    wait(10m)
-    expect subjects(since, "ann") == [approved, canceled]
+    expect mail_to(since, "ann", after_waiting: 10m) == [approved, canceled]
   })
 }
 
@@ -178,8 +175,7 @@ test "mail that the relay keeps putting off holds up nobody else's" {
     _ = cancels(manager, books(manager, ann, march(15, 19)))
     wait(each(1s, 1h))
     _ = books(manager, bo, march(15, 19))
-    wait(20s)
-    expect subjects(since, "bo") == [approved] and not subjects(since, "ann").has(canceled)
+    expect mail_to(since, "bo") == [approved] and not mail_to(since, "ann").has(canceled)
   })
 }
 
@@ -193,13 +189,12 @@ test "mail that's refused for good, or dropped, doesn't hold up the rest" {
     manager.send(Server.people.set_role(bo.id, :employee))
     set_peer("smtp", :ok)
     set_peer_behavior("smtp", Behavior { response: :status(550), path: "ann@example.com" })
-    wait(10m)
-    expect since.was_logged("gave up on a mail") and subjects(since, "bo") == [approved]
+    expect mail_to(since, "bo", after_waiting: 10m) == [approved]
+    expect since.was_logged("gave up on a mail")
 
     set_peer_behavior("smtp", Behavior { response: :ok, path: "ann@example.com" })
     manager.send(canceling(anns))
-    wait(1s)
-    expect subjects(since, "ann") == [canceled]
+    expect mail_to(since, "ann", after_waiting: 1s) == [canceled]
   })
 }
 
@@ -215,8 +210,7 @@ test "mail that has failed for three days is given up on, and the next is sent" 
     expect start.was_logged("gave up on a mail")
     since = checkpoint()
     set_peer("smtp", :ok)
-    wait(20m)
-    expect subjects(since, "ann") == [canceled]
+    expect mail_to(since, "ann", after_waiting: 20m) == [canceled]
   })
 }
 
@@ -260,7 +254,7 @@ test "whatever the relay and the server do, nobody is sent an older notice after
 
     wait(30m)
     for name in ["ann", "manager"] {
-      var sent = subjects(since, name)
+      var sent = mail_to(since, name, after_waiting: 0s)
         .map(subject => done.find_where(it => subject.ends_with(it)) else never)
       sent.dedup()  // A mail is sent again if the relay's answer is lost.
       expect sent == sent.sorted() and sent.last() == rounds.size
@@ -306,8 +300,8 @@ test "mail that an earlier release left unsent goes in order, and before any tha
       start(["RELEASE=this"])
       wait(1s)
       _ = asks(hired("Ann"), march(8, 8))
-      wait(1m)
-      expect subjects(since, "manager") == ["30", "20", "10", "Ann asked for leave for Mar 8, 2027"]
+      expect mail_to(since, "manager", after_waiting: 1m)
+        == ["30", "20", "10", "Ann asked for leave for Mar 8, 2027"]
     },
   )
 }

@@ -173,9 +173,11 @@ pub fn days_left(manager: TestClient, person: Colleague) -> (Int, Int) {
   (listed.this_year.left, listed.next_year.left)
 }
 
-// Returns the counts of the chart's nth team, with a space between weeks.
+// Returns each day's count for the chart's nth team, with a dash where there's none, and a space
+// between weeks.
 pub fn counts(tab: BrowserTab, nth: Int) -> Text {
-  tab.texts(css(".wall tbody:nth-of-type({nth}) .count"))
+  tab.texts(css(".wall tbody:nth-of-type({nth}) .counts td"))
+    .map(count => if count.is_empty() { "-" } else { copy count })
     .chunks(5)
     .map(week => week.join(""))
     .join(" ")
@@ -189,9 +191,13 @@ pub fn mailed_code(name: Str, since: Checkpoint) -> Text {
   Text(line.cut('#').1 else line)
 }
 
-pub fn first_lines(since: Checkpoint, name: Str) -> List<Text> {
-  wait(20s)
-  since.outgoing_calls("MAIL {name}@example.com").map(sent => Text(sent.body.lines()[0])).sorted()
+// Lets the mail go out, and returns the subjects of someone's notices, in the order that the relay
+// took them. Each one's text has to begin with its subject.
+pub fn mail_to(since: Checkpoint, name: Str, after_waiting: Duration = 20s) -> List<Text> {
+  wait(after_waiting)
+  taken = since.outgoing_calls("MAIL {name}@example.com")
+  for sent in taken { expect sent.body.lines()[0] == "{sent.header("subject")}." }
+  taken.map(sent => sent.header("subject"))
 }
 
 pub const no_working_day = "There's no working day in those dates, so they need no leave."

@@ -8,9 +8,8 @@ import ./decisions
 import ./inbox
 import ./main { play }
 import ./office {
-  Office, add_team, approval, asks, books, cancels, closes, counts, days_left, declines,
-  first_lines, front_desk, hired, no_working_day, office, putting_back, signed_in, turned_down,
-  works,
+  Office, add_team, approval, asks, books, cancels, closes, counts, days_left, declines, front_desk,
+  hired, mail_to, no_working_day, office, putting_back, signed_in, turned_down, works,
 }
 import ./requests { Terms }
 
@@ -251,7 +250,7 @@ test "the rivals are the requests that approval takes the cover from" (
 
 // ## Putting leave back
 
-const put_back_mail = "Ann put back the leave for Mar 15–19, 2027."
+const put_back_mail = "Ann put back the leave for Mar 15–19, 2027"
 
 fn history(tab: BrowserTab) -> List<Text> { tab.texts(css(".history strong")) }
 
@@ -293,7 +292,7 @@ test "an employee puts back the leave that they canceled, and the manager is onl
     expect tab.is_visible("15 days left of 20 in 2027")
     wall = bo.client.open_tab("/calendar")
     expect wall.texts(css(".bar")) == [15, 16, 17, 18, 19].map(it => "Ann is away on Mar {it}")
-    expect first_lines(since, "manager") == [put_back_mail] and first_lines(since, "ann") == []
+    expect mail_to(since, "manager") == [put_back_mail] and mail_to(since, "ann") == []
     expect manager.send(Server.inbox.waiting()) == []
   })
 }
@@ -310,7 +309,7 @@ test "leave that a manager canceled has the button only for a manager" with test
     (tab, since) = (manager.open_tab("/requests/{seen.id}"), checkpoint())
     tab.click("Put it back")
     expect history(tab)[2..] == ["Manager canceled it", "Manager put it back"]
-    expect first_lines(since, "ann") == ["Manager put back the leave for Mar 15–19, 2027."]
+    expect mail_to(since, "ann") == ["Manager put back the leave for Mar 15–19, 2027"]
     expect days_left(manager, ann).0 == 15
   })
 }
@@ -380,7 +379,7 @@ test "two tabs put leave back once, and it can be canceled and put back again" w
     second = press_late(ann.client, seen)
     first.click("Put it back")
     expect is_told(second, "This leave is already approved.")
-    expect first_lines(since, "manager") == [put_back_mail] and days_left(manager, ann).0 == 15
+    expect mail_to(since, "manager") == [put_back_mail] and days_left(manager, ann).0 == 15
     expect history(first)[2..] == ["Ann canceled it", "Ann put it back"]
 
     cancel_in(first)
