@@ -129,6 +129,21 @@ test "last year's leave doesn't stop a removal, though this year's allowance is 
   })
 }
 
+test "a request expires once its first day has passed, even if that day was closed" {
+  play(() => {
+    Office { manager, ann, .. } = front_desk()
+    seen = asks(ann, march(2, 5))
+    _ = closes(manager, "Snow", march(2, 2))
+    move_clock(day * 2)
+    expect manager.send(Server.inbox.waiting()) == []
+    expect ann.client.send(Server.summaries.mine()).upcoming.map(it => (it.stage, it.cost))
+      == [(:expired, 3)]
+    expect manager.send(approval(seen)) fails e
+      and e.message == "This request has expired, since its first day has passed."
+    expect asks(ann, march(3, 5)).period == march(3, 5)
+  })
+}
+
 test "only a manager adds or removes a closure, between today and the end of next year" {
   play(() => {
     (manager, ann) = (signed_in("manager"), hired("Ann").client)
@@ -296,6 +311,24 @@ test "a closure is ended even if only a weekend is left and a team is short, and
     expect manager.send(Server.inbox.gaps()) == ["Keys is short on Mar 8–9, 2027."]
     wait(20s)
     expect since.outgoing_calls("MAIL").is_empty()
+  })
+}
+
+test "ending a closure after New Year charges the new year, and last year's balance isn't shown" {
+  play(() => {
+    Office { manager, ann, .. } = front_desk()
+    _ = books(manager, ann, Period.between(on(12, 20), on(1, 7, 2028)))
+    expect days_left(manager, ann) == (10, 20)
+    winter = closes(manager, "Winter", Period.between(on(12, 24), on(1, 14, 2028)))
+    expect days_left(manager, ann) == (16, 25)
+
+    move_clock(day * 309)  // to January 4, by when the sessions have ended
+    new_session = signed_in("manager")
+    new_session.send(ending(winter, on(1, 3, 2028)))
+    years = signed_in("Ann").send(Server.summaries.mine()).years
+    expect years.map(it => (it.balance.year, it.balance.left)) == [(2028, 21), (2029, 25)]
+    expect new_session.send(Server.inbox.record(2027)).entries.map(it => it.cost) == [4]
+    expect new_session.send(Server.inbox.record(2028)).entries.map(it => it.cost) == [4]
   })
 }
 

@@ -1,4 +1,5 @@
 import tasks
+import test_tabs
 import server/scenarios { TestClient, checkpoint, day, hour, kill, move_clock, start, wait }
 import ../share/periods { march, new_year, on }
 import ./closures
@@ -276,6 +277,21 @@ test "leave can be put back until its first day ends at the workplace" {
   })
 }
 
+test "leave that's put back on its first day has begun, so nobody can cancel it" with test_tabs {
+  play(() => {
+    Office { manager, ann, .. } = front_desk()
+    seen = cancels(ann.client, books(manager, ann, march(3, 5)))
+    move_clock(day * 2)
+    restored = puts_back(ann.client, seen)
+    expect ann.client.open_tab("/requests/{seen.id}").is_visible("Away now")
+    expect days_left(manager, ann).0 == 17
+    for caller in [ann.client, manager] {
+      expect caller.send(canceling(restored)) fails e
+        and e.message == "This leave has already begun, so it can't be canceled."
+    }
+  })
+}
+
 test "only a manager puts back what a manager canceled, and a teammate puts back nothing" {
   play(() => {
     staff = front_desk()
@@ -317,6 +333,17 @@ test "an employee puts back neither request once a manager has canceled the seco
     why = "A manager canceled this leave, so only a manager can put it back."
     expect_not_put_back(staff, ann.client, second, why)
     expect days_left(manager, ann).0 == 20
+  })
+}
+
+test "a request that's declined because its owner left counts as a no when they're let back in" {
+  play(() => {
+    staff = front_desk()
+    Office { manager, ann, .. } = staff
+    seen = cancels(ann.client, books(manager, ann, march(15, 19)))
+    _ = asks(ann, march(16, 16))
+    for has_left in [true, false] { manager.send(Server.people.set_has_left(ann.id, has_left)) }
+    expect_not_put_back(staff, signed_in("Ann"), seen, turned_down)
   })
 }
 

@@ -11,8 +11,8 @@ import ./closures
 import ./decisions
 import ./main { play, scene_settings }
 import ./office {
-  Office, approval, asks, books, canceling, cancels, closes_easter, declines, hired, mail_to,
-  office, puts_back, putting_back, signed_in, works,
+  Office, approval, asks, books, canceling, cancels, closes_easter, days_left, declines, front_desk,
+  hired, mail_to, office, puts_back, putting_back, signed_in, works,
 }
 import ./people
 import ./requests { Terms }
@@ -36,6 +36,23 @@ test "managers hear what an employee does, and the employee hears the answers" {
       "Manager declined the request for Mar 9–10, 2027",
     ]
     expect mail_to(since, "bo") == []
+  })
+}
+
+test "a manager's steps on their own leave are mailed to the other managers, even once demoted" {
+  play(() => {
+    (manager, ed, since) = (front_desk().manager, hired("Ed", :manager), checkpoint())
+    seen = cancels(ed.client, books(ed.client, ed, march(15, 19)))
+    manager.send(Server.people.set_role(ed.id, :employee))
+    _ = puts_back(ed.client, seen)
+    expect days_left(manager, ed).0 == 15
+    expect mail_to(since, "manager") == [
+      "Ed asked for leave for Mar 15–19, 2027",
+      "Ed approved the request for Mar 15–19, 2027",
+      "Ed canceled the leave for Mar 15–19, 2027",
+      "Ed put back the leave for Mar 15–19, 2027",
+    ]
+    expect mail_to(since, "ed") == []
   })
 }
 

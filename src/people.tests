@@ -1,8 +1,13 @@
 import tasks
 import test_tabs { css }
 import server/scenarios { anonymous, checkpoint, wait }
+import ../share/periods { march }
 import ./main { play }
-import ./office { Colleague, hired, id_of, invitation, mailed_code, signed_in }
+import ./office {
+  Colleague, Office, asks, books, days_left, front_desk, hired, id_of, invitation, mailed_code,
+  signed_in,
+}
+import ./summaries
 import ./people
 import ./reset
 
@@ -62,6 +67,22 @@ test "a manager invites someone, sets their allowance, promotes them and removes
     expect ann.send(Server.people.list()).size == 2
     for button in ["Change Ann", "Mark as having left", "Remove"] { tab.click(button) }
     expect ann.send(Server.people.list()) fails e and e.kind is :signed_out
+  })
+}
+
+test "a manager who is let back in has their role and their leave, but no team or waiting request" {
+  play(() => {
+    Office { manager, bo, .. } = front_desk()
+    manager.send(Server.people.set_role(bo.id, :manager))
+    _ = (books(manager, bo, march(8, 12)), asks(bo, march(22, 23)))
+    for has_left in [true, false] { manager.send(Server.people.set_has_left(bo.id, has_left)) }
+
+    back = signed_in("Bo")
+    listed = back.send(Server.people.list()).first_where(it => it.is_you) else never
+    expect listed.role is :manager and listed.teams == "" and days_left(manager, bo).0 == 15
+    expect back.send(Server.summaries.mine()).upcoming
+        .map(it => (it.terms.period, it.stage, it.note))
+      == [(march(8, 12), :approved, ""), (march(22, 23), :declined, "They no longer work here.")]
   })
 }
 

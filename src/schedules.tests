@@ -2,7 +2,7 @@ import calls
 import tasks
 import test_tabs { BrowserTab, css }
 import server/scenarios { becomes_true, day, move_clock, wait }
-import ../share/periods { march, on }
+import ../share/periods { Period, march, on }
 import ../share/weeks { week_of }
 import ./closures
 import ./main { play }
@@ -10,6 +10,7 @@ import ./office {
   Colleague, Office, allow, approval, asks, books, canceling, closes, days_left, front_desk, hired,
   newcomer, no_working_day, outlook_of, setting_week, signed_in, works,
 }
+import ./chart
 import ./people
 import ./planner
 import ./summaries
@@ -95,6 +96,22 @@ test "a request holds the days that cost nothing, but one that's dropped doesn't
     expect asks(ann, march(10, 15)) fails e and e.message.contains("overlaps the leave approved")
     expect ann.client.send(Server.planner.try_dates(march(11, 16))).may_ask
     expect asks(ann, march(11, 16)).period == march(15, 16)
+  })
+}
+
+test "days that were trimmed from a request aren't added back when the week changes" {
+  play(() => {
+    Office { manager, di, .. } = front_desk()
+    works(manager, di, "123")
+    holiday = books(manager, di, Period.between(on(4, 5), on(4, 9)))
+    expect holiday.period == Period.between(on(4, 5), on(4, 7)) and days_left(manager, di).0 == 17
+
+    works(manager, di, "345", on(3, 8))
+    expect days_left(manager, di).0 == 19
+    own_row = di.client.send(Server.chart.weeks(on(4, 5))).chart.groups[0].rows[0]
+    expect own_row.days[..5] == [:not_worked, :not_worked, :away, :present, :present]
+    trimmed_off = Period.between(on(4, 8), on(4, 9))
+    expect asks(di, trimmed_off).period == trimmed_off
   })
 }
 
