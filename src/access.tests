@@ -7,10 +7,12 @@ import ../share/periods { march, on }
 import ../share/weeks { full_week }
 import ./account
 import ./closures
+import ./balances { Grant }
 import ./main { play }
 import ./office {
   Colleague, Office, add_team, allow, approval, asks, books, canceling, cancels, closes, front_desk,
   hired, id_of, invitation, mailed_code, office, puts_back, putting_back, setting_week, signed_in,
+  works,
 }
 import ./people { Invitation }
 import ./chart
@@ -224,7 +226,26 @@ fn set_up_tight_team(name: Str) -> Customer {
   use_leave(manager, user)
   manager.send(Server.closures.remove(closes(manager, name, march(16, 17))))
   manager.send(setting_week(manager, user.id, "123", on(3, 22)))
+  change_and_change_back(manager, mate)
   Customer { people: [user.client, mate.client], staff: [manager] }
+}
+
+// These calls say what the caller saw, so they're refused once that has changed. Each is undone
+// here, or the search couldn't replay it.
+fn change_and_change_back(manager: TestClient, person: Colleague) {
+  usual = Grant { year: 2027, days: 20, later_days: 25 }
+  small = Grant { ..usual, days: 3 }
+  for (from, to) in [(usual, small), (small, usual)] {
+    _ = manager.send(Server.balances.set_allowance(person.id, Edit.of(from, to)))
+  }
+
+  for days in ["123", "12345"] { works(manager, person, days, on(3, 22)) }
+
+  asked = asks(person, march(23, 23))
+  moved = Terms { ..asked, period: march(24, 24) }
+  for (from, to) in [(asked, moved), (moved, asked)] {
+    person.client.send(Server.requests.move_to(Seen.of(from), to.period))
+  }
 }
 
 // Shows the search the calls that it can't make up, and leaves it an invitation to act on.
