@@ -7,8 +7,12 @@ from concurrent.futures import ThreadPoolExecutor
 
 LIMIT_SECONDS = 2
 PASSWORD = "a-long-password"
-STAFF, SPARE_PLACES, PART_TIMERS, NEWCOMERS = 300, 60, 6, 299
-CLOSURES, WEEKDAYS = 30, ["monday", "tuesday", "wednesday", "thursday", "friday"]
+FLOOR_STAFF, SPARE_PLACES = 300, 60  # the large team, and how many of it can be away
+DESK_STAFF = 6  # the small team, which asks for the most
+PART_TIMERS = 100  # of the floor's staff
+NEWCOMERS = 299
+CLOSURES = 30
+WEEKDAYS = ["monday", "tuesday", "wednesday", "thursday", "friday"]
 
 
 class Client:
@@ -71,59 +75,96 @@ def hire(manager, count):
     return clients, [person["id"] for person in people]
 
 
-def fill_and_time():
-    manager = wait_for(lambda: signed_in("manager@example.com"))
-    clients, ids = hire(manager, STAFF + PART_TIMERS)
-    for name, members, spare in [("Floor", ids[:STAFF], SPARE_PLACES), ("Desk", ids[STAFF:], 1)]:
-        details = {"name": name, "minimum": len(members) - spare, "members": members}
-        manager.call("teams/add", details=details)
+# Two teams, a year of approved leave and about 2,000 waiting requests.
+class Workplace:
+    def __init__(self):
+        self.manager = wait_for(lambda: signed_in("manager@example.com"))
+        clients, ids = hire(self.manager, FLOOR_STAFF + DESK_STAFF)
+        self.floor, self.desk = clients[:FLOOR_STAFF], clients[FLOOR_STAFF:]
+        self.floor_ids, self.desk_ids = ids[:FLOOR_STAFF], ids[FLOOR_STAFF:]
+        self.add_team("Floor", FLOOR_STAFF - SPARE_PLACES, self.floor_ids)
+        self.add_team("Desk", DESK_STAFF - 1, self.desk_ids)
 
-    today = datetime.date.fromisoformat(manager.call("summaries/mine")["today"])
-    days = [today + datetime.timedelta(ahead) for ahead in range(1, 731)]
-    plannable = [str(day) for day in days if day.weekday() < 5 and day.year <= today.year + 1]
-    weekdays = plannable[:260]
+        today = datetime.date.fromisoformat(self.manager.call("summaries/mine")["today"])
+        days = [today + datetime.timedelta(ahead) for ahead in range(1, 731)]
+        self.today = str(today)
+        self.plannable = [str(it) for it in days if it.weekday() < 5 and it.year <= today.year + 1]
+        self.first_year = self.plannable[:260]
+        self.contested_id = self.fill_floor()
+        self.fill_desk()
+
+    def add_team(self, name, minimum, ids):
+        self.manager.call("teams/add", details={"name": name, "minimum": minimum, "members": ids})
 
     # Everyone on the floor has some leave, and wants the same week, which has one place left.
-    for i, client in enumerate(clients[:STAFF]):
-        for day in weekdays[5 + i % 30 :: 30]:
-            manager.call("decisions/approve", seen=client.ask(day, day))
-    asked = [client.ask(weekdays[0], weekdays[4]) for client in clients[:STAFF]]
-    for terms in asked[1:SPARE_PLACES]:
-        manager.call("decisions/approve", seen=terms)
+    # Returns the id of one request for it.
+    def fill_floor(self):
+        for i, client in enumerate(self.floor):
+            for day in self.first_year[5 + i % 30 :: 30]:
+                self.manager.call("decisions/approve", seen=client.ask(day, day))
+        asked = [client.ask(self.first_year[0], self.first_year[4]) for client in self.floor]
+        for terms in asked[1:SPARE_PLACES]:
+            self.manager.call("decisions/approve", seen=terms)
+        return asked[0]["id"]
 
-    # Everyone at the desk asks for each day of a year, one at a time. One goes on to the end of next
-    # year, which is as many requests as anyone can have waiting.
-    for client in clients[STAFF:]:
-        for day in weekdays:
-            client.ask(day, day)
-    for day in plannable[260:]:
-        clients[-1].ask(day, day)
+    # Everyone at the desk asks for each day of a year, one at a time. The last goes on to the end of
+    # next year, which is as many requests as anyone can have waiting.
+    def fill_desk(self):
+        for client in self.desk:
+            for day in self.first_year:
+                client.ask(day, day)
+        for day in self.plannable[len(self.first_year) :]:
+            self.desk[-1].ask(day, day)
 
-    fortnight = {"first": weekdays[0], "last": weekdays[9]}
-    queries = [
-        (manager, "inbox/waiting", {}),
-        (manager, "inbox/gaps", {}),
-        (manager, "inbox/record", {"year": None}),
-        (manager, "people/list", {}),
-        (manager, "chart/weeks", {"start": None}),
-        (manager, "review/show_to_manager", {"id": asked[0]["id"]}),
-        (clients[0], "planner/try_dates", {"dates": fortnight}),
-        (clients[0], "planner/marked_days", {"shown": fortnight}),
-        (clients[-1], "summaries/mine", {}),
-    ]
-    time_queries(queries)
+    def main_queries(self):
+        fortnight = {"first": self.first_year[0], "last": self.first_year[9]}
+        return [
+            (self.manager, "inbox/waiting", {}),
+            (self.manager, "inbox/gaps", {}),
+            (self.manager, "inbox/record", {"year": None}),
+            (self.manager, "people/list", {}),
+            (self.manager, "chart/weeks", {"start": None}),
+            (self.manager, "review/show_to_manager", {"id": self.contested_id}),
+            (self.floor[0], "planner/try_dates", {"dates": fortnight}),
+            (self.floor[0], "planner/marked_days", {"shown": fortnight}),
+            (self.desk[-1], "summaries/mine", {}),
+        ]
 
-    close_and_cut_weeks(manager, ids[:STAFF:3], str(today), weekdays[10::8][:CLOSURES])
-    time_queries(queries + [(manager, "closures/overview", {})])
+
+# Each of these four timings starts with what the one before it left.
+def time_as_it_grows():
+    workplace = Workplace()
+    time_queries(workplace.main_queries())
+    time_closures_and_part_timers(workplace)
+    warned_terms = time_warnings(workplace)
+    time_decisions(workplace, warned_terms)
+
+
+# The part-timers stop working on Mondays from today, and later on Thursdays and Fridays instead.
+def time_closures_and_part_timers(workplace):
+    manager, closed = workplace.manager, workplace.first_year[10::8][:CLOSURES]
+    for day in closed:
+        manager.call("closures/add", name="x" * 60, period={"first": day, "last": day})
+    part_timers = workplace.floor_ids[:: FLOOR_STAFF // PART_TIMERS]
+    for first, dropped in [(workplace.today, ["monday"]), (closed[10], ["thursday", "friday"])]:
+        week = {name: name not in dropped for name in WEEKDAYS}
+        for person in manager.call("people/list"):
+            if person["id"] in part_timers:
+                manager.call("schedules/set_week", seen=person["weeks"], first=first, week=week)
+
+    time_queries(workplace.main_queries() + [(manager, "closures/overview", {})])
     assert any(item["rivals"] for item in manager.call("inbox/waiting"))
     assert "more stretches" in manager.call("inbox/gaps")[0]
 
-    # That person joins a team of 300, whose others haven't accepted. Each warning names them all.
+
+# The person with the most requests joins a team of 300, whose others haven't accepted. Each warning
+# names them all. Returns the terms of one of those requests.
+def time_warnings(workplace):
+    manager = workplace.manager
     newcomers = [person["id"] for person in invite(manager, "n", NEWCOMERS)]
-    details = {"name": "Reserve", "minimum": 1, "members": ids[-1:] + newcomers}
-    manager.call("teams/add", details=details)
+    workplace.add_team("Reserve", 1, workplace.desk_ids[-1:] + newcomers)
     warned = [item for item in manager.call("inbox/waiting") if item["reliances"]]
-    assert len(warned) == len(plannable) - CLOSURES
+    assert len(warned) == len(workplace.plannable) - CLOSURES
     assert all(len(item["reliances"][0]["names"]) == NEWCOMERS for item in warned)
     time_queries([
         (manager, "inbox/waiting", {}),
@@ -131,24 +172,16 @@ def fill_and_time():
         (manager, "teams/overview", {}),
         (manager, "closures/remove", {"id": manager.call("closures/overview")["closures"][0]["id"]}),
     ])
+    return warned[0]["summary"]["terms"]
 
-    terms = warned[0]["summary"]["terms"]
+
+def time_decisions(workplace, terms):
+    owner = workplace.desk[-1]
     time_queries([
-        (manager, "decisions/approve", {"seen": terms}),
-        (clients[-1], "decisions/cancel", {"seen": terms | {"status": "approved"}}),
-        (clients[-1], "decisions/put_back", {"seen": terms | {"status": "canceled"}}),
+        (workplace.manager, "decisions/approve", {"seen": terms}),
+        (owner, "decisions/cancel", {"seen": terms | {"status": "approved"}}),
+        (owner, "decisions/put_back", {"seen": terms | {"status": "canceled"}}),
     ])
-
-
-# Closes each of these days. The people stop working on one weekday from today, and then on another.
-def close_and_cut_weeks(manager, ids, today, closed):
-    for day in closed:
-        manager.call("closures/add", name="x" * 60, period={"first": day, "last": day})
-    for first, dropped in [(today, ["monday"]), (closed[10], ["thursday", "friday"])]:
-        for person in manager.call("people/list"):
-            if person["id"] in ids:
-                week = {name: name not in dropped for name in WEEKDAYS}
-                manager.call("schedules/set_week", seen=person["weeks"], first=first, week=week)
 
 
 def time_queries(queries):
@@ -178,7 +211,7 @@ def list_while_inviting():
     with ThreadPoolExecutor(len(callers)) as pool:
         listing = pool.map(keep_listing, callers)
         try:
-            for person in invite(manager, "p", STAFF):
+            for person in invite(manager, "p", FLOOR_STAFF):
                 manager.call("people/withdraw", id=person["id"])
         finally:
             is_over.set()
@@ -186,7 +219,7 @@ def list_while_inviting():
 
 
 settings = {"ADMIN_EMAIL": "manager@example.com", "ADMIN_PASSWORD": PASSWORD, "SMTP": "log"}
-for trial in [list_while_inviting, fill_and_time]:
+for trial in [list_while_inviting, time_as_it_grows]:
     env = os.environ | settings | {"DATA": trial.__name__}
     with open("server.log", "w") as log:
         server = subprocess.Popen(os.environ["PROGRAM"], env=env, stdout=log, stderr=log)
