@@ -1,18 +1,16 @@
 // Approving and declining requests, canceling leave and putting it back. Nothing else changes who
 // is away.
 import calls { Seen }
-import time { Date }
 import server/backend { Staff, Tx, User }
 import ../share/periods { Period }
 import ./access { Opened }
 import ./checks
-import ./cover
-import ./guarantees
+import ./cover_lemmas
 import ./notices
 import ./request { Note, days_to_put_back }
 import ./requests { Terms }
 import ./rules
-import ./state { State, Team }
+import ./state { State }
 import ./valid
 
 // The dates are checked here, in the change that saves them. So it doesn't matter what the
@@ -40,49 +38,8 @@ export mutation approve(staff: Staff, edit db: State, edit tx: Tx, seen: Seen<Te
   notices.announce(edit db, edit tx, opened, "approved the request")
 
   // The check was of the days before this change, and the rule is about them after it.
-  proof stays_covered(old db, db, user, today, id, period)
+  proof cover_lemmas.stays_covered(old db, db, user, today, id, period)
   proof valid.kept_by_approving(old db, db, opened.id, id, period)
-}
-
-// Teams that could spare someone are still staffed once that person has been given the leave.
-proof fn stays_covered(
-  before: State,
-  after: State,
-  user: User,
-  today: Date,
-  id: Text,
-  period: Period,
-) {
-  require today <= period.first
-  require cover.shortfalls(
-    access.rosters_of(before, user, id, today),
-    id,
-    before.calendar_of(id).working_days(period),
-  ).is_empty()
-  require after.has_same_calendars(before)
-  require identical(after.teams, before.teams) and after.has_same_leave_but_for(before, id)
-  claim rules.is_covered(after, id, period)
-
-  prove every team in after.teams_of(id) {
-    every day in after.calendar_of(id).working_days(period) { rules.is_staffed(after, team, day) }
-  } by {
-    prove access.rosters_of(before, user, id, today).has(access.roster(before, user, team, today))
-    stays_staffed(before, after, user, today, team, day, id)
-  }
-}
-
-proof fn stays_staffed(
-  before: State,
-  after: State,
-  user: User,
-  today: Date,
-  team: Team,
-  day: Date,
-  id: Text,
-) {
-  require day >= today and cover.can_spare(access.roster(before, user, team, today), day, id)
-  require after.has_same_leave_but_for(before, id) and after.has_same_calendars(before)
-  claim rules.is_staffed(after, team, day)
 }
 
 export mutation decline(staff: Staff, edit db: State, edit tx: Tx, seen: Seen<Terms>, note: Note) {
@@ -112,14 +69,11 @@ export mutation cancel(user: User, edit db: State, edit tx: Tx, seen: Seen<Terms
 }
 
 export mutation put_back(user: User, edit db: State, edit tx: Tx, seen: Seen<Terms>) {
-  claim succeeds == guarantees.may_be_put_back(old db, user, seen.value, old tx.now)
-
   today = db.today(tx.now)
   opened = access.any_request(db, user, seen.value.id)
   check_may_put_back(user, opened, seen, tx.now)
   (id, period) = (opened.owner, opened.request.period)
   theirs = access.requests_of(db, user, id)
-  proof guarantees.overruling_matches(db, user, opened, theirs)
   if access.is_overruled(user, opened, theirs) {
     fail calls.forbidden(
       "A manager has since turned down some of those dates, so only a manager can put this back."
@@ -130,8 +84,6 @@ export mutation put_back(user: User, edit db: State, edit tx: Tx, seen: Seen<Ter
 
   // Canceled leave holds no cover, allowance or dates, so all of those are checked again.
   applicant = access.applicant(db, user, id, today, apart_from: opened.id)
-  proof guarantees.check_matches_cover(db, user, today, id, period)
-  proof guarantees.waiting_matches(db, user, applicant, id, opened.id, period)
   checks.refuse_any(checks.problems_putting_back(applicant, period))
 
   var approved = access.all_leave(db, user, id)
@@ -139,7 +91,7 @@ export mutation put_back(user: User, edit db: State, edit tx: Tx, seen: Seen<Ter
   db.set_leave(id, approved)
   requests.save_step(edit db, tx, opened, :approved, "")
   notices.announce(edit db, edit tx, opened, "put back the leave")
-  proof stays_covered(old db, db, user, today, id, period)
+  proof cover_lemmas.stays_covered(old db, db, user, today, id, period)
   proof valid.kept_by_approving(old db, db, opened.id, id, period)
 }
 

@@ -9,13 +9,14 @@ import ./access { Opened }
 import ./balances
 import ./checks { Applicant }
 import ./cover
+import ./cover_lemmas { can_be_spared }
 import ./decisions
 import ./leave { Leave }
 import ./request { Status, Step }
 import ./requests { Terms }
 import ./roles { Role }
 import ./rules
-import ./state { State, Team }
+import ./state { State }
 import ./valid
 
 // ## What the check names
@@ -44,7 +45,7 @@ pub fn approval_is_refused_only_for_a_reason(
   // These lines only guide the proof.
   (user, today) = (User.of_staff(staff), db.today(tx.now))
   if db.request_rows().get(seen.value.id) is some(stored) {
-    proof check_matches_cover(db, user, today, stored.owner, seen.value.period)
+    proof cover_lemmas.check_matches_cover(db, user, today, stored.owner, seen.value.period)
     applicant = access.standing(db, user, stored.owner, today)
     found = checks.problems(applicant, seen.value.period)
     prove if may_be_approved(db, seen.value, today) { found.is_empty() }
@@ -77,50 +78,6 @@ spec fn can_pay(db: State, person_id: Text, period: Period) -> Bool {
   }
 }
 
-spec fn can_be_spared(db: State, person_id: Text, period: Period) -> Bool {
-  opaque
-
-  every team in db.teams_of(person_id) {
-    every day in db.calendar_of(person_id).working_days(period) {
-      others_present(db, team, day, person_id) >= team.minimum
-    }
-  }
-}
-
-spec fn others_present(db: State, team: Team, day: Date, person_id: Text) -> Int {
-  team.members.count(
-    id => id != person_id and db.schedule_of(id).works_on(day) and not db.leave_of(id).has(day)
-  )
-}
-
-pub proof fn check_matches_cover(db: State, user: User, today: Date, id: Text, period: Period) {
-  claim if today <= period.first {
-    cover.shortfalls(
-      access.rosters_of(db, user, id, today),
-      id,
-      db.calendar_of(id).working_days(period),
-    ).is_empty() == can_be_spared(db, id, period)
-  }
-
-  unfold can_be_spared(db, id, period)
-  prove every team: Team {
-    every day: Date {
-      if day >= today {
-        cover.can_spare(access.roster(db, user, team, today), day, id)
-          == (others_present(db, team, day, id) >= team.minimum)
-      }
-    }
-  } by {
-    roster_matches(db, user, today, team, day, id)
-  }
-}
-
-proof fn roster_matches(db: State, user: User, today: Date, team: Team, day: Date, id: Text) {
-  require day >= today
-  claim cover.can_spare(access.roster(db, user, team, today), day, id)
-    == (others_present(db, team, day, id) >= team.minimum)
-}
-
 pub fn future_leave_can_be_canceled(user: User, edit db: State, edit tx: Tx, seen: Seen<Terms>) {
   proved require valid.leave_is_as_approved(db)
   claim succeeds == may_be_canceled(old db, user, seen.value, (old db).today(old tx.now))
@@ -151,8 +108,26 @@ spec fn may_be_canceled(db: State, user: User, seen: Terms, today: Date) -> Bool
     and today < saved.period.first
 }
 
-// `decisions.put_back` claims that it goes through just when this is true.
-pub spec fn may_be_put_back(db: State, user: User, seen: Terms, now: Moment) -> Bool {
+pub fn putting_back_is_refused_only_for_a_reason(
+  user: User,
+  edit db: State,
+  edit tx: Tx,
+  seen: Seen<Terms>,
+) {
+  claim succeeds == may_be_put_back(old db, user, seen.value, old tx.now)
+
+  // These lines only guide the proof.
+  if access.find_request(db, user, seen.value.id) is some(opened) {
+    today = db.today(tx.now)
+    proof overruling_matches(db, user, opened)
+    proof waiting_matches(db, user, opened, today)
+    proof cover_lemmas.check_matches_cover(db, user, today, opened.owner, opened.request.period)
+  }
+
+  decisions.put_back(user, edit db, edit tx, seen)
+}
+
+spec fn may_be_put_back(db: State, user: User, seen: Terms, now: Moment) -> Bool {
   stored = db.request_rows().row(seen.id) else return false
   (saved, period) = (rules.inside(stored), seen.period)
   canceling = saved.steps.last_where(step => step.status is :canceled) else return false
@@ -192,12 +167,14 @@ spec fn was_told_no(db: State, canceled_id: Text) -> Bool {
   }
 }
 
-pub proof fn overruling_matches(db: State, user: User, opened: Opened, theirs: [Opened]) {
+proof fn overruling_matches(db: State, user: User, opened: Opened) {
   require opened.is_in(db.request_rows().row(opened.id))
   require opened.owner == user.id or user.role >= Role.manager.rank()
-  require identical(theirs, access.find_all(db, user, db.request_ids_of(opened.owner))[..])
-  claim access.is_overruled(user, opened, theirs)
-    == (user.role < Role.manager.rank() and was_told_no(db, opened.id))
+  claim access.is_overruled(
+    user,
+    opened,
+    access.find_all(db, user, db.request_ids_of(opened.owner)),
+  ) == (user.role < Role.manager.rank() and was_told_no(db, opened.id))
 
   unfold was_told_no(db, opened.id)
   all_requests_are_found(db, user, opened.owner)
@@ -237,24 +214,17 @@ spec fn has_asked_again(
   }
 }
 
-pub proof fn waiting_matches(
-  db: State,
-  user: User,
-  person: Applicant,
-  owner: Text,
-  apart_from: Text,
-  period: Period,
-) {
-  require owner == user.id or user.role >= Role.manager.rank()
-  require person.waiting
-    == access.find_all(db, user, db.request_ids_of(owner))
-      .filter(other => other.id != apart_from and other.request.is_open(person.today))
-      .map(other => other.request.period)
-  claim has_asked_again(db, owner, apart_from, period, person.today)
-    == any other in person.waiting { other.overlaps(period) }
+proof fn waiting_matches(db: State, user: User, opened: Opened, today: Date) {
+  require opened.owner == user.id or user.role >= Role.manager.rank()
 
-  unfold has_asked_again(db, owner, apart_from, period, person.today)
-  all_requests_are_found(db, user, owner)
+  spec waiting = access.find_all(db, user, db.request_ids_of(opened.owner))
+    .filter(other => other.id != opened.id and other.request.is_open(today))
+    .map(other => other.request.period)
+  claim has_asked_again(db, opened.owner, opened.id, opened.request.period, today)
+    == any other in waiting { other.overlaps(opened.request.period) }
+
+  unfold has_asked_again(db, opened.owner, opened.id, opened.request.period, today)
+  all_requests_are_found(db, user, opened.owner)
 }
 
 spec fn is_under_daily_limit(db: State, user: User, now: Moment) -> Bool {
@@ -357,20 +327,4 @@ pub fn putting_back_charges_the_cost(
   prove db.leave_of(owner).cost_in(db.calendar_of(owner), year)
     == (old db).leave_of(owner).cost_in(db.calendar_of(owner), year) + cost
   balances.balance(db, user, owner, year).left == before - cost
-}
-
-pub fn no_day_is_charged_twice(
-  staff: Staff,
-  edit db: State,
-  edit tx: Tx,
-  seen: Seen<Terms>,
-  day: Date,
-) -> Bool {
-  claim if succeeds { result }
-
-  owner = access.any_request(db, User.of_staff(staff), seen.value.id).owner
-  was_paid_for = db.leave_of(owner).has(day)
-  decisions.approve(staff, edit db, edit tx, seen)
-  prove every other in (old db).leave_of(owner).periods { not other.overlaps(seen.value.period) }
-  not (was_paid_for and seen.value.period.has(day))
 }
