@@ -9,7 +9,6 @@ import ./cover_lemmas
 import ./notices
 import ./request { Note, days_to_put_back }
 import ./requests { Terms }
-import ./rules
 import ./state { State }
 import ./valid
 
@@ -19,27 +18,9 @@ export mutation approve(staff: Staff, edit db: State, edit tx: Tx, seen: Seen<Te
   (user, today) = (User.of_staff(staff), db.today(tx.now))
   opened = access.any_request(db, user, seen.value.id)
   requests.check_open(opened, seen, today)
-  (id, period) = (opened.owner, opened.request.period)
-  applicant = access.standing(db, user, id, today)
-  checks.refuse_any(checks.problems(applicant, period))
-
-  var approved = applicant.approved
-  approved.add(period)
-  db.set_leave(id, approved)
-  requests.save_step(edit db, tx, opened, :approved, "")
-
-  // Without this step the search for a proof sometimes gives up.
-  prove rules.is_allowed_step(
-    (old db).request_rows().row(opened.id),
-    db.request_rows().row(opened.id),
-    rules.Actor { id: tx.user_id, is_manager: true, now: tx.now, today },
-  )
-
-  notices.announce(edit db, edit tx, opened, "approved the request")
-
-  // The check was of the days before this change, and the rule is about them after it.
-  proof cover_lemmas.stays_covered(old db, db, user, today, id, period)
-  proof valid.kept_by_approving(old db, db, opened.id, id, period)
+  applicant = access.standing(db, user, opened.owner, today)
+  checks.refuse_any(checks.problems(applicant, opened.request.period))
+  grant(edit db, edit tx, user, opened, "approved the request")
 }
 
 export mutation decline(staff: Staff, edit db: State, edit tx: Tx, seen: Seen<Terms>, note: Note) {
@@ -69,34 +50,17 @@ export mutation cancel(user: User, edit db: State, edit tx: Tx, seen: Seen<Terms
 }
 
 export mutation put_back(user: User, edit db: State, edit tx: Tx, seen: Seen<Terms>) {
-  today = db.today(tx.now)
   opened = access.any_request(db, user, seen.value.id)
-  check_may_put_back(user, opened, seen, tx.now)
-  (id, period) = (opened.owner, opened.request.period)
-  theirs = access.requests_of(db, user, id)
-  if access.is_overruled(user, opened, theirs) {
-    fail calls.forbidden(
-      "A manager has since turned down some of those dates, so only a manager can put this back."
-    )
-  }
-
-  if access.owns(user, opened) { requests.check_daily_limit(theirs, tx.now) }
+  check_may_put_back(db, user, opened, seen, tx.now)
 
   // Canceled leave holds no cover, allowance or dates, so all of those are checked again.
-  applicant = access.applicant(db, user, id, today, apart_from: opened.id)
-  checks.refuse_any(checks.problems_putting_back(applicant, period))
-
-  var approved = access.all_leave(db, user, id)
-  approved.add(period)
-  db.set_leave(id, approved)
-  requests.save_step(edit db, tx, opened, :approved, "")
-  notices.announce(edit db, edit tx, opened, "put back the leave")
-  proof cover_lemmas.stays_covered(old db, db, user, today, id, period)
-  proof valid.kept_by_approving(old db, db, opened.id, id, period)
+  applicant = access.applicant(db, user, opened.owner, db.today(tx.now), apart_from: opened.id)
+  checks.refuse_any(checks.problems_putting_back(applicant, opened.request.period))
+  grant(edit db, edit tx, user, opened, "put back the leave")
 }
 
-// Fails unless the user would be offered the button now, and the request is as they saw it.
-fn check_may_put_back(user: User, opened: Opened, seen: Seen<Terms>, now: Moment) {
+// Fails unless this user may put this request back now, and it's as they saw it.
+fn check_may_put_back(db: State, user: User, opened: Opened, seen: Seen<Terms>, now: Moment) {
   status = opened.request.status
   if status is :approved { fail calls.invalid("This leave is already approved.") }
   if status is not :canceled { fail calls.invalid("Only canceled leave can be put back.") }
@@ -111,4 +75,26 @@ fn check_may_put_back(user: User, opened: Opened, seen: Seen<Terms>, now: Moment
   }
 
   seen.check_unchanged(requests.terms_of(opened))
+  theirs = access.requests_of(db, user, opened.owner)
+  if access.is_overruled(user, opened, theirs) {
+    fail calls.forbidden(
+      "A manager has since turned down some of those dates, so only a manager can put this back."
+    )
+  }
+
+  if access.owns(user, opened) { requests.check_daily_limit(theirs, now) }
+}
+
+// Makes a request approved leave, and tells the other side. Its dates must have passed the check.
+fn grant(edit db: State, edit tx: Tx, user: User, opened: Opened, deed: Str) {
+  (id, period) = (opened.owner, opened.request.period)
+  var approved = access.all_leave(db, user, id)
+  approved.add(period)
+  db.set_leave(id, approved)
+  requests.save_step(edit db, tx, opened, :approved, "")
+  notices.announce(edit db, edit tx, opened, deed)
+
+  // The check was of the days before this change, and the rules are about them after it.
+  proof cover_lemmas.stays_covered(old db, db, user, db.today(tx.now), id, period)
+  proof valid.kept_by_approving(old db, db, opened.id, id, period)
 }
