@@ -37,6 +37,18 @@ pub fn problems(applicant: Applicant, period: Period) -> List<Problem> {
   conflicts(applicant, period)
 }
 
+// What's found of dates that someone has picked.
+pub type Findings = unplannable(Problem) | trimmed(period: Period, problems: List<Problem>)
+
+// Keeps the dates from their first working day to their last, and checks those. The days that are
+// dropped may be in another request, so they're dropped first.
+pub fn trim_and_check(applicant: Applicant, dates: Period) -> Findings {
+  if date_problem(applicant, dates) is some(problem) { return :unplannable(problem) }
+  period =
+    applicant.calendar.trimmed(dates) else panic("dates with no working day have been refused")
+  :trimmed(period, problems(applicant, period))
+}
+
 // Approved leave may have no working day left, so that doesn't stop it from being put back.
 pub fn problems_putting_back(applicant: Applicant, period: Period) -> List<Problem> {
   if period.first < applicant.today { return [:in_the_past] }

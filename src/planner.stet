@@ -22,23 +22,19 @@ export query try_dates(user: User, now: Now, db: State, dates: Period) -> Verdic
 }
 
 pub fn verdict(applicant: Applicant, dates: Period) -> Verdict {
-  if checks.date_problem(applicant, dates) is some(problem) {
-    return Verdict {
+  match checks.trim_and_check(applicant, dates) {
+    :unplannable(problem) => Verdict {
       charges: [],
       problems: [problem.sentence()],
       may_ask: false,
       suggestions: none,
     }
-  }
-
-  period =
-    applicant.calendar.trimmed(dates) else panic("dates with no working day have been refused")
-  problems = checks.problems(applicant, period)
-  Verdict {
-    charges: checks.charges(applicant, period),
-    problems: problems.map(problem => problem.sentence()),
-    may_ask: problems.all(problem => problem is :short(_)),
-    suggestions: if problems.is_empty() { none } else { suggestions.nearest(applicant, period) },
+    :trimmed(period, problems) => Verdict {
+      charges: checks.charges(applicant, period),
+      problems: problems.map(problem => problem.sentence()),
+      may_ask: problems.all(problem => problem is :short(_)),
+      suggestions: if problems.is_empty() { none } else { suggestions.nearest(applicant, period) },
+    }
   }
 }
 

@@ -72,15 +72,15 @@ pub fn check_daily_limit(theirs: [Opened], now: Moment) {
   }
 }
 
-// Returns the dates from their first working day to their last. The days that are dropped may be in
-// another request, so they're dropped before the rest is checked.
+// Returns the dates as they're to be saved, or fails with what's wrong with them.
 fn accepted_dates(applicant: Applicant, dates: Period, despite_cover: Bool) -> Period {
-  if checks.date_problem(applicant, dates) is some(problem) { checks.refuse_any([problem]) }
-  period =
-    applicant.calendar.trimmed(dates) else panic("dates with no working day have been refused")
-  problems = checks.problems(applicant, period)
-  checks.refuse_any(problems.filter(problem => not (despite_cover and problem is :short(_))))
-  period
+  match checks.trim_and_check(applicant, dates) {
+    :unplannable(problem) => fail calls.invalid(problem.sentence())
+    :trimmed(period, problems) => {
+      checks.refuse_any(problems.filter(problem => not (despite_cover and problem is :short(_))))
+      period
+    }
+  }
 }
 
 // Fails unless the request still awaits an answer, and is as the person saw it.
