@@ -55,8 +55,8 @@ export query weeks(user: User, now: Now, db: State, start: Date?) -> Weeks {
   }
 }
 
-// The teams of a request's owner, over the whole weeks that it touches, and three at the least.
-pub fn around(db: State, user: User, opened: Opened, today: Date) -> Chart {
+// The `teams` of a request's owner, over the whole weeks that it touches, and three at the least.
+pub fn around(db: State, user: User, opened: Opened, teams: [Roster], today: Date) -> Chart {
   Period { first, last } = opened.request.period
   weeks_touched = time.days_between(first.monday(), last) / 7 + 1
   shown = working_weeks(first.monday(), max(weeks_touched, 3))
@@ -68,7 +68,7 @@ pub fn around(db: State, user: User, opened: Opened, today: Date) -> Chart {
     proposed_id: opened.id,
   }
 
-  groups = access.rosters_of(db, user, opened.owner, today).map(team => plan.team_group(team))
+  groups = teams.map(team => plan.team_group(team))
   Chart { today, days: plan.days, closures: plan.closures, groups }
 }
 

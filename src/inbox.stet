@@ -74,10 +74,9 @@ fn item(
   person = access.standing(db, user, opened.owner, today)
   summary = summaries.summary_of(opened, db.name_of(opened.owner), person, theirs)
   email = people.email_of(opened.owner)
-  if not summary.problems.is_empty() { return Item { summary, email } }
+  if not summary.is_ready_to_approve() { return Item { summary, email } }
 
-  days = person.calendar.working_days(opened.request.period)
-  reliances = cover.reliances(person.teams, people, opened.owner, days)
+  reliances = review.reliances(people, person, summary)
   proof warnings.name_each_team(db, people, user, today, opened.owner, opened.request.period)
   clashing = review.clashing(opened, person, covered)
   rivals = clashing[..min(clashing.size, rivals_named)].map(other => Rival(db, other))

@@ -14,6 +14,7 @@ import ./account
 import ./chart
 import ./checks { Applicant }
 import ./closures
+import ./cover { Roster }
 import ./decisions
 import ./leave { Allowance, Leave }
 import ./planner
@@ -192,16 +193,14 @@ pub fn hidden_from_show(
   prove same_request and other.today(now) == today
   if outcome(() => access.any_request(db, user, id)) is :replied(opened) {
     prove opened.owner == user.id and not access.is_manager(user)
-    compare_applicants(db, other, user, today, apart_from: id)
-    same_summary = agree(db, other, rows => summaries.summarize(rows, user, opened, today))
-    prove same_summary
-    proof same_chart(db, other, user, today, opened)
-    same_calendar = agree(db, other, rows => access.whole_calendar(rows, user, opened.owner))
-    prove same_calendar
-    proof no_rivals(db, user, opened)
-    proof no_rivals(other, user, opened)
-    same_review = agree(db, other, rows => review.describe(rows, user, now, id))
-    prove same_review
+    compare_applicants(db, other, user, today)
+    if outcome(() => access.standing(db, user, opened.owner, today)) is :replied(owner) {
+      proof same_chart(db, other, user, today, opened, owner.teams)
+      proof no_rivals(db, user, opened)
+      proof no_rivals(other, user, opened)
+      same_review = agree(db, other, rows => review.describe(rows, user, now, opened, owner))
+      prove same_review
+    }
   }
 
   agree(db, other, rows => review.show(user, now, rows, id))
@@ -421,11 +420,10 @@ proof fn same_rosters(a: State, b: State, user: User, today: Date) {
   }
 }
 
-proof fn same_chart(a: State, b: State, user: User, today: Date, opened: access.Opened) {
+proof fn same_chart(a: State, b: State, user: User, today: Date, opened: access.Opened, teams: [Roster]) {
   require look_alike(a, b, user, today) and opened.owner == user.id
-  claim identical(chart.around(a, user, opened, today), chart.around(b, user, opened, today))
+  claim identical(chart.around(a, user, opened, teams, today), chart.around(b, user, opened, teams, today))
 
-  same_rosters(a, b, user, today)
   same_requests(a, b, user, today)
   unfold chart.around
 }

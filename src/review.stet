@@ -46,8 +46,9 @@ pub data Review {
 export query show(user: User, now: Now, db: State, id: Text) -> Review? {
   claim if succeeds { (result is none) == (user.role >= Role.manager.rank()) }
 
-  _ = access.any_request(db, user, id)
-  if access.is_manager(user) { none } else { describe(db, user, now, id) }
+  opened = access.any_request(db, user, id)
+  if access.is_manager(user) { return none }
+  describe(db, user, now, opened, access.standing(db, user, opened.owner, db.today(now)))
 }
 
 export query show_to_manager(staff: Staff, now: Now, call: Request, id: Text) -> Review {
@@ -61,24 +62,20 @@ fn describe_to_manager(db: State, people: Directory, user: User, now: Moment, id
   }
 
   (today, opened) = (db.today(now), access.any_request(db, user, id))
-  var review = describe(db, user, now, id)
+  owner = access.standing(db, user, opened.owner, today)
+  var review = describe(db, user, now, opened, owner)
   review.email = people.email_of(opened.owner)
-  if review.summary.stage is :waiting and review.summary.problems.is_empty() {
-    person = access.standing(db, user, opened.owner, today)
-    days = person.calendar.working_days(opened.request.period)
-    review.reliances = cover.reliances(person.teams, people, opened.owner, days)
-    proof warnings.name_each_team(db, people, user, today, opened.owner, opened.request.period)
-  }
-
+  review.reliances = reliances(people, owner, review.summary)
+  proof warnings.name_each_team(db, people, user, today, opened.owner, opened.request.period)
   review
 }
 
-pub fn describe(db: State, user: User, now: Moment, id: Str) -> Review {
-  today = db.today(now)
-  opened = access.any_request(db, user, id)
-  saved = opened.request
+// `owner` is the standing of the person who asked.
+pub fn describe(db: State, user: User, now: Moment, opened: Opened, owner: Applicant) -> Review {
+  (saved, today) = (opened.request, owner.today)
+  theirs = access.requests_of(db, user, opened.owner)
   var review = Review {
-    summary: summaries.summarize(db, user, opened, today),
+    summary: summaries.summary_of(opened, db.name_of(opened.owner), owner, theirs),
     history: saved.steps.map(step => Event {
       status: step.status,
       name: db.name_of(step.by),
@@ -92,17 +89,23 @@ pub fn describe(db: State, user: User, now: Moment, id: Str) -> Review {
   }
 
   if saved.is_open(today) or saved.is_future_leave(today) {
-    review.chart = chart.around(db, user, opened, today)
-    review.working_days = access.whole_calendar(db, user, opened.owner).working_days(saved.period)
+    review.chart = chart.around(db, user, opened, owner.teams, today)
+    review.working_days = owner.calendar.working_days(saved.period)
   }
 
   if saved.is_open(today) {
-    applicant = access.applicant(db, user, opened.owner, today, apart_from: id)
+    applicant = access.with_waiting(owner, theirs, apart_from: opened.id)
     review.verdict = planner.verdict(applicant, saved.period)
-    if review.summary.problems.is_empty() { review.rivals = rivals(db, user, opened, applicant) }
   }
 
+  if review.summary.is_ready_to_approve() { review.rivals = rivals(db, user, opened, owner) }
   review
+}
+
+// The warning about invitations, for the inbox and for a request's own screen.
+pub fn reliances(people: Directory, owner: Applicant, summary: Summary) -> List<Reliance> {
+  if not summary.is_ready_to_approve() { return [] }
+  cover.reliances(owner.teams, people, owner.id, owner.calendar.working_days(summary.terms.period))
 }
 
 pub fn rivals(db: State, user: User, opened: Opened, owner: Applicant) -> List<Rival> {

@@ -23,10 +23,7 @@ pub data Summary {
   problems: List<Text>,
 }
 
-pub fn summarize(db: State, user: User, opened: Opened, today: Date) -> Summary {
-  person = access.standing(db, user, opened.owner, today)
-  summary_of(opened, db.name_of(opened.owner), person, access.requests_of(db, user, opened.owner))
-}
+pub fn Summary.is_ready_to_approve(self) -> Bool { @stage is :waiting and @problems.is_empty() }
 
 // `theirs` are the person's requests, or at least those that await an answer.
 pub fn summary_of(opened: Opened, name: Str, person: Applicant, theirs: [Opened]) -> Summary {
