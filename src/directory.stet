@@ -1,13 +1,23 @@
-// What's known about people from their accounts, which only managers are shown. A query that takes
-// the State can't reach the accounts, so one that needs both gets the State separately.
-// Someone who is invited in between, or whose invitation is withdrawn, is then in only one of them,
-// so a list of people leaves them out.
+// What's known about people from their accounts, which only managers are shown.
+import error
+import server/backend { Request }
 import server/members { Member }
-import ./state { database }
+import ./state { database, State }
 
 pub type Directory { accounts: Map<Text, Member> }
 
-pub fn load() -> Directory {
+// Answers a query from the saved rows and the accounts. A query that takes the State can't reach
+// the accounts, so the two are read one after the other. Someone who is invited in between, or
+// whose invitation is withdrawn, is then in only one of them, so a list of people leaves them out.
+pub fn read_with_rows<T: Copy + Owned, E: Copy>(
+  call: Request,
+  answer: pure fn(State, Directory) -> T fails E | error.Error,
+) -> T {
+  people = load()
+  database.read(call, db => answer(db, people))
+}
+
+fn load() -> Directory {
   Directory { accounts: Map.of(database.members().list().items, member => (member.id, member)) }
 }
 

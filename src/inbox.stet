@@ -9,7 +9,7 @@ import ./calendar { Calendar }
 import ./cover { Reliance, Roster }
 import ./directory { Directory }
 import ./review { Rival }
-import ./state { database, State }
+import ./state { State }
 import ./summaries { Stage, Summary }
 import ./warnings
 
@@ -30,8 +30,10 @@ export query count(_: Staff, now: Now, db: State) -> Int {
 }
 
 export query waiting(staff: Staff, now: Now, call: Request) -> List<Item> {
-  people = directory.load()
-  database.read(call, db => items(db, people, User.of_staff(staff), db.today(now)))
+  directory.read_with_rows(
+    call,
+    (db, people) => items(db, people, User.of_staff(staff), db.today(now)),
+  )
 }
 
 fn items(db: State, people: Directory, user: User, today: Date) -> List<Item> {
@@ -126,8 +128,10 @@ pub data Record { year: Int, entries: List<Entry> }
 
 // Every request that has a day in the year, which is the current one if none is given.
 export query record(staff: Staff, now: Now, call: Request, year: time.Year?) -> Record {
-  people = directory.load()
-  database.read(call, db => record_of(db, people, User.of_staff(staff), db.today(now), year))
+  directory.read_with_rows(
+    call,
+    (db, people) => record_of(db, people, User.of_staff(staff), db.today(now), year),
+  )
 }
 
 fn record_of(db: State, people: Directory, user: User, today: Date, year: time.Year?) -> Record {

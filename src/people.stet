@@ -6,7 +6,7 @@
 import calls
 import fields
 import time { Date }
-import server/backend { After, Now, Staff, Tx, User }
+import server/backend { After, Now, Request, Staff, Tx, User }
 import server/members
 import server/password_reset
 import ./access
@@ -72,9 +72,11 @@ pub data ListedPerson {
 
 pub ListedPerson is fields.Fields
 
-export query list(staff: Staff, now: Now) -> List<ListedPerson> {
-  db = database.state()
-  list_of(db, directory.load(), User.of_staff(staff), db.today(now))
+export query list(staff: Staff, now: Now, call: Request) -> List<ListedPerson> {
+  directory.read_with_rows(
+    call,
+    (db, people) => list_of(db, people, User.of_staff(staff), db.today(now)),
+  )
 }
 
 fn list_of(db: State, people: Directory, user: User, today: Date) -> List<ListedPerson> {

@@ -420,9 +420,19 @@ proof fn same_rosters(a: State, b: State, user: User, today: Date) {
   }
 }
 
-proof fn same_chart(a: State, b: State, user: User, today: Date, opened: access.Opened, teams: [Roster]) {
+proof fn same_chart(
+  a: State,
+  b: State,
+  user: User,
+  today: Date,
+  opened: access.Opened,
+  teams: [Roster],
+) {
   require look_alike(a, b, user, today) and opened.owner == user.id
-  claim identical(chart.around(a, user, opened, teams, today), chart.around(b, user, opened, teams, today))
+  claim identical(
+    chart.around(a, user, opened, teams, today),
+    chart.around(b, user, opened, teams, today),
+  )
 
   same_requests(a, b, user, today)
   unfold chart.around

@@ -11,7 +11,7 @@ import ./directory { Directory }
 import ./planner { Verdict }
 import ./request { Status }
 import ./roles { Role }
-import ./state { database, State }
+import ./state { State }
 import ./summaries { Summary }
 import ./warnings
 
@@ -52,8 +52,10 @@ export query show(user: User, now: Now, db: State, id: Text) -> Review? {
 }
 
 export query show_to_manager(staff: Staff, now: Now, call: Request, id: Text) -> Review {
-  people = directory.load()
-  database.read(call, db => describe_to_manager(db, people, User.of_staff(staff), now, id))
+  directory.read_with_rows(
+    call,
+    (db, people) => describe_to_manager(db, people, User.of_staff(staff), now, id),
+  )
 }
 
 fn describe_to_manager(db: State, people: Directory, user: User, now: Moment, id: Str) -> Review {

@@ -6,7 +6,7 @@ import server/backend { Now, Request, Staff, Tx, User }
 import ../share/weeks { Week }
 import ./access
 import ./directory { Directory }
-import ./state { database, MemberIds, Minimum, State, Team, TeamName }
+import ./state { MemberIds, Minimum, State, Team, TeamName }
 
 pub data Details { name: TeamName, minimum: Minimum = 1, members: MemberIds = [] }
 pub data ListedTeam { key id: Text, details: Details }
@@ -22,8 +22,10 @@ fn Details.new(team: Team) -> Details {
 }
 
 export query overview(staff: Staff, now: Now, call: Request) -> Overview {
-  people = directory.load()
-  database.read(call, db => overview_of(db, people, User.of_staff(staff), db.today(now)))
+  directory.read_with_rows(
+    call,
+    (db, people) => overview_of(db, people, User.of_staff(staff), db.today(now)),
+  )
 }
 
 fn overview_of(db: State, people: Directory, user: User, today: Date) -> Overview {
