@@ -2,7 +2,7 @@
 import server/scenarios
 import ./office { signed_in }  // so that stet eval has it
 
-// Put any settings that the server needs here, as in "LIMIT=5".
+// These add the first manager, and send mail to a simulated relay.
 pub fn scene_settings() -> List<Text> {
   [
     "ADMIN_EMAIL=manager@example.com",

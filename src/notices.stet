@@ -74,18 +74,18 @@ fn other_side(tx: Tx, owner: Str) -> List<Text> {
 
 // Sends notices until the server stops. account_mail.stet logs what's wrong with the settings.
 pub fn send_all() {
-  (mailer, site_url) = (mail_settings.mailer(), mail_settings.site_url()) catch _ { return }
+  mailer = mail_settings.mailer() catch _ { return }
   Outbox {}.run(
     database,
     :one_peer,
-    job => send_or_give_up(mailer, site_url, job),
+    job => send_or_give_up(mailer, job),
     (db, tx, notice, _) => queue_next(edit db, edit tx, notice.to_id),
   )
 }
 
 // If the queue gave up on a notice itself, nothing would queue the next.
-fn send_or_give_up(mailer: Mailer, site_url: Href, job: jobs.Job<Notice>) {
-  verdict = send(mailer, site_url, job) else return
+fn send_or_give_up(mailer: Mailer, job: jobs.Job<Notice>) {
+  verdict = send(mailer, job) else return
   jobs.require_sent(verdict) catch e {
     if verdict is not :give_up(_, _) and not job.is_last_try { fail e }
     logging.error("gave up on a mail about request {job.value.request_id}: {e}")
@@ -94,14 +94,14 @@ fn send_or_give_up(mailer: Mailer, site_url: Href, job: jobs.Job<Notice>) {
 
 // A notice is tried for days, by when its reader may have been demoted or have left. This then
 // drops it, and returns none.
-fn send(mailer: Mailer, site_url: Href, job: jobs.Job<Notice>) -> error.Verdict<Text>? {
+fn send(mailer: Mailer, job: jobs.Job<Notice>) -> error.Verdict<Text>? {
   Notice { to_id, request_id, sentence } = job.value
   member = database.members().get(to_id) else return none
   if not access.may_hear_of(database.state(), member, request_id) { return none }
 
   address = smtp.Address.parse_international(member.name)
     else return :give_up(error.other("bad address"), none)
-  link: Href = "{site_url}/requests/{request_id}"
+  link: Href = "{mailer.site_url}/requests/{request_id}"
   message = smtp.Mail {
     sender: smtp.Mailbox { name: "Enough Cover", address: mailer.sender },
     to: [smtp.Mailbox { name: "", address }],
