@@ -280,6 +280,14 @@ test "whatever the relay and the server do, nobody is sent an older notice after
   })
 }
 
+// ## Mail from an earlier release
+
+test "a queued notice is saved as earlier releases saved it" {
+  saved = `{"to_id":"ann","request_id":"7","sentence":"Hello"}`
+  envelope = Envelope { to_id: "ann", notice: Flat(Notice { request_id: "7", sentence: "Hello" }) }
+  expect json.encode(envelope) == saved and json.decode<Envelope>(saved) == envelope
+}
+
 // Queues the manager three notices at once, as an earlier release did. The older ones are due
 // later.
 fn earlier_release() {
@@ -287,13 +295,13 @@ fn earlier_release() {
     people.add_first_manager()
     to_id = copy database.state().people.all().keys()[0]
     for sentence in ["30", "20", "10"] {
-      notice = Notice { to_id, request_id: "", sentence }
-      database.change(rules.no_caller(), (_, tx) => Outbox {}.add(edit tx, to_id, notice))
+      envelope = Envelope { to_id, notice: Flat(Notice { request_id: "", sentence }) }
+      database.change(rules.no_caller(), (_, tx) => Outbox {}.add(edit tx, to_id, envelope))
       _ = tasks.sleep(1ms)
     }
 
     Outbox {}.run_calls(database, :exact, job => {
-      fail jobs.again_in(1s * (job.value.sentence.to_int() else never))
+      fail jobs.again_in(1s * (job.value.notice.value.sentence.to_int() else never))
     })
   }
 }

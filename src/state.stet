@@ -1,5 +1,6 @@
 // What the server saves, and the rules that it follows. Rows are held in memory, and each change is
 // synced to a log on disk before the reply is sent.
+import json { Json }
 import time { Date }
 import tzdata
 import unicode
@@ -34,7 +35,10 @@ pub type MemberIds = List<Text> where Set.of(it).size == it.size, "List each mem
 // `minimum` of the `members` have to be present on each weekday that isn't closed.
 pub data Team { name: TeamName, minimum: Minimum, members: MemberIds }
 
-pub data HeldNotice { request_id: Text, sentence: Text }
+// What an email says about a request.
+pub data Notice { request_id: Text, sentence: Text }
+
+pub Notice is Json
 
 pub type State {
   pub people: store.Table<Text, Person> = store.Table(),                  // by account id
@@ -57,7 +61,7 @@ pub type State {
 
   // Mail that's waiting its turn, by its reader's id and its place in their line. It tells of
   // requests, so main.stet says who may call `take_oldest_notice`.
-  held_notices: store.Table<(Text, Int), HeldNotice> = store.Table(),
+  held_notices: store.Table<(Text, Int), Notice> = store.Table(),
 }
 
 pub State is store.Tables
@@ -153,13 +157,13 @@ pub fn State.all_schedule_changes(self, before: State, rule: fn(Text) -> Bool) -
   @schedules.all_changes(before.schedules, (id, _, _) => rule(id))
 }
 
-pub fn State.hold_notice(edit self, to_id: Str, take notice: HeldNotice) {
+pub fn State.hold_notice(edit self, to_id: Str, take notice: Notice) {
   newest = @held_notices.all().under(to_id).reversed().limit(1).keys()
   place = if newest is [(_, last_place)] { last_place + 1 } else { 0 }
   @held_notices.insert((to_id, place), notice)
 }
 
-pub fn State.take_oldest_notice(edit self, to_id: Str) -> HeldNotice? {
+pub fn State.take_oldest_notice(edit self, to_id: Str) -> Notice? {
   [key] = @held_notices.all().under(to_id).limit(1).keys() else return none
   notice = @held_notices.get(key)
   @held_notices.remove(key)
