@@ -31,6 +31,8 @@ Outbox is jobs.Queue {
   Value = Envelope
 }
 
+// ## Queuing
+
 // Tells the other side what the user has just done, as in "Ann asked for leave for Mar 8, 2027".
 // The mail is queued in the same change, so it goes only if that's saved.
 pub fn announce(edit db: State, edit tx: Tx, opened: Opened, deed: Str) {
@@ -47,7 +49,70 @@ fn queue_next(edit db: State, edit tx: Tx, to_id: Str) {
   Outbox {}.add(edit tx, to_id, Envelope { to_id, notice: Flat(notice) })
 }
 
-// An earlier release queued all of someone's notices at once, and may have left some unsent.
+fn other_side(tx: Tx, owner: Str) -> List<Text> {
+  if tx.user_id != owner { return [owner] }
+  tx.members.list().items
+    .filter(member => roles.with_rank(member.role) is :manager and member.id != owner)
+    .map(member => member.id)
+}
+
+// ## Sending
+
+// Sends notices until the server stops. account_mail.stet logs what's wrong with the settings.
+pub fn send_all() {
+  mailer = mail_settings.mailer() catch _ { return }
+
+  // allow(mass-assignment): only this server writes its jobs
+  Outbox {}.run(
+    database,
+    :one_peer,
+    job => {
+      if try_to_deliver(mailer, job) is :given_up(why) {
+        logging.error("gave up on a mail about request {job.value.notice.value.request_id}: {why}")
+      }
+    },
+    (db, tx, envelope, _) => queue_next(edit db, edit tx, envelope.to_id),
+  )
+}
+
+// The ways in which a notice leaves the Outbox, and makes room for its reader's next.
+type Outcome = sent | dropped | given_up(error.Error)
+
+// Fails only if the notice is to be tried again.
+fn try_to_deliver(mailer: Mailer, job: jobs.Job<Envelope>) -> Outcome {
+  // A notice is tried for days, by when its reader may have been demoted or have left.
+  notice = job.value.notice.value
+  reader = database.members().get(job.value.to_id) else return :dropped
+  if not access.may_hear_of(database.state(), reader, notice.request_id) { return :dropped }
+
+  verdict = send(mailer, reader.name, notice, job.idempotency_key)
+  jobs.require_sent(verdict) catch e {
+    // If this left the giving up to the queue, nothing would queue the next.
+    if verdict is :give_up(_, _) or job.is_last_try { return :given_up(e) }
+    fail e
+  }
+
+  :sent
+}
+
+fn send(mailer: Mailer, email: Str, notice: Notice, idempotency_key: Str) -> error.Verdict<Text> {
+  address =
+    smtp.Address.parse_international(email) else return :give_up(error.other("bad address"), none)
+  link: Href = "{mailer.site_url}/requests/{notice.request_id}"
+  message = smtp.Mail {
+    sender: smtp.Mailbox { name: "Enough Cover", address: mailer.sender },
+    to: [smtp.Mailbox { name: "", address }],
+    subject: notice.sentence,
+    text: "{notice.sentence}.\n\n{link}\n",
+  }
+
+  mail.try_send_smtp(mailer.relay, idempotency_key, message)
+}
+
+// ## Upgrading
+
+// An earlier release queued all of someone's notices at once, and may have left some unsent. This
+// runs at each start, and changes nothing if nobody has more than one in the Outbox.
 pub fn line_up_earlier_notices() {
   database.change(rules.no_caller(), (db, tx) => {
     for to_id in db.people.all().keys() {
@@ -67,53 +132,4 @@ pub fn line_up_earlier_notices() {
       queue_next(edit db, edit tx, to_id)
     }
   })
-}
-
-fn other_side(tx: Tx, owner: Str) -> List<Text> {
-  if tx.user_id != owner { return [owner] }
-  tx.members.list().items
-    .filter(member => roles.with_rank(member.role) is :manager and member.id != owner)
-    .map(member => member.id)
-}
-
-// Sends notices until the server stops. account_mail.stet logs what's wrong with the settings.
-pub fn send_all() {
-  mailer = mail_settings.mailer() catch _ { return }
-
-  // allow(mass-assignment): only this server writes its jobs
-  Outbox {}.run(
-    database,
-    :one_peer,
-    job => send_or_give_up(mailer, job),
-    (db, tx, envelope, _) => queue_next(edit db, edit tx, envelope.to_id),
-  )
-}
-
-// If the queue gave up on a notice itself, nothing would queue the next.
-fn send_or_give_up(mailer: Mailer, job: jobs.Job<Envelope>) {
-  verdict = send(mailer, job) else return
-  jobs.require_sent(verdict) catch e {
-    if verdict is not :give_up(_, _) and not job.is_last_try { fail e }
-    logging.error("gave up on a mail about request {job.value.notice.value.request_id}: {e}")
-  }
-}
-
-// A notice is tried for days, by when its reader may have been demoted or have left. This then
-// drops it, and returns none.
-fn send(mailer: Mailer, job: jobs.Job<Envelope>) -> error.Verdict<Text>? {
-  Notice { request_id, sentence } = job.value.notice.value
-  member = database.members().get(job.value.to_id) else return none
-  if not access.may_hear_of(database.state(), member, request_id) { return none }
-
-  address = smtp.Address.parse_international(member.name)
-    else return :give_up(error.other("bad address"), none)
-  link: Href = "{mailer.site_url}/requests/{request_id}"
-  message = smtp.Mail {
-    sender: smtp.Mailbox { name: "Enough Cover", address: mailer.sender },
-    to: [smtp.Mailbox { name: "", address }],
-    subject: sentence,
-    text: "{sentence}.\n\n{link}\n",
-  }
-
-  mail.try_send_smtp(mailer.relay, job.idempotency_key, message)
 }
