@@ -9,7 +9,7 @@ import ../share/periods { Period }
 import ../share/weeks { Schedule }
 import ./calendar { Calendar }
 import ./checks { Applicant }
-import ./cover { Member, Roster }
+import ./cover { Roster, Worker }
 import ./leave { Allowance, Leave }
 import ./request { Request }
 import ./roles { Role }
@@ -195,8 +195,8 @@ pub fn weeks_worked(db: State, user: User, person_id: Str, today: Date) -> Sched
   if is_manager(user) { all } else { all.since(today.monday()) }
 }
 
-pub fn member(db: State, user: User, id: Str, today: Date) -> Member {
-  Member {
+pub fn worker(db: State, user: User, id: Str, today: Date) -> Worker {
+  Worker {
     id,
     name: db.name_of(id),
     away: days_off(db, user, id, today),
@@ -205,7 +205,7 @@ pub fn member(db: State, user: User, id: Str, today: Date) -> Member {
 }
 
 pub fn roster(db: State, user: User, team: Team, today: Date) -> Roster {
-  members = team.members.map(id => member(db, user, id, today))
+  members = team.members.map(id => worker(db, user, id, today))
   Roster { name: team.name, minimum: team.minimum, members }
 }
 
@@ -218,8 +218,8 @@ pub fn visible_teams(db: State, user: User, today: Date) -> List<Roster> {
   teams.map(team => roster(db, user, team, today))
 }
 
-pub fn visible_people_without_team(db: State, user: User, today: Date) -> List<Member> {
+pub fn visible_people_without_team(db: State, user: User, today: Date) -> List<Worker> {
   db.people_without_team()
     .filter(id => is_manager(user) or id == user.id)
-    .map(id => member(db, user, id, today))
+    .map(id => worker(db, user, id, today))
 }

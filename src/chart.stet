@@ -5,7 +5,7 @@ import server/backend { Now, User }
 import ../share/periods { Period }
 import ./access { Opened }
 import ./calendar { Closure }
-import ./cover { Member, Roster }
+import ./cover { Roster, Worker }
 import ./state { State }
 
 // `proposed` is the request that's being reviewed. It counts as away, and one that's waiting
@@ -94,7 +94,7 @@ data Plan {
 
 fn Plan.team_group(self, team: Roster) -> Group { @group(team.name, team.minimum, team.members) }
 
-fn Plan.group(self, name: Str, minimum: Int?, members: [Member]) -> Group {
+fn Plan.group(self, name: Str, minimum: Int?, members: [Worker]) -> Group {
   rows = members.map(member => @row(member)).sorted_by(row => unicode.name_key(row.name))
   present = List.filled_by(@days.size, i => {
     if @days[i] < @today { return none }
@@ -104,7 +104,7 @@ fn Plan.group(self, name: Str, minimum: Int?, members: [Member]) -> Group {
   Group { name, minimum, present, rows }
 }
 
-fn Plan.row(self, member: Member) -> Row {
+fn Plan.row(self, member: Worker) -> Row {
   asked = @waiting.filter(opened => opened.owner == member.id)
   days = @days.map(day => {
     if calendar.is_closed(@closures, day) { return Presence.closed }

@@ -6,13 +6,13 @@ import ../share/weeks { Schedule }
 import ./directory { Directory }
 import ./leave { Leave }
 
-// `away` and `schedule` have only what the user may see.
-pub data Member { id: Text, name: Text, away: Leave, schedule: Schedule }
+// Someone, and when they're at work. `away` and `schedule` have only what the user may see.
+pub data Worker { id: Text, name: Text, away: Leave, schedule: Schedule }
 
-pub fn Member.is_present(self, day: Date) -> Bool { @schedule.works_on(day) and not @away.has(day) }
+pub fn Worker.is_present(self, day: Date) -> Bool { @schedule.works_on(day) and not @away.has(day) }
 
 // A team, with its members' weeks and days off.
-pub data Roster { name: Text, minimum: Int, members: List<Member> }
+pub data Roster { name: Text, minimum: Int, members: List<Worker> }
 
 // `days` are those on which the team is below its minimum, and `fewest` are present on the worst.
 pub data Shortfall { team: Text, minimum: Int, days: List<Date>, fewest: Int }
@@ -118,7 +118,7 @@ pub fn reliance(team: Roster, people: Directory, person_id: Str, days: [Date]) -
 }
 
 spec fn is_relied_on(
-  member: Member,
+  member: Worker,
   team: Roster,
   people: Directory,
   person_id: Str,

@@ -1,10 +1,13 @@
 // What's known about people from their accounts, which only managers are shown.
 import error
 import server/backend { Request }
-import server/members { Member }
+import server/members
 import ./state { database, State }
 
-pub type Directory { accounts: Map<Text, Member> }
+// Stet calls an account a member, and its email address its `name`.
+pub type Account = members.Member
+
+pub type Directory { accounts: Map<Text, Account> }
 
 // Answers a query from the saved rows and the accounts. A query that takes the State can't reach
 // the accounts, so the two are read one after the other. Someone who is invited in between, or
@@ -18,10 +21,10 @@ pub fn read_with_rows<T: Copy + Owned, E: Copy>(
 }
 
 fn load() -> Directory {
-  Directory { accounts: Map.of(database.members().list().items, member => (member.id, member)) }
+  Directory { accounts: Map.of(database.members().list().items, account => (account.id, account)) }
 }
 
-pub fn Directory.all(self) -> List<Member> { @accounts.values() }
+pub fn Directory.all(self) -> List<Account> { @accounts.values() }
 
 pub fn Directory.has(self, person_id: Str) -> Bool { @accounts.has(person_id) }
 

@@ -88,7 +88,7 @@ claim never uses access.days_off except [
 ]
 
 // The same goes for this. Both of these use `days_off` too, so that list covers them.
-claim never uses access.weeks_worked except [access.member, review.has_cover]
+claim never uses access.weeks_worked except [access.worker, review.has_cover]
 
 // This has everyone's address, so list an export here only if it takes `Staff`.
 claim never uses directory.load except [

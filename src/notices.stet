@@ -52,8 +52,8 @@ fn queue_next(edit db: State, edit tx: Tx, to_id: Str) {
 fn other_side(tx: Tx, owner: Str) -> List<Text> {
   if tx.user_id != owner { return [owner] }
   tx.members.list().items
-    .filter(member => roles.with_rank(member.role) is :manager and member.id != owner)
-    .map(member => member.id)
+    .filter(account => roles.with_rank(account.role) is :manager and account.id != owner)
+    .map(account => account.id)
 }
 
 // ## Sending

@@ -88,22 +88,22 @@ fn list_of(db: State, people: Directory, user: User, today: Date) -> List<Listed
   claim if succeeds {
     every id: Text {
       (any listed in result { listed.id == id })
-        == (db.people.row(id) is not none and any member in people.all() { member.id == id })
+        == (db.people.row(id) is not none and any account in people.all() { account.id == id })
     }
   }
 
-  people.all().filter(member => db.people.has(member.id)).map(member => ListedPerson {
-    id: member.id,
-    name: db.name_of(member.id),
-    email: member.name,
-    role: roles.with_rank(member.role),
-    is_invited: member.invited,
-    has_left: member.disabled,
-    is_you: member.id == user.id,
-    teams: db.teams_of(member.id).map(team => Text(team.name)).join(", "),
-    this_year: balances.balance(db, user, member.id, today.year),
-    next_year: balances.balance(db, user, member.id, today.year + 1),
-    weeks: Outlook(member.id, access.whole_calendar(db, user, member.id).schedule, today),
+  people.all().filter(account => db.people.has(account.id)).map(account => ListedPerson {
+    id: account.id,
+    name: db.name_of(account.id),
+    email: account.name,
+    role: roles.with_rank(account.role),
+    is_invited: account.invited,
+    has_left: account.disabled,
+    is_you: account.id == user.id,
+    teams: db.teams_of(account.id).map(team => Text(team.name)).join(", "),
+    this_year: balances.balance(db, user, account.id, today.year),
+    next_year: balances.balance(db, user, account.id, today.year + 1),
+    weeks: Outlook(account.id, access.whole_calendar(db, user, account.id).schedule, today),
     today,
   })
 }
@@ -119,17 +119,17 @@ export mutation invite(_: Staff, invitation: Invitation) -> After<Invitation, ()
 
 Invitation is backend.Change {
   fn save(self, staff: Staff, edit db: State, edit tx: Tx) {
-    member = password_reset.invite(edit tx, @email, members.as_staff(staff), database)
+    account = password_reset.invite(edit tx, @email, members.as_staff(staff), database)
 
     // For an address whose invitation is still open, that returns the account that it already has.
-    if db.people.get(member.id) is some(person) {
+    if db.people.get(account.id) is some(person) {
       fail calls.invalid("{person.name} has already been invited at that address.", field: "email")
     }
 
     allowance = Allowance { year: db.today(tx.now).year, days: @days, later_days: @later_days }
-    approved = access.all_leave(db, User.of_staff(staff), member.id)
-    calendar = access.whole_calendar(db, User.of_staff(staff), member.id)
-    add_person(edit db, member.id, @name, allowance, approved, calendar)
+    approved = access.all_leave(db, User.of_staff(staff), account.id)
+    calendar = access.whole_calendar(db, User.of_staff(staff), account.id)
+    add_person(edit db, account.id, @name, allowance, approved, calendar)
   }
 }
 
@@ -143,8 +143,8 @@ data Reminder { id: Text }
 
 Reminder is backend.Change {
   fn save(self, staff: Staff, edit _db: State, edit tx: Tx) {
-    member = tx.members.get(@id) else fail calls.not_found("That invitation has been withdrawn.")
-    _ = password_reset.invite(edit tx, member.name, members.as_staff(staff), database)
+    account = tx.members.get(@id) else fail calls.not_found("That invitation has been withdrawn.")
+    _ = password_reset.invite(edit tx, account.name, members.as_staff(staff), database)
   }
 }
 

@@ -36,14 +36,14 @@ fn has_same_closures(before: State, after: State) -> Bool {
 }
 
 pub fn keeps_past_days(before: State, after: State, today: Date) -> Bool {
-  only_later_closures = after.closures.all_changes(before.closures, (_, was, now) => {
+  keeps_closed_days = after.closures.all_changes(before.closures, (_, was, now) => {
     (not has_begun(was, today) and not has_begun(now, today)) or ends_early(was, now, today)
   })
 
-  only_later_closures and after.all_schedule_changes(before, id => {
+  keeps_closed_days and after.all_schedule_changes(before, id => {
     // When an invitation is withdrawn, its weeks go with it.
     is_gone = not after.people.has(id) and after.leave_of(id).periods.is_empty()
-    is_gone or have_same_past(before.schedule_of(id), after.schedule_of(id), today)
+    is_gone or have_same_past_weeks(before.schedule_of(id), after.schedule_of(id), today)
   })
 }
 
@@ -57,7 +57,7 @@ fn ends_early(old_row: Closure?, new_row: Closure?, today: Date) -> Bool {
     and time.days_between(today, now.period.last) >= -1
 }
 
-fn have_same_past(a: Schedule, b: Schedule, today: Date) -> Bool {
+fn have_same_past_weeks(a: Schedule, b: Schedule, today: Date) -> Bool {
   claim every day: Date {
     if result and day < today { a.week_on(day) == b.week_on(day) }
   }

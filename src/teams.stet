@@ -11,11 +11,11 @@ import ./state { MemberIds, Minimum, State, Team, TeamName }
 pub data Details { name: TeamName, minimum: Minimum = 1, members: MemberIds = [] }
 pub data ListedTeam { key id: Text, details: Details }
 
-// `week` is the one that's in force today.
-pub data Member { key id: Text, name: Text, email: Text, is_invited: Bool, week: Week }
+// Someone as the Teams screen shows them. `week` is the one that's in force today.
+pub data Profile { key id: Text, name: Text, email: Text, is_invited: Bool, week: Week }
 
 // `people` are those who can be put in a team.
-pub data Overview { teams: List<ListedTeam>, people: List<Member> }
+pub data Overview { teams: List<ListedTeam>, people: List<Profile> }
 
 fn Details.new(team: Team) -> Details {
   Details { name: team.name, minimum: team.minimum, members: team.members }
@@ -36,7 +36,7 @@ fn overview_of(db: State, people: Directory, user: User, today: Date) -> Overvie
   teams = db.teams.all().map(row => ListedTeam { id: row.key(), details: Details(row.value()) })
   Overview {
     teams: teams.sorted_by(team => unicode.name_key(team.details.name)),
-    people: db.current_people().filter(id => people.has(id)).map(id => Member {
+    people: db.current_people().filter(id => people.has(id)).map(id => Profile {
       id,
       name: db.name_of(id),
       email: people.email_of(id),

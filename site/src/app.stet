@@ -4,7 +4,6 @@ import calls { CallError }
 import site
 import ./layout { Layout }
 import ./account_screen
-import ./calendar_screen
 import ./closures_screen
 import ./home_screen
 import ./inbox_screen
@@ -13,6 +12,7 @@ import ./request_screen
 import ./reset_screens
 import ./sign_in { SignInForm }
 import ./teams_screen
+import ./wall_chart_screen
 
 // The page's settings, which an ordinary app leaves as they are.
 const config = site.Config {}

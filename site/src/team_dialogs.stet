@@ -3,10 +3,10 @@ import editing { Draft }
 import text_search
 import widgets/combobox { Option }
 import widgets/dialog
-import ../../src/teams { Details, ListedTeam, Member }
+import ../../src/teams { Details, ListedTeam, Profile }
 import ./layout { DialogButtons, Field }
 
-pub view NewTeamDialog(people: [Member], on.close) {
+pub view NewTeamDialog(people: [Profile], on.close) {
   var draft = Draft<Details>.blank()
 
   <dialog.Dialog aria-label="Add a team" on.close={on.close()}>
@@ -25,7 +25,7 @@ pub view NewTeamDialog(people: [Member], on.close) {
   </dialog.Dialog>
 }
 
-pub view EditTeamDialog(team: ListedTeam, people: [Member], on.close) {
+pub view EditTeamDialog(team: ListedTeam, people: [Profile], on.close) {
   var draft = Draft.of(team.details)
 
   <dialog.Dialog aria-label="Edit team" on.close={on.close()}>
@@ -44,7 +44,7 @@ pub view EditTeamDialog(team: ListedTeam, people: [Member], on.close) {
   </dialog.Dialog>
 }
 
-view TeamFields(edit team: Draft<Details>, people: [Member]) {
+view TeamFields(edit team: Draft<Details>, people: [Profile]) {
   var search = ""
   live chosen = @team.members.map(member => option_for(member.text(), people))
   live offered = people.filter(person => text_search.contains(person.name, @search)).map(option_of)
@@ -74,7 +74,7 @@ view TeamFields(edit team: Draft<Details>, people: [Member]) {
   />
 }
 
-view Choice(option: Option, people: [Member]) {
+view Choice(option: Option, people: [Profile]) {
   if people.first_where(person => person.id == option.value) is some(person) {
     <span>{person.name}<span class="email">{person.email}</span></span>
   } else {
@@ -83,11 +83,11 @@ view Choice(option: Option, people: [Member]) {
 }
 
 // A screen reader says the label, as in a chip's Remove button.
-fn option_of(person: Member) -> Option {
+fn option_of(person: Profile) -> Option {
   Option { value: person.id, label: "{person.name}, {person.email}" }
 }
 
-fn option_for(id: Str, people: [Member]) -> Option {
+fn option_for(id: Str, people: [Profile]) -> Option {
   person = people.first_where(it => it.id == id)
   person.map(option_of) else Option { value: id, label: "Someone who has left" }
 }

@@ -6,7 +6,7 @@ import widgets/dialog
 import ../../share/weeks { weekdays }
 import ../../share/wording
 import ../../src/inbox
-import ../../src/teams { ListedTeam, Member }
+import ../../src/teams { ListedTeam, Profile }
 import ./gap_warning { GapWarning }
 import ./layout { Shell }
 import ./team_dialogs { EditTeamDialog, NewTeamDialog }
@@ -42,7 +42,7 @@ view TeamsScreen() at "/teams" in Shell {
   }
 }
 
-view TeamCard(team: ListedTeam, people: [Member]) {
+view TeamCard(team: ListedTeam, people: [Profile]) {
   live name = team.details.name
   live members = people.filter(person => team.details.members.has(person.id))
   live decision = calls.deciding_on(team)
@@ -91,7 +91,7 @@ view TeamCard(team: ListedTeam, people: [Member]) {
   }
 }
 
-view Slack(members: [Member], minimum: Int) {
+view Slack(members: [Profile], minimum: Int) {
   live by_spare = weekdays_by_spare(members, minimum)
 
   <p class="row slack">
@@ -115,7 +115,7 @@ view Slack(members: [Member], minimum: Int) {
 }
 
 // Groups the weekdays by how many of the members can be away on them.
-fn weekdays_by_spare(members: [Member], minimum: Int) -> Map<Int, List<Int>> {
+fn weekdays_by_spare(members: [Profile], minimum: Int) -> Map<Int, List<Int>> {
   var groups = Map<Int, List<Int>>()
   for day in weekdays {
     groups.get_or_insert(members.count(member => member.week.has(day)) - minimum, []).push(day)

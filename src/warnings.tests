@@ -1,3 +1,4 @@
+// The warning that cover rests on someone who hasn't accepted their invitation.
 import test_tabs { css }
 import server/scenarios { TestClient, anonymous, becomes_true, checkpoint, day, move_clock }
 import ../share/periods { march, on }

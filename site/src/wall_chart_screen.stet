@@ -6,7 +6,7 @@ import ../../src/chart
 import ./layout { Shell }
 import ./wall_chart { WallChart }
 
-view CalendarScreen(edit start: Date? = none) at "/calendar" in Shell {
+view WallChartScreen(edit start: Date? = none) at "/calendar" in Shell {
   live weeks = await Server.chart.weeks(@start)
 
   <title>"Who's away"</title>
