@@ -28,6 +28,8 @@ pub fn month(date: Date) -> Text { time.month_names[date.month - 1].first_bytes(
 
 pub fn month_and_day(date: Date) -> Text { "{month(date)} {date.day}" }
 
+pub fn full_date(date: Date) -> Text { "{month_and_day(date)}, {date.year}" }
+
 pub fn day(date: Date) -> Text { "{weekday(date)}, {month_and_day(date)}" }
 
 pub fn days(count: Int) -> Text { count.with_noun("day", "days") }
@@ -35,7 +37,7 @@ pub fn days(count: Int) -> Text { count.with_noun("day", "days") }
 pub fn period(dates: Period) -> Text {
   Period { first, last } = dates
   if first.year == last.year { return "{without_year(dates)}, {last.year}" }
-  "{month_and_day(first)}, {first.year} – {month_and_day(last)}, {last.year}"
+  "{full_date(first)} – {full_date(last)}"
 }
 
 pub fn without_year(dates: Period) -> Text {

@@ -1,7 +1,7 @@
 import ./periods { march, new_year, on }
 import ./weeks { week_of }
 
-expect day(on(3, 7)) == "Sun, Mar 7"
+expect day(on(3, 7)) == "Sun, Mar 7" and full_date(on(3, 7)) == "Mar 7, 2027"
 
 test "a period repeats neither its month nor its year" {
   expect period(march(8, 8)) == "Mar 8, 2027"

@@ -21,6 +21,11 @@ pub fn is_closed(closures: [Closure], day: Date) -> Bool {
   closures.any(closure => closure.period.has(day))
 }
 
+// The weekdays that aren't closed, whoever works on them.
+pub fn open_days(closures: [Closure], period: Period) -> List<Date> {
+  period.weekdays().filter(day => not is_closed(closures, day))
+}
+
 pub fn Calendar.is_working(self, day: Date) -> Bool {
   @schedule.works_on(day) and not is_closed(@closures, day)
 }

@@ -14,6 +14,8 @@ test "only working days cost leave" {
   expect part_time.working_days(march(18, 31)).map(day => Int(day.day)) == [22, 23, 24, 30, 31]
 }
 
+expect open_days([easter], march(25, 31)).map(day => Int(day.day)) == [25, 30, 31]
+
 test "any seven days in a row cost five, for someone who works them all" (start: u16) {
   first = Date.from_day_number(Int(start))
   expect full_time.cost(Period { first, last: Date.from_day_number(Int(start) + 6) }) == 5

@@ -88,7 +88,7 @@ export mutation end_early(staff: Staff, edit db: State, edit tx: Tx, id: Text, l
     fail calls.invalid("This closure's first day hasn't passed, so remove it instead.")
   }
 
-  saved_last = wording.period(Period.between(period.last, period.last))
+  saved_last = wording.full_date(period.last)
   if period.last < today {
     fail calls.invalid("This closure has already ended, on {saved_last}.")
   }

@@ -5,7 +5,7 @@ import server/backend { Now, Request, Staff, User }
 import ../share/periods
 import ../share/wording
 import ./access { Opened }
-import ./calendar { Calendar }
+import ./calendar
 import ./cover { Reliance, Roster }
 import ./directory { Directory }
 import ./review { Rival }
@@ -88,7 +88,7 @@ fn item(
 // Gives a sentence for each team that's short already.
 export query gaps(staff: Staff, now: Now, db: State) -> List<Text> {
   today = db.today(now)
-  open_days = Calendar { closures: db.all_closures() }.working_days(periods.plannable(today))
+  open_days = calendar.open_days(db.all_closures(), periods.plannable(today))
   access.visible_teams(db, User.of_staff(staff), today).filter_map(team => gap(team, open_days))
 }
 

@@ -1,5 +1,4 @@
 // Someone's week, with a line for each change that's planned.
-import ../../share/periods { Period }
 import ../../share/wording
 import ../../src/schedules { Outlook }
 
@@ -7,8 +6,9 @@ pub view WeekSummary(weeks: Outlook) {
   <div class="week">
     <span>{wording.week(weeks.current)}</span>
     for change in weeks.planned key change.first {
-      first = wording.period(Period.between(change.first, change.first))
-      <small class="muted">"{wording.week(change.week)} from {first}"</small>
+      <small class="muted">
+        "{wording.week(change.week)} from {wording.full_date(change.first)}"
+      </small>
     }
   </div>
 }
