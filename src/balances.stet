@@ -39,24 +39,17 @@ export mutation set_allowance(
   saved = access.allowance(db, user, id)
   current = Grant { year, days: saved.days_in(year), later_days: saved.days_in(year + 1) }
   Grant { days, later_days, .. } = change.over(current)
+  allowance = Allowance { year, days, later_days }
   (approved, calendar) = (access.all_leave(db, user, id), access.whole_calendar(db, user, id))
-  save_allowance(edit db, id, Allowance { year, days, later_days }, approved, calendar)
-  Grant { year, days, later_days }
-}
-
-pub fn save_allowance(
-  edit db: State,
-  person_id: Str,
-  allowance: Allowance,
-  approved: Leave,
-  calendar: Calendar,
-) {
-  if approved.overdrawn_year(calendar, allowance) is some(year) {
-    cost = wording.days(approved.cost_in(calendar, year))
-    fail calls.invalid("They already have {cost} approved in {year}, so allow at least that many.")
+  if approved.overdrawn_year(calendar, allowance) is some(overdrawn) {
+    cost = wording.days(approved.cost_in(calendar, overdrawn))
+    fail calls.invalid(
+      "They already have {cost} approved in {overdrawn}, so allow at least that many."
+    )
   }
 
-  db.allowances.put(person_id, Private(person_id, allowance))
+  db.allowances.put(id, Private(id, allowance))
+  Grant { year, days, later_days }
 }
 
 // Fails if a change to a closure or a week has taken any of these people over their allowance.

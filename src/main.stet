@@ -58,7 +58,7 @@ claim never uses state.State.take_oldest_notice except [notices.queue_next]
 claim never uses state.State.leave_of except [
   access.all_leave,
   access.days_off,
-  people.add_first_manager,  // which runs at a start, and replies to nobody
+  people.assert_has_no_leave,  // which returns nothing
   state.State.rules,
   state.State.invariants,
 ]
@@ -66,7 +66,6 @@ claim never uses state.State.leave_of except [
 claim never uses state.State.schedule_of except [
   access.weeks_worked,
   access.whole_calendar,
-  people.add_first_manager,
   state.State.rules,
 ]
 

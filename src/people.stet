@@ -9,12 +9,13 @@ import time { Date }
 import server/backend { After, Now, Request, Staff, Tx, User }
 import server/members
 import server/password_reset
+import server/private_rows { Private }
 import ./access
 import ./account_mail
 import ./balances { Balance }
-import ./calendar { Calendar }
+import ./calendar
 import ./directory { Directory }
-import ./leave { Allowance, Days, Leave }
+import ./leave { Allowance, Days }
 import ./leavers
 import ./roles { Role }
 import ./schedules { Outlook }
@@ -32,27 +33,29 @@ pub fn add_first_manager() {
     database,
     Role.manager.rank(),
     (draft, manager) => {
+      // Stet makes this change as the new manager, so this can't panic. The prover has to be told,
+      // for the rule that only a manager adds people.
       if draft.tx.role < Role.manager.rank() { panic("the first manager adds themselves") }
       year = draft.state.today(draft.tx.now).year
       allowance = Allowance { year, days: first_allowance, later_days: first_allowance }
-      (approved, calendar) = (draft.state.leave_of(manager.id), draft.state.calendar_of(manager.id))
-      add_person(edit draft.state, manager.id, "Manager", allowance, approved, calendar) catch _ {
-        panic("a new account has no leave to pay for")
-      }
+      add_person(edit draft.state, manager.id, "Manager", allowance)
     },
   )
 }
 
-fn add_person(
-  edit db: State,
-  id: Str,
-  name: UserName,
-  allowance: Allowance,
-  approved: Leave,
-  calendar: Calendar,
-) {
+fn add_person(edit db: State, id: Str, name: UserName, allowance: Allowance) {
+  assert_has_no_leave(db, id)
   db.people.insert(id, Person { name })
-  balances.save_allowance(edit db, id, allowance, approved, calendar)
+  db.allowances.put(id, Private(id, allowance))
+}
+
+// Only its owner asks for leave, so someone who has never signed in has none, and this can't panic.
+// But the prover doesn't know who has signed in. This tells it that their allowance can be added or
+// removed without breaking the rule that none is cut below what's been approved.
+fn assert_has_no_leave(db: State, id: Str) {
+  if not db.leave_of(id).periods.is_empty() {
+    panic("someone who has never signed in has no leave")
+  }
 }
 
 pub data ListedPerson {
@@ -127,9 +130,7 @@ Invitation is backend.Change {
     }
 
     allowance = Allowance { year: db.today(tx.now).year, days: @days, later_days: @later_days }
-    approved = access.all_leave(db, User.of_staff(staff), account.id)
-    calendar = access.whole_calendar(db, User.of_staff(staff), account.id)
-    add_person(edit db, account.id, @name, allowance, approved, calendar)
+    add_person(edit db, account.id, @name, allowance)
   }
 }
 
@@ -151,10 +152,7 @@ Reminder is backend.Change {
 // Removes someone who hasn't accepted, which ends their link and frees their address.
 export mutation withdraw(staff: Staff, edit db: State, edit tx: Tx, id: Text) {
   members.withdraw_invitation(edit tx, id, members.as_staff(staff), database)
-  if not access.all_leave(db, User.of_staff(staff), id).periods.is_empty() {
-    panic("someone who has never signed in has no leave")
-  }
-
+  assert_has_no_leave(db, id)
   leavers.take_off_teams(edit db, id)
   db.people.remove(id)
   db.allowances.remove(id)
