@@ -126,6 +126,22 @@ pub fn find_all(db: State, user: User, ids: [Text]) -> List<Opened> {
   ids.map(id => find_request(db, user, id)).filter_map(found => found)
 }
 
+pub proof fn all_requests_are_found(db: State, user: User, owner: Text) {
+  require owner == user.id or user.role >= Role.manager.rank()
+  claim every it in find_all(db, user, db.request_ids_of(owner)) {
+    it.owner == owner and it.is_in(db.request_rows().row(it.id))
+  }
+
+  claim every id: Text {
+    if db.request_rows().row(id) is some(stored) and stored.owner == owner {
+      find_request(db, user, id) is some(it)
+        and it.id == id
+        and it.is_in(db.request_rows().row(id))
+        and find_all(db, user, db.request_ids_of(owner)).has(it)
+    }
+  }
+}
+
 // What's needed to check a person's dates, apart from their other requests.
 pub fn standing(db: State, user: User, person_id: Str, today: Date) -> Applicant {
   Applicant {

@@ -56,6 +56,15 @@ proof fn roster_matches(db: State, user: User, today: Date, team: Team, day: Dat
 
 // ## Leave that passes the check keeps the rule on cover
 
+pub spec fn passes_check(db: State, user: User, today: Date, id: Text, period: Period) -> Bool {
+  today <= period.first
+    and cover.shortfalls(
+      access.rosters_of(db, user, id, today),
+      id,
+      db.calendar_of(id).working_days(period),
+    ).is_empty()
+}
+
 // Teams that could spare someone are still staffed once that person has been given the leave.
 pub proof fn stays_covered(
   before: State,
@@ -65,12 +74,7 @@ pub proof fn stays_covered(
   id: Text,
   period: Period,
 ) {
-  require today <= period.first
-  require cover.shortfalls(
-    access.rosters_of(before, user, id, today),
-    id,
-    before.calendar_of(id).working_days(period),
-  ).is_empty()
+  require passes_check(before, user, today, id, period)
   require after.has_same_calendars(before)
   require identical(after.teams, before.teams) and after.has_same_leave_but_for(before, id)
   claim rules.is_covered(after, id, period)

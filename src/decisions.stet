@@ -4,7 +4,7 @@ import calls { Seen }
 import server/backend { Staff, Tx, User }
 import ../share/periods { Period }
 import ./access { Opened }
-import ./checks
+import ./checks { Applicant }
 import ./cover_lemmas
 import ./notices
 import ./request { Note, days_to_put_back }
@@ -20,7 +20,7 @@ export mutation approve(staff: Staff, edit db: State, edit tx: Tx, seen: Seen<Te
   requests.check_open(opened, seen, today)
   applicant = access.standing(db, user, opened.owner, today)
   checks.refuse_any(checks.problems(applicant, opened.request.period))
-  grant(edit db, edit tx, user, opened, "approved the request")
+  grant(edit db, edit tx, user, applicant, opened, "approved the request")
 }
 
 export mutation decline(staff: Staff, edit db: State, edit tx: Tx, seen: Seen<Terms>, note: Note) {
@@ -50,17 +50,24 @@ export mutation cancel(user: User, edit db: State, edit tx: Tx, seen: Seen<Terms
 }
 
 export mutation put_back(user: User, edit db: State, edit tx: Tx, seen: Seen<Terms>) {
-  opened = access.any_request(db, user, seen.value.id)
+  (today, opened) = (db.today(tx.now), access.any_request(db, user, seen.value.id))
   check_may_put_back(db, user, opened, seen, tx.now)
+  proof access.all_requests_are_found(db, user, opened.owner)  // for the rule on a manager's no
 
   // Canceled leave holds no cover, allowance or dates, so all of those are checked again.
-  applicant = access.applicant(db, user, opened.owner, db.today(tx.now), apart_from: opened.id)
+  applicant = access.applicant(db, user, opened.owner, today, apart_from: opened.id)
   checks.refuse_any(checks.problems_putting_back(applicant, opened.request.period))
-  grant(edit db, edit tx, user, opened, "put back the leave")
+  grant(edit db, edit tx, user, applicant, opened, "put back the leave")
+
+  // These steps are for the rule on allowances.
+  prove identical(db.calendar_of(opened.owner), applicant.calendar)
+  prove every year in opened.request.period.years() {
+    db.leave_of(opened.owner).cost_in(applicant.calendar, year) <= applicant.allowance.days_in(year)
+  }
 }
 
 // Fails unless this user may put this request back now, and it's as they saw it.
-fn check_may_put_back(db: State, user: User, opened: Opened, seen: Seen<Terms>, now: Moment) {
+pub fn check_may_put_back(db: State, user: User, opened: Opened, seen: Seen<Terms>, now: Moment) {
   status = opened.request.status
   if status is :approved { fail calls.invalid("This leave is already approved.") }
   if status is not :canceled { fail calls.invalid("Only canceled leave can be put back.") }
@@ -85,16 +92,23 @@ fn check_may_put_back(db: State, user: User, opened: Opened, seen: Seen<Terms>, 
   if access.owns(user, opened) { requests.check_daily_limit(theirs, now) }
 }
 
-// Makes a request approved leave, and tells the other side. Its dates must have passed the check.
-fn grant(edit db: State, edit tx: Tx, user: User, opened: Opened, deed: Str) {
-  (id, period) = (opened.owner, opened.request.period)
-  var approved = access.all_leave(db, user, id)
-  approved.add(period)
-  db.set_leave(id, approved)
+// Makes a request approved leave, and tells the other side. Its callers have to prove that they've
+// checked its dates.
+fn grant(edit db: State, edit tx: Tx, user: User, owner: Applicant, opened: Opened, deed: Str) {
+  spec period = opened.request.period
+  proved require opened.is_in(db.request_rows().row(opened.id))
+  proved require opened.request.status is not :approved
+  proved require identical(owner.approved, db.leave_of(opened.owner))
+  proved require checks.own_problems(owner, period).is_empty()
+  proved require cover_lemmas.passes_check(db, user, owner.today, opened.owner, period)
+
+  var approved = owner.approved
+  approved.add(opened.request.period)
+  db.set_leave(opened.owner, approved)
   requests.save_step(edit db, tx, opened, :approved, "")
   notices.announce(edit db, edit tx, opened, deed)
 
   // The check was of the days before this change, and the rules are about them after it.
-  proof cover_lemmas.stays_covered(old db, db, user, db.today(tx.now), id, period)
-  proof valid.kept_by_approving(old db, db, opened.id, id, period)
+  proof cover_lemmas.stays_covered(old db, db, user, owner.today, opened.owner, period)
+  proof valid.kept_by_approving(old db, db, opened.id, opened.owner, period)
 }

@@ -42,13 +42,16 @@ pub fn approval_is_refused_only_for_a_reason(
   proved require User.of_staff(staff).role >= Role.manager.rank()
   claim succeeds == may_be_approved(old db, seen.value, (old db).today(old tx.now))
 
-  // These lines only guide the proof.
+  // These lines only guide the proof. They catch any refusal, so the real call is always made.
   (user, today) = (User.of_staff(staff), db.today(tx.now))
   if db.request_rows().get(seen.value.id) is some(stored) {
     proof cover_lemmas.check_matches_cover(db, user, today, stored.owner, seen.value.period)
-    applicant = access.standing(db, user, stored.owner, today)
-    found = checks.problems(applicant, seen.value.period)
-    prove if may_be_approved(db, seen.value, today) { found.is_empty() }
+    _ = {
+      applicant = access.standing(db, user, stored.owner, today)
+      checks.refuse_any(checks.problems(applicant, seen.value.period))
+    } catch _ {
+      prove not may_be_approved(db, seen.value, today)
+    }
   }
 
   decisions.approve(staff, edit db, edit tx, seen)
@@ -116,12 +119,18 @@ pub fn putting_back_is_refused_only_for_a_reason(
 ) {
   claim succeeds == may_be_put_back(old db, user, seen.value, old tx.now)
 
-  // These lines only guide the proof.
+  // These lines only guide the proof. They catch any refusal, so the real call is always made.
   if access.find_request(db, user, seen.value.id) is some(opened) {
-    today = db.today(tx.now)
     proof overruling_matches(db, user, opened)
-    proof waiting_matches(db, user, opened, today)
-    proof cover_lemmas.check_matches_cover(db, user, today, opened.owner, opened.request.period)
+    proof problems_match(db, user, opened, db.today(tx.now))
+    _ = {
+      decisions.check_may_put_back(db, user, opened, seen, tx.now)
+      applicant = access.applicant(db, user, opened.owner, db.today(tx.now), apart_from: opened.id)
+      checks.refuse_any(checks.problems_putting_back(applicant, opened.request.period))
+      prove may_be_put_back(db, user, seen.value, tx.now)
+    } catch _ {
+      prove not may_be_put_back(db, user, seen.value, tx.now)
+    }
   }
 
   decisions.put_back(user, edit db, edit tx, seen)
@@ -177,23 +186,7 @@ proof fn overruling_matches(db: State, user: User, opened: Opened) {
   ) == (user.role < Role.manager.rank() and was_told_no(db, opened.id))
 
   unfold was_told_no(db, opened.id)
-  all_requests_are_found(db, user, opened.owner)
-}
-
-proof fn all_requests_are_found(db: State, user: User, owner: Text) {
-  require owner == user.id or user.role >= Role.manager.rank()
-  claim every it in access.find_all(db, user, db.request_ids_of(owner)) {
-    it.owner == owner and it.is_in(db.request_rows().row(it.id))
-  }
-
-  claim every id: Text {
-    if db.request_rows().row(id) is some(stored) and stored.owner == owner {
-      access.find_request(db, user, id) is some(it)
-        and it.id == id
-        and it.is_in(db.request_rows().row(id))
-        and access.find_all(db, user, db.request_ids_of(owner)).has(it)
-    }
-  }
+  access.all_requests_are_found(db, user, opened.owner)
 }
 
 spec fn has_asked_again(
@@ -214,6 +207,28 @@ spec fn has_asked_again(
   }
 }
 
+proof fn problems_match(db: State, user: User, opened: Opened, today: Date) {
+  require opened.owner == user.id or user.role >= Role.manager.rank()
+
+  spec period = opened.request.period
+  claim if access.applicant(
+    db,
+    user,
+    opened.owner,
+    today,
+    apart_from: opened.id,
+  ) returns applicant {
+    checks.problems_putting_back(applicant, period).is_empty()
+      == (today <= period.first
+        and can_pay(db, opened.owner, period)
+        and can_be_spared(db, opened.owner, period)
+        and not has_asked_again(db, opened.owner, opened.id, period, today))
+  }
+
+  waiting_matches(db, user, opened, today)
+  cover_lemmas.check_matches_cover(db, user, today, opened.owner, opened.request.period)
+}
+
 proof fn waiting_matches(db: State, user: User, opened: Opened, today: Date) {
   require opened.owner == user.id or user.role >= Role.manager.rank()
 
@@ -224,7 +239,7 @@ proof fn waiting_matches(db: State, user: User, opened: Opened, today: Date) {
     == any other in waiting { other.overlaps(opened.request.period) }
 
   unfold has_asked_again(db, opened.owner, opened.id, opened.request.period, today)
-  all_requests_are_found(db, user, opened.owner)
+  access.all_requests_are_found(db, user, opened.owner)
 }
 
 spec fn is_under_daily_limit(db: State, user: User, now: Moment) -> Bool {
