@@ -13,7 +13,6 @@ import server/private_rows { Private }
 import ./access
 import ./account_mail
 import ./balances { Balance }
-import ./calendar
 import ./directory { Directory }
 import ./leave { Allowance, Days }
 import ./leavers

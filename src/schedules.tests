@@ -1,4 +1,3 @@
-import calls
 import tasks
 import test_tabs { BrowserTab, css }
 import server/scenarios { becomes_true, day, move_clock, wait }
